@@ -1,22 +1,83 @@
 // Who is calling, and which rows they may reach. A statement takes each table from one of these
 // functions, so a handler can't forget the rule.
+import error
+import json { Json }
 import keys
-import sql
+import sql { Row }
 import server/auth
+import server/db { Tx }
 import server/http { SignedIn }
 import server/row_ids
 import server/tables
+import server/verbs
 
-const admin_id: Str = "1"
+// ## Roles
 
-// The admin's token is a setting.
+// A storekeeper or a member of the crew belongs to one ship. The others work ashore.
+pub table Role | is_aboard: Bool {
+  admin        | false
+  buyer        | false
+  storekeeper  | true
+  crew         | true
+}
+
+pub Role is Json
+pub Role is Row
+
+pub type Duty = manage_fleet | keep_catalog | set_itinerary | order | buy | receive
+
+table has_duty(role: Role, duty: Duty) -> Bool {
+  :admin       | _                                       => true
+  :buyer       | :keep_catalog or :set_itinerary or :buy => true
+  :storekeeper | :set_itinerary or :order or :receive    => true
+  :crew        | :receive                                => true
+  _            | _                                       => false
+}
+
+// ## Callers
+
+// A migration adds this account.
+const admin_id = 1
+
+data Account is Row { id: Int, role: Role, ship_id: Int? }
+
+// The admin's token is a setting. Every other is stored, as its hash. The role is left for `admit`
+// to read, so the library's own rank is always 0.
 pub fn sign_in(request: http.SignInRequest, admin_token: keys.Key) -> auth.SignIn<Text> {
   proof = auth.verify_key("ADMIN_TOKEN", request.bearer(), admin_token) catch e {
     return auth.key_unavailable(e)
   }
 
-  auth.by_proof_lookup(proof, _ => :found(copy admin_id, 0))
+  if proof is not none {
+    return auth.by_proof_lookup(proof, _ => :found("{admin_id}", 0))
+  }
+
+  auth.by_hash(request.bearer(), hash => {
+    account = Accounts.whole().find_by_token<Account>("token_hash", hash) else return :unknown
+    :found("{account.id}", 0)
+  })
 }
+
+// Someone who's signed in. Those ashore have no `ship_id`, and see the whole fleet.
+pub check User { role: Role, ship_id: Int? }
+
+pub User is verbs.Caller<Text> {
+  checks = ["account"]
+  fn admit(take by: SignedIn<Text>, _given: (), edit tx: Tx) -> User {
+    id = by.id.to_int() else panic("sign_in gives an account's id")
+    account = tx.find<Account>(Accounts.rows(), id) else panic("accounts are never deleted")
+    User { role: account.role, ship_id: account.ship_id }
+  }
+}
+
+fn User.must_have(self, duty: Duty) {
+  if not has_duty(@role, duty) { fail error.forbidden("That isn't a job for your role.") }
+}
+
+// ## Accounts and ships
+
+pub type Accounts {}
+Accounts is tables.Shared { name = "account" }
 
 pub type Ships {}
 Ships is tables.Shared { name = "ship" }
@@ -26,4 +87,17 @@ pub Ships is row_ids.Table {
   fn column() -> row_ids.Column { Ships.whole().ids_in("id") }
 }
 
-pub fn ships_to_manage(_: SignedIn<Text>) -> sql.Writable<Ships, sql.Everyone> { Ships.rows() }
+pub fn User.accounts_to_manage(self) -> sql.Writable<Accounts, sql.Everyone> {
+  @must_have(:manage_fleet)
+  Accounts.rows()
+}
+
+pub fn User.ships_to_manage(self) -> sql.Writable<Ships, sql.Everyone> {
+  @must_have(:manage_fleet)
+  Ships.rows()
+}
+
+pub fn User.ships(self) -> sql.Rows<Ships> {
+  own = @ship_id else return Ships.rows().read_only()
+  Ships.rows().where("id = {own}").read_only()
+}

@@ -14,5 +14,18 @@ pub Migrations is db.Schema {
       "create_ship",
       "create table ship (id bigserial primary key, name text not null unique)",
     ),
+    db.step(
+      "create_account",
+      """
+        create table account (
+          id bigserial primary key,
+          name text not null,
+          role text not null,
+          ship_id bigint references ship,
+          token_hash bytea unique,
+          check ((role in ('storekeeper', 'crew')) = (ship_id is not null)));
+        insert into account (name, role) values ('admin', 'admin')
+        """,
+    ),
   ]
 }
