@@ -1,0 +1,124 @@
+// The two ways to get goods to a call, which are to buy them in its port, or to forward them there.
+import time { Date }
+import ./loading { Call, Goods, Quantity, can_load, meet_by, midnight_after }
+
+pub type Hours = Int where 0 <= it <= 8_760  // a year
+pub type Days = Int where 0 <= it <= 36_500
+
+// What the planner needs to know of an order.
+pub data Order { id: Int, item_id: Int, units_per_pallet: Quantity, runs_out_on: Date }
+
+// A supplier's terms for an item. The shelf life counts from the day of delivery.
+pub data Offer { supplier_id: Int, lead_hours: Hours, shelf_life_days: Days }
+
+pub data Catalog {
+  offers: Map<(Int, Int), List<Offer>> = Map(),   // by item and port
+  transit_hours: Map<(Int, Int), Hours> = Map(),  // by the ports at a lane's start and end
+}
+
+// A proposal waits for a buyer, and lapses at the time that it holds.
+pub type Step = to_buy(Moment) | to_forward(Moment) | placed
+
+// Goods that are planned for a call, as they'll be at its port.
+pub data Booking { call_id: Int, goods: Goods, step: Step }
+
+pub fn Step.act_by(self) -> Moment? {
+  match self {
+    :to_buy(time) | :to_forward(time) => time
+    :placed => none
+  }
+}
+
+// The call can load the goods before the ship's stock runs out.
+pub spec fn serves(call: Call, goods: Goods, order: Order) -> Bool {
+  can_load(call, goods) and meet_by(call, goods, order.runs_out_on)
+}
+
+fn deadline(call: Call, order: Order) -> Moment {
+  min(call.departs_at, midnight_after(order.runs_out_on))
+}
+
+fn is_usable(call: Call, goods: Goods, order: Order) -> Bool {
+  call.obstacle(goods) is none and call.is_in_time(goods, order.runs_out_on)
+}
+
+// Proposes to buy from a supplier in the call's port, who delivers once the ship is in.
+pub fn purchase(offer: Offer, call_id: Int, call: Call, order: Order, now: Moment) -> Booking? {
+  claim if result is some(booking) {
+    booking.call_id == call_id
+      and serves(call, booking.goods, order)
+      and booking.goods.ready_at >= now + 1h * offer.lead_hours
+  }
+
+  lead = 1h * offer.lead_hours
+  ready_at = max(now + lead, call.arrives_at)
+  expires_on = time.date(ready_at).plus_days(offer.shelf_life_days)
+    else panic("calls are before the year 3000")
+
+  goods = Goods { supplier_id: offer.supplier_id, port_id: call.port_id, ready_at, expires_on }
+  if not is_usable(call, goods, order) { return none }
+  Booking { call_id, goods, step: :to_buy(deadline(call, order) - lead) }
+}
+
+// Proposes to send bought goods on to the call's port. If they're there already, a buyer has
+// nothing to arrange.
+pub fn Catalog.freight(
+  self,
+  ashore: Goods,
+  call_id: Int,
+  call: Call,
+  order: Order,
+  now: Moment,
+) -> Booking? {
+  claim if result is some(booking) {
+    booking.call_id == call_id and serves(call, booking.goods, order)
+  }
+
+  // Goods leave neither in the past nor before they're ready, and don't get fresher on the way.
+  claim if result is some(booking) {
+    booking.goods.expires_on == ashore.expires_on
+      and booking.goods.ready_at >= max(now, ashore.ready_at)
+  }
+
+  claim if result is some(booking) and ashore.port_id != call.port_id {
+    @transit_hours.get((ashore.port_id, call.port_id)) is some(hours)
+      and booking.goods.ready_at >= max(now, ashore.ready_at) + 1h * hours
+  }
+
+  is_there = ashore.port_id == call.port_id
+  transit = if is_there {
+    0s
+  } else {
+    1h * (try @transit_hours.get((ashore.port_id, call.port_id)))
+  }
+
+  goods = Goods { ..ashore, port_id: call.port_id, ready_at: max(now, ashore.ready_at) + transit }
+  if not is_usable(call, goods, order) { return none }
+
+  step: Step = if is_there { :placed } else { :to_forward(deadline(call, order) - transit) }
+  Booking { call_id, goods, step }
+}
+
+// Every way to get an order's goods to one call. `ashore` is any that are already bought.
+pub fn Catalog.ways(
+  self,
+  ashore: Goods?,
+  call_id: Int,
+  call: Call,
+  order: Order,
+  now: Moment,
+) -> List<Booking> {
+  claim every way in result { way.call_id == call_id and serves(call, way.goods, order) }
+
+  var ways = List<Booking>()
+  if ashore is some(goods) and @freight(goods, call_id, call, order, now) is some(way) {
+    ways.push(way)
+  }
+
+  offers = @offers.get((order.item_id, call.port_id)) else return ways
+  for offer in offers {
+    if purchase(offer, call_id, call, order, now) is some(way) { ways.push(way) }
+  }
+
+  ways
+}
