@@ -1,0 +1,155 @@
+// Decides which call each of a ship's open lines goes to. It works on plain values, and saves
+// nothing.
+import ./loading { Call, Cause, Goods, Pallets, Quantity, can_load, midnight_after }
+import ./sourcing { Booking, Catalog, Order, serves }
+
+// An open line, which is some of an order's goods that haven't come aboard. If it has no booking,
+// it's a shortage.
+pub data Line {
+  id: Int? = none,  // A line that isn't saved yet has none.
+  order: Order,
+  quantity: Quantity,
+  cause: Cause,
+  replaces: Int? = none,
+  booking: Booking? = none,
+  ashore: Goods? = none,        // Goods that were bought for it, and are stranded in a port.
+  missed_call_id: Int? = none,  // The call that delivered short, which isn't tried again.
+}
+
+pub fn Line.pallets(self) -> Int { loading.pallets(@quantity, @order.units_per_pallet) }
+
+// A new line for some of this one's goods. Those that are bought stay with it until it's placed.
+pub fn Line.successor(self, quantity: Quantity, cause: Cause, booking: Booking?) -> Line {
+  ashore: Goods? = if booking is some(new) and new.step is :placed {
+    none
+  } else if @booking is some(earlier) and earlier.step is :placed {
+    earlier.goods
+  } else {
+    @ashore
+  }
+
+  Line { ..self, id: none, quantity, cause, replaces: @id else @replaces, booking, ashore }
+}
+
+spec fn is_loadable(line: Line, calls: Map<Int, Call>) -> Bool {
+  booking = line.booking else return true
+  calls.get(booking.call_id) is some(call) and can_load(call, booking.goods)
+}
+
+spec fn pallets_for(line: Line, call_id: Int) -> Int {
+  if line.booking is some(booking) and booking.call_id == call_id {
+    line.quantity.ceil_div(line.order.units_per_pallet)
+  } else {
+    0
+  }
+}
+
+spec fn pallets_on(lines: [Line], call_id: Int) -> Int {
+  lines.sum(line => pallets_for(line, call_id))
+}
+
+spec fn units_for(line: Line, order_id: Int) -> Int {
+  if line.order.id == order_id { line.quantity } else { 0 }
+}
+
+spec fn units_of(lines: [Line], order_id: Int) -> Int {
+  lines.sum(line => units_for(line, order_id))
+}
+
+// A plan in the making. `free` has the pallets that each call can still take.
+type Plan { calls: Map<Int, Call>, free: Map<Int, Pallets>, lines: List<Line> }
+  claim every line in @lines { is_loadable(line, @calls) }
+  claim every call_id, call in @calls {
+    @free.get(call_id) is some(free) and pallets_on(@lines, call_id) + free == call.room
+  }
+
+fn Plan.new(calls: Map<Int, Call>) -> Plan {
+  claim identical(result.calls, calls) and result.lines.is_empty()
+
+  var free = Map<Int, Pallets>()
+  for call_id, call in calls { free[call_id] = call.room }
+  Plan { calls, free, lines: [] }
+}
+
+fn Plan.free_pallets(self, call_id: Int) -> Pallets {
+  @free.get(call_id) else panic("a booking is for one of the plan's calls")
+}
+
+// How many of `wanted` units of an order the call still has room for.
+fn Plan.units_that_fit(self, call_id: Int, order: Order, wanted: Int) -> Int {
+  min(wanted, @free_pallets(call_id) * order.units_per_pallet)
+}
+
+fn Plan.add(edit self, line: Line) {
+  proved require is_loadable(line, @calls)
+  proved require if line.booking is some(booking) {
+    @free.get(booking.call_id) is some(free) and line.quantity <= free * line.order.units_per_pallet
+  }
+
+  claim identical(@calls, old @calls) and @lines == old @lines + [line]
+
+  if line.booking is some(booking) {
+    @free[booking.call_id] = @free_pallets(booking.call_id) - line.pallets()
+  }
+
+  @lines.push(line)
+}
+
+// The ways to get a line's goods aboard, best first. Forwarding comes before buying again. Then
+// come goods that last until they're needed, and then the earliest call, which leaves the most
+// calls to fall back on.
+fn Plan.options(self, line: Line, catalog: Catalog, now: Moment) -> List<Booking> {
+  claim every option in result {
+    @calls.get(option.call_id) is some(call) and serves(call, option.goods, line.order)
+  }
+
+  var options = List<Booking>()
+  for call_id, call in @calls {
+    if line.missed_call_id == call_id or @free_pallets(call_id) == 0 { continue }
+    options.append(catalog.ways(line.ashore, call_id, call, line.order, now))
+  }
+
+  options.sorted_by(
+    option => (
+      option.step is :to_buy(_),
+      -min(option.goods.expires_on.day_number(), line.order.runs_out_on.day_number()),
+      @call(option.call_id).arrives_at,
+      option.goods.ready_at,
+      option.goods.supplier_id,
+    )
+  )
+}
+
+fn Plan.call(self, call_id: Int) -> Call {
+  @calls.get(call_id) else panic("a booking is for one of the plan's calls")
+}
+
+// Books as much of a line as the calls can take, and flags the rest as a shortage.
+fn Plan.cover(edit self, line: Line, catalog: Catalog, now: Moment) {
+  proved require line.booking is none
+  claim identical(@calls, old @calls)
+  claim every order_id: Int {
+    units_of(@lines, order_id) == units_of(old @lines, order_id) + units_for(line, order_id)
+  }
+
+  cause: Cause = if line.id is none { line.cause } else { :shortage_eased }
+  var left: Int = line.quantity
+  for option in @options(line, catalog, now) {
+    invariant identical(@calls, old @calls) and 0 <= left <= line.quantity
+    invariant every order_id: Int {
+      units_of(@lines, order_id) + (if order_id == line.order.id { left } else { 0 })
+        == units_of(old @lines, order_id) + units_for(line, order_id)
+    }
+
+    quantity = @units_that_fit(option.call_id, line.order, left)
+    if quantity == 0 { continue }
+    @add(line.successor(quantity, cause, option))
+    left -= quantity
+  }
+
+  if left == line.quantity {
+    @add(line)
+  } else if left > 0 {
+    @add(line.successor(left, cause, none))
+  }
+}

@@ -1,0 +1,73 @@
+import ./march { at, on }
+import ./sourcing { Offer }
+
+// The ship calls at port 1 on the 3rd, at port 2 on the 5th and at port 3 on the 7th. Each call has
+// its port's number, as does that port's supplier.
+fn itinerary(room: Pallets = 10) -> Map<Int, Call> {
+  Map.of([1, 2, 3], port_id => {
+    day = 1 + 2 * port_id
+    (
+      port_id,
+      Call { port_id, arrives_at: at(day, 8), departs_at: at(day, 18), is_skipped: false, room },
+    )
+  })
+}
+
+fn sold_in(ports: [Int], shelf_life_days: sourcing.Days = 20) -> Catalog {
+  offers = Map.of(ports, port_id => {
+    offers: List<Offer> = [Offer { supplier_id: port_id, lead_hours: 24, shelf_life_days }]
+    ((1, port_id), offers)
+  })
+
+  Catalog { offers, transit_hours: Map.of_pairs([((1, 3), 48)]) }
+}
+
+fn ordered(quantity: Quantity, runs_out_day: Int = 9, id: Int = 1) -> Line {
+  order = Order { id, item_id: 1, units_per_pallet: 10, runs_out_on: on(runs_out_day) }
+  Line { order, quantity, cause: :ordered }
+}
+
+fn summary(lines: [Line]) -> Text {
+  lines
+    .map(line => {
+      booking = line.booking else return "{line.quantity} short"
+      match booking.step {
+        :to_buy(_) => "buy {line.quantity} at {booking.call_id}"
+        :to_forward(_) => "forward {line.quantity} to {booking.call_id}"
+        :placed => "load {line.quantity} at {booking.call_id}"
+      }
+    })
+    .join(", ")
+}
+
+fn covering(line: Line, catalog: Catalog) -> Text {
+  var plan = Plan(itinerary())
+  plan.cover(line, catalog, at(1, 9))
+  summary(plan.lines)
+}
+
+test "an order goes to the earliest call that can supply it" {
+  expect covering(ordered(95), sold_in([1, 2, 3])) == "buy 95 at 1"
+  expect covering(ordered(95), sold_in([2, 3])) == "buy 95 at 2"
+  expect covering(ordered(95), sold_in([])) == "95 short"
+}
+
+test "goods that would spoil before they're needed are bought at a later call" {
+  expect covering(ordered(5), sold_in([1, 2, 3], shelf_life_days: 4)) == "buy 5 at 2"
+  expect covering(ordered(5), sold_in([1, 2, 3], shelf_life_days: 1)) == "buy 5 at 3"
+}
+
+test "what doesn't fit goes to the next call, and is short once the stock would have run out" {
+  expect covering(ordered(205), sold_in([1, 2, 3])) == "buy 100 at 1, buy 100 at 2, buy 5 at 3"
+  expect covering(ordered(205, 6), sold_in([1, 2, 3])) == "buy 100 at 1, buy 100 at 2, 5 short"
+}
+
+test "stranded goods are forwarded if they last, and otherwise bought again" {
+  goods = Goods { supplier_id: 1, port_id: 1, ready_at: at(3, 8), expires_on: on(7) }
+  line = Line { ..ordered(30), ashore: goods, missed_call_id: 1 }
+  expect covering(line, sold_in([1, 2, 3])) == "forward 30 to 3"
+
+  stale = Line { ..line, ashore: Goods { ..goods, expires_on: on(6) } }
+  expect covering(stale, sold_in([1, 2, 3])) == "buy 30 at 2"
+  expect covering(stale, sold_in([1])) == "30 short"
+}
