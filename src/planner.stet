@@ -153,3 +153,85 @@ fn Plan.cover(edit self, line: Line, catalog: Catalog, now: Moment) {
     @add(line.successor(left, cause, none))
   }
 }
+
+// Returns why a booking no longer holds, apart from a lack of room, or none if it still does.
+fn lapse(line: Line, booking: Booking, call: Call, catalog: Catalog, now: Moment) -> Cause? {
+  claim if result is none { can_load(call, booking.goods) }
+
+  if call.obstacle(booking.goods) is some(cause) { return cause }
+
+  // Once the ship is in, bought goods may be aboard already, so they wait for the crew's receipt.
+  if booking.step is :placed and call.arrives_at <= now { return none }
+  if not call.is_in_time(booking.goods, line.order.runs_out_on) { return :after_run_out }
+
+  act_by = booking.step.act_by() else return none
+  is_still_offered = catalog.ways(line.ashore, booking.call_id, call, line.order, now).any(way => {
+    way.goods.supplier_id == booking.goods.supplier_id
+      and (way.step is :to_buy(_)) == (booking.step is :to_buy(_))
+      and way.step.act_by() is some(latest)
+      and latest >= act_by
+  })
+
+  if now < act_by and is_still_offered { none } else { :not_placed }
+}
+
+// Keeps as much of a line's booking as still holds, and returns the goods that need another.
+fn Plan.keep(edit self, line: Line, catalog: Catalog, now: Moment) -> Line? {
+  claim identical(@calls, old @calls)
+  claim if result is some(rest) { rest.booking is none }
+  claim every order_id: Int {
+    units_of(@lines, order_id) + (if result is some(rest) { units_for(rest, order_id) } else { 0 })
+      == units_of(old @lines, order_id) + units_for(line, order_id)
+  }
+
+  booking = line.booking else return line
+  if lapse(line, booking, @call(booking.call_id), catalog, now) is some(cause) {
+    return line.successor(line.quantity, cause, none)
+  }
+
+  fitting = @units_that_fit(booking.call_id, line.order, line.quantity)
+  if fitting == line.quantity {
+    @add(line)
+    return none
+  }
+
+  if fitting > 0 { @add(line.successor(fitting, :over_limit, booking)) }
+  line.successor(line.quantity - fitting, :over_limit, none)
+}
+
+fn Line.urgency(self) -> (Int, Int) { (@order.runs_out_on.day_number(), @order.id) }
+
+// Takes all of a ship's open lines, and returns them as they should now be. A line that comes back
+// with its id is unchanged. Any other has been replaced, by the new lines that name it.
+pub fn replan(lines: [Line], calls: Map<Int, Call>, catalog: Catalog, now: Moment) -> List<Line> {
+  claim every line in result { is_loadable(line, calls) }
+  claim every call_id, call in calls { pallets_on(result, call_id) <= call.room }
+  claim every order_id: Int { units_of(result, order_id) == units_of(lines, order_id) }
+
+  var plan = Plan(calls), waiting = List<Line>()
+
+  // If a call is over its limit, goods that are already bought are the last to come off it.
+  ranked = lines.sorted_by(line => (line.booking?.step != :placed, line.urgency()))
+  for at, line in ranked {
+    invariant identical(plan.calls, calls) and every each in waiting { each.booking is none }
+    invariant every order_id: Int {
+      units_of(plan.lines, order_id) + units_of(waiting, order_id)
+        == units_of(ranked[..at], order_id)
+    }
+
+    if plan.keep(line, catalog, now) is some(rest) { waiting.push(rest) }
+  }
+
+  waiting.sort_by(line => line.urgency())
+  for at, line in waiting {
+    invariant identical(plan.calls, calls)
+    invariant every order_id: Int {
+      units_of(plan.lines, order_id) + units_of(waiting[at..], order_id)
+        == units_of(lines, order_id)
+    }
+
+    plan.cover(line, catalog, now)
+  }
+
+  take plan.lines
+}

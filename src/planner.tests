@@ -71,3 +71,67 @@ test "stranded goods are forwarded if they last, and otherwise bought again" {
   expect covering(stale, sold_in([1, 2, 3])) == "buy 30 at 2"
   expect covering(stale, sold_in([1])) == "30 short"
 }
+
+// A saved line that's planned for the first call, as it would be on the 1st.
+fn proposed(quantity: Quantity, runs_out_day: Int = 9, id: Int = 1) -> Line {
+  [line] = replan([ordered(quantity, runs_out_day, id)], itinerary(), sold_in([1]), at(1, 9))
+    else panic("the first call has room")
+
+  Line { ..line, id }
+}
+
+fn bought(line: Line) -> Line {
+  Line { ..line, booking: line.booking.map(booking => Booking { ..booking, step: :placed }) }
+}
+
+fn with_first_call(change: fn(edit Call)) -> Map<Int, Call> {
+  var calls = itinerary()
+  change(edit calls[1])
+  calls
+}
+
+test "a line that still holds is left as it is, and so is a shortage that nothing can ease" {
+  lines = [bought(proposed(30)), proposed(30, id: 2), Line { ..ordered(5, 2, id: 3), id: 3 }]
+  expect replan(lines, itinerary(), sold_in([1, 2, 3]), at(2, 9)) == lines[..]
+}
+
+test "when a call is skipped, bought goods are forwarded and the others are bought later" {
+  calls = with_first_call(call => call.is_skipped = true)
+  lines = replan([bought(proposed(30)), proposed(20, id: 2)], calls, sold_in([2, 3]), at(2, 9))
+  expect summary(lines) == "forward 30 to 3, buy 20 at 2"
+  expect lines[0].replaces == 1 and lines[1].replaces == 2
+  expect lines.all(line => line.id is none and line.cause == :call_skipped)
+}
+
+test "a proposal lapses at its deadline, or when its offer is withdrawn" {
+  lines = [proposed(30)]
+  expect summary(replan(lines, itinerary(), sold_in([1, 2]), at(2, 18) - 1s)) == "buy 30 at 1"
+  expect summary(replan(lines, itinerary(), sold_in([1, 2]), at(2, 18))) == "buy 30 at 2"
+  expect summary(replan(lines, itinerary(), sold_in([2]), at(1, 9))) == "buy 30 at 2"
+}
+
+test "bought goods wait for their receipt, however long after the call" {
+  lines = [bought(proposed(30))]
+  expect replan(lines, itinerary(), sold_in([1, 2, 3]), at(30, 0)) == lines[..]
+}
+
+test "a lower limit takes off only what it must, and bought goods last" {
+  calls = with_first_call(call => call.room = 4)
+  lines = [proposed(20, runs_out_day: 6), bought(proposed(55, id: 2))]
+  expect summary(replan(lines, calls, sold_in([1, 2]), at(1, 9)))
+    == "load 40 at 1, buy 20 at 2, forward 15 to 3"
+}
+
+test "the order that runs out first gets the room, but takes none that's given out" {
+  (urgent, other) = (ordered(100, 4, id: 2), ordered(100))
+  expect replan([other, urgent], itinerary(), sold_in([1]), at(1, 9))[0].order.id == 2
+
+  lines = replan([proposed(100), urgent], itinerary(), sold_in([1]), at(1, 9))
+  expect summary(lines) == "buy 100 at 1, 100 short" and lines[0].id == 1
+}
+
+test "a shortage is replaced once a call can take some of it" {
+  lines = replan([Line { ..ordered(130), id: 8 }], itinerary(), sold_in([2]), at(1, 9))
+  expect summary(lines) == "buy 100 at 2, 30 short"
+  expect lines.all(line => line.replaces == 8 and line.cause == :shortage_eased)
+}
