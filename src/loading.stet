@@ -6,14 +6,11 @@ import time { Date }
 pub type Quantity = Int where 1 <= it <= 1_000_000  // in an item's own units, such as cases
 pub type Pallets = Int where 0 <= it <= 100_000
 
+// This keeps every time and date that's worked out from one inside the calendar.
+pub type Time = Moment where 0 <= it.seconds() < 32_503_680_000, "must be in the years 1970 to 2999"
+
 // `room` is the call's loading limit, less the pallets that have already come aboard.
-pub data Call {
-  port_id: Int,
-  arrives_at: Moment,
-  departs_at: Moment,
-  is_skipped: Bool,
-  room: Pallets,
-}
+pub data Call { port_id: Int, arrives_at: Time, departs_at: Time, is_skipped: Bool, room: Pallets }
 
 pub Call is Row
 

@@ -1,7 +1,7 @@
 // Decides which call each of a ship's open lines goes to. It works on plain values, and saves
 // nothing.
 import ./loading { Call, Cause, Goods, Pallets, Quantity, can_load, midnight_after }
-import ./sourcing { Booking, Catalog, Order, serves }
+import ./sourcing { Booking, Catalog, Order, can_supply, serves }
 
 // An open line, which is some of an order's goods that haven't come aboard. If it has no booking,
 // it's a shortage.
@@ -56,12 +56,25 @@ spec fn units_of(lines: [Line], order_id: Int) -> Int {
   lines.sum(line => units_for(line, order_id))
 }
 
+spec fn could_take(call_id: Int, call: Call, line: Line, catalog: Catalog, now: Moment) -> Bool {
+  line.missed_call_id != call_id and can_supply(catalog, line.ashore, call, line.order, now)
+}
+
 // A plan in the making. `free` has the pallets that each call can still take.
 type Plan { calls: Map<Int, Call>, free: Map<Int, Pallets>, lines: List<Line> }
   claim every line in @lines { is_loadable(line, @calls) }
   claim every call_id, call in @calls {
     @free.get(call_id) is some(free) and pallets_on(@lines, call_id) + free == call.room
   }
+
+// Every call that could take some of a shortage is full.
+spec fn Plan.has_no_needless_shortage(self, catalog: Catalog, now: Moment) -> Bool {
+  every line in @lines {
+    line.booking is not none or every call_id, call in @calls {
+      if could_take(call_id, call, line, catalog, now) { @free.get(call_id) == 0 }
+    }
+  }
+}
 
 fn Plan.new(calls: Map<Int, Call>) -> Plan {
   claim identical(result.calls, calls) and result.lines.is_empty()
@@ -87,6 +100,9 @@ fn Plan.add(edit self, line: Line) {
   }
 
   claim identical(@calls, old @calls) and @lines == old @lines + [line]
+  claim every call_id: Int {
+    if (old @free).get(call_id) == 0 { @free.get(call_id) == 0 }
+  }
 
   if line.booking is some(booking) {
     @free[booking.call_id] = @free_pallets(booking.call_id) - line.pallets()
@@ -101,6 +117,12 @@ fn Plan.add(edit self, line: Line) {
 fn Plan.options(self, line: Line, catalog: Catalog, now: Moment) -> List<Booking> {
   claim every option in result {
     @calls.get(option.call_id) is some(call) and serves(call, option.goods, line.order)
+  }
+
+  claim every call_id, call in @calls {
+    if could_take(call_id, call, line, catalog, now) and @free.get(call_id) != 0 {
+      any option in result { option.call_id == call_id }
+    }
   }
 
   var options = List<Booking>()
@@ -126,7 +148,8 @@ fn Plan.call(self, call_id: Int) -> Call {
 
 // Books as much of a line as the calls can take, and flags the rest as a shortage.
 fn Plan.cover(edit self, line: Line, catalog: Catalog, now: Moment) {
-  proved require line.booking is none
+  proved require line.booking is none and @has_no_needless_shortage(catalog, now)
+  claim @has_no_needless_shortage(catalog, now)
   claim identical(@calls, old @calls)
   claim every order_id: Int {
     units_of(@lines, order_id) == units_of(old @lines, order_id) + units_for(line, order_id)
@@ -134,7 +157,14 @@ fn Plan.cover(edit self, line: Line, catalog: Catalog, now: Moment) {
 
   cause: Cause = if line.id is none { line.cause } else { :shortage_eased }
   var left: Int = line.quantity
-  for option in @options(line, catalog, now) {
+  options = @options(line, catalog, now)
+  for at, option in options {
+    invariant @has_no_needless_shortage(catalog, now)
+    invariant every call_id: Int {
+      if (old @free).get(call_id) == 0 { @free.get(call_id) == 0 }
+    }
+
+    invariant left == 0 or every tried in options[..at] { @free.get(tried.call_id) == 0 }
     invariant identical(@calls, old @calls) and 0 <= left <= line.quantity
     invariant every order_id: Int {
       units_of(@lines, order_id) + (if order_id == line.order.id { left } else { 0 })
@@ -179,6 +209,7 @@ fn lapse(line: Line, booking: Booking, call: Call, catalog: Catalog, now: Moment
 fn Plan.keep(edit self, line: Line, catalog: Catalog, now: Moment) -> Line? {
   claim identical(@calls, old @calls)
   claim if result is some(rest) { rest.booking is none }
+  claim every each in @lines { each.booking is not none or (old @lines).has(each) }
   claim every order_id: Int {
     units_of(@lines, order_id) + (if result is some(rest) { units_for(rest, order_id) } else { 0 })
       == units_of(old @lines, order_id) + units_for(line, order_id)
@@ -208,12 +239,20 @@ pub fn replan(lines: [Line], calls: Map<Int, Call>, catalog: Catalog, now: Momen
   claim every call_id, call in calls { pallets_on(result, call_id) <= call.room }
   claim every order_id: Int { units_of(result, order_id) == units_of(lines, order_id) }
 
+  // A line is short only if every call that could have taken it is full.
+  claim every line in result {
+    line.booking is not none or every call_id, call in calls {
+      if could_take(call_id, call, line, catalog, now) { pallets_on(result, call_id) == call.room }
+    }
+  }
+
   var plan = Plan(calls), waiting = List<Line>()
 
   // If a call is over its limit, goods that are already bought are the last to come off it.
   ranked = lines.sorted_by(line => (line.booking?.step != :placed, line.urgency()))
   for at, line in ranked {
     invariant identical(plan.calls, calls) and every each in waiting { each.booking is none }
+    invariant every each in plan.lines { each.booking is not none }
     invariant every order_id: Int {
       units_of(plan.lines, order_id) + units_of(waiting, order_id)
         == units_of(ranked[..at], order_id)
@@ -224,7 +263,7 @@ pub fn replan(lines: [Line], calls: Map<Int, Call>, catalog: Catalog, now: Momen
 
   waiting.sort_by(line => line.urgency())
   for at, line in waiting {
-    invariant identical(plan.calls, calls)
+    invariant identical(plan.calls, calls) and plan.has_no_needless_shortage(catalog, now)
     invariant every order_id: Int {
       units_of(plan.lines, order_id) + units_of(waiting[at..], order_id)
         == units_of(lines, order_id)

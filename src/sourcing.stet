@@ -34,6 +34,43 @@ pub spec fn serves(call: Call, goods: Goods, order: Order) -> Bool {
   can_load(call, goods) and meet_by(call, goods, order.runs_out_on)
 }
 
+spec fn day_of(moment: Moment) -> Int { moment.micros().floor_div(86_400_000_000) }
+
+// Goods that are in the call's port from `ready_at`, and last through `last_day`, would do.
+spec fn would_do(call: Call, order: Order, ready_at: Moment, last_day: Int) -> Bool {
+  not call.is_skipped
+    and ready_at < call.departs_at
+    and day_of(call.departs_at) <= last_day
+    and day_of(max(ready_at, call.arrives_at)) <= order.runs_out_on.day_number()
+}
+
+spec fn can_buy(offer: Offer, call: Call, order: Order, now: Moment) -> Bool {
+  ready_at = max(now + 1h * offer.lead_hours, call.arrives_at)
+  would_do(call, order, ready_at, day_of(ready_at) + offer.shelf_life_days)
+}
+
+spec fn can_forward(catalog: Catalog, goods: Goods, call: Call, order: Order, now: Moment) -> Bool {
+  (leaves_at, last_day) = (max(now, goods.ready_at), goods.expires_on.day_number())
+  if goods.port_id == call.port_id { return would_do(call, order, leaves_at, last_day) }
+
+  catalog.transit_hours.get((goods.port_id, call.port_id)) is some(hours)
+    and would_do(call, order, leaves_at + 1h * hours, last_day)
+}
+
+// There's some way to get an order's goods to this call in time, if it has room.
+pub spec fn can_supply(
+  catalog: Catalog,
+  ashore: Goods?,
+  call: Call,
+  order: Order,
+  now: Moment,
+) -> Bool {
+  if ashore is some(goods) and can_forward(catalog, goods, call, order, now) { return true }
+
+  catalog.offers.get((order.item_id, call.port_id)) is some(offers)
+    and any offer in offers { can_buy(offer, call, order, now) }
+}
+
 fn deadline(call: Call, order: Order) -> Moment {
   min(call.departs_at, midnight_after(order.runs_out_on))
 }
@@ -44,6 +81,7 @@ fn is_usable(call: Call, goods: Goods, order: Order) -> Bool {
 
 // Proposes to buy from a supplier in the call's port, who delivers once the ship is in.
 pub fn purchase(offer: Offer, call_id: Int, call: Call, order: Order, now: Moment) -> Booking? {
+  claim (result is not none) == can_buy(offer, call, order, now)
   claim if result is some(booking) {
     booking.call_id == call_id
       and serves(call, booking.goods, order)
@@ -70,6 +108,7 @@ pub fn Catalog.freight(
   order: Order,
   now: Moment,
 ) -> Booking? {
+  claim (result is not none) == can_forward(self, ashore, call, order, now)
   claim if result is some(booking) {
     booking.call_id == call_id and serves(call, booking.goods, order)
   }
@@ -108,6 +147,7 @@ pub fn Catalog.ways(
   order: Order,
   now: Moment,
 ) -> List<Booking> {
+  claim if can_supply(self, ashore, call, order, now) { not result.is_empty() }
   claim every way in result { way.call_id == call_id and serves(call, way.goods, order) }
 
   var ways = List<Booking>()
@@ -116,7 +156,13 @@ pub fn Catalog.ways(
   }
 
   offers = @offers.get((order.item_id, call.port_id)) else return ways
-  for offer in offers {
+  for at, offer in offers {
+    invariant every way in ways { way.call_id == call_id and serves(call, way.goods, order) }
+    invariant if ways.is_empty() {
+      not (ashore is some(goods) and can_forward(self, goods, call, order, now))
+        and every earlier in offers[..at] { not can_buy(earlier, call, order, now) }
+    }
+
     if purchase(offer, call_id, call, order, now) is some(way) { ways.push(way) }
   }
 
