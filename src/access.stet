@@ -11,6 +11,8 @@ import server/row_ids
 import server/tables
 import server/verbs
 
+pub type Table<T> = sql.Writable<T, sql.Everyone>
+
 // ## Roles
 
 // A storekeeper or a member of the crew belongs to one ship. The others work ashore.
@@ -87,12 +89,12 @@ pub Ships is row_ids.Table {
   fn column() -> row_ids.Column { Ships.whole().ids_in("id") }
 }
 
-pub fn User.accounts_to_manage(self) -> sql.Writable<Accounts, sql.Everyone> {
+pub fn User.accounts_to_manage(self) -> Table<Accounts> {
   @must_have(:manage_fleet)
   Accounts.rows()
 }
 
-pub fn User.ships_to_manage(self) -> sql.Writable<Ships, sql.Everyone> {
+pub fn User.ships_to_manage(self) -> Table<Ships> {
   @must_have(:manage_fleet)
   Ships.rows()
 }
@@ -101,3 +103,56 @@ pub fn User.ships(self) -> sql.Rows<Ships> {
   own = @ship_id else return Ships.rows().read_only()
   Ships.rows().where("id = {own}").read_only()
 }
+
+// ## The catalog
+// Everyone who's signed in may read it.
+
+pub type Ports {}
+Ports is tables.Shared { name = "port" }
+
+pub type Items {}
+Items is tables.Shared { name = "item" }
+
+pub type Suppliers {}
+Suppliers is tables.Shared { name = "supplier" }
+
+pub type Offers {}
+Offers is tables.Shared { name = "offer" }
+
+pub type Lanes {}
+Lanes is tables.Shared { name = "lane" }
+
+pub Ports is row_ids.Table {
+  Key = Int
+  fn column() -> row_ids.Column { Ports.whole().ids_in("id") }
+}
+
+pub Items is row_ids.Table {
+  Key = Int
+  fn column() -> row_ids.Column { Items.whole().ids_in("id") }
+}
+
+pub Suppliers is row_ids.Table {
+  Key = Int
+  fn column() -> row_ids.Column { Suppliers.whole().ids_in("id") }
+}
+
+pub fn ports() -> sql.Rows<Ports> { Ports.rows().read_only() }
+pub fn items() -> sql.Rows<Items> { Items.rows().read_only() }
+pub fn suppliers() -> sql.Rows<Suppliers> { Suppliers.rows().read_only() }
+pub fn offers() -> sql.Rows<Offers> { Offers.rows().read_only() }
+pub fn lanes() -> sql.Rows<Lanes> { Lanes.rows().read_only() }
+
+// Permission to change the catalog.
+pub check CatalogKeeper {}
+
+pub fn User.keeping_catalog(self) -> CatalogKeeper {
+  @must_have(:keep_catalog)
+  CatalogKeeper {}
+}
+
+pub fn CatalogKeeper.ports(self) -> Table<Ports> { Ports.rows() }
+pub fn CatalogKeeper.items(self) -> Table<Items> { Items.rows() }
+pub fn CatalogKeeper.suppliers(self) -> Table<Suppliers> { Suppliers.rows() }
+pub fn CatalogKeeper.offers(self) -> Table<Offers> { Offers.rows() }
+pub fn CatalogKeeper.lanes(self) -> Table<Lanes> { Lanes.rows() }

@@ -27,5 +27,31 @@ pub Migrations is db.Schema {
         insert into account (name, role) values ('admin', 'admin')
         """,
     ),
+    db.step(
+      "create_catalog",
+      """
+        create table port (id bigserial primary key, name text not null unique);
+        create table item (
+          id bigserial primary key,
+          name text not null unique,
+          units_per_pallet bigint not null check (units_per_pallet > 0));
+        create table supplier (
+          id bigserial primary key,
+          port_id bigint not null references port,
+          name text not null,
+          unique (port_id, name));
+        create table offer (
+          item_id bigint not null references item,
+          supplier_id bigint not null references supplier,
+          lead_hours bigint not null check (lead_hours >= 0),
+          shelf_life_days bigint not null check (shelf_life_days >= 0),
+          primary key (item_id, supplier_id));
+        create table lane (
+          from_port_id bigint not null references port,
+          to_port_id bigint not null references port,
+          transit_hours bigint not null check (transit_hours >= 0),
+          primary key (from_port_id, to_port_id))
+        """,
+    ),
   ]
 }

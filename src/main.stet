@@ -11,12 +11,14 @@ import server/db { Db }
 import server/http
 import ./access
 import ./database
+import ./catalog
 import ./accounts
 import ./ships
 
 fn add_routes(edit router: http.Router<Text>) {
   ships.add_routes(edit router)
   accounts.add_routes(edit router)
+  catalog.add_routes(edit router)
   router.health("/healthz", () => true)
 }
 

@@ -35,3 +35,19 @@ pub fn new_user(name: Str, role: Str, ship_id: Int? = none) -> TestClient {
 
 // A reply's status and error code, such as "409 name_taken".
 pub fn refusal(reply: Reply) -> Text { "{reply.status()} {reply.text_at("code")}" }
+
+// Adds item 1, which is milk at 10 units a pallet, and ports 1 to 3. Each has a supplier of the
+// same number, whose milk takes a day to order and keeps for 20. Freight takes two days from port 1
+// to 3.
+pub fn stock_catalog(buyer: TestClient) {
+  expect buyer.post("/items", `{"name":"Milk","units_per_pallet":10}`).status() == 201
+  for name in ["Palma", "Marseille", "Genoa"] {
+    id = buyer.post("/ports", json.object().put("name", name).finish()).int_at("id")
+    supplier = json.object().put("name", "{name} Dairy").put("port_id", id).finish()
+    expect buyer.post("/suppliers", supplier).int_at("id") == id
+    terms = `{"lead_hours":24,"shelf_life_days":20}`
+    expect buyer.put("/suppliers/{id}/offers/1", terms).status() == 204
+  }
+
+  expect buyer.put("/lanes/1/3", `{"transit_hours":48}`).status() == 204
+}

@@ -1,5 +1,4 @@
 // The fleet.
-import error
 import json { Json }
 import sql { Row }
 import server/db { Page, Tx }
@@ -7,7 +6,7 @@ import server/http { Created }
 import server/row_ids { Id }
 import server/verbs { Verbs }
 import ./access { Ships, User }
-import ./fields { Name, Paging }
+import ./fields { Name, Paging, name_taken }
 
 pub fn add_routes(edit router: http.Router<Text>) {
   router.query("GET /ships", list_ships)
@@ -27,5 +26,5 @@ fn add_ship(user: User, edit tx: Tx, new: NewShip) -> Created<Ship> {
     on conflict (name) do nothing returning *
     """)
 
-  Created(added else fail error.conflict("Another ship has that name.", code: "name_taken"))
+  Created(added else fail name_taken())
 }
