@@ -156,3 +156,28 @@ pub fn CatalogKeeper.items(self) -> Table<Items> { Items.rows() }
 pub fn CatalogKeeper.suppliers(self) -> Table<Suppliers> { Suppliers.rows() }
 pub fn CatalogKeeper.offers(self) -> Table<Offers> { Offers.rows() }
 pub fn CatalogKeeper.lanes(self) -> Table<Lanes> { Lanes.rows() }
+
+// ## A ship's supplies
+
+pub type Calls {}
+
+Calls is tables.Shared {
+  name = "port_call"
+  fixed = ["ship_id", "port_id"]
+}
+
+pub fn User.calls(self) -> sql.Rows<Calls> {
+  own = @ship_id else return Calls.rows().read_only()
+  Calls.rows().where("ship_id = {own}").read_only()
+}
+
+// Permission to change one ship's supplies.
+pub check ShipScope { pub readonly ship_id: Int }
+
+// Another ship gets 404, as if it didn't exist.
+pub fn User.working_on(self, edit tx: Tx, ship_id: Int, duty: Duty) -> ShipScope {
+  @must_have(duty)
+  ShipScope { ship_id: error.found(tx.one<Int>("select id from {@ships()} where id = {ship_id}")) }
+}
+
+pub fn ShipScope.calls(self) -> Table<Calls> { Calls.rows().restrict_to("ship_id = {@ship_id}") }

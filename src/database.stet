@@ -1,6 +1,16 @@
 // The tables, and the rules that the database checks before each commit.
 import server/db
+import server/db_rules
 import server/idempotency_sql
+
+const is_only_call_then: Literal = """
+  new.is_skipped or not exists (
+    select 1 from port_call other
+    where other.ship_id = new.ship_id and other.id <> new.id and not other.is_skipped
+      and other.arrives_at < new.departs_at and other.departs_at > new.arrives_at)
+  """
+
+const calls_overlap: Literal = "The ship has another call at that time."
 
 pub type Migrations {}
 
@@ -53,5 +63,22 @@ pub Migrations is db.Schema {
           primary key (from_port_id, to_port_id))
         """,
     ),
+    db.step(
+      "create_port_call",
+      """
+        create table port_call (
+          id bigserial primary key,
+          ship_id bigint not null references ship,
+          port_id bigint not null references port,
+          arrives_at timestamptz not null,
+          departs_at timestamptz not null check (departs_at > arrives_at),
+          pallet_limit bigint not null check (pallet_limit >= 0),
+          is_skipped boolean not null default false,
+          unique (ship_id, id));
+        create index call_by_departure on port_call (ship_id, departs_at)
+        """,
+    ),
+    db_rules.on_insert("new_call_has_no_overlap", "port_call", is_only_call_then, calls_overlap),
+    db_rules.on_update("moved_call_has_no_overlap", "port_call", is_only_call_then, calls_overlap),
   ]
 }

@@ -11,6 +11,7 @@ import server/db { Db }
 import server/http
 import ./access
 import ./database
+import ./itinerary
 import ./catalog
 import ./accounts
 import ./ships
@@ -19,6 +20,7 @@ fn add_routes(edit router: http.Router<Text>) {
   ships.add_routes(edit router)
   accounts.add_routes(edit router)
   catalog.add_routes(edit router)
+  itinerary.add_routes(edit router)
   router.health("/healthz", () => true)
 }
 

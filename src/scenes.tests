@@ -7,6 +7,7 @@ import server/scenarios { Reply, TestClient, as_user }
 import server/test_db
 import ./database
 import ./main
+import ./march { at }
 
 const admin_token: Str = "the admin's token for tests"
 
@@ -50,4 +51,32 @@ pub fn stock_catalog(buyer: TestClient) {
   }
 
   expect buyer.put("/lanes/1/3", `{"transit_hours":48}`).status() == 204
+}
+
+// A call from 08:00 to 18:00 on a day in March.
+pub fn call_json(port_id: Int, day: Int, pallet_limit: Int = 10) -> Text {
+  json.object()
+    .put("port_id", port_id)
+    .put("arrives_at", at(day, 8))
+    .put("departs_at", at(day, 18))
+    .put("pallet_limit", pallet_limit)
+    .finish()
+}
+
+pub data Voyage { buyer: TestClient, keeper: TestClient, crew: TestClient }
+
+// Ship 1 calls at port 1 on the 3rd, at port 2 on the 5th and at port 3 on the 7th. Each call has
+// its port's number, and takes 10 pallets.
+pub fn with_voyage(scene: fn(Voyage)) {
+  with_server(() => {
+    ship_id = new_ship("Aurora")
+    buyer = new_user("bea", "buyer")
+    stock_catalog(buyer)
+    for port_id in 1..=3 {
+      expect buyer.post("/ships/1/calls", call_json(port_id, 1 + 2 * port_id)).status() == 201
+    }
+
+    keeper = new_user("sam", "storekeeper", ship_id)
+    scene(Voyage { buyer, keeper, crew: new_user("cal", "crew", ship_id) })
+  })
 }

@@ -1,0 +1,117 @@
+// A ship's port calls, which either office adds, moves and skips.
+import error
+import json { Json }
+import sql { Row }
+import server/db { Page, Tx }
+import server/http { Created }
+import server/row
+import server/verbs { Verbs }
+import ./access { ShipScope, User }
+import ./catalog
+import ./fields { Paging }
+import ./loading { Pallets, Time }
+
+pub fn add_routes(edit router: http.Router<Text>) {
+  router.query("GET /ships/:ship_id/calls", list_calls)
+  router.change("POST /ships/:ship_id/calls", add_call)
+  router.change("PATCH /calls/:id", change_call)
+  router.change("POST /calls/:id/skip", skip_call)
+}
+
+const max_coming_calls = 500
+
+pub data PortCall {
+  id: Int,
+  ship_id: Int,
+  port_id: Int,
+  arrives_at: Time,
+  departs_at: Time,
+  pallet_limit: Pallets,
+  is_skipped: Bool,
+}
+
+pub PortCall is Json, Row
+
+fn list_calls(user: User, edit tx: Tx, ship_id: Int, paging: Paging) -> Page<PortCall> {
+  _ = error.found(tx.one<Int>("select id from {user.ships()} where id = {ship_id}"))
+  tx.page<PortCall>(user.calls().where("ship_id = {ship_id}"), "arrives_at, id", paging.page())
+}
+
+fn check_times(arrives_at: Time, departs_at: Time) {
+  error.check(arrives_at < departs_at, "A ship has to arrive before it departs.")
+}
+
+data NewCall is Json { port_id: Int, arrives_at: Time, departs_at: Time, pallet_limit: Pallets }
+
+fn add(edit tx: Tx, ship: ShipScope, new: NewCall) -> PortCall {
+  now = Clock.now()
+  check_times(new.arrives_at, new.departs_at)
+  error.check(now < new.departs_at, "A new call can't be over already.")
+  catalog.require_port(edit tx, new.port_id)
+
+  coming = row.required(
+    tx.one<Int>("select count(*) from {ship.calls()} where departs_at > {now} and not is_skipped")
+  )
+
+  if coming >= max_coming_calls {
+    fail error.conflict("A ship may have {max_coming_calls} coming calls.", code: "too_many_calls")
+  }
+
+  row.required(tx.execute_one<PortCall>("""
+    insert into {ship.calls()} (ship_id, port_id, arrives_at, departs_at, pallet_limit)
+    values ({ship.ship_id}, {new.port_id}, {new.arrives_at}, {new.departs_at}, {new.pallet_limit})
+    returning *
+    """))
+}
+
+// What's left out stays as it is.
+data CallChange is Json {
+  arrives_at: Time? = none,
+  departs_at: Time? = none,
+  pallet_limit: Pallets? = none,
+}
+
+fn change(edit tx: Tx, ship: ShipScope, call: PortCall, wanted: CallChange) -> PortCall {
+  if call.is_skipped {
+    fail error.conflict("That call is skipped.", code: "call_skipped")
+  }
+
+  changed = PortCall {
+    ..call,
+    arrives_at: wanted.arrives_at else call.arrives_at,
+    departs_at: wanted.departs_at else call.departs_at,
+    pallet_limit: wanted.pallet_limit else call.pallet_limit,
+  }
+
+  check_times(changed.arrives_at, changed.departs_at)
+  tx.save(ship.calls(), call, changed)
+  changed
+}
+
+fn skip(edit tx: Tx, ship: ShipScope, call: PortCall) -> PortCall {
+  skipped = PortCall { ..call, is_skipped: true }
+  tx.save(ship.calls(), call, skipped)
+  skipped
+}
+
+data Changed is Json { call: PortCall }
+
+fn add_call(user: User, edit tx: Tx, ship_id: Int, new: NewCall) -> Created<Changed> {
+  ship = user.working_on(edit tx, ship_id, :set_itinerary)
+  call = add(edit tx, ship, new)
+  Created(Changed { call })
+}
+
+fn change_call(user: User, edit tx: Tx, id: Int, wanted: CallChange) -> Changed {
+  found = error.found(tx.find<PortCall>(user.calls(), id))
+  ship = user.working_on(edit tx, found.ship_id, :set_itinerary)
+  call = change(edit tx, ship, found, wanted)
+  Changed { call }
+}
+
+fn skip_call(user: User, edit tx: Tx, id: Int) -> Changed {
+  found = error.found(tx.find<PortCall>(user.calls(), id))
+  ship = user.working_on(edit tx, found.ship_id, :set_itinerary)
+  call = skip(edit tx, ship, found)
+  Changed { call }
+}
