@@ -80,5 +80,54 @@ pub Migrations is db.Schema {
     ),
     db_rules.on_insert("new_call_has_no_overlap", "port_call", is_only_call_then, calls_overlap),
     db_rules.on_update("moved_call_has_no_overlap", "port_call", is_only_call_then, calls_overlap),
+    // `pallets` is the room that a line takes on its call. That's what's planned while the line is
+    // open, and afterward what came aboard.
+    db.step(
+      "create_order_and_line",
+      """
+        create table supply_order (
+          id bigserial primary key,
+          ship_id bigint not null references ship,
+          item_id bigint not null references item,
+          quantity bigint not null check (quantity > 0),
+          runs_out_on date not null,
+          unique (ship_id, id));
+        create table line (
+          id bigserial primary key,
+          ship_id bigint not null,
+          order_id bigint not null,
+          item_id bigint not null references item,
+          units_per_pallet bigint not null check (units_per_pallet > 0),
+          quantity bigint not null check (quantity > 0),
+          received bigint not null default 0 check (received between 0 and quantity),
+          cause text not null,
+          replaces bigint references line check (replaces < id),
+          status text not null,
+          call_id bigint,
+          supplier_id bigint references supplier,
+          port_id bigint references port,
+          ready_at timestamptz,
+          expires_on date,
+          act_by timestamptz,
+          ashore jsonb,
+          missed_call_id bigint references port_call,
+          is_open boolean not null generated always as
+            (status in ('to_buy', 'to_forward', 'placed', 'shortage')) stored,
+          pallets bigint not null generated always as (
+            (case when status in ('to_buy', 'to_forward', 'placed') then quantity else received end
+              + units_per_pallet - 1) / units_per_pallet) stored,
+          foreign key (ship_id, order_id) references supply_order (ship_id, id),
+          foreign key (ship_id, call_id) references port_call (ship_id, id),
+          check (num_nulls(call_id, supplier_id, port_id, ready_at, expires_on) in (0, 5)),
+          check (not is_open or (status = 'shortage') = (call_id is null)),
+          check (not is_open or (status in ('to_buy', 'to_forward')) = (act_by is not null)),
+          check (not is_open or received = 0),
+          check ((status = 'loaded') = (received = quantity)));
+        create index open_line_by_ship on line (ship_id, id) where is_open;
+        create index line_by_order on line (order_id, id);
+        create index line_by_call on line (call_id, id);
+        create index line_by_replaced on line (replaces)
+        """,
+    ),
   ]
 }

@@ -16,7 +16,7 @@ pub Call is Row
 
 // Goods that are at a port from `ready_at` on, and are good until the end of `expires_on`.
 pub data Goods { supplier_id: Int, port_id: Int, ready_at: Moment, expires_on: Date }
-pub Goods is Json
+pub Goods is Json { is_saved = true }
 
 // Why goods were planned, or planned again.
 pub type Cause =
