@@ -166,9 +166,33 @@ Calls is tables.Shared {
   fixed = ["ship_id", "port_id"]
 }
 
+pub type Orders {}
+
+Orders is tables.Shared {
+  name = "supply_order"
+  fixed = ["ship_id", "item_id", "quantity"]
+}
+
+pub type Lines {}
+
+Lines is tables.Shared {
+  name = "line"
+  fixed = ["ship_id", "order_id", "quantity", "replaces"]
+}
+
 pub fn User.calls(self) -> sql.Rows<Calls> {
   own = @ship_id else return Calls.rows().read_only()
   Calls.rows().where("ship_id = {own}").read_only()
+}
+
+pub fn User.orders(self) -> sql.Rows<Orders> {
+  own = @ship_id else return Orders.rows().read_only()
+  Orders.rows().where("ship_id = {own}").read_only()
+}
+
+pub fn User.lines(self) -> sql.Rows<Lines> {
+  own = @ship_id else return Lines.rows().read_only()
+  Lines.rows().where("ship_id = {own}").read_only()
 }
 
 // Permission to change one ship's supplies.
@@ -181,3 +205,5 @@ pub fn User.working_on(self, edit tx: Tx, ship_id: Int, duty: Duty) -> ShipScope
 }
 
 pub fn ShipScope.calls(self) -> Table<Calls> { Calls.rows().restrict_to("ship_id = {@ship_id}") }
+pub fn ShipScope.orders(self) -> Table<Orders> { Orders.rows().restrict_to("ship_id = {@ship_id}") }
+pub fn ShipScope.lines(self) -> Table<Lines> { Lines.rows().restrict_to("ship_id = {@ship_id}") }

@@ -11,6 +11,7 @@ import server/db { Db }
 import server/http
 import ./access
 import ./database
+import ./orders
 import ./itinerary
 import ./catalog
 import ./accounts
@@ -21,6 +22,7 @@ fn add_routes(edit router: http.Router<Text>) {
   accounts.add_routes(edit router)
   catalog.add_routes(edit router)
   itinerary.add_routes(edit router)
+  orders.add_routes(edit router)
   router.health("/healthz", () => true)
 }
 

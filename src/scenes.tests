@@ -7,7 +7,7 @@ import server/scenarios { Reply, TestClient, as_user }
 import server/test_db
 import ./database
 import ./main
-import ./march { at }
+import ./march { at, on }
 
 const admin_token: Str = "the admin's token for tests"
 
@@ -80,3 +80,23 @@ pub fn with_voyage(scene: fn(Voyage)) {
     scene(Voyage { buyer, keeper, crew: new_user("cal", "crew", ship_id) })
   })
 }
+
+// Orders milk that runs out on a day in March.
+pub fn Voyage.order(self, quantity: Int, by_day: Int = 9) -> Reply {
+  body = json.object().put("item_id", 1).put("quantity", quantity).put("runs_out_on", on(by_day))
+  @keeper.post("/ships/1/orders", body.finish())
+}
+
+// A list of lines in a reply, as in "to_buy 30 at 1, shortage 20".
+pub fn lines_at(reply: Reply, list: Str) -> Text {
+  List
+    .filled_by(reply.int_at("{list}.size"), index => {
+      line = "{list}.{index}"
+      call_id = reply.json_at("{line}.call_id")
+      place = if call_id == "null" { "" } else { " at {call_id}" }
+      "{reply.text_at("{line}.status")} {reply.int_at("{line}.quantity")}{place}"
+    })
+    .join(", ")
+}
+
+pub fn new_lines(reply: Reply) -> Text { lines_at(reply, "new_lines") }

@@ -1,0 +1,41 @@
+import keys { KeyChecks }
+import server/scenarios
+import ./scenes { new_lines, with_voyage }
+
+with scenarios, Keys, KeyChecks = scenes.test_keys()
+
+test "an order is assigned to a call, with a supplier and a deadline for the buyer" {
+  with_voyage(ship => {
+    reply = ship.order(95)
+    expect reply.status() == 201 and new_lines(reply) == "to_buy 95 at 1"
+    expect reply.int_at("new_lines.0.pallets") == 10
+    expect reply.int_at("new_lines.0.goods.supplier_id") == 1
+    expect reply.text_at("new_lines.0.act_by") == "2027-03-02T18:00:00.000Z"
+    expect ship.buyer.get("/orders?ship_id=1").int_at("items.0.planned") == 95
+    expect ship.buyer.get("/orders?ship_id=2").int_at("items.size") == 0
+  })
+}
+
+test "orders fill the calls before their run-out date, and the rest is short" {
+  with_voyage(ship => {
+    expect new_lines(ship.order(61)) == "to_buy 61 at 1"
+    expect new_lines(ship.order(150, by_day: 6)) == "to_buy 30 at 1, to_buy 100 at 2, shortage 20"
+    order = ship.crew.get("/orders/2")
+    expect order.int_at("planned") == 130 and order.int_at("short") == 20
+  })
+}
+
+test "only a storekeeper orders, and only what makes sense" {
+  with_voyage(ship => {
+    body = `{"item_id":1,"quantity":5,"runs_out_on":"2027-03-01"}`
+    expect ship.buyer.post("/ships/1/orders", body).status() == 403
+    expect ship.crew.post("/ships/1/orders", body).status() == 403
+    expect ship.keeper.post("/ships/1/orders", body.replace(":1,", ":2,")).status() == 404
+    expect ship.keeper.post("/ships/1/orders", body.replace("03-01", "02-28")).status() == 400
+    expect ship.order(0).status() == 400 and ship.order(1_000_001).status() == 400
+    expect new_lines(ship.keeper.post("/ships/1/orders", body)) == "shortage 5"
+
+    far_off = body.replace("2027-03-01", "9999-12-31")
+    expect new_lines(ship.keeper.post("/ships/1/orders", far_off)) == "to_buy 5 at 3"
+  })
+}

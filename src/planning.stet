@@ -1,0 +1,94 @@
+// Loads a ship's plan, has the planner revise it, and saves what changed. Every change to a ship's
+// supplies ends with this, in the same transaction.
+import sql { Row }
+import time { Date }
+import server/db { Tx }
+import ./access { ShipScope }
+import ./lines { Details, LineView, SavedLine }
+import ./loading { Call }
+import ./planner { Line }
+import ./sourcing { Catalog, Days, Hours, Offer }
+
+data OpenLine is Row { saved: SavedLine, runs_out_on: Date }
+data CallRow is Row { id: Int, call: Call }
+data LaneRow is Row { from_port_id: Int, to_port_id: Int, transit_hours: Hours }
+
+data OfferRow is Row {
+  item_id: Int,
+  port_id: Int,
+  supplier_id: Int,
+  lead_hours: Hours,
+  shelf_life_days: Days,
+}
+
+fn open_lines(edit tx: Tx, ship: ShipScope) -> List<Line> {
+  rows = tx.all<OpenLine>("""
+    select line.*, supply_order.runs_out_on
+    from {ship.lines()} join {ship.orders()} on supply_order.id = line.order_id
+    where line.is_open order by line.id
+    """)
+
+  rows.map(row => row.saved.for_planner(row.runs_out_on))
+}
+
+// The calls that are still to come, and any others that one of these lines is booked on.
+fn calls_for(edit tx: Tx, ship: ShipScope, open: [Line], now: Moment) -> Map<Int, Call> {
+  booked = Set.of(open.filter_map(line => line.booking?.call_id)).keys()
+  rows = tx.all<CallRow>("""
+    select port_call.*, pallet_limit - (
+        select coalesce(sum(line.pallets), 0)::bigint from {ship.lines()}
+        where line.call_id = port_call.id and not line.is_open
+      ) as room
+    from {ship.calls()} where (departs_at > {now} and not is_skipped) or id = any({booked})
+    order by id
+    """)
+
+  Map.of(rows, row => (row.id, row.call))
+}
+
+// The part of the catalog that bears on these lines and calls.
+fn catalog_for(edit tx: Tx, open: [Line], calls: Map<Int, Call>) -> Catalog {
+  items = Set.of(open.map(line => line.order.item_id)).keys()
+  ports = Set.of(calls.map((_, call) => call.port_id)).keys()
+  offers = tx.all<OfferRow>("""
+    select offer.*, supplier.port_id
+    from {access.offers()} join {access.suppliers()} on supplier.id = offer.supplier_id
+    where offer.item_id = any({items}) and supplier.port_id = any({ports})
+    """)
+
+  var catalog = Catalog {}
+  for row in offers {
+    OfferRow { item_id, port_id, supplier_id, lead_hours, shelf_life_days } = row
+    offer = Offer { supplier_id, lead_hours, shelf_life_days }
+    catalog.offers.get_or_insert((item_id, port_id), []).push(offer)
+  }
+
+  for lane in tx.all<LaneRow>("select * from {access.lanes()} where to_port_id = any({ports})") {
+    catalog.transit_hours[(lane.from_port_id, lane.to_port_id)] = lane.transit_hours
+  }
+
+  catalog
+}
+
+// Brings the ship's plan up to date, and returns the lines that this opened. `needed` is for goods
+// that have no line yet.
+pub fn replan(edit tx: Tx, ship: ShipScope, needed: Line? = none) -> List<LineView> {
+  now = Clock.now()
+  var open = open_lines(edit tx, ship)
+  if needed is some(line) { open.push(line) }
+
+  calls = calls_for(edit tx, ship, open, now)
+  planned = planner.replan(open, calls, catalog_for(edit tx, open, calls), now)
+  added = planned.filter(line => line.id is none)
+  if added.is_empty() { return [] }
+
+  earlier = open.filter_map(line => line.id)
+  kept = Set.of(planned.filter_map(line => line.id))
+  replaced = earlier.filter(id => not kept.has(id))
+  tx.execute("update {ship.lines()} set status = 'replaced' where id = any({replaced})")
+  _ = tx.insert_all(ship.lines(), added.map(line => Details.of(line, ship.ship_id)))
+
+  newest = earlier.max() else 0
+  tx.all<SavedLine>("select * from {ship.lines()} where is_open and id > {newest} order by id")
+    .map(line => line.view())
+}
