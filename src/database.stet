@@ -129,5 +129,55 @@ pub Migrations is db.Schema {
         create index line_by_replaced on line (replaces)
         """,
     ),
+    // Rules 1 to 5 of NOTES.md. No route should be able to break one, so each would give a 500.
+    db_rules.always(
+      "goods_reach_their_call",
+      "line",
+      """
+        not is_open or call_id is null or exists (
+          select 1 from port_call
+          where port_call.id = line.call_id and not port_call.is_skipped
+            and port_call.port_id = line.port_id and line.ready_at < port_call.departs_at)
+        """,
+    ),
+    db_rules.always(
+      "goods_outlast_their_call",
+      "line",
+      """
+        not is_open or call_id is null or exists (
+          select 1 from port_call
+          where port_call.id = line.call_id
+            and (port_call.departs_at at time zone 'UTC')::date <= line.expires_on)
+        """,
+    ),
+    db_rules.on_insert(
+      "replaced_line_is_closed",
+      "line",
+      """
+        new.replaces is null or exists (
+          select 1 from line earlier where earlier.id = new.replaces and earlier.status = 'replaced')
+        """,
+    ),
+    db_rules.on_update(
+      "closed_line_is_final",
+      "line",
+      "old.is_open and new.replaces is not distinct from old.replaces",
+    ),
+    db_rules.always(
+      "call_is_within_its_limit",
+      "port_call",
+      """
+        pallet_limit >= (select coalesce(sum(pallets), 0) from line where call_id = port_call.id)
+        """,
+    ),
+    db_rules.always(
+      "order_adds_up",
+      "supply_order",
+      """
+        quantity = (
+          select coalesce(sum(case when status = 'replaced' then received else quantity end), 0)
+          from line where order_id = supply_order.id)
+        """,
+    ),
   ]
 }

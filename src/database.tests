@@ -1,0 +1,72 @@
+// No route can break the database's rules, so these tests write to it directly.
+import keys { KeyChecks }
+import sql
+import server/scenarios
+import server/test_db
+import ./scenes { with_voyage }
+
+with scenarios, Keys, KeyChecks = scenes.test_keys()
+
+// Runs the statements in one transaction, and returns why it was refused.
+fn complaint(statements: [Sql]) -> Text {
+  with db.Pool = db.new_pool(), db.Db = test_db.of_scene() {
+    db.transaction(
+      tx => for statement in statements { tx.execute(db.unchecked(copy statement)) }
+    ) catch e {
+      return e.operator_message()
+    }
+  }
+
+  "saved"
+}
+
+fn breaks(rule: Str, statement: Sql) -> Bool { complaint([statement]).contains(rule) }
+
+test "the database refuses goods that can't reach their call, or that expire first" {
+  with_voyage(ship => {
+    _ = ship.order(50)
+    reach = "goods_reach_their_call"
+    expect breaks(reach, "update port_call set is_skipped = true where id = 1")
+    expect breaks(reach, "update line set ready_at = '2027-03-03T18:00Z'")
+    expect breaks(reach, "update line set call_id = 2")
+    expect breaks("goods_outlast_their_call", "update line set expires_on = '2027-03-02'")
+    expect complaint(["update line set expires_on = '2027-03-03'"]) == "saved"
+    expect breaks(
+      "goods_outlast_their_call",
+      "update port_call set departs_at = '2027-03-04T00:00Z' where id = 1",
+    )
+  })
+}
+
+test "the database refuses too many pallets, and an order that doesn't add up" {
+  with_voyage(ship => {
+    _ = ship.order(41)
+    expect breaks("call_is_within_its_limit", "update port_call set pallet_limit = 4")
+    expect breaks("call_is_within_its_limit", "update line set units_per_pallet = 4")
+    expect complaint(["update port_call set pallet_limit = 5"]) == "saved"
+    expect breaks("order_adds_up", "update line set status = 'replaced'")
+    expect breaks("order_adds_up", "delete from line")
+  })
+}
+
+test "the database never has a line and its replacement both open" {
+  with_voyage(ship => {
+    _ = ship.order(50)
+    add_replacement: Sql = """
+      insert into line (ship_id, order_id, item_id, units_per_pallet, quantity, cause, replaces, status)
+      values (1, 1, 1, 10, 20, 'over_limit', 1, 'shortage')
+      """
+
+    shrink: Sql = "update line set quantity = 30 where id = 1"
+    expect complaint([shrink, add_replacement]).contains("replaced_line_is_closed")
+
+    close: Sql = "update line set status = 'replaced', received = 30 where id = 1"
+    expect complaint([close, add_replacement]) == "saved"
+    expect breaks(
+      "closed_line_is_final",
+      """
+        update line set status = 'to_buy', received = 0, quantity = 30 where id = 1
+        """,
+    )
+  })
+}
