@@ -1,4 +1,4 @@
-// A ship's port calls, which either office adds, moves and skips.
+// A ship's port calls, which either office adds, moves and skips. Each change replans the ship.
 import error
 import json { Json }
 import sql { Row }
@@ -9,7 +9,9 @@ import server/verbs { Verbs }
 import ./access { ShipScope, User }
 import ./catalog
 import ./fields { Paging }
+import ./lines { LineView }
 import ./loading { Pallets, Time }
+import ./planning
 
 pub fn add_routes(edit router: http.Router<Text>) {
   router.query("GET /ships/:ship_id/calls", list_calls)
@@ -94,24 +96,24 @@ fn skip(edit tx: Tx, ship: ShipScope, call: PortCall) -> PortCall {
   skipped
 }
 
-data Changed is Json { call: PortCall }
+data Changed is Json { call: PortCall, new_lines: List<LineView> }
 
 fn add_call(user: User, edit tx: Tx, ship_id: Int, new: NewCall) -> Created<Changed> {
   ship = user.working_on(edit tx, ship_id, :set_itinerary)
   call = add(edit tx, ship, new)
-  Created(Changed { call })
+  Created(Changed { call, new_lines: planning.replan(edit tx, ship) })
 }
 
 fn change_call(user: User, edit tx: Tx, id: Int, wanted: CallChange) -> Changed {
   found = error.found(tx.find<PortCall>(user.calls(), id))
   ship = user.working_on(edit tx, found.ship_id, :set_itinerary)
   call = change(edit tx, ship, found, wanted)
-  Changed { call }
+  Changed { call, new_lines: planning.replan(edit tx, ship) }
 }
 
 fn skip_call(user: User, edit tx: Tx, id: Int) -> Changed {
   found = error.found(tx.find<PortCall>(user.calls(), id))
   ship = user.working_on(edit tx, found.ship_id, :set_itinerary)
   call = skip(edit tx, ship, found)
-  Changed { call }
+  Changed { call, new_lines: planning.replan(edit tx, ship) }
 }

@@ -1,6 +1,6 @@
 import keys { KeyChecks }
 import server/scenarios
-import ./scenes { call_json, refusal, with_voyage }
+import ./scenes { call_json, new_lines, refusal, with_voyage }
 
 with scenarios, Keys, KeyChecks = scenes.test_keys()
 
@@ -34,5 +34,42 @@ test "a ship is in one port at a time" {
     expect ship.buyer.patch("/calls/1", `{"departs_at":"2027-03-05T08:00:00Z"}`).status() == 200
     expect ship.buyer.post("/calls/1/skip", "").status() == 200
     expect ship.buyer.post("/ships/1/calls", call_json(2, 3)).status() == 201
+  })
+}
+
+test "skipping a call moves its lines to a later port, or flags them" {
+  with_voyage(ship => {
+    _ = (ship.order(30), ship.order(20, by_day: 4))
+    reply = ship.keeper.post("/calls/1/skip", "")
+    expect new_lines(reply) == "shortage 20, to_buy 30 at 2"
+    expect reply.int_at("new_lines.1.replaces") == 1
+    expect reply.text_at("new_lines.1.cause") == "call_skipped"
+    expect new_lines(ship.keeper.post("/calls/1/skip", "")) == ""
+    expect new_lines(ship.keeper.post("/ships/1/calls", call_json(2, 4))) == "to_buy 20 at 4"
+  })
+}
+
+test "a lower limit moves what no longer fits, and a higher one eases a shortage" {
+  with_voyage(ship => {
+    _ = ship.order(100, by_day: 4)
+    expect new_lines(ship.buyer.patch("/calls/1", `{"pallet_limit":7}`))
+      == "to_buy 70 at 1, shortage 30"
+    expect new_lines(ship.buyer.patch("/calls/1", `{"pallet_limit":9}`))
+      == "to_buy 20 at 1, shortage 10"
+  })
+}
+
+test "a call that moves loses the lines that it can't serve" {
+  with_voyage(ship => {
+    _ = ship.order(30)
+    expect new_lines(ship.buyer.patch("/calls/1", `{"departs_at":"2027-03-03T22:00:00Z"}`)) == ""
+
+    too_soon = `{"arrives_at":"2027-03-01T20:00:00Z","departs_at":"2027-03-02T06:00:00Z"}`
+    reply = ship.buyer.patch("/calls/1", too_soon)
+    expect new_lines(reply) == "to_buy 30 at 2"
+    expect reply.text_at("new_lines.0.cause") == "cannot_reach"
+
+    too_late = `{"arrives_at":"2027-03-10T08:00:00Z","departs_at":"2027-03-10T18:00:00Z"}`
+    expect ship.buyer.patch("/calls/2", too_late).text_at("new_lines.0.cause") == "after_run_out"
   })
 }
