@@ -10,7 +10,7 @@ import ./access { ShipScope, User }
 import ./catalog
 import ./fields { Paging }
 import ./lines { LineView }
-import ./loading { Pallets, Time }
+import ./loading { Call, Pallets, Time }
 import ./planning
 
 pub fn add_routes(edit router: http.Router<Text>) {
@@ -33,6 +33,19 @@ pub data PortCall {
 }
 
 pub PortCall is Json, Row
+
+// The call as the planner sees it, once `loaded` pallets have come aboard.
+pub fn PortCall.with_room(self, loaded: Int) -> Call {
+  PortCall { port_id, arrives_at, departs_at, is_skipped, .. } = self
+  Call { port_id, arrives_at, departs_at, is_skipped, room: @pallet_limit - loaded }
+}
+
+pub fn pallets_loaded(edit tx: Tx, ship: ShipScope, call_id: Int) -> Int {
+  row.required(tx.one<Int>("""
+    select coalesce(sum(pallets), 0)::bigint from {ship.lines()}
+    where call_id = {call_id} and not is_open
+    """))
+}
 
 fn list_calls(user: User, edit tx: Tx, ship_id: Int, paging: Paging) -> Page<PortCall> {
   _ = error.found(tx.one<Int>("select id from {user.ships()} where id = {ship_id}"))

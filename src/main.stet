@@ -11,6 +11,7 @@ import server/db { Db }
 import server/http
 import ./access
 import ./database
+import ./purchasing
 import ./orders
 import ./itinerary
 import ./catalog
@@ -23,6 +24,7 @@ fn add_routes(edit router: http.Router<Text>) {
   catalog.add_routes(edit router)
   itinerary.add_routes(edit router)
   orders.add_routes(edit router)
+  purchasing.add_routes(edit router)
   router.health("/healthz", () => true)
 }
 

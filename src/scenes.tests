@@ -100,3 +100,9 @@ pub fn lines_at(reply: Reply, list: Str) -> Text {
 }
 
 pub fn new_lines(reply: Reply) -> Text { lines_at(reply, "new_lines") }
+
+// Places a line for delivery on the morning of the 3rd, with goods that last until the 20th.
+pub fn Voyage.buy(self, line_id: Int, supplier_id: Int = 1) -> Reply {
+  body = json.object().put("supplier_id", supplier_id).put("ready_at", at(3, 8))
+  @buyer.post("/lines/{line_id}/purchase", body.put("expires_on", on(20)).finish())
+}

@@ -1,0 +1,53 @@
+// How every change to one line begins and ends.
+import error
+import json { Json }
+import time { Date }
+import server/db { Tx }
+import server/row
+import ./access { Duty, ShipScope, User }
+import ./itinerary { PortCall }
+import ./lines { Details, LineView, SavedLine, Terms }
+import ./planner { Line }
+import ./planning
+import ./sourcing { Booking }
+
+// An open line that the caller may change, as it's stored and as the planner sees it.
+pub data Opened { ship: ShipScope, saved: SavedLine, line: Line }
+
+pub fn open(edit tx: Tx, user: User, id: Int, duty: Duty) -> Opened {
+  saved = error.found(tx.find<SavedLine>(user.lines(), id))
+  ship = user.working_on(edit tx, saved.details.ship_id, duty)
+  if not saved.is_open {
+    fail error.conflict("That line is {saved.details.terms.status}.", code: "line_closed")
+  }
+
+  runs_out_on = row.required(
+    tx.one<Date>("select runs_out_on from {ship.orders()} where id = {saved.details.order_id}")
+  )
+
+  Opened { ship, line: saved.for_planner(runs_out_on), saved }
+}
+
+pub fn Opened.call(self, edit tx: Tx, id: Int) -> PortCall {
+  tx.find<PortCall>(@ship.calls(), id) else fail error.not_found("The ship has no such call.")
+}
+
+pub fn Opened.placed_booking(self) -> Booking {
+  if @line.booking is some(booking) and booking.step is :placed { return booking }
+  fail error.conflict("No buyer has placed that line.", code: "not_placed")
+}
+
+// From here on the line stands for the booking's goods, and not for any that were stranded.
+pub fn Opened.rebook(self, edit tx: Tx, booking: Booking) {
+  details = Details { ..@saved.details, terms: Terms.of(booking), ashore: none }
+  tx.save(@ship.lines(), @saved, SavedLine { ..@saved, details })
+}
+
+pub data Changed { line: LineView, new_lines: List<LineView> }
+pub Changed is Json
+
+// Replans the ship, and returns the reply.
+pub fn Opened.finish(self, edit tx: Tx) -> Changed {
+  new_lines = planning.replan(edit tx, @ship)
+  Changed { line: row.required(tx.find<SavedLine>(@ship.lines(), @saved.id)).view(), new_lines }
+}

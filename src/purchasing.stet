@@ -1,0 +1,108 @@
+// Buyers act on the planner's proposals, by placing a line with a supplier or booking its freight.
+import error
+import json { Json }
+import time { Date }
+import server/db { Tx }
+import server/http
+import server/row
+import server/verbs { Verbs }
+import ./access { ShipScope, User }
+import ./catalog
+import ./itinerary { PortCall }
+import ./line_changes { Changed, Opened }
+import ./loading { Goods, Time }
+import ./sourcing { Booking }
+
+pub fn add_routes(edit router: http.Router<Text>) {
+  router.change("POST /lines/:id/purchase", buy)
+  router.change("POST /lines/:id/freight", forward)
+  router.change("POST /lines/:id/delay", delay)
+}
+
+// The buyer may choose another call than the one that's proposed, and has to for a shortage.
+fn chosen_call(edit tx: Tx, opened: Opened, call_id: Int?) -> PortCall {
+  if opened.line.booking?.step == :placed {
+    fail error.conflict("That line is already placed.", code: "already_placed")
+  }
+
+  id = call_id
+    else opened.line.booking?.call_id
+    else fail error.bad_request("A shortage has no call, so give a call_id.")
+
+  opened.call(edit tx, id)
+}
+
+// Saves the buyer's terms, or refuses them if the call can't load the goods on those.
+fn place(edit tx: Tx, opened: Opened, port_call: PortCall, goods: Goods) -> Changed {
+  Opened { ship, line, saved } = opened
+  call = port_call.with_room(itinerary.pallets_loaded(edit tx, ship, port_call.id))
+  if call.obstacle(goods) is some(cause) {
+    fail error.conflict("That call can't load those goods.", code: "{cause}")
+  }
+
+  if call.departs_at <= Clock.now() {
+    fail error.conflict("The ship has left that port.", code: "call_over")
+  }
+
+  if not call.is_in_time(goods, line.order.runs_out_on) {
+    fail error.conflict("The ship would have run out by then.", code: "after_run_out")
+  }
+
+  others = row.required(tx.one<Int>("""
+    select coalesce(sum(pallets), 0)::bigint from {ship.lines()}
+    where call_id = {port_call.id} and is_open and id <> {saved.id}
+    """))
+
+  if others + line.pallets() > call.room {
+    fail error.conflict("That call has no room for the line.", code: "over_limit")
+  }
+
+  opened.rebook(edit tx, Booking { call_id: port_call.id, goods, step: :placed })
+  opened.finish(edit tx)
+}
+
+data Purchase is Json { supplier_id: Int, ready_at: Time, expires_on: Date, call_id: Int? = none }
+
+fn buy(user: User, edit tx: Tx, id: Int, purchase: Purchase) -> Changed {
+  opened = line_changes.open(edit tx, user, id, :buy)
+  Purchase { supplier_id, ready_at, expires_on, call_id } = purchase
+  call = chosen_call(edit tx, opened, call_id)
+  port_id = catalog.find_supplier(edit tx, supplier_id).port_id
+  place(edit tx, opened, call, Goods { supplier_id, port_id, ready_at, expires_on })
+}
+
+// `ready_at` is when the carrier will have the goods at the call's port.
+data Freight is Json { ready_at: Time, call_id: Int? = none }
+
+fn forward(user: User, edit tx: Tx, id: Int, freight: Freight) -> Changed {
+  opened = line_changes.open(edit tx, user, id, :buy)
+  call = chosen_call(edit tx, opened, freight.call_id)
+  ashore = opened.line.ashore
+    else fail error.conflict("That line has no goods to forward.", code: "nothing_ashore")
+
+  error.check(
+    freight.ready_at >= max(ashore.ready_at, Clock.now()),
+    "Freight can't arrive in the past, or before the goods are ready to leave.",
+  )
+
+  place(edit tx, opened, call, Goods {
+    ..ashore,
+    port_id: call.port_id,
+    ready_at: freight.ready_at,
+  })
+}
+
+data Delay is Json { ready_at: Time }
+
+// A delay is news and not a choice, so it's accepted even if the line then has to be replanned.
+fn delay(user: User, edit tx: Tx, id: Int, news: Delay) -> Changed {
+  opened = line_changes.open(edit tx, user, id, :buy)
+  booking = opened.placed_booking()
+  error.check(news.ready_at >= booking.goods.ready_at, "A delay can't make goods ready sooner.")
+  opened.rebook(edit tx, Booking {
+    ..booking,
+    goods: Goods { ..booking.goods, ready_at: news.ready_at },
+  })
+
+  opened.finish(edit tx)
+}
