@@ -79,6 +79,18 @@ fn add(edit tx: Tx, ship: ShipScope, new: NewCall) -> PortCall {
     """))
 }
 
+// Saves a change to a call, unless it contradicts what has come aboard there.
+fn save(edit tx: Tx, ship: ShipScope, call: PortCall, changed: PortCall) -> PortCall {
+  loaded = pallets_loaded(edit tx, ship, call.id)
+  is_undone = changed.is_skipped or changed.arrives_at > Clock.now()
+  if loaded > changed.pallet_limit or (loaded > 0 and is_undone) {
+    fail error.conflict("That call has already loaded {loaded} pallets.", code: "already_loaded")
+  }
+
+  tx.save(ship.calls(), call, changed)
+  changed
+}
+
 // What's left out stays as it is.
 data CallChange is Json {
   arrives_at: Time? = none,
@@ -99,14 +111,11 @@ fn change(edit tx: Tx, ship: ShipScope, call: PortCall, wanted: CallChange) -> P
   }
 
   check_times(changed.arrives_at, changed.departs_at)
-  tx.save(ship.calls(), call, changed)
-  changed
+  save(edit tx, ship, call, changed)
 }
 
 fn skip(edit tx: Tx, ship: ShipScope, call: PortCall) -> PortCall {
-  skipped = PortCall { ..call, is_skipped: true }
-  tx.save(ship.calls(), call, skipped)
-  skipped
+  save(edit tx, ship, call, PortCall { ..call, is_skipped: true })
 }
 
 data Changed is Json { call: PortCall, new_lines: List<LineView> }

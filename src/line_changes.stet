@@ -46,8 +46,8 @@ pub fn Opened.rebook(self, edit tx: Tx, booking: Booking) {
 pub data Changed { line: LineView, new_lines: List<LineView> }
 pub Changed is Json
 
-// Replans the ship, and returns the reply.
-pub fn Opened.finish(self, edit tx: Tx) -> Changed {
-  new_lines = planning.replan(edit tx, @ship)
+// Replans the ship, along with any goods that the change left `needed`, and returns the reply.
+pub fn Opened.finish(self, edit tx: Tx, needed: Line? = none) -> Changed {
+  new_lines = planning.replan(edit tx, @ship, needed)
   Changed { line: row.required(tx.find<SavedLine>(@ship.lines(), @saved.id)).view(), new_lines }
 }

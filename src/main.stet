@@ -11,6 +11,7 @@ import server/db { Db }
 import server/http
 import ./access
 import ./database
+import ./receipts
 import ./purchasing
 import ./orders
 import ./itinerary
@@ -25,6 +26,7 @@ fn add_routes(edit router: http.Router<Text>) {
   itinerary.add_routes(edit router)
   orders.add_routes(edit router)
   purchasing.add_routes(edit router)
+  receipts.add_routes(edit router)
   router.health("/healthz", () => true)
 }
 

@@ -3,7 +3,7 @@
 import json
 import keys { FakeKeys }
 import server/db { Schema }
-import server/scenarios { Reply, TestClient, as_user }
+import server/scenarios { Reply, TestClient, as_user, kill, start, wait }
 import server/test_db
 import ./database
 import ./main
@@ -105,4 +105,16 @@ pub fn new_lines(reply: Reply) -> Text { lines_at(reply, "new_lines") }
 pub fn Voyage.buy(self, line_id: Int, supplier_id: Int = 1) -> Reply {
   body = json.object().put("supplier_id", supplier_id).put("ready_at", at(3, 8))
   @buyer.post("/lines/{line_id}/purchase", body.put("expires_on", on(20)).finish())
+}
+
+pub fn Voyage.receive(self, line_id: Int, quantity: Int, remainder: Str? = none) -> Reply {
+  body = json.object().put("quantity", quantity).put("remainder", remainder).finish()
+  @crew.post("/lines/{line_id}/receipt", body)
+}
+
+// Time passes quickest while the server is off.
+pub fn skip_to(moment: Moment) {
+  kill()
+  wait(moment - Clock.now())
+  start([])
 }
