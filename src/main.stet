@@ -11,6 +11,7 @@ import server/db { Db }
 import server/http
 import ./access
 import ./database
+import ./reports
 import ./receipts
 import ./purchasing
 import ./orders
@@ -27,6 +28,7 @@ fn add_routes(edit router: http.Router<Text>) {
   orders.add_routes(edit router)
   purchasing.add_routes(edit router)
   receipts.add_routes(edit router)
+  reports.add_routes(edit router)
   router.health("/healthz", () => true)
 }
 
