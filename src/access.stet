@@ -7,6 +7,7 @@ import sql { Row }
 import server/auth
 import server/db { Tx }
 import server/http { SignedIn }
+import server/owned
 import server/row_ids
 import server/tables
 import server/verbs
@@ -157,6 +158,11 @@ pub fn CatalogKeeper.suppliers(self) -> Table<Suppliers> { Suppliers.rows() }
 pub fn CatalogKeeper.offers(self) -> Table<Offers> { Offers.rows() }
 pub fn CatalogKeeper.lanes(self) -> Table<Lanes> { Lanes.rows() }
 
+// A change to an offer or a lane may bear on any ship's plan, so reviews.stet looks at them all.
+pub fn CatalogKeeper.have_fleet_reviewed(self, edit tx: Tx) {
+  tx.execute("update {Ships.rows()} set review_at = least(review_at, {Clock.now()})")
+}
+
 // ## A ship's supplies
 
 pub type Calls {}
@@ -204,6 +210,11 @@ pub fn User.working_on(self, edit tx: Tx, ship_id: Int, duty: Duty) -> ShipScope
   ShipScope { ship_id: error.found(tx.one<Int>("select id from {@ships()} where id = {ship_id}")) }
 }
 
+// These two have no caller. package.stet lets only reviews.stet use them.
+pub fn ships_for_job() -> owned.Whole<Ships, tables.Nobody> { Ships.whole() }
+pub fn ship_for_job(ship_id: Int) -> ShipScope { ShipScope { ship_id } }
+
+pub fn ShipScope.ship(self) -> Table<Ships> { Ships.rows().where("id = {@ship_id}") }
 pub fn ShipScope.calls(self) -> Table<Calls> { Calls.rows().restrict_to("ship_id = {@ship_id}") }
 pub fn ShipScope.orders(self) -> Table<Orders> { Orders.rows().restrict_to("ship_id = {@ship_id}") }
 pub fn ShipScope.lines(self) -> Table<Lines> { Lines.rows().restrict_to("ship_id = {@ship_id}") }

@@ -116,6 +116,8 @@ fn set_offer(user: User, edit tx: Tx, supplier_id: Int, item_id: Int, terms: Ter
     on conflict (item_id, supplier_id)
     do update set lead_hours = excluded.lead_hours, shelf_life_days = excluded.shelf_life_days
     """)
+
+  keeper.have_fleet_reviewed(edit tx)
 }
 
 fn withdraw_offer(user: User, edit tx: Tx, supplier_id: Int, item_id: Int) {
@@ -123,6 +125,8 @@ fn withdraw_offer(user: User, edit tx: Tx, supplier_id: Int, item_id: Int) {
   tx.must_change(
     "delete from {keeper.offers()} where supplier_id = {supplier_id} and item_id = {item_id}"
   )
+
+  keeper.have_fleet_reviewed(edit tx)
 }
 
 // ## Freight lanes
@@ -144,6 +148,8 @@ fn set_lane(user: User, edit tx: Tx, from_port_id: Int, to_port_id: Int, transit
     values ({from_port_id}, {to_port_id}, {transit.transit_hours})
     on conflict (from_port_id, to_port_id) do update set transit_hours = excluded.transit_hours
     """)
+
+  keeper.have_fleet_reviewed(edit tx)
 }
 
 fn close_lane(user: User, edit tx: Tx, from_port_id: Int, to_port_id: Int) {
@@ -151,4 +157,6 @@ fn close_lane(user: User, edit tx: Tx, from_port_id: Int, to_port_id: Int) {
   tx.must_change(
     "delete from {keeper.lanes()} where from_port_id = {from_port_id} and to_port_id = {to_port_id}"
   )
+
+  keeper.have_fleet_reviewed(edit tx)
 }

@@ -2,6 +2,7 @@
 import server/db
 import server/db_rules
 import server/idempotency_sql
+import server/jobs_sql
 
 const is_only_call_then: Literal = """
   new.is_skipped or not exists (
@@ -177,6 +178,14 @@ pub Migrations is db.Schema {
         quantity = (
           select coalesce(sum(case when status = 'replaced' then received else quantity end), 0)
           from line where order_id = supply_order.id)
+        """,
+    ),
+    jobs_sql.create_calls_table,
+    db.step(
+      "add_ship_review_at",
+      """
+        alter table ship add column review_at timestamptz;
+        create index ship_by_review on ship (review_at, id) where review_at is not null
         """,
     ),
   ]

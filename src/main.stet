@@ -11,6 +11,7 @@ import server/db { Db }
 import server/http
 import ./access
 import ./database
+import ./reviews
 import ./reports
 import ./receipts
 import ./purchasing
@@ -29,6 +30,7 @@ fn add_routes(edit router: http.Router<Text>) {
   purchasing.add_routes(edit router)
   receipts.add_routes(edit router)
   reports.add_routes(edit router)
+  router.background(reviews.run)
   router.health("/healthz", () => true)
 }
 

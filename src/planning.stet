@@ -70,6 +70,22 @@ fn catalog_for(edit tx: Tx, open: [Line], calls: Map<Int, Call>) -> Catalog {
   catalog
 }
 
+// Closes the lines that the planner dropped, adds those that it made, and returns the added ones.
+fn save(edit tx: Tx, ship: ShipScope, before: [Line], after: [Line]) -> List<LineView> {
+  added = after.filter(line => line.id is none)
+  if added.is_empty() { return [] }
+
+  earlier = before.filter_map(line => line.id)
+  kept = Set.of(after.filter_map(line => line.id))
+  replaced = earlier.filter(id => not kept.has(id))
+  tx.execute("update {ship.lines()} set status = 'replaced' where id = any({replaced})")
+  _ = tx.insert_all(ship.lines(), added.map(line => Details.of(line, ship.ship_id)))
+
+  newest = earlier.max() else 0
+  tx.all<SavedLine>("select * from {ship.lines()} where is_open and id > {newest} order by id")
+    .map(line => line.view())
+}
+
 // Brings the ship's plan up to date, and returns the lines that this opened. `needed` is for goods
 // that have no line yet.
 pub fn replan(edit tx: Tx, ship: ShipScope, needed: Line? = none) -> List<LineView> {
@@ -79,16 +95,8 @@ pub fn replan(edit tx: Tx, ship: ShipScope, needed: Line? = none) -> List<LineVi
 
   calls = calls_for(edit tx, ship, open, now)
   planned = planner.replan(open, calls, catalog_for(edit tx, open, calls), now)
-  added = planned.filter(line => line.id is none)
-  if added.is_empty() { return [] }
 
-  earlier = open.filter_map(line => line.id)
-  kept = Set.of(planned.filter_map(line => line.id))
-  replaced = earlier.filter(id => not kept.has(id))
-  tx.execute("update {ship.lines()} set status = 'replaced' where id = any({replaced})")
-  _ = tx.insert_all(ship.lines(), added.map(line => Details.of(line, ship.ship_id)))
-
-  newest = earlier.max() else 0
-  tx.all<SavedLine>("select * from {ship.lines()} where is_open and id > {newest} order by id")
-    .map(line => line.view())
+  first_lapse = planned.filter_map(line => (try line.booking).step.act_by()).min()
+  tx.execute("update {ship.ship()} set review_at = {first_lapse}")
+  save(edit tx, ship, open, planned)
 }

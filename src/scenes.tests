@@ -118,3 +118,8 @@ pub fn skip_to(moment: Moment) {
   wait(moment - Clock.now())
   start([])
 }
+
+pub fn Voyage.open_lines(self) -> Text {
+  open = "status=to_buy&status=to_forward&status=placed&status=shortage"
+  lines_at(@keeper.get("/lines?{open}"), "items")
+}
