@@ -20,6 +20,8 @@ pub fn add_routes(edit router: http.Router<Text>) {
   router.query("GET /orders", list_orders)
   router.query("GET /orders/:id", show_order)
   router.change("POST /ships/:ship_id/orders", add_order)
+  router.change("PATCH /orders/:id", move_run_out)
+  router.change("POST /orders/:id/cancel", cancel_order)
 }
 
 // Each change replans all of a ship's open lines, so this bounds its work.
@@ -93,4 +95,34 @@ fn add_order(user: User, edit tx: Tx, ship_id: Int, new: NewOrder) -> Created<Ch
   order = Order { id, item_id, units_per_pallet, runs_out_on }
   new_lines = planning.replan(edit tx, ship, Line { order, quantity, cause: :ordered })
   Created(Changed { order: show_order(user, edit tx, id), new_lines })
+}
+
+data RunOut is Json { runs_out_on: Date }
+
+fn move_run_out(user: User, edit tx: Tx, id: Int, new: RunOut) -> Changed {
+  ship_id = show_order(user, edit tx, id).ship_id
+  ship = user.working_on(edit tx, ship_id, :order)
+  check_run_out(new.runs_out_on)
+  tx.must_change("update {ship.orders()} set runs_out_on = {new.runs_out_on} where id = {id}")
+  new_lines = planning.replan(edit tx, ship)
+  Changed { order: show_order(user, edit tx, id), new_lines }
+}
+
+// Cancels whatever hasn't come aboard.
+fn cancel_order(user: User, edit tx: Tx, id: Int) -> Changed {
+  ship_id = show_order(user, edit tx, id).ship_id
+  ship = user.working_on(edit tx, ship_id, :order)
+  unreported = tx.one<Int>("""
+    select line.id from {ship.lines()} join {ship.calls()} on port_call.id = line.call_id
+    where line.order_id = {id} and line.status = 'placed' and port_call.arrives_at <= {Clock.now()}
+    order by line.id limit 1
+    """)
+
+  if unreported is some(line_id) {
+    fail error.conflict("Line {line_id} may be aboard, so it needs a receipt.", code: "receipt_due")
+  }
+
+  tx.execute("update {ship.lines()} set status = 'canceled' where order_id = {id} and is_open")
+  new_lines = planning.replan(edit tx, ship)
+  Changed { order: show_order(user, edit tx, id), new_lines }
 }

@@ -1,6 +1,7 @@
 import keys { KeyChecks }
 import server/scenarios
-import ./scenes { new_lines, with_voyage }
+import ./march { at }
+import ./scenes { new_lines, refusal, skip_to, with_voyage }
 
 with scenarios, Keys, KeyChecks = scenes.test_keys()
 
@@ -37,5 +38,39 @@ test "only a storekeeper orders, and only what makes sense" {
 
     far_off = body.replace("2027-03-01", "9999-12-31")
     expect new_lines(ship.keeper.post("/ships/1/orders", far_off)) == "to_buy 5 at 3"
+  })
+}
+
+test "moving the run-out date lets late goods be loaded, without buying them again" {
+  with_voyage(ship => {
+    _ = (ship.order(30, by_day: 3), ship.buy(1))
+    day_late = `{"arrives_at":"2027-03-04T08:00:00Z","departs_at":"2027-03-04T18:00:00Z"}`
+    expect new_lines(ship.buyer.patch("/calls/1", day_late)) == "shortage 30"
+
+    later = `{"runs_out_on":"2027-03-04"}`
+    expect ship.buyer.patch("/orders/1", later).status() == 403
+    expect ship.keeper.patch("/orders/1", `{"runs_out_on":"2027-02-28"}`).status() == 400
+    expect new_lines(ship.keeper.patch("/orders/1", later)) == "placed 30 at 1"
+  })
+}
+
+test "canceling an order gives its room to a shortage" {
+  with_voyage(ship => {
+    _ = (ship.order(100), ship.order(20, by_day: 4))
+    expect ship.crew.post("/orders/1/cancel", "").status() == 403
+    canceled = ship.keeper.post("/orders/1/cancel", "")
+    expect canceled.int_at("order.canceled") == 100 and new_lines(canceled) == "to_buy 20 at 1"
+    expect refusal(ship.buy(1)) == "409 line_closed"
+  })
+}
+
+test "goods that may be aboard can't be canceled until they have a receipt" {
+  with_voyage(ship => {
+    _ = (ship.order(30), ship.buy(1))
+    skip_to(at(3, 9))
+    expect refusal(ship.keeper.post("/orders/1/cancel", "")) == "409 receipt_due"
+    _ = ship.receive(1, 10, "lost")
+    canceled = ship.keeper.post("/orders/1/cancel", "")
+    expect canceled.int_at("order.received") == 10 and canceled.int_at("order.canceled") == 20
   })
 }
