@@ -18,6 +18,7 @@ pub fn add_routes(edit router: http.Router<Text>) {
   router.change("POST /ships/:ship_id/calls", add_call)
   router.change("PATCH /calls/:id", change_call)
   router.change("POST /calls/:id/skip", skip_call)
+  router.change("POST /ships/:ship_id/itinerary", revise)
 }
 
 const max_coming_calls = 500
@@ -38,6 +39,10 @@ pub PortCall is Json, Row
 pub fn PortCall.with_room(self, loaded: Int) -> Call {
   PortCall { port_id, arrives_at, departs_at, is_skipped, .. } = self
   Call { port_id, arrives_at, departs_at, is_skipped, room: @pallet_limit - loaded }
+}
+
+pub fn find_call(edit tx: Tx, ship: ShipScope, id: Int) -> PortCall {
+  tx.find<PortCall>(ship.calls(), id) else fail error.not_found("The ship has no such call.")
 }
 
 pub fn pallets_loaded(edit tx: Tx, ship: ShipScope, call_id: Int) -> Int {
@@ -138,4 +143,37 @@ fn skip_call(user: User, edit tx: Tx, id: Int) -> Changed {
   ship = user.working_on(edit tx, found.ship_id, :set_itinerary)
   call = skip(edit tx, ship, found)
   Changed { call, new_lines: planning.replan(edit tx, ship) }
+}
+
+data ChangeOfCall is Json { id: Int, to: CallChange }
+
+data Revision is Json {
+  skip: List<Int> = [],
+  change: List<ChangeOfCall> = [],
+  add: List<NewCall> = [],
+}
+
+data Revised is Json { calls: List<PortCall>, new_lines: List<LineView> }
+
+// Makes several changes and then replans once. So when a ship is diverted, goods aren't bought
+// again just because the call that they could be forwarded to hasn't been entered yet.
+fn revise(user: User, edit tx: Tx, ship_id: Int, revision: Revision) -> Revised {
+  ship = user.working_on(edit tx, ship_id, :set_itinerary)
+  named = revision.skip + revision.change.map(each => each.id)
+  error.check(Set.of(named).size == named.size, "A revision may name each call only once.")
+
+  var calls = List<PortCall>()
+  for id in revision.skip {
+    call = find_call(edit tx, ship, id)
+    calls.push(skip(edit tx, ship, call))
+  }
+
+  for wanted in revision.change {
+    call = find_call(edit tx, ship, wanted.id)
+    calls.push(change(edit tx, ship, call, wanted.to))
+  }
+
+  for new in revision.add { calls.push(add(edit tx, ship, new)) }
+
+  Revised { calls, new_lines: planning.replan(edit tx, ship) }
 }

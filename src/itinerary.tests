@@ -73,3 +73,29 @@ test "a call that moves loses the lines that it can't serve" {
     expect ship.buyer.patch("/calls/2", too_late).text_at("new_lines.0.cause") == "after_run_out"
   })
 }
+
+test "a diversion is planned as one change, so goods are forwarded to the new port" {
+  with_voyage(ship => {
+    _ = (ship.order(30, by_day: 6), ship.buy(1))
+    diversion = `{"skip":[1],"add":[NEW]}`.replace("NEW", call_json(3, 6))
+    reply = ship.keeper.post("/ships/1/itinerary", diversion)
+    expect new_lines(reply) == "to_forward 30 at 4" and reply.int_at("calls.size") == 2
+  })
+}
+
+test "a revision can swap two calls, and is made whole or not at all" {
+  with_voyage(ship => {
+    swap = `
+      {"change":[
+        {"id":1,"to":{"arrives_at":"2027-03-05T08:00:00Z","departs_at":"2027-03-05T18:00:00Z"}},
+        {"id":2,"to":{"arrives_at":"2027-03-03T08:00:00Z","departs_at":"2027-03-03T18:00:00Z"}}]}
+      `
+
+    expect ship.buyer.post("/ships/1/itinerary", swap).status() == 200
+    expect ship.crew.get("/ships/1/calls").int_at("items.0.id") == 2
+
+    expect ship.buyer.post("/ships/1/itinerary", `{"skip":[1,1]}`).status() == 400
+    expect ship.buyer.post("/ships/1/itinerary", `{"skip":[1,9]}`).status() == 404
+    expect ship.crew.get("/calls/1").json_at("call.is_skipped") == "false"
+  })
+}

@@ -5,7 +5,6 @@ import time { Date }
 import server/db { Tx }
 import server/row
 import ./access { Duty, ShipScope, User }
-import ./itinerary { PortCall }
 import ./lines { Details, LineView, SavedLine, Terms }
 import ./planner { Line }
 import ./planning
@@ -26,10 +25,6 @@ pub fn open(edit tx: Tx, user: User, id: Int, duty: Duty) -> Opened {
   )
 
   Opened { ship, line: saved.for_planner(runs_out_on), saved }
-}
-
-pub fn Opened.call(self, edit tx: Tx, id: Int) -> PortCall {
-  tx.find<PortCall>(@ship.calls(), id) else fail error.not_found("The ship has no such call.")
 }
 
 pub fn Opened.placed_booking(self) -> Booking {

@@ -29,7 +29,7 @@ fn chosen_call(edit tx: Tx, opened: Opened, call_id: Int?) -> PortCall {
     else opened.line.booking?.call_id
     else fail error.bad_request("A shortage has no call, so give a call_id.")
 
-  opened.call(edit tx, id)
+  itinerary.find_call(edit tx, opened.ship, id)
 }
 
 // Saves the buyer's terms, or refuses them if the call can't load the goods on those.

@@ -5,6 +5,7 @@ import server/db { Tx }
 import server/http
 import server/verbs { Verbs }
 import ./access { User }
+import ./itinerary
 import ./line_changes { Changed }
 import ./lines { Status }
 import ./loading { Quantity }
@@ -39,7 +40,7 @@ data Receipt is Json { quantity: Size, remainder: Remainder? = none }
 // A receipt may be entered after the ship has left, since the paperwork often is.
 fn receive(user: User, edit tx: Tx, id: Int, receipt: Receipt) -> Changed {
   opened = line_changes.open(edit tx, user, id, :receive)
-  call = opened.call(edit tx, opened.placed_booking().call_id)
+  call = itinerary.find_call(edit tx, opened.ship, opened.placed_booking().call_id)
   if Clock.now() < call.arrives_at {
     fail error.conflict("The ship hasn't docked there yet.", code: "not_docked")
   }
