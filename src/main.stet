@@ -10,26 +10,33 @@ import server/config
 import server/db { Db }
 import server/http
 import ./access
-import ./database
-import ./reviews
-import ./reports
-import ./receipts
-import ./purchasing
-import ./orders
-import ./itinerary
-import ./catalog
 import ./accounts
+import ./catalog
+import ./database
+import ./itinerary
+import ./orders
+import ./purchasing
+import ./receipts
+import ./reports
+import ./reviews
 import ./ships
 
+// Replanning a ship usually takes milliseconds. With every line to move and every call to choose
+// from, it takes a second or two (test/full_ship.py), and its transaction is idle meanwhile.
+const longest_replan = 20s
+
 fn add_routes(edit router: http.Router<Text>) {
-  ships.add_routes(edit router)
   accounts.add_routes(edit router)
+  ships.add_routes(edit router)
   catalog.add_routes(edit router)
-  itinerary.add_routes(edit router)
-  orders.add_routes(edit router)
-  purchasing.add_routes(edit router)
-  receipts.add_routes(edit router)
-  reports.add_routes(edit router)
+  router.with(http.Options { cpu: longest_replan }, group => {
+    itinerary.add_routes(edit group)
+    orders.add_routes(edit group)
+    purchasing.add_routes(edit group)
+    receipts.add_routes(edit group)
+    reports.add_routes(edit group)
+  })
+
   router.background(reviews.run)
   router.health("/healthz", () => true)
 }
@@ -52,6 +59,7 @@ fn main() {
   // Transactions behave as if they ran one at a time, across all copies of the server. So what a
   // handler has checked is still true when it commits.
   var opened = db.open_from_settings(db.all_serializable())
+  opened.idle_transaction_timeout = longest_replan
   opened.migrate<database.Migrations>()
 
   cores.each(config.core_count(port), _ => {

@@ -111,9 +111,14 @@ fn Plan.add(edit self, line: Line) {
   @lines.push(line)
 }
 
-// The ways to get a line's goods aboard, best first. Forwarding comes before buying again. Then
-// come goods that last until they're needed, and then the earliest call, which leaves the most
-// calls to fall back on.
+// The lowest is best. Forwarding comes before buying again. Then come goods that last until they're
+// needed, and then the earliest call, which leaves the most calls to fall back on.
+fn rank(way: Booking, call: Call, order: Order) -> (Bool, Int, Moment, Moment, Int) {
+  lasts_until = min(way.goods.expires_on.day_number(), order.runs_out_on.day_number())
+  (way.step is :to_buy(_), -lasts_until, call.arrives_at, way.goods.ready_at, way.goods.supplier_id)
+}
+
+// The best way to get a line's goods to each call that has room, in order of rank.
 fn Plan.options(self, line: Line, catalog: Catalog, now: Moment) -> List<Booking> {
   claim every option in result {
     @calls.get(option.call_id) is some(call) and serves(call, option.goods, line.order)
@@ -128,18 +133,11 @@ fn Plan.options(self, line: Line, catalog: Catalog, now: Moment) -> List<Booking
   var options = List<Booking>()
   for call_id, call in @calls {
     if line.missed_call_id == call_id or @free_pallets(call_id) == 0 { continue }
-    options.append(catalog.ways(line.ashore, call_id, call, line.order, now))
+    ways = catalog.ways(line.ashore, call_id, call, line.order, now)
+    if ways.min_by(way => rank(way, call, line.order)) is some(best) { options.push(best) }
   }
 
-  options.sorted_by(
-    option => (
-      option.step is :to_buy(_),
-      -min(option.goods.expires_on.day_number(), line.order.runs_out_on.day_number()),
-      @call(option.call_id).arrives_at,
-      option.goods.ready_at,
-      option.goods.supplier_id,
-    )
-  )
+  options.sorted_by(option => rank(option, @call(option.call_id), line.order))
 }
 
 fn Plan.call(self, call_id: Int) -> Call {

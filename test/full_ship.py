@@ -1,0 +1,123 @@
+#!/usr/bin/env python3
+"""Runs the built server at its limits, with 500 coming calls and 5,000 open lines on one ship."""
+import json, os, subprocess, time, urllib.error, urllib.request
+from concurrent.futures import ThreadPoolExecutor
+from datetime import datetime, timedelta, timezone
+
+TOKEN = "a token for the script's admin"
+PORTS, MILLS_PER_PORT, CALLS, LINES, RACERS = 10, 5, 500, 5000, 16
+START = datetime.now(timezone.utc) + timedelta(days=3)
+RUNS_OUT = str((START + timedelta(days=CALLS + 1)).date())
+
+
+def send(method, path, body=None):
+    request = urllib.request.Request(
+        os.environ["URL"] + path,
+        data=None if body is None else json.dumps(body).encode(),
+        method=method,
+        headers={"authorization": f"Bearer {TOKEN}", "content-type": "application/json"},
+    )
+    try:
+        reply = urllib.request.urlopen(request)
+    except urllib.error.HTTPError as refusal:
+        reply = refusal
+    return reply.status, json.loads(reply.read() or "null")
+
+
+def ok(method, path, body=None, label=None):
+    began = time.monotonic()
+    status, reply = send(method, path, body)
+    assert status < 300, (method, path, status, reply)
+    if label:
+        print(f"{time.monotonic() - began:6.2f} s  {label}", flush=True)
+    return reply
+
+
+def wait_until(is_done):
+    deadline = time.monotonic() + 60
+    while not is_done():
+        assert time.monotonic() < deadline, "gave up waiting"
+        time.sleep(0.1)
+
+
+def is_up():
+    try:
+        return urllib.request.urlopen(os.environ["URL"] + "/healthz").status == 200
+    except OSError:
+        return False
+
+
+def call(day, pallet_limit):
+    arrives = START + timedelta(days=day)
+    return {
+        "port_id": day % PORTS + 1,
+        "arrives_at": arrives.isoformat(),
+        "departs_at": (arrives + timedelta(hours=10)).isoformat(),
+        "pallet_limit": pallet_limit,
+    }
+
+
+def set_up():
+    ok("POST", "/ships", {"name": "Aurora"})
+    ok("POST", "/items", {"name": "Flour", "units_per_pallet": 10})
+    for port in range(1, PORTS + 1):
+        ok("POST", "/ports", {"name": f"Port {port}"})
+        for number in range(MILLS_PER_PORT):
+            mill = ok("POST", "/suppliers", {"name": f"Mill {number}", "port_id": port})["id"]
+            ok("PUT", f"/suppliers/{mill}/offers/1", {"lead_hours": 24, "shelf_life_days": 1000})
+
+    calls = [call(day, LINES) for day in range(CALLS)]
+    for half in (calls[:250], calls[250:]):
+        ok("POST", "/ships/1/itinerary", {"add": half}, "add 250 calls")
+    assert send("POST", "/ships/1/calls", call(CALLS, 1))[1]["code"] == "too_many_calls"
+
+
+def add_unplanned_orders(count):
+    """Writes shortages straight to the database, since ordering each in turn takes minutes."""
+    subprocess.run(["psql", "-q", "-v", "ON_ERROR_STOP=1", os.environ["DATABASE_URL"], "-c", f"""
+        with added as (
+          insert into supply_order (ship_id, item_id, quantity, runs_out_on)
+          select 1, 1, 10, '{RUNS_OUT}' from generate_series(1, {count}) returning id)
+        insert into line (ship_id, order_id, item_id, units_per_pallet, quantity, cause, status)
+        select 1, id, 1, 10, 10, 'ordered', 'shortage' from added"""], check=True)
+
+
+def run():
+    wait_until(is_up)
+    set_up()
+    add_unplanned_orders(LINES - RACERS - 1)
+    order = {"item_id": 1, "quantity": 10, "runs_out_on": RUNS_OUT}
+    reply = ok("POST", "/ships/1/orders", order, "plan every line")
+    assert len(reply["new_lines"]) == LINES - RACERS
+
+    began = time.monotonic()
+    with ThreadPoolExecutor(RACERS) as pool:
+        list(pool.map(lambda _: ok("POST", "/ships/1/orders", order), range(RACERS)))
+    print(f"{time.monotonic() - began:6.2f} s  {RACERS} orders at once", flush=True)
+    assert send("POST", "/ships/1/orders", order)[1]["code"] == "too_many_lines"
+
+    lists = ok("GET", "/loading-lists", label="read the loading lists")["items"]
+    assert lists[0]["planned_pallets"] == len(lists[0]["to_load"]) == LINES
+    ok("GET", "/orders", label="list orders")
+
+    line = lists[0]["to_load"][0]["line"]
+    terms = {name: line["goods"][name] for name in ("supplier_id", "ready_at", "expires_on")}
+    ok("POST", f"/lines/{line['id']}/purchase", terms, "place one line")
+
+    moved = ok("POST", "/calls/1/skip", label="skip the call that has every line")["new_lines"]
+    assert len(moved) == LINES and sum(line["call_id"] == 2 for line in moved) == LINES - 1
+
+    # The background review has the same work to do when the chosen offer is withdrawn.
+    mill = moved[-1]["goods"]["supplier_id"]
+    ok("DELETE", f"/suppliers/{mill}/offers/1")
+    first_to_buy = lambda: ok("GET", "/lines?status=to_buy&limit=1")["items"][0]
+    wait_until(lambda: first_to_buy()["goods"]["supplier_id"] != mill)
+    assert ok("GET", "/calls/2")["planned_pallets"] == LINES - 1
+
+
+server = subprocess.Popen([os.environ["PROGRAM"]], env={**os.environ, "ADMIN_TOKEN": TOKEN})
+try:
+    run()
+finally:
+    server.terminate()
+    server.wait()
