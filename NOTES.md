@@ -14,3 +14,20 @@
 5. Nothing that was ordered is forgotten or planned twice. Each unit is aboard, planned, flagged as a shortage or canceled.
 6. A shortage is flagged only when no coming call can load the goods in time.
 7. A ship's people see and change only their own ship's supplies, and everyone does only their own job.
+
+## Other rules
+- Goods have to last until their call's departure, since loading may go on till then.
+- A pallet that's partly full counts as a whole one, and two lines never share a pallet.
+- Freight goes only along a listed lane, in its direction, and lanes aren't chained.
+- A buyer's own `ready_at` and `expires_on` are believed, even if they beat the catalog or there's no lane. A buyer places a whole line, and can't change it afterward, except to report a delay.
+- A proposal is replanned about a second after its `act_by`, or after its offer or lane is removed or becomes slower.
+- A proposal or a placed line stays where it is while it holds, even if a better way appears.
+- If a call's limit is lowered, goods that aren't bought yet come off first, and then those that run out last.
+- A receipt may be entered at any time after the call's arrival. Until it is, a placed line stays open, and its order can't be canceled.
+- Once the ship is in, a placed line ignores its run-out date. It's still replanned if a change to the call breaks rule 1, 2 or 4, so enter receipts before such a change.
+- The service doesn't propose the rest of a short delivery for the same call, but a buyer may place it there.
+- A ship's calls can't overlap. A skipped call stays skipped, and a call's port never changes, so add a new call instead.
+- A call that has loaded goods can't be skipped, moved into the future or limited to less than it has loaded.
+- A run-out date can't be set in the past.
+- The service tells no supplier or carrier anything. Canceling or disposing of stranded goods is up to a buyer.
+- A ship may have 500 coming calls, and takes no new order while it has 5,000 open lines. An order is for up to 1,000,000 units.
