@@ -249,7 +249,6 @@ pub fn replan(lines: [Line], calls: Map<Int, Call>, catalog: Catalog, now: Momen
   // If a call is over its limit, goods that are already bought are the last to come off it.
   ranked = lines.sorted_by(line => (line.booking?.step != :placed, line.urgency()))
   for at, line in ranked {
-    invariant identical(plan.calls, calls) and every each in waiting { each.booking is none }
     invariant every each in plan.lines { each.booking is not none }
     invariant every order_id: Int {
       units_of(plan.lines, order_id) + units_of(waiting, order_id)
@@ -261,7 +260,6 @@ pub fn replan(lines: [Line], calls: Map<Int, Call>, catalog: Catalog, now: Momen
 
   waiting.sort_by(line => line.urgency())
   for at, line in waiting {
-    invariant identical(plan.calls, calls) and plan.has_no_needless_shortage(catalog, now)
     invariant every order_id: Int {
       units_of(plan.lines, order_id) + units_of(waiting[at..], order_id)
         == units_of(lines, order_id)

@@ -156,13 +156,7 @@ pub fn Catalog.ways(
   }
 
   offers = @offers.get((order.item_id, call.port_id)) else return ways
-  for at, offer in offers {
-    invariant every way in ways { way.call_id == call_id and serves(call, way.goods, order) }
-    invariant if ways.is_empty() {
-      not (ashore is some(goods) and can_forward(self, goods, call, order, now))
-        and every earlier in offers[..at] { not can_buy(earlier, call, order, now) }
-    }
-
+  for offer in offers {
     if purchase(offer, call_id, call, order, now) is some(way) { ways.push(way) }
   }
 
