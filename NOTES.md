@@ -17,6 +17,7 @@
 
 ## Other rules
 - Goods have to last until their call's departure, since loading may go on till then.
+- A purchase is proposed for delivery when the ship arrives, or later in its stay if the lead time or a short shelf life needs that.
 - A pallet that's partly full counts as a whole one, and two lines never share a pallet.
 - Freight goes only along a listed lane, in its direction, and lanes aren't chained.
 - A buyer's own `ready_at` and `expires_on` are believed, even if they beat the catalog or there's no lane. A buyer places a whole line, and can't change it afterward, except to report a delay.

@@ -11,6 +11,7 @@ pub type Time = Moment where 0 <= it.seconds() < 32_503_680_000, "must be in the
 
 // `room` is the call's loading limit, less the pallets that have already come aboard.
 pub data Call { port_id: Int, arrives_at: Time, departs_at: Time, is_skipped: Bool, room: Pallets }
+  where arrives_at < departs_at
 
 pub Call is Row
 

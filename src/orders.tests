@@ -26,6 +26,16 @@ test "orders fill the calls before their run-out date, and the rest is short" {
   })
 }
 
+test "goods that keep for a day aren't short just because the ship stays overnight" {
+  with_voyage(ship => {
+    _ = ship.buyer.put("/suppliers/1/offers/1", `{"lead_hours":24,"shelf_life_days":0}`)
+    _ = ship.buyer.patch("/calls/1", `{"departs_at":"2027-03-04T06:00:00Z"}`)
+    reply = ship.order(30, by_day: 4)
+    expect new_lines(reply) == "to_buy 30 at 1"
+    expect reply.text_at("new_lines.0.goods.ready_at") == "2027-03-04T00:00:00.000Z"
+  })
+}
+
 test "only a storekeeper orders, and only what makes sense" {
   with_voyage(ship => {
     body = `{"item_id":1,"quantity":5,"runs_out_on":"2027-03-01"}`

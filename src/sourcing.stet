@@ -44,9 +44,20 @@ spec fn would_do(call: Call, order: Order, ready_at: Moment, last_day: Int) -> B
     and day_of(max(ready_at, call.arrives_at)) <= order.runs_out_on.day_number()
 }
 
+spec fn can_deliver_at(
+  ready_at: Moment,
+  offer: Offer,
+  call: Call,
+  order: Order,
+  now: Moment,
+) -> Bool {
+  ready_at >= now + 1h * offer.lead_hours
+    and would_do(call, order, ready_at, day_of(ready_at) + offer.shelf_life_days)
+}
+
+// Any time of delivery counts, and not just the one that `purchase` would choose.
 spec fn can_buy(offer: Offer, call: Call, order: Order, now: Moment) -> Bool {
-  ready_at = max(now + 1h * offer.lead_hours, call.arrives_at)
-  would_do(call, order, ready_at, day_of(ready_at) + offer.shelf_life_days)
+  any ready_at: Moment { can_deliver_at(ready_at, offer, call, order, now) }
 }
 
 spec fn can_forward(catalog: Catalog, goods: Goods, call: Call, order: Order, now: Moment) -> Bool {
@@ -71,6 +82,19 @@ pub spec fn can_supply(
     and any offer in offers { can_buy(offer, call, order, now) }
 }
 
+// Time passing never opens a way, so a shortage needn't be looked at again until something changes.
+pub proof fn waiting_never_helps(
+  catalog: Catalog,
+  ashore: Goods?,
+  call: Call,
+  order: Order,
+  now: Moment,
+  later: Moment,
+) {
+  require now <= later and can_supply(catalog, ashore, call, order, later)
+  claim can_supply(catalog, ashore, call, order, now)
+}
+
 fn deadline(call: Call, order: Order) -> Moment {
   min(call.departs_at, midnight_after(order.runs_out_on))
 }
@@ -79,7 +103,8 @@ fn is_usable(call: Call, goods: Goods, order: Order) -> Bool {
   call.obstacle(goods) is none and call.is_in_time(goods, order.runs_out_on)
 }
 
-// Proposes to buy from a supplier in the call's port, who delivers once the ship is in.
+// Proposes to buy from a supplier in the call's port, who delivers once the ship is in. If the
+// goods would then expire before it leaves, they're delivered later in its stay.
 pub fn purchase(offer: Offer, call_id: Int, call: Call, order: Order, now: Moment) -> Booking? {
   claim (result is not none) == can_buy(offer, call, order, now)
   claim if result is some(booking) {
@@ -89,12 +114,14 @@ pub fn purchase(offer: Offer, call_id: Int, call: Call, order: Order, now: Momen
   }
 
   lead = 1h * offer.lead_hours
-  ready_at = max(now + lead, call.arrives_at)
+  fresh_from = time.date(call.departs_at).start_of_day() - 24h * offer.shelf_life_days
+  ready_at = max(now + lead, max(call.arrives_at, fresh_from))
   expires_on = time.date(ready_at).plus_days(offer.shelf_life_days)
     else panic("calls are before the year 3000")
 
   goods = Goods { supplier_id: offer.supplier_id, port_id: call.port_id, ready_at, expires_on }
   if not is_usable(call, goods, order) { return none }
+  prove can_deliver_at(ready_at, offer, call, order, now)
   Booking { call_id, goods, step: :to_buy(deadline(call, order) - lead) }
 }
 

@@ -34,6 +34,14 @@ test "the run-out date brings a purchase's deadline forward" {
   expect purchase(offer(), 1, long_stay, Order { ..order(), runs_out_on: on(4) }, at(1, 9)) is none
 }
 
+test "goods that wouldn't outlast a long stay are delivered later in it" {
+  long_stay = Call { ..call(), departs_at: at(7, 18) }
+  fresh = Offer { ..offer(), shelf_life_days: 1 }
+  booking = purchase(fresh, 1, long_stay, order(), at(1, 9))
+  expect booking?.goods.ready_at == at(6, 0) and booking?.goods.expires_on == on(7)
+  expect purchase(fresh, 1, long_stay, Order { ..order(), runs_out_on: on(5) }, at(1, 9)) is none
+}
+
 test "freight leaves when the goods are ready, or now if that's later" {
   early = catalog().freight(stranded(), 1, call(), order(), at(1, 9))
   expect early?.goods.ready_at == at(4, 8) and early?.step == :to_forward(at(4, 18))
