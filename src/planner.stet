@@ -1,7 +1,7 @@
 // Decides which call each of a ship's open lines goes to. It works on plain values, and saves
 // nothing.
 import ./loading { Call, Cause, Goods, Pallets, Quantity, can_load, midnight_after }
-import ./sourcing { Booking, Catalog, Order, can_supply, serves }
+import ./sourcing { Booking, Catalog, Order, can_be_met, can_supply, serves }
 
 // An open line, which is some of an order's goods that haven't come aboard. If it has no booking,
 // it's a shortage.
@@ -34,6 +34,26 @@ pub fn Line.successor(self, quantity: Quantity, cause: Cause, booking: Booking?)
 spec fn is_loadable(line: Line, calls: Map<Int, Call>) -> Bool {
   booking = line.booking else return true
   calls.get(booking.call_id) is some(call) and can_load(call, booking.goods)
+}
+
+// The booking is in time for the run-out date, and if it's a proposal, it can still be placed.
+// Bought goods at a call that has begun may be aboard already, so those only have to be loadable.
+spec fn booking_holds(
+  line: Line,
+  booking: Booking,
+  call: Call,
+  catalog: Catalog,
+  now: Moment,
+) -> Bool {
+  if booking.step is :placed and call.arrives_at <= now { return can_load(call, booking.goods) }
+
+  serves(call, booking.goods, line.order)
+    and can_be_met(booking, catalog, line.ashore, call, line.order, now)
+}
+
+spec fn holds(line: Line, calls: Map<Int, Call>, catalog: Catalog, now: Moment) -> Bool {
+  booking = line.booking else return true
+  calls.get(booking.call_id) is some(call) and booking_holds(line, booking, call, catalog, now)
 }
 
 spec fn pallets_for(line: Line, call_id: Int) -> Int {
@@ -121,7 +141,9 @@ fn rank(way: Booking, call: Call, order: Order) -> (Bool, Int, Moment, Moment, I
 // The best way to get a line's goods to each call that has room, in order of rank.
 fn Plan.options(self, line: Line, catalog: Catalog, now: Moment) -> List<Booking> {
   claim every option in result {
-    @calls.get(option.call_id) is some(call) and serves(call, option.goods, line.order)
+    @calls.get(option.call_id) is some(call)
+      and serves(call, option.goods, line.order)
+      and can_be_met(option, catalog, line.ashore, call, line.order, now)
   }
 
   claim every call_id, call in @calls {
@@ -148,6 +170,7 @@ fn Plan.call(self, call_id: Int) -> Call {
 fn Plan.cover(edit self, line: Line, catalog: Catalog, now: Moment) {
   proved require line.booking is none and @has_no_needless_shortage(catalog, now)
   claim @has_no_needless_shortage(catalog, now)
+  claim every each in @lines { (old @lines).has(each) or holds(each, @calls, catalog, now) }
   claim identical(@calls, old @calls)
   claim every order_id: Int {
     units_of(@lines, order_id) == units_of(old @lines, order_id) + units_for(line, order_id)
@@ -184,30 +207,25 @@ fn Plan.cover(edit self, line: Line, catalog: Catalog, now: Moment) {
 
 // Returns why a booking no longer holds, apart from a lack of room, or none if it still does.
 fn lapse(line: Line, booking: Booking, call: Call, catalog: Catalog, now: Moment) -> Cause? {
-  claim if result is none { can_load(call, booking.goods) }
+  claim (result is none) == booking_holds(line, booking, call, catalog, now)
 
   if call.obstacle(booking.goods) is some(cause) { return cause }
 
   // Once the ship is in, bought goods may be aboard already, so they wait for the crew's receipt.
   if booking.step is :placed and call.arrives_at <= now { return none }
   if not call.is_in_time(booking.goods, line.order.runs_out_on) { return :after_run_out }
-
-  act_by = booking.step.act_by() else return none
-  is_still_offered = catalog.ways(line.ashore, booking.call_id, call, line.order, now).any(way => {
-    way.goods.supplier_id == booking.goods.supplier_id
-      and (way.step is :to_buy(_)) == (booking.step is :to_buy(_))
-      and way.step.act_by() is some(latest)
-      and latest >= act_by
-  })
-
-  if now < act_by and is_still_offered { none } else { :not_placed }
+  if not catalog.still_offers(booking, line.ashore, call, line.order, now) { return :not_placed }
+  none
 }
 
 // Keeps as much of a line's booking as still holds, and returns the goods that need another.
 fn Plan.keep(edit self, line: Line, catalog: Catalog, now: Moment) -> Line? {
   claim identical(@calls, old @calls)
   claim if result is some(rest) { rest.booking is none }
-  claim every each in @lines { each.booking is not none or (old @lines).has(each) }
+  claim every each in @lines {
+    (old @lines).has(each) or (each.booking is not none and holds(each, @calls, catalog, now))
+  }
+
   claim every order_id: Int {
     units_of(@lines, order_id) + (if result is some(rest) { units_for(rest, order_id) } else { 0 })
       == units_of(old @lines, order_id) + units_for(line, order_id)
@@ -234,6 +252,7 @@ fn Line.urgency(self) -> (Int, Int) { (@order.runs_out_on.day_number(), @order.i
 // with its id is unchanged. Any other has been replaced, by the new lines that name it.
 pub fn replan(lines: [Line], calls: Map<Int, Call>, catalog: Catalog, now: Moment) -> List<Line> {
   claim every line in result { is_loadable(line, calls) }
+  claim every line in result { holds(line, calls, catalog, now) }
   claim every call_id, call in calls { pallets_on(result, call_id) <= call.room }
   claim every order_id: Int { units_of(result, order_id) == units_of(lines, order_id) }
 

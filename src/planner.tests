@@ -110,6 +110,16 @@ test "a proposal lapses at its deadline, or when its offer is withdrawn" {
   expect summary(replan(lines, itinerary(), sold_in([2]), at(1, 9))) == "buy 30 at 2"
 }
 
+test "a proposal lapses if its goods would no longer keep for as long as it shows" {
+  lines = [proposed(30)]
+  expect replan(lines, itinerary(), sold_in([1], shelf_life_days: 21), at(1, 9)) == lines[..]
+
+  [renewed] = replan(lines, itinerary(), sold_in([1], shelf_life_days: 19), at(1, 9))
+    else panic("the first call has room")
+
+  expect renewed.replaces == 1 and renewed.booking?.goods.expires_on == on(22)
+}
+
 test "bought goods wait for their receipt, however long after the call" {
   lines = [bought(proposed(30))]
   expect replan(lines, itinerary(), sold_in([1, 2, 3]), at(30, 0)) == lines[..]

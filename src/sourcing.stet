@@ -95,6 +95,65 @@ pub proof fn waiting_never_helps(
   claim can_supply(catalog, ashore, call, order, now)
 }
 
+// A buyer who acts at `moment` gets the goods that the booking shows, in time for its call. They
+// may come later than it shows, since it was worked out for a buyer who acts at once.
+spec fn can_be_placed_at(
+  moment: Moment,
+  booking: Booking,
+  catalog: Catalog,
+  ashore: Goods?,
+  call: Call,
+  order: Order,
+) -> Bool {
+  Goods { supplier_id, port_id, ready_at, expires_on } = booking.goods
+  last_day = expires_on.day_number()
+  if booking.step is :to_buy(_) {
+    return catalog.offers.get((order.item_id, port_id)) is some(offers) and any offer in offers {
+      offer.supplier_id == supplier_id
+        and last_day <= day_of(ready_at) + offer.shelf_life_days
+        and would_do(call, order, max(ready_at, moment + 1h * offer.lead_hours), last_day)
+    }
+  }
+
+  ashore is some(bought)
+    and catalog.transit_hours.get((bought.port_id, port_id)) is some(hours)
+    and (supplier_id, expires_on) == (bought.supplier_id, bought.expires_on)
+    and ready_at >= bought.ready_at + 1h * hours
+    and would_do(call, order, max(ready_at, moment + 1h * hours), last_day)
+}
+
+// If the booking is a proposal, a buyer can place it now, and at any time until it lapses.
+pub spec fn can_be_met(
+  booking: Booking,
+  catalog: Catalog,
+  ashore: Goods?,
+  call: Call,
+  order: Order,
+  now: Moment,
+) -> Bool {
+  opaque
+  (:to_buy(act_by) | :to_forward(act_by)) = booking.step else return true
+  now < act_by and every moment: Moment {
+    if now <= moment < act_by {
+      can_be_placed_at(moment, booking, catalog, ashore, call, order)
+    }
+  }
+}
+
+proof fn last_moment_decides(
+  booking: Booking,
+  catalog: Catalog,
+  ashore: Goods?,
+  call: Call,
+  order: Order,
+  now: Moment,
+) {
+  claim if booking.step.act_by() is some(act_by) {
+    can_be_met(booking, catalog, ashore, call, order, now)
+      == (now < act_by and can_be_placed_at(act_by - 1us, booking, catalog, ashore, call, order))
+  }
+}
+
 fn deadline(call: Call, order: Order) -> Moment {
   min(call.departs_at, midnight_after(order.runs_out_on))
 }
@@ -176,16 +235,59 @@ pub fn Catalog.ways(
 ) -> List<Booking> {
   claim if can_supply(self, ashore, call, order, now) { not result.is_empty() }
   claim every way in result { way.call_id == call_id and serves(call, way.goods, order) }
+  claim every way in result { can_be_met(way, self, ashore, call, order, now) }
 
   var ways = List<Booking>()
   if ashore is some(goods) and @freight(goods, call_id, call, order, now) is some(way) {
+    proof last_moment_decides(way, self, ashore, call, order, now)
+    prove can_be_met(way, self, ashore, call, order, now)
     ways.push(way)
   }
 
   offers = @offers.get((order.item_id, call.port_id)) else return ways
   for offer in offers {
-    if purchase(offer, call_id, call, order, now) is some(way) { ways.push(way) }
+    invariant every way in ways { can_be_met(way, self, ashore, call, order, now) }
+
+    if purchase(offer, call_id, call, order, now) is some(way) {
+      proof last_moment_decides(way, self, ashore, call, order, now)
+      prove can_be_met(way, self, ashore, call, order, now)
+      ways.push(way)
+    }
   }
 
   ways
+}
+
+// Whether a booking that was made earlier can still be had on today's terms.
+pub fn Catalog.still_offers(
+  self,
+  booking: Booking,
+  ashore: Goods?,
+  call: Call,
+  order: Order,
+  now: Moment,
+) -> Bool {
+  proved require serves(call, booking.goods, order)
+  claim result == can_be_met(booking, self, ashore, call, order, now)
+
+  act_by = booking.step.act_by() else return true
+  if now >= act_by { return false }
+  proof last_moment_decides(booking, self, ashore, call, order, now)
+
+  Goods { supplier_id, port_id, ready_at, expires_on } = booking.goods
+  notice = deadline(call, order) - act_by
+  if booking.step is :to_buy(_) {
+    offers = @offers.get((order.item_id, port_id)) else return false
+    return offers.any(offer => {
+      offer.supplier_id == supplier_id
+        and 1h * offer.lead_hours <= notice
+        and expires_on.start_of_day() <= ready_at + 24h * offer.shelf_life_days
+    })
+  }
+
+  bought = ashore else return false
+  transit = 1h * (@transit_hours.get((bought.port_id, port_id)) else return false)
+  (supplier_id, expires_on) == (bought.supplier_id, bought.expires_on)
+    and transit <= notice
+    and bought.ready_at + transit <= ready_at
 }
