@@ -1,7 +1,7 @@
 // Decides which call each of a ship's open lines goes to. It works on plain values, and saves
 // nothing.
 import ./loading { Call, Cause, Goods, Pallets, Quantity, can_load, midnight_after }
-import ./sourcing { Booking, Catalog, Order, can_be_met, can_supply, serves }
+import ./sourcing { Booking, Catalog, Order, can_be_met, can_supply, is_sourced, serves }
 
 // An open line, which is some of an order's goods that haven't come aboard. If it has no booking,
 // it's a shortage.
@@ -54,6 +54,46 @@ spec fn booking_holds(
 spec fn holds(line: Line, calls: Map<Int, Call>, catalog: Catalog, now: Moment) -> Bool {
   booking = line.booking else return true
   calls.get(booking.call_id) is some(call) and booking_holds(line, booking, call, catalog, now)
+}
+
+// The saved line that this one is, or replaces.
+spec fn origin(line: Line) -> Int? { line.id else line.replaces }
+
+// The goods that have been bought for a line, wherever they are.
+spec fn bought_for(line: Line) -> Goods? {
+  if line.booking is some(booking) and booking.step is :placed {
+    booking.goods
+  } else {
+    line.ashore
+  }
+}
+
+// `line` is new, names `earlier` as what it replaces, and is for the same order. Unless it's
+// placed, it keeps track of the goods that were bought for `earlier`.
+spec fn takes_over(line: Line, earlier: Line) -> Bool {
+  line.id is none
+    and line.replaces == origin(earlier)
+    and line.order == earlier.order
+    and line.missed_call_id == earlier.missed_call_id
+    and line.ashore == if line.booking?.step == :placed { none } else { bought_for(earlier) }
+}
+
+// `line` is `earlier`, or takes over from it. A booking that's new is in time, and makes nothing
+// up.
+spec fn comes_from(
+  line: Line,
+  earlier: Line,
+  calls: Map<Int, Call>,
+  catalog: Catalog,
+  now: Moment,
+) -> Bool {
+  if line == earlier { return true }
+  if not takes_over(line, earlier) { return false }
+  booking = line.booking else return true
+  booking == earlier.booking
+    or (calls.get(booking.call_id) is some(call)
+      and serves(call, booking.goods, line.order)
+      and is_sourced(booking, catalog, bought_for(earlier), line.order, now))
 }
 
 spec fn pallets_for(line: Line, call_id: Int) -> Int {
@@ -144,6 +184,7 @@ fn Plan.options(self, line: Line, catalog: Catalog, now: Moment) -> List<Booking
     @calls.get(option.call_id) is some(call)
       and serves(call, option.goods, line.order)
       and can_be_met(option, catalog, line.ashore, call, line.order, now)
+      and is_sourced(option, catalog, line.ashore, line.order, now)
   }
 
   claim every call_id, call in @calls {
@@ -171,6 +212,10 @@ fn Plan.cover(edit self, line: Line, catalog: Catalog, now: Moment) {
   proved require line.booking is none and @has_no_needless_shortage(catalog, now)
   claim @has_no_needless_shortage(catalog, now)
   claim every each in @lines { (old @lines).has(each) or holds(each, @calls, catalog, now) }
+  claim every each in @lines {
+    (old @lines).has(each) or comes_from(each, line, @calls, catalog, now)
+  }
+
   claim identical(@calls, old @calls)
   claim every order_id: Int {
     units_of(@lines, order_id) == units_of(old @lines, order_id) + units_for(line, order_id)
@@ -221,7 +266,14 @@ fn lapse(line: Line, booking: Booking, call: Call, catalog: Catalog, now: Moment
 // Keeps as much of a line's booking as still holds, and returns the goods that need another.
 fn Plan.keep(edit self, line: Line, catalog: Catalog, now: Moment) -> Line? {
   claim identical(@calls, old @calls)
-  claim if result is some(rest) { rest.booking is none }
+  claim if result is some(rest) {
+    rest.booking is none and (rest == line or takes_over(rest, line))
+  }
+
+  claim every each in @lines {
+    (old @lines).has(each) or comes_from(each, line, @calls, catalog, now)
+  }
+
   claim every each in @lines {
     (old @lines).has(each) or (each.booking is not none and holds(each, @calls, catalog, now))
   }
@@ -253,6 +305,10 @@ fn Line.urgency(self) -> (Int, Int) { (@order.runs_out_on.day_number(), @order.i
 pub fn replan(lines: [Line], calls: Map<Int, Call>, catalog: Catalog, now: Moment) -> List<Line> {
   claim every line in result { is_loadable(line, calls) }
   claim every line in result { holds(line, calls, catalog, now) }
+  claim every line in result {
+    any earlier in lines { comes_from(line, earlier, calls, catalog, now) }
+  }
+
   claim every call_id, call in calls { pallets_on(result, call_id) <= call.room }
   claim every order_id: Int { units_of(result, order_id) == units_of(lines, order_id) }
 
@@ -269,6 +325,14 @@ pub fn replan(lines: [Line], calls: Map<Int, Call>, catalog: Catalog, now: Momen
   ranked = lines.sorted_by(line => (line.booking?.step != :placed, line.urgency()))
   for at, line in ranked {
     invariant every each in plan.lines { each.booking is not none }
+    invariant every each in plan.lines {
+      any earlier in lines { comes_from(each, earlier, calls, catalog, now) }
+    }
+
+    invariant every rest in waiting {
+      any earlier in lines { rest == earlier or takes_over(rest, earlier) }
+    }
+
     invariant every order_id: Int {
       units_of(plan.lines, order_id) + units_of(waiting, order_id)
         == units_of(ranked[..at], order_id)
@@ -279,6 +343,10 @@ pub fn replan(lines: [Line], calls: Map<Int, Call>, catalog: Catalog, now: Momen
 
   waiting.sort_by(line => line.urgency())
   for at, line in waiting {
+    invariant every each in plan.lines {
+      any earlier in lines { comes_from(each, earlier, calls, catalog, now) }
+    }
+
     invariant every order_id: Int {
       units_of(plan.lines, order_id) + units_of(waiting[at..], order_id)
         == units_of(lines, order_id)

@@ -95,6 +95,33 @@ pub proof fn waiting_never_helps(
   claim can_supply(catalog, ashore, call, order, now)
 }
 
+// The booking's goods are what an offer or a lane would bring if a buyer acted now, or else they're
+// the stranded goods, and are in its port already.
+pub spec fn is_sourced(
+  booking: Booking,
+  catalog: Catalog,
+  ashore: Goods?,
+  order: Order,
+  now: Moment,
+) -> Bool {
+  Goods { supplier_id, port_id, ready_at, expires_on } = booking.goods
+  if booking.step is :to_buy(_) {
+    return catalog.offers.get((order.item_id, port_id)) is some(offers) and any offer in offers {
+      offer.supplier_id == supplier_id
+        and ready_at >= now + 1h * offer.lead_hours
+        and expires_on.day_number() == day_of(ready_at) + offer.shelf_life_days
+    }
+  }
+
+  bought = ashore else return false
+  leaves_at = max(now, bought.ready_at)
+  if (supplier_id, expires_on) != (bought.supplier_id, bought.expires_on) { return false }
+  if booking.step is :placed { return port_id == bought.port_id and ready_at >= leaves_at }
+
+  catalog.transit_hours.get((bought.port_id, port_id)) is some(hours)
+    and ready_at >= leaves_at + 1h * hours
+}
+
 // A buyer who acts at `moment` gets the goods that the booking shows, in time for its call. They
 // may come later than it shows, since it was worked out for a buyer who acts at once.
 spec fn can_be_placed_at(
@@ -235,6 +262,7 @@ pub fn Catalog.ways(
 ) -> List<Booking> {
   claim if can_supply(self, ashore, call, order, now) { not result.is_empty() }
   claim every way in result { way.call_id == call_id and serves(call, way.goods, order) }
+  claim every way in result { is_sourced(way, self, ashore, order, now) }
   claim every way in result { can_be_met(way, self, ashore, call, order, now) }
 
   var ways = List<Booking>()
