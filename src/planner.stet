@@ -108,12 +108,33 @@ spec fn pallets_on(lines: [Line], call_id: Int) -> Int {
   lines.sum(line => pallets_for(line, call_id))
 }
 
-spec fn units_for(line: Line, order_id: Int) -> Int {
-  if line.order.id == order_id { line.quantity } else { 0 }
+// The lines of one order, or one saved line and those that replace it.
+spec type Group = order(Int) | line(Int)
+
+spec fn is_in(line: Line, group: Group) -> Bool {
+  match group {
+    :order(id) => line.order.id == id
+    :line(id) => origin(line) == id
+  }
 }
 
-spec fn units_of(lines: [Line], order_id: Int) -> Int {
-  lines.sum(line => units_for(line, order_id))
+spec fn units_for(line: Line, group: Group) -> Int {
+  if is_in(line, group) { line.quantity } else { 0 }
+}
+
+spec fn units_of(lines: [Line], group: Group) -> Int { lines.sum(line => units_for(line, group)) }
+
+spec fn has_distinct_ids(lines: [Line]) -> Bool {
+  every i in 0..lines.size {
+    every j in 0..i { lines[i].id is none or lines[i].id != lines[j].id }
+  }
+}
+
+// Rule 3 of NOTES.md, for a list of open lines.
+spec fn has_none_that_is_replaced(lines: [Line]) -> Bool {
+  every line in lines {
+    line.id is none or every other in lines { other.replaces != line.id }
+  }
 }
 
 spec fn could_take(call_id: Int, call: Call, line: Line, catalog: Catalog, now: Moment) -> Bool {
@@ -217,8 +238,8 @@ fn Plan.cover(edit self, line: Line, catalog: Catalog, now: Moment) {
   }
 
   claim identical(@calls, old @calls)
-  claim every order_id: Int {
-    units_of(@lines, order_id) == units_of(old @lines, order_id) + units_for(line, order_id)
+  claim every group: Group {
+    units_of(@lines, group) == units_of(old @lines, group) + units_for(line, group)
   }
 
   cause: Cause = if line.id is none { line.cause } else { :shortage_eased }
@@ -232,9 +253,9 @@ fn Plan.cover(edit self, line: Line, catalog: Catalog, now: Moment) {
 
     invariant left == 0 or every tried in options[..at] { @free.get(tried.call_id) == 0 }
     invariant identical(@calls, old @calls) and 0 <= left <= line.quantity
-    invariant every order_id: Int {
-      units_of(@lines, order_id) + (if order_id == line.order.id { left } else { 0 })
-        == units_of(old @lines, order_id) + units_for(line, order_id)
+    invariant every group: Group {
+      units_of(@lines, group) + (if is_in(line, group) { left } else { 0 })
+        == units_of(old @lines, group) + units_for(line, group)
     }
 
     quantity = @units_that_fit(option.call_id, line.order, left)
@@ -278,9 +299,9 @@ fn Plan.keep(edit self, line: Line, catalog: Catalog, now: Moment) -> Line? {
     (old @lines).has(each) or (each.booking is not none and holds(each, @calls, catalog, now))
   }
 
-  claim every order_id: Int {
-    units_of(@lines, order_id) + (if result is some(rest) { units_for(rest, order_id) } else { 0 })
-      == units_of(old @lines, order_id) + units_for(line, order_id)
+  claim every group: Group {
+    units_of(@lines, group) + (if result is some(rest) { units_for(rest, group) } else { 0 })
+      == units_of(old @lines, group) + units_for(line, group)
   }
 
   booking = line.booking else return line
@@ -298,6 +319,38 @@ fn Plan.keep(edit self, line: Line, catalog: Catalog, now: Moment) -> Line? {
   line.successor(line.quantity - fitting, :over_limit, none)
 }
 
+proof fn units_of_sole_line(lines: [Line], at: Int, group: Group) {
+  require 0 <= at < lines.size
+  require every i in 0..lines.size { is_in(lines[i], group) == (i == at) }
+  claim units_of(lines, group) == lines[at].quantity
+}
+
+proof fn units_of_two_lines(lines: [Line], i: Int, j: Int, group: Group) {
+  require 0 <= i < lines.size and 0 <= j < lines.size and i != j
+  claim units_of(lines, group) >= units_for(lines[i], group) + units_for(lines[j], group)
+}
+
+// A line that's kept still has all of its units, so there are none left for a replacement to have.
+proof fn kept_lines_are_not_replaced(before: [Line], after: [Line]) {
+  require every line in after { line.id is none or before.has(line) }
+  require every group: Group { units_of(after, group) == units_of(before, group) }
+  claim if has_distinct_ids(before) and has_none_that_is_replaced(before) {
+    has_none_that_is_replaced(after)
+  }
+
+  if not has_distinct_ids(before) or not has_none_that_is_replaced(before) { return }
+  prove every i, line in after {
+    line.id is none or every other in after { other.replaces != line.id }
+  } by {
+    if line.id is some(id) and before.find(line) is some(at) {
+      units_of_sole_line(before, at, :line(id))
+      prove every j, other in after { other.replaces != line.id } by {
+        if i != j { units_of_two_lines(after, i, j, :line(id)) }
+      }
+    }
+  }
+}
+
 fn Line.urgency(self) -> (Int, Int) { (@order.runs_out_on.day_number(), @order.id) }
 
 // Takes all of a ship's open lines, and returns them as they should now be. A line that comes back
@@ -310,7 +363,10 @@ pub fn replan(lines: [Line], calls: Map<Int, Call>, catalog: Catalog, now: Momen
   }
 
   claim every call_id, call in calls { pallets_on(result, call_id) <= call.room }
-  claim every order_id: Int { units_of(result, order_id) == units_of(lines, order_id) }
+  claim every group: Group { units_of(result, group) == units_of(lines, group) }
+  claim if has_distinct_ids(lines) and has_none_that_is_replaced(lines) {
+    has_none_that_is_replaced(result)
+  }
 
   // A line is short only if every call that could have taken it is full.
   claim every line in result {
@@ -333,9 +389,8 @@ pub fn replan(lines: [Line], calls: Map<Int, Call>, catalog: Catalog, now: Momen
       any earlier in lines { rest == earlier or takes_over(rest, earlier) }
     }
 
-    invariant every order_id: Int {
-      units_of(plan.lines, order_id) + units_of(waiting, order_id)
-        == units_of(ranked[..at], order_id)
+    invariant every group: Group {
+      units_of(plan.lines, group) + units_of(waiting, group) == units_of(ranked[..at], group)
     }
 
     if plan.keep(line, catalog, now) is some(rest) { waiting.push(rest) }
@@ -347,13 +402,13 @@ pub fn replan(lines: [Line], calls: Map<Int, Call>, catalog: Catalog, now: Momen
       any earlier in lines { comes_from(each, earlier, calls, catalog, now) }
     }
 
-    invariant every order_id: Int {
-      units_of(plan.lines, order_id) + units_of(waiting[at..], order_id)
-        == units_of(lines, order_id)
+    invariant every group: Group {
+      units_of(plan.lines, group) + units_of(waiting[at..], group) == units_of(lines, group)
     }
 
     plan.cover(line, catalog, now)
   }
 
+  proof kept_lines_are_not_replaced(lines, plan.lines)
   take plan.lines
 }
