@@ -75,7 +75,7 @@ spec fn takes_over(line: Line, earlier: Line) -> Bool {
     and line.replaces == origin(earlier)
     and line.order == earlier.order
     and line.missed_call_id == earlier.missed_call_id
-    and line.ashore == if line.booking?.step == :placed { none } else { bought_for(earlier) }
+    and line.ashore == if is_placed(line) { none } else { bought_for(earlier) }
 }
 
 // `line` is `earlier`, or takes over from it. A booking that's new is in time, and makes nothing
@@ -106,6 +106,21 @@ spec fn pallets_for(line: Line, call_id: Int) -> Int {
 
 spec fn pallets_on(lines: [Line], call_id: Int) -> Int {
   lines.sum(line => pallets_for(line, call_id))
+}
+
+spec fn is_placed(line: Line) -> Bool { line.booking?.step == :placed }
+
+// The pallets that `other` might keep ahead of `line` on its call, if there weren't room for both.
+spec fn pallets_against(line: Line, other: Line) -> Int {
+  booking = line.booking else return 0
+  if is_placed(line) and not is_placed(other) { 0 } else { pallets_for(other, booking.call_id) }
+}
+
+// The line's call has room for all that's booked on it. A placed line yields to no proposal.
+spec fn has_room(line: Line, lines: [Line], calls: Map<Int, Call>) -> Bool {
+  line.booking is some(booking)
+    and calls.get(booking.call_id) is some(call)
+    and lines.sum(other => pallets_against(line, other)) <= call.room
 }
 
 // The lines of one order, or one saved line and those that replace it.
@@ -232,6 +247,7 @@ fn Plan.call(self, call_id: Int) -> Call {
 fn Plan.cover(edit self, line: Line, catalog: Catalog, now: Moment) {
   proved require line.booking is none and @has_no_needless_shortage(catalog, now)
   claim @has_no_needless_shortage(catalog, now)
+  claim every each in old @lines { @lines.has(each) }
   claim every each in @lines { (old @lines).has(each) or holds(each, @calls, catalog, now) }
   claim every each in @lines {
     (old @lines).has(each) or comes_from(each, line, @calls, catalog, now)
@@ -287,6 +303,19 @@ fn lapse(line: Line, booking: Booking, call: Call, catalog: Catalog, now: Moment
 // Keeps as much of a line's booking as still holds, and returns the goods that need another.
 fn Plan.keep(edit self, line: Line, catalog: Catalog, now: Moment) -> Line? {
   claim identical(@calls, old @calls)
+  claim every each in old @lines { @lines.has(each) }
+  claim every call_id: Int {
+    pallets_on(@lines, call_id) <= pallets_on(old @lines, call_id) + pallets_for(line, call_id)
+  }
+
+  claim if line.booking is some(booking) and @calls.get(booking.call_id) is some(call) {
+    if holds(line, @calls, catalog, now)
+        and pallets_on(old @lines, booking.call_id) + pallets_for(line, booking.call_id)
+          <= call.room {
+      @lines.has(line)
+    }
+  }
+
   claim if result is some(rest) {
     rest.booking is none and (rest == line or takes_over(rest, line))
   }
@@ -351,6 +380,33 @@ proof fn kept_lines_are_not_replaced(before: [Line], after: [Line]) {
   }
 }
 
+// If a line has room, it still does once the lines that are ranked before it have had theirs.
+proof fn room_is_left(lines: [Line], ranked: [Line], at: Int, calls: Map<Int, Call>) {
+  require is_permutation(ranked, lines) and 0 <= at < ranked.size
+  require if is_placed(ranked[at]) {
+    every each in ranked[..at] { is_placed(each) }
+  }
+
+  claim if has_room(ranked[at], lines, calls)
+      and ranked[at].booking is some(booking)
+      and calls.get(booking.call_id) is some(call) {
+    pallets_on(ranked[..at], booking.call_id) + pallets_for(ranked[at], booking.call_id)
+      <= call.room
+  }
+
+  line = ranked[at]
+  booking = line.booking else return
+  permutation_sum(ranked, lines, other => pallets_against(line, other))
+  sum_same(
+    ranked[..at],
+    other => pallets_against(line, other),
+    other => pallets_for(other, booking.call_id),
+  )
+  prove ranked[at + 1..].sum(other => pallets_against(line, other)) >= 0
+  prove ranked[..at].sum(other => pallets_against(line, other)) + pallets_against(line, line)
+    <= ranked.sum(other => pallets_against(line, other))
+}
+
 fn Line.urgency(self) -> (Int, Int) { (@order.runs_out_on.day_number(), @order.id) }
 
 // Takes all of a ship's open lines, and returns them as they should now be. A line that comes back
@@ -368,6 +424,11 @@ pub fn replan(lines: [Line], calls: Map<Int, Call>, catalog: Catalog, now: Momen
     has_none_that_is_replaced(result)
   }
 
+  // A booking that still holds is left alone.
+  claim every line in lines {
+    if holds(line, calls, catalog, now) and has_room(line, lines, calls) { result.has(line) }
+  }
+
   // A line is short only if every call that could have taken it is full.
   claim every line in result {
     line.booking is not none or every call_id, call in calls {
@@ -381,6 +442,14 @@ pub fn replan(lines: [Line], calls: Map<Int, Call>, catalog: Catalog, now: Momen
   ranked = lines.sorted_by(line => (line.booking?.step != :placed, line.urgency()))
   for at, line in ranked {
     invariant every each in plan.lines { each.booking is not none }
+    invariant every call_id: Int {
+      pallets_on(plan.lines, call_id) <= pallets_on(ranked[..at], call_id)
+    }
+
+    invariant every each in ranked[..at] {
+      if holds(each, calls, catalog, now) and has_room(each, lines, calls) { plan.lines.has(each) }
+    }
+
     invariant every each in plan.lines {
       any earlier in lines { comes_from(each, earlier, calls, catalog, now) }
     }
@@ -393,11 +462,20 @@ pub fn replan(lines: [Line], calls: Map<Int, Call>, catalog: Catalog, now: Momen
       units_of(plan.lines, group) + units_of(waiting, group) == units_of(ranked[..at], group)
     }
 
+    prove if is_placed(line) {
+      every each in ranked[..at] { is_placed(each) }
+    }
+
+    proof room_is_left(lines, ranked, at, calls)
     if plan.keep(line, catalog, now) is some(rest) { waiting.push(rest) }
   }
 
   waiting.sort_by(line => line.urgency())
   for at, line in waiting {
+    invariant every each in lines {
+      if holds(each, calls, catalog, now) and has_room(each, lines, calls) { plan.lines.has(each) }
+    }
+
     invariant every each in plan.lines {
       any earlier in lines { comes_from(each, earlier, calls, catalog, now) }
     }
