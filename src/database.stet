@@ -188,5 +188,27 @@ pub Migrations is db.Schema {
         create index ship_by_review on ship (review_at, id) where review_at is not null
         """,
     ),
+    // `replaced_line_is_closed` only looks at a line that names another. These make each
+    // replacement name one, and the right one.
+    db.step(
+      "tie_replacement_to_its_order",
+      """
+        alter table line add constraint line_of_order unique (order_id, id);
+        drop index line_by_order;
+        alter table line
+          add constraint replacement_is_of_same_order
+            foreign key (order_id, replaces) references line (order_id, id),
+          add constraint replacement_names_a_line check ((cause = 'ordered') = (replaces is null))
+        """,
+    ),
+    db_rules.on_update(
+      "replacements_add_up",
+      "line",
+      """
+        new.status <> 'replaced' or new.quantity - new.received = (
+          select coalesce(sum(successor.quantity), 0)
+          from line successor where successor.replaces = new.id)
+        """,
+    ),
   ]
 }

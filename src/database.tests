@@ -70,3 +70,26 @@ test "the database never has a line and its replacement both open" {
     )
   })
 }
+
+// Closes line 2, and adds a shortage of its 50 units.
+fn complaint_at_replacing(cause: Str, replaces: Int?) -> Text {
+  complaint([
+    "update line set status = 'replaced' where id = 2",
+    """
+      insert into line (ship_id, order_id, item_id, units_per_pallet, quantity, cause, replaces, status)
+      values (1, 1, 1, 10, 50, {cause}, {replaces}, 'shortage')
+      """,
+  ])
+}
+
+test "the database refuses a replacement that names no line, or the wrong one" {
+  with_voyage(ship => {
+    // Order 1 has lines 1 and 2, and order 2 has line 3. Line 1 is then replaced.
+    _ = (ship.order(150), ship.order(50), ship.keeper.post("/calls/1/skip", ""))
+    expect complaint_at_replacing("over_limit", none).contains("replacement_names_a_line")
+    expect complaint_at_replacing("ordered", none).contains("replacements_add_up")
+    expect complaint_at_replacing("over_limit", 1).contains("replacements_add_up")
+    expect complaint_at_replacing("over_limit", 3).contains("replacement_is_of_same_order")
+    expect complaint_at_replacing("over_limit", 2) == "saved"
+  })
+}

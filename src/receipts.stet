@@ -27,6 +27,13 @@ fn still_needed(line: Line, received: Size, remainder: Remainder) -> Line? {
     rest.order == line.order and (remainder == :ashore or rest.ashore is none)
   }
 
+  // The rest names the line that it replaces, and has the goods that stayed ashore.
+  claim if result is some(rest) and line.id is some(id) and line.booking is some(booking) {
+    (rest.id, rest.replaces, rest.missed_call_id) == (none, id, booking.call_id)
+      and rest.booking is none
+      and (remainder == :lost or booking.step != :placed or rest.ashore == booking.goods)
+  }
+
   rest = line.successor(try Quantity.of(line.quantity - received), :short_delivery, none)
   Line {
     ..rest,
