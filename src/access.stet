@@ -183,7 +183,7 @@ pub type Lines {}
 
 Lines is tables.Shared {
   name = "line"
-  fixed = ["ship_id", "order_id", "quantity", "cause", "replaces"]
+  fixed = ["ship_id", "order_id", "item_id", "units_per_pallet", "quantity", "cause", "replaces"]
 }
 
 pub fn User.calls(self) -> sql.Rows<Calls> {

@@ -210,5 +210,64 @@ pub Migrations is db.Schema {
           from line successor where successor.replaces = new.id)
         """,
     ),
+    // Rules 1, 2 and 4 go by what a line says of its goods, so these check that where it's added.
+    // Only a buyer's own terms are believed, and those come in an update. Each rule adds to the
+    // time that a line takes to save, so they're few and long.
+    db_rules.on_insert(
+      "line_agrees_with_catalog",
+      "line",
+      """
+        exists (
+          select 1 from supply_order join item on item.id = supply_order.item_id
+          where supply_order.id = new.order_id
+            and (item.id, item.units_per_pallet) = (new.item_id, new.units_per_pallet))
+        and case new.status
+          when 'to_buy' then exists (
+            select 1 from offer, supplier, port_call
+            where offer.item_id = new.item_id and offer.supplier_id = new.supplier_id
+              and supplier.id = new.supplier_id and supplier.port_id = new.port_id
+              and port_call.id = new.call_id
+              and new.act_by + offer.lead_hours * interval '1 hour' <= port_call.departs_at
+              and new.expires_on - (new.ready_at at time zone 'UTC')::date <= offer.shelf_life_days)
+          when 'to_forward' then exists (
+            select 1 from lane, port_call
+            where lane.from_port_id = (new.ashore ->> 'port_id')::bigint
+              and lane.to_port_id = new.port_id and port_call.id = new.call_id
+              and new.act_by + lane.transit_hours * interval '1 hour' <= port_call.departs_at
+              and new.ready_at - lane.transit_hours * interval '1 hour'
+                >= (new.ashore ->> 'ready_at')::timestamptz
+              and new.expires_on = (new.ashore ->> 'expires_on')::date)
+          else true
+        end
+        """,
+    ),
+    // A line's bought goods are its own if it's placed, and otherwise those that are `ashore`. A
+    // replaced line was placed if it has a call and no `act_by`.
+    db_rules.on_insert(
+      "goods_were_bought",
+      "line",
+      """
+        (new.status <> 'placed' and new.ashore is null) or exists (
+          select 1 from line earlier
+          where earlier.id = new.replaces and case
+            when earlier.call_id is not null and earlier.act_by is null then
+              earlier.port_id = coalesce((new.ashore ->> 'port_id')::bigint, new.port_id)
+                and earlier.expires_on = coalesce((new.ashore ->> 'expires_on')::date, new.expires_on)
+                and earlier.ready_at <= coalesce((new.ashore ->> 'ready_at')::timestamptz, new.ready_at)
+            when new.status = 'placed' then
+              new.port_id = (earlier.ashore ->> 'port_id')::bigint
+                and new.expires_on = (earlier.ashore ->> 'expires_on')::date
+                and new.ready_at >= (earlier.ashore ->> 'ready_at')::timestamptz
+            else new.ashore = earlier.ashore
+          end)
+        """,
+    ),
+    db.step(
+      "strand_no_placed_goods",
+      """
+        alter table line
+          add constraint placed_goods_are_not_stranded check (status <> 'placed' or ashore is null)
+        """,
+    ),
   ]
 }

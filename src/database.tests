@@ -93,3 +93,75 @@ test "the database refuses a replacement that names no line, or the wrong one" {
     expect complaint_at_replacing("over_limit", 2) == "saved"
   })
 }
+
+// Replaces the one open line with a copy of itself, after making this change to the copy.
+fn complaint_at_copying(change: Sql) -> Text {
+  complaint([
+    "create temporary table twin on commit drop as select * from line where is_open",
+    change,
+    "update line set status = 'replaced' where is_open",
+    """
+      insert into line (
+        ship_id, order_id, item_id, units_per_pallet, quantity, cause, replaces, status,
+        call_id, supplier_id, port_id, ready_at, expires_on, act_by, ashore)
+      select ship_id, order_id, item_id, units_per_pallet, quantity, 'over_limit', id, status,
+        call_id, supplier_id, port_id, ready_at, expires_on, act_by, ashore
+      from twin
+      """,
+  ])
+}
+
+fn expect_copy_breaks(rule: Str, changes: [Sql]) {
+  for change in changes { expect complaint_at_copying(copy change).contains(rule) }
+}
+
+test "the database refuses a new line that the catalog doesn't bear out" {
+  with_voyage(ship => {
+    _ = (ship.order(30), ship.buyer.post("/items", `{"name":"Tea","units_per_pallet":10}`))
+    expect_copy_breaks("line_agrees_with_catalog", [
+      "update twin set item_id = 2",
+      "update twin set units_per_pallet = 30",
+      "update twin set supplier_id = 2",
+      "update twin set act_by = act_by + interval '1 second'",
+      "update twin set expires_on = expires_on + 1",
+      "delete from offer where supplier_id = 1",
+    ])
+
+    expect_copy_breaks("goods_were_bought", ["update twin set status = 'placed', act_by = null"])
+
+    expect complaint_at_copying("update twin set expires_on = expires_on - 1") == "saved"
+  })
+}
+
+test "the database refuses bought goods that move without a lane, or get fresher" {
+  with_voyage(ship => {
+    _ = (ship.order(30), ship.buy(1))
+    expect_copy_breaks("goods_were_bought", [
+      "update twin set call_id = 2, port_id = 2",
+      "update twin set ready_at = ready_at - interval '1 second'",
+      "update twin set expires_on = expires_on + 1",
+    ])
+
+    expect_copy_breaks("placed_goods_are_not_stranded", ["update twin set ashore = to_jsonb(1)"])
+
+    expect scenes.new_lines(ship.keeper.post("/calls/1/skip", "")) == "to_forward 30 at 3"
+    expect_copy_breaks("line_agrees_with_catalog", [
+      "update twin set call_id = 2, port_id = 2",
+      "update twin set act_by = act_by + interval '1 second'",
+      "update twin set ready_at = ready_at - interval '1 second'",
+      "update twin set expires_on = expires_on + 1",
+      "update twin set ashore = null",
+    ])
+
+    expect_copy_breaks("goods_were_bought", [
+      "update twin set status = 'placed', act_by = null, ashore = null",
+    ])
+
+    expect_copy_breaks("goods_were_bought", [
+      "update twin set ashore = jsonb_set(ashore, array['ready_at'], to_jsonb(text '2027-03-02T00:00Z'))",
+    ])
+
+    expect complaint_at_copying("update twin set ready_at = ready_at + interval '1 hour'")
+      == "saved"
+  })
+}
