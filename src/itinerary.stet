@@ -126,12 +126,16 @@ fn skip(edit tx: Tx, ship: ShipScope, call: PortCall) -> PortCall {
 data Changed is Json { call: PortCall, new_lines: List<LineView> }
 
 fn add_call(user: User, edit tx: Tx, ship_id: Int, new: NewCall) -> Created<Changed> {
+  claim if succeeds { planning.ended_with_replan() }
+
   ship = user.working_on(edit tx, ship_id, :set_itinerary)
   call = add(edit tx, ship, new)
   Created(Changed { call, new_lines: planning.replan(edit tx, ship) })
 }
 
 fn change_call(user: User, edit tx: Tx, id: Int, wanted: CallChange) -> Changed {
+  claim if succeeds { planning.ended_with_replan() }
+
   found = error.found(tx.find<PortCall>(user.calls(), id))
   ship = user.working_on(edit tx, found.ship_id, :set_itinerary)
   call = change(edit tx, ship, found, wanted)
@@ -139,6 +143,8 @@ fn change_call(user: User, edit tx: Tx, id: Int, wanted: CallChange) -> Changed 
 }
 
 fn skip_call(user: User, edit tx: Tx, id: Int) -> Changed {
+  claim if succeeds { planning.ended_with_replan() }
+
   found = error.found(tx.find<PortCall>(user.calls(), id))
   ship = user.working_on(edit tx, found.ship_id, :set_itinerary)
   call = skip(edit tx, ship, found)
@@ -158,6 +164,8 @@ data Revised is Json { calls: List<PortCall>, new_lines: List<LineView> }
 // Makes several changes and then replans once. So when a ship is diverted, goods aren't bought
 // again just because the call that they could be forwarded to hasn't been entered yet.
 fn revise(user: User, edit tx: Tx, ship_id: Int, revision: Revision) -> Revised {
+  claim if succeeds { planning.ended_with_replan() }
+
   ship = user.working_on(edit tx, ship_id, :set_itinerary)
   named = revision.skip + revision.change.map(each => each.id)
   error.check(Set.of(named).size == named.size, "A revision may name each call only once.")

@@ -25,6 +25,23 @@ import ./ships
 // from, it takes a second or two (test/full_ship.py), and its transaction is idle meanwhile.
 const longest_replan = 20s
 
+// The database can't tell that a shortage is out of date, so rule 6 rests on every change to a
+// ship's supplies replanning it. Each of these claims `planning.ended_with_replan`, and so must a
+// new one.
+claim never uses access.User.working_on except [
+  itinerary.add_call,
+  itinerary.change_call,
+  itinerary.skip_call,
+  itinerary.revise,
+  orders.add_order,
+  orders.move_run_out,
+  orders.cancel_order,
+  purchasing.buy,
+  purchasing.forward,
+  purchasing.delay,
+  receipts.receive,
+]
+
 fn add_routes(edit router: http.Router<Text>) {
   accounts.add_routes(edit router)
   ships.add_routes(edit router)

@@ -77,6 +77,8 @@ data NewOrder is Json { item_id: Int, quantity: Quantity, runs_out_on: Date }
 data Changed is Json { order: OrderView, new_lines: List<LineView> }
 
 fn add_order(user: User, edit tx: Tx, ship_id: Int, new: NewOrder) -> Created<Changed> {
+  claim if succeeds { planning.ended_with_replan() }
+
   ship = user.working_on(edit tx, ship_id, :order)
   NewOrder { item_id, quantity, runs_out_on } = new
   check_run_out(runs_out_on)
@@ -100,6 +102,8 @@ fn add_order(user: User, edit tx: Tx, ship_id: Int, new: NewOrder) -> Created<Ch
 data RunOut is Json { runs_out_on: Date }
 
 fn move_run_out(user: User, edit tx: Tx, id: Int, new: RunOut) -> Changed {
+  claim if succeeds { planning.ended_with_replan() }
+
   ship_id = show_order(user, edit tx, id).ship_id
   ship = user.working_on(edit tx, ship_id, :order)
   check_run_out(new.runs_out_on)
@@ -110,6 +114,8 @@ fn move_run_out(user: User, edit tx: Tx, id: Int, new: RunOut) -> Changed {
 
 // Cancels whatever hasn't come aboard.
 fn cancel_order(user: User, edit tx: Tx, id: Int) -> Changed {
+  claim if succeeds { planning.ended_with_replan() }
+
   ship_id = show_order(user, edit tx, id).ship_id
   ship = user.working_on(edit tx, ship_id, :order)
   unreported = tx.one<Int>("""

@@ -2,7 +2,7 @@
 // supplies ends with this, in the same transaction.
 import sql { Row }
 import time { Date }
-import server/db { Tx }
+import server/db { Db, Tx }
 import ./access { ShipScope }
 import ./lines { Details, LineView, SavedLine }
 import ./loading { Call }
@@ -99,4 +99,13 @@ pub fn replan(edit tx: Tx, ship: ShipScope, needed: Line? = none) -> List<LineVi
   first_lapse = planned.filter_map(line => (try line.booking).step.act_by()).min()
   tx.execute("update {ship.ship()} set review_at = {first_lapse}")
   save(edit tx, ship, open, planned)
+}
+
+// The ship that a handler worked on has been replanned, and nothing was written after that.
+pub spec fn ended_with_replan() -> Bool {
+  replan returned _
+    and after access.User.working_on returned ship {
+      any replan(_, replanned, _) returned _ { replanned.ship_id == ship.ship_id }
+    }
+    and after replan returned _ { Db.write never called }
 }

@@ -11,6 +11,7 @@ import ./catalog
 import ./itinerary { PortCall }
 import ./line_changes { Changed, Opened }
 import ./loading { Goods, Time }
+import ./planning
 import ./sourcing { Booking }
 
 pub fn add_routes(edit router: http.Router<Text>) {
@@ -64,6 +65,8 @@ fn place(edit tx: Tx, opened: Opened, port_call: PortCall, goods: Goods) -> Chan
 data Purchase is Json { supplier_id: Int, ready_at: Time, expires_on: Date, call_id: Int? = none }
 
 fn buy(user: User, edit tx: Tx, id: Int, purchase: Purchase) -> Changed {
+  claim if succeeds { planning.ended_with_replan() }
+
   opened = line_changes.open(edit tx, user, id, :buy)
   Purchase { supplier_id, ready_at, expires_on, call_id } = purchase
   call = chosen_call(edit tx, opened, call_id)
@@ -75,6 +78,8 @@ fn buy(user: User, edit tx: Tx, id: Int, purchase: Purchase) -> Changed {
 data Freight is Json { ready_at: Time, call_id: Int? = none }
 
 fn forward(user: User, edit tx: Tx, id: Int, freight: Freight) -> Changed {
+  claim if succeeds { planning.ended_with_replan() }
+
   opened = line_changes.open(edit tx, user, id, :buy)
   call = chosen_call(edit tx, opened, freight.call_id)
   ashore = opened.line.ashore
@@ -96,6 +101,8 @@ data Delay is Json { ready_at: Time }
 
 // A delay is news and not a choice, so it's accepted even if the line then has to be replanned.
 fn delay(user: User, edit tx: Tx, id: Int, news: Delay) -> Changed {
+  claim if succeeds { planning.ended_with_replan() }
+
   opened = line_changes.open(edit tx, user, id, :buy)
   booking = opened.placed_booking()
   error.check(news.ready_at >= booking.goods.ready_at, "A delay can't make goods ready sooner.")

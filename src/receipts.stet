@@ -10,6 +10,7 @@ import ./line_changes { Changed }
 import ./lines { Status }
 import ./loading { Quantity }
 import ./planner { Line }
+import ./planning
 
 pub fn add_routes(edit router: http.Router<Text>) {
   router.change("POST /lines/:id/receipt", receive)
@@ -46,6 +47,8 @@ data Receipt is Json { quantity: Size, remainder: Remainder? = none }
 
 // A receipt may be entered after the ship has left, since the paperwork often is.
 fn receive(user: User, edit tx: Tx, id: Int, receipt: Receipt) -> Changed {
+  claim if succeeds { planning.ended_with_replan() }
+
   opened = line_changes.open(edit tx, user, id, :receive)
   call = itinerary.find_call(edit tx, opened.ship, opened.placed_booking().call_id)
   if Clock.now() < call.arrives_at {
