@@ -1,76 +1,117 @@
-// The whole service, under generated runs of events.
-import json
+// The whole service, under generated runs of events. The rules are checked on what a client sees,
+// with none of the server's own code.
+import json { Json }
 import keys { KeyChecks }
-import time
-import server/scenarios { Reply, wait }
-import ./march { at }
-import ./scenes { Voyage, call_json, skip_to, with_voyage }
+import time { Date }
+import server/scenarios { Reply, TestClient, wait }
+import ./march { at, on }
+import ./scenes { Voyage, call_json, new_ship, new_user, skip_to, with_voyage }
 
 with scenarios, Keys, KeyChecks = scenes.test_keys()
 
-type Few = Int where 0 <= it <= 3
-type Units = Int where 1 <= it <= 150
+// ## What a buyer sees
 
-// A `Few` picks one of the lines, calls or orders that there are, or else a day or a port.
-type Action =
-  | order(Units, Few)
-  | cancel(Few)
-  | follow_proposal(Few)
-  | delay(Few)
-  | receive(Few, Few, Bool)
-  | skip(Few)
-  | set_limit(Few, Few)
-  | slip(Few)
-  | add_call(Few, Few)
-  | set_lane(Few, Few)
-  | next_day
+data Goods is Json { supplier_id: Int, port_id: Int, ready_at: Moment, expires_on: Date }
 
-type Actions = List<Action> where it.size <= 14
-
-data SeenGoods is json.Json {
-  supplier_id: Int,
-  port_id: Int,
-  ready_at: Moment,
-  expires_on: time.Date,
-}
-
-data SeenLine is json.Json {
+data Line is Json {
   id: Int,
+  ship_id: Int,
   order_id: Int,
+  item_id: Int,
   status: Text,
+  cause: Text,
   replaces: Int?,
   quantity: Int,
   received: Int,
   call_id: Int?,
-  goods: SeenGoods?,
+  act_by: Moment?,
+  goods: Goods?,
+  ashore: Goods?,
 }
 
-data SeenCall is json.Json {
+data Call is Json {
   id: Int,
+  ship_id: Int,
   port_id: Int,
+  arrives_at: Moment,
   departs_at: Moment,
   pallet_limit: Int,
   is_skipped: Bool,
 }
 
-data SeenOrder is json.Json { id: Int, quantity: Int }
+data Order is Json { id: Int, ship_id: Int, quantity: Int, runs_out_on: Date }
 
-fn list<T: json.Json + Owned>(ship: Voyage, path: Str) -> List<T> {
-  json.decode<List<T>>(ship.buyer.get(path).json_at("items"))
+// A supplier has the number of its port.
+data Offer is Json { supplier_id: Int, item_id: Int, lead_hours: Int, shelf_life_days: Int }
+data Lane is Json { from_port_id: Int, to_port_id: Int, transit_hours: Int }
+
+data Seen {
+  lines: List<Line>,
+  calls: List<Call>,
+  orders: List<Order>,
+  offers: List<Offer>,
+  lanes: List<Lane>,
 }
 
-fn SeenLine.is_open(self) -> Bool { @status[..] is not ("loaded" | "replaced" | "canceled") }
+fn list<T: Json + Owned>(buyer: TestClient, path: Str) -> List<T> {
+  var page = buyer.get(path), items = List<T>()
+  loop {
+    items.append(json.decode<List<T>>(page.json_at("items")))
+    next = json.parse(page.body).at("next").opt_text() else return items
+    page = buyer.get("{path}?after={next}")
+  }
+}
 
-// Checks rules 1 to 5 of NOTES.md on what a client sees, with none of the server's own code.
-fn expect_rules_hold(ship: Voyage) {
-  lines = list<SeenLine>(ship, "/lines")
-  for call in list<SeenCall>(ship, "/ships/1/calls") {
-    booked = lines.filter(line => line.call_id == call.id)
-    expect booked.sum(
-      line => ((if line.is_open() { line.quantity } else { line.received }) + 9) / 10
-    ) <= call.pallet_limit
+fn look(buyer: TestClient) -> Seen {
+  Seen {
+    lines: list<Line>(buyer, "/lines"),
+    calls: list<Call>(buyer, "/ships/1/calls") + list<Call>(buyer, "/ships/2/calls"),
+    orders: list<Order>(buyer, "/orders"),
+    offers: list<Offer>(buyer, "/offers"),
+    lanes: list<Lane>(buyer, "/lanes"),
+  }
+}
 
-    for line in booked.filter(line => line.is_open()) {
+table Item | id: Int | units_per_pallet: Int {
+  milk     | 1       | 10
+  fish     | 2       | 25
+}
+
+fn Line.is_open(self) -> Bool { @status[..] is not ("loaded" | "replaced" | "canceled") }
+
+fn Seen.pallets_on(self, call: Call) -> Int {
+  @lines.filter(line => line.call_id == call.id).sum(line => {
+    units = if line.is_open() { line.quantity } else { line.received }
+    units.ceil_div(Item.all[line.item_id - 1].units_per_pallet)
+  })
+}
+
+// The soonest that a buyer who acts now can have a line's goods in a port, from its supplier there.
+fn Seen.soonest_purchase(self, line: Line, port_id: Int) -> Moment? {
+  offer =
+    try @offers.first_where(each => (each.supplier_id, each.item_id) == (port_id, line.item_id))
+  Clock.now() + 1h * offer.lead_hours
+}
+
+// The same, for its stranded goods.
+fn Seen.soonest_freight(self, line: Line, port_id: Int) -> Moment? {
+  ashore = try line.ashore
+  leaves_at = max(Clock.now(), ashore.ready_at)
+  if ashore.port_id == port_id { return leaves_at }
+  lane = try @lanes.first_where(
+    each => (each.from_port_id, each.to_port_id) == (ashore.port_id, port_id)
+  )
+  leaves_at + 1h * lane.transit_hours
+}
+
+// ## The rules
+
+// Rules 1 to 5 of NOTES.md.
+fn Seen.expect_rules_hold(self) {
+  open = @lines.filter(line => line.is_open())
+  for call in @calls {
+    expect @pallets_on(call) <= call.pallet_limit
+    for line in open.filter(line => line.call_id == call.id) {
       goods = line.goods else panic("a booked line has goods")
       expect not call.is_skipped and goods.port_id == call.port_id
       expect goods.ready_at < call.departs_at
@@ -78,80 +119,220 @@ fn expect_rules_hold(ship: Voyage) {
     }
   }
 
-  open = lines.filter(line => line.is_open())
   expect not open.any(line => open.any(other => other.replaces == line.id))
 
-  for order in list<SeenOrder>(ship, "/orders") {
-    own = lines.filter(line => line.order_id == order.id)
+  for order in @orders {
+    own = @lines.filter(line => line.order_id == order.id)
     expect order.quantity
       == own.sum(line => if line.status == "replaced" { line.received } else { line.quantity })
   }
 }
 
-fn pick_line(ship: Voyage, statuses: Str, which: Few) -> SeenLine? {
-  lines = list<SeenLine>(ship, "/lines?{statuses}")
-  if lines.is_empty() { none } else { lines[which % lines.size] }
+// ## Events
+
+type Few = Int where 0 <= it <= 3
+type Port = Int where 1 <= it <= 3
+type Units = Int where 1 <= it <= 150
+type ShipId = Int where 1 <= it <= 2
+
+// A `Few` picks one of the ship's lines, calls or orders, or else a number of days or pallets.
+type Action =
+  | order(Item, Units, Few)
+  | move_run_out(Few, Few)
+  | cancel(Few)
+  | follow_proposal(Few)
+  | delay(Few)
+  | receive(Few, Few, Bool)
+  | skip(Few)
+  | set_limit(Few, Few)
+  | slip(Few)
+  | stay_overnight(Few)
+  | add_call(Port, Few)
+  | divert(Few, Port, Few)
+  | set_offer(Port, Item, lead_days: Few, shelf_life_days: Few)
+  | withdraw_offer(Port, Item)
+  | set_lane(Port, Port, half_days: Few)
+  | close_lane(Port, Port)
+  | next_day
+
+data Event { ship_id: ShipId, action: Action }
+type Events = List<Event> where it.size <= 14
+
+fn pick<T: Copy>(items: [T], which: Few) -> T? {
+  if items.is_empty() { none } else { items[which % items.size] }
+}
+
+// Places a proposal as soon as its supplier or its lane allows, which the service has to accept.
+fn follow_proposal(buyer: TestClient, seen: Seen, line: Line) -> Reply {
+  goods = line.goods else panic("a proposal has goods")
+  is_freight = line.status == "to_forward"
+  soonest = (if is_freight {
+    seen.soonest_freight(line, goods.port_id)
+  } else {
+    seen.soonest_purchase(line, goods.port_id)
+  }) else panic("a proposal has an offer or a lane")
+
+  body = json.object().put("ready_at", max(goods.ready_at, soonest + 1m))
+  reply = if is_freight {
+    buyer.post("/lines/{line.id}/freight", body.finish())
+  } else {
+    terms = body.put("supplier_id", goods.supplier_id).put("expires_on", goods.expires_on)
+    buyer.post("/lines/{line.id}/purchase", terms.finish())
+  }
+
+  expect reply.status() == 200 and reply.text_at("line.status") == "placed"
+  reply
 }
 
 // Returns the reply, if the action sent a request.
-fn act(ship: Voyage, action: Action) -> Reply? {
+fn act(ship: Voyage, ship_id: Int, seen: Seen, action: Action) -> Reply? {
   today = time.date(Clock.now()).day
+  calls = seen.calls.filter(call => call.ship_id == ship_id)
+  orders = seen.orders.filter(order => order.ship_id == ship_id)
+  placed = seen.lines.filter(line => line.ship_id == ship_id and line.status == "placed")
   match action {
-    :order(units, days) => ship.order(units, by_day: today + 2 * days)
-    :cancel(which) => ship.keeper.post("/orders/{which + 1}/cancel", "")
-    :follow_proposal(which) => {
-      line = try pick_line(ship, "status=to_buy&status=to_forward", which)
-      goods = try line.goods
-      if line.status == "to_forward" {
-        body = json.object().put("ready_at", max(goods.ready_at, Clock.now()) + 1m)
-        return ship.buyer.post("/lines/{line.id}/freight", body.finish())
-      }
-
-      body = json.object().put("supplier_id", goods.supplier_id).put("ready_at", goods.ready_at)
-      reply = ship.buyer.post(
-        "/lines/{line.id}/purchase",
-        body.put("expires_on", goods.expires_on).finish(),
+    :order(item, units, days) => {
+      body = json.object().put("item_id", item.id).put("quantity", units)
+      ship.keeper.post(
+        "/ships/{ship_id}/orders",
+        body.put("runs_out_on", on(today + 2 * days)).finish(),
       )
-
-      expect reply.status() == 200  // The service accepts what it proposed.
-      reply
+    }
+    :move_run_out(which, days) => {
+      body = json.object().put("runs_out_on", on(today + 2 * days))
+      ship.keeper.patch("/orders/{(try pick(orders, which)).id}", body.finish())
+    }
+    :cancel(which) => ship.keeper.post("/orders/{(try pick(orders, which)).id}/cancel", "")
+    :follow_proposal(which) => {
+      proposals =
+        seen.lines.filter(line => line.ship_id == ship_id and line.status.starts_with("to_"))
+      follow_proposal(ship.buyer, seen, try pick(proposals, which))
     }
     :delay(which) => {
-      line = try pick_line(ship, "status=placed", which)
+      line = try pick(placed, which)
       body = json.object().put("ready_at", (try line.goods).ready_at + 24h)
       ship.buyer.post("/lines/{line.id}/delay", body.finish())
     }
     :receive(which, thirds, is_ashore) => {
-      line = try pick_line(ship, "status=placed", which)
+      line = try pick(placed, which)
       ship.receive(line.id, line.quantity * thirds / 3, if is_ashore { "ashore" } else { "lost" })
     }
-    :skip(which) => ship.keeper.post("/calls/{which + 1}/skip", "")
-    :set_limit(which, limit) =>
-      ship.keeper.patch("/calls/{which + 1}", json.object().put("pallet_limit", 4 * limit).finish())
-    :slip(which) => {
-      day = 4 + 2 * which
-      body = json.object().put("arrives_at", at(day, 8)).put("departs_at", at(day, 18))
-      ship.keeper.patch("/calls/{which + 1}", body.finish())
+    :skip(which) => ship.keeper.post("/calls/{(try pick(calls, which)).id}/skip", "")
+    :set_limit(which, limit) => {
+      body = json.object().put("pallet_limit", 4 * limit)
+      ship.keeper.patch("/calls/{(try pick(calls, which)).id}", body.finish())
     }
-    :add_call(port, days) => ship.buyer.post("/ships/1/calls", call_json(port + 1, today + days))
-    :set_lane(from, to) => ship.buyer.put("/lanes/{from + 1}/{to + 1}", `{"transit_hours":12}`)
+    :slip(which) => {
+      call = try pick(calls, which)
+      body = json.object()
+        .put("arrives_at", call.arrives_at + 24h)
+        .put("departs_at", call.departs_at + 24h)
+      ship.keeper.patch("/calls/{call.id}", body.finish())
+    }
+    :stay_overnight(which) => {
+      call = try pick(calls, which)
+      ship.keeper.patch(
+        "/calls/{call.id}",
+        json.object().put("departs_at", call.departs_at + 12h).finish(),
+      )
+    }
+    :add_call(port, days) =>
+      ship.buyer.post("/ships/{ship_id}/calls", call_json(port, today + days))
+    :divert(which, port, days) => {
+      body =
+        "\{\"skip\":[{(try pick(calls, which)).id}],\"add\":[{call_json(port, today + days)}]\}"
+      ship.keeper.post("/ships/{ship_id}/itinerary", body)
+    }
+    :set_offer(port, item, lead_days, shelf_life_days) =>
+      set_offer(ship.buyer, port, item, lead_days, shelf_life_days)
+    :withdraw_offer(port, item) => ship.buyer.delete("/suppliers/{port}/offers/{item.id}")
+    :set_lane(from, to, half_days) => {
+      body = json.object().put("transit_hours", 12 * half_days)
+      ship.buyer.put("/lanes/{from}/{to}", body.finish())
+    }
+    :close_lane(from, to) => ship.buyer.delete("/lanes/{from}/{to}")
     :next_day => {
       skip_to(at(today + 1, 9))
-      wait(2s)
       none
     }
   }
 }
 
-// The voyage starts on the eve of its first call, with goods bought for it.
-test "no run of events breaks a rule, or gets a 500" (actions: Actions) {
-  set_time_limit(120s)
-  with_voyage(ship => {
-    _ = (ship.order(45), ship.order(30, by_day: 6), ship.buy(1), ship.buy(2))
-    skip_to(at(2, 9))
-    for action in actions {
-      if act(ship, action) is some(reply) { expect reply.status() < 500 }
-      expect_rules_hold(ship)
+fn set_offer(
+  buyer: TestClient,
+  port: Int,
+  item: Item,
+  lead_days: Int,
+  shelf_life_days: Int,
+) -> Reply {
+  body = json.object().put("lead_hours", 24 * lead_days).put("shelf_life_days", shelf_life_days)
+  buyer.put("/suppliers/{port}/offers/{item.id}", body.finish())
+}
+
+fn Action.is_fleetwide(self) -> Bool {
+  self is :set_offer(_, _, _, _)
+    | :withdraw_offer(_, _)
+    | :set_lane(_, _, _)
+    | :close_lane(_, _)
+    | :next_day
+}
+
+// ## Voyages
+
+// Ship 1 has milk bought for its first call. Ship 2 has skipped port 1, so it has milk to forward,
+// and it needs more fish than its calls can take.
+fn with_fleet(scene: fn([Voyage])) {
+  with_voyage(first => {
+    buyer = first.buyer
+    _ = (first.order(45), first.order(30, by_day: 6), first.buy(1), first.buy(2))
+    expect buyer.post("/items", `{"name":"Fish","units_per_pallet":25}`).int_at("id") == 2
+    for port in [2, 3] { expect set_offer(buyer, port, :fish, 1, 0).status() == 204 }
+    wait(2s)  // A write that conflicted with the review would run again, and skip an id.
+
+    id = new_ship("Borealis")
+    second = Voyage {
+      buyer,
+      keeper: new_user("sue", "storekeeper", id),
+      crew: new_user("cy", "crew", id),
+    }
+
+    [palma, marseille, genoa] = [(1, 3), (2, 4), (3, 6)].map(((port, day)) => {
+      buyer.post("/ships/{id}/calls", call_json(port, day, pallet_limit: 4)).int_at("call.id")
+    }) else panic("there are three calls")
+
+    milk = `{"item_id":1,"quantity":25,"runs_out_on":"2027-03-09"}`
+    _ = second.buy(second.keeper.post("/ships/2/orders", milk).int_at("new_lines.0.id"))
+    _ = second.keeper.post("/calls/{palma}/skip", "")
+    _ = second.keeper.post(
+      "/ships/2/orders",
+      `{"item_id":2,"quantity":160,"runs_out_on":"2027-03-09"}`,
+    )
+    expect second.open_lines()
+      == "to_forward 25 at {genoa}, to_buy 25 at {genoa}, to_buy 100 at {marseille}, shortage 35"
+
+    scene([first, second])
+  })
+}
+
+// The events begin at ship 1's first call, or else on its eve.
+fn expect_rules_hold_throughout(events: [Event], is_docked: Bool) {
+  with_fleet(ships => {
+    skip_to(at(if is_docked { 3 } else { 2 }, 9))
+    var seen = look(ships[0].buyer)
+    for event in events {
+      Event { ship_id, action } = event
+      if act(ships[ship_id - 1], ship_id, seen, action) is some(reply) {
+        expect reply.status() < 500
+      }
+
+      if action.is_fleetwide() { wait(2s) }  // for the background review
+      seen = look(ships[0].buyer)
+      seen.expect_rules_hold()
     }
   })
+}
+
+test "no run of events breaks a rule, or gets a 500" (events: Events, is_docked: Bool) {
+  set_time_limit(120s)
+  expect_rules_hold_throughout(events, is_docked)
 }
