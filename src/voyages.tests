@@ -86,11 +86,17 @@ fn Seen.pallets_on(self, call: Call) -> Int {
   })
 }
 
+fn Seen.order_of(self, line: Line) -> Order {
+  @orders.first_where(order => order.id == line.order_id) else panic("a line has an order")
+}
+
+fn Seen.offer_for(self, line: Line, port_id: Int) -> Offer? {
+  @offers.first_where(offer => (offer.supplier_id, offer.item_id) == (port_id, line.item_id))
+}
+
 // The soonest that a buyer who acts now can have a line's goods in a port, from its supplier there.
 fn Seen.soonest_purchase(self, line: Line, port_id: Int) -> Moment? {
-  offer =
-    try @offers.first_where(each => (each.supplier_id, each.item_id) == (port_id, line.item_id))
-  Clock.now() + 1h * offer.lead_hours
+  Clock.now() + 1h * (try @offer_for(line, port_id)).lead_hours
 }
 
 // The same, for its stranded goods.
@@ -125,6 +131,70 @@ fn Seen.expect_rules_hold(self) {
     own = @lines.filter(line => line.order_id == order.id)
     expect order.quantity
       == own.sum(line => if line.status == "replaced" { line.received } else { line.quantity })
+  }
+}
+
+// Goods that are in the call's port from `ready_at` can be loaded there by the run-out date.
+fn would_do(call: Call, order: Order, ready_at: Moment, expires_on: Date) -> Bool {
+  ready_at < call.departs_at
+    and not expires_on.is_before(time.date(call.departs_at))
+    and not order.runs_out_on.is_before(time.date(max(ready_at, call.arrives_at)))
+}
+
+// Tries the soonest delivery, and then one every hour until the ship leaves.
+fn Seen.could_buy(self, line: Line, call: Call) -> Bool {
+  offer = @offer_for(line, call.port_id) else return false
+  var ready_at = @soonest_purchase(line, call.port_id) else return false
+  while ready_at < call.departs_at {
+    expires_on = time.date(ready_at + 24h * offer.shelf_life_days)
+    if would_do(call, @order_of(line), ready_at, expires_on) { return true }
+    ready_at += 1h
+  }
+
+  false
+}
+
+fn Seen.could_forward(self, line: Line, call: Call) -> Bool {
+  line.ashore is some(ashore)
+    and @soonest_freight(line, call.port_id) is some(ready_at)
+    and would_do(call, @order_of(line), ready_at, ashore.expires_on)
+}
+
+// The last call that delivered these goods short.
+fn Seen.missed_call_id(self, line: Line) -> Int? {
+  earlier = try @lines.first_where(each => each.id == line.replaces)
+  if line.cause == "short_delivery" { earlier.call_id } else { @missed_call_id(earlier) }
+}
+
+// Rule 6, and that each proposal can still be met in time.
+fn Seen.expect_plan_is_current(self) {
+  for line in @lines {
+    for call in @calls.filter(call => call.ship_id == line.ship_id and not call.is_skipped) {
+      if line.status == "shortage" and call.id != @missed_call_id(line) {
+        is_full = @pallets_on(call) == call.pallet_limit
+        expect is_full or not (@could_buy(line, call) or @could_forward(line, call))
+      }
+
+      if line.call_id != call.id { continue }
+      if line.status == "to_buy" { expect @could_buy(line, call) }
+      if line.status == "to_forward" { expect @could_forward(line, call) }
+    }
+  }
+}
+
+// What an event has to leave as it was.
+fn Seen.expect_no_needless_change(self, before: Seen, event: Event) {
+  for line in before.lines {
+    is_spared = if not line.is_open() {
+      true
+    } else if event.action.is_fleetwide() {
+      line.status == "placed"
+    } else {
+      line.ship_id != event.ship_id
+        or (event.action is :order(_, _, _) and line.call_id is not none)
+    }
+
+    if is_spared { expect @lines.has(line) }
   }
 }
 
@@ -318,6 +388,7 @@ fn with_fleet(scene: fn([Voyage])) {
 fn expect_rules_hold_throughout(events: [Event], is_docked: Bool) {
   with_fleet(ships => {
     skip_to(at(if is_docked { 3 } else { 2 }, 9))
+    wait(2s)  // for the background review
     var seen = look(ships[0].buyer)
     for event in events {
       Event { ship_id, action } = event
@@ -325,9 +396,12 @@ fn expect_rules_hold_throughout(events: [Event], is_docked: Bool) {
         expect reply.status() < 500
       }
 
-      if action.is_fleetwide() { wait(2s) }  // for the background review
+      if action.is_fleetwide() { wait(2s) }
+      before = seen
       seen = look(ships[0].buyer)
       seen.expect_rules_hold()
+      seen.expect_plan_is_current()
+      seen.expect_no_needless_change(before, event)
     }
   })
 }
@@ -335,4 +409,15 @@ fn expect_rules_hold_throughout(events: [Event], is_docked: Bool) {
 test "no run of events breaks a rule, or gets a 500" (events: Events, is_docked: Bool) {
   set_time_limit(120s)
   expect_rules_hold_throughout(events, is_docked)
+}
+
+// Generated runs only come upon these two now and then.
+test "a shortage goes to a call that has already begun" {
+  actions: List<Action> = [:move_run_out(0, 0), :add_call(1, 0)]
+  expect_rules_hold_throughout(actions.map(action => Event { ship_id: 2, action }), is_docked: true)
+}
+
+test "a new offer eases a shortage of an item that no other line is for" {
+  actions: List<Action> = [:divert(2, 1, 2), :next_day, :set_offer(1, :fish, 0, 0)]
+  expect_rules_hold_throughout(actions.map(action => Event { ship_id: 2, action }), is_docked: true)
 }
