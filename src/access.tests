@@ -1,7 +1,9 @@
 import json
 import keys { KeyChecks }
 import server/access_test { Customer }
-import server/scenarios
+import server/scenarios { TestClient }
+import server/test_db
+import ./march { at }
 import ./scenes { call_json, new_ship, new_user, stock_catalog, with_server, with_voyage }
 
 with scenarios, Keys, KeyChecks = scenes.test_keys()
@@ -55,11 +57,41 @@ test "the crew can't change the itinerary, and nobody aboard does a buyer's job"
   })
 }
 
+// Otherwise the access test takes another ship's call 6 for this ship's order 6.
+fn spread_ids() {
+  statement: Sql = """
+    do $$ begin
+      perform setval('port_call_id_seq', 1000), setval('supply_order_id_seq', 2000),
+        setval('line_id_seq', 3000);
+    end $$
+    """
+
+  with db.Pool = db.new_pool(), db.Db = test_db.of_scene() {
+    db.transaction(tx => tx.execute(db.unchecked(copy statement)))
+  }
+}
+
 fn with_catalog(scene: fn()) {
   with_server(() => {
+    spread_ids()
     stock_catalog(scenes.admin())
     scene()
   })
+}
+
+// The access test can't make up a revision whose times agree, so this shows it each part of one.
+// Skipping the new calls frees their times, so that it can send all three again.
+fn revise_itinerary(keeper: TestClient, ship_id: Int) {
+  path = "/ships/{ship_id}/itinerary"
+  added = keeper.post(path, "\{\"add\":[{call_json(2, 11)},{call_json(3, 13)}]\}")
+  ids = [added.int_at("calls.0.id"), added.int_at("calls.1.id")]
+  changes = [(ids[0], 11), (ids[1], 13)].map(((id, day)) => {
+    to = json.object().put("arrives_at", at(day, 9)).put("departs_at", at(day, 17))
+    "\{\"id\":{id},\"to\":{to.put("pallet_limit", 5).finish()}\}"
+  })
+
+  expect keeper.post(path, "\{\"change\":[{changes.join(",")}]\}").status() == 200
+  expect keeper.post(path, json.object().put("skip", ids).finish()).status() == 200
 }
 
 // A ship that's docked now, with a line that's ready for its receipt, and has more calls to come.
@@ -83,8 +115,11 @@ fn set_up_ship(name: Str) -> Customer {
     expect buyer.post("/lines/{line_id}/purchase", purchase).status() == 200
   }
 
-  expect crew.post("/lines/{lines[0]}/receipt", `{"quantity":5,"remainder":"ashore"}`).status()
+  // The crew sends nothing here, so that it can try each request that only works once.
+  expect keeper.post("/lines/{lines[0]}/receipt", `{"quantity":5,"remainder":"ashore"}`).status()
     == 200
+
+  revise_itinerary(keeper, ship_id)
 
   Customer {
     people: [keeper, crew],
@@ -94,7 +129,11 @@ fn set_up_ship(name: Str) -> Customer {
       "/suppliers/:supplier_id/*", "/lanes/:from_port_id/*",
       "/lines/:id/purchase", "/lines/:id/freight", "/lines/:id/delay",
     ],
-    refused: [(crew, "POST PUT PATCH DELETE /* except /lines/:id/receipt")],
+    refused: [
+      (crew, "POST PUT PATCH DELETE /* except /lines/:id/receipt"),
+      (buyer, "POST PATCH /ships/:ship_id/orders /orders/* /lines/:id/receipt /ships"),
+      (buyer, "/accounts/*"),
+    ],
   }
 }
 
