@@ -37,6 +37,29 @@ test "another ship's people can't see or change this one's supplies" {
   })
 }
 
+fn itineraries(buyer: TestClient) -> List<Text> {
+  [1, 2].map(id => buyer.get("/ships/{id}/calls").json_at("items"))
+}
+
+test "a revision can't slip another ship's call in among its own" {
+  with_voyage(ship => {
+    stranger = new_user("sid", "storekeeper", new_ship("Borealis"))
+    expect stranger.post("/ships/2/calls", call_json(1, 3)).int_at("call.id") == 4
+    before = itineraries(ship.buyer)
+    for body in [
+      `{"skip":[4,1]}`,
+      `{"skip":[4],"change":[{"id":1,"to":{"pallet_limit":0}}]}`,
+      `{"change":[{"id":4,"to":{"pallet_limit":0}},{"id":1,"to":{"pallet_limit":0}}]}`,
+    ] {
+      for sender in [stranger, ship.buyer] {
+        expect sender.post("/ships/2/itinerary", body).status() == 404
+      }
+    }
+
+    expect itineraries(ship.buyer) == before
+  })
+}
+
 test "a buyer can't put a line on another ship's call" {
   with_voyage(ship => {
     _ = (ship.order(30), new_ship("Borealis"), ship.buyer.post("/ships/2/calls", call_json(1, 3)))
