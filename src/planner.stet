@@ -372,6 +372,7 @@ proof fn kept_lines_are_not_replaced(before: [Line], after: [Line]) {
     line.id is none or every other in after { other.replaces != line.id }
   } by {
     if line.id is some(id) and before.find(line) is some(at) {
+      // The line had all of its group's units, so a replacement would have added to them.
       units_of_sole_line(before, at, :line(id))
       prove every j, other in after { other.replaces != line.id } by {
         if i != j { units_of_two_lines(after, i, j, :line(id)) }
@@ -396,13 +397,14 @@ proof fn room_is_left(lines: [Line], ranked: [Line], at: Int, calls: Map<Int, Ca
 
   line = ranked[at]
   booking = line.booking else return
-  permutation_sum(ranked, lines, other => pallets_against(line, other))
   sum_same(
     ranked[..at],
     other => pallets_against(line, other),
     other => pallets_for(other, booking.call_id),
   )
   prove ranked[at + 1..].sum(other => pallets_against(line, other)) >= 0
+
+  // The line and those before it are only some of what `has_room` counted.
   prove ranked[..at].sum(other => pallets_against(line, other)) + pallets_against(line, line)
     <= ranked.sum(other => pallets_against(line, other))
 }
