@@ -2,7 +2,7 @@ import json
 import keys { KeyChecks }
 import server/scenarios { Reply }
 import ./march { at, on }
-import ./scenes { Voyage, new_lines, refusal, with_voyage }
+import ./scenes { Voyage, new_lines, refusal, skip_to, with_voyage }
 
 with scenarios, Keys, KeyChecks = scenes.test_keys()
 
@@ -47,6 +47,15 @@ test "terms that break a rule are refused" {
     expect refusal(buy_for(ship, 1, 3, at(7, 8))) == "409 after_run_out"
     expect refusal(ship.buyer.post("/lines/1/freight", ready(at(3, 8)))) == "409 nothing_ashore"
     expect ship.buy(1).status() == 200
+  })
+}
+
+test "a buyer can't place a line on a call that the ship has left" {
+  with_voyage(ship => {
+    skip_to(at(3, 18))
+    expect new_lines(ship.order(30)) == "to_buy 30 at 2"
+    expect refusal(buy_for(ship, 1, 1, at(3, 8))) == "409 call_over"
+    expect ship.open_lines() == "to_buy 30 at 2"
   })
 }
 
