@@ -71,14 +71,38 @@ Send `Authorization: Bearer TOKEN`. Storekeepers and crew see only their own shi
 | | `GET /ships`, `/ships/:id/calls`, `/ports`, `/items`, `/suppliers`, `/offers`, `/lanes` | |
 
 ## What's proved, checked and tested
-**Proved** of the planner, for any lines, calls and catalog that it's given:
-- Each line that it leaves on a call has its goods in that port before departure, and good until then. None is on a skipped call.
-- The pallets that it plans never exceed a call's room.
-- Each order has as many units in its lines afterward as before.
-- It leaves a shortage only if every call that could be supplied in time is full, apart from one that has just delivered those goods short.
+The rules' numbers are those of NOTES.md.
 
-It's also proved that a proposed purchase allows for its lead time, that proposed freight allows for its transit time and keeps its expiry date, and that a short delivery leaves exactly the missing units to plan.
+**Proved** of the planner (`replan` in src/planner.stet), for any lines, calls and catalog that it's given:
+- Each line that it leaves on a call has its goods in that port before departure, and good until then. None is on a skipped call (rules 1 and 2).
+- Those goods are in time for the run-out date, unless they're placed and the ship is already in.
+- A new proposal allows for a real offer's lead time and shelf life, or for a real lane's transit time. Forwarded goods keep their expiry date.
+- Every proposal, new or left standing, can be met in time on the catalog's terms by a buyer who acts before its `act_by`, which hasn't passed.
+- A line that it adds is for the same order as the one that it replaces, and names it. It's `placed` only with goods that were bought for that line. Otherwise it keeps any such goods as `ashore`.
+- It never returns both a line and its replacement, if it was given no such pair and no id twice (rule 3).
+- The pallets that it plans never exceed a call's room (rule 4).
+- Each order has as many units in its lines afterward as before, and a line's replacements have as many as it had (rule 5).
+- It leaves a shortage only if every call that could be supplied in time is full, apart from the last one that delivered those goods short (rule 6). Time passing never opens a new way to supply a call.
+- It leaves a line alone while its booking holds and its call has room for all that's booked there. For a placed line, only other placed lines count.
 
-**Checked by the database at every commit:** goods reach their call and outlast it, a replacement and the line that it replaces are never both open, a call is within its limit, and an order's lines add up to it.
+It's also proved that a short delivery leaves exactly the missing units to plan, and that each route that changes a ship's calls, orders or lines ends by replanning that ship, if it succeeds.
 
-**Only tested:** loading and saving the plan, which of the possible ways is chosen, keeping track of stranded goods, deadlines, who may do what, and races, retries and crashes. test/full_ship.py runs the built server with the most calls and lines that a ship may have.
+**Where the proofs stop:**
+- They take the planner's input as given. The SQL that loads a ship's lines, calls and catalog, works out a call's room, and saves the answer isn't proved.
+- A change to the catalog, or a proposal's lapse, is left to a background review. That it comes, in about a second, is only tested.
+- A buyer's own `ready_at` and `expires_on` are believed. The refusals of a buyer's terms are only tested.
+- They don't say which of the possible ways is chosen, or which lines come off a call that's over its limit, beyond what's said above.
+
+**Checked by the database at every commit,** which is at run time:
+- An open line's goods reach its call and outlast it, and a call is within its limit.
+- A replacement names a line of its own order, which is closed for good. A replaced line's successors add up to what it didn't deliver, and an order's lines add up to the order.
+- A new line has its item's pallet size. A new proposal has an offer or a lane, its `act_by` leaves that lead or transit time before departure, and its expiry date is no later than the offer or the stranded goods allow.
+- A new line's placed or stranded goods have the port and the expiry date of those that were bought for the line that it replaces, and are ready no sooner.
+
+The database doesn't check rules 6 and 7, the run-out date, or anything that depends on the present time.
+
+**Only tested:**
+- Rules 1 to 6 for the whole service. src/voyages.tests generates runs of events on two ships with two pallet sizes, and checks the rules after each event, on what a buyer sees. It also expects each proposed purchase or freight that it follows to be accepted.
+- Rule 7. src/access.tests tries every route as another ship's people and in the wrong role. src/secrecy.tests checks that another ship's storekeeper gets the same replies whatever became of a ship's orders and calls. Ids count up across the fleet, so their gaps do show how many calls, orders and lines other ships have added.
+- Races, retries and crashes.
+- The limits. test/full_ship.py runs the built server with the most calls and lines that a ship may have.

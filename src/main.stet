@@ -22,7 +22,7 @@ import ./reviews
 import ./ships
 
 // Replanning a ship usually takes milliseconds. With every line to move and every call to choose
-// from, it takes a second or two (test/full_ship.py), and its transaction is idle meanwhile.
+// from, it takes a few seconds (test/full_ship.py), and its transaction is idle meanwhile.
 const longest_replan = 20s
 
 // The database can't tell that a shortage is out of date, so rule 6 rests on every change to a
