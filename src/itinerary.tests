@@ -59,6 +59,18 @@ test "a lower limit moves what no longer fits, and a higher one eases a shortage
   })
 }
 
+test "a lower limit keeps goods that are to be forwarded, ahead of those that aren't bought" {
+  with_voyage(ship => {
+    _ = (ship.order(30, by_day: 12), ship.buy(1), ship.keeper.post("/calls/1/skip", ""))
+    _ = (ship.keeper.post("/calls/2/skip", ""), ship.order(30))
+    _ = ship.keeper.post("/ships/1/calls", call_json(2, 8))
+    expect ship.open_lines() == "to_forward 30 at 3, to_buy 30 at 3"
+
+    _ = ship.buyer.patch("/calls/3", `{"pallet_limit":3}`)
+    expect ship.open_lines() == "to_forward 30 at 3, to_buy 30 at 4"
+  })
+}
+
 test "a call that moves loses the lines that it can't serve" {
   with_voyage(ship => {
     _ = ship.order(30)
