@@ -110,13 +110,22 @@ spec fn pallets_on(lines: [Line], call_id: Int) -> Int {
 
 spec fn is_placed(line: Line) -> Bool { line.booking?.step == :placed }
 
+spec fn is_bought(line: Line) -> Bool { line.booking?.step is some(:placed | :to_forward(_)) }
+
+// If a call has no room for both, `other` is the one to come off it.
+spec fn stays_before(line: Line, other: Line) -> Bool {
+  if is_bought(line) != is_bought(other) { return is_bought(line) }
+  if is_placed(line) != is_placed(other) { return is_placed(line) }
+  line.order.runs_out_on.day_number() < other.order.runs_out_on.day_number()
+}
+
 // The pallets that `other` might keep ahead of `line` on its call, if there weren't room for both.
 spec fn pallets_against(line: Line, other: Line) -> Int {
   booking = line.booking else return 0
-  if is_placed(line) and not is_placed(other) { 0 } else { pallets_for(other, booking.call_id) }
+  if stays_before(line, other) { 0 } else { pallets_for(other, booking.call_id) }
 }
 
-// The line's call has room for all that's booked on it. A placed line yields to no proposal.
+// The line's call has room for it, and for all that it may have to yield to.
 spec fn has_room(line: Line, lines: [Line], calls: Map<Int, Call>) -> Bool {
   line.booking is some(booking)
     and calls.get(booking.call_id) is some(call)
@@ -384,10 +393,7 @@ proof fn kept_lines_are_not_replaced(before: [Line], after: [Line]) {
 // If a line has room, it still does once the lines that are ranked before it have had theirs.
 proof fn room_is_left(lines: [Line], ranked: [Line], at: Int, calls: Map<Int, Call>) {
   require is_permutation(ranked, lines) and 0 <= at < ranked.size
-  require if is_placed(ranked[at]) {
-    every each in ranked[..at] { is_placed(each) }
-  }
-
+  require every each in ranked[..at] { not stays_before(ranked[at], each) }
   claim if has_room(ranked[at], lines, calls)
       and ranked[at].booking is some(booking)
       and calls.get(booking.call_id) is some(call) {
@@ -426,7 +432,7 @@ pub fn replan(lines: [Line], calls: Map<Int, Call>, catalog: Catalog, now: Momen
     has_none_that_is_replaced(result)
   }
 
-  // A booking that still holds is left alone.
+  // A booking that still holds is left alone, unless those that go before it need its room.
   claim every line in lines {
     if holds(line, calls, catalog, now) and has_room(line, lines, calls) { result.has(line) }
   }
@@ -464,10 +470,7 @@ pub fn replan(lines: [Line], calls: Map<Int, Call>, catalog: Catalog, now: Momen
       units_of(plan.lines, group) + units_of(waiting, group) == units_of(ranked[..at], group)
     }
 
-    prove if is_placed(line) {
-      every each in ranked[..at] { is_placed(each) }
-    }
-
+    prove every each in ranked[..at] { not stays_before(line, each) }
     proof room_is_left(lines, ranked, at, calls)
     if plan.keep(line, catalog, now) is some(rest) { waiting.push(rest) }
   }
