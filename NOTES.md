@@ -24,7 +24,7 @@
 - A proposal is replanned about a second after its `act_by`, or after its offer or lane is removed, becomes too slow for it, or no longer gives the shelf life that it shows.
 - A proposal's `ready_at` is for a buyer who acts when it's made. One who acts later, up to `act_by`, may get a later delivery that's still in time.
 - A proposal or a placed line stays where it is while it holds, even if a better way appears.
-- If a call's limit is lowered, goods that aren't bought yet come off first, and then those that run out last.
+- If a call's limit is lowered, goods that aren't bought yet come off first, then those that wait for freight, and then those that are placed. Of each kind, those that run out last come off first.
 - A receipt may be entered at any time after the call's arrival. Until it is, a placed line stays open, and its order can't be canceled.
 - Once the ship is in, a placed line ignores its run-out date. It's still replanned if a change to the call breaks rule 1, 2 or 4, so enter receipts before such a change.
 - The service doesn't propose the rest of a short delivery for the same call, but a buyer may place it there.

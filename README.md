@@ -83,7 +83,7 @@ The rules' numbers are those of NOTES.md.
 - The pallets that it plans never exceed a call's room (rule 4).
 - Each order has as many units in its lines afterward as before, and a line's replacements have as many as it had (rule 5).
 - It leaves a shortage only if every call that could be supplied in time is full, apart from the last one that delivered those goods short (rule 6). Time passing never opens a new way to supply a call.
-- It leaves a line alone while its booking holds and its call has room for all that's booked there. For a placed line, only other placed lines count.
+- It leaves a line alone while its booking holds and its call has room. If room is short, placed lines get it first, then those to forward, and then those to buy. Of each kind, the sooner run-out date goes first.
 
 It's also proved that a short delivery leaves exactly the missing units to plan, and that each route that changes a ship's calls, orders or lines ends by replanning that ship, if it succeeds.
 
@@ -91,7 +91,7 @@ It's also proved that a short delivery leaves exactly the missing units to plan,
 - They take the planner's input as given. The SQL that loads a ship's lines, calls and catalog, works out a call's room, and saves the answer isn't proved.
 - A change to the catalog, or a proposal's lapse, is left to a background review. That it comes, in about a second, is only tested.
 - A buyer's own `ready_at` and `expires_on` are believed. The refusals of a buyer's terms are only tested.
-- They don't say which of the possible ways is chosen, or which lines come off a call that's over its limit, beyond what's said above.
+- They don't say which of the possible ways is chosen.
 
 **Checked by the database at every commit,** which is at run time:
 - An open line's goods reach its call and outlast it, and a call is within its limit.

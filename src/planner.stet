@@ -415,6 +415,15 @@ proof fn room_is_left(lines: [Line], ranked: [Line], at: Int, calls: Map<Int, Ca
     <= ranked.sum(other => pallets_against(line, other))
 }
 
+// How far the line is from having its goods at the call's port.
+fn Line.distance(self) -> Int {
+  match @booking?.step {
+    some(:placed) => 0
+    some(:to_forward(_)) => 1
+    some(:to_buy(_)) | none => 2
+  }
+}
+
 fn Line.urgency(self) -> (Int, Int) { (@order.runs_out_on.day_number(), @order.id) }
 
 // Takes all of a ship's open lines, and returns them as they should now be. A line that comes back
@@ -447,7 +456,7 @@ pub fn replan(lines: [Line], calls: Map<Int, Call>, catalog: Catalog, now: Momen
   var plan = Plan(calls), waiting = List<Line>()
 
   // If a call is over its limit, goods that are already bought are the last to come off it.
-  ranked = lines.sorted_by(line => (line.booking?.step != :placed, line.urgency()))
+  ranked = lines.sorted_by(line => (line.distance(), line.urgency()))
   for at, line in ranked {
     invariant every each in plan.lines { each.booking is not none }
     invariant every call_id: Int {
