@@ -1,50 +1,13 @@
 #!/usr/bin/env python3
 """Runs the built server at its limits, with 500 coming calls and 5,000 open lines on one ship."""
-import json, os, subprocess, time, urllib.error, urllib.request
+import time
 from concurrent.futures import ThreadPoolExecutor
 from datetime import datetime, timedelta, timezone
+from served import ok, send, sql, wait_until, with_server
 
-TOKEN = "a token for the script's admin"
 PORTS, MILLS_PER_PORT, CALLS, LINES, RACERS = 10, 5, 500, 5000, 16
 START = datetime.now(timezone.utc) + timedelta(days=3)
 RUNS_OUT = str((START + timedelta(days=CALLS + 1)).date())
-
-
-def send(method, path, body=None):
-    request = urllib.request.Request(
-        os.environ["URL"] + path,
-        data=None if body is None else json.dumps(body).encode(),
-        method=method,
-        headers={"authorization": f"Bearer {TOKEN}", "content-type": "application/json"},
-    )
-    try:
-        reply = urllib.request.urlopen(request)
-    except urllib.error.HTTPError as refusal:
-        reply = refusal
-    return reply.status, json.loads(reply.read() or "null")
-
-
-def ok(method, path, body=None, label=None):
-    began = time.monotonic()
-    status, reply = send(method, path, body)
-    assert status < 300, (method, path, status, reply)
-    if label:
-        print(f"{time.monotonic() - began:6.2f} s  {label}", flush=True)
-    return reply
-
-
-def wait_until(is_done):
-    deadline = time.monotonic() + 60
-    while not is_done():
-        assert time.monotonic() < deadline, "gave up waiting"
-        time.sleep(0.1)
-
-
-def is_up():
-    try:
-        return urllib.request.urlopen(os.environ["URL"] + "/healthz").status == 200
-    except OSError:
-        return False
 
 
 def call(day, pallet_limit):
@@ -74,16 +37,15 @@ def set_up():
 
 def add_unplanned_orders(count):
     """Writes shortages straight to the database, since ordering each in turn takes minutes."""
-    subprocess.run(["psql", "-q", "-v", "ON_ERROR_STOP=1", os.environ["DATABASE_URL"], "-c", f"""
+    sql(f"""
         with added as (
           insert into supply_order (ship_id, item_id, quantity, runs_out_on)
           select 1, 1, 10, '{RUNS_OUT}' from generate_series(1, {count}) returning id)
         insert into line (ship_id, order_id, item_id, units_per_pallet, quantity, cause, status)
-        select 1, id, 1, 10, 10, 'ordered', 'shortage' from added"""], check=True)
+        select 1, id, 1, 10, 10, 'ordered', 'shortage' from added""")
 
 
 def run():
-    wait_until(is_up)
     set_up()
     add_unplanned_orders(LINES - RACERS - 1)
     order = {"item_id": 1, "quantity": 10, "runs_out_on": RUNS_OUT}
@@ -115,9 +77,4 @@ def run():
     assert ok("GET", "/calls/2")["planned_pallets"] == LINES - 1
 
 
-server = subprocess.Popen([os.environ["PROGRAM"]], env={**os.environ, "ADMIN_TOKEN": TOKEN})
-try:
-    run()
-finally:
-    server.terminate()
-    server.wait()
+with_server(run)
