@@ -1,7 +1,7 @@
 // The whole service, under races and crashes.
 import keys { KeyChecks }
 import tasks
-import server/scenarios
+import server/scenarios { wait }
 import ./march { at }
 import ./scenes { Voyage, skip_to, with_voyage }
 
@@ -25,6 +25,23 @@ test "a purchase that races a skip is either forwarded or refused" {
     expect replies[1].status() == 200
     expect (replies[0].status(), ship.open_lines()[..]) is (200, "to_forward 30 at 3")
       | (409, "to_buy 30 at 2")
+  })
+}
+
+test "an order that races a change to the catalog ends up on the new terms" {
+  with_voyage(ship => {
+    wait(2s)
+    if each(false, true) { _ = ship.buyer.delete("/lanes/1/3") }  // so that a review is due already
+    statuses = simulate(only: [], () => tasks.map_index(2, caller => {
+      (if caller == 0 {
+        ship.order(30)
+      } else {
+        ship.buyer.delete("/suppliers/1/offers/1")
+      }).status()
+    }))
+
+    wait(3s)
+    expect statuses == [201, 204] and ship.open_lines() == "to_buy 30 at 2"
   })
 }
 

@@ -25,13 +25,14 @@ def set_up():
 
 @contextlib.contextmanager
 def review_under_way():
-    """Sets off a review, and holds it up where it reads the ship's lines."""
-    locks = "select count(*) from pg_locks where relation = 'line'::regclass and "
-    with subprocess.Popen(PSQL, stdin=subprocess.PIPE, text=True) as holder:
-        print("begin; lock table line;", file=holder.stdin, flush=True)
-        wait_until(lambda: sql(locks + "granted and mode = 'AccessExclusiveLock'") != "0")
+    """Sets off a review, and holds it up where it replaces the ship's shortage."""
+    waiting = """select count(*) from pg_stat_activity
+        where datname = current_database() and wait_event_type = 'Lock'"""
+    with subprocess.Popen(PSQL, stdin=subprocess.PIPE, stdout=subprocess.PIPE, text=True) as holder:
+        print("begin; select id from line for update;", file=holder.stdin, flush=True)
+        assert holder.stdout.readline() == "1\n"
         ok("PUT", "/suppliers/1/offers/1", terms(30))
-        wait_until(lambda: sql(locks + "not granted") != "0")
+        wait_until(lambda: sql(waiting) != "0")
         yield
 
 
@@ -39,10 +40,20 @@ def expires_on():
     return [line["goods"]["expires_on"] for line in ok("GET", "/lines?status=to_buy")["items"]]
 
 
+def change_everything():
+    ok("POST", "/ports", {"name": "Genoa"})
+    ok("POST", "/items", {"name": "Fish", "units_per_pallet": 25})
+    ok("POST", "/suppliers", {"name": "Market", "port_id": 2})
+    for path, body in [("/suppliers/2/offers/2", terms(1)), ("/lanes/1/2", {"transit_hours": 48})]:
+        ok("PUT", path, body)
+        ok("DELETE", path)
+    ok("PUT", "/suppliers/1/offers/1", terms(9))
+
+
 def run():
     set_up()
     with ThreadPoolExecutor(1) as buyer, review_under_way():
-        buyer.submit(ok, "PUT", "/suppliers/1/offers/1", terms(9)).result(timeout=15)
+        buyer.submit(change_everything).result(timeout=15)
 
     wait_until(lambda: expires_on() == [str((ARRIVES + timedelta(days=9)).date())])
 
