@@ -22,6 +22,7 @@
 - Freight goes only along a listed lane, in its direction, and lanes aren't chained.
 - A buyer's own `ready_at` and `expires_on` are believed, even if they beat the catalog or there's no lane. A buyer places a whole line, and can't change it afterward, except to report a delay.
 - A proposal is replanned about a second after its `act_by`, or after its offer or lane is removed, becomes too slow for it, or no longer gives the shelf life that it shows.
+- While changes to the catalog are pouring in, that review and a ship's own changes may take several seconds.
 - A proposal's `ready_at` is for a buyer who acts when it's made. One who acts later, up to `act_by`, may get a later delivery that's still in time.
 - A proposal or a placed line stays where it is while it holds, even if a better way appears.
 - If a call's limit is lowered, goods that aren't bought yet come off first, then those that wait for freight, and then those that are placed. Of each kind, those that run out last come off first.

@@ -159,8 +159,13 @@ pub fn CatalogKeeper.offers(self) -> Table<Offers> { Offers.rows() }
 pub fn CatalogKeeper.lanes(self) -> Table<Lanes> { Lanes.rows() }
 
 // A change to an offer or a lane may bear on any ship's plan, so reviews.stet looks at them all.
+// A ship that's due already is left alone, since its review may have it locked. If that review has
+// read the old catalog, the two transactions conflict, and one of them runs again.
 pub fn CatalogKeeper.have_fleet_reviewed(self, edit tx: Tx) {
-  tx.execute("update {Ships.rows()} set review_at = least(review_at, {Clock.now()})")
+  now = Clock.now()
+  tx.execute("""
+    update {Ships.rows()} set review_at = {now} where review_at is null or review_at > {now}
+    """)
 }
 
 // ## A ship's supplies
