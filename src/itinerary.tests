@@ -1,6 +1,8 @@
+import json
 import keys { KeyChecks }
 import server/scenarios
-import ./scenes { call_json, new_lines, refusal, with_voyage }
+import ./march { at }
+import ./scenes { Voyage, call_json, new_lines, refusal, skip_to, with_voyage }
 
 with scenarios, Keys, KeyChecks = scenes.test_keys()
 
@@ -109,5 +111,32 @@ test "a revision can swap two calls, and is made whole or not at all" {
     expect ship.buyer.post("/ships/1/itinerary", `{"skip":[1,1]}`).status() == 400
     expect ship.buyer.post("/ships/1/itinerary", `{"skip":[1,9]}`).status() == 404
     expect ship.crew.get("/calls/1").json_at("call.is_skipped") == "false"
+  })
+}
+
+// It's the 4th, so call 1 is over, and the ship has 500 others to come.
+fn with_full_itinerary(scene: fn(Voyage)) {
+  with_voyage(ship => {
+    skip_to(at(4, 0))
+    calls = List.filled_by(498, index => {
+      json.object()
+        .put("port_id", 1)
+        .put("arrives_at", at(10, index))
+        .put("departs_at", at(10, index + 1))
+        .put("pallet_limit", 1)
+        .finish()
+    })
+
+    revision = `{"add":[CALLS]}`.replace("CALLS", calls.join(","))
+    expect ship.buyer.post("/ships/1/itinerary", revision).status() == 200
+    scene(ship)
+  })
+}
+
+const on_the_8th: Str = `{"arrives_at":"2027-03-08T08:00:00Z","departs_at":"2027-03-08T18:00:00Z"}`
+
+test "a ship can't get more than 500 coming calls" {
+  with_full_itinerary(ship => {
+    expect ship.buyer.patch("/calls/1", on_the_8th).status() == 409
   })
 }
