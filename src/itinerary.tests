@@ -1,6 +1,6 @@
 import json
 import keys { KeyChecks }
-import server/scenarios
+import server/scenarios { Reply, TestClient }
 import ./march { at }
 import ./scenes { Voyage, call_json, new_lines, refusal, skip_to, with_voyage }
 
@@ -135,8 +135,30 @@ fn with_full_itinerary(scene: fn(Voyage)) {
 
 const on_the_8th: Str = `{"arrives_at":"2027-03-08T08:00:00Z","departs_at":"2027-03-08T18:00:00Z"}`
 
-test "a ship can't get more than 500 coming calls" {
+// Each way to give the ship another coming call.
+type Gain = add | add_in_revision | move | move_in_revision
+
+fn gain_call(buyer: TestClient, gain: Gain) -> Reply {
+  match gain {
+    :add => buyer.post("/ships/1/calls", call_json(1, 8))
+    :add_in_revision =>
+      buyer.post("/ships/1/itinerary", `{"add":[NEW]}`.replace("NEW", call_json(1, 8)))
+    :move => buyer.patch("/calls/1", on_the_8th)
+    :move_in_revision =>
+      buyer.post("/ships/1/itinerary", `{"change":[{"id":1,"to":NEW}]}`.replace("NEW", on_the_8th))
+  }
+}
+
+test "a ship can have 500 coming calls and no more, however it comes by them" {
   with_full_itinerary(ship => {
-    expect ship.buyer.patch("/calls/1", on_the_8th).status() == 409
+    gain = each(Gain.all)
+    refused = gain_call(ship.buyer, gain)
+    expect refused.status() == 409 and refused.text_at("code") == "too_many_calls"
+
+    // Any call can still be changed, if that adds none.
+    expect ship.buyer.patch("/calls/1", `{"departs_at":"2027-03-03T19:00:00Z"}`).status() == 200
+    expect ship.buyer.patch("/calls/2", `{"departs_at":"2027-03-05T19:00:00Z"}`).status() == 200
+    expect ship.buyer.post("/calls/3/skip", "").status() == 200
+    expect gain_call(ship.buyer, gain).status() is 200 | 201
   })
 }
