@@ -61,14 +61,7 @@ fn check_times(arrives_at: Time, departs_at: Time) {
   error.check(arrives_at < departs_at, "A ship has to arrive before it departs.")
 }
 
-data NewCall is Json { port_id: Int, arrives_at: Time, departs_at: Time, pallet_limit: Pallets }
-
-fn add(edit tx: Tx, ship: ShipScope, new: NewCall) -> PortCall {
-  now = Clock.now()
-  check_times(new.arrives_at, new.departs_at)
-  error.check(now < new.departs_at, "A new call can't be over already.")
-  catalog.require_port(edit tx, new.port_id)
-
+fn require_room_for_call(edit tx: Tx, ship: ShipScope, now: Moment) {
   coming = row.required(
     tx.one<Int>("select count(*) from {ship.calls()} where departs_at > {now} and not is_skipped")
   )
@@ -76,6 +69,16 @@ fn add(edit tx: Tx, ship: ShipScope, new: NewCall) -> PortCall {
   if coming >= max_coming_calls {
     fail error.conflict("A ship may have {max_coming_calls} coming calls.", code: "too_many_calls")
   }
+}
+
+data NewCall is Json { port_id: Int, arrives_at: Time, departs_at: Time, pallet_limit: Pallets }
+
+fn add(edit tx: Tx, ship: ShipScope, new: NewCall) -> PortCall {
+  now = Clock.now()
+  check_times(new.arrives_at, new.departs_at)
+  error.check(now < new.departs_at, "A new call can't be over already.")
+  catalog.require_port(edit tx, new.port_id)
+  require_room_for_call(edit tx, ship, now)
 
   row.required(tx.execute_one<PortCall>("""
     insert into {ship.calls()} (ship_id, port_id, arrives_at, departs_at, pallet_limit)
@@ -116,6 +119,8 @@ fn change(edit tx: Tx, ship: ShipScope, call: PortCall, wanted: CallChange) -> P
   }
 
   check_times(changed.arrives_at, changed.departs_at)
+  now = Clock.now()
+  if call.departs_at <= now < changed.departs_at { require_room_for_call(edit tx, ship, now) }
   save(edit tx, ship, call, changed)
 }
 
