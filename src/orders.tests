@@ -84,3 +84,17 @@ test "goods that may be aboard can't be canceled until they have a receipt" {
     expect canceled.int_at("order.received") == 10 and canceled.int_at("order.canceled") == 20
   })
 }
+
+test "each order can use any port that the ship first reaches by its own run-out date" {
+  with_voyage(ship => {
+    _ = (ship.buyer.delete("/suppliers/1/offers/1"), ship.buyer.delete("/suppliers/2/offers/1"))
+    _ = ship.keeper.patch(
+      "/calls/3",
+      `{"arrives_at":"2027-03-07T23:59:59Z","departs_at":"2027-03-08T09:00:00Z"}`,
+    )
+
+    _ = ship.keeper.post("/ships/1/calls", scenes.call_json(3, 20))
+    for by_day in [6, 7, 5] { _ = ship.order(by_day, by_day) }
+    expect ship.open_lines() == "shortage 6, to_buy 7 at 3, shortage 5"
+  })
+}

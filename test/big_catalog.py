@@ -1,7 +1,7 @@
 #!/usr/bin/env python3
 """Plans a ship's orders for the coming weeks, when its later calls have 1.5 million offers for them."""
 from datetime import datetime, timedelta, timezone
-from served import ok, sql, with_server
+from served import ok, sql, wait_until, with_server
 
 PORTS, SUPPLIERS_PER_PORT, ITEMS = 150, 5, 2100
 START = datetime.now(timezone.utc) + timedelta(days=3)
@@ -42,6 +42,17 @@ def run():
     set_up()
     planned = ok("POST", "/calls/1/skip", label="skip a call, and plan every line")["new_lines"]
     assert len(planned) == ITEMS and all(line["status"] == "to_buy" for line in planned)
+
+    # One order that any call could serve mustn't bring in every port's offers for the other items.
+    next_year = str((START + timedelta(days=365)).date())
+    ok("PATCH", "/orders/1", {"runs_out_on": next_year}, "move a run-out date past the last call")
+    ok("POST", "/orders/2/cancel", label="cancel an order")
+
+    # The background review reads the same catalog.
+    first_to_buy = lambda: ok("GET", "/lines?status=to_buy&limit=1")["items"][0]
+    line = first_to_buy()
+    ok("DELETE", f"/suppliers/{line['goods']['supplier_id']}/offers/{line['item_id']}")
+    wait_until(lambda: first_to_buy()["id"] != line["id"])
 
 
 with_server(run)
