@@ -96,5 +96,8 @@ test "each order can use any port that the ship first reaches by its own run-out
     _ = ship.keeper.post("/ships/1/calls", scenes.call_json(3, 20))
     for by_day in [6, 7, 5] { _ = ship.order(by_day, by_day) }
     expect ship.open_lines() == "shortage 6, to_buy 7 at 3, shortage 5"
+
+    last_date = `{"runs_out_on":"9999-12-31"}`
+    expect new_lines(ship.keeper.patch("/orders/1", last_date)) == "to_buy 6 at 4"
   })
 }

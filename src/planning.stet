@@ -46,14 +46,29 @@ fn calls_for(edit tx: Tx, ship: ShipScope, open: [Line], now: Moment) -> Map<Int
   Map.of(rows, row => (row.id, row.call))
 }
 
-// The part of the catalog that bears on these lines and calls.
+// The part of the catalog that bears on these lines and calls. All of an itinerary's offers may not
+// fit in memory, so it leaves out those in ports that the ship only reaches after the item runs
+// out.
 fn catalog_for(edit tx: Tx, open: [Line], calls: Map<Int, Call>) -> Catalog {
-  items = Set.of(open.map(line => line.order.item_id)).keys()
-  ports = Set.of(calls.map((_, call) => call.port_id)).keys()
+  items = open.map(line => line.order.item_id)
+  run_outs = open.map(line => line.order.runs_out_on)
+  ports = calls.map((_, call) => call.port_id)
+  arrivals = calls.map((_, call) => time.date(call.arrives_at))
   offers = tx.all<OfferRow>("""
     select offer.*, supplier.port_id
-    from {access.offers()} join {access.suppliers()} on supplier.id = offer.supplier_id
-    where offer.item_id = any({items}) and supplier.port_id = any({ports})
+    from {access.offers()}
+      join {access.suppliers()} on supplier.id = offer.supplier_id
+      join (
+        select item_id, max(runs_out_on) as last_day
+        from unnest({items}::bigint[], {run_outs}::date[]) as each (item_id, runs_out_on)
+        group by item_id
+      ) needed on needed.item_id = offer.item_id
+      join (
+        select port_id, min(arrives_on) as first_day
+        from unnest({ports}::bigint[], {arrivals}::date[]) as each (port_id, arrives_on)
+        group by port_id
+      ) visit on visit.port_id = supplier.port_id
+    where visit.first_day <= needed.last_day
     """)
 
   var catalog = Catalog {}
