@@ -1,10 +1,18 @@
 # Notes
 
 ## Open questions
+- **Should a change to a call that has begun wait for the crew's receipts?** For now it doesn't. If a stay is extended past the goods' expiry, or a call is skipped after the ship has left, goods that may be aboard are bought again or forwarded, and their receipt is refused. The service could refuse such a change until the receipts are in, but the itinerary would be out of date meanwhile.
+- **Should stranded goods take the place of a purchase that nobody has made yet?** For now they don't. If a call is moved too early for its goods and then moved back, the buyer is still told to buy them again, though the first lot is in that port. Booking them as freight gets round it.
+- **Should a buyer be able to correct a placed line, or write off stranded goods?** For now they can't. A mistyped expiry date stands. Stranded goods are placed again, unasked, if a call is added in their port, even if the buyer has canceled them with the supplier.
+- **May the rest of a short delivery be proposed for the same call?** For now it isn't, even if the ship stays for days or the call is put off. So it may be flagged as short when that port could supply it.
 - **Should goods that would come aboard after the run-out date still be loaded?** For now they aren't planned, and a shortage is flagged, even if they're bought and only a day late. The storekeeper accepts a late delivery by moving the date.
 - **May a line be split over several calls?** For now it is, in whole pallets, rather than flagging a shortage of all of it.
-- **May an urgent order push another off a full call?** For now it may not.
-- **Is a date the port's or UTC's?** For now run-out and expiry dates last to the end of that day in UTC.
+- **May an urgent order push another off a full call?** For now it may not, even if the other isn't bought and a later call would do for it. The urgent one is flagged as short, and a buyer can place it once they've placed the other elsewhere.
+- **Is a date the port's or UTC's?** For now run-out and expiry dates last to the end of that day in UTC. So in Sydney, goods that expire on the 3rd can be loaded on the morning of the 4th.
+- **Do goods last until a departure at the very end of their last day?** For now they don't, so a ship that leaves at 00:00 UTC needs goods that last through the day that's beginning.
+- **Should goods be forwarded if they'll expire long before the run-out date?** For now they are, in preference to buying fresh ones, as long as they outlast the call.
+- **How big may the catalog get?** For now nothing limits it, but a replan has memory for about a million offers. Those are the offers for a ship's open items, in the ports that it reaches by their run-out dates. Past that, changes to the ship get a 500.
+- **May a ship's people tell how busy other ships are?** For now they can, from the gaps between ids, which count up across the fleet.
 
 ## Rules that must always hold
 1. Goods are never planned for a port that they can't reach before the ship leaves, or for a call that's skipped.
@@ -12,7 +20,7 @@
 3. A replacement and the line that it replaces are never both open.
 4. A call's planned and loaded pallets never exceed its loading limit.
 5. Nothing that was ordered is forgotten or planned twice. Each unit is aboard, planned, flagged as a shortage or canceled.
-6. A shortage is flagged only when no coming call can load the goods in time.
+6. A shortage is flagged only when no coming call has room and can load the goods in time, apart from the one that just delivered them short.
 7. A ship's people see and change only their own ship's supplies, and everyone does only their own job.
 
 ## Other rules

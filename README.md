@@ -82,16 +82,17 @@ The rules' numbers are those of NOTES.md.
 - It never returns both a line and its replacement, if it was given no such pair and no id twice (rule 3).
 - The pallets that it plans never exceed a call's room (rule 4).
 - Each order has as many units in its lines afterward as before, and a line's replacements have as many as it had (rule 5).
-- It leaves a shortage only if every call that could be supplied in time is full, apart from the last one that delivered those goods short (rule 6). Time passing never opens a new way to supply a call.
+- It leaves a shortage only if every call that could be supplied in time is full, apart from the last one that delivered those goods short (rule 6). A call counts as full even if its other lines could have gone elsewhere. Time passing never opens a new way to supply a call.
 - It leaves a line alone while its booking holds and its call has room. If room is short, placed lines get it first, then those to forward, and then those to buy. Of each kind, the sooner run-out date goes first.
 
-It's also proved that a short delivery leaves exactly the missing units to plan, and that each route that changes a ship's calls, orders or lines ends by replanning that ship, if it succeeds.
+It's also proved that the rest of a short delivery is worked out as exactly the missing units, and that each route that changes a ship's calls, orders or lines ends by replanning that ship, if it succeeds.
 
 **Where the proofs stop:**
 - They take the planner's input as given. The SQL that loads a ship's lines, calls and catalog, works out a call's room, and saves the answer isn't proved.
 - A change to the catalog, or a proposal's lapse, is left to a background review. That it comes, in about a second, is only tested.
 - A buyer's own `ready_at` and `expires_on` are believed. The refusals of a buyer's terms are only tested.
-- They don't say which of the possible ways is chosen.
+- They don't say which of the possible ways is chosen. That stranded goods are forwarded rather than bought again, that the order that runs out first gets free room first, and that `act_by` is as late as it can be, are only tested.
+- The service doesn't know that goods are aboard until it has their receipt. Before that, a change to their call can have them planned again (NOTES.md).
 
 **Checked by the database at every commit,** which is at run time:
 - An open line's goods reach its call and outlast it, and a call is within its limit.
@@ -105,4 +106,4 @@ The database doesn't check rules 6 and 7, the run-out date, or anything that dep
 - Rules 1 to 6 for the whole service. src/voyages.tests generates runs of events on two ships with two pallet sizes, and checks the rules after each event, on what a buyer sees. It also expects each proposed purchase or freight that it follows to be accepted.
 - Rule 7. src/access.tests tries every route as another ship's people and in the wrong role. src/secrecy.tests checks that another ship's storekeeper gets the same replies whatever became of a ship's orders and calls. Ids count up across the fleet, so their gaps do show how many calls, orders and lines other ships have added.
 - Races, retries and crashes.
-- The limits. test/full_ship.py runs the built server with the most calls and lines that a ship may have.
+- The limits. test/full_ship.py runs the built server with the most calls and lines that a ship may have, and test/big_catalog.py with 1.5 million offers. test/price_list.py checks that a change to the catalog doesn't wait for a review.
