@@ -1,0 +1,116 @@
+// What becomes of goods that a buyer has placed, when the plan changes under them. Days count from
+// today, which is day 0.
+import json
+import keys { KeyChecks }
+import time { Date }
+import server/scenarios { Reply, wait }
+import ./march
+import ./scenes { Voyage, new_lines, new_ship, new_user, refusal, with_server }
+
+with scenarios, Keys, KeyChecks = scenes.test_keys()
+
+// ## The scene
+
+fn at(day: Int, hour: Int) -> Moment { march.at(1, hour) + 24h * day }
+fn on(day: Int) -> Date { time.date(at(day, 0)) }
+
+fn stay(arrives_at: Moment) -> json.Writer {
+  json.object().put("arrives_at", arrives_at).put("departs_at", arrives_at + 10h)
+}
+
+fn Voyage.add_call(self, port_id: Int, arrives_at: Moment) -> Reply {
+  body = stay(arrives_at).put("port_id", port_id).put("pallet_limit", 10)
+  @buyer.post("/ships/1/calls", body.finish())
+}
+
+fn Voyage.set_limit(self, call_id: Int, limit: Int) -> Reply {
+  @keeper.patch("/calls/{call_id}", json.object().put("pallet_limit", limit).finish())
+}
+
+fn Voyage.skip_palma(self) -> Reply { @keeper.post("/calls/1/skip", "") }
+
+fn Voyage.add_lane(self) {
+  expect @buyer.put("/lanes/1/2", `{"transit_hours":24}`).status() == 204
+}
+
+fn Voyage.calls_and_lines(self) -> (Text, Text) {
+  (@buyer.get("/ships/1/calls").json_at("items"), @buyer.get("/lines").json_at("items"))
+}
+
+// If the ship `is_in`, it reached Palma an hour ago.
+data Setting {
+  is_in: Bool = false,
+  has_lane: Bool = false,
+  expiry_day: Int = 30,
+  run_out_day: Int = 20,
+  genoa_shelf_life: Int = 30,
+}
+
+// The ship calls at Palma (1) on day 3 and at Genoa (2) on day 6. Line 1 is 50 units, which take
+// five pallets, and it's placed in Palma.
+fn with_goods_in_palma(setting: Setting, scene: fn(Voyage)) {
+  with_server(() => {
+    ship_id = new_ship("Aurora")
+    buyer = new_user("bea", "buyer")
+    keeper = new_user("sam", "storekeeper", ship_id)
+    ship = Voyage { buyer, keeper, crew: new_user("cal", "crew", ship_id) }
+
+    expect buyer.post("/items", `{"name":"Milk","units_per_pallet":10}`).status() == 201
+    for (name, shelf_life_days) in [("Palma", 30), ("Genoa", setting.genoa_shelf_life)] {
+      named = json.object().put("name", name)
+      id = buyer.post("/ports", named.finish()).int_at("id")
+      expect buyer.post("/suppliers", named.put("port_id", id).finish()).int_at("id") == id
+      terms = json.object().put("lead_hours", 24).put("shelf_life_days", shelf_life_days)
+      expect buyer.put("/suppliers/{id}/offers/1", terms.finish()).status() == 204
+    }
+
+    if setting.has_lane { ship.add_lane() }
+    wait(2s)  // A write that conflicted with the review would run again, and skip an id.
+
+    arrives_at = if setting.is_in { Clock.now() - 1h } else { at(3, 8) }
+    _ = (ship.add_call(1, arrives_at), ship.add_call(2, at(6, 8)))
+    _ = ship.order(50, by_day: on(setting.run_out_day).day)
+    purchase = json.object()
+      .put("call_id", 1)
+      .put("supplier_id", 1)
+      .put("ready_at", arrives_at - 1h)
+      .put("expires_on", on(setting.expiry_day))
+
+    expect buyer.post("/lines/1/purchase", purchase.finish()).status() == 200
+    scene(ship)
+  })
+}
+
+// ## Goods that may be aboard
+
+test "a stay isn't extended past the expiry of goods that may be aboard, until their receipt" {
+  with_goods_in_palma(Setting { is_in: true, expiry_day: 1 }, ship => {
+    before = ship.calls_and_lines()
+    longer = json.object().put("departs_at", at(2, 6)).finish()
+    refused = ship.keeper.patch("/calls/1", longer)
+    expect refused.status() == 409 and refused.text_at("code") == "receipt_due"
+    expect refused.contains("Line 1 ") and refused.contains("not_aboard")
+    expect ship.calls_and_lines() == before
+
+    expect ship.receive(1, 50).text_at("line.status") == "loaded"
+    accepted = ship.keeper.patch("/calls/1", longer)
+    expect accepted.status() == 200 and new_lines(accepted) == ""
+  })
+}
+
+test "goods that may be aboard only leave their call if a revision says that they aren't" {
+  with_goods_in_palma(Setting { is_in: true, has_lane: true }, ship => {
+    expect refusal(ship.skip_palma()) == "409 receipt_due"
+    expect refusal(ship.set_limit(1, 3)) == "409 receipt_due"
+    expect new_lines(ship.set_limit(1, 5)) == ""
+
+    before = ship.calls_and_lines()
+    changes = `"skip":[1],"change":[{"id":2,"to":{"pallet_limit":12}}]`
+    expect refusal(ship.keeper.post("/ships/1/itinerary", "\{{changes}\}")) == "409 receipt_due"
+    expect ship.calls_and_lines() == before
+
+    revised = ship.keeper.post("/ships/1/itinerary", "\{{changes},\"not_aboard\":true\}")
+    expect new_lines(revised) == "to_forward 50 at 2"
+    expect revised.text_at("new_lines.0.cause") == "call_skipped"
+  })
+}
