@@ -182,10 +182,17 @@ fn Seen.expect_plan_is_current(self) {
   }
 }
 
-// What an event has to leave as it was.
+fn Seen.may_be_aboard(self, line: Line) -> Bool {
+  line.status == "placed"
+    and @calls.any(call => call.id == line.call_id and call.arrives_at <= Clock.now())
+}
+
+// What an event has to leave as it was, which includes rule 8.
 fn Seen.expect_no_needless_change(self, before: Seen, event: Event) {
   for line in before.lines {
     is_spared = if not line.is_open() {
+      true
+    } else if before.may_be_aboard(line) and not event.action.says_where_goods_are() {
       true
     } else if event.action.is_fleetwide() {
       line.status == "placed"
@@ -195,6 +202,14 @@ fn Seen.expect_no_needless_change(self, before: Seen, event: Event) {
     }
 
     if is_spared { expect @lines.has(line) }
+  }
+}
+
+// Rule 9. A refusal for want of a receipt also has to name a line that can be given one.
+fn Seen.expect_clean_refusal(self, before: Seen, reply: Reply) {
+  expect self == before
+  if reply.contains("receipt_due") {
+    expect @lines.any(line => @may_be_aboard(line) and reply.contains("Line {line.id} "))
   }
 }
 
@@ -218,7 +233,7 @@ type Action =
   | slip(Few)
   | stay_overnight(Few)
   | add_call(Port, Few)
-  | divert(Few, Port, Few)
+  | divert(Few, Port, Few, not_aboard: Bool)
   | set_offer(Port, Item, lead_days: Few, shelf_life_days: Few)
   | withdraw_offer(Port, Item)
   | set_lane(Port, Port, half_days: Few)
@@ -308,10 +323,10 @@ fn act(ship: Voyage, ship_id: Int, seen: Seen, action: Action) -> Reply? {
     }
     :add_call(port, days) =>
       ship.buyer.post("/ships/{ship_id}/calls", call_json(port, today + days))
-    :divert(which, port, days) => {
-      body =
-        "\{\"skip\":[{(try pick(calls, which)).id}],\"add\":[{call_json(port, today + days)}]\}"
-      ship.keeper.post("/ships/{ship_id}/itinerary", body)
+    :divert(which, port, days, not_aboard) => {
+      changes = "\"skip\":[{(try pick(calls, which)).id}],\"add\":[{call_json(port, today + days)}]"
+      assurance = if not_aboard { `,"not_aboard":true` } else { "" }
+      ship.keeper.post("/ships/{ship_id}/itinerary", "\{{changes}{assurance}\}")
     }
     :set_offer(port, item, lead_days, shelf_life_days) =>
       set_offer(ship.buyer, port, item, lead_days, shelf_life_days)
@@ -345,6 +360,10 @@ fn Action.is_fleetwide(self) -> Bool {
     | :set_lane(_, _, _)
     | :close_lane(_, _)
     | :next_day
+}
+
+fn Action.says_where_goods_are(self) -> Bool {
+  self is :receive(_, _, _) | :delay(_) | :divert(_, _, _, true)
 }
 
 // ## Voyages
@@ -392,13 +411,15 @@ fn expect_rules_hold_throughout(events: [Event], is_docked: Bool) {
     var seen = look(ships[0].buyer)
     for event in events {
       Event { ship_id, action } = event
-      if act(ships[ship_id - 1], ship_id, seen, action) is some(reply) {
-        expect reply.status() < 500
-      }
-
+      answer = act(ships[ship_id - 1], ship_id, seen, action)
       if action.is_fleetwide() { wait(2s) }
       before = seen
       seen = look(ships[0].buyer)
+      if answer is some(reply) {
+        expect reply.status() < 500
+        if reply.status() >= 400 { seen.expect_clean_refusal(before, reply) }
+      }
+
       seen.expect_rules_hold()
       seen.expect_plan_is_current()
       seen.expect_no_needless_change(before, event)
@@ -418,6 +439,6 @@ test "a shortage goes to a call that has already begun" {
 }
 
 test "a new offer eases a shortage of an item that no other line is for" {
-  actions: List<Action> = [:divert(2, 1, 2), :next_day, :set_offer(1, :fish, 0, 0)]
+  actions: List<Action> = [:divert(2, 1, 2, false), :next_day, :set_offer(1, :fish, 0, 0)]
   expect_rules_hold_throughout(actions.map(action => Event { ship_id: 2, action }), is_docked: true)
 }
