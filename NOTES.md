@@ -1,7 +1,7 @@
 # Notes
 
 ## Open questions
-- **Should a change to a call that has begun wait for the crew's receipts?** For now it doesn't. If a stay is extended past the goods' expiry, or a call is skipped after the ship has left, goods that may be aboard are bought again or forwarded, and their receipt is refused. The service could refuse such a change until the receipts are in, but the itinerary would be out of date meanwhile.
+- **Should moving an arrival that has passed into the future also wait for receipts?** For now it's accepted if it replaces no line, and is taken to mean that the ship isn't in yet. A skip can then replan that call's goods without `not_aboard`.
 - **Should stranded goods take the place of a purchase that nobody has made yet?** For now they don't. If a call is moved too early for its goods and then moved back, the buyer is still told to buy them again, though the first lot is in that port. Booking them as freight gets round it.
 - **Should a buyer be able to correct a placed line, or write off stranded goods?** For now they can't. A mistyped expiry date stands. Stranded goods are placed again, unasked, if a call is added in their port, even if the buyer has canceled them with the supplier.
 - **May the rest of a short delivery be proposed for the same call?** For now it isn't, even if the ship stays for days or the call is put off. So it may be flagged as short when that port could supply it.
@@ -22,6 +22,8 @@
 5. Nothing that was ordered is forgotten or planned twice. Each unit is aboard, planned, flagged as a shortage or canceled.
 6. A shortage is flagged only when no coming call has room and can load the goods in time, apart from the one that just delivered them short.
 7. A ship's people see and change only their own ship's supplies, and everyone does only their own job.
+8. No change to the itinerary replaces goods that may be aboard, unless it says that they aren't. Goods may be aboard if they're placed on a call whose arrival, as it stood before the change, has passed.
+9. If a change is refused, nothing has changed.
 
 ## Other rules
 - Goods have to last until their call's departure, since loading may go on till then.
@@ -35,7 +37,7 @@
 - A proposal or a placed line stays where it is while it holds, even if a better way appears.
 - If a call's limit is lowered, goods that aren't bought yet come off first, then those that wait for freight, and then those that are placed. Of each kind, those that run out last come off first.
 - A receipt may be entered at any time after the call's arrival. Until it is, a placed line stays open, and its order can't be canceled.
-- Once the ship is in, a placed line ignores its run-out date. It's still replanned if a change to the call breaks rule 1, 2 or 4, so enter receipts before such a change.
+- Once the ship is in, a placed line ignores its run-out date. It's still replanned if a buyer reports a delay that would miss the ship.
 - The service doesn't propose the rest of a short delivery for the same call, but a buyer may place it there.
 - A ship's calls can't overlap. A skipped call stays skipped, and a call's port never changes, so add a new call instead.
 - A call that has loaded goods can't be skipped, moved into the future or limited to less than it has loaded.

@@ -41,6 +41,8 @@ An order is carried out by *lines*. Each is some of its units, on one call or fl
 
 A line's `goods` are as they'll be at its call, and `ashore` is any that were bought for it and are stranded in a port. The service forwards stranded goods if it can, and otherwise buys from a supplier in a call's port. It prefers goods that last until the run-out date, and then the earliest call. The order that runs out first gets the first pick of free room.
 
+A placed line may be aboard once its call's arrival has passed. A change to the itinerary that would replace it gets 409 `receipt_due`. Enter the receipt first, or if the ship never loaded it, send the change as a revision with `"not_aboard": true`.
+
 ## Routes
 Send `Authorization: Bearer TOKEN`. Storekeepers and crew see only their own ship, buyers see the fleet, and the admin may do anything. A change to a ship's supplies replies with the `new_lines` that it opened. A write can be retried safely under an `Idempotency-Key` header. A list has `items` and `next`, and takes `?after=` and `?limit=`. A refusal has an `error`, and often a `code`.
 
@@ -60,7 +62,7 @@ Send `Authorization: Bearer TOKEN`. Storekeepers and crew see only their own shi
 | Buyer or storekeeper | `POST /ships/:id/calls` | `port_id`, `arrives_at`, `departs_at`, `pallet_limit` |
 | | `PATCH /calls/:id` | Any of the last three |
 | | `POST /calls/:id/skip` | |
-| | `POST /ships/:id/itinerary` | Lists to `skip` (ids), `change` (`id` and `to`) and `add`, which are replanned as one |
+| | `POST /ships/:id/itinerary` | Lists to `skip` (ids), `change` (`id` and `to`) and `add`, which are replanned as one, and `not_aboard` |
 | Storekeeper | `POST /ships/:id/orders` | `item_id`, `quantity`, `runs_out_on` |
 | | `PATCH /orders/:id` | `runs_out_on` |
 | | `POST /orders/:id/cancel` | |
@@ -92,7 +94,6 @@ It's also proved that the rest of a short delivery is worked out as exactly the 
 - A change to the catalog, or a proposal's lapse, is left to a background review. That it comes, in about a second, is only tested.
 - A buyer's own `ready_at` and `expires_on` are believed. The refusals of a buyer's terms are only tested.
 - They don't say which of the possible ways is chosen. That stranded goods are forwarded rather than bought again, that the order that runs out first gets free room first, and that `act_by` is as late as it can be, are only tested.
-- The service doesn't know that goods are aboard until it has their receipt. Before that, a change to their call can have them planned again (NOTES.md).
 
 **Checked by the database at every commit,** which is at run time:
 - An open line's goods reach its call and outlast it, and a call is within its limit.
@@ -100,10 +101,10 @@ It's also proved that the rest of a short delivery is worked out as exactly the 
 - A new line has its item's pallet size. A new proposal has an offer or a lane, its `act_by` leaves that lead or transit time before departure, and its expiry date is no later than the offer or the stranded goods allow.
 - A new line's placed or stranded goods have the port and the expiry date of those that were bought for the line that it replaces, and are ready no sooner.
 
-The database doesn't check rules 6 and 7, the run-out date, or anything that depends on the present time.
+The database doesn't check rules 6 to 8, the run-out date, or anything that depends on the present time.
 
 **Only tested:**
-- Rules 1 to 6 for the whole service. src/voyages.tests generates runs of events on two ships with two pallet sizes, and checks the rules after each event, on what a buyer sees. It also expects each proposed purchase or freight that it follows to be accepted.
+- Rules 1 to 6, 8 and 9 for the whole service. src/voyages.tests generates runs of events on two ships with two pallet sizes, and checks the rules after each event, on what a buyer sees. It also expects each proposed purchase or freight that it follows to be accepted.
 - Rule 7. src/access.tests tries every route as another ship's people and in the wrong role. src/secrecy.tests checks that another ship's storekeeper gets the same replies whatever became of a ship's orders and calls. Ids count up across the fleet, so their gaps do show how many calls, orders and lines other ships have added.
 - Races, retries and crashes.
 - The limits. test/full_ship.py runs the built server with the most calls and lines that a ship may have, and test/big_catalog.py with 1.5 million offers. test/price_list.py checks that a change to the catalog doesn't wait for a review.

@@ -114,7 +114,8 @@ fn revise_itinerary(keeper: TestClient, ship_id: Int) {
   })
 
   expect keeper.post(path, "\{\"change\":[{changes.join(",")}]\}").status() == 200
-  expect keeper.post(path, json.object().put("skip", ids).finish()).status() == 200
+  skips = json.object().put("skip", ids).put("not_aboard", false)
+  expect keeper.post(path, skips.finish()).status() == 200
 }
 
 // A ship that's docked now, with a line that's ready for its receipt, and has more calls to come.

@@ -5,7 +5,7 @@ import keys { KeyChecks }
 import time { Date }
 import server/scenarios { Reply, wait }
 import ./march
-import ./scenes { Voyage, new_lines, new_ship, new_user, refusal, with_server }
+import ./scenes { Voyage, new_lines, new_ship, new_user, refusal, skip_to, with_server }
 
 with scenarios, Keys, KeyChecks = scenes.test_keys()
 
@@ -112,5 +112,35 @@ test "goods that may be aboard only leave their call if a revision says that the
     revised = ship.keeper.post("/ships/1/itinerary", "\{{changes},\"not_aboard\":true\}")
     expect new_lines(revised) == "to_forward 50 at 2"
     expect revised.text_at("new_lines.0.cause") == "call_skipped"
+  })
+}
+
+test "it's the arrival before the change that says whether goods may be aboard" {
+  with_goods_in_palma(Setting { is_in: true }, ship => {
+    expect refusal(ship.keeper.patch("/calls/1", stay(at(25, 8)).finish())) == "409 receipt_due"
+  })
+}
+
+test "a call that wasn't due yet may turn out to have been earlier" {
+  with_goods_in_palma(Setting {}, ship => {
+    expect new_lines(ship.keeper.patch("/calls/1", stay(at(0, 8)).finish())) == "to_buy 50 at 2"
+  })
+}
+
+test "goods that may be aboard need their receipt even after the ship has left" {
+  with_goods_in_palma(Setting {}, ship => {
+    skip_to(at(4, 9))
+    expect refusal(ship.skip_palma()) == "409 receipt_due"
+  })
+}
+
+test "while the ship is in, proposals may still move, and a delay is still news" {
+  with_goods_in_palma(Setting { is_in: true }, ship => {
+    _ = ship.buyer.put("/suppliers/1/offers/1", `{"lead_hours":1,"shelf_life_days":30}`)
+    expect new_lines(ship.order(20)) == "to_buy 20 at 1"
+    expect new_lines(ship.set_limit(1, 5)) == "to_buy 20 at 2"
+
+    missed = ship.buyer.post("/lines/1/delay", json.object().put("ready_at", at(1, 0)).finish())
+    expect new_lines(missed) == "to_buy 50 at 1"
   })
 }

@@ -128,32 +128,60 @@ fn skip(edit tx: Tx, ship: ShipScope, call: PortCall) -> PortCall {
   save(edit tx, ship, call, PortCall { ..call, is_skipped: true })
 }
 
+// How every change to an itinerary begins and ends. `protected` has the lines that it may not
+// replace. They're found first, since the change may move their call's arrival.
+data Opened { ship: ShipScope, protected: Set<Int> }
+
+fn open(edit tx: Tx, user: User, ship_id: Int, not_aboard: Bool = false) -> Opened {
+  ship = user.working_on(edit tx, ship_id, :set_itinerary)
+  if not_aboard { return Opened { ship, protected: Set() } }
+  Opened {
+    protected: Set.of(planning.may_be_aboard(edit tx, ship).map(each => each.line_id)),
+    ship,
+  }
+}
+
+// Replans the ship, and returns the lines that this opened. A refusal rolls the whole change back.
+fn Opened.finish(self, edit tx: Tx) -> List<LineView> {
+  new_lines = planning.replan(edit tx, @ship)
+  for line in new_lines {
+    if line.replaces is some(id) and @protected.has(id) {
+      fail error.conflict(
+        "Line {id} may be aboard. Enter its receipt first, or if it isn't aboard, send this change as a revision with not_aboard set to true.",
+        code: "receipt_due",
+      )
+    }
+  }
+
+  new_lines
+}
+
 data Changed is Json { call: PortCall, new_lines: List<LineView> }
 
 fn add_call(user: User, edit tx: Tx, ship_id: Int, new: NewCall) -> Created<Changed> {
   claim if succeeds { planning.ended_with_replan() }
 
-  ship = user.working_on(edit tx, ship_id, :set_itinerary)
-  call = add(edit tx, ship, new)
-  Created(Changed { call, new_lines: planning.replan(edit tx, ship) })
+  opened = open(edit tx, user, ship_id)
+  call = add(edit tx, opened.ship, new)
+  Created(Changed { call, new_lines: opened.finish(edit tx) })
 }
 
 fn change_call(user: User, edit tx: Tx, id: Int, wanted: CallChange) -> Changed {
   claim if succeeds { planning.ended_with_replan() }
 
   found = error.found(tx.find<PortCall>(user.calls(), id))
-  ship = user.working_on(edit tx, found.ship_id, :set_itinerary)
-  call = change(edit tx, ship, found, wanted)
-  Changed { call, new_lines: planning.replan(edit tx, ship) }
+  opened = open(edit tx, user, found.ship_id)
+  call = change(edit tx, opened.ship, found, wanted)
+  Changed { call, new_lines: opened.finish(edit tx) }
 }
 
 fn skip_call(user: User, edit tx: Tx, id: Int) -> Changed {
   claim if succeeds { planning.ended_with_replan() }
 
   found = error.found(tx.find<PortCall>(user.calls(), id))
-  ship = user.working_on(edit tx, found.ship_id, :set_itinerary)
-  call = skip(edit tx, ship, found)
-  Changed { call, new_lines: planning.replan(edit tx, ship) }
+  opened = open(edit tx, user, found.ship_id)
+  call = skip(edit tx, opened.ship, found)
+  Changed { call, new_lines: opened.finish(edit tx) }
 }
 
 data ChangeOfCall is Json { id: Int, to: CallChange }
@@ -162,6 +190,7 @@ data Revision is Json {
   skip: List<Int> = [],
   change: List<ChangeOfCall> = [],
   add: List<NewCall> = [],
+  not_aboard: Bool = false,  // The lines that this replaces never came aboard.
 }
 
 data Revised is Json { calls: List<PortCall>, new_lines: List<LineView> }
@@ -171,7 +200,8 @@ data Revised is Json { calls: List<PortCall>, new_lines: List<LineView> }
 fn revise(user: User, edit tx: Tx, ship_id: Int, revision: Revision) -> Revised {
   claim if succeeds { planning.ended_with_replan() }
 
-  ship = user.working_on(edit tx, ship_id, :set_itinerary)
+  opened = open(edit tx, user, ship_id, revision.not_aboard)
+  ship = opened.ship
   named = revision.skip + revision.change.map(each => each.id)
   error.check(Set.of(named).size == named.size, "A revision may name each call only once.")
 
@@ -188,5 +218,5 @@ fn revise(user: User, edit tx: Tx, ship_id: Int, revision: Revision) -> Revised 
 
   for new in revision.add { calls.push(add(edit tx, ship, new)) }
 
-  Revised { calls, new_lines: planning.replan(edit tx, ship) }
+  Revised { calls, new_lines: opened.finish(edit tx) }
 }

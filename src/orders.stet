@@ -118,13 +118,8 @@ fn cancel_order(user: User, edit tx: Tx, id: Int) -> Changed {
 
   ship_id = show_order(user, edit tx, id).ship_id
   ship = user.working_on(edit tx, ship_id, :order)
-  unreported = tx.one<Int>("""
-    select line.id from {ship.lines()} join {ship.calls()} on port_call.id = line.call_id
-    where line.order_id = {id} and line.status = 'placed' and port_call.arrives_at <= {Clock.now()}
-    order by line.id limit 1
-    """)
-
-  if unreported is some(line_id) {
+  unreported = planning.may_be_aboard(edit tx, ship)
+  if unreported.first_where(each => each.order_id == id)?.line_id is some(line_id) {
     fail error.conflict("Line {line_id} may be aboard, so it needs a receipt.", code: "receipt_due")
   }
 
