@@ -144,3 +144,29 @@ test "while the ship is in, proposals may still move, and a delay is still news"
     expect new_lines(missed) == "to_buy 50 at 1"
   })
 }
+
+// ## Which way is chosen
+
+test "stranded goods that expire before they're needed aren't forwarded, if others would last" {
+  with_goods_in_palma(Setting { has_lane: true, expiry_day: 6 }, ship => {
+    skipped = ship.skip_palma()
+    expect new_lines(skipped) == "to_buy 50 at 2"
+    expect skipped.text_at("new_lines.0.goods.expires_on") == "{on(36)}"
+    expect skipped.text_at("new_lines.0.ashore.expires_on") == "{on(6)}"
+    expect new_lines(ship.set_limit(2, 20)) == ""
+  })
+}
+
+test "stranded goods are forwarded if they last, or if nothing else does" {
+  setting = each(Setting { expiry_day: 20 }, Setting { expiry_day: 6, genoa_shelf_life: 10 })
+  with_goods_in_palma(Setting { ..setting, has_lane: true }, ship => {
+    expect new_lines(ship.skip_palma()) == "to_forward 50 at 2"
+  })
+}
+
+test "stranded goods wait for a later call in their own port, rather than being forwarded" {
+  with_goods_in_palma(Setting { has_lane: true }, ship => {
+    _ = ship.add_call(1, at(9, 8))
+    expect new_lines(ship.skip_palma()) == "placed 50 at 3"
+  })
+}
