@@ -1,7 +1,9 @@
 // Decides which call each of a ship's open lines goes to. It works on plain values, and saves
 // nothing.
 import ./loading { Call, Cause, Goods, Pallets, Quantity, can_load, midnight_after }
-import ./sourcing { Booking, Catalog, Order, can_be_met, can_supply, is_sourced, serves }
+import ./sourcing {
+  Booking, Catalog, Order, can_be_met, can_supply, is_ahead, is_beaten_at, is_sourced, serves,
+}
 
 // An open line, which is some of an order's goods that haven't come aboard. If it has no booking,
 // it's a shortage.
@@ -181,6 +183,22 @@ spec fn Plan.has_no_needless_shortage(self, catalog: Catalog, now: Moment) -> Bo
   }
 }
 
+// Every call that could supply the line in a better way than this booking is full.
+spec fn Plan.has_no_better_way(
+  self,
+  line: Line,
+  booking: Booking,
+  catalog: Catalog,
+  now: Moment,
+) -> Bool {
+  every call_id, call in @calls {
+    if line.missed_call_id != call_id
+        and is_beaten_at(booking, catalog, line.ashore, call, line.order, now) {
+      @free.get(call_id) == 0
+    }
+  }
+}
+
 fn Plan.new(calls: Map<Int, Call>) -> Plan {
   claim identical(result.calls, calls) and result.lines.is_empty()
 
@@ -238,6 +256,17 @@ fn Plan.options(self, line: Line, catalog: Catalog, now: Moment) -> List<Booking
     }
   }
 
+  // Any way that's ahead of an option is on a call that's full, or that has an earlier option.
+  claim every at, option in result {
+    every call_id, call in @calls {
+      if line.missed_call_id != call_id
+          and @free.get(call_id) != 0
+          and is_beaten_at(option, catalog, line.ashore, call, line.order, now) {
+        any earlier in result[..at] { earlier.call_id == call_id }
+      }
+    }
+  }
+
   var options = List<Booking>()
   for call_id, call in @calls {
     if line.missed_call_id == call_id or @free_pallets(call_id) == 0 { continue }
@@ -260,6 +289,14 @@ fn Plan.cover(edit self, line: Line, catalog: Catalog, now: Moment) {
   claim every each in @lines { (old @lines).has(each) or holds(each, @calls, catalog, now) }
   claim every each in @lines {
     (old @lines).has(each) or comes_from(each, line, @calls, catalog, now)
+  }
+
+  // Goods that won't last aren't planned in place of some that would, and nothing is bought or sent
+  // on needlessly.
+  claim every each in @lines {
+    if not (old @lines).has(each) and each.booking is some(booking) {
+      @has_no_better_way(line, booking, catalog, now)
+    }
   }
 
   claim identical(@calls, old @calls)

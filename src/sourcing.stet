@@ -82,6 +82,63 @@ pub spec fn can_supply(
     and any offer in offers { can_buy(offer, call, order, now) }
 }
 
+pub spec fn lasts(goods: Goods, order: Order) -> Bool {
+  goods.expires_on.day_number() >= order.runs_out_on.day_number()
+}
+
+// Goods that last until the run-out date are ahead of those that don't. Next, goods that are in the
+// call's port are ahead of those to forward, and those are ahead of a purchase.
+pub spec fn is_ahead(way: Booking, other: Booking, order: Order) -> Bool {
+  if lasts(way.goods, order) != lasts(other.goods, order) { return lasts(way.goods, order) }
+  (way.step, other.step) is (:placed, :to_forward(_)) | (:placed | :to_forward(_), :to_buy(_))
+}
+
+// The way brings these stranded goods to the call, with freight only if they need it.
+spec fn brings(way: Booking, goods: Goods, call: Call) -> Bool {
+  way.goods.expires_on == goods.expires_on
+    and if goods.port_id == call.port_id { way.step is :placed } else { way.step is :to_forward(_) }
+}
+
+// The stranded goods could be loaded at this call, in a way that's ahead of the booking.
+pub spec fn stranded_goods_beat(
+  booking: Booking,
+  catalog: Catalog,
+  ashore: Goods?,
+  call: Call,
+  order: Order,
+  now: Moment,
+) -> Bool {
+  goods = ashore else return false
+  if not can_forward(catalog, goods, call, order, now) { return false }
+  if lasts(goods, order) != lasts(booking.goods, order) { return lasts(goods, order) }
+  booking.step is :to_buy(_) or (booking.step is :to_forward(_) and goods.port_id == call.port_id)
+}
+
+// The offer's goods would last until the run-out date, even from their first delivery to the call.
+spec fn can_buy_to_last(offer: Offer, call: Call, order: Order, now: Moment) -> Bool {
+  delivered_on = day_of(max(call.arrives_at, now + 1h * offer.lead_hours))
+  can_buy(offer, call, order, now)
+    and delivered_on + offer.shelf_life_days >= order.runs_out_on.day_number()
+}
+
+spec fn sells_to_last(catalog: Catalog, call: Call, order: Order, now: Moment) -> Bool {
+  catalog.offers.get((order.item_id, call.port_id)) is some(offers)
+    and any offer in offers { can_buy_to_last(offer, call, order, now) }
+}
+
+// This call could be supplied in a way that's ahead of the booking, if it has room.
+pub spec fn is_beaten_at(
+  booking: Booking,
+  catalog: Catalog,
+  ashore: Goods?,
+  call: Call,
+  order: Order,
+  now: Moment,
+) -> Bool {
+  stranded_goods_beat(booking, catalog, ashore, call, order, now)
+    or (not lasts(booking.goods, order) and sells_to_last(catalog, call, order, now))
+}
+
 // Time passing never opens a way, so a shortage needn't be looked at again until something changes.
 pub proof fn waiting_never_helps(
   catalog: Catalog,
@@ -264,6 +321,13 @@ pub fn Catalog.ways(
   claim every way in result { way.call_id == call_id and serves(call, way.goods, order) }
   claim every way in result { is_sourced(way, self, ashore, order, now) }
   claim every way in result { can_be_met(way, self, ashore, call, order, now) }
+  claim if ashore is some(goods) and can_forward(self, goods, call, order, now) {
+    any way in result { brings(way, goods, call) }
+  }
+
+  claim if sells_to_last(self, call, order, now) {
+    any way in result { lasts(way.goods, order) }
+  }
 
   var ways = List<Booking>()
   if ashore is some(goods) and @freight(goods, call_id, call, order, now) is some(way) {
