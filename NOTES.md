@@ -10,7 +10,6 @@
 - **May an urgent order push another off a full call?** For now it may not, even if the other isn't bought and a later call would do for it. The urgent one is flagged as short, and a buyer can place it once they've placed the other elsewhere.
 - **Is a date the port's or UTC's?** For now run-out and expiry dates last to the end of that day in UTC. So in Sydney, goods that expire on the 3rd can be loaded on the morning of the 4th.
 - **Do goods last until a departure at the very end of their last day?** For now they don't, so a ship that leaves at 00:00 UTC needs goods that last through the day that's beginning.
-- **Should goods be forwarded if they'll expire long before the run-out date?** For now they are, in preference to buying fresh ones, as long as they outlast the call.
 - **How big may the catalog get?** For now nothing limits it, but a replan has memory for about a million offers. Those are the offers for a ship's open items, in the ports that it reaches by their run-out dates. Past that, changes to the ship get a 500.
 - **May a ship's people tell how busy other ships are?** For now they can, from the gaps between ids, which count up across the fleet.
 

@@ -39,7 +39,12 @@ An order is carried out by *lines*. Each is some of its units, on one call or fl
 | `shortage` | No call can load it by the run-out date. It's tried again whenever the ship's plan or the catalog changes |
 | `loaded`, `replaced`, `canceled` | Closed. A replaced line is named in the `replaces` of its successors, whose `cause` says why |
 
-A line's `goods` are as they'll be at its call, and `ashore` is any that were bought for it and are stranded in a port. The service forwards stranded goods if it can, and otherwise buys from a supplier in a call's port. It prefers goods that last until the run-out date, and then the earliest call. The order that runs out first gets the first pick of free room.
+A line's `goods` are as they'll be at its call, and `ashore` is any that were bought for it and are stranded in a port. Of the ways to supply a line, the service prefers:
+1. Goods that last until the run-out date.
+2. Stranded goods that are loaded in the port where they are, then forwarding them, and then buying from a supplier in a call's port.
+3. Goods that last longer, up to the run-out date, and then the earliest call.
+
+The order that runs out first gets the first pick of free room.
 
 A placed line may be aboard once its call's arrival has passed. A change to the itinerary that would replace it gets 409 `receipt_due`. Enter the receipt first, or if the ship never loaded it, send the change as a revision with `"not_aboard": true`.
 
@@ -85,6 +90,7 @@ The rules' numbers are those of NOTES.md.
 - The pallets that it plans never exceed a call's room (rule 4).
 - Each order has as many units in its lines afterward as before, and a line's replacements have as many as it had (rule 5).
 - It leaves a shortage only if every call that could be supplied in time is full, apart from the last one that delivered those goods short (rule 6). A call counts as full even if its other lines could have gone elsewhere. Time passing never opens a new way to supply a call.
+- When it finds a call for a line that has none, no call that still has room then has a better way by points 1 and 2 above.
 - It leaves a line alone while its booking holds and its call has room. If room is short, placed lines get it first, then those to forward, and then those to buy. Of each kind, the sooner run-out date goes first.
 
 It's also proved that the rest of a short delivery is worked out as exactly the missing units, and that each route that changes a ship's calls, orders or lines ends by replanning that ship, if it succeeds.
@@ -93,7 +99,7 @@ It's also proved that the rest of a short delivery is worked out as exactly the 
 - They take the planner's input as given. The SQL that loads a ship's lines, calls and catalog, works out a call's room, and saves the answer isn't proved.
 - A change to the catalog, or a proposal's lapse, is left to a background review. That it comes, in about a second, is only tested.
 - A buyer's own `ready_at` and `expires_on` are believed. The refusals of a buyer's terms are only tested.
-- They don't say which of the possible ways is chosen. That stranded goods are forwarded rather than bought again, that the order that runs out first gets free room first, and that `act_by` is as late as it can be, are only tested.
+- Point 3 of the choice among ways, that the order that runs out first gets free room first, and that `act_by` is as late as it can be, are only tested.
 
 **Checked by the database at every commit,** which is at run time:
 - An open line's goods reach its call and outlast it, and a call is within its limit.

@@ -2,7 +2,7 @@
 // nothing.
 import ./loading { Call, Cause, Goods, Pallets, Quantity, can_load, midnight_after }
 import ./sourcing {
-  Booking, Catalog, Order, can_be_met, can_supply, is_ahead, is_beaten_at, is_sourced, serves,
+  Booking, Catalog, Order, Step, can_be_met, can_supply, is_ahead, is_beaten_at, is_sourced, serves,
 }
 
 // An open line, which is some of an order's goods that haven't come aboard. If it has no booking,
@@ -234,11 +234,25 @@ fn Plan.add(edit self, line: Line) {
   @lines.push(line)
 }
 
-// The lowest is best. Forwarding comes before buying again. Then come goods that last until they're
-// needed, and then the earliest call, which leaves the most calls to fall back on.
-fn rank(way: Booking, call: Call, order: Order) -> (Bool, Int, Moment, Moment, Int) {
+// How far a booking is from having its goods at the call's port.
+fn distance(step: Step?) -> Int {
+  match step {
+    some(:placed) => 0
+    some(:to_forward(_)) => 1
+    some(:to_buy(_)) | none => 2
+  }
+}
+
+// The lowest is best. Goods that last until they're needed come first, and then the nearest.
+fn tier(way: Booking, order: Order) -> (Bool, Int) {
+  (way.goods.expires_on.is_before(order.runs_out_on), distance(way.step))
+}
+
+// Within a tier come the goods that last longest, up to the run-out date, and then the earliest
+// call, which leaves the most calls to fall back on.
+fn rank(way: Booking, call: Call, order: Order) -> ((Bool, Int), Int, Moment, Moment, Int) {
   lasts_until = min(way.goods.expires_on.day_number(), order.runs_out_on.day_number())
-  (way.step is :to_buy(_), -lasts_until, call.arrives_at, way.goods.ready_at, way.goods.supplier_id)
+  (tier(way, order), -lasts_until, call.arrives_at, way.goods.ready_at, way.goods.supplier_id)
 }
 
 // The best way to get a line's goods to each call that has room, in order of rank.
@@ -269,12 +283,31 @@ fn Plan.options(self, line: Line, catalog: Catalog, now: Moment) -> List<Booking
 
   var options = List<Booking>()
   for call_id, call in @calls {
+    invariant every option in options {
+      @calls.get(option.call_id) is some(its)
+        and not is_beaten_at(option, catalog, line.ashore, its, line.order, now)
+    }
+
     if line.missed_call_id == call_id or @free_pallets(call_id) == 0 { continue }
     ways = catalog.ways(line.ashore, call_id, call, line.order, now)
-    if ways.min_by(way => rank(way, call, line.order)) is some(best) { options.push(best) }
+    if ways.min_by(way => rank(way, call, line.order)) is some(best) {
+      prove every way in ways { not is_ahead(way, best, line.order) }
+      prove not is_beaten_at(best, catalog, line.ashore, call, line.order, now)
+      options.push(best)
+    }
   }
 
-  options.sorted_by(option => rank(option, @call(option.call_id), line.order))
+  ranked = options.sorted_by(option => rank(option, @call(option.call_id), line.order))
+  prove every at, option in ranked {
+    every later in ranked[at..] { not is_ahead(later, option, line.order) }
+  }
+
+  prove every option in ranked {
+    @calls.get(option.call_id) is some(call)
+      and not is_beaten_at(option, catalog, line.ashore, call, line.order, now)
+  }
+
+  ranked
 }
 
 fn Plan.call(self, call_id: Int) -> Call {
@@ -452,15 +485,6 @@ proof fn room_is_left(lines: [Line], ranked: [Line], at: Int, calls: Map<Int, Ca
     <= ranked.sum(other => pallets_against(line, other))
 }
 
-// How far the line is from having its goods at the call's port.
-fn Line.distance(self) -> Int {
-  match @booking?.step {
-    some(:placed) => 0
-    some(:to_forward(_)) => 1
-    some(:to_buy(_)) | none => 2
-  }
-}
-
 fn Line.urgency(self) -> (Int, Int) { (@order.runs_out_on.day_number(), @order.id) }
 
 // Takes all of a ship's open lines, and returns them as they should now be. A line that comes back
@@ -493,7 +517,7 @@ pub fn replan(lines: [Line], calls: Map<Int, Call>, catalog: Catalog, now: Momen
   var plan = Plan(calls), waiting = List<Line>()
 
   // If a call is over its limit, goods that are already bought are the last to come off it.
-  ranked = lines.sorted_by(line => (line.distance(), line.urgency()))
+  ranked = lines.sorted_by(line => (distance(line.booking?.step), line.urgency()))
   for at, line in ranked {
     invariant every each in plan.lines { each.booking is not none }
     invariant every call_id: Int {

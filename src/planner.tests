@@ -63,9 +63,15 @@ test "what doesn't fit goes to the next call, and is short once the stock would 
 }
 
 test "stranded goods are forwarded if they last, and otherwise bought again" {
-  goods = Goods { supplier_id: 1, port_id: 1, ready_at: at(3, 8), expires_on: on(7) }
+  goods = Goods { supplier_id: 1, port_id: 1, ready_at: at(3, 8), expires_on: on(9) }
   line = Line { ..ordered(30), ashore: goods, missed_call_id: 1 }
   expect covering(line, sold_in([1, 2, 3])) == "forward 30 to 3"
+
+  // These outlast the call, but not the ship's stock.
+  short_lived = Line { ..line, ashore: Goods { ..goods, expires_on: on(7) } }
+  expect covering(short_lived, sold_in([1, 2, 3])) == "buy 30 at 2"
+  expect covering(short_lived, sold_in([1, 2, 3], shelf_life_days: 1)) == "forward 30 to 3"
+  expect covering(short_lived, sold_in([1])) == "forward 30 to 3"
 
   stale = Line { ..line, ashore: Goods { ..goods, expires_on: on(6) } }
   expect covering(stale, sold_in([1, 2, 3])) == "buy 30 at 2"
