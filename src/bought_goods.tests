@@ -170,3 +170,61 @@ test "stranded goods wait for a later call in their own port, rather than being 
     expect new_lines(ship.skip_palma()) == "placed 50 at 3"
   })
 }
+
+// ## Proposals that give way
+
+test "goods are loaded after all if their call is moved too early, and then back" {
+  has_lane = each(true, false)
+  with_goods_in_palma(Setting { has_lane }, ship => {
+    first_lot = ship.buyer.get("/lines/1").json_at("goods")
+    early = ship.keeper.patch("/calls/1", stay(at(2, 8)).finish())
+    expect new_lines(early) == if has_lane { "to_forward 50 at 2" } else { "to_buy 50 at 1" }
+
+    back = ship.keeper.patch("/calls/1", stay(at(3, 8)).finish())
+    expect new_lines(back) == "placed 50 at 1" and ship.open_lines() == "placed 50 at 1"
+    expect back.text_at("new_lines.0.cause") == "goods_recovered"
+    expect back.json_at("new_lines.0.goods") == first_lot
+    expect back.json_at("new_lines.0.ashore") == "null"
+  })
+}
+
+test "a proposal gives way to its stranded goods once there's room for all of them" {
+  with_goods_in_palma(Setting {}, ship => {
+    expect new_lines(ship.set_limit(1, 0)) == "to_buy 50 at 2"
+    expect new_lines(ship.set_limit(1, 4)) == ""
+    raised = ship.set_limit(1, 5)
+    expect new_lines(raised) == "placed 50 at 1"
+    expect raised.text_at("new_lines.0.cause") == "goods_recovered"
+  })
+}
+
+test "a shortage gets free room ahead of a proposal that would give way" {
+  with_goods_in_palma(Setting {}, ship => {
+    _ = ship.set_limit(1, 0)
+    expect new_lines(ship.order(50, by_day: on(4).day)) == "shortage 50"
+    raised = ship.set_limit(1, 5)
+    expect new_lines(raised) == "to_buy 50 at 1" and raised.int_at("new_lines.0.order_id") == 2
+    expect ship.open_lines() == "to_buy 50 at 2, to_buy 50 at 1"
+  })
+}
+
+test "a new lane turns a purchase into freight, unless a buyer has placed it" {
+  is_placed = each(false, true)
+  with_goods_in_palma(Setting {}, ship => {
+    expect new_lines(ship.skip_palma()) == "to_buy 50 at 2"
+    if is_placed {
+      terms =
+        json.object().put("supplier_id", 2).put("ready_at", at(6, 8)).put("expires_on", on(36))
+      expect ship.buyer.post("/lines/2/purchase", terms.finish()).status() == 200
+    }
+
+    ship.add_lane()
+    wait(3s)
+    if is_placed {
+      expect ship.open_lines() == "placed 50 at 2"
+    } else {
+      expect ship.open_lines() == "to_forward 50 at 2"
+      expect ship.buyer.get("/lines/3").text_at("cause") == "goods_recovered"
+    }
+  })
+}
