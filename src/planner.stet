@@ -3,6 +3,7 @@
 import ./loading { Call, Cause, Goods, Pallets, Quantity, can_load, midnight_after }
 import ./sourcing {
   Booking, Catalog, Order, Step, can_be_met, can_supply, is_ahead, is_beaten_at, is_sourced, serves,
+  stranded_goods_beat,
 }
 
 // An open line, which is some of an order's goods that haven't come aboard. If it has no booking,
@@ -165,6 +166,23 @@ spec fn has_none_that_is_replaced(lines: [Line]) -> Bool {
 
 spec fn could_take(call_id: Int, call: Call, line: Line, catalog: Catalog, now: Moment) -> Bool {
   line.missed_call_id != call_id and can_supply(catalog, line.ashore, call, line.order, now)
+}
+
+// The line is a proposal, and its own stranded goods offer a better way at this call. The call has
+// room for all of it, in its `free` pallets and any that the proposal holds.
+spec fn should_give_way(
+  line: Line,
+  call_id: Int,
+  call: Call,
+  free: Int,
+  catalog: Catalog,
+  now: Moment,
+) -> Bool {
+  proposal = line.booking else return false
+  not is_placed(line)
+    and line.missed_call_id != call_id
+    and stranded_goods_beat(proposal, catalog, line.ashore, call, line.order, now)
+    and pallets_for(line, proposal.call_id) <= free + pallets_for(line, call_id)
 }
 
 // A plan in the making. `free` has the pallets that each call can still take.
@@ -511,6 +529,20 @@ pub fn replan(lines: [Line], calls: Map<Int, Call>, catalog: Catalog, now: Momen
   claim every line in result {
     line.booking is not none or every call_id, call in calls {
       if could_take(call_id, call, line, catalog, now) { pallets_on(result, call_id) == call.room }
+    }
+  }
+
+  // No buyer is told to buy or forward goods while the line's own could be loaded in a better way.
+  claim every line in result {
+    every call_id, call in calls {
+      not should_give_way(
+        line,
+        call_id,
+        call,
+        call.room - pallets_on(result, call_id),
+        catalog,
+        now,
+      )
     }
   }
 

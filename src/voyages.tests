@@ -79,11 +79,13 @@ table Item | id: Int | units_per_pallet: Int {
 
 fn Line.is_open(self) -> Bool { @status[..] is not ("loaded" | "replaced" | "canceled") }
 
+fn Line.pallets(self) -> Int {
+  units = if @is_open() { @quantity } else { @received }
+  units.ceil_div(Item.all[@item_id - 1].units_per_pallet)
+}
+
 fn Seen.pallets_on(self, call: Call) -> Int {
-  @lines.filter(line => line.call_id == call.id).sum(line => {
-    units = if line.is_open() { line.quantity } else { line.received }
-    units.ceil_div(Item.all[line.item_id - 1].units_per_pallet)
-  })
+  @lines.filter(line => line.call_id == call.id).sum(line => line.pallets())
 }
 
 fn Seen.order_of(self, line: Line) -> Order {
@@ -166,7 +168,20 @@ fn Seen.missed_call_id(self, line: Line) -> Int? {
   if line.cause == "short_delivery" { earlier.call_id } else { @missed_call_id(earlier) }
 }
 
-// Rule 6, and that each proposal can still be met in time.
+// The line is a proposal, and this call could take all of its stranded goods in a better way.
+fn Seen.should_give_way(self, line: Line, call: Call) -> Bool {
+  (some(ashore), some(proposed)) = (line.ashore, line.goods) else return false
+  own = if line.call_id == call.id { line.pallets() } else { 0 }
+  if @pallets_on(call) - own + line.pallets() > call.pallet_limit { return false }
+  if call.id == @missed_call_id(line) or not @could_forward(line, call) { return false }
+
+  runs_out_on = @order_of(line).runs_out_on
+  spoils = ashore.expires_on.is_before(runs_out_on)
+  if spoils != proposed.expires_on.is_before(runs_out_on) { return not spoils }
+  line.status == "to_buy" or ashore.port_id == call.port_id
+}
+
+// Rule 6, that each proposal can still be met in time, and that none should have given way.
 fn Seen.expect_plan_is_current(self) {
   for line in @lines {
     for call in @calls.filter(call => call.ship_id == line.ship_id and not call.is_skipped) {
@@ -175,6 +190,7 @@ fn Seen.expect_plan_is_current(self) {
         expect is_full or not (@could_buy(line, call) or @could_forward(line, call))
       }
 
+      if line.status.starts_with("to_") { expect not @should_give_way(line, call) }
       if line.call_id != call.id { continue }
       if line.status == "to_buy" { expect @could_buy(line, call) }
       if line.status == "to_forward" { expect @could_forward(line, call) }
