@@ -2,7 +2,6 @@
 
 ## Open questions
 - **Should moving an arrival that has passed into the future also wait for receipts?** For now it's accepted if it replaces no line, and is taken to mean that the ship isn't in yet. A skip can then replan that call's goods without `not_aboard`.
-- **Should stranded goods take the place of a purchase that nobody has made yet?** For now they don't. If a call is moved too early for its goods and then moved back, the buyer is still told to buy them again, though the first lot is in that port. Booking them as freight gets round it.
 - **Should a buyer be able to correct a placed line, or write off stranded goods?** For now they can't. A mistyped expiry date stands. Stranded goods are placed again, unasked, if a call is added in their port, even if the buyer has canceled them with the supplier.
 - **May the rest of a short delivery be proposed for the same call?** For now it isn't, even if the ship stays for days or the call is put off. So it may be flagged as short when that port could supply it.
 - **Should goods that would come aboard after the run-out date still be loaded?** For now they aren't planned, and a shortage is flagged, even if they're bought and only a day late. The storekeeper accepts a late delivery by moving the date.
@@ -33,7 +32,9 @@
 - A proposal is replanned about a second after its `act_by`, or after its offer or lane is removed, becomes too slow for it, or no longer gives the shelf life that it shows.
 - While changes to the catalog are pouring in, that review and a ship's own changes may take several seconds.
 - A proposal's `ready_at` is for a buyer who acts when it's made. One who acts later, up to `act_by`, may get a later delivery that's still in time.
-- A proposal or a placed line stays where it is while it holds, even if a better way appears.
+- A placed line stays where it is while it holds, even if a better way appears. So does a proposal, unless it gives way to its own stranded goods.
+- Proposals give way one at a time, and the room that each leaves is offered at once, to shortages first. So one shortage may become several lines on the same call.
+- A proposal that stops holding is planned again like any line with no call. Its replacement has the cause of that, and not `goods_recovered`, even if it uses the stranded goods.
 - If a call's limit is lowered, goods that aren't bought yet come off first, then those that wait for freight, and then those that are placed. Of each kind, those that run out last come off first.
 - A receipt may be entered at any time after the call's arrival. Until it is, a placed line stays open, and its order can't be canceled.
 - Once the ship is in, a placed line ignores its run-out date. It's still replanned if a buyer reports a delay that would miss the ship.

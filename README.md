@@ -44,7 +44,7 @@ A line's `goods` are as they'll be at its call, and `ashore` is any that were bo
 2. Stranded goods that are loaded in the port where they are, then forwarding them, and then buying from a supplier in a call's port.
 3. Goods that last longer, up to the run-out date, and then the earliest call.
 
-The order that runs out first gets the first pick of free room.
+A proposal gives way as soon as its own stranded goods offer a way that's ahead of it by points 1 and 2, on a call that has room for the whole line. Its replacement has the cause `goods_recovered`. Free room goes first to lines that have no call, and then to proposals that give way. Of each kind, the order that runs out first gets the first pick.
 
 A placed line may be aboard once its call's arrival has passed. A change to the itinerary that would replace it gets 409 `receipt_due`. Enter the receipt first, or if the ship never loaded it, send the change as a revision with `"not_aboard": true`.
 
@@ -91,7 +91,8 @@ The rules' numbers are those of NOTES.md.
 - Each order has as many units in its lines afterward as before, and a line's replacements have as many as it had (rule 5).
 - It leaves a shortage only if every call that could be supplied in time is full, apart from the last one that delivered those goods short (rule 6). A call counts as full even if its other lines could have gone elsewhere. Time passing never opens a new way to supply a call.
 - When it finds a call for a line that has none, no call that still has room then has a better way by points 1 and 2 above.
-- It leaves a line alone while its booking holds and its call has room. If room is short, placed lines get it first, then those to forward, and then those to buy. Of each kind, the sooner run-out date goes first.
+- It leaves no proposal whose own stranded goods have a better way, by those points, on a call with room for the whole line. Again, the call that delivered them short doesn't count.
+- It leaves a line alone while its booking holds and its call has room, unless it's a proposal and is replaced whole by such a better way, with the cause `goods_recovered`. If room is short, placed lines get it first, then those to forward, and then those to buy. Of each kind, the sooner run-out date goes first.
 
 It's also proved that the rest of a short delivery is worked out as exactly the missing units, and that each route that changes a ship's calls, orders or lines ends by replanning that ship, if it succeeds.
 
@@ -99,7 +100,7 @@ It's also proved that the rest of a short delivery is worked out as exactly the 
 - They take the planner's input as given. The SQL that loads a ship's lines, calls and catalog, works out a call's room, and saves the answer isn't proved.
 - A change to the catalog, or a proposal's lapse, is left to a background review. That it comes, in about a second, is only tested.
 - A buyer's own `ready_at` and `expires_on` are believed. The refusals of a buyer's terms are only tested.
-- Point 3 of the choice among ways, that the order that runs out first gets free room first, and that `act_by` is as late as it can be, are only tested.
+- Point 3 of the choice among ways, who gets free room first, and that `act_by` is as late as it can be, are only tested.
 
 **Checked by the database at every commit,** which is at run time:
 - An open line's goods reach its call and outlast it, and a call is within its limit.
@@ -112,5 +113,6 @@ The database doesn't check rules 6 to 8, the run-out date, or anything that depe
 **Only tested:**
 - Rules 1 to 6, 8 and 9 for the whole service. src/voyages.tests generates runs of events on two ships with two pallet sizes, and checks the rules after each event, on what a buyer sees. It also expects each proposed purchase or freight that it follows to be accepted.
 - Rule 7. src/access.tests tries every route as another ship's people and in the wrong role. src/secrecy.tests checks that another ship's storekeeper gets the same replies whatever became of a ship's orders and calls. Ids count up across the fleet, so their gaps do show how many calls, orders and lines other ships have added.
+- Who gets free room first. src/turns.tests compares the planner with a slow model, on small generated plans.
 - Races, retries and crashes.
 - The limits. test/full_ship.py runs the built server with the most calls and lines that a ship may have, and test/big_catalog.py with 1.5 million offers. test/price_list.py checks that a change to the catalog doesn't wait for a review.

@@ -1,5 +1,7 @@
 // Decides which call each of a ship's open lines goes to. It works on plain values, and saves
 // nothing.
+part recovery
+
 import ./loading { Call, Cause, Goods, Pallets, Quantity, can_load, midnight_after }
 import ./sourcing {
   Booking, Catalog, Order, Step, can_be_met, can_supply, is_ahead, is_beaten_at, is_sourced, serves,
@@ -252,6 +254,22 @@ fn Plan.add(edit self, line: Line) {
   @lines.push(line)
 }
 
+fn Plan.remove(edit self, at: Int) {
+  proved require 0 <= at < @lines.size
+  claim identical(@calls, old @calls)
+  claim @lines == (old @lines)[..at] + (old @lines)[at + 1..]
+  claim every call_id, _ in @calls {
+    @free[call_id] == (old @free)[call_id] + pallets_for((old @lines)[at], call_id)
+  }
+
+  line = @lines[at]
+  if line.booking is some(booking) {
+    @free[booking.call_id] = @free_pallets(booking.call_id) + line.pallets()
+  }
+
+  _ = @lines.remove(at)
+}
+
 // How far a booking is from having its goods at the call's port.
 fn distance(step: Step?) -> Int {
   match step {
@@ -334,8 +352,13 @@ fn Plan.call(self, call_id: Int) -> Call {
 
 // Books as much of a line as the calls can take, and flags the rest as a shortage.
 fn Plan.cover(edit self, line: Line, catalog: Catalog, now: Moment) {
-  proved require line.booking is none and @has_no_needless_shortage(catalog, now)
-  claim @has_no_needless_shortage(catalog, now)
+  proved require line.booking is none
+  claim if (old self).has_no_needless_shortage(catalog, now) {
+    @has_no_needless_shortage(catalog, now)
+  }
+
+  claim @lines.size >= (old @lines).size and @lines[..(old @lines).size] == old @lines
+  claim every call_id, _ in @calls { @free[call_id] <= (old @free)[call_id] }
   claim every each in old @lines { @lines.has(each) }
   claim every each in @lines { (old @lines).has(each) or holds(each, @calls, catalog, now) }
   claim every each in @lines {
@@ -359,7 +382,10 @@ fn Plan.cover(edit self, line: Line, catalog: Catalog, now: Moment) {
   var left: Int = line.quantity
   options = @options(line, catalog, now)
   for at, option in options {
-    invariant @has_no_needless_shortage(catalog, now)
+    invariant if (old self).has_no_needless_shortage(catalog, now) {
+      @has_no_needless_shortage(catalog, now)
+    }
+
     invariant every call_id: Int {
       if (old @free).get(call_id) == 0 { @free.get(call_id) == 0 }
     }
@@ -520,9 +546,12 @@ pub fn replan(lines: [Line], calls: Map<Int, Call>, catalog: Catalog, now: Momen
     has_none_that_is_replaced(result)
   }
 
-  // A booking that still holds is left alone, unless those that go before it need its room.
+  // A booking that still holds is left alone, unless those that go before it need its room, or it's
+  // a proposal that gives way.
   claim every line in lines {
-    if holds(line, calls, catalog, now) and has_room(line, lines, calls) { result.has(line) }
+    if holds(line, calls, catalog, now) and has_room(line, lines, calls) {
+      is_kept_or_recovered(line, result)
+    }
   }
 
   // A line is short only if every call that could have taken it is full.
@@ -594,6 +623,7 @@ pub fn replan(lines: [Line], calls: Map<Int, Call>, catalog: Catalog, now: Momen
     plan.cover(line, catalog, now)
   }
 
+  plan.recover(catalog, now)
   proof kept_lines_are_not_replaced(lines, plan.lines)
   take plan.lines
 }

@@ -151,3 +151,60 @@ test "a shortage is replaced once a call can take some of it" {
   expect summary(lines) == "buy 100 at 2, 30 short"
   expect lines.all(line => line.replaces == 8 and line.cause == :shortage_eased)
 }
+
+// ## Giving way
+
+// A saved proposal to buy at a call, for a line whose first lot is stranded in a port.
+fn rebuying(
+  quantity: Quantity,
+  call_id: Int,
+  stranded_in: Int,
+  runs_out_day: Int = 9,
+  id: Int = 1,
+) -> Line {
+  [line] = replan([ordered(quantity, runs_out_day, id)], itinerary(), sold_in([call_id]), at(1, 9))
+    else panic("the call has room")
+
+  ashore = Goods {
+    supplier_id: stranded_in,
+    port_id: stranded_in,
+    ready_at: at(2, 0),
+    expires_on: on(20),
+  }
+
+  Line { ..line, id, ashore }
+}
+
+fn without_lanes(ports: [Int]) -> Catalog { Catalog { ..sold_in(ports), transit_hours: Map() } }
+
+test "a proposal gives way on its own call, even if that's full" {
+  lines = replan(
+    [rebuying(100, 3, stranded_in: 1)],
+    with_first_call(call => call.room = 9),
+    sold_in([3]),
+    at(1, 9),
+  )
+  expect summary(lines) == "forward 100 to 3" and lines[0].cause == :goods_recovered
+}
+
+test "a proposal doesn't give way at the call that delivered short, or to goods that won't last" {
+  line = rebuying(30, 2, stranded_in: 1)
+  stale = line.ashore.map(goods => Goods { ..goods, expires_on: on(8) })
+  for kept in [Line { ..line, missed_call_id: 1 }, Line { ..line, ashore: stale }] {
+    expect replan([kept], itinerary(), without_lanes([2]), at(1, 9)) == [kept]
+  }
+}
+
+test "the room that a proposal leaves goes to a shortage, and then to the most urgent proposal" {
+  lines = [
+    rebuying(50, 3, stranded_in: 2, runs_out_day: 12, id: 1),
+    rebuying(100, 2, stranded_in: 1, runs_out_day: 10, id: 2),
+    rebuying(50, 3, stranded_in: 2, runs_out_day: 8, id: 3),
+    Line { ..ordered(20, 15, id: 4), id: 4 },
+  ]
+
+  after = replan(lines, itinerary(), without_lanes([2, 3]), at(1, 9))
+  expect summary(after) == "buy 50 at 3, load 100 at 1, buy 20 at 2, load 50 at 2"
+  expect after.map(line => line.order.id) == [1, 2, 4, 3]
+  expect after[2].cause == :shortage_eased
+}

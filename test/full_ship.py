@@ -1,6 +1,6 @@
 #!/usr/bin/env python3
 """Runs the built server at its limits, with 500 coming calls and 5,000 open lines on one ship."""
-import time
+import json, time
 from concurrent.futures import ThreadPoolExecutor
 from datetime import datetime, timedelta, timezone
 from served import ok, send, sql, wait_until, with_server
@@ -45,6 +45,40 @@ def add_unplanned_orders(count):
         select 1, id, 1, 10, 10, 'ordered', 'shortage' from added""")
 
 
+def rebuy(which, call_id, stranded_in):
+    """Makes open lines into proposals to buy at a call, each with a first lot that's stranded."""
+    ready_at = f"{START.date()}T00:00:00.000Z"  # The database compares this as the server writes it.
+    ashore = {"supplier_id": 1, "port_id": stranded_in, "ready_at": ready_at, "expires_on": RUNS_OUT}
+    return f"""
+        update line set
+          status = 'to_buy', call_id = {call_id}, port_id = port_call.port_id,
+          supplier_id = port_call.port_id * {MILLS_PER_PORT}, ready_at = arrives_at,
+          expires_on = '{RUNS_OUT}', act_by = departs_at - interval '24 hours', ashore = '{json.dumps(ashore)}'
+        from port_call where port_call.id = {call_id} and is_open and {which};"""
+
+
+def give_way_in_a_chain():
+    """Two full calls each hold lines whose goods are at the other, so each move allows one more."""
+    half = LINES // 2
+    sql(f"""
+        {rebuy(f"order_id <= {half}", 2, stranded_in=3)}
+        {rebuy(f"order_id > {half}", 3, stranded_in=2)}
+        update port_call set pallet_limit = case when id in (2, 3) then {half} else 0 end where port_id <= 3""")
+    moved = ok("PATCH", "/calls/2", {"pallet_limit": half + 1}, "every line gives way, in a chain")["new_lines"]
+    assert len(moved) == LINES
+    assert all((line["status"], line["cause"]) == ("placed", "goods_recovered") for line in moved)
+
+
+def give_way_to_freight():
+    """Lanes open from the stranded goods to every port, so each line has hundreds of better ways."""
+    sql(f"""
+        {rebuy("true", 10, stranded_in=1)}
+        insert into lane select 1, id, 1 from port where id > 1""")
+    moved = ok("PATCH", "/calls/3", {"pallet_limit": LINES}, "every line gives way to freight")["new_lines"]
+    assert len(moved) == LINES and all(line["status"] == "to_forward" for line in moved)
+    assert ok("PATCH", "/calls/4", {"pallet_limit": LINES + 1}, "find that none has a better way")["new_lines"] == []
+
+
 def run():
     set_up()
     add_unplanned_orders(LINES - RACERS - 1)
@@ -75,6 +109,9 @@ def run():
     first_to_buy = lambda: ok("GET", "/lines?status=to_buy&limit=1")["items"][0]
     wait_until(lambda: first_to_buy()["goods"]["supplier_id"] != mill)
     assert ok("GET", "/calls/2")["planned_pallets"] == LINES - 1
+
+    give_way_in_a_chain()
+    give_way_to_freight()
 
 
 with_server(run)

@@ -1,0 +1,216 @@
+// The last stage of a replan, in which proposals give way to their own stranded goods. Each one
+// that does may leave room for a shortage, or for another proposal to give way.
+part of planner
+
+// `line` is all of the proposal `earlier`, in a better way that uses its stranded goods.
+spec fn recovers(line: Line, earlier: Line) -> Bool {
+  line.booking is some(way)
+    and earlier.booking is some(proposal)
+    and not is_placed(earlier)
+    and is_bought(line)
+    and is_ahead(way, proposal, line.order)
+    and takes_over(line, earlier)
+    and line.quantity == earlier.quantity
+    and line.cause == if earlier.id is none { earlier.cause } else { Cause.goods_recovered }
+}
+
+spec fn is_kept_or_recovered(line: Line, lines: [Line]) -> Bool {
+  lines.has(line) or any new in lines { recovers(new, line) }
+}
+
+spec fn Plan.owes_room(self, line: Line, call_id: Int, catalog: Catalog, now: Moment) -> Bool {
+  call = @calls.get(call_id) else return false
+  free = @free.get(call_id) else return false
+  if line.booking is none {
+    return free > 0 and could_take(call_id, call, line, catalog, now)
+  }
+
+  should_give_way(line, call_id, call, free, catalog, now)
+}
+
+// `way` brings a proposal's stranded goods to a call that has room, and is ahead of the proposal.
+spec fn Plan.may_give_way(self, line: Line, way: Booking, catalog: Catalog, now: Moment) -> Bool {
+  line.booking is some(proposal)
+    and is_ahead(way, proposal, line.order)
+    and proposal.step != :placed
+    and way.step is not :to_buy(_)
+    and @calls.get(way.call_id) is some(call)
+    and serves(call, way.goods, line.order)
+    and is_sourced(way, catalog, line.ashore, line.order, now)
+    and can_be_met(way, catalog, line.ashore, call, line.order, now)
+    and (way.call_id == proposal.call_id
+      or @free.get(way.call_id) is some(free) and pallets_for(line, proposal.call_id) <= free)
+}
+
+// The calls that owe a line room are all among the openings that it hasn't passed over.
+spec fn Plan.has_missed_nothing(
+  self,
+  openings: [Int],
+  passed: [Size],
+  catalog: Catalog,
+  now: Moment,
+) -> Bool {
+  passed.size == @lines.size and every at, line in @lines {
+    passed[at] <= openings.size and every call_id, _ in @calls {
+      if @owes_room(line, call_id, catalog, now) { openings[passed[at]..].has(call_id) }
+    }
+  }
+}
+
+// Returns the way to bring a proposal's stranded goods to this call, if it should give way to that.
+fn Plan.recovery(self, line: Line, call_id: Int, catalog: Catalog, now: Moment) -> Booking? {
+  proved require @calls.has(call_id)
+  claim if line.booking is not none and @owes_room(line, call_id, catalog, now) {
+    result is not none
+  }
+
+  claim if result is some(way) { @may_give_way(line, way, catalog, now) }
+
+  (proposal, goods) = (try line.booking, try line.ashore)
+  if proposal.step is :placed or line.missed_call_id == call_id { return none }
+  if call_id != proposal.call_id and line.pallets() > @free_pallets(call_id) { return none }
+
+  way = try catalog.freight(goods, call_id, @call(call_id), line.order, now)
+  if tier(way, line.order) < tier(proposal, line.order) { way } else { none }
+}
+
+// Whether a shortage could be eased at this call, or a proposal should give way there.
+fn Plan.can_use(self, line: Line, call_id: Int, catalog: Catalog, now: Moment) -> Bool {
+  proved require @calls.has(call_id)
+  claim if @owes_room(line, call_id, catalog, now) { result }
+
+  if line.booking is not none { return @recovery(line, call_id, catalog, now) is not none }
+  line.missed_call_id != call_id
+    and @free_pallets(call_id) > 0
+    and not catalog.ways(line.ashore, call_id, @call(call_id), line.order, now).is_empty()
+}
+
+// Shortages get free room first.
+fn Line.turn(self) -> (Bool, (Int, Int)) { (@booking is not none, @urgency()) }
+
+// Returns where the first line in turn is that can use one of the calls in `openings`. `passed` has
+// how many of those each line has found no use for.
+fn Plan.next_to_move(
+  self,
+  openings: [Int],
+  edit passed: List<Size>,
+  catalog: Catalog,
+  now: Moment,
+) -> Int? {
+  proved require every call_id in openings { @calls.has(call_id) }
+  proved require @has_missed_nothing(openings, passed, catalog, now)
+  claim @has_missed_nothing(openings, passed, catalog, now)
+  claim if result is some(at) { 0 <= at < @lines.size }
+  claim if result is none {
+    every line in @lines {
+      every call_id, _ in @calls { not @owes_room(line, call_id, catalog, now) }
+    }
+  }
+
+  var first: Int? = none
+  for at, line in @lines {
+    invariant @has_missed_nothing(openings, passed, catalog, now)
+    invariant if first is some(best) { 0 <= best < at }
+    invariant if first is none {
+      every each in @lines[..at] {
+        every call_id, _ in @calls { not @owes_room(each, call_id, catalog, now) }
+      }
+    }
+
+    if line.booking is not none and line.ashore is none { continue }
+    if first is some(best) and @lines[best].turn() <= line.turn() { continue }
+    if openings[passed[at]..].find_where(call_id => @can_use(line, call_id, catalog, now))
+        is some(misses) {
+      passed[at] += misses
+      first = at
+    } else {
+      passed[at] = openings.size
+    }
+  }
+
+  first
+}
+
+// Replaces a proposal with the best way that it should give way to.
+fn Plan.give_way(edit self, at: Int, catalog: Catalog, now: Moment) {
+  proved require 0 <= at < @lines.size
+  claim identical(@calls, old @calls)
+  claim @lines.last() is some(new)
+    and @lines == (old @lines)[..at] + (old @lines)[at + 1..] + [new]
+    and recovers(new, (old @lines)[at])
+    and comes_from(new, (old @lines)[at], @calls, catalog, now)
+    and holds(new, @calls, catalog, now)
+  claim every call_id, _ in @calls {
+    (old @lines)[at].booking?.call_id == call_id or @free[call_id] <= (old @free)[call_id]
+  }
+
+  line = @lines[at]
+  ways = @calls.keys().filter_map(call_id => @recovery(line, call_id, catalog, now))
+  best = ways.min_by(way => rank(way, @call(way.call_id), line.order))
+    else panic("the line can use one of the calls")
+
+  prove @may_give_way(line, best, catalog, now)
+
+  // A line that isn't saved yet was never proposed to anyone, so it keeps the cause that it has.
+  cause: Cause = if line.id is none { line.cause } else { :goods_recovered }
+  @remove(at)
+  prove line.pallets() <= @free[best.call_id]
+  prove line.quantity <= @free[best.call_id] * line.order.units_per_pallet
+  @add(line.successor(line.quantity, cause, best))
+}
+
+// Moves one line at a time, until none can use any call.
+fn Plan.recover(edit self, catalog: Catalog, now: Moment) {
+  proved require @has_no_needless_shortage(catalog, now)
+  proved require every line in @lines { holds(line, @calls, catalog, now) }
+  claim identical(@calls, old @calls)
+  claim every line in @lines {
+    every call_id, _ in @calls { not @owes_room(line, call_id, catalog, now) }
+  }
+
+  claim every line in @lines { holds(line, @calls, catalog, now) }
+  claim every line in @lines {
+    any earlier in old @lines {
+      line == earlier or not is_placed(earlier) and comes_from(line, earlier, @calls, catalog, now)
+    }
+  }
+
+  claim every line in old @lines { line.booking is none or is_kept_or_recovered(line, @lines) }
+  claim every group: Group { units_of(@lines, group) == units_of(old @lines, group) }
+
+  // A call is listed again whenever a proposal leaves it. Only that can make it useful to a line
+  // that has passed it over, so a long chain of moves needn't try every call at each step.
+  var openings = @calls.keys()
+  var passed: List<Size> = @lines.map(line => if line.booking is none { openings.size } else { 0 })
+  while @next_to_move(openings, edit passed, catalog, now) is some(at) {
+    invariant identical(@calls, old @calls)
+    invariant every call_id: Int { openings.has(call_id) == @calls.has(call_id) }
+    invariant @has_missed_nothing(openings, passed, catalog, now)
+    invariant every line in @lines { holds(line, @calls, catalog, now) }
+    invariant every line in @lines {
+      any earlier in old @lines {
+        line == earlier
+          or not is_placed(earlier) and comes_from(line, earlier, @calls, catalog, now)
+      }
+    }
+
+    invariant every line in old @lines {
+      line.booking is none or is_kept_or_recovered(line, @lines)
+    }
+
+    invariant every group: Group { units_of(@lines, group) == units_of(old @lines, group) }
+
+    line = @lines[at]
+    if line.booking is some(proposal) {
+      @give_way(at, catalog, now)
+      openings.push(proposal.call_id)
+    } else {
+      @remove(at)
+      @cover(line, catalog, now)
+    }
+
+    // The line's successors are at the end of the plan.
+    _ = passed.remove(at)
+    passed.grow_to(@lines.size, 0)
+  }
+}
