@@ -269,5 +269,13 @@ pub Migrations is db.Schema {
           add constraint placed_goods_are_not_stranded check (status <> 'placed' or ashore is null)
         """,
     ),
+    // Proposals that were saved before they could give way needn't wait for a change to their ship.
+    db.step(
+      "review_proposals_with_stranded_goods",
+      """
+        update ship set review_at = to_timestamp(0)
+        where id in (select ship_id from line where is_open and call_id is not null and ashore is not null)
+        """,
+    ),
   ]
 }
