@@ -228,3 +228,37 @@ test "a new lane turns a purchase into freight, unless a buyer has placed it" {
     }
   })
 }
+
+// ## Writing goods off
+
+fn Voyage.write_off(self, line_id: Int) -> Reply { @buyer.post("/lines/{line_id}/write-off", "") }
+
+fn expect_written_off(reply: Reply, planned: Str) {
+  expect reply.status() == 200 and reply.text_at("line.status") == "replaced"
+  expect new_lines(reply) == planned and reply.text_at("new_lines.0.cause") == "written_off"
+  expect reply.json_at("new_lines.0.ashore") == "null"
+}
+
+test "stranded goods that are written off don't come back when the ship calls at their port" {
+  with_goods_in_palma(Setting { run_out_day: 5 }, ship => {
+    skipped = ship.skip_palma()
+    expect new_lines(skipped) == "shortage 50" and skipped.int_at("new_lines.0.ashore.port_id") == 1
+    expect_written_off(ship.write_off(2), "shortage 50")
+    expect new_lines(ship.add_call(1, at(4, 8))) == "to_buy 50 at 3"
+  })
+}
+
+test "a buyer can write off a placed line, once" {
+  with_goods_in_palma(Setting {}, ship => {
+    expect ship.keeper.post("/lines/1/write-off", "").status() == 403
+    expect_written_off(ship.write_off(1), "to_buy 50 at 1")
+    expect refusal(ship.write_off(2)) == "409 nothing_bought"
+    expect refusal(ship.write_off(1)) == "409 line_closed"
+  })
+}
+
+test "goods that may be aboard can't be written off" {
+  with_goods_in_palma(Setting { is_in: true }, ship => {
+    expect refusal(ship.write_off(1)) == "409 receipt_due"
+  })
+}
