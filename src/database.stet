@@ -277,5 +277,11 @@ pub Migrations is db.Schema {
         where id in (select ship_id from line where is_open and call_id is not null and ashore is not null)
         """,
     ),
+    // Rule 10. By `goods_were_bought`, no later line can get those goods back from this one.
+    db_rules.on_insert(
+      "written_off_goods_are_gone",
+      "line",
+      "new.cause <> 'written_off' or (new.status <> 'placed' and new.ashore is null)",
+    ),
   ]
 }

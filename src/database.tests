@@ -165,3 +165,31 @@ test "the database refuses bought goods that move without a lane, or get fresher
       == "saved"
   })
 }
+
+// Replaces line 1, which is placed, with one that says that its goods were written off.
+fn complaint_at_writing_off(status: Str, is_ashore: Bool) -> Text {
+  complaint([
+    "update line set status = 'replaced' where id = 1",
+    """
+      insert into line (
+        ship_id, order_id, item_id, units_per_pallet, quantity, cause, replaces, status,
+        call_id, supplier_id, port_id, ready_at, expires_on, act_by, ashore)
+      select ship_id, order_id, item_id, units_per_pallet, quantity, 'written_off', id, {status},
+        call_id, supplier_id, port_id, ready_at, expires_on,
+        case when {status} = 'to_buy' then ready_at - interval '1 day' end,
+        case when {is_ashore} then to_jsonb(line) end
+      from line where id = 1
+      """,
+  ])
+}
+
+test "the database refuses a line that keeps goods that were written off" {
+  with_voyage(ship => {
+    _ = (ship.order(30), ship.buy(1))
+    expect complaint_at_writing_off("placed", is_ashore: false)
+      .contains("written_off_goods_are_gone")
+    expect complaint_at_writing_off("to_buy", is_ashore: true)
+      .contains("written_off_goods_are_gone")
+    expect complaint_at_writing_off("to_buy", is_ashore: false) == "saved"
+  })
+}

@@ -5,7 +5,7 @@ import keys { KeyChecks }
 import time { Date }
 import server/scenarios { Reply, TestClient, wait }
 import ./march { at, on }
-import ./scenes { Voyage, call_json, new_ship, new_user, skip_to, with_voyage }
+import ./scenes { Voyage, call_json, new_ship, new_user, refusal, skip_to, with_voyage }
 
 with scenarios, Keys, KeyChecks = scenes.test_keys()
 
@@ -78,6 +78,8 @@ table Item | id: Int | units_per_pallet: Int {
 }
 
 fn Line.is_open(self) -> Bool { @status[..] is not ("loaded" | "replaced" | "canceled") }
+
+fn Line.has_bought_goods(self) -> Bool { @status == "placed" or @ashore is not none }
 
 fn Line.pallets(self) -> Int {
   units = if @is_open() { @quantity } else { @received }
@@ -221,6 +223,15 @@ fn Seen.expect_no_needless_change(self, before: Seen, event: Event) {
   }
 }
 
+// Rule 10. A new line has bought goods just when the line that it replaces had some, unless those
+// were written off. A short delivery's may have been lost.
+fn Seen.expect_no_goods_appear_or_vanish(self, before: Seen) {
+  for line in @lines[before.lines.size..].filter(line => line.cause != "short_delivery") {
+    had_goods = before.lines.any(earlier => earlier.id == line.replaces and earlier.has_bought_goods())
+    expect line.has_bought_goods() == (had_goods and line.cause != "written_off")
+  }
+}
+
 // Rule 9. A refusal for want of a receipt also has to name a line that can be given one.
 fn Seen.expect_clean_refusal(self, before: Seen, reply: Reply) {
   expect self == before
@@ -243,6 +254,7 @@ type Action =
   | cancel(Few)
   | follow_proposal(Few)
   | delay(Few)
+  | write_off(Few)
   | receive(Few, Few, Bool)
   | skip(Few)
   | set_limit(Few, Few)
@@ -285,6 +297,22 @@ fn follow_proposal(buyer: TestClient, seen: Seen, line: Line) -> Reply {
   reply
 }
 
+// Writes a line off, which the service has to accept if it has goods that can't be aboard.
+fn write_off(buyer: TestClient, seen: Seen, line: Line) -> Reply {
+  reply = buyer.post("/lines/{line.id}/write-off", "")
+  if seen.may_be_aboard(line) {
+    expect refusal(reply) == "409 receipt_due"
+  } else if not line.has_bought_goods() {
+    expect refusal(reply) == "409 nothing_bought"
+  } else {
+    successors = json.decode<List<Line>>(reply.json_at("new_lines")).filter(new => new.replaces == line.id)
+    expect successors.sum(new => new.quantity) == line.quantity
+    expect successors.all(new => new.cause == "written_off")
+  }
+
+  reply
+}
+
 // Returns the reply, if the action sent a request.
 fn act(ship: Voyage, ship_id: Int, seen: Seen, action: Action) -> Reply? {
   today = time.date(Clock.now()).day
@@ -313,6 +341,10 @@ fn act(ship: Voyage, ship_id: Int, seen: Seen, action: Action) -> Reply? {
       line = try pick(placed, which)
       body = json.object().put("ready_at", (try line.goods).ready_at + 24h)
       ship.buyer.post("/lines/{line.id}/delay", body.finish())
+    }
+    :write_off(which) => {
+      open = seen.lines.filter(line => line.ship_id == ship_id and line.is_open())
+      write_off(ship.buyer, seen, try pick(open, which))
     }
     :receive(which, thirds, is_ashore) => {
       line = try pick(placed, which)
@@ -439,6 +471,7 @@ fn expect_rules_hold_throughout(events: [Event], is_docked: Bool) {
       seen.expect_rules_hold()
       seen.expect_plan_is_current()
       seen.expect_no_needless_change(before, event)
+      seen.expect_no_goods_appear_or_vanish(before)
     }
   })
 }
