@@ -2,7 +2,6 @@
 
 ## Open questions
 - **Should moving an arrival that has passed into the future also wait for receipts?** For now it's accepted if it replaces no line, and is taken to mean that the ship isn't in yet. A skip can then replan that call's goods without `not_aboard`.
-- **Should a buyer be able to correct a placed line, or write off stranded goods?** For now they can't. A mistyped expiry date stands. Stranded goods are placed again, unasked, if a call is added in their port, even if the buyer has canceled them with the supplier.
 - **May the rest of a short delivery be proposed for the same call?** For now it isn't, even if the ship stays for days or the call is put off. So it may be flagged as short when that port could supply it.
 - **Should goods that would come aboard after the run-out date still be loaded?** For now they aren't planned, and a shortage is flagged, even if they're bought and only a day late. The storekeeper accepts a late delivery by moving the date.
 - **May a line be split over several calls?** For now it is, in whole pallets, rather than flagging a shortage of all of it.
@@ -22,13 +21,14 @@
 7. A ship's people see and change only their own ship's supplies, and everyone does only their own job.
 8. No change to the itinerary replaces goods that may be aboard, unless it says that they aren't. Goods may be aboard if they're placed on a call whose arrival, as it stood before the change, has passed.
 9. If a change is refused, nothing has changed.
+10. Goods that were written off are never planned again.
 
 ## Other rules
 - Goods have to last until their call's departure, since loading may go on till then.
 - A purchase is proposed for delivery when the ship arrives, or later in its stay if the lead time or a short shelf life needs that.
 - A pallet that's partly full counts as a whole one, and two lines never share a pallet.
 - Freight goes only along a listed lane, in its direction, and lanes aren't chained.
-- A buyer's own `ready_at` and `expires_on` are believed, even if they beat the catalog or there's no lane. A buyer places a whole line, and can't change it afterward, except to report a delay.
+- A buyer's own `ready_at` and `expires_on` are believed, even if they beat the catalog or there's no lane. A buyer places a whole line, and can't change it afterward, except to report a delay or write it off.
 - A proposal is replanned about a second after its `act_by`, or after its offer or lane is removed, becomes too slow for it, or no longer gives the shelf life that it shows.
 - While changes to the catalog are pouring in, that review and a ship's own changes may take several seconds.
 - A proposal's `ready_at` is for a buyer who acts when it's made. One who acts later, up to `act_by`, may get a later delivery that's still in time.
@@ -38,9 +38,9 @@
 - If a call's limit is lowered, goods that aren't bought yet come off first, then those that wait for freight, and then those that are placed. Of each kind, those that run out last come off first.
 - A receipt may be entered at any time after the call's arrival. Until it is, a placed line stays open, and its order can't be canceled.
 - Once the ship is in, a placed line ignores its run-out date. It's still replanned if a buyer reports a delay that would miss the ship.
-- The service doesn't propose the rest of a short delivery for the same call, but a buyer may place it there.
+- The service doesn't propose the rest of a short delivery for the same call, even once its goods are written off, but a buyer may place it there.
 - A ship's calls can't overlap. A skipped call stays skipped, and a call's port never changes, so add a new call instead.
 - A call that has loaded goods can't be skipped, moved into the future or limited to less than it has loaded.
 - A run-out date can't be set in the past.
-- The service tells no supplier or carrier anything. Canceling or disposing of stranded goods is up to a buyer.
+- The service tells no supplier or carrier anything. Canceling or disposing of stranded goods is up to a buyer, who then has to write them off, or they may be planned again.
 - A ship may have 500 coming calls, and takes no new order while it has 5,000 open lines. An order is for up to 1,000,000 units.

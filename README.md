@@ -48,6 +48,8 @@ A proposal gives way as soon as its own stranded goods offer a way that's ahead 
 
 A placed line may be aboard once its call's arrival has passed. A change to the itinerary that would replace it gets 409 `receipt_due`. Enter the receipt first, or if the ship never loaded it, send the change as a revision with `"not_aboard": true`.
 
+If a line's placed or stranded goods are canceled, or its terms were mistyped, a buyer writes it off. Its units are planned afresh, with the cause `written_off` and nothing `ashore`. That gets 409 `nothing_bought` if it has no such goods, and `receipt_due` if they may be aboard.
+
 ## Routes
 Send `Authorization: Bearer TOKEN`. Storekeepers and crew see only their own ship, buyers see the fleet, and the admin may do anything. A change to a ship's supplies replies with the `new_lines` that it opened. A write can be retried safely under an `Idempotency-Key` header. A list has `items` and `next`, and takes `?after=` and `?limit=`. A refusal has an `error`, and often a `code`.
 
@@ -64,6 +66,7 @@ Send `Authorization: Bearer TOKEN`. Storekeepers and crew see only their own shi
 | | `POST /lines/:id/purchase` | `supplier_id`, `ready_at`, `expires_on`, and `call_id` to choose the call |
 | | `POST /lines/:id/freight` | `ready_at`, and `call_id` to choose the call |
 | | `POST /lines/:id/delay` | `ready_at` |
+| | `POST /lines/:id/write-off` | |
 | Buyer or storekeeper | `POST /ships/:id/calls` | `port_id`, `arrives_at`, `departs_at`, `pallet_limit` |
 | | `PATCH /calls/:id` | Any of the last three |
 | | `POST /calls/:id/skip` | |
@@ -106,12 +109,12 @@ It's also proved that the rest of a short delivery is worked out as exactly the 
 - An open line's goods reach its call and outlast it, and a call is within its limit.
 - A replacement names a line of its own order, which is closed for good. A replaced line's successors add up to what it didn't deliver, and an order's lines add up to the order.
 - A new line has its item's pallet size. A new proposal has an offer or a lane, its `act_by` leaves that lead or transit time before departure, and its expiry date is no later than the offer or the stranded goods allow.
-- A new line's placed or stranded goods have the port and the expiry date of those that were bought for the line that it replaces, and are ready no sooner.
+- A new line's placed or stranded goods have the port and the expiry date of those that were bought for the line that it replaces, and are ready no sooner. A line that replaces one that was written off starts with none (rule 10).
 
 The database doesn't check rules 6 to 8, the run-out date, or anything that depends on the present time.
 
 **Only tested:**
-- Rules 1 to 6, 8 and 9 for the whole service. src/voyages.tests generates runs of events on two ships with two pallet sizes, and checks the rules after each event, on what a buyer sees. It also expects each proposed purchase or freight that it follows to be accepted.
+- Rules 1 to 6 and 8 to 10 for the whole service. src/voyages.tests generates runs of events on two ships with two pallet sizes, and checks the rules after each event, on what a buyer sees. It also expects each proposed purchase or freight that it follows to be accepted.
 - Rule 7. src/access.tests tries every route as another ship's people and in the wrong role. src/secrecy.tests checks that another ship's storekeeper gets the same replies whatever became of a ship's orders and calls. Ids count up across the fleet, so their gaps do show how many calls, orders and lines other ships have added.
 - Who gets free room first. src/turns.tests compares the planner with a slow model, on small generated plans.
 - Races, retries and crashes.

@@ -262,3 +262,21 @@ test "goods that may be aboard can't be written off" {
     expect refusal(ship.write_off(1)) == "409 receipt_due"
   })
 }
+
+test "writing off one of an order's lines leaves the others their goods" {
+  with_goods_in_palma(Setting { has_lane: true }, ship => {
+    expect new_lines(ship.set_limit(1, 3)) == "placed 30 at 1, to_forward 20 at 2"
+    expect_written_off(ship.write_off(3), "to_buy 20 at 2")
+    expect new_lines(ship.set_limit(1, 10)) == ""
+    expect ship.open_lines() == "placed 30 at 1, to_buy 20 at 2"
+  })
+}
+
+test "the rest of a short delivery still isn't proposed for the same call once it's written off" {
+  with_goods_in_palma(Setting { is_in: true, has_lane: true }, ship => {
+    _ = ship.buyer.put("/suppliers/1/offers/1", `{"lead_hours":1,"shelf_life_days":30}`)
+    rest = ship.receive(1, 30, "ashore")
+    expect new_lines(rest) == "to_forward 20 at 2"
+    expect_written_off(ship.write_off(rest.int_at("new_lines.0.id")), "to_buy 20 at 2")
+  })
+}

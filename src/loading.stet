@@ -31,6 +31,7 @@ pub type Cause =
   | not_placed  // No buyer acted in time, or the terms that were proposed no longer hold.
   | shortage_eased
   | goods_recovered  // A proposal gave way to the goods that were stranded for it.
+  | written_off
 
 pub Cause is Json
 pub Cause is Row

@@ -39,6 +39,7 @@ claim never uses access.User.working_on except [
   purchasing.buy,
   purchasing.forward,
   purchasing.delay,
+  purchasing.write_off,
   receipts.receive,
 ]
 

@@ -55,6 +55,23 @@ test "two receipts for one line make one replacement" {
   })
 }
 
+test "goods that are written off as their call comes back aren't placed again" {
+  with_voyage(ship => {
+    _ = (ship.order(30), ship.buy(1), ship.keeper.patch("/calls/1", `{"pallet_limit":0}`))
+    statuses = simulate(only: [], () => tasks.map_index(2, caller => {
+      (if caller == 0 {
+        ship.buyer.post("/lines/2/write-off", "")
+      } else {
+        ship.keeper.patch("/calls/1", `{"pallet_limit":10}`)
+      }).status()
+    }))
+
+    // A buyer who comes second is told that the line was replaced.
+    expect statuses[1] == 200
+    expect (statuses[0], ship.open_lines()[..]) is (200, "to_buy 30 at 2") | (409, "placed 30 at 1")
+  })
+}
+
 test "whatever fails, a retried order is planned once, and a retried skip replaces it once" {
   set_time_limit(120s)
   with_voyage(ship => {

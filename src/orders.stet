@@ -118,9 +118,8 @@ fn cancel_order(user: User, edit tx: Tx, id: Int) -> Changed {
 
   ship_id = show_order(user, edit tx, id).ship_id
   ship = user.working_on(edit tx, ship_id, :order)
-  unreported = planning.may_be_aboard(edit tx, ship)
-  if unreported.first_where(each => each.order_id == id)?.line_id is some(line_id) {
-    fail error.conflict("Line {line_id} may be aboard, so it needs a receipt.", code: "receipt_due")
+  for unreported in planning.may_be_aboard(edit tx, ship) {
+    if unreported.order_id == id { fail unreported.refusal() }
   }
 
   tx.execute("update {ship.lines()} set status = 'canceled' where order_id = {id} and is_open")

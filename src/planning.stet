@@ -1,5 +1,6 @@
 // Loads a ship's plan, has the planner revise it, and saves what changed. Every change to a ship's
 // supplies ends with this, in the same transaction.
+import error
 import sql { Row }
 import time { Date }
 import server/db { Db, Tx }
@@ -33,6 +34,10 @@ fn open_lines(edit tx: Tx, ship: ShipScope) -> List<Line> {
 
 pub data Unreported { line_id: Int, order_id: Int }
 Unreported is Row
+
+pub fn Unreported.refusal(self) -> error.Error {
+  error.conflict("Line {@line_id} may be aboard, so it needs a receipt.", code: "receipt_due")
+}
 
 // The placed lines on calls whose arrival has passed. Only a receipt can say where their goods are.
 pub fn may_be_aboard(edit tx: Tx, ship: ShipScope) -> List<Unreported> {

@@ -1,4 +1,5 @@
 // Buyers act on the planner's proposals, by placing a line with a supplier or booking its freight.
+// Afterward they may report a delay, or write its goods off.
 import error
 import json { Json }
 import time { Date }
@@ -11,6 +12,7 @@ import ./catalog
 import ./itinerary { PortCall }
 import ./line_changes { Changed, Opened }
 import ./loading { Goods, Time }
+import ./planner { Line }
 import ./planning
 import ./sourcing { Booking }
 
@@ -18,6 +20,7 @@ pub fn add_routes(edit router: http.Router<Text>) {
   router.change("POST /lines/:id/purchase", buy)
   router.change("POST /lines/:id/freight", forward)
   router.change("POST /lines/:id/delay", delay)
+  router.change("POST /lines/:id/write-off", write_off)
 }
 
 // The buyer may choose another call than the one that's proposed, and has to for a shortage.
@@ -112,4 +115,22 @@ fn delay(user: User, edit tx: Tx, id: Int, news: Delay) -> Changed {
   })
 
   opened.finish(edit tx)
+}
+
+// Forgets the goods that were bought for a line, and plans its units afresh.
+fn write_off(user: User, edit tx: Tx, id: Int) -> Changed {
+  claim if succeeds { planning.ended_with_replan() }
+
+  opened = line_changes.open(edit tx, user, id, :buy)
+  Opened { ship, line, .. } = opened
+  if line.booking?.step != :placed and line.ashore is none {
+    fail error.conflict("That line has no goods to write off.", code: "nothing_bought")
+  }
+
+  for unreported in planning.may_be_aboard(edit tx, ship) {
+    if unreported.line_id == id { fail unreported.refusal() }
+  }
+
+  tx.must_change("update {ship.lines()} set status = 'replaced' where id = {id}")
+  opened.finish(edit tx, Line { ..line.successor(line.quantity, :written_off, none), ashore: none })
 }

@@ -227,7 +227,8 @@ fn Seen.expect_no_needless_change(self, before: Seen, event: Event) {
 // were written off. A short delivery's may have been lost.
 fn Seen.expect_no_goods_appear_or_vanish(self, before: Seen) {
   for line in @lines[before.lines.size..].filter(line => line.cause != "short_delivery") {
-    had_goods = before.lines.any(earlier => earlier.id == line.replaces and earlier.has_bought_goods())
+    had_goods =
+      before.lines.any(earlier => earlier.id == line.replaces and earlier.has_bought_goods())
     expect line.has_bought_goods() == (had_goods and line.cause != "written_off")
   }
 }
@@ -305,7 +306,8 @@ fn write_off(buyer: TestClient, seen: Seen, line: Line) -> Reply {
   } else if not line.has_bought_goods() {
     expect refusal(reply) == "409 nothing_bought"
   } else {
-    successors = json.decode<List<Line>>(reply.json_at("new_lines")).filter(new => new.replaces == line.id)
+    successors =
+      json.decode<List<Line>>(reply.json_at("new_lines")).filter(new => new.replaces == line.id)
     expect successors.sum(new => new.quantity) == line.quantity
     expect successors.all(new => new.cause == "written_off")
   }
@@ -481,7 +483,7 @@ test "no run of events breaks a rule, or gets a 500" (events: Events, is_docked:
   expect_rules_hold_throughout(events, is_docked)
 }
 
-// Generated runs only come upon these two now and then.
+// Generated runs only come upon these now and then.
 test "a shortage goes to a call that has already begun" {
   actions: List<Action> = [:move_run_out(0, 0), :add_call(1, 0)]
   expect_rules_hold_throughout(actions.map(action => Event { ship_id: 2, action }), is_docked: true)
@@ -490,4 +492,12 @@ test "a shortage goes to a call that has already begun" {
 test "a new offer eases a shortage of an item that no other line is for" {
   actions: List<Action> = [:divert(2, 1, 2, false), :next_day, :set_offer(1, :fish, 0, 0)]
   expect_rules_hold_throughout(actions.map(action => Event { ship_id: 2, action }), is_docked: true)
+}
+
+test "a later run-out date lets a proposal give way to goods that were delayed" {
+  actions: List<Action> = [:delay(1), :next_day, :move_run_out(1, 2)]
+  expect_rules_hold_throughout(
+    actions.map(action => Event { ship_id: 1, action }),
+    is_docked: false,
+  )
 }

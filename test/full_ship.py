@@ -77,6 +77,8 @@ def give_way_to_freight():
     moved = ok("PATCH", "/calls/3", {"pallet_limit": LINES}, "every line gives way to freight")["new_lines"]
     assert len(moved) == LINES and all(line["status"] == "to_forward" for line in moved)
     assert ok("PATCH", "/calls/4", {"pallet_limit": LINES + 1}, "find that none has a better way")["new_lines"] == []
+    [rebought] = ok("POST", f"/lines/{moved[0]['id']}/write-off", label="write off a line")["new_lines"]
+    assert (rebought["status"], rebought["ashore"]) == ("to_buy", None)
 
 
 def run():
