@@ -2,14 +2,6 @@
 
 ## Open questions
 - **Should moving an arrival that has passed into the future also wait for receipts?** For now it's accepted if it replaces no line, and is taken to mean that the ship isn't in yet. A skip can then replan that call's goods without `not_aboard`.
-- **May the rest of a short delivery be proposed for the same call?** For now it isn't, even if the ship stays for days or the call is put off. So it may be flagged as short when that port could supply it.
-- **Should goods that would come aboard after the run-out date still be loaded?** For now they aren't planned, and a shortage is flagged, even if they're bought and only a day late. The storekeeper accepts a late delivery by moving the date.
-- **May a line be split over several calls?** For now it is, in whole pallets, rather than flagging a shortage of all of it.
-- **May an urgent order push another off a full call?** For now it may not, even if the other isn't bought and a later call would do for it. The urgent one is flagged as short, and a buyer can place it once they've placed the other elsewhere.
-- **Is a date the port's or UTC's?** For now run-out and expiry dates last to the end of that day in UTC. So in Sydney, goods that expire on the 3rd can be loaded on the morning of the 4th.
-- **Do goods last until a departure at the very end of their last day?** For now they don't, so a ship that leaves at 00:00 UTC needs goods that last through the day that's beginning.
-- **How big may the catalog get?** For now nothing limits it, but a replan has memory for about a million offers. Those are the offers for a ship's open items, in the ports that it reaches by their run-out dates. Past that, changes to the ship get a 500.
-- **May a ship's people tell how busy other ships are?** For now they can, from the gaps between ids, which count up across the fleet.
 
 ## Rules that must always hold
 1. Goods are never planned for a port that they can't reach before the ship leaves, or for a call that's skipped.
@@ -24,7 +16,11 @@
 10. Goods that were written off are never planned again.
 
 ## Other rules
-- Goods have to last until their call's departure, since loading may go on till then.
+- Run-out and expiry dates last to the end of that day in UTC. So in Sydney, goods that expire on the 3rd can be loaded on the morning of the 4th.
+- Goods have to last until their call's departure, since loading may go on till then. A ship that leaves at 00:00 UTC needs goods that last through the day that's beginning.
+- Goods that would come aboard after the run-out date aren't planned, even if they're bought and only a day late. The storekeeper accepts a late delivery by moving the date.
+- A line is split over several calls, in whole pallets, rather than flagged as a shortage of all of it.
+- An urgent order never pushes another off a full call, even one that isn't bought. It's flagged as short, and a buyer can place it once they've placed the other elsewhere.
 - A purchase is proposed for delivery when the ship arrives, or later in its stay if the lead time or a short shelf life needs that.
 - A pallet that's partly full counts as a whole one, and two lines never share a pallet.
 - Freight goes only along a listed lane, in its direction, and lanes aren't chained.
@@ -38,9 +34,11 @@
 - If a call's limit is lowered, goods that aren't bought yet come off first, then those that wait for freight, and then those that are placed. Of each kind, those that run out last come off first.
 - A receipt may be entered at any time after the call's arrival. Until it is, a placed line stays open, and its order can't be canceled.
 - Once the ship is in, a placed line ignores its run-out date. It's still replanned if a buyer reports a delay that would miss the ship.
-- The service doesn't propose the rest of a short delivery for the same call, even once its goods are written off, but a buyer may place it there.
+- The service doesn't propose the rest of a short delivery for the same call, even if the ship stays for days, the call is put off or the goods are written off. A buyer may place it there.
 - A ship's calls can't overlap. A skipped call stays skipped, and a call's port never changes, so add a new call instead.
 - A call that has loaded goods can't be skipped, moved into the future or limited to less than it has loaded.
 - A run-out date can't be set in the past.
 - The service tells no supplier or carrier anything. Canceling or disposing of stranded goods is up to a buyer, who then has to write them off, or they may be planned again.
+- Ids count up across the fleet, so a ship's people can tell from the gaps how busy other ships are.
+- The catalog has no limit, though a replan's memory gives it a ceiling (README.md).
 - A ship may have 500 coming calls, and takes no new order while it has 5,000 open lines. An order is for up to 1,000,000 units.

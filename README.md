@@ -29,6 +29,8 @@ In another shell, with the same `ADMIN_TOKEN`, buy milk in Palma and then skip P
 
 The skip replaces line 1 with line 2, which is `to_forward` to Genoa.
 
+**The catalog's ceiling.** Nothing limits the catalog's size, but a replan has memory for about a million offers. That counts the offers for one ship's open items, in the ports that it reaches by their run-out dates. Past that, every change to that ship gets a 500.
+
 ## How it plans
 An order is carried out by *lines*. Each is some of its units, on one call or flagged as short.
 
