@@ -74,6 +74,19 @@ fn Plan.recovery(self, line: Line, call_id: Int, catalog: Catalog, now: Moment) 
   if tier(way, line.order) < tier(proposal, line.order) { way } else { none }
 }
 
+fn Plan.best_recovery(self, line: Line, catalog: Catalog, now: Moment) -> Booking? {
+  claim if result is some(way) { @may_give_way(line, way, catalog, now) }
+
+  var ways = List<Booking>()
+  for call_id, _ in @calls {
+    invariant every way in ways { @may_give_way(line, way, catalog, now) }
+
+    if @recovery(line, call_id, catalog, now) is some(way) { ways.push(way) }
+  }
+
+  ways.min_by(way => rank(way, @call(way.call_id), line.order))
+}
+
 // Whether a shortage could be eased at this call, or a proposal should give way there.
 fn Plan.can_use(self, line: Line, call_id: Int, catalog: Catalog, now: Moment) -> Bool {
   proved require @calls.has(call_id)
@@ -145,11 +158,7 @@ fn Plan.give_way(edit self, at: Int, catalog: Catalog, now: Moment) {
   }
 
   line = @lines[at]
-  ways = @calls.keys().filter_map(call_id => @recovery(line, call_id, catalog, now))
-  best = ways.min_by(way => rank(way, @call(way.call_id), line.order))
-    else panic("the line can use one of the calls")
-
-  prove @may_give_way(line, best, catalog, now)
+  best = @best_recovery(line, catalog, now) else panic("the line can use one of the calls")
 
   // A line that isn't saved yet was never proposed to anyone, so it keeps the cause that it has.
   cause: Cause = if line.id is none { line.cause } else { :goods_recovered }
