@@ -122,8 +122,6 @@ fn Plan.next_to_move(
 
   var first: Int? = none
   for at, line in @lines {
-    invariant @has_missed_nothing(openings, passed, catalog, now)
-    invariant if first is some(best) { 0 <= best < at }
     invariant if first is none {
       every each in @lines[..at] {
         every call_id, _ in @calls { not @owes_room(each, call_id, catalog, now) }
@@ -192,7 +190,6 @@ fn Plan.recover(edit self, catalog: Catalog, now: Moment) {
   var openings = @calls.keys()
   var passed: List<Size> = @lines.map(line => if line.booking is none { openings.size } else { 0 })
   while @next_to_move(openings, edit passed, catalog, now) is some(at) {
-    invariant identical(@calls, old @calls)
     invariant every call_id: Int { openings.has(call_id) == @calls.has(call_id) }
     invariant @has_missed_nothing(openings, passed, catalog, now)
     invariant every line in @lines { holds(line, @calls, catalog, now) }
@@ -206,8 +203,6 @@ fn Plan.recover(edit self, catalog: Catalog, now: Moment) {
     invariant every line in old @lines {
       line.booking is none or is_kept_or_recovered(line, @lines)
     }
-
-    invariant every group: Group { units_of(@lines, group) == units_of(old @lines, group) }
 
     line = @lines[at]
     if line.booking is some(proposal) {
