@@ -29,7 +29,7 @@
 - While changes to the catalog are pouring in, that review and a ship's own changes may take several seconds.
 - A proposal's `ready_at` is for a buyer who acts when it's made. One who acts later, up to `act_by`, may get a later delivery that's still in time.
 - A placed line stays where it is while it holds, even if a better way appears. So does a proposal, unless it gives way to its own stranded goods.
-- Proposals give way one at a time, and the room that each leaves is offered at once, to shortages first. So one shortage may become several lines on the same call.
+- Proposals give way one at a time, and the room that each leaves is offered at once, to shortages first. So one shortage may become several lines on the same call. A line that the same change has already found a call for stays there, unless it gives way too.
 - A proposal that stops holding is planned again like any line with no call. Its replacement has the cause of that, and not `goods_recovered`, even if it uses the stranded goods.
 - If a call's limit is lowered, goods that aren't bought yet come off first, then those that wait for freight, and then those that are placed. Of each kind, those that run out last come off first.
 - A receipt may be entered at any time after the call's arrival. Until it is, a placed line stays open, and its order can't be canceled.

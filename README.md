@@ -95,7 +95,7 @@ The rules' numbers are those of NOTES.md.
 - The pallets that it plans never exceed a call's room (rule 4).
 - Each order has as many units in its lines afterward as before, and a line's replacements have as many as it had (rule 5).
 - It leaves a shortage only if every call that could be supplied in time is full, apart from the last one that delivered those goods short (rule 6). A call counts as full even if its other lines could have gone elsewhere. Time passing never opens a new way to supply a call.
-- When it finds a call for a line that has none, no call that still has room then has a better way by points 1 and 2 above.
+- When it finds a call for a line that has none, any call with a better way by points 1 and 2 above is full at that moment, or is the one that delivered short. An offer's goods count as lasting if they would from their first possible delivery during the call.
 - It leaves no proposal whose own stranded goods have a better way, by those points, on a call with room for the whole line. Again, the call that delivered them short doesn't count.
 - It leaves a line alone while its booking holds and its call has room, unless it's a proposal and is replaced whole by such a better way, with the cause `goods_recovered`. If room is short, placed lines get it first, then those to forward, and then those to buy. Of each kind, the sooner run-out date goes first.
 
@@ -105,19 +105,20 @@ It's also proved that the rest of a short delivery is worked out as exactly the 
 - They take the planner's input as given. The SQL that loads a ship's lines, calls and catalog, works out a call's room, and saves the answer isn't proved.
 - A change to the catalog, or a proposal's lapse, is left to a background review. That it comes, in about a second, is only tested.
 - A buyer's own `ready_at` and `expires_on` are believed. The refusals of a buyer's terms are only tested.
-- Point 3 of the choice among ways, who gets free room first, and that `act_by` is as late as it can be, are only tested.
+- They're about a replan that ends. That a chain of proposals giving way does end is only tested.
+- So are point 3 of the choice among ways, who gets free room first, and that `act_by` is as late as it can be.
 
 **Checked by the database at every commit,** which is at run time:
 - An open line's goods reach its call and outlast it, and a call is within its limit.
 - A replacement names a line of its own order, which is closed for good. A replaced line's successors add up to what it didn't deliver, and an order's lines add up to the order.
 - A new line has its item's pallet size. A new proposal has an offer or a lane, its `act_by` leaves that lead or transit time before departure, and its expiry date is no later than the offer or the stranded goods allow.
-- A new line's placed or stranded goods have the port and the expiry date of those that were bought for the line that it replaces, and are ready no sooner. A line that replaces one that was written off starts with none (rule 10).
+- A new line's placed or stranded goods have the port and the expiry date of those that were bought for the line that it replaces, and are ready no sooner. A line with the cause `written_off` starts with none (rule 10).
 
-The database doesn't check rules 6 to 8, the run-out date, or anything that depends on the present time.
+The database doesn't check rules 6 to 9, the run-out date, or anything that depends on the present time.
 
 **Only tested:**
 - Rules 1 to 6 and 8 to 10 for the whole service. src/voyages.tests generates runs of events on two ships with two pallet sizes, and checks the rules after each event, on what a buyer sees. It also expects each proposed purchase or freight that it follows to be accepted.
 - Rule 7. src/access.tests tries every route as another ship's people and in the wrong role. src/secrecy.tests checks that another ship's storekeeper gets the same replies whatever became of a ship's orders and calls. Ids count up across the fleet, so their gaps do show how many calls, orders and lines other ships have added.
 - Who gets free room first. src/turns.tests compares the planner with a slow model, on small generated plans.
 - Races, retries and crashes.
-- The limits. test/full_ship.py runs the built server with the most calls and lines that a ship may have, and test/big_catalog.py with 1.5 million offers. test/price_list.py checks that a change to the catalog doesn't wait for a review.
+- The limits. test/full_ship.py runs the built server with the most calls and lines that a ship may have, and has all of them give way at once. test/big_catalog.py runs it with 1.5 million offers. test/price_list.py checks that a change to the catalog doesn't wait for a review.

@@ -18,6 +18,7 @@ spec fn is_kept_or_recovered(line: Line, lines: [Line]) -> Bool {
   lines.has(line) or any new in lines { recovers(new, line) }
 }
 
+// The call has room that would ease this shortage, or that this proposal should give way to.
 spec fn Plan.owes_room(self, line: Line, call_id: Int, catalog: Catalog, now: Moment) -> Bool {
   call = @calls.get(call_id) else return false
   free = @free.get(call_id) else return false
