@@ -1,7 +1,7 @@
 # Notes
 
 ## Open questions
-- **Should moving an arrival that has passed into the future also wait for receipts?** For now it's accepted if it replaces no line, and is taken to mean that the ship isn't in yet. A skip can then replan that call's goods without `not_aboard`.
+None.
 
 ## Rules that must always hold
 1. Goods are never planned for a port that they can't reach before the ship leaves, or for a call that's skipped.
@@ -14,13 +14,20 @@
 8. No change to the itinerary replaces goods that may be aboard, unless it says that they aren't. Goods may be aboard if they're placed on a call whose arrival, as it stood before the change, has passed.
 9. If a change is refused, nothing has changed.
 10. Goods that were written off are never planned again.
+11. Making room never leaves another order shorter, or with goods that expire sooner before its run-out date.
+12. Making room never moves a line that's placed, waits for freight or is held.
+13. No shortage stands that such moves could ease.
 
 ## Other rules
 - Run-out and expiry dates last to the end of that day in UTC. So in Sydney, goods that expire on the 3rd can be loaded on the morning of the 4th.
 - Goods have to last until their call's departure, since loading may go on till then. A ship that leaves at 00:00 UTC needs goods that last through the day that's beginning.
 - Goods that would come aboard after the run-out date aren't planned, even if they're bought and only a day late. The storekeeper accepts a late delivery by moving the date.
 - A line is split over several calls, in whole pallets, rather than flagged as a shortage of all of it.
-- An urgent order never pushes another off a full call, even one that isn't bought. It's flagged as short, and a buyer can place it once they've placed the other elsewhere.
+- Room is made only for units that would be short, and only by moving `to_buy` lines that aren't held. A buyer's own purchase or freight on a full call is refused.
+- Lines that need a call take turns by run-out date. Each takes free room and then makes room, trying its calls in the order of ways. At each call, shorter chains come first, then the proposal that runs out last, and then the newest order's.
+- Of one order's proposals on a call, one that the same change opened moves first, and then the newest. In the middle of a chain, a proposal takes its best way among the calls that keep the chain shortest.
+- A line's partly full pallet is the first to move, and the last to be given room. Parts of a proposal that one change moves to the same call, on the same terms, are one line.
+- A hold guards only against making room. It ends when the line is placed or closed. A held line's replacements aren't held, so they may move in the change that opens them.
 - A purchase is proposed for delivery when the ship arrives, or later in its stay if the lead time or a short shelf life needs that.
 - A pallet that's partly full counts as a whole one, and two lines never share a pallet.
 - Freight goes only along a listed lane, in its direction, and lanes aren't chained.
@@ -28,14 +35,15 @@
 - A proposal is replanned about a second after its `act_by`, or after its offer or lane is removed, becomes too slow for it, or no longer gives the shelf life that it shows.
 - While changes to the catalog are pouring in, that review and a ship's own changes may take several seconds.
 - A proposal's `ready_at` is for a buyer who acts when it's made. One who acts later, up to `act_by`, may get a later delivery that's still in time.
-- A placed line stays where it is while it holds, even if a better way appears. So does a proposal, unless it gives way to its own stranded goods.
-- Proposals give way one at a time, and the room that each leaves is offered at once, to shortages first. So one shortage may become several lines on the same call. A line that the same change has already found a call for stays there, unless it gives way too.
+- A placed line stays where it is while it holds, even if a better way appears. So does a proposal, unless it gives way to its own stranded goods or moves to make room. It doesn't move back when the room is free again.
+- Proposals give way one at a time, and the room that each leaves is offered at once, to shortages first. So one shortage may become several lines on the same call. A line that the same change has already found a call for stays there, unless it gives way too or moves to make room.
 - A proposal that stops holding is planned again like any line with no call. Its replacement has the cause of that, and not `goods_recovered`, even if it uses the stranded goods.
 - If a call's limit is lowered, goods that aren't bought yet come off first, then those that wait for freight, and then those that are placed. Of each kind, those that run out last come off first.
 - A receipt may be entered at any time after the call's arrival. Until it is, a placed line stays open, and its order can't be canceled.
 - Once the ship is in, a placed line ignores its run-out date. It's still replanned if a buyer reports a delay that would miss the ship.
 - The service doesn't propose the rest of a short delivery for the same call, even if the ship stays for days, the call is put off or the goods are written off. A buyer may place it there.
 - A ship's calls can't overlap. A skipped call stays skipped, and a call's port never changes, so add a new call instead.
+- Moving an arrival that has passed into the future says that the ship isn't in yet. It's accepted if it replaces no line that may be aboard, and a skip after that needs no `not_aboard`.
 - A call that has loaded goods can't be skipped, moved into the future or limited to less than it has loaded.
 - A run-out date can't be set in the past.
 - The service tells no supplier or carrier anything. Canceling or disposing of stranded goods is up to a buyer, who then has to write them off, or they may be planned again.
