@@ -69,6 +69,7 @@ Send `Authorization: Bearer TOKEN`. Storekeepers and crew see only their own shi
 | | `POST /lines/:id/freight` | `ready_at`, and `call_id` to choose the call |
 | | `POST /lines/:id/delay` | `ready_at` |
 | | `POST /lines/:id/write-off` | |
+| | `POST`, `DELETE /lines/:id/hold` | |
 | Buyer or storekeeper | `POST /ships/:id/calls` | `port_id`, `arrives_at`, `departs_at`, `pallet_limit` |
 | | `PATCH /calls/:id` | Any of the last three |
 | | `POST /calls/:id/skip` | |

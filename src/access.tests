@@ -152,6 +152,7 @@ fn set_up_ship(name: Str) -> Customer {
       "/accounts/*", "POST /ships", "POST /ports", "POST /items", "POST /suppliers",
       "/suppliers/:supplier_id/*", "/lanes/:from_port_id/*",
       "/lines/:id/purchase", "/lines/:id/freight", "/lines/:id/delay", "/lines/:id/write-off",
+      "/lines/:id/hold",
     ],
     refused: [
       (crew, "POST PUT PATCH DELETE /* except /lines/:id/receipt"),

@@ -283,5 +283,6 @@ pub Migrations is db.Schema {
       "line",
       "new.cause <> 'written_off' or (new.status <> 'placed' and new.ashore is null)",
     ),
+    db.step("add_line_hold", "alter table line add column has_hold boolean not null default false"),
   ]
 }

@@ -98,8 +98,19 @@ pub fn Details.of(line: Line, ship_id: Int) -> Details {
 }
 
 // The database works out `is_open` and `pallets`.
-pub data SavedLine { id: Int, details: Details, received: Int, is_open: Bool, pallets: Int }
+pub data SavedLine {
+  id: Int,
+  details: Details,
+  received: Int,
+  has_hold: Bool,
+  is_open: Bool,
+  pallets: Int,
+}
+
 pub SavedLine is Row
+
+// A hold ends when its line is placed or closed, so nothing that does those has to clear it.
+fn SavedLine.is_held(self) -> Bool { @has_hold and @details.terms.status is :to_buy }
 
 pub fn SavedLine.for_planner(self, runs_out_on: Date) -> Line {
   Details { order_id, item_id, units_per_pallet, .. } = @details
@@ -112,6 +123,7 @@ pub fn SavedLine.for_planner(self, runs_out_on: Date) -> Line {
     booking: @details.terms.booking(),
     ashore: @details.ashore?.value,
     missed_call_id: @details.missed_call_id,
+    is_held: @is_held(),
   }
 }
 
@@ -121,6 +133,7 @@ pub data LineView {
   order_id: Int,
   item_id: Int,
   status: Status,
+  held: Bool,
   cause: Cause,
   replaces: Int?,
   quantity: Int,
@@ -141,6 +154,7 @@ pub fn SavedLine.view(self) -> LineView {
     order_id: @details.order_id,
     item_id: @details.item_id,
     status: @details.terms.status,
+    held: @is_held(),
     cause: @details.cause,
     replaces: @details.replaces,
     quantity: @details.quantity,

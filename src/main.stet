@@ -40,6 +40,7 @@ claim never uses access.User.working_on except [
   purchasing.forward,
   purchasing.delay,
   purchasing.write_off,
+  purchasing.set_hold,
   receipts.receive,
 ]
 

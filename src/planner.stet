@@ -19,6 +19,7 @@ pub data Line {
   booking: Booking? = none,
   ashore: Goods? = none,        // Goods that were bought for it, and are stranded in a port.
   missed_call_id: Int? = none,  // The call that delivered short, which isn't tried again.
+  is_held: Bool = false,        // A buyer has asked that it not be moved to make room.
 }
 
 pub fn Line.pallets(self) -> Int { loading.pallets(@quantity, @order.units_per_pallet) }
@@ -33,7 +34,8 @@ pub fn Line.successor(self, quantity: Quantity, cause: Cause, booking: Booking?)
     @ashore
   }
 
-  Line { ..self, id: none, quantity, cause, replaces: @id else @replaces, booking, ashore }
+  replaces = @id else @replaces
+  Line { ..self, id: none, quantity, cause, replaces, booking, ashore, is_held: false }
 }
 
 spec fn is_loadable(line: Line, calls: Map<Int, Call>) -> Bool {
@@ -73,12 +75,13 @@ spec fn bought_for(line: Line) -> Goods? {
   }
 }
 
-// `line` is new, names `earlier` as what it replaces, and is for the same order. Unless it's
-// placed, it keeps track of the goods that were bought for `earlier`.
+// `line` is new, names `earlier` as what it replaces, and is for the same order. It isn't
+// held. Unless it's placed, it keeps track of the goods that were bought for `earlier`.
 spec fn takes_over(line: Line, earlier: Line) -> Bool {
   line.id is none
     and line.replaces == origin(earlier)
     and line.order == earlier.order
+    and not line.is_held
     and line.missed_call_id == earlier.missed_call_id
     and line.ashore == if is_placed(line) { none } else { bought_for(earlier) }
 }

@@ -1,5 +1,6 @@
 // Buyers act on the planner's proposals, by placing a line with a supplier or booking its freight.
-// Afterward they may report a delay, or write its goods off.
+// They may hold a purchase's room while they arrange it, and afterward report a delay or write its
+// goods off.
 import error
 import json { Json }
 import time { Date }
@@ -21,6 +22,8 @@ pub fn add_routes(edit router: http.Router<Text>) {
   router.change("POST /lines/:id/freight", forward)
   router.change("POST /lines/:id/delay", delay)
   router.change("POST /lines/:id/write-off", write_off)
+  router.change("POST /lines/:id/hold", hold)
+  router.change("DELETE /lines/:id/hold", release)
 }
 
 // The buyer may choose another call than the one that's proposed, and has to for a shortage.
@@ -134,3 +137,18 @@ fn write_off(user: User, edit tx: Tx, id: Int) -> Changed {
   tx.must_change("update {ship.lines()} set status = 'replaced' where id = {id}")
   opened.finish(edit tx, Line { ..line.successor(line.quantity, :written_off, none), ashore: none })
 }
+
+fn set_hold(user: User, edit tx: Tx, id: Int, has_hold: Bool) -> Changed {
+  claim if succeeds { planning.ended_with_replan() }
+
+  opened = line_changes.open(edit tx, user, id, :buy)
+  if opened.saved.details.terms.status is not :to_buy {
+    fail error.conflict("Only a proposal to buy can be held.", code: "not_to_buy")
+  }
+
+  tx.must_change("update {opened.ship.lines()} set has_hold = {has_hold} where id = {id}")
+  opened.finish(edit tx)
+}
+
+fn hold(user: User, edit tx: Tx, id: Int) -> Changed { set_hold(user, edit tx, id, true) }
+fn release(user: User, edit tx: Tx, id: Int) -> Changed { set_hold(user, edit tx, id, false) }
