@@ -1,11 +1,12 @@
 // Decides which call each of a ship's open lines goes to. It works on plain values, and saves
 // nothing.
-part recovery
+part recovery, chains
 
+import bitset { BitSet }
 import ./loading { Call, Cause, Goods, Pallets, Quantity, can_load, midnight_after }
 import ./sourcing {
-  Booking, Catalog, Order, Step, can_be_met, can_supply, is_ahead, is_beaten_at, is_sourced, serves,
-  stranded_goods_beat,
+  Booking, Catalog, Order, Step, can_be_met, can_supply, can_supply_until, is_ahead, is_beaten_at,
+  is_sourced, serves, stranded_goods_beat,
 }
 
 // An open line, which is some of an order's goods that haven't come aboard. If it has no booking,
@@ -287,11 +288,22 @@ fn tier(way: Booking, order: Order) -> (Bool, Int) {
   (way.goods.expires_on.is_before(order.runs_out_on), distance(way.step))
 }
 
+// The last day on which a booking's goods are of use. Any life after the run-out date doesn't
+// count.
+fn lasts_until(way: Booking, order: Order) -> Int {
+  min(way.goods.expires_on.day_number(), order.runs_out_on.day_number())
+}
+
 // Within a tier come the goods that last longest, up to the run-out date, and then the earliest
 // call, which leaves the most calls to fall back on.
 fn rank(way: Booking, call: Call, order: Order) -> ((Bool, Int), Int, Moment, Moment, Int) {
-  lasts_until = min(way.goods.expires_on.day_number(), order.runs_out_on.day_number())
-  (tier(way, order), -lasts_until, call.arrives_at, way.goods.ready_at, way.goods.supplier_id)
+  (
+    tier(way, order),
+    -lasts_until(way, order),
+    call.arrives_at,
+    way.goods.ready_at,
+    way.goods.supplier_id,
+  )
 }
 
 // The best way to get a line's goods to each call that has room, in order of rank.

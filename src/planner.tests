@@ -208,3 +208,68 @@ test "the room that a proposal leaves goes to a shortage, and then to the most u
   expect after.map(line => line.order.id) == [1, 2, 4, 3]
   expect after[2].cause == :shortage_eased
 }
+
+// ## Chains of moves
+
+// A saved proposal to buy at a call.
+fn proposed_at(call_id: Int, quantity: Quantity, runs_out_day: Int, id: Int) -> Line {
+  Line { ..rebuying(quantity, call_id, 1, runs_out_day, id), ashore: none }
+}
+
+fn plan_of(lines: [Line], catalog: Catalog) -> Plan {
+  var plan = Plan(itinerary())
+  for line in lines { expect plan.keep(line, catalog, at(1, 9)) is none }
+  plan
+}
+
+// The chain that would make room on the first call, as in "order 1 to 2, order 2 to 3".
+fn chain_for(lines: [Line], catalog: Catalog = sold_in([1, 2, 3])) -> Text? {
+  plan = plan_of(lines, catalog)
+  var search = Search(plan.calls)
+  survey = plan.survey(BitSet.new(), edit search, catalog, at(1, 9))
+  if not survey.open.has(search.position(1)) { return none }
+  plan.chain_from(1, survey, edit search, catalog, at(1, 9))
+    .map(move => "order {move.line.order.id} to {move.way.call_id}")
+    .join(", ")
+}
+
+test "a chain goes through full calls to free room, and a shorter one comes first" {
+  (near, far) = (proposed_at(1, 100, 6, id: 1), proposed_at(2, 100, 9, id: 2))
+  expect chain_for([far]) == ""
+  expect chain_for([near]) == "order 1 to 2"
+  expect chain_for([near, far]) == "order 1 to 2, order 2 to 3"
+  expect chain_for([near, far, proposed_at(3, 100, 9, id: 3)]) is none
+
+  // The line that runs out last has missed the third call, so it would need two moves.
+  last = Line { ..proposed_at(1, 50, 12, id: 3), missed_call_id: 3 }
+  expect chain_for([last, proposed_at(1, 50, 9, id: 1), far]) == "order 1 to 3"
+}
+
+test "the proposal that runs out last moves first, and then the newest order's" {
+  expect chain_for([proposed_at(1, 50, 12, id: 1), proposed_at(1, 50, 9, id: 2)]) == "order 1 to 2"
+  expect chain_for([proposed_at(1, 50, 9, id: 2), proposed_at(1, 50, 9, id: 1)]) == "order 2 to 2"
+}
+
+test "no chain moves a line that's placed, waits for freight or is held" {
+  line = proposed_at(1, 100, 9, id: 1)
+  expect chain_for([bought(line)]) is none and chain_for([Line { ..line, is_held: true }]) is none
+
+  catalog = Catalog { ..sold_in([1, 2, 3]), transit_hours: Map.of_pairs([((4, 1), 1)]) }
+  [sent] = replan([rebuying(100, 1, stranded_in: 4)], itinerary(), catalog, at(1, 9))
+    else panic("the first call has room")
+
+  expect summary([sent]) == "forward 100 to 1" and chain_for([sent], catalog) is none
+}
+
+test "no chain gives a proposal goods that expire sooner, up to its run-out date" {
+  var catalog = sold_in([1, 2, 3])
+  catalog.offers[(1, 2)][0].shelf_life_days = 4
+  expect chain_for([proposed_at(1, 100, 9, id: 1)], catalog) == "order 1 to 2"
+  expect chain_for([proposed_at(1, 100, 10, id: 1)], catalog) == "order 1 to 3"
+
+  // Its goods expire on the 23rd, so others that do are no worse.
+  catalog.offers[(1, 3)][0].shelf_life_days = 16
+  expect chain_for([proposed_at(1, 100, 30, id: 1)], catalog) == "order 1 to 3"
+  catalog.offers[(1, 3)][0].shelf_life_days = 15
+  expect chain_for([proposed_at(1, 100, 30, id: 1)], catalog) is none
+}

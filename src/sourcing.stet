@@ -82,6 +82,34 @@ pub spec fn can_supply(
     and any offer in offers { can_buy(offer, call, order, now) }
 }
 
+// The offer's goods would last through `last_day`, from the delivery that a proposal would show.
+// That's the first one during the call, unless its goods would expire before the ship leaves.
+spec fn keeps_until(last_day: Int, offer: Offer, call: Call, now: Moment) -> Bool {
+  delivered_on = day_of(max(call.arrives_at, now + 1h * offer.lead_hours))
+  max(delivered_on + offer.shelf_life_days, day_of(call.departs_at)) >= last_day
+}
+
+// The call can be supplied with goods that last through `last_day`, if there is one.
+pub spec fn can_supply_until(
+  last_day: Int?,
+  catalog: Catalog,
+  ashore: Goods?,
+  call: Call,
+  order: Order,
+  now: Moment,
+) -> Bool {
+  day = last_day else return can_supply(catalog, ashore, call, order, now)
+  if ashore is some(goods)
+      and can_forward(catalog, goods, call, order, now)
+      and goods.expires_on.day_number() >= day {
+    return true
+  }
+
+  catalog.offers.get((order.item_id, call.port_id)) is some(offers) and any offer in offers {
+    can_buy(offer, call, order, now) and keeps_until(day, offer, call, now)
+  }
+}
+
 pub spec fn lasts(goods: Goods, order: Order) -> Bool {
   goods.expires_on.day_number() >= order.runs_out_on.day_number()
 }
@@ -348,6 +376,34 @@ pub fn Catalog.ways(
   }
 
   ways
+}
+
+pub fn Booking.lasts_through(self, last_day: Int?) -> Bool {
+  @goods.expires_on.day_number() >= (last_day else return true)
+}
+
+// Whether any of the ways to a call lasts through `last_day`. It's much quicker than listing them.
+pub fn Catalog.has_way(
+  self,
+  last_day: Int?,
+  ashore: Goods?,
+  call_id: Int,
+  call: Call,
+  order: Order,
+  now: Moment,
+) -> Bool {
+  claim result == can_supply_until(last_day, self, ashore, call, order, now)
+
+  if ashore is some(goods)
+      and @freight(goods, call_id, call, order, now) is some(way)
+      and way.lasts_through(last_day) {
+    return true
+  }
+
+  offers = @offers.get((order.item_id, call.port_id)) else return false
+  offers.any(
+    offer => purchase(offer, call_id, call, order, now) is some(way) and way.lasts_through(last_day)
+  )
 }
 
 // Whether a booking that was made earlier can still be had on today's terms.
