@@ -32,6 +32,7 @@ pub type Cause =
   | shortage_eased
   | goods_recovered  // A proposal gave way to the goods that were stranded for it.
   | written_off
+  | made_room  // Some or all of a proposal moved, so that goods that were short could be loaded.
 
 pub Cause is Json
 pub Cause is Row

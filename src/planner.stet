@@ -1,6 +1,6 @@
 // Decides which call each of a ship's open lines goes to. It works on plain values, and saves
 // nothing.
-part recovery, chains
+part recovery, chains, moves
 
 import bitset { BitSet }
 import ./loading { Call, Cause, Goods, Pallets, Quantity, can_load, midnight_after }

@@ -222,13 +222,17 @@ fn plan_of(lines: [Line], catalog: Catalog) -> Plan {
   plan
 }
 
-// The chain that would make room on the first call, as in "order 1 to 2, order 2 to 3".
-fn chain_for(lines: [Line], catalog: Catalog = sold_in([1, 2, 3])) -> Text? {
-  plan = plan_of(lines, catalog)
-  var search = Search(plan.calls)
-  survey = plan.survey(BitSet.new(), edit search, catalog, at(1, 9))
+// The chain that would make room on the first call.
+fn Plan.first_chain(self, catalog: Catalog = sold_in([1, 2, 3])) -> List<Move>? {
+  var search = Search(@calls)
+  survey = @survey(BitSet.new(), edit search, catalog, at(1, 9))
   if not survey.open.has(search.position(1)) { return none }
-  plan.chain_from(1, survey, edit search, catalog, at(1, 9))
+  @chain_from(1, survey, edit search, catalog, at(1, 9))
+}
+
+// The same, as in "order 1 to 2, order 2 to 3".
+fn chain_for(lines: [Line], catalog: Catalog = sold_in([1, 2, 3])) -> Text? {
+  (try plan_of(lines, catalog).first_chain(catalog))
     .map(move => "order {move.line.order.id} to {move.way.call_id}")
     .join(", ")
 }
@@ -272,4 +276,29 @@ test "no chain gives a proposal goods that expire sooner, up to its run-out date
   expect chain_for([proposed_at(1, 100, 30, id: 1)], catalog) == "order 1 to 3"
   catalog.offers[(1, 3)][0].shelf_life_days = 15
   expect chain_for([proposed_at(1, 100, 30, id: 1)], catalog) is none
+}
+
+fn Plan.free_up(edit self, wanted: Int) -> Int {
+  @follow(@first_chain() else panic("room can be made"), wanted)
+}
+
+test "a proposal's partly full pallet moves first, and what moves to one call is one line" {
+  line = proposed_at(1, 95, 9, id: 1)
+  var plan = plan_of([line], sold_in([1]))
+  expect plan.free_up(3) == 3 and summary(plan.lines) == "buy 70 at 1, buy 25 at 2"
+  expect plan.lines[0].booking == line.booking
+  expect plan.keep(bought(proposed_at(1, 30, 4, id: 2)), sold_in([1]), at(1, 9)) is none
+  expect plan.free_up(2) == 2 and summary(plan.lines) == "load 30 at 1, buy 50 at 1, buy 45 at 2"
+  expect plan.lines[1..].all(part => (part.id, part.replaces, part.cause) == (none, 1, :made_room))
+}
+
+test "a chain moves as many pallets as its smallest line, and its free room, allow" {
+  near = proposed_at(1, 100, 6, id: 1)
+  middle = [proposed_at(2, 60, 6, id: 2), proposed_at(2, 40, 9, id: 3)]
+  var plan = plan_of([near, middle[0], middle[1]], sold_in([1, 2, 3]))
+  expect plan.free_up(9) == 4
+  expect summary(plan.lines) == "buy 60 at 2, buy 40 at 3, buy 60 at 1, buy 40 at 2"
+
+  plan = plan_of([near, proposed_at(2, 80, 6, id: 2)], sold_in([1, 2, 3]))
+  expect plan.free_up(9) == 2 and summary(plan.lines) == "buy 80 at 2, buy 80 at 1, buy 20 at 2"
 }
