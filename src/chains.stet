@@ -24,13 +24,16 @@ type Search {
   call_ids: List<Int>,
   positions: Map<Int, Size>,
   calls_by_need: Map<Need, BitSet> = Map(),
+
+  // No room can be made on these, until a proposal gives way. It saves a survey for each shortage.
+  stuck: BitSet,
 }
 
 fn Search.new(calls: Map<Int, Call>) -> Search {
   call_ids = calls.keys()
   var positions = Map<Int, Size>()
   for position, call_id in call_ids { positions[call_id] = position }
-  Search { call_ids, positions }
+  Search { call_ids, positions, stuck: BitSet.new() }
 }
 
 fn Search.position(self, call_id: Int) -> Size {
@@ -116,9 +119,11 @@ fn Plan.survey(
       if not open.has(position) and calls.has_any(open) { next.add(position) }
     }
 
-    if next.is_empty() { return Survey { open, within, movers } }
+    if next.is_empty() { break }
     open.add_all(next)
   }
+
+  Survey { open, within, movers }
 }
 
 // Some or all of a proposal goes to another call, in this way.

@@ -51,12 +51,194 @@ fn Voyage.enter(self, quantity: Int, run_out_day: Int) -> Reply {
 fn Voyage.enter_distant(self) -> Reply { @enter(100, 25) }
 fn Voyage.enter_urgent(self) -> Reply { @enter(50, 4) }
 
-fn Voyage.hold(self, line_id: Int) -> Reply { @buyer.post("/lines/{line_id}/hold", "") }
-fn Voyage.release(self, line_id: Int) -> Reply { @buyer.delete("/lines/{line_id}/hold") }
-
 fn Voyage.place(self, line_id: Int, supplier_id: Int, ready_at: Moment, expiry_day: Int) -> Reply {
   terms = json.object().put("supplier_id", supplier_id).put("ready_at", ready_at)
   @buyer.post("/lines/{line_id}/purchase", terms.put("expires_on", on(expiry_day)).finish())
+}
+
+// The lines that a change opened, as in "order 1: to_buy 50 at 2, made_room", in order of that
+// text.
+fn opened(reply: Reply) -> List<Text> {
+  List
+    .filled_by(reply.int_at("new_lines.size"), index => {
+      line = json.parse(reply.json_at("new_lines.{index}"))
+      place = if line.at("call_id").opt_int() is some(call_id) { " at {call_id}" } else { "" }
+      "{line.at("order_id").int()}: {line.at("status").text()} {line.at("quantity").int()}{place}, {line.at("cause").text()}"
+    })
+    .sorted()
+}
+
+// A field of the line that a change opened for an order on a call.
+fn opened_field(reply: Reply, order_id: Int, call_id: Int, field: Str) -> Text {
+  for index in 0..reply.int_at("new_lines.size") {
+    line = "new_lines.{index}"
+    if reply.int_at("{line}.order_id") == order_id
+        and reply.json_at("{line}.call_id") == "{call_id}" {
+      return reply.json_at("{line}.{field}")
+    }
+  }
+
+  panic("the change opened no such line")
+}
+
+fn Voyage.set_limit(self, call_id: Int, limit: Int) -> Reply {
+  @keeper.patch("/calls/{call_id}", json.object().put("pallet_limit", limit).finish())
+}
+
+// ## Making room
+
+test "an urgent order moves as much of a proposal as it needs, and that doesn't move back" {
+  with_cruise(Setting {}, ship => {
+    distant = ship.enter_distant()
+    expect new_lines(distant) == "to_buy 100 at 1"
+    urgent = ship.enter_urgent()
+    expect opened(urgent) == [
+      "1: to_buy 50 at 1, made_room",
+      "1: to_buy 50 at 2, made_room",
+      "2: to_buy 50 at 1, ordered",
+    ]
+    for field in ["goods", "act_by"] {
+      expect opened_field(urgent, 1, 1, field) == opened_field(distant, 1, 1, field)
+    }
+
+    for call_id in [1, 2] { expect opened_field(urgent, 1, call_id, "replaces") == "1" }
+    expect opened_field(urgent, 1, 2, "goods.expires_on") == "\"{on(36)}\""
+    expect new_lines(ship.keeper.post("/orders/2/cancel", "")) == ""
+  })
+}
+
+test "the part that stays is whole pallets" {
+  with_cruise(Setting {}, ship => {
+    _ = ship.enter(95, 25)
+    expect opened(ship.enter(21, 4)) == [
+      "1: to_buy 25 at 2, made_room",
+      "1: to_buy 70 at 1, made_room",
+      "2: to_buy 21 at 1, ordered",
+    ]
+  })
+}
+
+test "a chain of moves eases as much of a shortage as its last call has room for" {
+  room = each(10, 2, 0)
+  with_cruise(Setting { limits: [10, 10, room] }, ship => {
+    _ = (ship.enter(100, 7), ship.enter_distant())
+    expect ship.open_lines() == "to_buy 100 at 1, to_buy 100 at 2"
+    expected: List<Text> = match room {
+      10 => [
+        "1: to_buy 50 at 1, made_room",
+        "1: to_buy 50 at 2, made_room",
+        "2: to_buy 50 at 2, made_room",
+        "2: to_buy 50 at 3, made_room",
+        "3: to_buy 50 at 1, ordered",
+      ]
+      2 => [
+        "1: to_buy 20 at 2, made_room",
+        "1: to_buy 80 at 1, made_room",
+        "2: to_buy 20 at 3, made_room",
+        "2: to_buy 80 at 2, made_room",
+        "3: shortage 30, ordered",
+        "3: to_buy 20 at 1, ordered",
+      ]
+      else => ["3: shortage 50, ordered"]
+    }
+
+    expect opened(ship.enter_urgent()) == expected
+  })
+}
+
+test "free room and made room are one line, and the last to run out or else the newest moves" {
+  (run_out_day, moved) = each((12, 1), (25, 2))
+  with_cruise(Setting {}, ship => {
+    _ = (ship.enter(40, 25), ship.enter(40, run_out_day))
+    expect opened(ship.enter_urgent()) == [
+      "{moved}: to_buy 10 at 1, made_room",
+      "{moved}: to_buy 30 at 2, made_room",
+      "3: to_buy 50 at 1, ordered",
+    ]
+  })
+}
+
+test "free room takes a line's full pallets, even if room is then made on a better call" {
+  with_cruise(Setting { limits: [10, 2, 10] }, ship => {
+    _ = ship.enter_distant()
+    expect opened(ship.enter(45, 7)) == [
+      "1: to_buy 30 at 3, made_room",
+      "1: to_buy 70 at 1, made_room",
+      "2: to_buy 20 at 2, ordered",
+      "2: to_buy 25 at 1, ordered",
+    ]
+  })
+}
+
+test "no room is made just to give a line a better way" {
+  with_cruise(Setting { shelf_lives: [30, 0, 30] }, ship => {
+    _ = ship.enter_distant()
+    expect opened(ship.enter(50, 7)) == ["2: to_buy 50 at 2, ordered"]
+  })
+}
+
+test "a proposal passes over a call whose goods would expire sooner" {
+  with_cruise(Setting { shelf_lives: [30, 10, 30] }, ship => {
+    _ = ship.enter_distant()
+    urgent = ship.enter_urgent()
+    expect opened(urgent) == [
+      "1: to_buy 50 at 1, made_room",
+      "1: to_buy 50 at 3, made_room",
+      "2: to_buy 50 at 1, ordered",
+    ]
+    expect opened_field(urgent, 1, 3, "goods.expires_on") == "\"{on(39)}\""
+  })
+}
+
+test "nothing moves if its goods would expire sooner at every other call, or if it's placed" {
+  is_placed = each(false, true)
+  with_cruise(if is_placed { Setting {} } else { Setting { shelf_lives: [30, 10, 10] } }, ship => {
+    _ = ship.enter_distant()
+    if is_placed { expect ship.place(1, 1, at(3, 8), 33).status() == 200 }
+    before = ship.buyer.get("/lines/1").body
+    expect opened(ship.enter_urgent()) == ["2: shortage 50, ordered"]
+    expect ship.buyer.get("/lines/1").body == before
+  })
+}
+
+test "a skip makes room for the goods that it strands, whether they're bought again or forwarded" {
+  has_lane = each(false, true)
+  with_cruise(Setting { limits: [5, 10, 10] }, ship => {
+    if has_lane { _ = ship.buyer.put("/lanes/1/2", `{"transit_hours":24}`) }
+    wait(2s)
+    _ = (ship.enter(50, 7), ship.place(1, 1, at(3, 7), 30), ship.enter_distant())
+    expect ship.open_lines() == "placed 50 at 1, to_buy 100 at 2"
+
+    skipped = ship.keeper.post("/calls/1/skip", "")
+    status = if has_lane { "to_forward" } else { "to_buy" }
+    expect opened(skipped) == [
+      "1: {status} 50 at 2, call_skipped",
+      "2: to_buy 50 at 2, made_room",
+      "2: to_buy 50 at 3, made_room",
+    ]
+    expect opened_field(skipped, 1, 2, "ashore.port_id") == "1"
+  })
+}
+
+test "the most urgent shortage makes room first, even with room that another could have taken" {
+  with_cruise(Setting { limits: [10, 0, 10] }, ship => {
+    _ = (ship.enter(100, 7), ship.enter(50, 7), ship.enter_urgent())
+    expect ship.open_lines() == "to_buy 100 at 1, shortage 50, shortage 50"
+    expect opened(ship.set_limit(2, 5)) == [
+      "1: to_buy 50 at 1, made_room",
+      "1: to_buy 50 at 2, made_room",
+      "3: to_buy 50 at 1, shortage_eased",
+    ]
+  })
+}
+
+test "a review makes room once the catalog lets a proposal move" {
+  with_cruise(Setting { shelf_lives: [30, 10, 10] }, ship => {
+    _ = (ship.enter_distant(), ship.enter_urgent())
+    _ = ship.buyer.put("/suppliers/3/offers/1", `{"lead_hours":24,"shelf_life_days":16}`)
+    wait(3s)
+    expect ship.open_lines() == "to_buy 50 at 1, to_buy 50 at 3, to_buy 50 at 1"
+  })
 }
 
 // ## Holding
@@ -111,5 +293,34 @@ test "a held line is still replaced, and a hold ends when its line is placed or 
     _ = (ship.enter_distant(), ship.hold(3), ship.keeper.post("/orders/2/cancel", ""))
     canceled = ship.buyer.get("/lines/3")
     expect canceled.text_at("status") == "canceled" and canceled.json_at("held") == "false"
+  })
+}
+
+test "a held line isn't moved, and its release makes room at once" {
+  with_cruise(Setting {}, ship => {
+    _ = (ship.enter_distant(), ship.hold(1))
+    expect opened(ship.enter_urgent()) == ["2: shortage 50, ordered"]
+    expect refusal(ship.hold(2)) == "409 not_to_buy"
+
+    released = ship.release(1)
+    expect opened(released) == [
+      "1: to_buy 50 at 1, made_room",
+      "1: to_buy 50 at 2, made_room",
+      "2: to_buy 50 at 1, shortage_eased",
+    ]
+    expect released.text_at("line.status") == "replaced" and not released.contains(`"held":true`)
+    expect refusal(ship.hold(1)) == "409 line_closed"
+  })
+}
+
+test "what's left of a held line on a lower limit may move in the same change" {
+  with_cruise(Setting {}, ship => {
+    _ = (ship.enter_distant(), ship.hold(1), ship.enter_urgent())
+    expect opened(ship.set_limit(1, 8)) == [
+      "1: to_buy 20 at 2, over_limit",
+      "1: to_buy 30 at 1, over_limit",
+      "1: to_buy 50 at 2, over_limit",
+      "2: to_buy 50 at 1, shortage_eased",
+    ]
   })
 }

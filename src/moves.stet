@@ -14,7 +14,6 @@ fn Plan.join(edit self, part: Line) {
 fn Line.is_part_with(self, other: Line) -> Bool {
   @order.id == other.order.id
     and self == Line { ..other, quantity: @quantity }
-    and (@is_movable() or @cause is :made_room)
     and (@quantity % @order.units_per_pallet == 0 or other.quantity % @order.units_per_pallet == 0)
     and Quantity.of(@quantity + other.quantity) is not none
 }
@@ -43,4 +42,62 @@ fn Plan.follow(edit self, chain: [Move], wanted: Int) -> Int {
   for move in chain { pallets = min(pallets, move.line.pallets()) }
   for move in reverse chain { @move(move, pallets) }
   pallets
+}
+
+// Makes as much room as it can for the pallets that free room would leave a line short of. The
+// line's calls then have that as free room too. If that's enough, returns the call that the last of
+// it was made on.
+fn Plan.make_room(
+  edit self,
+  line: Line,
+  edit search: Search,
+  catalog: Catalog,
+  now: Moment,
+) -> Int? {
+  wanted = @calls_for(line, edit search, catalog, now)
+  var lacking =
+    line.pallets() - wanted.list().sum(position => @free_pallets(search.call_ids[position]))
+  while lacking > 0 and not search.stuck.has_all(wanted) {
+    // The line is about to take all the free room on its calls, so no proposal may.
+    survey = @survey(wanted, edit search, catalog, now)
+    way = @best_way(line, survey.open, edit search, catalog, now) else {
+      search.stuck = survey.open.complement(search.call_ids.size)
+      break
+    }
+
+    lacking -= @follow(@chain_from(way.call_id, survey, edit search, catalog, now), lacking)
+    if lacking == 0 { return way.call_id }
+  }
+
+  none
+}
+
+// A line that has no call gets free room, and then any that can be made.
+fn Plan.take_turn(edit self, line: Line, edit search: Search, catalog: Catalog, now: Moment) {
+  proved require line.booking is none
+
+  last_call_id = @make_room(line, edit search, catalog, now)
+  @cover(line, catalog, now, last_call_id)
+}
+
+// Returns where the most urgent shortage is that free room, or making some, would ease.
+fn Plan.next_to_ease(self, edit search: Search, catalog: Catalog, now: Moment) -> Int? {
+  var wanted = BitSet.new()
+  for line in @lines {
+    if line.booking is none { wanted.add_all(@calls_for(line, edit search, catalog, now)) }
+  }
+
+  if wanted.is_empty() { return none }
+  open = @survey(BitSet.new(), edit search, catalog, now).open
+  search.stuck = open.complement(search.call_ids.size)
+  if not wanted.has_any(open) { return none }
+
+  var first: Int? = none
+  for at, line in @lines {
+    if line.booking is not none { continue }
+    if first is some(best) and @lines[best].urgency() <= line.urgency() { continue }
+    if @calls_for(line, edit search, catalog, now).has_any(open) { first = at }
+  }
+
+  first
 }

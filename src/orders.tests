@@ -19,7 +19,7 @@ test "an order is assigned to a call, with a supplier and a deadline for the buy
 
 test "orders fill the calls before their run-out date, and the rest is short" {
   with_voyage(ship => {
-    expect new_lines(ship.order(61)) == "to_buy 61 at 1"
+    expect new_lines(ship.order(61)) == "to_buy 61 at 1" and ship.hold(1).status() == 200
     expect new_lines(ship.order(150, by_day: 6)) == "to_buy 30 at 1, to_buy 100 at 2, shortage 20"
     order = ship.crew.get("/orders/2")
     expect order.int_at("planned") == 130 and order.int_at("short") == 20
@@ -66,7 +66,7 @@ test "moving the run-out date lets late goods be loaded, without buying them aga
 
 test "canceling an order gives its room to a shortage" {
   with_voyage(ship => {
-    _ = (ship.order(100), ship.order(20, by_day: 4))
+    _ = (ship.order(100), ship.hold(1), ship.order(20, by_day: 4))
     expect ship.crew.post("/orders/1/cancel", "").status() == 403
     canceled = ship.keeper.post("/orders/1/cancel", "")
     expect canceled.int_at("order.canceled") == 100 and new_lines(canceled) == "to_buy 20 at 1"

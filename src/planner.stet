@@ -235,9 +235,9 @@ fn Plan.free_pallets(self, call_id: Int) -> Pallets {
   @free.get(call_id) else panic("a booking is for one of the plan's calls")
 }
 
-// How many of `wanted` units of an order the call still has room for.
-fn Plan.units_that_fit(self, call_id: Int, order: Order, wanted: Int) -> Int {
-  min(wanted, @free_pallets(call_id) * order.units_per_pallet)
+// How many of an order's units the call still has room for.
+fn Plan.room_for(self, order: Order, call_id: Int) -> Int {
+  @free_pallets(call_id) * order.units_per_pallet
 }
 
 fn Plan.add(edit self, line: Line) {
@@ -365,8 +365,9 @@ fn Plan.call(self, call_id: Int) -> Call {
   @calls.get(call_id) else panic("a booking is for one of the plan's calls")
 }
 
-// Books as much of a line as the calls can take, and flags the rest as a shortage.
-fn Plan.cover(edit self, line: Line, catalog: Catalog, now: Moment) {
+// Books as much of a line as the calls can take, and flags the rest as a shortage. A pallet that's
+// partly full goes on the last call that the line uses, unless `last_call_id` names another.
+fn Plan.cover(edit self, line: Line, catalog: Catalog, now: Moment, last_call_id: Int? = none) {
   proved require line.booking is none
   claim if (old self).has_no_needless_shortage(catalog, now) {
     @has_no_needless_shortage(catalog, now)
@@ -394,6 +395,7 @@ fn Plan.cover(edit self, line: Line, catalog: Catalog, now: Moment) {
   }
 
   cause: Cause = if line.id is none { line.cause } else { :shortage_eased }
+  unfilled = line.pallets() * line.order.units_per_pallet - line.quantity
   var left: Int = line.quantity
   options = @options(line, catalog, now)
   for at, option in options {
@@ -412,8 +414,9 @@ fn Plan.cover(edit self, line: Line, catalog: Catalog, now: Moment) {
         == units_of(old @lines, group) + units_for(line, group)
     }
 
-    quantity = @units_that_fit(option.call_id, line.order, left)
-    if quantity == 0 { continue }
+    room = @room_for(line.order, option.call_id)
+    quantity = min(left, if option.call_id == last_call_id { room - unfilled } else { room })
+    if quantity <= 0 { continue }
     @add(line.successor(quantity, cause, option))
     left -= quantity
   }
@@ -476,7 +479,7 @@ fn Plan.keep(edit self, line: Line, catalog: Catalog, now: Moment) -> Line? {
     return line.successor(line.quantity, cause, none)
   }
 
-  fitting = @units_that_fit(booking.call_id, line.order, line.quantity)
+  fitting = min(line.quantity, @room_for(line.order, booking.call_id))
   if fitting == line.quantity {
     @add(line)
     return none
@@ -590,7 +593,7 @@ pub fn replan(lines: [Line], calls: Map<Int, Call>, catalog: Catalog, now: Momen
     }
   }
 
-  var plan = Plan(calls), waiting = List<Line>()
+  var plan = Plan(calls), search = Search(calls), waiting = List<Line>()
 
   // If a call is over its limit, goods that are already bought are the last to come off it.
   ranked = lines.sorted_by(line => (distance(line.booking?.step), line.urgency()))
@@ -635,10 +638,10 @@ pub fn replan(lines: [Line], calls: Map<Int, Call>, catalog: Catalog, now: Momen
       units_of(plan.lines, group) + units_of(waiting[at..], group) == units_of(lines, group)
     }
 
-    plan.cover(line, catalog, now)
+    plan.take_turn(line, edit search, catalog, now)
   }
 
-  plan.recover(catalog, now)
+  plan.recover(edit search, catalog, now)
   proof kept_lines_are_not_replaced(lines, plan.lines)
   take plan.lines
 }

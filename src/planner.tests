@@ -138,7 +138,7 @@ test "a lower limit takes off only what it must, and bought goods last" {
     == "load 40 at 1, buy 20 at 2, forward 15 to 3"
 }
 
-test "the order that runs out first gets the room, but takes none that's given out" {
+test "the order that runs out first gets the room, but takes none from a line that can't move" {
   (urgent, other) = (ordered(100, 4, id: 2), ordered(100))
   expect replan([other, urgent], itinerary(), sold_in([1]), at(1, 9))[0].order.id == 2
 
@@ -198,7 +198,7 @@ test "a proposal doesn't give way at the call that delivered short, or to goods 
 test "the room that a proposal leaves goes to a shortage, and then to the most urgent proposal" {
   lines = [
     rebuying(50, 3, stranded_in: 2, runs_out_day: 12, id: 1),
-    rebuying(100, 2, stranded_in: 1, runs_out_day: 10, id: 2),
+    Line { ..rebuying(100, 2, stranded_in: 1, runs_out_day: 10, id: 2), is_held: true },
     rebuying(50, 3, stranded_in: 2, runs_out_day: 8, id: 3),
     Line { ..ordered(20, 15, id: 4), id: 4 },
   ]
@@ -207,6 +207,24 @@ test "the room that a proposal leaves goes to a shortage, and then to the most u
   expect summary(after) == "buy 50 at 3, load 100 at 1, buy 20 at 2, load 50 at 2"
   expect after.map(line => line.order.id) == [1, 2, 4, 3]
   expect after[2].cause == :shortage_eased
+}
+
+test "a shortage makes room before any proposal gives way, and the part that stays may then" {
+  lines = [rebuying(100, 2, stranded_in: 1), Line { ..ordered(20, id: 2), id: 2 }]
+  after = replan(lines, itinerary(), without_lanes([2]), at(1, 9))
+  expect summary(after) == "load 20 at 1, buy 20 at 2, load 80 at 1"
+  expect after.map(line => line.cause) == [:made_room, :shortage_eased, :made_room]
+}
+
+test "the room that a proposal leaves may be the end of a chain" {
+  lines = [
+    Line { ..rebuying(100, 2, stranded_in: 3), is_held: true },
+    proposed(100, 6, id: 2),
+    Line { ..ordered(30, 4, id: 3), id: 3 },
+  ]
+
+  expect summary(replan(lines, itinerary(), without_lanes([1, 2]), at(1, 9)))
+    == "load 100 at 3, buy 70 at 1, buy 30 at 2, buy 30 at 1"
 }
 
 // ## Chains of moves

@@ -61,7 +61,7 @@ test "a buyer can't place a line on a call that the ship has left" {
 
 test "a buyer can find goods for a shortage, or move a line and so free its room" {
   with_voyage(ship => {
-    _ = (ship.order(100), ship.order(20, by_day: 4))
+    _ = (ship.order(100), ship.hold(1), ship.order(20, by_day: 4))
     expect ship.buy(2).status() == 400
     expect new_lines(buy_for(ship, 1, 2, at(5, 8))) == "to_buy 20 at 1"
 

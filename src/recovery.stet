@@ -18,14 +18,10 @@ spec fn is_kept_or_recovered(line: Line, lines: [Line]) -> Bool {
   lines.has(line) or any new in lines { recovers(new, line) }
 }
 
-// The call has room that would ease this shortage, or that this proposal should give way to.
+// The call has room that this proposal should give way to.
 spec fn Plan.owes_room(self, line: Line, call_id: Int, catalog: Catalog, now: Moment) -> Bool {
   call = @calls.get(call_id) else return false
   free = @free.get(call_id) else return false
-  if line.booking is none {
-    return free > 0 and could_take(call_id, call, line, catalog, now)
-  }
-
   should_give_way(line, call_id, call, free, catalog, now)
 }
 
@@ -61,10 +57,7 @@ spec fn Plan.has_missed_nothing(
 // Returns the way to bring a proposal's stranded goods to this call, if it should give way to that.
 fn Plan.recovery(self, line: Line, call_id: Int, catalog: Catalog, now: Moment) -> Booking? {
   proved require @calls.has(call_id)
-  claim if line.booking is not none and @owes_room(line, call_id, catalog, now) {
-    result is not none
-  }
-
+  claim if @owes_room(line, call_id, catalog, now) { result is not none }
   claim if result is some(way) { @may_give_way(line, way, catalog, now) }
 
   (proposal, goods) = (try line.booking, try line.ashore)
@@ -88,23 +81,9 @@ fn Plan.best_recovery(self, line: Line, catalog: Catalog, now: Moment) -> Bookin
   ways.min_by(way => rank(way, @call(way.call_id), line.order))
 }
 
-// Whether a shortage could be eased at this call, or a proposal should give way there.
-fn Plan.can_use(self, line: Line, call_id: Int, catalog: Catalog, now: Moment) -> Bool {
-  proved require @calls.has(call_id)
-  claim if @owes_room(line, call_id, catalog, now) { result }
-
-  if line.booking is not none { return @recovery(line, call_id, catalog, now) is not none }
-  line.missed_call_id != call_id
-    and @free_pallets(call_id) > 0
-    and not catalog.ways(line.ashore, call_id, @call(call_id), line.order, now).is_empty()
-}
-
-// Shortages get free room first.
-fn Line.turn(self) -> (Bool, (Int, Int)) { (@booking is not none, @urgency()) }
-
-// Returns where the first line in turn is that can use one of the calls in `openings`. `passed` has
-// how many of those each line has found no use for.
-fn Plan.next_to_move(
+// Returns where the most urgent proposal is that should give way to one of the calls in `openings`.
+// `passed` has how many of those each line has found no use for.
+fn Plan.next_to_give_way(
   self,
   openings: [Int],
   edit passed: List<Size>,
@@ -129,10 +108,11 @@ fn Plan.next_to_move(
       }
     }
 
-    if line.booking is not none and line.ashore is none { continue }
-    if first is some(best) and @lines[best].turn() <= line.turn() { continue }
-    if openings[passed[at]..].find_where(call_id => @can_use(line, call_id, catalog, now))
-        is some(misses) {
+    if line.booking is none or line.ashore is none { continue }
+    if first is some(best) and @lines[best].urgency() <= line.urgency() { continue }
+    if openings[passed[at]..].find_where(
+      call_id => @recovery(line, call_id, catalog, now) is not none
+    ) is some(misses) {
       passed[at] += misses
       first = at
     } else {
@@ -167,9 +147,28 @@ fn Plan.give_way(edit self, at: Int, catalog: Catalog, now: Moment) {
   @add(line.successor(line.quantity, cause, best))
 }
 
-// Moves one line at a time, until none can use any call.
-fn Plan.recover(edit self, catalog: Catalog, now: Moment) {
-  proved require @has_no_needless_shortage(catalog, now)
+// Gives a shortage another turn. That may move any line, so `passed` is put in their new order.
+fn Plan.ease(
+  edit self,
+  at: Int,
+  edit passed: List<Size>,
+  edit search: Search,
+  catalog: Catalog,
+  now: Moment,
+) {
+  var passed_by = Map<Line, Size>()
+  for index, line in @lines {
+    if passed[index] > 0 { passed_by[line] = passed[index] }
+  }
+
+  shortage = @lines[at]
+  @remove(at)
+  @take_turn(shortage, edit search, catalog, now)
+  passed = @lines.map(line => if line.ashore is none { 0 } else { passed_by.get(line) else 0 })
+}
+
+// Takes one line at a time, until no shortage can be eased and no proposal should give way.
+fn Plan.recover(edit self, edit search: Search, catalog: Catalog, now: Moment) {
   proved require every line in @lines { holds(line, @calls, catalog, now) }
   claim identical(@calls, old @calls)
   claim every line in @lines {
@@ -186,11 +185,11 @@ fn Plan.recover(edit self, catalog: Catalog, now: Moment) {
   claim every line in old @lines { line.booking is none or is_kept_or_recovered(line, @lines) }
   claim every group: Group { units_of(@lines, group) == units_of(old @lines, group) }
 
-  // A call is listed again whenever a proposal leaves it. Only that can make it useful to a line
-  // that has passed it over, so a long chain of moves needn't try every call at each step.
+  // A call is listed again whenever it gains room. Only that can make it useful to a proposal that
+  // has passed it over, so a long chain of them needn't try every call at each step.
   var openings = @calls.keys()
-  var passed: List<Size> = @lines.map(line => if line.booking is none { openings.size } else { 0 })
-  while @next_to_move(openings, edit passed, catalog, now) is some(at) {
+  var passed = List.filled(@lines.size, Size(0))
+  loop {
     invariant every call_id: Int { openings.has(call_id) == @calls.has(call_id) }
     invariant @has_missed_nothing(openings, passed, catalog, now)
     invariant every line in @lines { holds(line, @calls, catalog, now) }
@@ -205,17 +204,20 @@ fn Plan.recover(edit self, catalog: Catalog, now: Moment) {
       line.booking is none or is_kept_or_recovered(line, @lines)
     }
 
-    line = @lines[at]
-    if line.booking is some(proposal) {
-      @give_way(at, catalog, now)
-      openings.push(proposal.call_id)
+    free_before = copy @free
+    if @next_to_ease(edit search, catalog, now) is some(at) {
+      @ease(at, edit passed, edit search, catalog, now)
     } else {
-      @remove(at)
-      @cover(line, catalog, now)
+      at = @next_to_give_way(openings, edit passed, catalog, now) else break
+      @give_way(at, catalog, now)
+
+      // The line's successor is at the end of the plan.
+      _ = passed.remove(at)
+      passed.push(0)
     }
 
-    // The line's successors are at the end of the plan.
-    _ = passed.remove(at)
-    passed.grow_to(@lines.size, 0)
+    for call_id, _ in @calls {
+      if @free_pallets(call_id) > free_before[call_id] { openings.push(call_id) }
+    }
   }
 }

@@ -107,6 +107,9 @@ pub fn Voyage.buy(self, line_id: Int, supplier_id: Int = 1) -> Reply {
   @buyer.post("/lines/{line_id}/purchase", body.put("expires_on", on(20)).finish())
 }
 
+pub fn Voyage.hold(self, line_id: Int) -> Reply { @buyer.post("/lines/{line_id}/hold", "") }
+pub fn Voyage.release(self, line_id: Int) -> Reply { @buyer.delete("/lines/{line_id}/hold") }
+
 pub fn Voyage.receive(self, line_id: Int, quantity: Int, remainder: Str? = none) -> Reply {
   body = json.object().put("quantity", quantity).put("remainder", remainder).finish()
   @crew.post("/lines/{line_id}/receipt", body)

@@ -205,6 +205,11 @@ fn Seen.may_be_aboard(self, line: Line) -> Bool {
     and @calls.any(call => call.id == line.call_id and call.arrives_at <= Clock.now())
 }
 
+fn Seen.has_made_room(self, line: Line) -> Bool {
+  line.status == "to_buy"
+    and @lines.any(new => new.replaces == line.id and new.cause == "made_room")
+}
+
 // What an event has to leave as it was, which includes rule 8.
 fn Seen.expect_no_needless_change(self, before: Seen, event: Event) {
   for line in before.lines {
@@ -216,7 +221,9 @@ fn Seen.expect_no_needless_change(self, before: Seen, event: Event) {
       line.status == "placed"
     } else {
       line.ship_id != event.ship_id
-        or (event.action is :order(_, _, _) and line.call_id is not none)
+        or (event.action is :order(_, _, _)
+          and line.call_id is not none
+          and not @has_made_room(line))
     }
 
     if is_spared { expect @lines.has(line) }
