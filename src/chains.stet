@@ -85,9 +85,8 @@ fn Plan.best_way(
 // ## Where room can be made
 
 // A call is `open` if it has free room, or if a chain of moves would give it some. `within[n]` has
-// those that need no more than n moves, and `movers` has where in the plan each call's movable
-// lines are.
-data Survey { open: BitSet, within: List<BitSet>, movers: List<List<Size>> }
+// those that need no more than n moves, and `lines_on` has where each call's lines are in the plan.
+data Survey { open: BitSet, within: List<BitSet>, lines_on: List<List<Size>> }
 
 // The free room on the `reserved` calls doesn't count.
 fn Plan.survey(
@@ -102,12 +101,12 @@ fn Plan.survey(
     if @free_pallets(call_id) > 0 and not reserved.has(position) { open.add(position) }
   }
 
-  var movers = List.filled(search.call_ids.size, List<Size>())
+  var lines_on = List.filled(search.call_ids.size, List<Size>())
   var exits = List.filled(search.call_ids.size, BitSet.new())
   for at, line in @lines {
     position = search.position(line.booking?.call_id else continue)
+    lines_on[position].push(at)
     if open.has(position) or not line.is_movable() { continue }
-    movers[position].push(at)
     exits[position].add_all(@calls_for(line, edit search, catalog, now))
   }
 
@@ -123,14 +122,37 @@ fn Plan.survey(
     open.add_all(next)
   }
 
-  Survey { open, within, movers }
+  Survey { open, within, lines_on }
 }
 
-// Some or all of a proposal goes to another call, in this way.
-data Move { line: Line, way: Booking }
+// Some or all of a proposal goes to another call, in this way. It was at `at` in the plan, and its
+// order's last line on that call was at `sibling_at`. Other moves can only bring those forward, so
+// a search that goes back from there is short.
+data Move { line: Line, way: Booking, at: Size, sibling_at: Size? }
 
 // The highest moves first. A line that isn't saved yet is the newest of its order's.
 fn Line.turn_to_move(self) -> ((Int, Int), Int) { (@urgency(), @id else Int.max_value()) }
+
+// Of the lines at these places in the plan, returns the first in turn that may move to one of
+// `calls`.
+fn Plan.first_to_move(
+  self,
+  places: [Size],
+  calls: BitSet,
+  edit search: Search,
+  catalog: Catalog,
+  now: Moment,
+) -> Size? {
+  var first: Size? = none
+  for at in reverse places {
+    line = @lines[at]
+    if not line.is_movable() { continue }
+    if first is some(best) and line.turn_to_move() <= @lines[best].turn_to_move() { continue }
+    if @calls_for(line, edit search, catalog, now).has_any(calls) { first = at }
+  }
+
+  first
+}
 
 // The first of the shortest chains from an open call. Each move is to the call that the next one
 // leaves, and the last is to free room.
@@ -145,18 +167,16 @@ fn Plan.chain_from(
   var position = search.position(call_id), chain = List<Move>()
   length = survey.within.find_where(calls => calls.has(position)) else panic("the call is open")
   for nearer in reverse survey.within[..length] {
-    var first: Line? = none
-    for at in survey.movers[position] {
-      line = @lines[at]
-      if first is some(best) and line.turn_to_move() < best.turn_to_move() { continue }
-      if @calls_for(line, edit search, catalog, now).has_any(nearer) { first = line }
-    }
+    at = @first_to_move(survey.lines_on[position], nearer, edit search, catalog, now)
+      else panic("a proposal on the call may move nearer to free room")
 
-    line = first else panic("a proposal on the call may move nearer to free room")
+    line = @lines[at]
     way = @best_way(line, nearer, edit search, catalog, now)
       else panic("the proposal has a way there")
     position = search.position(way.call_id)
-    chain.push(Move { line, way })
+    sibling_at =
+      survey.lines_on[position].last_where(each => @lines[each].order.id == line.order.id)
+    chain.push(Move { line, way, at, sibling_at })
   }
 
   chain

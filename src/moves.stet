@@ -1,37 +1,37 @@
 // Makes room for goods that would be short, by moving proposals to other calls.
 part of planner
 
-// Adds pallets that have moved. If the same change has moved others of the line in the same way, or
-// left them there, they join those.
-fn Plan.join(edit self, part: Line) {
-  at = @lines.find_last_where(line => line.is_part_with(part)) else return @add(part)
-  quantity = @lines[at].quantity + part.quantity
-  @remove(at)
-  @add(Line { ..part, quantity })
+fn Plan.find_back_from(self, at: Size, is_it: fn(Line) -> Bool) -> Size? {
+  @lines.first_items(at + 1).find_last_where(is_it)
 }
 
-// The two differ only in their quantities, and would take as many pallets together as apart.
-fn Line.is_part_with(self, other: Line) -> Bool {
-  @order.id == other.order.id
-    and self == Line { ..other, quantity: @quantity }
-    and (@quantity % @order.units_per_pallet == 0 or other.quantity % @order.units_per_pallet == 0)
-    and Quantity.of(@quantity + other.quantity) is not none
+// Adds pallets that have moved. If the same change has put others of the line there, on the same
+// terms, they join those.
+fn Plan.join(edit self, part: Line, sibling_at: Size?) {
+  require part.booking is some(way) and part.quantity <= @room_for(part.order, way.call_id)
+
+  if sibling_at is some(last)
+      and @find_back_from(last, line => line == Line { ..part, quantity: line.quantity })
+        is some(at) {
+    @replace(at, Line { ..part, quantity: @lines[at].quantity + part.quantity })
+  } else {
+    @add(part)
+  }
 }
 
 // Moves some of a proposal's pallets. Those that stay are full ones, and keep their terms.
 fn Plan.move(edit self, move: Move, pallets: Int) {
-  require 1 <= pallets <= min(move.line.pallets(), @free_pallets(move.way.call_id))
+  require 1 <= pallets <= move.line.pallets()
 
-  Move { line, way } = move
+  Move { line, way, .. } = move
+  at = @find_back_from(move.at, each => each == line)
+    else panic("a move is of one of the plan's lines")
 
   // A line that isn't saved yet was never proposed to anyone, so it keeps the cause that it has.
   cause: Cause = if line.id is none { line.cause } else { :made_room }
   staying = (line.pallets() - pallets) * line.order.units_per_pallet
-  @remove(
-    @lines.find_last_where(each => each == line) else panic("a move is of one of the plan's lines")
-  )
-  if staying > 0 { @add(line.successor(staying, cause, line.booking)) }
-  @join(line.successor(line.quantity - staying, cause, way))
+  if staying > 0 { @replace(at, line.successor(staying, cause, line.booking)) } else { @remove(at) }
+  @join(line.successor(line.quantity - staying, cause, way), move.sibling_at)
 }
 
 // Frees as many as it can of the pallets that are `wanted` on a chain's first call, and returns how

@@ -274,6 +274,18 @@ fn Plan.remove(edit self, at: Int) {
   _ = @lines.remove(at)
 }
 
+// Puts a line in the place of another that has the same booking.
+fn Plan.replace(edit self, at: Int, line: Line) {
+  proved require 0 <= at < @lines.size and line.booking == @lines[at].booking
+  claim identical(@calls, old @calls) and @lines == (old @lines).with_item_at(at, line)
+
+  if line.booking?.call_id is some(call_id) {
+    @free[call_id] = @free_pallets(call_id) + @lines[at].pallets() - line.pallets()
+  }
+
+  @lines[at] = line
+}
+
 // How far a booking is from having its goods at the call's port.
 fn distance(step: Step?) -> Int {
   match step {

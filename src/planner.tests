@@ -224,7 +224,7 @@ test "the room that a proposal leaves may be the end of a chain" {
   ]
 
   expect summary(replan(lines, itinerary(), without_lanes([1, 2]), at(1, 9)))
-    == "load 100 at 3, buy 70 at 1, buy 30 at 2, buy 30 at 1"
+    == "buy 70 at 1, load 100 at 3, buy 30 at 2, buy 30 at 1"
 }
 
 // ## Chains of moves
@@ -306,8 +306,8 @@ test "a proposal's partly full pallet moves first, and what moves to one call is
   expect plan.free_up(3) == 3 and summary(plan.lines) == "buy 70 at 1, buy 25 at 2"
   expect plan.lines[0].booking == line.booking
   expect plan.keep(bought(proposed_at(1, 30, 4, id: 2)), sold_in([1]), at(1, 9)) is none
-  expect plan.free_up(2) == 2 and summary(plan.lines) == "load 30 at 1, buy 50 at 1, buy 45 at 2"
-  expect plan.lines[1..].all(part => (part.id, part.replaces, part.cause) == (none, 1, :made_room))
+  expect plan.free_up(2) == 2 and summary(plan.lines) == "buy 50 at 1, buy 45 at 2, load 30 at 1"
+  expect plan.lines[..2].all(part => (part.id, part.replaces, part.cause) == (none, 1, :made_room))
 }
 
 test "a chain moves as many pallets as its smallest line, and its free room, allow" {
@@ -315,8 +315,8 @@ test "a chain moves as many pallets as its smallest line, and its free room, all
   middle = [proposed_at(2, 60, 6, id: 2), proposed_at(2, 40, 9, id: 3)]
   var plan = plan_of([near, middle[0], middle[1]], sold_in([1, 2, 3]))
   expect plan.free_up(9) == 4
-  expect summary(plan.lines) == "buy 60 at 2, buy 40 at 3, buy 60 at 1, buy 40 at 2"
+  expect summary(plan.lines) == "buy 60 at 1, buy 60 at 2, buy 40 at 3, buy 40 at 2"
 
   plan = plan_of([near, proposed_at(2, 80, 6, id: 2)], sold_in([1, 2, 3]))
-  expect plan.free_up(9) == 2 and summary(plan.lines) == "buy 80 at 2, buy 80 at 1, buy 20 at 2"
+  expect plan.free_up(9) == 2 and summary(plan.lines) == "buy 80 at 1, buy 80 at 2, buy 20 at 2"
 }

@@ -296,6 +296,20 @@ pub fn purchase(offer: Offer, call_id: Int, call: Call, order: Order, now: Momen
   Booking { call_id, goods, step: :to_buy(deadline(call, order) - lead) }
 }
 
+fn day_number(moment: Moment) -> Int { moment.micros().floor_div(24h.micros()) }
+
+// The day on which a `purchase` would expire, if there is one. A replan may ask that ten million
+// times, so this does without the calendar.
+fn expiry_day(offer: Offer, call: Call, order: Order, now: Moment) -> Int? {
+  claim result == purchase(offer, 0, call, order, now)?.goods.expires_on.day_number()
+
+  soonest = max(now + 1h * offer.lead_hours, call.arrives_at)
+  if call.is_skipped or soonest >= call.departs_at { return none }
+  delivered_on = max(day_number(soonest), day_number(call.departs_at) - offer.shelf_life_days)
+  if delivered_on > order.runs_out_on.day_number() { return none }
+  delivered_on + offer.shelf_life_days
+}
+
 // Proposes to send bought goods on to the call's port. If they're there already, a buyer has
 // nothing to arrange.
 pub fn Catalog.freight(
@@ -402,7 +416,7 @@ pub fn Catalog.has_way(
 
   offers = @offers.get((order.item_id, call.port_id)) else return false
   offers.any(
-    offer => purchase(offer, call_id, call, order, now) is some(way) and way.lasts_through(last_day)
+    offer => expiry_day(offer, call, order, now) is some(day) and day >= (last_day else day)
   )
 }
 
