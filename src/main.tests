@@ -72,6 +72,19 @@ test "goods that are written off as their call comes back aren't placed again" {
   })
 }
 
+test "a hold that races an urgent order either keeps its room, or is refused" {
+  with_voyage(ship => {
+    _ = ship.order(100)
+    statuses = simulate(only: [], () => tasks.map_index(2, caller => {
+      (if caller == 0 { ship.hold(1) } else { ship.order(30, by_day: 4) }).status()
+    }))
+
+    expect statuses[1] == 201
+    expect (statuses[0], ship.open_lines()[..]) is (200, "to_buy 100 at 1, shortage 30")
+      | (409, "to_buy 70 at 1, to_buy 30 at 2, to_buy 30 at 1")
+  })
+}
+
 test "whatever fails, a retried order is planned once, and a retried skip replaces it once" {
   set_time_limit(120s)
   with_voyage(ship => {

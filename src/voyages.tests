@@ -19,6 +19,7 @@ data Line is Json {
   order_id: Int,
   item_id: Int,
   status: Text,
+  held: Bool,
   cause: Text,
   replaces: Int?,
   quantity: Int,
@@ -183,13 +184,49 @@ fn Seen.should_give_way(self, line: Line, call: Call) -> Bool {
   line.status == "to_buy" or ashore.port_id == call.port_id
 }
 
-// Rule 6, that each proposal can still be met in time, and that none should have given way.
+// The last day on which goods would be of use to a line.
+fn Seen.useful_until(self, line: Line, expires_on: Date) -> Int {
+  min(expires_on.day_number(), @order_of(line).runs_out_on.day_number())
+}
+
+// The line is a proposal that may move, and this call has goods for it that are of use for as long.
+fn Seen.could_move(self, line: Line, call: Call) -> Bool {
+  goods = line.goods else return false
+  if line.status != "to_buy" or line.held or call.id == @missed_call_id(line) { return false }
+  needed = @useful_until(line, goods.expires_on)
+  if line.ashore is some(ashore)
+      and @could_forward(line, call)
+      and ashore.expires_on.day_number() >= needed {
+    return true
+  }
+
+  if not @could_buy(line, call) { return false }
+  (some(offer), some(soonest)) =
+    (@offer_for(line, call.port_id), @soonest_purchase(line, call.port_id)) else return false
+  expiry = max(max(soonest, call.arrives_at) + 24h * offer.shelf_life_days, call.departs_at)
+  time.date(expiry).day_number() >= needed
+}
+
+// The call has free room, or would have after at most this many moves.
+fn Seen.could_make_room(self, call: Call, moves: Int) -> Bool {
+  if @pallets_on(call) < call.pallet_limit { return true }
+  others = @calls.filter(
+    other => other.ship_id == call.ship_id and other.id != call.id and not other.is_skipped
+  )
+  moves > 0 and others.any(other => {
+    @lines.any(line => line.call_id == call.id and @could_move(line, other))
+      and @could_make_room(other, moves - 1)
+  })
+}
+
+// Rules 6 and 13, that each proposal can still be met in time, and that none should have given way.
 fn Seen.expect_plan_is_current(self) {
   for line in @lines {
     for call in @calls.filter(call => call.ship_id == line.ship_id and not call.is_skipped) {
       if line.status == "shortage" and call.id != @missed_call_id(line) {
-        is_full = @pallets_on(call) == call.pallet_limit
-        expect is_full or not (@could_buy(line, call) or @could_forward(line, call))
+        if @could_buy(line, call) or @could_forward(line, call) {
+          expect not @could_make_room(call, @calls.count(each => each.ship_id == line.ship_id) - 1)
+        }
       }
 
       if line.status.starts_with("to_") { expect not @should_give_way(line, call) }
@@ -240,6 +277,25 @@ fn Seen.expect_no_goods_appear_or_vanish(self, before: Seen) {
   }
 }
 
+// Rules 11 and 12, and that a hold is only on a proposal to buy.
+fn Seen.expect_room_is_made_fairly(self, before: Seen, action: Action) {
+  for line in @lines[before.lines.size..] {
+    expect not line.held
+    if line.cause != "made_room" { continue }
+    earlier = before.lines.first_where(each => each.id == line.replaces)
+      else panic("room is made by replacing a line")
+    expect earlier.status == "to_buy" and (not earlier.held or action is :release(_))
+    (some(had), some(has)) = (earlier.goods, line.goods) else panic("none of it is short")
+
+    // A part that has its stranded goods may have given way to them afterward.
+    if line.status == "to_buy" {
+      expect @useful_until(line, has.expires_on) >= @useful_until(line, had.expires_on)
+    }
+  }
+
+  expect @lines.all(line => line.status == "to_buy" or not line.held)
+}
+
 // Rule 9. A refusal for want of a receipt also has to name a line that can be given one.
 fn Seen.expect_clean_refusal(self, before: Seen, reply: Reply) {
   expect self == before
@@ -261,6 +317,8 @@ type Action =
   | move_run_out(Few, Few)
   | cancel(Few)
   | follow_proposal(Few)
+  | hold(Few)
+  | release(Few)
   | delay(Few)
   | write_off(Few)
   | receive(Few, Few, Bool)
@@ -328,6 +386,7 @@ fn act(ship: Voyage, ship_id: Int, seen: Seen, action: Action) -> Reply? {
   calls = seen.calls.filter(call => call.ship_id == ship_id)
   orders = seen.orders.filter(order => order.ship_id == ship_id)
   placed = seen.lines.filter(line => line.ship_id == ship_id and line.status == "placed")
+  to_buy = seen.lines.filter(line => line.ship_id == ship_id and line.status == "to_buy")
   match action {
     :order(item, units, days) => {
       body = json.object().put("item_id", item.id).put("quantity", units)
@@ -346,6 +405,8 @@ fn act(ship: Voyage, ship_id: Int, seen: Seen, action: Action) -> Reply? {
         seen.lines.filter(line => line.ship_id == ship_id and line.status.starts_with("to_"))
       follow_proposal(ship.buyer, seen, try pick(proposals, which))
     }
+    :hold(which) => ship.hold((try pick(to_buy, which)).id)
+    :release(which) => ship.release((try pick(to_buy.filter(line => line.held), which)).id)
     :delay(which) => {
       line = try pick(placed, which)
       body = json.object().put("ready_at", (try line.goods).ready_at + 24h)
@@ -481,6 +542,7 @@ fn expect_rules_hold_throughout(events: [Event], is_docked: Bool) {
       seen.expect_plan_is_current()
       seen.expect_no_needless_change(before, event)
       seen.expect_no_goods_appear_or_vanish(before)
+      seen.expect_room_is_made_fairly(before, action)
     }
   })
 }
@@ -503,6 +565,24 @@ test "a new offer eases a shortage of an item that no other line is for" {
 
 test "a later run-out date lets a proposal give way to goods that were delayed" {
   actions: List<Action> = [:delay(1), :next_day, :move_run_out(1, 2)]
+  expect_rules_hold_throughout(
+    actions.map(action => Event { ship_id: 1, action }),
+    is_docked: false,
+  )
+}
+
+test "an urgent order makes room once the line in its way is released" {
+  actions: List<Action> = [
+    :order(:milk, 95, 3),
+    :order(:milk, 100, 3),
+    :hold(0),
+    :order(:milk, 40, 1),
+    :release(0),
+    :order(:milk, 30, 1),
+    :set_limit(2, 3),
+    :next_day,
+  ]
+
   expect_rules_hold_throughout(
     actions.map(action => Event { ship_id: 1, action }),
     is_docked: false,
