@@ -284,5 +284,25 @@ pub Migrations is db.Schema {
       "new.cause <> 'written_off' or (new.status <> 'placed' and new.ashore is null)",
     ),
     db.step("add_line_hold", "alter table line add column has_hold boolean not null default false"),
+    // Most of rules 11 and 12. A replaced line doesn't show whether it waited for freight.
+    db_rules.on_insert(
+      "room_is_made_by_moving_proposals",
+      "line",
+      """
+        new.cause <> 'made_room' or (new.status <> 'shortage' and exists (
+          select 1 from line earlier join supply_order on supply_order.id = earlier.order_id
+          where earlier.id = new.replaces and earlier.act_by is not null and not earlier.has_hold
+            and (new.status <> 'to_buy'
+              or new.expires_on >= least(earlier.expires_on, supply_order.runs_out_on))))
+        """,
+    ),
+    // Shortages that were saved before room could be made needn't wait for a change to their ship.
+    db.step(
+      "review_shortages",
+      """
+        update ship set review_at = to_timestamp(0)
+        where id in (select ship_id from line where status = 'shortage')
+        """,
+    ),
   ]
 }

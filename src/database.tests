@@ -95,7 +95,7 @@ test "the database refuses a replacement that names no line, or the wrong one" {
 }
 
 // Replaces the one open line with a copy of itself, after making this change to the copy.
-fn complaint_at_copying(change: Sql) -> Text {
+fn complaint_at_copying(change: Sql, cause: Str = "over_limit") -> Text {
   complaint([
     "create temporary table twin on commit drop as select * from line where is_open",
     change,
@@ -104,7 +104,7 @@ fn complaint_at_copying(change: Sql) -> Text {
       insert into line (
         ship_id, order_id, item_id, units_per_pallet, quantity, cause, replaces, status,
         call_id, supplier_id, port_id, ready_at, expires_on, act_by, ashore)
-      select ship_id, order_id, item_id, units_per_pallet, quantity, 'over_limit', id, status,
+      select ship_id, order_id, item_id, units_per_pallet, quantity, {cause}, id, status,
         call_id, supplier_id, port_id, ready_at, expires_on, act_by, ashore
       from twin
       """,
@@ -191,5 +191,24 @@ test "the database refuses a line that keeps goods that were written off" {
     expect complaint_at_writing_off("to_buy", is_ashore: true)
       .contains("written_off_goods_are_gone")
     expect complaint_at_writing_off("to_buy", is_ashore: false) == "saved"
+  })
+}
+
+fn refuses_as_making_room(change: Sql) -> Bool {
+  complaint_at_copying(copy change, "made_room").contains("room_is_made_by_moving_proposals")
+}
+
+test "the database refuses room that's made from a held or placed line, or at its order's cost" {
+  with_voyage(ship => {
+    _ = ship.order(30)
+    expect refuses_as_making_room("update line set has_hold = true")
+    expect refuses_as_making_room("update line set status = 'placed', act_by = null")
+    expect refuses_as_making_room("update twin set expires_on = '2027-03-08'")
+    expect refuses_as_making_room("""
+      update twin set status = 'shortage', call_id = null, supplier_id = null, port_id = null,
+        ready_at = null, expires_on = null, act_by = null
+      """)
+
+    expect complaint_at_copying("update twin set expires_on = '2027-03-09'", "made_room") == "saved"
   })
 }
