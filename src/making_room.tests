@@ -241,6 +241,20 @@ test "a review makes room once the catalog lets a proposal move" {
   })
 }
 
+test "a review makes room once time has put off a delivery, so that its goods would last" {
+  with_cruise(Setting { limits: [10, 10, 0] }, ship => {
+    _ = ship.buyer.put("/suppliers/2/offers/1", `{"lead_hours":150,"shelf_life_days":18}`)
+    _ = ship.keeper.patch("/calls/2", json.object().put("departs_at", at(8, 18)).finish())
+    _ = (ship.enter_distant(), ship.enter_urgent())
+
+    // Goods that are ordered from then on come to Genoa on day 7, and last until day 25.
+    scenes.skip_to(at(0, 18) - 5s)
+    expect ship.open_lines() == "to_buy 100 at 1, shortage 50"
+    wait(8s)
+    expect ship.open_lines() == "to_buy 50 at 1, to_buy 50 at 2, to_buy 50 at 1"
+  })
+}
+
 // ## Holding
 
 fn expect_only_hold_is(reply: Reply, held: Bool) {

@@ -119,6 +119,13 @@ fn save(edit tx: Tx, ship: ShipScope, before: [Line], after: [Line]) -> List<Lin
     .map(line => line.view())
 }
 
+// When a proposal next lapses, or fresher goods might let one move for a shortage.
+fn next_review(planned: [Line], calls: Map<Int, Call>, catalog: Catalog, now: Moment) -> Moment? {
+  first_lapse = try planned.filter_map(line => (try line.booking).step.act_by()).min()
+  if planned.all(line => line.booking is not none) { return first_lapse }
+  min(first_lapse, catalog.fresher_at(calls, now) else first_lapse)
+}
+
 // Brings the ship's plan up to date, and returns the lines that this opened. `needed` is for goods
 // that have no line yet.
 pub fn replan(edit tx: Tx, ship: ShipScope, needed: Line? = none) -> List<LineView> {
@@ -127,10 +134,9 @@ pub fn replan(edit tx: Tx, ship: ShipScope, needed: Line? = none) -> List<LineVi
   if needed is some(line) { open.push(line) }
 
   calls = calls_for(edit tx, ship, open, now)
-  planned = planner.replan(open, calls, catalog_for(edit tx, open, calls), now)
-
-  first_lapse = planned.filter_map(line => (try line.booking).step.act_by()).min()
-  tx.execute("update {ship.ship()} set review_at = {first_lapse}")
+  catalog = catalog_for(edit tx, open, calls)
+  planned = planner.replan(open, calls, catalog, now)
+  tx.execute("update {ship.ship()} set review_at = {next_review(planned, calls, catalog, now)}")
   save(edit tx, ship, open, planned)
 }
 

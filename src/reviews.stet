@@ -1,4 +1,4 @@
-// Replans a ship with nobody asking, when a proposal lapses or the catalog changes.
+// Replans a ship with nobody asking, when a proposal lapses or may move, or the catalog changes.
 import server/db { Tx }
 import server/jobs_sql
 import ./access

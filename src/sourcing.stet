@@ -167,7 +167,8 @@ pub spec fn is_beaten_at(
     or (not lasts(booking.goods, order) and sells_to_last(catalog, call, order, now))
 }
 
-// Time passing never opens a way, so a shortage needn't be looked at again until something changes.
+// Time passing never opens a way, so a shortage needn't be looked at again until something changes,
+// or until a proposal in its way could be moved (`fresher_at`).
 pub proof fn waiting_never_helps(
   catalog: Catalog,
   ashore: Goods?,
@@ -418,6 +419,29 @@ pub fn Catalog.has_way(
   offers.any(
     offer => expiry_day(offer, call, order, now) is some(day) and day >= (last_day else day)
   )
+}
+
+// If a ship stays overnight, the soonest delivery there may slip to a later day as time passes, and
+// its goods then last longer. Returns when that next happens for any offer.
+pub fn Catalog.fresher_at(self, calls: Map<Int, Call>, now: Moment) -> Moment? {
+  overnight =
+    calls.values().filter(call => day_number(call.arrives_at) < day_number(call.departs_at))
+  if overnight.is_empty() { return none }
+
+  var leads_by_port = Map<Int, Set<Hours>>()
+  for (_, port_id), offers in @offers {
+    leads_by_port.get_or_insert(port_id, Set()).extend(offers.map(offer => offer.lead_hours))
+  }
+
+  var moments = List<Moment>()
+  for call in overnight {
+    for hours in leads_by_port.get(call.port_id) else continue {
+      midnight = midnight_after(time.date(max(now + 1h * hours, call.arrives_at)))
+      if midnight < call.departs_at { moments.push(midnight - 1h * hours) }
+    }
+  }
+
+  moments.min()
 }
 
 // Whether a booking that was made earlier can still be had on today's terms.
