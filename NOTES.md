@@ -26,7 +26,7 @@ None.
 - Room is made only for units that would be short, and only by moving `to_buy` lines that aren't held. A buyer's own purchase or freight on a full call is refused.
 - Lines that need a call take turns by run-out date. Each takes free room and then makes room, trying its calls in the order of ways. At each call, shorter chains come first, then the proposal that runs out last, and then the newest order's.
 - Of one order's proposals on a call, one that the same change opened moves first, and then the newest. In the middle of a chain, a proposal takes its best way among the calls that keep the chain shortest.
-- A line's partly full pallet is the first to move, and the last to be given room. Parts of a proposal that one change moves to the same call, on the same terms, are one line.
+- A line's partly full pallet is the first to move, and the last to be given room. Parts of a proposal that one change moves to the same call, on the same terms, are one line. One that it moves away and back again isn't replaced.
 - A hold guards only against making room. It ends when the line is placed or closed. A held line's replacements aren't held, so they may move in the change that opens them.
 - A purchase is proposed for delivery when the ship arrives, or later in its stay if the lead time or a short shelf life needs that.
 - A pallet that's partly full counts as a whole one, and two lines never share a pallet.

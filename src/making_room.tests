@@ -232,6 +232,27 @@ test "the most urgent shortage makes room first, even with room that another cou
   })
 }
 
+test "a proposal that one change moves away and back again isn't replaced" {
+  with_cruise(Setting { limits: [10, 0, 0], shelf_lives: [30, 30, 10] }, ship => {
+    _ = ship.buyer.post("/items", `{"name":"Fish","units_per_pallet":10}`)
+    _ = ship.buyer.put("/suppliers/2/offers/2", `{"lead_hours":24,"shelf_life_days":30}`)
+    wait(2s)
+    _ = (ship.enter(50, 25), ship.enter(50, 12), ship.enter_urgent())
+    fish = json.object().put("item_id", 2).put("quantity", 50).put("runs_out_on", on(7))
+    expect new_lines(ship.keeper.post("/ships/1/orders", fish.finish())) == "shortage 50"
+
+    // The first order goes to Genoa for the urgent one, and comes back so that the fish can be
+    // loaded.
+    limits = `{"change":[{"id":2,"to":{"pallet_limit":5}},{"id":3,"to":{"pallet_limit":5}}]}`
+    expect opened(ship.keeper.post("/ships/1/itinerary", limits)) == [
+      "2: to_buy 50 at 3, made_room",
+      "3: to_buy 50 at 1, shortage_eased",
+      "4: to_buy 50 at 2, shortage_eased",
+    ]
+    expect ship.buyer.get("/lines/1").text_at("status") == "to_buy"
+  })
+}
+
 test "a review makes room once the catalog lets a proposal move" {
   with_cruise(Setting { shelf_lives: [30, 10, 10] }, ship => {
     _ = (ship.enter_distant(), ship.enter_urgent())

@@ -103,6 +103,21 @@ fn catalog_for(edit tx: Tx, open: [Line], calls: Map<Int, Call>) -> Catalog {
   catalog
 }
 
+// One chain may move a proposal away, and a later one move it back. If it's all there again on the
+// same terms, this returns the saved line in its place, so that a buyer needn't look for a new one.
+fn without_round_trips(before: [Line], after: [Line]) -> List<Line> {
+  saved = Map.of(before, line => (line.id, line))
+  after.map(line => {
+    if line.id is not none or line.cause is not :made_room { return line }
+    earlier = saved[line.replaces]
+    if (earlier.quantity, earlier.booking) == (line.quantity, line.booking) {
+      earlier
+    } else {
+      line
+    }
+  })
+}
+
 // Closes the lines that the planner dropped, adds those that it made, and returns the added ones.
 fn save(edit tx: Tx, ship: ShipScope, before: [Line], after: [Line]) -> List<LineView> {
   added = after.filter(line => line.id is none)
@@ -137,7 +152,7 @@ pub fn replan(edit tx: Tx, ship: ShipScope, needed: Line? = none) -> List<LineVi
   catalog = catalog_for(edit tx, open, calls)
   planned = planner.replan(open, calls, catalog, now)
   tx.execute("update {ship.ship()} set review_at = {next_review(planned, calls, catalog, now)}")
-  save(edit tx, ship, open, planned)
+  save(edit tx, ship, open, without_round_trips(open, planned))
 }
 
 // The ship that a handler worked on has been replanned, and nothing was written after that.
