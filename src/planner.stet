@@ -105,6 +105,37 @@ spec fn comes_from(
       and is_sourced(booking, catalog, bought_for(earlier), line.order, now))
 }
 
+// The same, where there may have been several steps between them. Those never replace placed goods.
+spec fn descends_from(
+  line: Line,
+  earlier: Line,
+  calls: Map<Int, Call>,
+  catalog: Catalog,
+  now: Moment,
+) -> Bool {
+  line == earlier or not is_placed(earlier) and comes_from(line, earlier, calls, catalog, now)
+}
+
+spec fn all_descend_from(
+  lines: [Line],
+  before: [Line],
+  calls: Map<Int, Call>,
+  catalog: Catalog,
+  now: Moment,
+) -> Bool {
+  every line in lines {
+    any earlier in before { descends_from(line, earlier, calls, catalog, now) }
+  }
+}
+
+// `line` is `earlier`. If that isn't saved yet, more of its order may have joined it.
+spec fn includes(line: Line, earlier: Line) -> Bool {
+  line == earlier
+    or (earlier.id is none
+      and line.quantity >= earlier.quantity
+      and line == Line { ..earlier, quantity: line.quantity })
+}
+
 spec fn pallets_for(line: Line, call_id: Int) -> Int {
   if line.booking is some(booking) and booking.call_id == call_id {
     line.quantity.ceil_div(line.order.units_per_pallet)
@@ -120,6 +151,11 @@ spec fn pallets_on(lines: [Line], call_id: Int) -> Int {
 spec fn is_placed(line: Line) -> Bool { line.booking?.step == :placed }
 
 spec fn is_bought(line: Line) -> Bool { line.booking?.step is some(:placed | :to_forward(_)) }
+
+// Rule 12 of NOTES.md.
+spec fn may_be_moved(line: Line) -> Bool {
+  line.booking is not none and not is_bought(line) and not line.is_held
+}
 
 // If a call has no room for both, `other` is the one to come off it.
 spec fn stays_before(line: Line, other: Line) -> Bool {
@@ -141,6 +177,20 @@ spec fn has_room(line: Line, lines: [Line], calls: Map<Int, Call>) -> Bool {
     and lines.sum(other => pallets_against(line, other)) <= call.room
 }
 
+spec fn can_stay(
+  line: Line,
+  lines: [Line],
+  calls: Map<Int, Call>,
+  catalog: Catalog,
+  now: Moment,
+) -> Bool {
+  holds(line, calls, catalog, now) and has_room(line, lines, calls)
+}
+
+spec fn all_can_stay(lines: [Line], calls: Map<Int, Call>, catalog: Catalog, now: Moment) -> Bool {
+  every line in lines { can_stay(line, lines, calls, catalog, now) }
+}
+
 // The lines of one order, or one saved line and those that replace it.
 spec type Group = order(Int) | line(Int)
 
@@ -157,6 +207,25 @@ spec fn units_for(line: Line, group: Group) -> Int {
 
 spec fn units_of(lines: [Line], group: Group) -> Int { lines.sum(line => units_for(line, group)) }
 
+// The last day on which a booking's goods are of use to an order.
+spec fn useful_until(booking: Booking, order: Order) -> Int {
+  min(booking.goods.expires_on.day_number(), order.runs_out_on.day_number())
+}
+
+spec fn booked_for(line: Line, group: Group, day: Int?) -> Int {
+  booking = line.booking else return 0
+  if day is some(needed) and useful_until(booking, line.order) < needed {
+    0
+  } else {
+    units_for(line, group)
+  }
+}
+
+// The group's units that have a call. If there's a `day`, their goods are of use until then.
+spec fn booked_of(lines: [Line], group: Group, day: Int?) -> Int {
+  lines.sum(line => booked_for(line, group, day))
+}
+
 spec fn has_distinct_ids(lines: [Line]) -> Bool {
   every i in 0..lines.size {
     every j in 0..i { lines[i].id is none or lines[i].id != lines[j].id }
@@ -172,6 +241,58 @@ spec fn has_none_that_is_replaced(lines: [Line]) -> Bool {
 
 spec fn could_take(call_id: Int, call: Call, line: Line, catalog: Catalog, now: Moment) -> Bool {
   line.missed_call_id != call_id and can_supply(catalog, line.ashore, call, line.order, now)
+}
+
+// The call could take the line. If it has a booking, its goods there would be of use for as long.
+spec fn could_go(line: Line, call_id: Int, call: Call, catalog: Catalog, now: Moment) -> Bool {
+  booking = line.booking else return could_take(call_id, call, line, catalog, now)
+  line.missed_call_id != call_id
+    and can_supply_until(
+      useful_until(booking, line.order),
+      catalog,
+      line.ashore,
+      call,
+      line.order,
+      now,
+    )
+}
+
+// The call has free room, or would have after a chain of at most this many moves.
+spec fn could_have_room(
+  call_id: Int,
+  moves: Int,
+  lines: [Line],
+  calls: Map<Int, Call>,
+  catalog: Catalog,
+  now: Moment,
+) -> Bool {
+  decreases moves
+
+  if calls.get(call_id) is some(call) and pallets_on(lines, call_id) < call.room { return true }
+  moves > 0 and any line in lines {
+    line.booking?.call_id == call_id and may_be_moved(line) and any next_id, next in calls {
+      could_go(line, next_id, next, catalog, now)
+        and could_have_room(next_id, moves - 1, lines, calls, catalog, now)
+    }
+  }
+}
+
+// Rule 13 of NOTES.md.
+spec fn has_no_shortage_to_ease(
+  lines: [Line],
+  calls: Map<Int, Call>,
+  catalog: Catalog,
+  now: Moment,
+) -> Bool {
+  every line in lines {
+    line.booking is not none or every call_id, call in calls {
+      if could_take(call_id, call, line, catalog, now) {
+        every moves: Int {
+          not could_have_room(call_id, moves, lines, calls, catalog, now)
+        }
+      }
+    }
+  }
 }
 
 // The line is a proposal, and its own stranded goods offer a better way at this call. The call has
@@ -197,15 +318,6 @@ type Plan { calls: Map<Int, Call>, free: Map<Int, Pallets>, lines: List<Line> }
   claim every call_id, call in @calls {
     @free.get(call_id) is some(free) and pallets_on(@lines, call_id) + free == call.room
   }
-
-// Every call that could take some of a shortage is full.
-spec fn Plan.has_no_needless_shortage(self, catalog: Catalog, now: Moment) -> Bool {
-  every line in @lines {
-    line.booking is not none or every call_id, call in @calls {
-      if could_take(call_id, call, line, catalog, now) { @free.get(call_id) == 0 }
-    }
-  }
-}
 
 // Every call that could supply the line in a better way than this booking is full.
 spec fn Plan.has_no_better_way(
@@ -381,10 +493,6 @@ fn Plan.call(self, call_id: Int) -> Call {
 // partly full goes on the last call that the line uses, unless `last_call_id` names another.
 fn Plan.cover(edit self, line: Line, catalog: Catalog, now: Moment, last_call_id: Int? = none) {
   proved require line.booking is none
-  claim if (old self).has_no_needless_shortage(catalog, now) {
-    @has_no_needless_shortage(catalog, now)
-  }
-
   claim @lines.size >= (old @lines).size and @lines[..(old @lines).size] == old @lines
   claim every call_id, _ in @calls { @free[call_id] <= (old @free)[call_id] }
   claim every each in old @lines { @lines.has(each) }
@@ -406,15 +514,15 @@ fn Plan.cover(edit self, line: Line, catalog: Catalog, now: Moment, last_call_id
     units_of(@lines, group) == units_of(old @lines, group) + units_for(line, group)
   }
 
+  claim every group: Group {
+    booked_of(@lines, group, none) >= booked_of(old @lines, group, none)
+  }
+
   cause: Cause = if line.id is none { line.cause } else { :shortage_eased }
   unfilled = line.pallets() * line.order.units_per_pallet - line.quantity
   var left: Int = line.quantity
   options = @options(line, catalog, now)
   for at, option in options {
-    invariant if (old self).has_no_needless_shortage(catalog, now) {
-      @has_no_needless_shortage(catalog, now)
-    }
-
     invariant every call_id: Int {
       if (old @free).get(call_id) == 0 { @free.get(call_id) == 0 }
     }
@@ -465,7 +573,7 @@ fn Plan.keep(edit self, line: Line, catalog: Catalog, now: Moment) -> Line? {
     if holds(line, @calls, catalog, now)
         and pallets_on(old @lines, booking.call_id) + pallets_for(line, booking.call_id)
           <= call.room {
-      @lines.has(line)
+      @lines.has(line) and result is none
     }
   }
 
@@ -577,10 +685,18 @@ pub fn replan(lines: [Line], calls: Map<Int, Call>, catalog: Catalog, now: Momen
   }
 
   // A booking that still holds is left alone, unless those that go before it need its room, or it's
-  // a proposal that gives way.
+  // a proposal that gives way, or one that may be moved while some line needs a call.
   claim every line in lines {
-    if holds(line, calls, catalog, now) and has_room(line, lines, calls) {
+    if can_stay(line, lines, calls, catalog, now)
+        and (not may_be_moved(line) or all_can_stay(lines, calls, catalog, now)) {
       is_kept_or_recovered(line, result)
+    }
+  }
+
+  // Even then, none of it becomes short.
+  claim every line in lines {
+    if can_stay(line, lines, calls, catalog, now) {
+      every group: Group { booked_of(result, group, none) >= units_for(line, group) }
     }
   }
 
@@ -590,6 +706,9 @@ pub fn replan(lines: [Line], calls: Map<Int, Call>, catalog: Catalog, now: Momen
       if could_take(call_id, call, line, catalog, now) { pallets_on(result, call_id) == call.room }
     }
   }
+
+  // Nor could any chain of moves make room on one of those calls.
+  claim has_no_shortage_to_ease(result, calls, catalog, now)
 
   // No buyer is told to buy or forward goods while the line's own could be loaded in a better way.
   claim every line in result {
@@ -616,8 +735,10 @@ pub fn replan(lines: [Line], calls: Map<Int, Call>, catalog: Catalog, now: Momen
     }
 
     invariant every each in ranked[..at] {
-      if holds(each, calls, catalog, now) and has_room(each, lines, calls) { plan.lines.has(each) }
+      if can_stay(each, lines, calls, catalog, now) { plan.lines.has(each) }
     }
+
+    invariant if all_can_stay(lines, calls, catalog, now) { waiting.is_empty() }
 
     invariant every each in plan.lines {
       any earlier in lines { comes_from(each, earlier, calls, catalog, now) }
@@ -637,22 +758,7 @@ pub fn replan(lines: [Line], calls: Map<Int, Call>, catalog: Catalog, now: Momen
   }
 
   waiting.sort_by(line => line.urgency())
-  for at, line in waiting {
-    invariant every each in lines {
-      if holds(each, calls, catalog, now) and has_room(each, lines, calls) { plan.lines.has(each) }
-    }
-
-    invariant every each in plan.lines {
-      any earlier in lines { comes_from(each, earlier, calls, catalog, now) }
-    }
-
-    invariant every group: Group {
-      units_of(plan.lines, group) + units_of(waiting[at..], group) == units_of(lines, group)
-    }
-
-    plan.take_turn(line, edit search, catalog, now)
-  }
-
+  plan.take_turns(waiting, edit search, catalog, now)
   plan.recover(edit search, catalog, now)
   proof kept_lines_are_not_replaced(lines, plan.lines)
   take plan.lines

@@ -296,6 +296,14 @@ test "no chain gives a proposal goods that expire sooner, up to its run-out date
   expect chain_for([proposed_at(1, 100, 30, id: 1)], catalog) is none
 }
 
+test "goods that keep for no time can't move to a call that ends at midnight" {
+  var calls = itinerary(), catalog = sold_in([1, 2])
+  calls[2].departs_at = at(6, 0)
+  catalog.offers[(1, 2)][0].shelf_life_days = 0
+  lines = [proposed(100, 6), ordered(10, 4, id: 2)]
+  expect summary(replan(lines, calls, catalog, at(1, 9))) == "buy 100 at 1, 10 short"
+}
+
 fn Plan.free_up(edit self, wanted: Int) -> Int {
   @follow(@first_chain() else panic("room can be made"), wanted)
 }

@@ -10,12 +10,16 @@ spec fn recovers(line: Line, earlier: Line) -> Bool {
     and is_bought(line)
     and is_ahead(way, proposal, line.order)
     and takes_over(line, earlier)
-    and line.quantity == earlier.quantity
+    and line.quantity >= earlier.quantity
     and line.cause == if earlier.id is none { earlier.cause } else { Cause.goods_recovered }
 }
 
 spec fn is_kept_or_recovered(line: Line, lines: [Line]) -> Bool {
-  lines.has(line) or any new in lines { recovers(new, line) }
+  any new in lines { includes(new, line) or recovers(new, line) }
+}
+
+spec fn has_shortage(lines: [Line]) -> Bool {
+  any line in lines { line.booking is none }
 }
 
 // The call has room that this proposal should give way to.
@@ -136,6 +140,8 @@ fn Plan.give_way(edit self, at: Int, catalog: Catalog, now: Moment) {
     (old @lines)[at].booking?.call_id == call_id or @free[call_id] <= (old @free)[call_id]
   }
 
+  claim every group: Group { units_of(@lines, group) == units_of(old @lines, group) }
+
   line = @lines[at]
   best = @best_recovery(line, catalog, now) else panic("the line can use one of the calls")
 
@@ -147,6 +153,19 @@ fn Plan.give_way(edit self, at: Int, catalog: Catalog, now: Moment) {
   @add(line.successor(line.quantity, cause, best))
 }
 
+// Each line has passed over nothing, or as much as it had before.
+spec fn is_carried_over(
+  lines: [Line],
+  passed: [Size],
+  before: [Line],
+  passed_before: [Size],
+) -> Bool {
+  passed.size == lines.size and passed_before.size == before.size and every at, line in lines {
+    passed[at] == 0
+      or any i, earlier in before { earlier == line and passed_before[i] == passed[at] }
+  }
+}
+
 // Gives a shortage another turn. That may move any line, so `passed` is put in their new order.
 fn Plan.ease(
   edit self,
@@ -156,8 +175,30 @@ fn Plan.ease(
   catalog: Catalog,
   now: Moment,
 ) {
+  proved require 0 <= at < @lines.size and @lines[at].booking is none and passed.size == @lines.size
+  proved require search.is_right(@calls, catalog, now)
+  claim search.is_right(@calls, catalog, now)
+  proved require every each in @lines { holds(each, @calls, catalog, now) }
+  claim identical(@calls, old @calls)
+  claim every each in @lines { holds(each, @calls, catalog, now) }
+  claim all_descend_from(@lines, old @lines, @calls, catalog, now)
+  claim every each in old @lines {
+    each.booking is none or may_be_moved(each) or has_all_of(each, @lines)
+  }
+
+  claim every group: Group { units_of(@lines, group) == units_of(old @lines, group) }
+  claim every group: Group {
+    booked_of(@lines, group, none) >= booked_of(old @lines, group, none)
+  }
+
+  claim is_carried_over(@lines, passed, old @lines, old passed)
+
   var passed_by = Map<Line, Size>()
   for index, line in @lines {
+    invariant every each, count in passed_by {
+      any i, earlier in @lines { earlier == each and passed[i] == count }
+    }
+
     if passed[index] > 0 { passed_by[line] = passed[index] }
   }
 
@@ -167,22 +208,37 @@ fn Plan.ease(
   passed = @lines.map(line => if line.ashore is none { 0 } else { passed_by.get(line) else 0 })
 }
 
+fn Plan.calls_with_more_room(self, free_before: Map<Int, Pallets>) -> List<Int> {
+  claim every call_id in result { @calls.has(call_id) }
+  claim every call_id, _ in @calls {
+    result.has(call_id) or free_before.get(call_id) is some(before) and @free[call_id] <= before
+  }
+
+  @calls.keys().filter(call_id => @free_pallets(call_id) > free_before[call_id])
+}
+
 // Takes one line at a time, until no shortage can be eased and no proposal should give way.
 fn Plan.recover(edit self, edit search: Search, catalog: Catalog, now: Moment) {
   proved require every line in @lines { holds(line, @calls, catalog, now) }
+  proved require search.is_right(@calls, catalog, now)
+  claim has_no_shortage_to_ease(@lines, @calls, catalog, now)
   claim identical(@calls, old @calls)
   claim every line in @lines {
     every call_id, _ in @calls { not @owes_room(line, call_id, catalog, now) }
   }
 
   claim every line in @lines { holds(line, @calls, catalog, now) }
-  claim every line in @lines {
-    any earlier in old @lines {
-      line == earlier or not is_placed(earlier) and comes_from(line, earlier, @calls, catalog, now)
-    }
+  claim all_descend_from(@lines, old @lines, @calls, catalog, now)
+  claim every line in old @lines {
+    line.booking is none
+      or (may_be_moved(line) and has_shortage(old @lines))
+      or is_kept_or_recovered(line, @lines)
   }
 
-  claim every line in old @lines { line.booking is none or is_kept_or_recovered(line, @lines) }
+  claim every group: Group {
+    booked_of(@lines, group, none) >= booked_of(old @lines, group, none)
+  }
+
   claim every group: Group { units_of(@lines, group) == units_of(old @lines, group) }
 
   // A call is listed again whenever it gains room. Only that can make it useful to a proposal that
@@ -193,15 +249,18 @@ fn Plan.recover(edit self, edit search: Search, catalog: Catalog, now: Moment) {
     invariant every call_id: Int { openings.has(call_id) == @calls.has(call_id) }
     invariant @has_missed_nothing(openings, passed, catalog, now)
     invariant every line in @lines { holds(line, @calls, catalog, now) }
-    invariant every line in @lines {
-      any earlier in old @lines {
-        line == earlier
-          or not is_placed(earlier) and comes_from(line, earlier, @calls, catalog, now)
-      }
+    invariant identical(@calls, old @calls) and search.is_right(@calls, catalog, now)
+    invariant all_descend_from(@lines, old @lines, @calls, catalog, now)
+    invariant if has_shortage(@lines) { has_shortage(old @lines) }
+    invariant every line in old @lines {
+      line.booking is none
+        or (may_be_moved(line) and has_shortage(old @lines))
+        or is_kept_or_recovered(line, @lines)
     }
 
-    invariant every line in old @lines {
-      line.booking is none or is_kept_or_recovered(line, @lines)
+    invariant every group: Group { units_of(@lines, group) == units_of(old @lines, group) }
+    invariant every group: Group {
+      booked_of(@lines, group, none) >= booked_of(old @lines, group, none)
     }
 
     free_before = copy @free
@@ -216,8 +275,6 @@ fn Plan.recover(edit self, edit search: Search, catalog: Catalog, now: Moment) {
       passed.push(0)
     }
 
-    for call_id, _ in @calls {
-      if @free_pallets(call_id) > free_before[call_id] { openings.push(call_id) }
-    }
+    openings.append(@calls_with_more_room(free_before))
   }
 }

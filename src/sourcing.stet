@@ -307,7 +307,12 @@ fn expiry_day(offer: Offer, call: Call, order: Order, now: Moment) -> Int? {
   soonest = max(now + 1h * offer.lead_hours, call.arrives_at)
   if call.is_skipped or soonest >= call.departs_at { return none }
   delivered_on = max(day_number(soonest), day_number(call.departs_at) - offer.shelf_life_days)
-  if delivered_on > order.runs_out_on.day_number() { return none }
+
+  // A ship that leaves at midnight takes no delivery on the day that's beginning.
+  if delivered_on > min(day_number(call.departs_at - 1us), order.runs_out_on.day_number()) {
+    return none
+  }
+
   delivered_on + offer.shelf_life_days
 }
 
