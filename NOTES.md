@@ -1,7 +1,7 @@
 # Notes
 
 ## Open questions
-None.
+- **May a proposal that making room has split then give way to stranded goods that expire sooner?** That takes goods that all expire before the run-out date, and room for the part where there was none for the whole. For now it does, as any proposal would, and rule 11 is taken to be about the moves alone. Such a line has the cause `goods_recovered`, so a `made_room` line is never worse off.
 
 ## Rules that must always hold
 1. Goods are never planned for a port that they can't reach before the ship leaves, or for a call that's skipped.
@@ -38,6 +38,7 @@ None.
 - A proposal's `ready_at` is for a buyer who acts when it's made. One who acts later, up to `act_by`, may get a later delivery that's still in time.
 - A placed line stays where it is while it holds, even if a better way appears. So does a proposal, unless it gives way to its own stranded goods or moves to make room. It doesn't move back when the room is free again.
 - Proposals give way one at a time, and the room that each leaves is offered at once, to shortages first. So one shortage may become several lines on the same call. A line that the same change has already found a call for stays there, unless it gives way too or moves to make room.
+- Shortages make room before any proposal gives way. So a proposal that could have given way whole may be split first, and both parts then have the cause `made_room`.
 - A proposal that stops holding is planned again like any line with no call. Its replacement has the cause of that, and not `goods_recovered`, even if it uses the stranded goods.
 - If a call's limit is lowered, goods that aren't bought yet come off first, then those that wait for freight, and then those that are placed. Of each kind, those that run out last come off first.
 - A receipt may be entered at any time after the call's arrival. Until it is, a placed line stays open, and its order can't be canceled.

@@ -620,6 +620,13 @@ proof fn units_of_two_lines(lines: [Line], i: Int, j: Int, group: Group) {
   claim units_of(lines, group) >= units_for(lines[i], group) + units_for(lines[j], group)
 }
 
+proof fn booked_lines_count(lines: [Line]) {
+  claim every line in lines {
+    line.booking is none
+      or every group: Group { booked_of(lines, group, none) >= units_for(line, group) }
+  }
+}
+
 // A line that's kept still has all of its units, so there are none left for a replacement to have.
 proof fn kept_lines_are_not_replaced(before: [Line], after: [Line]) {
   require every line in after { line.id is none or before.has(line) }
@@ -755,6 +762,15 @@ pub fn replan(lines: [Line], calls: Map<Int, Call>, catalog: Catalog, now: Momen
     prove every each in ranked[..at] { not stays_before(line, each) }
     proof room_is_left(lines, ranked, at, calls)
     if plan.keep(line, catalog, now) is some(rest) { waiting.push(rest) }
+  }
+
+  // Without this step, the search for a proof that none of these becomes short takes a minute.
+  prove every line in lines {
+    if can_stay(line, lines, calls, catalog, now) {
+      every group: Group { booked_of(plan.lines, group, none) >= units_for(line, group) }
+    }
+  } by {
+    booked_lines_count(plan.lines)
   }
 
   waiting.sort_by(line => line.urgency())

@@ -216,6 +216,18 @@ test "a shortage makes room before any proposal gives way, and the part that sta
   expect after.map(line => line.cause) == [:made_room, :shortage_eased, :made_room]
 }
 
+test "a part that gives way to goods that expire sooner isn't said to have made room" {
+  lines = [
+    rebuying(100, 2, stranded_in: 1, runs_out_day: 30),
+    Line { ..ordered(50, 6, id: 2), id: 2 },
+  ]
+
+  calls = with_first_call(call => call.room = 5)
+  after = replan(lines, calls, without_lanes([2, 3]), at(1, 9))
+  expect summary(after) == "buy 50 at 3, buy 50 at 2, load 50 at 1"
+  expect after.map(each => each.cause) == [:made_room, :shortage_eased, :goods_recovered]
+}
+
 test "the room that a proposal leaves may be the end of a chain" {
   lines = [
     Line { ..rebuying(100, 2, stranded_in: 3), is_held: true },

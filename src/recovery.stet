@@ -11,7 +11,8 @@ spec fn recovers(line: Line, earlier: Line) -> Bool {
     and is_ahead(way, proposal, line.order)
     and takes_over(line, earlier)
     and line.quantity >= earlier.quantity
-    and line.cause == if earlier.id is none { earlier.cause } else { Cause.goods_recovered }
+    and (line.cause == if earlier.id is none { earlier.cause } else { Cause.goods_recovered }
+      or (earlier.cause, line.cause) == (:made_room, :goods_recovered))
 }
 
 spec fn is_kept_or_recovered(line: Line, lines: [Line]) -> Bool {
@@ -146,7 +147,9 @@ fn Plan.give_way(edit self, at: Int, catalog: Catalog, now: Moment) {
   best = @best_recovery(line, catalog, now) else panic("the line can use one of the calls")
 
   // A line that isn't saved yet was never proposed to anyone, so it keeps the cause that it has.
-  cause: Cause = if line.id is none { line.cause } else { :goods_recovered }
+  // But `made_room` promises goods that expire no sooner, which stranded goods may.
+  is_worse = line.cause is :made_room and not best.lasts_through(line.need().last_day)
+  cause: Cause = if line.id is none and not is_worse { line.cause } else { :goods_recovered }
   @remove(at)
   prove line.pallets() <= @free[best.call_id]
   prove line.quantity <= @free[best.call_id] * line.order.units_per_pallet

@@ -286,11 +286,7 @@ fn Seen.expect_room_is_made_fairly(self, before: Seen, action: Action) {
       else panic("room is made by replacing a line")
     expect earlier.status == "to_buy" and (not earlier.held or action is :release(_))
     (some(had), some(has)) = (earlier.goods, line.goods) else panic("none of it is short")
-
-    // A part that has its stranded goods may have given way to them afterward.
-    if line.status == "to_buy" {
-      expect @useful_until(line, has.expires_on) >= @useful_until(line, had.expires_on)
-    }
+    expect @useful_until(line, has.expires_on) >= @useful_until(line, had.expires_on)
   }
 
   expect @lines.all(line => line.status == "to_buy" or not line.held)
