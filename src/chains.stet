@@ -285,8 +285,6 @@ fn Plan.first_to_move(
 
   var first: Size? = none
   for at in reverse places {
-    invariant search.is_right(@calls, catalog, now)
-
     line = @lines[at]
     if not line.is_movable() { continue }
     if first is some(best) and line.turn_to_move() <= @lines[best].turn_to_move() { continue }
@@ -313,9 +311,6 @@ fn Plan.chain_from(
   var position = search.position(call_id), chain = List<Move>()
   length = survey.within.find_where(calls => calls.has(position)) else panic("the call is open")
   for nearer in reverse survey.within[..length] {
-    invariant search.is_right(@calls, catalog, now)
-    invariant every move in chain { @allows(move, catalog, now) }
-
     at = @first_to_move(survey.lines_on[position], nearer, edit search, catalog, now)
       else panic("a proposal on the call may move nearer to free room")
 

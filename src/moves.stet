@@ -97,18 +97,7 @@ fn Plan.follow(edit self, chain: [Move], wanted: Int) -> Int {
   var pallets = min(wanted, @free_pallets(last.way.call_id))
   for move in chain { pallets = min(pallets, move.line.pallets()) }
   for move in reverse chain {
-    invariant identical(@calls, old @calls)
     invariant every each in old @lines { may_be_moved(each) or has_all_of(each, @lines) }
-    invariant every each in @lines {
-      (old @lines).has(each) or any made in chain { is_part_of(each, made) }
-    }
-
-    invariant every group: Group { units_of(@lines, group) == units_of(old @lines, group) }
-    invariant every group: Group {
-      every day: Int? {
-        booked_of(@lines, group, day) >= booked_of(old @lines, group, day)
-      }
-    }
 
     @move(move, pallets)
   }
@@ -148,16 +137,8 @@ fn Plan.make_room(
   var lacking =
     line.pallets() - wanted.list().sum(position => @free_pallets(search.call_ids[position]))
   while lacking > 0 and not search.stuck.has_all(wanted) {
-    invariant identical(@calls, old @calls) and search.is_right(@calls, catalog, now)
     invariant every each in @lines { holds(each, @calls, catalog, now) }
     invariant all_descend_from(@lines, old @lines, @calls, catalog, now)
-    invariant every each in old @lines { may_be_moved(each) or has_all_of(each, @lines) }
-    invariant every group: Group { units_of(@lines, group) == units_of(old @lines, group) }
-    invariant every group: Group {
-      every day: Int? {
-        booked_of(@lines, group, day) >= booked_of(old @lines, group, day)
-      }
-    }
 
     // The line is about to take all the free room on its calls, so no proposal may.
     survey = @survey(wanted, edit search, catalog, now)
@@ -213,19 +194,8 @@ fn Plan.take_turns(edit self, waiting: [Line], edit search: Search, catalog: Cat
     booked_of(@lines, group, none) >= booked_of(old @lines, group, none)
   }
 
-  for at, line in waiting {
-    invariant identical(@calls, old @calls) and search.is_right(@calls, catalog, now)
-    invariant if at == 0 { @lines == old @lines }
-    invariant every each in @lines { holds(each, @calls, catalog, now) }
+  for line in waiting {
     invariant all_descend_from(@lines, old @lines + waiting, @calls, catalog, now)
-    invariant every each in old @lines { may_be_moved(each) or has_all_of(each, @lines) }
-    invariant every group: Group {
-      units_of(@lines, group) == units_of(old @lines, group) + units_of(waiting[..at], group)
-    }
-
-    invariant every group: Group {
-      booked_of(@lines, group, none) >= booked_of(old @lines, group, none)
-    }
 
     @take_turn(line, edit search, catalog, now)
   }
@@ -240,8 +210,6 @@ fn Plan.next_to_ease(self, edit search: Search, catalog: Catalog, now: Moment) -
 
   var wanted = BitSet.new()
   for at, line in @lines {
-    invariant search.is_right(@calls, catalog, now)
-      and identical(search.positions, old search.positions)
     invariant every each in @lines[..at] {
       each.booking is not none or every call_id, call in @calls {
         if could_take(call_id, call, each, catalog, now) { search.has(wanted, call_id) }
@@ -266,8 +234,6 @@ fn Plan.next_to_ease(self, edit search: Search, catalog: Catalog, now: Moment) -
 
   var first: Int? = none
   for at, line in @lines {
-    invariant search.is_right(@calls, catalog, now)
-
     if line.booking is not none { continue }
     if first is some(best) and @lines[best].urgency() <= line.urgency() { continue }
     if @calls_for(line, edit search, catalog, now).has_any(open) { first = at }

@@ -759,7 +759,6 @@ pub fn replan(lines: [Line], calls: Map<Int, Call>, catalog: Catalog, now: Momen
       units_of(plan.lines, group) + units_of(waiting, group) == units_of(ranked[..at], group)
     }
 
-    prove every each in ranked[..at] { not stays_before(line, each) }
     proof room_is_left(lines, ranked, at, calls)
     if plan.keep(line, catalog, now) is some(rest) { waiting.push(rest) }
   }

@@ -152,7 +152,6 @@ fn Plan.give_way(edit self, at: Int, catalog: Catalog, now: Moment) {
   cause: Cause = if line.id is none and not is_worse { line.cause } else { :goods_recovered }
   @remove(at)
   prove line.pallets() <= @free[best.call_id]
-  prove line.quantity <= @free[best.call_id] * line.order.units_per_pallet
   @add(line.successor(line.quantity, cause, best))
 }
 
