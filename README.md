@@ -31,6 +31,8 @@ The skip replaces line 1 with line 2, which is `to_forward` to Genoa.
 
 **The catalog's ceiling.** Nothing limits the catalog's size, but a replan has memory for about a million offers. That counts the offers for one ship's open items, in the ports that it reaches by their run-out dates. Past that, every change to that ship gets a 500.
 
+**The cost of making room.** While a shortage stands, each replan tries the movable proposals on full calls against every call's offers. At a ship's limits, with five offers in each port, that takes up to 0.2 s. Moving all 5,000 lines takes about 5 s, or 11 s if each is part of a chain through all 500 calls. A request is stopped at 20 s.
+
 ## How it plans
 An order is carried out by *lines*. Each is some of its units, on one call or flagged as short.
 
@@ -38,7 +40,7 @@ An order is carried out by *lines*. Each is some of its units, on one call or fl
 |-|-|
 | `to_buy`, `to_forward` | The service proposes a call. A buyer has until `act_by` to place the purchase or book the freight |
 | `placed` | The goods will be at the call's port, and the crew owes a receipt |
-| `shortage` | No call can load it by the run-out date. It's tried again whenever the ship's plan or the catalog changes |
+| `shortage` | No call can load it by the run-out date, even if proposals are moved. It's tried again whenever the ship's plan or the catalog changes |
 | `loaded`, `replaced`, `canceled` | Closed. A replaced line is named in the `replaces` of its successors, whose `cause` says why |
 
 A line's `goods` are as they'll be at its call, and `ashore` is any that were bought for it and are stranded in a port. Of the ways to supply a line, the service prefers:
@@ -47,6 +49,10 @@ A line's `goods` are as they'll be at its call, and `ashore` is any that were bo
 3. Goods that last longer, up to the run-out date, and then the earliest call.
 
 A proposal gives way as soon as its own stranded goods offer a way that's ahead of it by points 1 and 2, on a call that has room for the whole line. Its replacement has the cause `goods_recovered`. Free room goes first to lines that have no call, and then to proposals that give way. Of each kind, the order that runs out first gets the first pick.
+
+If free room would leave a line short, the service makes room by moving `to_buy` proposals to other calls, in a chain if those are full too. It moves only the pallets that are needed, and only to goods that last as long, up to their run-out date. Both parts of a proposal replace it, with the cause `made_room`, unless the same change opened it. NOTES.md says who moves first.
+
+A buyer can hold a `to_buy` line, so that it isn't moved to make room. Every line shows `held`. Holding or releasing any other open line gets 409 `not_to_buy`.
 
 A placed line may be aboard once its call's arrival has passed. A change to the itinerary that would replace it gets 409 `receipt_due`. Enter the receipt first, or if the ship never loaded it, send the change as a revision with `"not_aboard": true`.
 
@@ -91,35 +97,39 @@ The rules' numbers are those of NOTES.md.
 - Those goods are in time for the run-out date, unless they're placed and the ship is already in.
 - A new proposal allows for a real offer's lead time and shelf life, or for a real lane's transit time. Forwarded goods keep their expiry date.
 - Every proposal, new or left standing, can be met in time on the catalog's terms by a buyer who acts before its `act_by`, which hasn't passed.
-- A line that it adds is for the same order as the one that it replaces, and names it. It's `placed` only with goods that were bought for that line. Otherwise it keeps any such goods as `ashore`.
+- A line that it adds is for the same order as the one that it replaces, and names it. It isn't held. It's `placed` only with goods that were bought for that line. Otherwise it keeps any such goods as `ashore`.
 - It never returns both a line and its replacement, if it was given no such pair and no id twice (rule 3).
 - The pallets that it plans never exceed a call's room (rule 4).
 - Each order has as many units in its lines afterward as before, and a line's replacements have as many as it had (rule 5).
-- It leaves a shortage only if every call that could be supplied in time is full, apart from the last one that delivered those goods short (rule 6). A call counts as full even if its other lines could have gone elsewhere. Time passing never opens a new way to supply a call.
+- It leaves a shortage only if every call that could be supplied in time is full, apart from the last one that delivered those goods short (rule 6). Time passing never opens a new way to supply a call.
+- Nor could a chain of moves, of any length, make room on one of those calls (rule 13).
+- Making room leaves each order with at least as many units booked, and as many that last until any day up to its run-out date (rule 11). It takes nothing from a line that's placed, waits for freight or is held (rule 12). Those are claims of `make_room` in src/moves.stet, so a proposal may still give way afterward.
 - When it finds a call for a line that has none, any call with a better way by points 1 and 2 above is full at that moment, or is the one that delivered short. An offer's goods count as lasting if they would from their first possible delivery during the call.
 - It leaves no proposal whose own stranded goods have a better way, by those points, on a call with room for the whole line. Again, the call that delivered them short doesn't count.
-- It leaves a line alone while its booking holds and its call has room, unless it's a proposal and is replaced whole by such a better way, with the cause `goods_recovered`. If room is short, placed lines get it first, then those to forward, and then those to buy. Of each kind, the sooner run-out date goes first.
+- It leaves a line alone while its booking holds and its call has room, unless it's a proposal and is replaced whole by such a better way, with the cause `goods_recovered`. The other exception is a `to_buy` line that isn't held, while some line is short or may lose its call, and none of that becomes short. If room is short, placed lines get it first, then those to forward, and then those to buy. Of each kind, the sooner run-out date goes first.
 
 It's also proved that the rest of a short delivery is worked out as exactly the missing units, and that each route that changes a ship's calls, orders or lines ends by replanning that ship, if it succeeds.
 
 **Where the proofs stop:**
-- They take the planner's input as given. The SQL that loads a ship's lines, calls and catalog, works out a call's room, and saves the answer isn't proved.
-- A change to the catalog, or a proposal's lapse, is left to a background review. That it comes, in about a second, is only tested.
+- They take the planner's input as given. The SQL that loads a ship's lines, calls and catalog, works out a call's room, and saves the answer isn't proved. Nor is the step that keeps a proposal that was moved away and back.
+- A change to the catalog, a proposal's lapse, or a later delivery that lets one move, is left to a background review. That it comes, in about a second, is only tested.
 - A buyer's own `ready_at` and `expires_on` are believed. The refusals of a buyer's terms are only tested.
-- They're about a replan that ends. That a chain of proposals giving way does end is only tested.
-- So are point 3 of the choice among ways, who gets free room first, and that `act_by` is as late as it can be.
+- They're about a replan that ends. That making room and giving way do end is only tested.
+- So are point 3 of the choice among ways, who gets room first, and that `act_by` is as late as it can be.
+- So are which proposals move and where to, and that no more moves than is needed.
 
 **Checked by the database at every commit,** which is at run time:
 - An open line's goods reach its call and outlast it, and a call is within its limit.
 - A replacement names a line of its own order, which is closed for good. A replaced line's successors add up to what it didn't deliver, and an order's lines add up to the order.
 - A new line has its item's pallet size. A new proposal has an offer or a lane, its `act_by` leaves that lead or transit time before departure, and its expiry date is no later than the offer or the stranded goods allow.
 - A new line's placed or stranded goods have the port and the expiry date of those that were bought for the line that it replaces, and are ready no sooner. A line with the cause `written_off` starts with none (rule 10).
+- A `made_room` line isn't short, and replaces a proposal that wasn't held. If it's `to_buy`, its goods last as long, up to the run-out date.
 
-The database doesn't check rules 6 to 9, the run-out date, or anything that depends on the present time.
+The database doesn't check rules 6 to 9 or 13, that goods come by the run-out date, or anything that depends on the present time.
 
 **Only tested:**
-- Rules 1 to 6 and 8 to 10 for the whole service. src/voyages.tests generates runs of events on two ships with two pallet sizes, and checks the rules after each event, on what a buyer sees. It also expects each proposed purchase or freight that it follows to be accepted.
+- Rules 1 to 6 and 8 to 13 for the whole service. src/voyages.tests generates runs of events on two ships with two pallet sizes, and checks the rules after each event, on what a buyer sees. It also expects each proposed purchase or freight that it follows to be accepted.
 - Rule 7. src/access.tests tries every route as another ship's people and in the wrong role. src/secrecy.tests checks that another ship's storekeeper gets the same replies whatever became of a ship's orders and calls. Ids count up across the fleet, so their gaps do show how many calls, orders and lines other ships have added.
-- Who gets free room first. src/turns.tests compares the planner with a slow model, on small generated plans.
+- Who gets room first, and who moves to make it. src/turns.tests compares the planner with a slow model, on small generated plans.
 - Races, retries and crashes.
-- The limits. test/full_ship.py runs the built server with the most calls and lines that a ship may have, and has all of them give way at once. test/big_catalog.py runs it with 1.5 million offers. test/price_list.py checks that a change to the catalog doesn't wait for a review.
+- The limits. test/full_ship.py runs the built server with the most calls and lines that a ship may have, and has all of them give way at once. test/crowded_ship.py makes room on such a ship, and checks that an ordinary change takes under a second while 500 shortages stand. test/big_catalog.py runs it with 1.5 million offers. test/price_list.py checks that a change to the catalog doesn't wait for a review.
