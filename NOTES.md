@@ -1,7 +1,9 @@
 # Notes
 
 ## Open questions
-- **May a proposal that making room has split then give way to stranded goods that expire sooner?** That takes goods that all expire before the run-out date, and room for the part where there was none for the whole. For now it does, as any proposal would, and rule 11 is taken to be about the moves alone. Such a line has the cause `goods_recovered`, so a `made_room` line is never worse off.
+- **Should a higher count call off a replacement that's already placed?** For now it's refused until a buyer has written that line off, since the service tells no supplier or carrier, and the goods would still come.
+- **What should happen when more came aboard than was ordered,** because the missing units were delivered again before they turned up? For now the higher count is refused, by rule 5, so the extra units are on no order.
+- **May a receipt of 0 be raised after its call was skipped?** For now it's refused, since a call that has loaded goods can't be skipped.
 
 ## Rules that must always hold
 1. Goods are never planned for a port that they can't reach before the ship leaves, or for a call that's skipped.
@@ -17,6 +19,9 @@
 11. Making room never leaves another order shorter, or with goods that expire sooner before its run-out date.
 12. Making room never moves a line that's placed, waits for freight or is held.
 13. No shortage stands that such moves could ease.
+14. After a correction, the line, its order's `received` and its call's `loaded_pallets` all go by the new count.
+15. Sending the same correction twice does no more than sending it once.
+16. A correction never replaces a line that's placed.
 
 ## Other rules
 - Run-out and expiry dates last to the end of that day in UTC. So in Sydney, goods that expire on the 3rd can be loaded on the morning of the 4th.
@@ -39,9 +44,14 @@
 - A placed line stays where it is while it holds, even if a better way appears. So does a proposal, unless it gives way to its own stranded goods or moves to make room. It doesn't move back when the room is free again.
 - Proposals give way one at a time, and the room that each leaves is offered at once, to shortages first. So one shortage may become several lines on the same call. A line that the same change has already found a call for stays there, unless it gives way too or moves to make room.
 - Shortages make room before any proposal gives way. So a proposal that could have given way whole may be split first, and both parts then have the cause `made_room`.
+- A part of a split proposal may give way to its stranded goods as any proposal does, even if they expire sooner. Rule 11 is about the moves alone. Such a line has the cause `goods_recovered`, so a `made_room` line is never worse off.
 - A proposal that stops holding is planned again like any line with no call. Its replacement has the cause of that, and not `goods_recovered`, even if it uses the stranded goods.
 - If a call's limit is lowered, goods that aren't bought yet come off first, then those that wait for freight, and then those that are placed. Of each kind, those that run out last come off first.
 - A receipt may be entered at any time after the call's arrival. Until it is, a placed line stays open, and its order can't be canceled.
+- A higher count takes its extra units back from the lines that replaced the corrected one, however many steps away. Only if those have none left to deliver does it take from the order's other lines.
+- Of either set, shortages go first, then proposals, then held ones, and then canceled lines. Of each kind, the newest goes first. What's left of a proposal keeps its call and terms, but not its hold.
+- A higher count needs room on its call beside what's loaded or placed there. Proposals come off the call for it, as they do for a lower limit.
+- A correction's `remainder` has to be `ashore` or `lost` if it's sent, even where it isn't used.
 - Once the ship is in, a placed line ignores its run-out date. It's still replanned if a buyer reports a delay that would miss the ship.
 - The service doesn't propose the rest of a short delivery for the same call, even if the ship stays for days, the call is put off or the goods are written off. A buyer may place it there.
 - A ship's calls can't overlap. A skipped call stays skipped, and a call's port never changes, so add a new call instead.
