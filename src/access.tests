@@ -25,6 +25,7 @@ test "another ship's people can't see or change this one's supplies" {
       ("PATCH", "/orders/1", `{"runs_out_on":"2027-03-02"}`),
       ("POST", "/orders/1/cancel", ""),
       ("POST", "/lines/1/receipt", `{"quantity":30}`),
+      ("PATCH", "/lines/1/receipt", `{"quantity":30}`),
       ("PATCH", "/calls/1", `{"pallet_limit":0}`),
       ("POST", "/calls/1/skip", ""),
       ("POST", "/ships/1/itinerary", `{"skip":[1]}`),

@@ -304,5 +304,24 @@ pub Migrations is db.Schema {
         where id in (select ship_id from line where status = 'shortage')
         """,
     ),
+    // A closed line stays closed, and keeps its terms. Only a receipt's count may change.
+    db_rules.drop("closed_line_is_final"),
+    db_rules.on_update(
+      "closed_line_is_final_but_for_recounts",
+      "line",
+      """
+        new.replaces is not distinct from old.replaces and (old.is_open or (
+          (new.id, new.ship_id, new.order_id, new.item_id, new.units_per_pallet, new.quantity,
+              new.cause, new.call_id, new.supplier_id, new.port_id, new.ready_at, new.expires_on,
+              new.act_by, new.ashore, new.missed_call_id, new.has_hold)
+            is not distinct from
+            (old.id, old.ship_id, old.order_id, old.item_id, old.units_per_pallet, old.quantity,
+              old.cause, old.call_id, old.supplier_id, old.port_id, old.ready_at, old.expires_on,
+              old.act_by, old.ashore, old.missed_call_id, old.has_hold)
+            and new.status in ('loaded', 'replaced')
+            and (old.received > 0 or exists (
+              select 1 from line rest where rest.replaces = old.id and rest.cause = 'short_delivery'))))
+        """,
+    ),
   ]
 }

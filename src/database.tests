@@ -3,6 +3,7 @@ import keys { KeyChecks }
 import sql
 import server/scenarios
 import server/test_db
+import ./march
 import ./scenes { with_voyage }
 
 with scenarios, Keys, KeyChecks = scenes.test_keys()
@@ -68,6 +69,28 @@ test "the database never has a line and its replacement both open" {
         update line set status = 'to_buy', received = 0, quantity = 30 where id = 1
         """,
     )
+  })
+}
+
+// Changes an order's first line, which has its number, and deletes the others so that it adds up.
+fn complaint_at_undoing(id: Int, status: Str, received: Int) -> Text {
+  complaint([
+    "delete from line where order_id = {id} and replaces is not null",
+    "update line set status = {status}, received = {received} where id = {id}",
+  ])
+}
+
+test "the database lets nothing about a closed line change but a receipt's count" {
+  with_voyage(ship => {
+    _ = (ship.order(30), ship.order(30), ship.buy(1), ship.buy(2))
+    _ = ship.buyer.post("/lines/2/write-off", "")
+    scenes.skip_to(march.at(3, 9))
+    _ = ship.receive(1, 20, "lost")
+    rule = "closed_line_is_final"
+    expect breaks(rule, "update line set expires_on = expires_on + 1 where id = 1")
+    expect complaint_at_undoing(1, "canceled", 20).contains(rule)
+    expect complaint_at_undoing(1, "placed", 0).contains(rule)
+    expect complaint_at_undoing(2, "loaded", 30).contains(rule)
   })
 }
 

@@ -10,16 +10,22 @@ import ./planner { Line }
 import ./planning
 import ./sourcing { Booking }
 
-// An open line that the caller may change, as it's stored and as the planner sees it.
+// A line that the caller may change, as it's stored and as the planner sees it.
 pub data Opened { ship: ShipScope, saved: SavedLine, line: Line }
 
+// Refuses a line that's closed.
 pub fn open(edit tx: Tx, user: User, id: Int, duty: Duty) -> Opened {
-  saved = error.found(tx.find<SavedLine>(user.lines(), id))
-  ship = user.working_on(edit tx, saved.details.ship_id, duty)
-  if not saved.is_open {
-    fail error.conflict("That line is {saved.details.terms.status}.", code: "line_closed")
+  opened = open_any(edit tx, user, id, duty)
+  if not opened.saved.is_open {
+    fail error.conflict("That line is {opened.saved.details.terms.status}.", code: "line_closed")
   }
 
+  opened
+}
+
+pub fn open_any(edit tx: Tx, user: User, id: Int, duty: Duty) -> Opened {
+  saved = error.found(tx.find<SavedLine>(user.lines(), id))
+  ship = user.working_on(edit tx, saved.details.ship_id, duty)
   runs_out_on = row.required(
     tx.one<Date>("select runs_out_on from {ship.orders()} where id = {saved.details.order_id}")
   )

@@ -6,7 +6,7 @@ import ./loading { Cause, Goods, Quantity }
 import ./planner { Line }
 import ./sourcing { Booking, Order, Step }
 
-// The first four are open. A line that's closed never changes again.
+// The first four are open. A line that's closed stays so, and only a correction changes it.
 pub type Status = to_buy | to_forward | placed | shortage | loaded | replaced | canceled
 pub Status is Json
 pub Status is Row
@@ -41,7 +41,7 @@ pub fn Terms.of(booking: Booking?) -> Terms {
   }
 }
 
-fn Terms.goods(self) -> Goods? {
+pub fn Terms.goods(self) -> Goods? {
   Goods {
     supplier_id: try @supplier_id,
     port_id: try @port_id,

@@ -26,8 +26,8 @@ import ./ships
 const longest_replan = 20s
 
 // The database can't tell that a shortage is out of date, so rule 6 rests on every change to a
-// ship's supplies replanning it. Each of these claims `planning.ended_with_replan`, and so must a
-// new one.
+// ship's supplies replanning it. Each of these claims `planning.ended_with_replan`, unless it
+// wrote nothing, and so must a new one.
 claim never uses access.User.working_on except [
   itinerary.add_call,
   itinerary.change_call,
@@ -42,6 +42,7 @@ claim never uses access.User.working_on except [
   purchasing.write_off,
   purchasing.set_hold,
   receipts.receive,
+  receipts.correct,
 ]
 
 fn add_routes(edit router: http.Router<Text>) {

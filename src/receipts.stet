@@ -1,19 +1,22 @@
-// The crew records what came aboard.
+// The crew records what came aboard, and corrects the count if it was wrong.
 import error
 import json { Json }
-import server/db { Tx }
+import server/db { Db, Tx }
 import server/http
+import server/row
 import server/verbs { Verbs }
 import ./access { User }
 import ./itinerary
-import ./line_changes { Changed }
+import ./line_changes { Changed, Opened }
 import ./lines { Status }
 import ./loading { Quantity }
 import ./planner { Line }
 import ./planning
+import ./sourcing { Booking }
 
 pub fn add_routes(edit router: http.Router<Text>) {
   router.change("POST /lines/:id/receipt", receive)
+  router.change("PATCH /lines/:id/receipt", correct)
 }
 
 // What became of the goods that didn't come aboard. Those that are `ashore` are fit to forward, and
@@ -45,6 +48,25 @@ fn still_needed(line: Line, received: Size, remainder: Remainder) -> Line? {
 
 data Receipt is Json { quantity: Size, remainder: Remainder? = none }
 
+fn Receipt.check_count(self, line: Line) {
+  error.check(@quantity <= line.quantity, "The line is for only {line.quantity} units.")
+}
+
+// The units of a placed line that didn't come aboard, if there are any.
+fn Receipt.missing_from(self, expected: Line) -> Line? {
+  if @quantity == expected.quantity { return none }
+  remainder = error.check_field("remainder", @remainder, "is needed for a short delivery")
+  still_needed(expected, @quantity, remainder)
+}
+
+fn save_count(edit tx: Tx, opened: Opened, received: Size) {
+  Opened { ship, saved, line } = opened
+  status: Status = if received == line.quantity { :loaded } else { :replaced }
+  tx.must_change(
+    "update {ship.lines()} set status = {status}, received = {received} where id = {saved.id}"
+  )
+}
+
 // A receipt may be entered after the ship has left, since the paperwork often is.
 fn receive(user: User, edit tx: Tx, id: Int, receipt: Receipt) -> Changed {
   claim if succeeds { planning.ended_with_replan() }
@@ -55,20 +77,45 @@ fn receive(user: User, edit tx: Tx, id: Int, receipt: Receipt) -> Changed {
     fail error.conflict("The ship hasn't docked there yet.", code: "not_docked")
   }
 
-  expected = opened.line.quantity
-  error.check(receipt.quantity <= expected, "The line is for only {expected} units.")
+  receipt.check_count(opened.line)
+  needed = receipt.missing_from(opened.line)
+  save_count(edit tx, opened, receipt.quantity)
+  opened.finish(edit tx, needed)
+}
 
-  needed: Line? = if receipt.quantity == expected {
-    none
-  } else {
-    remainder = error.check_field("remainder", receipt.remainder, "is needed for a short delivery")
-    still_needed(opened.line, receipt.quantity, remainder)
+// A receipt of 0 leaves its line like any other that's replaced, apart from its successors' cause.
+fn has_receipt(edit tx: Tx, opened: Opened) -> Bool {
+  opened.saved.received > 0 or row.required(tx.one<Bool>("""
+    select exists (
+      select 1 from {opened.ship.lines()}
+      where replaces = {opened.saved.id} and cause = 'short_delivery')
+    """))
+}
+
+// The units that a line's receipt says are aboard, as if they were placed and waited for one.
+fn counted_aboard(opened: Opened) -> Line {
+  terms = opened.saved.details.terms
+  (some(call_id), some(goods)) =
+    (terms.call_id, terms.goods()) else panic("a line that has a receipt was placed")
+
+  booking = Booking { call_id, goods, step: :placed }
+  Line { ..opened.line, quantity: opened.saved.received, booking }
+}
+
+fn correct(user: User, edit tx: Tx, id: Int, receipt: Receipt) -> Changed {
+  claim if succeeds { planning.ended_with_replan() or Db.write never called }
+
+  opened = line_changes.open_any(edit tx, user, id, :receive)
+  if not has_receipt(edit tx, opened) {
+    fail error.conflict("That line has no receipt to correct.", code: "no_receipt")
   }
 
-  status: Status = if needed is none { :loaded } else { :replaced }
-  tx.must_change(
-    "update {opened.ship.lines()} set status = {status}, received = {receipt.quantity} where id = {id}"
-  )
+  receipt.check_count(opened.line)
+  counted = opened.saved.received
+  if receipt.quantity == counted { return Changed { line: opened.saved.view(), new_lines: [] } }
+  if receipt.quantity > counted { fail error.conflict("A count can't be raised yet.") }
 
+  needed = receipt.missing_from(counted_aboard(opened))
+  save_count(edit tx, opened, receipt.quantity)
   opened.finish(edit tx, needed)
 }

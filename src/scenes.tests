@@ -115,6 +115,11 @@ pub fn Voyage.receive(self, line_id: Int, quantity: Int, remainder: Str? = none)
   @crew.post("/lines/{line_id}/receipt", body)
 }
 
+pub fn Voyage.correct(self, line_id: Int, quantity: Int, remainder: Str? = none) -> Reply {
+  body = json.object().put("quantity", quantity).put("remainder", remainder).finish()
+  @crew.patch("/lines/{line_id}/receipt", body)
+}
+
 // Time passes quickest while the server is off.
 pub fn skip_to(moment: Moment) {
   kill()

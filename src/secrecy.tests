@@ -49,6 +49,7 @@ test "another ship's storekeeper can't tell what became of a ship's orders and c
 
     for line_id in [1, 3] {
       _ = outsider.post("/lines/{line_id}/receipt", `{"quantity":5}`)
+      _ = outsider.patch("/lines/{line_id}/receipt", `{"quantity":5}`)
     }
 
     worlds.also_get(["/lines?status=shortage", "/lines?limit=1", "/loading-lists?limit=1"])

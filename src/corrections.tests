@@ -1,0 +1,207 @@
+// Correcting the count on a receipt. Days count from today, which is day 0, and it's just after
+// 09:00.
+import json
+import keys { KeyChecks }
+import time { Date }
+import server/scenarios { Reply, wait }
+import ./march
+import ./scenes { Voyage, new_lines, new_ship, new_user, refusal, skip_to, with_server }
+
+with scenarios, Keys, KeyChecks = scenes.test_keys()
+
+// ## The scene
+
+fn at(day: Int, hour: Int) -> Moment { march.at(1, hour) + 24h * day }
+fn on(day: Int) -> Date { time.date(at(day, 0)) }
+
+data Setting {
+  palma_limit: Int = 10,
+  genoa_limit: Int = 10,
+  has_lane: Bool = false,
+  received: Int = 50,
+  remainder: Text = "lost",
+}
+
+// The ship is in Palma (1) from 08:00 to 18:00, and calls at Genoa (2) on day 6. A pallet takes 10
+// units. Order 1 is for 50, and its line 1 was placed in Palma and has a receipt.
+fn with_receipt(setting: Setting, scene: fn(Voyage)) {
+  with_server(() => {
+    ship_id = new_ship("Aurora")
+    buyer = new_user("bea", "buyer")
+    expect buyer.post("/items", `{"name":"Rice","units_per_pallet":10}`).status() == 201
+    for name in ["Palma", "Genoa"] {
+      named = json.object().put("name", name)
+      id = buyer.post("/ports", named.finish()).int_at("id")
+      expect buyer.post("/suppliers", named.put("port_id", id).finish()).int_at("id") == id
+      terms = `{"lead_hours":0,"shelf_life_days":30}`
+      expect buyer.put("/suppliers/{id}/offers/1", terms).status() == 204
+    }
+
+    if setting.has_lane {
+      expect buyer.put("/lanes/1/2", `{"transit_hours":24}`).status() == 204
+    }
+
+    wait(2s)  // A write that conflicted with the review would run again, and skip an id.
+    for (port_id, day, limit) in [(1, 0, setting.palma_limit), (2, 6, setting.genoa_limit)] {
+      call = scenes.call_json(port_id, on(day).day, limit)
+      expect buyer.post("/ships/1/calls", call).status() == 201
+    }
+
+    keeper = new_user("sam", "storekeeper", ship_id)
+    ship = Voyage { buyer, keeper, crew: new_user("cal", "crew", ship_id) }
+    expect new_lines(ship.enter(50, 20)) == "to_buy 50 at 1"
+    ship.place(1, call_id: 1)
+    expect ship.receive(1, setting.received, setting.remainder).status() == 200
+    scene(ship)
+  })
+}
+
+fn Voyage.enter(self, quantity: Int, run_out_day: Int) -> Reply {
+  @order(quantity, on(run_out_day).day)
+}
+
+// A call's supplier has the same number.
+fn Voyage.place(self, line_id: Int, call_id: Int) {
+  terms = json.object().put("call_id", call_id).put("supplier_id", call_id)
+  body = terms.put("ready_at", at(0, 7)).put("expires_on", on(30)).finish()
+  expect @buyer.post("/lines/{line_id}/purchase", body).status() == 200
+}
+
+// Where order 1's units are, as in "40 received, 10 planned".
+fn Voyage.totals(self) -> Text {
+  order = @crew.get("/orders/1")
+  ["received", "planned", "short", "canceled"]
+    .filter(field => order.int_at(field) != 0)
+    .map(field => "{order.int_at(field)} {field}")
+    .join(", ")
+}
+
+fn Voyage.loaded_in_palma(self) -> Int { @crew.get("/calls/1").int_at("loaded_pallets") }
+fn Voyage.all_lines(self) -> Text { @crew.get("/lines").json_at("items") }
+
+// The corrected line, as in "replaced with 40".
+fn outcome(reply: Reply) -> Text {
+  expect reply.status() == 200
+  "{reply.text_at("line.status")} with {reply.int_at("line.received")}"
+}
+
+// A field of each line that a change opened, as JSON without its quotes.
+fn of_new_lines(reply: Reply, field: Str) -> List<Text> {
+  List.filled_by(
+    reply.int_at("new_lines.size"),
+    index => reply.json_at("new_lines.{index}.{field}").replace("\"", ""),
+  )
+}
+
+// ## A lower count
+
+test "units that turn out to be lost are bought again" {
+  with_receipt(Setting {}, ship => {
+    reply = ship.correct(1, 40, "lost")
+    expect outcome(reply) == "replaced with 40" and new_lines(reply) == "to_buy 10 at 2"
+    expect of_new_lines(reply, "replaces") == ["1"] and of_new_lines(reply, "ashore") == ["null"]
+    expect of_new_lines(reply, "cause") == ["short_delivery"]
+    expect ship.totals() == "40 received, 10 planned" and ship.loaded_in_palma() == 4
+  })
+}
+
+test "units that turn out to be ashore are forwarded" {
+  with_receipt(Setting { has_lane: true }, ship => {
+    reply = ship.keeper.patch("/lines/1/receipt", `{"quantity":35,"remainder":"ashore"}`)
+    expect new_lines(reply) == "to_forward 15 at 2"
+    expect of_new_lines(reply, "goods.expires_on") == ["{on(30)}"]
+    expect ship.loaded_in_palma() == 4
+  })
+}
+
+test "a count that's lowered again plans only what's newly missing, and only once" {
+  received = each(50, 40)
+  with_receipt(Setting { received }, ship => {
+    if received == 50 { _ = ship.correct(1, 40, "lost") }
+    earlier = ship.crew.get("/lines/2").body
+    reply = ship.correct(1, 25, "lost")
+    expect new_lines(reply) == "to_buy 15 at 2" and of_new_lines(reply, "replaces") == ["1"]
+    expect ship.crew.get("/lines/2").body == earlier
+    expect ship.totals() == "25 received, 25 planned" and ship.loaded_in_palma() == 3
+
+    before = ship.all_lines()
+    again = ship.correct(1, 25, "lost")
+    expect outcome(again) == "replaced with 25" and new_lines(again) == ""
+    expect ship.all_lines() == before
+  })
+}
+
+test "the same count changes nothing, and a bad one is refused" {
+  with_receipt(Setting {}, ship => {
+    before = ship.all_lines()
+    for reply in [ship.correct(1, 50), ship.correct(1, 50, "ashore")] {
+      expect outcome(reply) == "loaded with 50" and new_lines(reply) == ""
+    }
+
+    for reply in [ship.correct(1, 51, "lost"), ship.correct(1, -1, "lost"), ship.correct(1, 40)] {
+      expect reply.status() == 400
+    }
+
+    expect ship.all_lines() == before
+  })
+}
+
+test "only the ship's own people correct a receipt, and only where there is one" {
+  with_receipt(Setting {}, ship => {
+    stranger = new_user("cy", "crew", new_ship("Borealis"))
+    expect Voyage { ..ship, crew: ship.buyer }.correct(1, 40, "lost").status() == 403
+    expect Voyage { ..ship, crew: stranger }.correct(1, 40, "lost").status() == 404
+
+    expect new_lines(ship.enter(20, 20)) == "to_buy 20 at 1"
+    expect refusal(ship.correct(2, 10, "lost")) == "409 no_receipt"
+    ship.place(2, call_id: 1)
+    expect refusal(ship.correct(2, 10, "lost")) == "409 no_receipt"
+    expect refusal(ship.receive(1, 50)) == "409 line_closed"
+  })
+}
+
+test "a line that was closed without a receipt isn't taken for one with a receipt of 0" {
+  with_receipt(Setting { received: 0 }, ship => {
+    ship.place(2, call_id: 2)
+    expect new_lines(ship.keeper.post("/calls/2/skip", "")) == "shortage 50"
+    _ = ship.keeper.post("/orders/1/cancel", "")
+    for line_id in [2, 3] {
+      for count in [0, 10] {
+        expect refusal(ship.correct(line_id, count)) == "409 no_receipt"
+      }
+    }
+
+    expect outcome(ship.correct(1, 0)) == "replaced with 0"
+  })
+}
+
+test "the room that a lower count frees is used at once" {
+  with_receipt(Setting { palma_limit: 5 }, ship => {
+    expect new_lines(ship.enter(20, 2)) == "shortage 20"
+    reply = ship.correct(1, 30, "lost")
+    expect new_lines(reply) == "to_buy 20 at 1, to_buy 20 at 2"
+    expect of_new_lines(reply, "order_id") == ["2", "1"]
+    expect of_new_lines(reply, "cause") == ["shortage_eased", "short_delivery"]
+  })
+}
+
+test "a count is corrected to 0 after the ship has left" {
+  with_receipt(Setting { genoa_limit: 3 }, ship => {
+    skip_to(at(0, 18) + 30m)
+    reply = ship.correct(1, 0, "lost")
+    expect new_lines(reply) == "to_buy 30 at 2, shortage 20"
+    expect of_new_lines(reply, "cause") == ["short_delivery", "short_delivery"]
+    expect ship.loaded_in_palma() == 0
+
+    again = ship.correct(1, 0)
+    expect outcome(again) == "replaced with 0" and new_lines(again) == ""
+  })
+}
+
+test "missing units are planned even if the rest of the order was canceled" {
+  with_receipt(Setting { received: 40 }, ship => {
+    _ = ship.keeper.post("/orders/1/cancel", "")
+    expect new_lines(ship.correct(1, 25, "lost")) == "to_buy 15 at 2"
+    expect ship.totals() == "25 received, 15 planned, 10 canceled"
+  })
+}
