@@ -205,3 +205,126 @@ test "missing units are planned even if the rest of the order was canceled" {
     expect ship.totals() == "25 received, 15 planned, 10 canceled"
   })
 }
+
+// ## A higher count
+
+// The correction is refused, and nothing changes.
+fn Voyage.refusal_of(self, line_id: Int, count: Int) -> Text {
+  before = @all_lines()
+  reply = @correct(line_id, count)
+  expect @all_lines() == before
+  refusal(reply)
+}
+
+test "units that turn out to be aboard are no longer planned, and may go missing again" {
+  with_receipt(Setting { received: each(0, 40) }, ship => {
+    for remainder in ["lost", "ashore"] {
+      reply = ship.correct(1, 50, remainder)
+      expect outcome(reply) == "loaded with 50" and new_lines(reply) == ""
+      expect ship.totals() == "50 received" and ship.loaded_in_palma() == 5
+      expect ship.open_lines() == "" and ship.crew.get("/lines/2").text_at("status") == "replaced"
+    }
+
+    expect new_lines(ship.correct(1, 30, "lost")) == "to_buy 20 at 2"
+    expect outcome(ship.correct(1, 50)) == "loaded with 50" and ship.totals() == "50 received"
+  })
+}
+
+test "what's still missing keeps its call and its terms" {
+  remainder = each("lost", "ashore")
+  with_receipt(Setting { has_lane: true, received: 20, remainder }, ship => {
+    skip_to(at(1, 9))
+    proposal = ship.crew.get("/lines/2")
+    reply = ship.correct(1, 35)
+    expect outcome(reply) == "replaced with 35"
+    expect new_lines(reply) == "{proposal.text_at("status")} 15 at 2"
+    expect of_new_lines(reply, "replaces") == ["2"]
+    expect of_new_lines(reply, "cause") == ["count_corrected"]
+    for field in ["goods", "ashore", "act_by"] {
+      expect reply.json_at("new_lines.0.{field}") == proposal.json_at(field)
+    }
+
+    expect new_lines(ship.correct(1, 35)) == ""
+    expect ship.totals() == "35 received, 15 planned" and ship.loaded_in_palma() == 4
+    expect refusal(ship.correct(2, 0)) == "409 no_receipt"
+  })
+}
+
+test "a shortage is taken back first, and the rest isn't proposed for the call that was short" {
+  with_receipt(Setting { genoa_limit: 3, received: 0 }, ship => {
+    expect new_lines(ship.correct(1, 5)) == "shortage 15"
+    expect ship.open_lines() == "to_buy 30 at 2, shortage 15"
+    expect new_lines(ship.correct(1, 30)) == "to_buy 20 at 2"
+    expect ship.totals() == "30 received, 20 planned"
+  })
+}
+
+test "the newest proposal is taken back first, unless it's held" {
+  is_held = each(false, true)
+  with_receipt(Setting { has_lane: true, received: 40 }, ship => {
+    expect new_lines(ship.correct(1, 30, "ashore")) == "to_forward 10 at 2"
+    expect new_lines(ship.correct(1, 20, "lost")) == "to_buy 10 at 2"
+    if is_held { _ = ship.hold(4) }
+    expect new_lines(ship.correct(1, 40)) == ""
+    left = ship.crew.get("/lines?status=to_buy&status=to_forward")
+    expect left.int_at("items.size") == 1
+    expect left.int_at("items.0.id") == if is_held { 4 } else { 2 }
+  })
+}
+
+test "the room that a higher count frees on a later call is used at once" {
+  with_receipt(Setting { genoa_limit: 2, received: 30 }, ship => {
+    skip_to(at(1, 9))
+    expect new_lines(ship.enter(20, 20)) == "shortage 20"
+    reply = ship.correct(1, 50)
+    expect new_lines(reply) == "to_buy 20 at 2"
+    expect of_new_lines(reply, "cause") == ["shortage_eased"]
+  })
+}
+
+test "a placed replacement has to be written off first, if the count reaches it" {
+  with_receipt(Setting { received: 40 }, ship => {
+    _ = ship.correct(1, 30, "lost")
+    ship.place(3, call_id: 2)
+    expect ship.refusal_of(1, 41) == "409 replacement_placed"
+    expect ship.correct(1, 41).contains("Line 3 ")
+    expect outcome(ship.correct(1, 40)) == "replaced with 40"
+    expect ship.open_lines() == "placed 10 at 2"
+
+    expect new_lines(ship.buyer.post("/lines/3/write-off", "")) == "to_buy 10 at 2"
+    expect outcome(ship.correct(1, 50)) == "loaded with 50" and ship.totals() == "50 received"
+  })
+}
+
+test "a replacement that may be aboard needs its receipt, and what it brought isn't taken back" {
+  with_receipt(Setting { received: 40 }, ship => {
+    ship.place(2, call_id: 2)
+    skip_to(at(6, 9))
+    expect ship.refusal_of(1, 45) == "409 receipt_due"
+    expect new_lines(ship.receive(2, 7, "lost")) == "shortage 3"
+    expect ship.refusal_of(1, 44) == "409 over_order"
+    expect outcome(ship.correct(1, 43)) == "replaced with 43" and ship.totals() == "50 received"
+
+    // Either receipt can be lowered to let the other go up.
+    expect ship.refusal_of(2, 10) == "409 over_order"
+    expect new_lines(ship.correct(1, 40, "lost")) == "to_buy 3 at 2"
+    expect outcome(ship.correct(2, 10)) == "loaded with 10" and ship.totals() == "50 received"
+  })
+}
+
+test "an order's other lines are left alone until the line's own replacements are aboard" {
+  with_receipt(Setting { palma_limit: 7 }, ship => {
+    expect new_lines(ship.enter(60, 20)) == "to_buy 20 at 1, to_buy 40 at 2"
+    ship.place(2, call_id: 1)
+    _ = (ship.receive(2, 10, "lost"), ship.hold(4))
+    expect new_lines(ship.correct(2, 12)) == "to_buy 8 at 2"
+    expect ship.open_lines() == "to_buy 40 at 2, to_buy 8 at 2"
+
+    ship.place(5, call_id: 2)
+    expect ship.refusal_of(2, 20) == "409 replacement_placed"
+    skip_to(at(6, 9))
+    _ = ship.receive(5, 8)
+    expect new_lines(ship.correct(2, 20)) == "to_buy 32 at 2"
+    expect ship.crew.get("/orders/2").int_at("received") == 28
+  })
+}

@@ -304,6 +304,34 @@ pub Migrations is db.Schema {
         where id in (select ship_id from line where status = 'shortage')
         """,
     ),
+    // `found` is all that corrections have added to a line's count. Other lines of its order were
+    // replaced for those units, and have them as `taken_back`.
+    db.step(
+      "add_line_recounts",
+      """
+        alter table line
+          add column found bigint not null default 0,
+          add column taken_back bigint not null default 0
+        """,
+    ),
+    db_rules.drop("replacements_add_up"),
+    db_rules.on_update(
+      "replacements_add_up_after_recounts",
+      "line",
+      """
+        new.found - old.found
+            = case when old.is_open then 0 else greatest(new.received - old.received, 0) end
+          and (new.status <> 'replaced' or new.quantity - new.received + new.found - new.taken_back = (
+            select coalesce(sum(successor.quantity), 0)
+            from line successor where successor.replaces = new.id))
+        """,
+    ),
+    // Rule 16.
+    db_rules.on_update(
+      "placed_goods_are_not_taken_back",
+      "line",
+      "new.taken_back = old.taken_back or old.status in ('shortage', 'to_buy', 'to_forward')",
+    ),
     // A closed line stays closed, and keeps its terms. Only a receipt's count may change.
     db_rules.drop("closed_line_is_final"),
     db_rules.on_update(

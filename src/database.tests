@@ -76,7 +76,10 @@ test "the database never has a line and its replacement both open" {
 fn complaint_at_undoing(id: Int, status: Str, received: Int) -> Text {
   complaint([
     "delete from line where order_id = {id} and replaces is not null",
-    "update line set status = {status}, received = {received} where id = {id}",
+    """
+      update line set status = {status}, received = {received}, found = greatest({received} - received, 0)
+      where id = {id}
+      """,
   ])
 }
 
@@ -91,6 +94,25 @@ test "the database lets nothing about a closed line change but a receipt's count
     expect complaint_at_undoing(1, "canceled", 20).contains(rule)
     expect complaint_at_undoing(1, "placed", 0).contains(rule)
     expect complaint_at_undoing(2, "loaded", 30).contains(rule)
+  })
+}
+
+test "the database takes back only units that were found, and none that are placed" {
+  with_voyage(ship => {
+    _ = (ship.order(30), ship.buy(1))
+    scenes.skip_to(march.at(3, 9))
+    _ = ship.receive(1, 20, "lost")
+    raise: Sql = "update line set status = 'loaded', received = 30, found = 10 where id = 1"
+    take_back: Sql = "update line set status = 'replaced', taken_back = 10 where id = 2"
+    expect breaks("order_adds_up", raise) and breaks("order_adds_up", take_back)
+    expect complaint([raise, "update line set status = 'replaced' where id = 2"])
+      .contains("replacements_add_up")
+    expect complaint(["update line set status = 'loaded', received = 30 where id = 1", take_back])
+      .contains("replacements_add_up")
+
+    place: Sql = "update line set status = 'placed', act_by = null where id = 2"
+    expect complaint([place, raise, take_back]).contains("placed_goods_are_not_taken_back")
+    expect complaint([raise, take_back]) == "saved"
   })
 }
 

@@ -110,7 +110,7 @@ pub data SavedLine {
 pub SavedLine is Row
 
 // A hold ends when its line is placed or closed, so nothing that does those has to clear it.
-fn SavedLine.is_held(self) -> Bool { @has_hold and @details.terms.status is :to_buy }
+pub fn SavedLine.is_held(self) -> Bool { @has_hold and @details.terms.status is :to_buy }
 
 pub fn SavedLine.for_planner(self, runs_out_on: Date) -> Line {
   Details { order_id, item_id, units_per_pallet, .. } = @details

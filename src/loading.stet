@@ -33,6 +33,7 @@ pub type Cause =
   | goods_recovered  // A proposal gave way to the goods that were stranded for it.
   | written_off
   | made_room  // Some or all of a proposal moved, so that goods that were short could be loaded.
+  | count_corrected  // What's left of a line, after some of its units turned out to be aboard.
 
 pub Cause is Json
 pub Cause is Row

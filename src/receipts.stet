@@ -13,6 +13,7 @@ import ./loading { Quantity }
 import ./planner { Line }
 import ./planning
 import ./sourcing { Booking }
+import ./surplus
 
 pub fn add_routes(edit router: http.Router<Text>) {
   router.change("POST /lines/:id/receipt", receive)
@@ -62,9 +63,11 @@ fn Receipt.missing_from(self, expected: Line) -> Line? {
 fn save_count(edit tx: Tx, opened: Opened, received: Size) {
   Opened { ship, saved, line } = opened
   status: Status = if received == line.quantity { :loaded } else { :replaced }
-  tx.must_change(
-    "update {ship.lines()} set status = {status}, received = {received} where id = {saved.id}"
-  )
+  found = if saved.is_open { 0 } else { max(received - saved.received, 0) }
+  tx.must_change("""
+    update {ship.lines()} set status = {status}, received = {received}, found = found + {found}
+    where id = {saved.id}
+    """)
 }
 
 // A receipt may be entered after the ship has left, since the paperwork often is.
@@ -113,9 +116,13 @@ fn correct(user: User, edit tx: Tx, id: Int, receipt: Receipt) -> Changed {
   receipt.check_count(opened.line)
   counted = opened.saved.received
   if receipt.quantity == counted { return Changed { line: opened.saved.view(), new_lines: [] } }
-  if receipt.quantity > counted { fail error.conflict("A count can't be raised yet.") }
 
-  needed = receipt.missing_from(counted_aboard(opened))
+  needed = if receipt.quantity < counted {
+    receipt.missing_from(counted_aboard(opened))
+  } else {
+    surplus.take_back(edit tx, opened, receipt.quantity - counted)
+  }
+
   save_count(edit tx, opened, receipt.quantity)
   opened.finish(edit tx, needed)
 }

@@ -1,0 +1,102 @@
+// When a count goes up, the units that turned out to be aboard are taken back from the lines that
+// stood for them.
+import error
+import sql { Row }
+import server/db { Tx }
+import ./line_changes { Opened }
+import ./lines { SavedLine }
+import ./loading { Quantity }
+import ./planner { Line }
+import ./planning
+
+// A line whose units aren't aboard. It `is_own` if it comes from the corrected line, through any
+// number of replacements.
+data Outstanding is Row { saved: SavedLine, is_own: Bool }
+
+fn Outstanding.units(self) -> Quantity { @saved.details.quantity }
+
+// The lowest is taken back first. A placed line never is, but it comes before the order's other
+// lines, since its goods may be the very ones that were found aboard.
+fn Outstanding.rank(self) -> (Bool, Int, Int) {
+  kind = match @saved.details.terms.status {
+    :shortage => 0
+    :to_buy | :to_forward => if @saved.is_held() { 2 } else { 1 }
+    :placed => 3
+    :loaded | :replaced | :canceled => panic("that line isn't outstanding")
+  }
+
+  (not @is_own, kind, -@saved.id)
+}
+
+fn outstanding(edit tx: Tx, corrected: Opened) -> List<Outstanding> {
+  Opened { ship, saved, .. } = corrected
+  tx.all<Outstanding>("""
+    with recursive own (id) as (
+      select line.id from {ship.lines()} where line.replaces = {saved.id}
+      union all
+      select line.id from {ship.lines()} join own on line.replaces = own.id)
+    select line.*, own.id is not null as is_own
+    from {ship.lines()} left join own on own.id = line.id
+    where line.order_id = {saved.details.order_id} and line.is_open
+    """)
+}
+
+// The first `count` lines are replaced, and `kept` units of the last of those are still needed.
+data Cut { count: Size, kept: Size }
+
+// Returns how to take some units off the front of these lines, or none if they haven't that many.
+fn cut(lines: [Outstanding], units: Quantity) -> Cut? {
+  claim (result is none) == (lines.sum(line => line.units()) < units)
+  claim if result is some(Cut { count, kept }) {
+    1 <= count <= lines.size
+      and lines[..count].sum(line => line.units()) - kept == units
+      and kept < lines[count - 1].units()
+  }
+
+  var left: Int = units
+  for at, line in lines {
+    invariant left > 0 and left == units - lines[..at].sum(each => each.units())
+
+    if line.units() >= left { return Cut { count: at + 1, kept: line.units() - left } }
+    left -= line.units()
+  }
+
+  none
+}
+
+// Rule 16 of NOTES.md. Nobody would tell the supplier or the carrier, so the goods would still
+// come.
+fn placed_refusal(edit tx: Tx, corrected: Opened, placed_id: Int) -> error.Error {
+  for unreported in planning.may_be_aboard(edit tx, corrected.ship) {
+    if unreported.line_id == placed_id { return unreported.refusal() }
+  }
+
+  error.conflict(
+    "Line {placed_id} is placed for those units. Ask a buyer to call it off and write it off, and then correct the count again.",
+    code: "replacement_placed",
+  )
+}
+
+// Closes lines for the units that were `found`, and returns what's still needed of the last one.
+pub fn take_back(edit tx: Tx, corrected: Opened, found: Quantity) -> Line? {
+  ranked = outstanding(edit tx, corrected).sorted_by(line => line.rank())
+  Cut { count, kept } = cut(ranked, found) else fail error.conflict(
+    "That would put more aboard than was ordered. If another of the order's receipts is too high, correct it first. Otherwise report the extra units to a storekeeper.",
+    code: "over_order",
+  )
+
+  taken = ranked[..count].map(line => line.saved)
+  if taken.first_where(line => line.details.terms.status is :placed) is some(placed) {
+    fail placed_refusal(edit tx, corrected, placed.id)
+  }
+
+  last = taken[count - 1]
+  tx.execute("""
+    update {corrected.ship.lines()}
+    set status = 'replaced', taken_back = quantity - case when id = {last.id} then {kept} else 0 end
+    where id = any({taken.map(line => line.id)})
+    """)
+
+  line = last.for_planner(corrected.line.order.runs_out_on)
+  line.successor(try Quantity.of(kept), :count_corrected, line.booking)
+}
