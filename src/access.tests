@@ -141,8 +141,16 @@ fn set_up_ship(name: Str) -> Customer {
   }
 
   // The crew sends nothing here, so that it can try each request that only works once.
-  expect keeper.post("/lines/{lines[0]}/receipt", `{"quantity":5,"remainder":"ashore"}`).status()
-    == 200
+  receipt = keeper.post("/lines/{lines[0]}/receipt", `{"quantity":5,"remainder":"ashore"}`)
+
+  // A higher count closes the rest of that delivery, so the access test can't rely on it for these.
+  for (path, body) in [
+    ("/lines/{lines[1]}/delay", `{"ready_at":"2027-03-01T08:30:00Z"}`),
+    ("/lines/{lines[2]}/hold", ""),
+    ("/lines/{receipt.int_at("new_lines.0.id")}/write-off", ""),
+  ] {
+    expect buyer.post(path, body).status() == 200
+  }
 
   revise_itinerary(keeper, ship_id)
 
