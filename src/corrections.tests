@@ -328,3 +328,49 @@ test "an order's other lines are left alone until the line's own replacements ar
     expect ship.crew.get("/orders/2").int_at("received") == 28
   })
 }
+
+// ## What its call allows
+
+test "a higher count takes its room from a proposal, but not from goods that may be aboard" {
+  with_receipt(Setting { palma_limit: 5, received: 20 }, ship => {
+    expect new_lines(ship.enter(20, 20)) == "to_buy 20 at 1"
+    expect new_lines(ship.enter(10, 20)) == "to_buy 10 at 1"
+    ship.place(3, call_id: 1)
+    expect ship.refusal_of(1, 31) == "409 over_limit"
+    expect ship.correct(1, 31).contains("6 pallets")
+
+    reply = ship.correct(1, 30)
+    expect new_lines(reply) == "to_buy 20 at 2, to_buy 10 at 2"
+    expect of_new_lines(reply, "cause") == ["count_corrected", "over_limit"]
+    expect ship.crew.get("/lines/3").text_at("status") == "placed"
+  })
+}
+
+test "a higher count can't load more than the limit, which may be raised after the ship has left" {
+  with_receipt(Setting { received: 35 }, ship => {
+    expect ship.keeper.patch("/calls/1", `{"pallet_limit":4}`).status() == 200
+    skip_to(at(25, 9))
+    wait(2s)  // for the review of the proposal that has lapsed
+    expect ship.refusal_of(1, 41) == "409 over_limit"
+    expect outcome(ship.correct(1, 40)) == "replaced with 40"
+    expect ship.keeper.patch("/calls/1", `{"pallet_limit":5}`).status() == 200
+    expect outcome(ship.correct(1, 50)) == "loaded with 50" and ship.loaded_in_palma() == 5
+  })
+}
+
+test "nothing comes aboard at a call that has since been put off or skipped" {
+  with_receipt(Setting { received: 0 }, ship => {
+    put_off = json.object().put("arrives_at", at(0, 12)).finish()
+    expect ship.keeper.patch("/calls/1", put_off).status() == 200
+    expect ship.refusal_of(1, 10) == "409 not_docked"
+    expect outcome(ship.correct(1, 0)) == "replaced with 0"
+
+    skip_to(at(0, 13))
+    expect outcome(ship.correct(1, 10)) == "replaced with 10"
+    expect refusal(ship.keeper.post("/calls/1/skip", "")) == "409 already_loaded"
+    _ = ship.correct(1, 0, "lost")
+    expect ship.keeper.post("/calls/1/skip", "").status() == 200
+    expect ship.refusal_of(1, 10) == "409 call_skipped"
+    expect outcome(ship.correct(1, 0)) == "replaced with 0"
+  })
+}

@@ -6,7 +6,7 @@ import server/http
 import server/row
 import server/verbs { Verbs }
 import ./access { User }
-import ./itinerary
+import ./itinerary { PortCall }
 import ./line_changes { Changed, Opened }
 import ./lines { Status }
 import ./loading { Quantity }
@@ -95,14 +95,55 @@ fn has_receipt(edit tx: Tx, opened: Opened) -> Bool {
     """))
 }
 
-// The units that a line's receipt says are aboard, as if they were placed and waited for one.
-fn counted_aboard(opened: Opened) -> Line {
+// The booking that a line had until its receipt was entered.
+fn delivery(opened: Opened) -> Booking {
   terms = opened.saved.details.terms
   (some(call_id), some(goods)) =
     (terms.call_id, terms.goods()) else panic("a line that has a receipt was placed")
 
-  booking = Booking { call_id, goods, step: :placed }
-  Line { ..opened.line, quantity: opened.saved.received, booking }
+  Booking { call_id, goods, step: :placed }
+}
+
+// Only a call that has loaded nothing can have been skipped or put off since its receipt.
+fn require_docked(call: PortCall) {
+  if call.is_skipped {
+    fail error.conflict(
+      "That call is skipped, so nothing came aboard there. Count the goods at the call that loaded them, or ask a storekeeper to cancel the order if they're no longer needed.",
+      code: "call_skipped",
+    )
+  }
+
+  if Clock.now() < call.arrives_at {
+    fail error.conflict(
+      "The ship hasn't docked there yet. If it has, ask a storekeeper to correct the call's arrival.",
+      code: "not_docked",
+    )
+  }
+}
+
+// Proposals can come off the call, but placed goods may be aboard, so those keep their room.
+fn require_room(edit tx: Tx, opened: Opened, call: PortCall, received: Quantity) {
+  others = row.required(tx.one<Int>("""
+    select coalesce(sum(pallets), 0)::bigint from {opened.ship.lines()}
+    where call_id = {call.id} and (status = 'placed' or not is_open) and id <> {opened.saved.id}
+    """))
+
+  pallets = others + loading.pallets(received, opened.line.order.units_per_pallet)
+  if pallets > call.pallet_limit {
+    fail error.conflict(
+      "Call {call.id} would have {pallets} pallets loaded or placed. Ask a storekeeper to raise its limit, or put its other receipts right first.",
+      code: "over_limit",
+    )
+  }
+}
+
+// Clears the way for a higher count, and returns what's left of a line that it takes only part of.
+fn allow_for_more(edit tx: Tx, opened: Opened, received: Quantity) -> Line? {
+  call = itinerary.find_call(edit tx, opened.ship, delivery(opened).call_id)
+  require_docked(call)
+  rest = surplus.take_back(edit tx, opened, received - opened.saved.received)
+  require_room(edit tx, opened, call, received)
+  rest
 }
 
 fn correct(user: User, edit tx: Tx, id: Int, receipt: Receipt) -> Changed {
@@ -118,9 +159,10 @@ fn correct(user: User, edit tx: Tx, id: Int, receipt: Receipt) -> Changed {
   if receipt.quantity == counted { return Changed { line: opened.saved.view(), new_lines: [] } }
 
   needed = if receipt.quantity < counted {
-    receipt.missing_from(counted_aboard(opened))
+    // This is a short delivery of the units that were thought to be aboard.
+    receipt.missing_from(Line { ..opened.line, quantity: counted, booking: delivery(opened) })
   } else {
-    surplus.take_back(edit tx, opened, receipt.quantity - counted)
+    allow_for_more(edit tx, opened, receipt.quantity)
   }
 
   save_count(edit tx, opened, receipt.quantity)
