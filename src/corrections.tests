@@ -329,6 +329,21 @@ test "an order's other lines are left alone until the line's own replacements ar
   })
 }
 
+test "canceled units that turn out to be aboard are received, and the rest stay canceled" {
+  is_placed = each(false, true)
+  with_receipt(Setting { has_lane: true, received: 30, remainder: "ashore" }, ship => {
+    if is_placed { ship.place(2, call_id: 2) }
+    _ = ship.keeper.post("/orders/1/cancel", "")
+    expect new_lines(ship.correct(1, 35)) == "" and ship.totals() == "35 received, 15 canceled"
+
+    // What's planned goes before what's canceled.
+    expect new_lines(ship.correct(1, 25, "lost")) == "to_buy 10 at 2"
+    expect new_lines(ship.correct(1, 38)) == "" and ship.totals() == "38 received, 12 canceled"
+    expect outcome(ship.correct(1, 50)) == "loaded with 50" and ship.totals() == "50 received"
+    expect refusal(ship.correct(2, 0)) == "409 no_receipt"
+  })
+}
+
 // ## What its call allows
 
 test "a higher count takes its room from a proposal, but not from goods that may be aboard" {

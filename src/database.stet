@@ -330,9 +330,10 @@ pub Migrations is db.Schema {
     db_rules.on_update(
       "placed_goods_are_not_taken_back",
       "line",
-      "new.taken_back = old.taken_back or old.status in ('shortage', 'to_buy', 'to_forward')",
+      "new.taken_back = old.taken_back or old.status in ('shortage', 'to_buy', 'to_forward', 'canceled')",
     ),
-    // A closed line stays closed, and keeps its terms. Only a receipt's count may change.
+    // A closed line stays closed, and keeps its terms. A receipt's count may change, and canceled
+    // units may be taken back.
     db_rules.drop("closed_line_is_final"),
     db_rules.on_update(
       "closed_line_is_final_but_for_recounts",
@@ -346,9 +347,11 @@ pub Migrations is db.Schema {
             (old.id, old.ship_id, old.order_id, old.item_id, old.units_per_pallet, old.quantity,
               old.cause, old.call_id, old.supplier_id, old.port_id, old.ready_at, old.expires_on,
               old.act_by, old.ashore, old.missed_call_id, old.has_hold)
-            and new.status in ('loaded', 'replaced')
-            and (old.received > 0 or exists (
-              select 1 from line rest where rest.replaces = old.id and rest.cause = 'short_delivery'))))
+            and case when old.status = 'canceled'
+              then new.status = 'replaced' and new.received = 0 and new.taken_back > 0
+              else new.status in ('loaded', 'replaced') and (old.received > 0 or exists (
+                select 1 from line rest where rest.replaces = old.id and rest.cause = 'short_delivery'))
+            end))
         """,
     ),
   ]

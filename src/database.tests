@@ -83,7 +83,7 @@ fn complaint_at_undoing(id: Int, status: Str, received: Int) -> Text {
   ])
 }
 
-test "the database lets nothing about a closed line change but a receipt's count" {
+test "the database lets nothing about a replaced line change but a receipt's count" {
   with_voyage(ship => {
     _ = (ship.order(30), ship.order(30), ship.buy(1), ship.buy(2))
     _ = ship.buyer.post("/lines/2/write-off", "")
@@ -113,6 +113,14 @@ test "the database takes back only units that were found, and none that are plac
     place: Sql = "update line set status = 'placed', act_by = null where id = 2"
     expect complaint([place, raise, take_back]).contains("placed_goods_are_not_taken_back")
     expect complaint([raise, take_back]) == "saved"
+  })
+}
+
+test "the database doesn't let a canceled line be received, or opened again" {
+  with_voyage(ship => {
+    _ = (ship.order(30), ship.keeper.post("/orders/1/cancel", ""))
+    expect complaint_at_undoing(1, "to_buy", 0).contains("closed_line_is_final")
+    expect complaint_at_undoing(1, "loaded", 30).contains("closed_line_is_final")
   })
 }
 

@@ -4,12 +4,12 @@ import error
 import sql { Row }
 import server/db { Tx }
 import ./line_changes { Opened }
-import ./lines { SavedLine }
+import ./lines { Details, SavedLine, Terms }
 import ./loading { Quantity }
 import ./planner { Line }
 import ./planning
 
-// A line whose units aren't aboard. It `is_own` if it comes from the corrected line, through any
+// A line that's open or canceled. It `is_own` if it comes from the corrected line, through any
 // number of replacements.
 data Outstanding is Row { saved: SavedLine, is_own: Bool }
 
@@ -21,8 +21,9 @@ fn Outstanding.rank(self) -> (Bool, Int, Int) {
   kind = match @saved.details.terms.status {
     :shortage => 0
     :to_buy | :to_forward => if @saved.is_held() { 2 } else { 1 }
-    :placed => 3
-    :loaded | :replaced | :canceled => panic("that line isn't outstanding")
+    :canceled => 3
+    :placed => 4
+    :loaded | :replaced => panic("that line isn't outstanding")
   }
 
   (not @is_own, kind, -@saved.id)
@@ -37,7 +38,7 @@ fn outstanding(edit tx: Tx, corrected: Opened) -> List<Outstanding> {
       select line.id from {ship.lines()} join own on line.replaces = own.id)
     select line.*, own.id is not null as is_own
     from {ship.lines()} left join own on own.id = line.id
-    where line.order_id = {saved.details.order_id} and line.is_open
+    where line.order_id = {saved.details.order_id} and (line.is_open or line.status = 'canceled')
     """)
 }
 
@@ -98,5 +99,12 @@ pub fn take_back(edit tx: Tx, corrected: Opened, found: Quantity) -> Line? {
     """)
 
   line = last.for_planner(corrected.line.order.runs_out_on)
-  line.successor(try Quantity.of(kept), :count_corrected, line.booking)
+  rest = line.successor(try Quantity.of(kept), :count_corrected, line.booking)
+  if last.is_open { return rest }
+
+  // What's left of a canceled line stays canceled, so the planner isn't given it.
+  details = Details.of(rest, corrected.ship.ship_id)
+  canceled = Details { ..details, terms: Terms { status: :canceled }, ashore: none }
+  tx.insert(corrected.ship.lines(), canceled)
+  none
 }
