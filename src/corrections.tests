@@ -335,6 +335,9 @@ test "canceled units that turn out to be aboard are received, and the rest stay 
     if is_placed { ship.place(2, call_id: 2) }
     _ = ship.keeper.post("/orders/1/cancel", "")
     expect new_lines(ship.correct(1, 35)) == "" and ship.totals() == "35 received, 15 canceled"
+    for field in ["call_id", "goods", "ashore"] {
+      expect ship.crew.get("/lines/3").json_at(field) == ship.crew.get("/lines/2").json_at(field)
+    }
 
     // What's planned goes before what's canceled.
     expect new_lines(ship.correct(1, 25, "lost")) == "to_buy 10 at 2"

@@ -4,7 +4,7 @@ import error
 import sql { Row }
 import server/db { Tx }
 import ./line_changes { Opened }
-import ./lines { Details, SavedLine, Terms }
+import ./lines { Details, SavedLine }
 import ./loading { Quantity }
 import ./planner { Line }
 import ./planning
@@ -98,13 +98,14 @@ pub fn take_back(edit tx: Tx, corrected: Opened, found: Quantity) -> Line? {
     where id = any({taken.map(line => line.id)})
     """)
 
-  line = last.for_planner(corrected.line.order.runs_out_on)
-  rest = line.successor(try Quantity.of(kept), :count_corrected, line.booking)
-  if last.is_open { return rest }
+  quantity = try Quantity.of(kept)
+  if not last.is_open {
+    // What's left of a canceled line stays canceled, so the planner isn't given it.
+    rest = Details { ..last.details, quantity, cause: :count_corrected, replaces: last.id }
+    tx.insert(corrected.ship.lines(), rest)
+    return none
+  }
 
-  // What's left of a canceled line stays canceled, so the planner isn't given it.
-  details = Details.of(rest, corrected.ship.ship_id)
-  canceled = Details { ..details, terms: Terms { status: :canceled }, ashore: none }
-  tx.insert(corrected.ship.lines(), canceled)
-  none
+  line = last.for_planner(corrected.line.order.runs_out_on)
+  line.successor(quantity, :count_corrected, line.booking)
 }
