@@ -55,6 +55,38 @@ test "two receipts for one line make one replacement" {
   })
 }
 
+test "corrections that arrive together take turns, and the same one twice counts once" {
+  count = each(10, 25)
+  with_voyage(ship => {
+    _ = (ship.order(30), ship.buy(1))
+    skip_to(at(3, 9))
+    _ = ship.receive(1, 20, "lost")
+    wait(2s)
+    replies = simulate(only: [], () => tasks.map_index(2, _ => ship.correct(1, count, "lost")))
+    expect replies.map(reply => reply.int_at("new_lines.size")).sorted() == [0, 1]
+    expect ship.buyer.get("/orders/1").int_at("planned") == 30 - count
+
+    others = simulate(only: [], () => tasks.map([5, 30], other => ship.correct(1, other, "lost")))
+    expect others.all(reply => reply.status() == 200)
+    order = ship.buyer.get("/orders/1")
+    expect (order.int_at("received"), order.int_at("planned")) is (5, 25) | (30, 0)
+  })
+}
+
+test "a higher count that races a purchase of the missing units never drops what's placed" {
+  with_voyage(ship => {
+    _ = (ship.order(30), ship.buy(1))
+    skip_to(at(3, 9))
+    _ = ship.receive(1, 20, "lost")
+    statuses = simulate(only: [], () => tasks.map_index(2, caller => {
+      (if caller == 0 { ship.buy(2, supplier_id: 2) } else { ship.correct(1, 30) }).status()
+    }))
+
+    expect (statuses[0], statuses[1], ship.open_lines()[..]) is (200, 409, "placed 10 at 2")
+      | (409, 200, "")
+  })
+}
+
 test "goods that are written off as their call comes back aren't placed again" {
   with_voyage(ship => {
     _ = (ship.order(30), ship.buy(1), ship.keeper.patch("/calls/1", `{"pallet_limit":0}`))

@@ -247,10 +247,18 @@ fn Seen.has_made_room(self, line: Line) -> Bool {
     and @lines.any(new => new.replaces == line.id and new.cause == "made_room")
 }
 
-// What an event has to leave as it was, which includes rule 8.
+// What an event has to leave as it was, which includes rules 8 and 16.
 fn Seen.expect_no_needless_change(self, before: Seen, event: Event) {
+  corrected: Line? = if event.action is :correct(which, _, _) {
+    pick(before.receipts(event.ship_id), which)
+  } else {
+    none
+  }
+
   for line in before.lines {
     is_spared = if not line.is_open() {
+      line != corrected and (line.status != "canceled" or line.order_id != corrected?.order_id)
+    } else if corrected is not none and line.status == "placed" {
       true
     } else if before.may_be_aboard(line) and not event.action.says_where_goods_are() {
       true
@@ -318,6 +326,7 @@ type Action =
   | delay(Few)
   | write_off(Few)
   | receive(Few, Few, Bool)
+  | correct(Few, Few, Bool)
   | skip(Few)
   | set_limit(Few, Few)
   | slip(Few)
@@ -376,6 +385,64 @@ fn write_off(buyer: TestClient, seen: Seen, line: Line) -> Reply {
   reply
 }
 
+// The ship's lines that have a receipt.
+fn Seen.receipts(self, ship_id: Int) -> List<Line> {
+  @lines.filter(line => {
+    line.ship_id == ship_id
+      and (line.status == "loaded"
+        or @lines.any(rest => rest.replaces == line.id and rest.cause == "short_delivery"))
+  })
+}
+
+fn Seen.comes_from(self, line: Line, id: Int) -> Bool {
+  earlier = @lines.first_where(each => each.id == line.replaces) else return false
+  earlier.id == id or @comes_from(earlier, id)
+}
+
+// The line's call could have loaded this higher count, and its order has the units to spare.
+fn Seen.allows_raise(self, line: Line, count: Int) -> Bool {
+  call = @calls.first_where(each => each.id == line.call_id) else panic("a receipt has a call")
+  raised = @lines.map(each => if each == line { Line { ..line, received: count } } else { each })
+  aboard = raised.filter(each => each.call_id == call.id and not each.status.starts_with("to_"))
+  if call.is_skipped or call.arrives_at > Clock.now() { return false }
+  if aboard.sum(each => each.pallets()) > call.pallet_limit { return false }
+
+  in_order = @lines.filter(each => each.order_id == line.order_id)
+  own = in_order.filter(each => @comes_from(each, line.id))
+  spare = (if own.any(each => each.status == "placed") { own } else { in_order }).filter(
+    each => each.status[..] is not ("placed" | "loaded" | "replaced")
+  )
+  spare.sum(each => each.quantity) >= count - line.received
+}
+
+// Corrects a count, and checks rules 14 and 15.
+fn correct(ship: Voyage, seen: Seen, line: Line, count: Int, remainder: Str) -> Reply {
+  reply = ship.correct(line.id, count, remainder)
+  is_allowed = count <= line.received or seen.allows_raise(line, count)
+  expect reply.status() == if is_allowed { 200 } else { 409 }
+  if not is_allowed { return reply }
+
+  after = look(ship.buyer)
+  status = if count == line.quantity { "loaded" } else { "replaced" }
+  expect after.lines.has(Line { ..line, status, received: count })
+  if count == line.received { expect after == seen }
+
+  missing = after.lines[seen.lines.size..].filter(new => new.replaces == line.id)
+  expect missing.sum(new => new.quantity) == max(line.received - count, 0)
+  expect missing.all(new => new.cause == "short_delivery")
+  expect missing.all(new => new.has_bought_goods() == (remainder == "ashore"))
+
+  closed = after.lines.filter(each => not each.is_open())
+  expect ship.buyer.get("/orders/{line.order_id}").int_at("received")
+    == closed.filter(each => each.order_id == line.order_id).sum(each => each.received)
+  expect ship.buyer.get("/calls/{line.call_id else 0}").int_at("loaded_pallets")
+    == closed.filter(each => each.call_id == line.call_id).sum(each => each.pallets())
+
+  expect ship.correct(line.id, count, remainder).int_at("new_lines.size") == 0
+  expect list<Line>(ship.buyer, "/lines") == after.lines
+  reply
+}
+
 // Returns the reply, if the action sent a request.
 fn act(ship: Voyage, ship_id: Int, seen: Seen, action: Action) -> Reply? {
   today = time.date(Clock.now()).day
@@ -415,6 +482,11 @@ fn act(ship: Voyage, ship_id: Int, seen: Seen, action: Action) -> Reply? {
     :receive(which, thirds, is_ashore) => {
       line = try pick(placed, which)
       ship.receive(line.id, line.quantity * thirds / 3, if is_ashore { "ashore" } else { "lost" })
+    }
+    :correct(which, thirds, is_ashore) => {
+      line = try pick(seen.receipts(ship_id), which)
+      remainder = if is_ashore { "ashore" } else { "lost" }
+      correct(ship, seen, line, line.quantity * thirds / 3, remainder)
     }
     :skip(which) => ship.keeper.post("/calls/{(try pick(calls, which)).id}/skip", "")
     :set_limit(which, limit) => {
@@ -546,6 +618,23 @@ fn expect_rules_hold_throughout(events: [Event], is_docked: Bool) {
 test "no run of events breaks a rule, or gets a 500" (events: Events, is_docked: Bool) {
   set_time_limit(120s)
   expect_rules_hold_throughout(events, is_docked)
+}
+
+// Those runs seldom have a receipt to correct. These begin with two, and then a correction follows
+// each action. Buyers may place a proposal in between.
+data Round { action: Action, follows: Few?, which: Few, thirds: Few, is_ashore: Bool }
+type Rounds = List<Round> where it.size <= 5
+
+test "no run of corrections breaks a rule, or gets a 500" (rounds: Rounds, thirds: Few) {
+  set_time_limit(120s)
+  var actions: List<Action> = [:receive(0, thirds, true), :receive(0, 1, false)]
+  for round in rounds {
+    actions.push(round.action)
+    if round.follows is some(which) { actions.push(:follow_proposal(which)) }
+    actions.push(:correct(round.which, round.thirds, round.is_ashore))
+  }
+
+  expect_rules_hold_throughout(actions.map(action => Event { ship_id: 1, action }), is_docked: true)
 }
 
 // Generated runs only come upon these now and then.
