@@ -11,7 +11,7 @@ import ./planning
 
 // A line that's open or canceled. It `is_own` if it comes from the corrected line, through any
 // number of replacements.
-data Outstanding is Row { saved: SavedLine, is_own: Bool }
+data Outstanding { saved: SavedLine, is_own: Bool }
 
 fn Outstanding.units(self) -> Quantity { @saved.details.quantity }
 
@@ -29,17 +29,26 @@ fn Outstanding.rank(self) -> (Bool, Int, Int) {
   (not @is_own, kind, -@saved.id)
 }
 
+data Link is Row { id: Int, replaces: Int }
+
 fn outstanding(edit tx: Tx, corrected: Opened) -> List<Outstanding> {
-  Opened { ship, saved, .. } = corrected
-  tx.all<Outstanding>("""
-    with recursive own (id) as (
-      select line.id from {ship.lines()} where line.replaces = {saved.id}
-      union all
-      select line.id from {ship.lines()} join own on line.replaces = own.id)
-    select line.*, own.id is not null as is_own
-    from {ship.lines()} left join own on own.id = line.id
-    where line.order_id = {saved.details.order_id} and (line.is_open or line.status = 'canceled')
+  Opened { ship, saved, line } = corrected
+  links = tx.all<Link>("""
+    select id, replaces from {ship.lines()}
+    where order_id = {line.order.id} and id > {saved.id} and replaces is not null order by id
     """)
+
+  // A line is newer than the one that it replaces, so one pass finds them all.
+  var own = Set.of([saved.id])
+  for link in links {
+    if own.has(link.replaces) { own.add(link.id) }
+  }
+
+  rows = tx.all<SavedLine>("""
+    select * from {ship.lines()} where order_id = {line.order.id} and (is_open or status = 'canceled')
+    """)
+
+  rows.map(row => Outstanding { saved: row, is_own: own.has(row.id) })
 }
 
 // The first `count` lines are replaced, and `kept` units of the last of those are still needed.

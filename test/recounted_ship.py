@@ -38,8 +38,7 @@ def lose_in_small_lots(line):
         insert into line (
           ship_id, order_id, item_id, units_per_pallet, quantity, cause, replaces, status, missed_call_id)
         select 1, {line['order_id']}, 1, 10, {UNITS // LINES}, 'short_delivery', {line['id']}, 'shortage', {line['call_id']}
-        from generate_series(1, {LINES});
-        analyze line""")
+        from generate_series(1, {LINES})""")
 
 
 def run():
