@@ -673,3 +673,23 @@ test "an urgent order makes room once the line in its way is released" {
     is_docked: false,
   )
 }
+
+test "a higher count meets a placed replacement, a full call and a canceled order" {
+  actions: List<Action> = [
+    :receive(0, 1, true),
+    :follow_proposal(0),
+    :correct(0, 2, false),
+    :write_off(1),
+    :correct(0, 2, false),
+    :receive(0, 1, false),
+    :set_limit(0, 1),
+    :correct(0, 3, false),
+    :set_limit(0, 2),
+    :cancel(0),
+    :correct(0, 3, false),
+    :correct(0, 0, true),
+    :correct(0, 3, false),
+  ]
+
+  expect_rules_hold_throughout(actions.map(action => Event { ship_id: 1, action }), is_docked: true)
+}
