@@ -1,7 +1,7 @@
 # Notes
 
 ## Open questions
-- **Should a higher count call off a replacement that's already placed?** For now it's refused until a buyer has written that line off, since the service tells no supplier or carrier, and the goods would still come.
+- **Should a higher count call off a replacement that's already placed?** For now it's refused until a buyer has written that line off, since the service tells no supplier or carrier, and the goods would still come. That's so even if the service placed the line itself, because the goods were ashore in a port that the ship comes back to.
 - **What should happen when more came aboard than was ordered,** because the missing units were delivered again before they turned up? For now the higher count is refused, by rule 5, so the extra units are on no order.
 - **May a receipt of 0 be raised after its call was skipped?** For now it's refused, since a call that has loaded goods can't be skipped.
 
@@ -51,7 +51,7 @@
 - A higher count takes its extra units back from the lines that replaced the corrected one, however many steps away. Only if those have none left to deliver does it take from the order's other lines.
 - Of either set, shortages go first, then proposals, then held ones, and then canceled lines. Of each kind, the newest goes first. What's left of a proposal keeps its call and terms, but not its hold.
 - A higher count needs room on its call beside what's loaded or placed there. Proposals come off the call for it, as they do for a lower limit.
-- A correction's `remainder` has to be `ashore` or `lost` if it's sent, even where it isn't used.
+- A correction's `remainder` is believed, even if other units of the same delivery were written off. It has to be `ashore` or `lost` if it's sent, even where it isn't used.
 - Once the ship is in, a placed line ignores its run-out date. It's still replanned if a buyer reports a delay that would miss the ship.
 - The service doesn't propose the rest of a short delivery for the same call, even if the ship stays for days, the call is put off or the goods are written off. A buyer may place it there.
 - A ship's calls can't overlap. A skipped call stays skipped, and a call's port never changes, so add a new call instead.

@@ -41,7 +41,7 @@ An order is carried out by *lines*. Each is some of its units, on one call or fl
 | `to_buy`, `to_forward` | The service proposes a call. A buyer has until `act_by` to place the purchase or book the freight |
 | `placed` | The goods will be at the call's port, and the crew owes a receipt |
 | `shortage` | No call can load it by the run-out date, even if proposals are moved. It's tried again whenever the ship's plan or the catalog changes |
-| `loaded`, `replaced`, `canceled` | Closed. A replaced line is named in the `replaces` of its successors, whose `cause` says why |
+| `loaded`, `replaced`, `canceled` | Closed. A replaced line is named in the `replaces` of its successors, whose `cause` says why. It has none if a higher count took all of its units back |
 
 A line's `goods` are as they'll be at its call, and `ashore` is any that were bought for it and are stranded in a port. Of the ways to supply a line, the service prefers:
 1. Goods that last until the run-out date.
@@ -57,6 +57,24 @@ A buyer can hold a `to_buy` line, so that it isn't moved to make room. Every lin
 A placed line may be aboard once its call's arrival has passed. A change to the itinerary that would replace it gets 409 `receipt_due`. Enter the receipt first, or if the ship never loaded it, send the change as a revision with `"not_aboard": true`.
 
 If a line's placed or stranded goods are canceled, or its terms were mistyped, a buyer writes it off. Its units are planned afresh, with the cause `written_off` and nothing `ashore`. That gets 409 `nothing_bought` if it has no such goods, and `receipt_due` if they may be aboard.
+
+## Correcting a receipt
+`PATCH /lines/:id/receipt` sets the count of any line that has a receipt, from 0 up to its quantity. The line is then `loaded` if all of it came aboard, and `replaced` if not. The count that it has already changes nothing.
+
+A lower count needs a `remainder`. The units that are newly missing are planned like the rest of a short delivery, even if the order was canceled.
+
+A higher count takes its extra units back from the shortages, proposals and canceled lines that stood for them, in the order that NOTES.md gives. Those lines are `replaced`. If only part of one is taken, the rest is a new line with the cause `count_corrected`.
+
+A line with no receipt gets 409 `no_receipt`. Only a higher count can get these other 409s:
+
+| `code` | Why | What to do |
+|-|-|-|
+| `replacement_placed` | The units would come from a line that's placed | Have a buyer call off its purchase or freight, if it has any, and write it off |
+| `receipt_due` | That line may be aboard already | Enter its receipt |
+| `over_order` | The order would have received more than its quantity | Lower whichever of its receipts is too high. If none is, report the extra units to a storekeeper |
+| `over_limit` | The call's loaded and placed pallets would exceed its limit | Have the limit raised, which works after the ship has left, or put the call's other receipts right |
+| `not_docked` | The call was put off after a receipt of 0 | Have its arrival corrected |
+| `call_skipped` | The call was skipped after a receipt of 0 | Count the goods at the call that loaded them, or have the order canceled |
 
 ## Routes
 Send `Authorization: Bearer TOKEN`. Storekeepers and crew see only their own ship, buyers see the fleet, and the admin may do anything. A change to a ship's supplies replies with the `new_lines` that it opened. A write can be retried safely under an `Idempotency-Key` header. A list has `items` and `next`, and takes `?after=` and `?limit=`. A refusal has an `error`, and often a `code`.
@@ -84,6 +102,7 @@ Send `Authorization: Bearer TOKEN`. Storekeepers and crew see only their own shi
 | | `PATCH /orders/:id` | `runs_out_on` |
 | | `POST /orders/:id/cancel` | |
 | Crew or storekeeper | `POST /lines/:id/receipt` | `quantity`, and if that's short, `remainder` (`ashore` or `lost`) |
+| | `PATCH /lines/:id/receipt` | `quantity`, and if that's lower than before, `remainder` |
 | Everyone | `GET /loading-lists?ship_id=`, `/calls/:id` | What each coming call, or one call, must load |
 | | `GET /lines?ship_id=&order_id=&call_id=&status=`, `/lines/:id` | `status` may be repeated |
 | | `GET /orders?ship_id=`, `/orders/:id` | |
@@ -108,7 +127,9 @@ The rules' numbers are those of NOTES.md.
 - It leaves no proposal whose own stranded goods have a better way, by those points, on a call with room for the whole line. Again, the call that delivered them short doesn't count.
 - It leaves a line alone while its booking holds and its call has room, unless it's a proposal and is replaced whole by such a better way, with the cause `goods_recovered`. The other exception is a `to_buy` line that isn't held, while some line is short or may lose its call, and none of that becomes short. If room is short, placed lines get it first, then those to forward, and then those to buy. Of each kind, the sooner run-out date goes first.
 
-It's also proved that the rest of a short delivery is worked out as exactly the missing units, and that each route that changes a ship's calls, orders or lines ends by replanning that ship, if it succeeds.
+It's also proved that the rest of a short delivery is worked out as exactly the missing units, and that each route that changes a ship's calls, orders or lines ends by replanning that ship, if it succeeds. A correction either does that or writes nothing.
+
+Given the lines that a higher count may take from, in order, it's proved that the units picked are exactly as many as were found, and that only the last line is split. The pick fails just when those lines have too few. Finding those lines, ordering them and saving the result are only tested.
 
 **Where the proofs stop:**
 - They take the planner's input as given. The SQL that loads a ship's lines, calls and catalog, works out a call's room, and saves the answer isn't proved. Nor is the step that keeps a proposal that was moved away and back.
@@ -120,16 +141,17 @@ It's also proved that the rest of a short delivery is worked out as exactly the 
 
 **Checked by the database at every commit,** which is at run time:
 - An open line's goods reach its call and outlast it, and a call is within its limit.
-- A replacement names a line of its own order, which is closed for good. A replaced line's successors add up to what it didn't deliver, and an order's lines add up to the order.
+- A replacement names a line of its own order, which is closed for good. A replaced line's successors add up to what it didn't deliver, allowing for the units that corrections found or took back. An order's lines add up to the order.
+- A closed line keeps its terms. Only the count and status of one with a receipt can change, or a canceled one be replaced as its units are taken back. No units are taken back from a placed line (part of rule 16).
 - A new line has its item's pallet size. A new proposal has an offer or a lane, its `act_by` leaves that lead or transit time before departure, and its expiry date is no later than the offer or the stranded goods allow.
 - A new line's placed or stranded goods have the port and the expiry date of those that were bought for the line that it replaces, and are ready no sooner. A line with the cause `written_off` starts with none (rule 10).
 - A `made_room` line isn't short, and replaces a proposal that wasn't held. If it's `to_buy`, its goods last as long, up to the run-out date.
 
-The database doesn't check rules 6 to 9 or 13, that goods come by the run-out date, or anything that depends on the present time.
+The database doesn't check rules 6 to 9 or 13 to 15, that goods come by the run-out date, or anything that depends on the present time.
 
 **Only tested:**
-- Rules 1 to 6 and 8 to 13 for the whole service. src/voyages.tests generates runs of events on two ships with two pallet sizes, and checks the rules after each event, on what a buyer sees. It also expects each proposed purchase or freight that it follows to be accepted.
+- Rules 1 to 6 and 8 to 16 for the whole service. src/voyages.tests generates runs of events on two ships with two pallet sizes, and checks the rules after each event, on what a buyer sees. It also expects each proposed purchase or freight that it follows to be accepted, and works out whether each correction should be.
 - Rule 7. src/access.tests tries every route as another ship's people and in the wrong role. src/secrecy.tests checks that another ship's storekeeper gets the same replies whatever became of a ship's orders and calls. Ids count up across the fleet, so their gaps do show how many calls, orders and lines other ships have added.
 - Who gets room first, and who moves to make it. src/turns.tests compares the planner with a slow model, on small generated plans.
 - Races, retries and crashes.
-- The limits. test/full_ship.py runs the built server with the most calls and lines that a ship may have, and has all of them give way at once. test/crowded_ship.py makes room on such a ship, and checks that an ordinary change takes under a second while 500 shortages stand. test/big_catalog.py runs it with 1.5 million offers. test/price_list.py checks that a change to the catalog doesn't wait for a review.
+- The limits. test/full_ship.py runs the built server with the most calls and lines that a ship may have, and has all of them give way at once. test/crowded_ship.py makes room on such a ship, and checks that an ordinary change takes under a second while 500 shortages stand. test/recounted_ship.py corrects a receipt that 5,000 lines replace. test/big_catalog.py runs it with 1.5 million offers. test/price_list.py checks that a change to the catalog doesn't wait for a review.
