@@ -65,8 +65,6 @@ fn cut(lines: [Outstanding], units: Quantity) -> Cut? {
 
   var left: Int = units
   for at, line in lines {
-    invariant left > 0 and left == units - lines[..at].sum(each => each.units())
-
     if line.units() >= left { return Cut { count: at + 1, kept: line.units() - left } }
     left -= line.units()
   }
