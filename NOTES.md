@@ -49,7 +49,7 @@
 - If a call's limit is lowered, goods that aren't bought yet come off first, then those that wait for freight, and then those that are placed. Of each kind, those that run out last come off first.
 - A receipt may be entered at any time after the call's arrival. Until it is, a placed line stays open, and its order can't be canceled.
 - A higher count takes its extra units back from the lines that replaced the corrected one, however many steps away. Only if those have none left to deliver does it take from the order's other lines.
-- Of either set, shortages go first, then proposals, then held ones, and then canceled lines. Of each kind, the newest goes first. What's left of a proposal keeps its call and terms, but not its hold.
+- Of either set, shortages go first, then proposals, then held ones, and then canceled lines. Of each kind, the newest goes first. What's left of a proposal keeps its call and terms, but not its hold. Stranded goods for the units that are taken back are no longer planned.
 - A higher count needs room on its call beside what's loaded or placed there. Proposals come off the call for it, as they do for a lower limit.
 - A correction's `remainder` is believed, even if other units of the same delivery were written off. It has to be `ashore` or `lost` if it's sent, even where it isn't used.
 - Once the ship is in, a placed line ignores its run-out date. It's still replanned if a buyer reports a delay that would miss the ship.
