@@ -1,0 +1,45 @@
+# Reviews
+
+## 2027-01-07, of 1d30e5d
+The server ran under `stet run`, on Postgres 15 and four cores. The database held about 400 ships, and 140,000 lines or more by the end.
+
+### Bugs
+**1. A large ship's plan stays out of date for as long as another ship keeps ordering, and nobody is told.**
+- *Input.* Ship A has 20 coming calls, a day apart, in three ports. Each takes 100,000 pallets, and each port has a supplier who offers the item (10 to a pallet) with no lead time and 30 days' shelf life. A has 4,900 orders of 25 that run out on day 25, all proposed for one call. Ship B shares no port, supplier or item with A, and posts one order a second. A buyer sends `DELETE /suppliers/:id/offers/:item_id` for the supplier of A's proposals.
+- *Right answer.* Those proposals are replanned within seconds. NOTES.md says "about a second", and A is within its limits. With B idle, it took 7 s.
+- *What it did.* The `DELETE` succeeded, but three minutes later all 4,900 lines were still proposed from the withdrawn offer. They were replanned 5 s after B stopped. Only the server's log showed a problem: `ship.review_at is stuck at a row`.
+- It delays other ships too. In a second run, a third ship's proposal for a call that had left stayed open for 12 to 25 s after its `act_by`, in each of four tries.
+
+**2. A large ship can't skip a call while another ship is ordering.**
+- *Input.* The same two ships, but A has 28 calls, and its orders run out on day 29. Everything was entered through the API. B posts an order at a steady interval, and A sends `POST /calls/:id/skip` for the call that has all its lines, several times in turn.
+- *Right answer.* 200, with the lines replanned, as when B is idle. Replanning after a skip is the service's main job, and B's orders have nothing to do with A.
+- *What it did.* It answered 503 `it can't be done now` after 10 to 21 s, and the call stayed on the plan. Retrying didn't help the largest ship until B stopped. All of B's orders succeeded.
+
+| A's open lines | B is idle | B orders every 2 s | Every second | Every 0.5 s |
+|-|-|-|-|-|
+| 1,000 | 1 s | 1 to 2 s | not tried | 3 to 6 s |
+| 2,000 | 2 s | 2 s | not tried | 4 to 10 s |
+| 3,000 | 3 s | 2 to 9 s | **3 of 5 got 503** | **4 of 5 got 503** |
+| 4,900 | 5 s | **5 of 5 got 503** | **5 of 5 got 503** | **5 of 5 got 503** |
+
+### For the owner to decide
+Each of these follows NOTES.md or the ticket, but could hurt a user. L is a placed line of 50, in a port where the ship has arrived.
+1. **Undoing a mistyped correction can hide a real shortage.** No later port sells the item, but there's a lane to one. L's receipt is 40, `lost`, so 10 are short. The crew corrects it to 30, `ashore`, by mistake, and then back to 40. The shortage is taken back, and the line to forward stays. The order now shows none short, and a buyer is told to forward 10 units that aren't ashore. Should a higher count undo the latest lower one first?
+2. **A late report of a delay can close a line whose goods are aboard.** The ship has left, and L has no receipt yet. A buyer reports a delay to a time after the departure. L is replaced and planned again, and the crew can neither enter its receipt (`line_closed`) nor correct it (`no_receipt`). A skip or a write-off would get `receipt_due` here. Should a delay too?
+3. **Two steps get around `not_aboard`.** Skipping L's call gets `receipt_due`. Moving its arrival an hour into the future and then skipping it works, with the same result for the crew as in 2.
+4. **Undoing a mistyped higher count brings back what was called off.** L's receipt is 40. If the other 10 were canceled, correcting it to 50 and back to 40 proposes to buy them. If they were written off, going back to 40, `ashore`, proposes to forward them.
+5. **A wrong `remainder` can't be corrected directly.** After 40, `lost`, a correction to 40, `ashore`, gets 200, but the 10 are still to be bought again.
+6. **The rest of a short delivery is a shortage even while the ship is still there.** With four days left in its only port, correcting L to 40, `ashore`, flags 10 as short, though they're on the quay. A buyer has to place them.
+7. **A buyer's dates are believed, however far off.** A purchase that expires in 2072 is accepted for goods that keep for 30 days.
+8. **A `remainder` that isn't needed is still checked.** `{"quantity":50,"remainder":""}` gets 400, though the ticket says that it's ignored.
+
+The three open questions in NOTES.md still stand, and the program refuses each case as they say.
+
+### Tried, with nothing found
+- Over 150 random voyages of up to 70 steps through the API, mixing corrections with every other change to a ship. After each step I checked rules 1 to 5, 9 and 14 to 16. None broke, and none got a 500.
+- Odd names, counts, cursors and times, including nanoseconds, time zones and the years 1970, 2999 and 9999.
+- No valid token, a revoked one, the wrong role, another ship's people, and another caller's `Idempotency-Key`.
+- Sixteen callers at once, with the same correction, different ones, new orders or one key. A higher count racing the purchase of its replacement.
+- Killing the server while it replanned 4,900 lines. Nothing had changed after the restart, and the retry worked.
+
+I didn't try the catalog's ceiling, an upgrade from an older build, or two copies of the server.
