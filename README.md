@@ -118,26 +118,31 @@ The rules' numbers are those of NOTES.md.
 - Every proposal, new or left standing, can be met in time on the catalog's terms by a buyer who acts before its `act_by`, which hasn't passed.
 - A line that it adds is for the same order as the one that it replaces, and names it. It isn't held. It's `placed` only with goods that were bought for that line. Otherwise it keeps any such goods as `ashore`.
 - It never returns both a line and its replacement, if it was given no such pair and no id twice (rule 3).
-- The pallets that it plans never exceed a call's room (rule 4).
+- The pallets that it plans never exceed a call's room (rule 4). For a proposal that it moves to make room, that's checked on every move instead, and the replan fails if it wouldn't fit.
 - Each order has as many units in its lines afterward as before, and a line's replacements have as many as it had (rule 5).
 - It leaves a shortage only if every call that could be supplied in time is full, apart from the last one that delivered those goods short (rule 6). Time passing never opens a new way to supply a call.
-- Nor could a chain of moves, of any length, make room on one of those calls (rule 13).
-- Making room leaves each order with at least as many units booked, and as many that last until any day up to its run-out date (rule 11). It takes nothing from a line that's placed, waits for freight or is held (rule 12). Those are claims of `make_room` in src/moves.stet, so a proposal may still give way afterward.
-- When it finds a call for a line that has none, any call with a better way by points 1 and 2 above is full at that moment, or is the one that delivered short. An offer's goods count as lasting if they would from their first possible delivery during the call.
+- It leaves no shortage that moving proposals could ease, however long the chain of moves (rule 13).
+- Making room leaves each order with at least as many units booked, and as many that last until any day up to its run-out date (rule 11). It takes nothing from a line that's placed, waits for freight or is held (rule 12). That's proved of the moves alone (`make_room` in src/moves.stet). A proposal may still give way afterward, to stranded goods that expire sooner.
+- A line that has no call gets the best way that has room at that moment, by points 1 and 2 of "How it plans". The call that delivered it short doesn't count. An offer's shelf life is judged from its first possible delivery during the call.
 - It leaves no proposal whose own stranded goods have a better way, by those points, on a call with room for the whole line. Again, the call that delivered them short doesn't count.
-- It leaves a line alone while its booking holds and its call has room, unless it's a proposal and is replaced whole by such a better way, with the cause `goods_recovered`. The other exception is a `to_buy` line that isn't held, while some line is short or may lose its call, and none of that becomes short. If room is short, placed lines get it first, then those to forward, and then those to buy. Of each kind, the sooner run-out date goes first.
+- A line whose terms still hold and whose call has room never becomes short. It's left alone, except that:
+  - A proposal may give way, whole, to its own stranded goods.
+  - A `to_buy` line that isn't held may be moved, but only while some line is short or may lose its call.
+- If a call hasn't room for all of its lines, placed ones stay first, then those to forward, and then those to buy. Of each kind, those that run out sooner stay first.
 
-It's also proved that the rest of a short delivery is worked out as exactly the missing units, and that each route that changes a ship's calls, orders or lines ends by replanning that ship, if it succeeds. A correction either does that or writes nothing.
+**Proved** of the routes:
+- Each one that changes a ship's calls, orders or lines ends by replanning that ship, if it succeeds. A correction either does that or writes nothing.
+- The rest of a short delivery is exactly the units that were expected, less those that came.
+- A higher count picks exactly as many units to take back as were found, and splits at most one line. The pick fails only if the lines have too few.
 
-Given the lines that a higher count may take from, in order, it's proved that the units picked are exactly as many as were found, and that only the last line is split. The pick fails just when those lines have too few. Finding those lines, ordering them and saving the result are only tested.
+The rest of a correction is only tested. That includes comparing the new count with the old one, finding and ordering the lines to take from, the refusals, and saving the result.
 
 **Where the proofs stop:**
 - They take the planner's input as given. The SQL that loads a ship's lines, calls and catalog, works out a call's room, and saves the answer isn't proved. Nor is the step that keeps a proposal that was moved away and back.
-- A change to the catalog, a proposal's lapse, or a later delivery that lets one move, is left to a background review. That it comes, in about a second, is only tested.
+- A change to the catalog, a proposal's lapse, or a later delivery that lets one move, is left to a background review. That it comes, in about a second, is only tested. For a ship with thousands of lines to replan, it may not come while other ships are ordering (REVIEWS.md).
 - A buyer's own `ready_at` and `expires_on` are believed. The refusals of a buyer's terms are only tested.
-- They're about a replan that ends. That making room and giving way do end is only tested.
-- So are point 3 of the choice among ways, who gets room first, and that `act_by` is as late as it can be.
-- So are which proposals move and where to, and that no more moves than is needed.
+- They're about a replan that finishes. That it does, without looping forever or failing one of its own checks, is only tested. One that fails changes nothing.
+- Some of the planner's choices are only tested. Those are point 3 of the choice among ways, who gets free room first, which proposals move and where to, that no more moves than is needed, and that `act_by` is as late as it can be.
 
 **Checked by the database at every commit,** which is at run time:
 - An open line's goods reach its call and outlast it, and a call is within its limit.
