@@ -5,7 +5,7 @@ The server ran under `stet run`, on Postgres 15 and four cores. The database hel
 
 ### Bugs
 **1. A large ship's plan stays out of date for as long as another ship keeps ordering, and nobody is told.**
-- *Input.* Ship A has 20 coming calls, a day apart, in three ports. Each takes 100,000 pallets, and each port has a supplier who offers the item (10 to a pallet) with no lead time and 30 days' shelf life. A has 4,900 orders of 25 that run out on day 25, all proposed for one call. Ship B shares no port, supplier or item with A, and posts one order a second. A buyer sends `DELETE /suppliers/:id/offers/:item_id` for the supplier of A's proposals.
+- *Input.* Ship A has 20 coming calls, a day apart, in three ports. Each takes 100,000 pallets, and each port has a supplier who offers the item (10 to a pallet) with no lead time and 30 days' shelf life. A has 4,900 orders of 25 that run out on day 25, all proposed for one call. (To save time I inserted them by SQL as shortages, and the service planned them.) Ship B shares no port, supplier or item with A, and posts one order a second. A buyer sends `DELETE /suppliers/:id/offers/:item_id` for the supplier of A's proposals.
 - *Right answer.* Those proposals are replanned within seconds. NOTES.md says "about a second", and A is within its limits. With B idle, it took 7 s.
 - *What it did.* The `DELETE` succeeded, but three minutes later all 4,900 lines were still proposed from the withdrawn offer. They were replanned 5 s after B stopped. Only the server's log showed a problem: `ship.review_at is stuck at a row`.
 - It delays other ships too. In a second run, a third ship's proposal for a call that had left stayed open for 12 to 25 s after its `act_by`, in each of four tries.
@@ -36,7 +36,7 @@ Each of these follows NOTES.md or the ticket, but could hurt a user. L is a plac
 The three open questions in NOTES.md still stand, and the program refuses each case as they say.
 
 ### Tried, with nothing found
-- Over 150 random voyages of up to 70 steps through the API, mixing corrections with every other change to a ship. After each step I checked rules 1 to 5, 9 and 14 to 16. None broke, and none got a 500.
+- About 400 random voyages of up to 70 steps through the API, mixing corrections with the other changes to a ship. After each step I checked rules 1, 2, 4, 5, 9 and 14 to 16, and on 38 of the voyages, rule 3. None broke, and none got a 500.
 - Odd names, counts, cursors and times, including nanoseconds, time zones and the years 1970, 2999 and 9999.
 - No valid token, a revoked one, the wrong role, another ship's people, and another caller's `Idempotency-Key`.
 - Sixteen callers at once, with the same correction, different ones, new orders or one key. A higher count racing the purchase of its replacement.
