@@ -43,3 +43,34 @@ The three open questions in NOTES.md still stand, and the program refuses each c
 - Killing the server while it replanned 4,900 lines. Nothing had changed after the restart, and the retry worked.
 
 I didn't try the catalog's ceiling, an upgrade from an older build, or two copies of the server.
+
+## 2027-01-07, of 9b96f6c
+The code is the same as in the review above, so its two bugs stand. This one looked elsewhere. The built server ran on Postgres 15 and four cores.
+
+### Bugs
+**3. The background review never finishes for a ship that takes over 5 s to plan, even when nothing else is happening.** Unlike bug 1, this needs no second ship, and waiting doesn't end it. I only saw it on ships near their limits.
+- *Input,* all through the API. One ship has 500 coming calls, a day apart from day 3, going round seven ports. Each takes 100,000 pallets. Each port has 50 suppliers who offer the item (10 to a pallet), with 24 hours' lead time and 365 days' shelf life. The ship has 4,900 orders of 10 that run out on day 360, all proposed from one supplier. A buyer sends `DELETE /suppliers/:id/offers/:item_id` for that supplier.
+- *Right answer.* The proposals move to another supplier within seconds, as NOTES.md says. The ship is within its limits, and 350 offers are far below the catalog's ceiling.
+- *What it did.* The `DELETE` got 204, but three minutes later all 4,900 lines were still proposed from the withdrawn offer, and the loading list showed them. They still were a minute after a restart. Only the log showed a problem, at each of 14 tries: `ship.review_at is stuck at a row … it used more CPU time than limits in its jobs.Options allows`. An empty revision (`POST /ships/:id/itinerary` with `{}`) then replanned them all, in 18 s.
+- With the lines inserted by SQL, it also stuck at 40 suppliers to a port. At 30 it finished, in 7 s.
+- *It can leave a shortage standing too (rule 13),* with only five suppliers to a port. Take `uneven_chains(per_call=10)` of test/crowded_ship.py, which is README.md's 11 s case. Give the last call room from the start, but put it in a port with no offer, and then `PUT` an offer there. After 40 s and five tries, no proposal had moved. A `PATCH` of that call with `{}` made the room in 10 s.
+
+### For the owner to decide
+These go on from the eight above.
+
+9. **A cancel or a write-off ignores its body.** `POST /orders/:id/cancel` with `{"quantity":10}` gets 200 and cancels all 50, which can't be undone. The same body writes off a whole line. `PATCH /orders/:id` refuses a field that it doesn't know. Should these too?
+10. **Goods that came aboard can't be recorded if the buyer's paperwork is late.** A buyer buys a proposed line by phone, and hasn't entered it when the ship leaves. The line lapses, even if it's held, and is proposed again for the next port. The crew's receipt gets `line_closed`, and entering the purchase gets `call_over`. A receipt may be late, so may a purchase?
+11. **Booked freight counts as delivered, even before it has left.** Goods that will be ready in Palma on day 10 are booked on to Genoa, because Palma is skipped. Genoa is then skipped too, still on day 0. The line becomes a shortage, with its goods taken to be in Genoa, though a 24-hour lane from Palma would reach the next call, on day 16.
+12. **Nothing flags goods that will spoil long before they're needed.** An order of 50 runs out on day 60, and the only offers keep for a day. It's proposed with goods that expire on day 7, and shows 50 planned and none short.
+13. **Changing `ADMIN_TOKEN` doesn't lock out whoever had it.** They can get a stored token from `POST /accounts/1/token`, which still works afterward, and `GET /accounts` doesn't show that it exists. And `DELETE /accounts/1/token` gets 204 while `ADMIN_TOKEN` goes on working.
+14. **The build before corrections can't share a database with this one.** It starts without complaint. But once a ship has an open line with the cause `count_corrected`, that build answers 500 to the ship's new orders and to `GET /loading-lists`. That matters in a gradual upgrade or a rollback, and README.md doesn't warn of it.
+15. **`/healthz` says `ok` while the database can't be reached,** and other requests get 503.
+
+### Tried, with nothing found
+- Upgrades from 5b9aa4d, 90912e4, bbcffec and 91b4b58. Each had 60 random voyages on the old build, which then went on across two copies of this one, started at the same moment.
+- 64 more voyages on two copies, with calls a few seconds long, so that ships arrived and left and proposals lapsed along the way. In both sets I checked that nothing got a 500 and that `no_receipt` was right. At the end, each order added up, and an empty revision found nothing that the background review had missed.
+- Cutting database connections at random while 300 orders were retried under their keys, on two copies. Each was saved once. A proposal that lapsed during a 40 s outage was replanned within a second of its end.
+- A retry of a skip whose reply is over 1 MiB, which is about 3,200 new lines. It gets 409 `already_done`, and nothing is done twice.
+- The catalog's ceiling, which is as README.md says. 980,000 offers work, in the background too, and 1,200,000 get a 500.
+- A fleet of 25 ships with 300 open lines each, ordering, skipping calls and changing offers at once. Nothing was refused, so bug 2 didn't show at that size. With 25,000 past calls and 1.5 million closed lines, no request took over 0.6 s.
+- A new lane that has up to 4,000 proposals give way, and frees room for up to 2,450 shortages. The review took under 5 s.
