@@ -22,6 +22,7 @@
 14. After a correction, the line, its order's `received` and its call's `loaded_pallets` all go by the new count.
 15. Sending the same correction twice does no more than sending it once.
 16. A correction never replaces a line that's placed.
+17. One ship's ordering never makes another ship's replanning fail or stall.
 
 ## Other rules
 - Run-out and expiry dates last to the end of that day in UTC. So in Sydney, goods that expire on the 3rd can be loaded on the morning of the 4th.
@@ -39,7 +40,7 @@
 - A buyer's own `ready_at` and `expires_on` are believed, even if they beat the catalog or there's no lane. A buyer places a whole line, and can't change it afterward, except to report a delay or write it off.
 - A proposal is replanned about a second after its `act_by`, or after its offer or lane is removed, becomes too slow for it, or no longer gives the shelf life that it shows.
 - A proposal's goods at another call are those that it would be offered there now. On a stay of several days those get fresher as time passes, and room is made about a second after that lets it move.
-- While changes to the catalog are pouring in, that review and a ship's own changes may take several seconds.
+- A change to a ship plans with the catalog as it was when the planning began. If that has changed by the time it answers, a review follows.
 - A proposal's `ready_at` is for a buyer who acts when it's made. One who acts later, up to `act_by`, may get a later delivery that's still in time.
 - A placed line stays where it is while it holds, even if a better way appears. So does a proposal, unless it gives way to its own stranded goods or moves to make room. It doesn't move back when the room is free again.
 - Proposals give way one at a time, and the room that each leaves is offered at once, to shortages first. So one shortage may become several lines on the same call. A line that the same change has already found a call for stays there, unless it gives way too or moves to make room.

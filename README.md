@@ -7,7 +7,7 @@ An HTTP service on Postgres that assigns cruise ships' orders to port calls. Whe
     export ADMIN_TOKEN=choose-a-long-secret
     kit/bin/with-database tmp/main
 
-That serves http://127.0.0.1:8080 on a development database, for which Postgres 14 or later has to be installed. To use your own, set `DATABASE_URL` and run `tmp/main`. `HOST` and `PORT` say where it listens, and `HOSTS` lists the names that it answers to.
+That serves http://127.0.0.1:8080 on a development database, for which Postgres 14 or later has to be installed. To use your own, set `DATABASE_URL` and run `tmp/main`. `HOST` and `PORT` say where it listens, and `HOSTS` lists the names that it answers to. Several copies can share a database, but stop those of an older build before you start a newer one.
 
 In another shell, with the same `ADMIN_TOKEN`, buy milk in Palma and then skip Palma:
 
@@ -139,7 +139,7 @@ The rest of a correction is only tested. That includes comparing the new count w
 
 **Where the proofs stop:**
 - They take the planner's input as given. The SQL that loads a ship's lines, calls and catalog, works out a call's room, and saves the answer isn't proved. Nor is the step that keeps a proposal that was moved away and back.
-- A change to the catalog, a proposal's lapse, or a later delivery that lets one move, is left to a background review. That it comes, in about a second, is only tested. For a ship with thousands of lines to replan, it may not come while other ships are ordering (REVIEWS.md).
+- A change to the catalog, a proposal's lapse, or a later delivery that lets one move, is left to a background review. That it comes, in about a second, is only tested.
 - A buyer's own `ready_at` and `expires_on` are believed. The refusals of a buyer's terms are only tested.
 - They're about a replan that finishes. That it does, without looping forever or failing one of its own checks, is only tested. One that fails changes nothing.
 - Some of the planner's choices are only tested. Those are point 3 of the choice among ways, who gets free room first, which proposals move and where to, that no more moves than is needed, and that `act_by` is as late as it can be.
@@ -148,7 +148,7 @@ The rest of a correction is only tested. That includes comparing the new count w
 - An open line's goods reach its call and outlast it, and a call is within its limit.
 - A replacement names a line of its own order, which is closed for good. A replaced line's successors add up to what it didn't deliver, allowing for the units that corrections found or took back. An order's lines add up to the order.
 - A closed line keeps its terms. Only the count and status of one with a receipt can change, or a canceled one be replaced as its units are taken back. No units are taken back from a placed line (part of rule 16).
-- A new line has its item's pallet size. A new proposal has an offer or a lane, its `act_by` leaves that lead or transit time before departure, and its expiry date is no later than the offer or the stranded goods allow.
+- A new line has its item's pallet size. A new proposal has an offer or a lane, its `act_by` leaves that lead or transit time before departure, and its expiry date is no later than the offer or the stranded goods allow. If the catalog changed during its replan, the proposal is left to the review that follows.
 - A new line's placed or stranded goods have the port and the expiry date of those that were bought for the line that it replaces, and are ready no sooner. A line with the cause `written_off` starts with none (rule 10).
 - A `made_room` line isn't short, and replaces a proposal that wasn't held. If it's `to_buy`, its goods last as long, up to the run-out date.
 
@@ -159,4 +159,5 @@ The database doesn't check rules 6 to 9 or 13 to 15, that goods come by the run-
 - Rule 7. src/access.tests tries every route as another ship's people and in the wrong role. src/secrecy.tests checks that another ship's storekeeper gets the same replies whatever became of a ship's orders and calls. Ids count up across the fleet, so their gaps do show how many calls, orders and lines other ships have added.
 - Who gets room first, and who moves to make it. src/turns.tests compares the planner with a slow model, on small generated plans.
 - Races, retries and crashes.
+- Rule 17. test/neighbors.py holds up one ship's replans while another makes every kind of change. test/large_ships.py replans 4,900 lines while another ship orders.
 - The limits. test/full_ship.py runs the built server with the most calls and lines that a ship may have, and has all of them give way at once. test/crowded_ship.py makes room on such a ship, and checks that an ordinary change takes under a second while 500 shortages stand. test/recounted_ship.py corrects a receipt that 5,000 lines replace. test/big_catalog.py runs it with 1.5 million offers. test/price_list.py checks that a change to the catalog doesn't wait for a review.

@@ -7,7 +7,6 @@ import sql { Row }
 import server/auth
 import server/db { Tx }
 import server/http { SignedIn }
-import server/owned
 import server/row_ids
 import server/tables
 import server/verbs
@@ -100,10 +99,12 @@ pub fn User.ships_to_manage(self) -> Table<Ships> {
   Ships.rows()
 }
 
-pub fn User.ships(self) -> sql.Rows<Ships> {
-  own = @ship_id else return Ships.rows().read_only()
-  Ships.rows().where("id = {own}").read_only()
+fn User.own_ships(self) -> Table<Ships> {
+  own = @ship_id else return Ships.rows()
+  Ships.rows().where("id = {own}")
 }
+
+pub fn User.ships(self) -> sql.Rows<Ships> { @own_ships().read_only() }
 
 // ## The catalog
 // Everyone who's signed in may read it.
@@ -122,6 +123,10 @@ Offers is tables.Shared { name = "offer" }
 
 pub type Lanes {}
 Lanes is tables.Shared { name = "lane" }
+
+// It has one row, which counts the changes to offers and lanes.
+pub type CatalogVersion {}
+CatalogVersion is tables.Shared { name = "catalog" }
 
 pub Ports is row_ids.Table {
   Key = Int
@@ -143,6 +148,7 @@ pub fn items() -> sql.Rows<Items> { Items.rows().read_only() }
 pub fn suppliers() -> sql.Rows<Suppliers> { Suppliers.rows().read_only() }
 pub fn offers() -> sql.Rows<Offers> { Offers.rows().read_only() }
 pub fn lanes() -> sql.Rows<Lanes> { Lanes.rows().read_only() }
+pub fn catalog_version() -> sql.Rows<CatalogVersion> { CatalogVersion.rows().read_only() }
 
 // Permission to change the catalog.
 pub check CatalogKeeper {}
@@ -158,14 +164,10 @@ pub fn CatalogKeeper.suppliers(self) -> Table<Suppliers> { Suppliers.rows() }
 pub fn CatalogKeeper.offers(self) -> Table<Offers> { Offers.rows() }
 pub fn CatalogKeeper.lanes(self) -> Table<Lanes> { Lanes.rows() }
 
-// A change to an offer or a lane may bear on any ship's plan, so reviews.stet looks at them all.
-// A ship that's due already is left alone, since its review may have it locked. If that review has
-// read the old catalog, the two transactions conflict, and one of them runs again.
+// A change to an offer or a lane may bear on any ship's plan, so reviews.stet looks at each that
+// was made from an earlier version. This touches no ship, so it doesn't wait for a replan.
 pub fn CatalogKeeper.have_fleet_reviewed(self, edit tx: Tx) {
-  now = Clock.now()
-  tx.execute("""
-    update {Ships.rows()} set review_at = {now} where review_at is null or review_at > {now}
-    """)
+  tx.must_change("update {CatalogVersion.rows()} set version = version + 1")
 }
 
 // ## A ship's supplies
@@ -206,18 +208,27 @@ pub fn User.lines(self) -> sql.Rows<Lines> {
   Lines.rows().where("ship_id = {own}").read_only()
 }
 
-// Permission to change one ship's supplies.
+// Permission to change one ship's supplies. The transaction has locked the ship, so what it reads
+// through this stays true until it commits. What it read before that may be out of date.
 pub check ShipScope { pub readonly ship_id: Int }
+
+fn lock_ship(edit tx: Tx, among: Table<Ships>, ship_id: Int) -> ShipScope {
+  locked = tx.one<Int>("select id from {among} where id = {ship_id} for no key update")
+  ShipScope { ship_id: error.found(locked) }
+}
 
 // Another ship gets 404, as if it didn't exist.
 pub fn User.working_on(self, edit tx: Tx, ship_id: Int, duty: Duty) -> ShipScope {
   @must_have(duty)
-  ShipScope { ship_id: error.found(tx.one<Int>("select id from {@ships()} where id = {ship_id}")) }
+  lock_ship(edit tx, @own_ships(), ship_id)
 }
 
 // These two have no caller. package.stet lets only reviews.stet use them.
-pub fn ships_for_job() -> owned.Whole<Ships, tables.Nobody> { Ships.whole() }
-pub fn ship_for_job(ship_id: Int) -> ShipScope { ShipScope { ship_id } }
+pub fn ships_for_job() -> Table<Ships> { Ships.rows() }
+
+pub fn ship_for_job(edit tx: Tx, ship_id: Int) -> ShipScope {
+  lock_ship(edit tx, Ships.rows(), ship_id)
+}
 
 pub fn ShipScope.ship(self) -> Table<Ships> { Ships.rows().where("id = {@ship_id}") }
 pub fn ShipScope.calls(self) -> Table<Calls> { Calls.rows().restrict_to("ship_id = {@ship_id}") }

@@ -354,5 +354,51 @@ pub Migrations is db.Schema {
             end))
         """,
     ),
+    db.step(
+      "create_catalog_version",
+      "create table catalog (version bigint not null); insert into catalog values (0)",
+    ),
+    // `catalog_version` is the one that the ship's last replan began with.
+    db.step(
+      "add_ship_catalog_version",
+      """
+        alter table ship
+          add column catalog_version bigint not null default 0,
+          add column replans bigint not null default 0
+        """,
+    ),
+    // A rule sees the catalog as it is at the commit. If that changed during the replan, a proposal
+    // may have lost its offer or its lane, and it's left to the review that's then due.
+    db_rules.drop("line_agrees_with_catalog"),
+    db_rules.on_insert(
+      "line_agrees_with_catalog_as_read",
+      "line",
+      """
+        exists (
+          select 1 from supply_order join item on item.id = supply_order.item_id
+          where supply_order.id = new.order_id
+            and (item.id, item.units_per_pallet) = (new.item_id, new.units_per_pallet))
+        and (case new.status
+          when 'to_buy' then exists (
+            select 1 from offer, supplier, port_call
+            where offer.item_id = new.item_id and offer.supplier_id = new.supplier_id
+              and supplier.id = new.supplier_id and supplier.port_id = new.port_id
+              and port_call.id = new.call_id
+              and new.act_by + offer.lead_hours * interval '1 hour' <= port_call.departs_at
+              and new.expires_on - (new.ready_at at time zone 'UTC')::date <= offer.shelf_life_days)
+          when 'to_forward' then exists (
+            select 1 from lane, port_call
+            where lane.from_port_id = (new.ashore ->> 'port_id')::bigint
+              and lane.to_port_id = new.port_id and port_call.id = new.call_id
+              and new.act_by + lane.transit_hours * interval '1 hour' <= port_call.departs_at
+              and new.ready_at - lane.transit_hours * interval '1 hour'
+                >= (new.ashore ->> 'ready_at')::timestamptz
+              and new.expires_on = (new.ashore ->> 'expires_on')::date)
+          else true
+        end or exists (
+          select 1 from ship, catalog
+          where ship.id = new.ship_id and ship.catalog_version < catalog.version))
+        """,
+    ),
   ]
 }

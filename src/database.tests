@@ -186,6 +186,19 @@ test "the database refuses a new line that the catalog doesn't bear out" {
   })
 }
 
+test "a proposal whose offer went during its replan is saved, and then reviewed" {
+  with_voyage(ship => {
+    _ = ship.order(30)
+    withdraw: Sql = """
+      with gone as (delete from offer where supplier_id = 1) update catalog set version = version + 1
+      """
+
+    expect complaint_at_copying(withdraw) == "saved"
+    scenarios.wait(2s)
+    expect ship.open_lines() == "to_buy 30 at 2"
+  })
+}
+
 test "the database refuses bought goods that move without a lane, or get fresher" {
   with_voyage(ship => {
     _ = (ship.order(30), ship.buy(1))

@@ -141,6 +141,11 @@ fn open(edit tx: Tx, user: User, ship_id: Int, not_aboard: Bool = false) -> Open
   }
 }
 
+fn open_for_call(edit tx: Tx, user: User, call_id: Int) -> Opened {
+  ship_id = error.found(tx.one<Int>("select ship_id from {user.calls()} where id = {call_id}"))
+  open(edit tx, user, ship_id)
+}
+
 // Replans the ship, and returns the lines that this opened. A refusal rolls the whole change back.
 fn Opened.finish(self, edit tx: Tx) -> List<LineView> {
   new_lines = planning.replan(edit tx, @ship)
@@ -169,8 +174,8 @@ fn add_call(user: User, edit tx: Tx, ship_id: Int, new: NewCall) -> Created<Chan
 fn change_call(user: User, edit tx: Tx, id: Int, wanted: CallChange) -> Changed {
   claim if succeeds { planning.ended_with_replan() }
 
-  found = error.found(tx.find<PortCall>(user.calls(), id))
-  opened = open(edit tx, user, found.ship_id)
+  opened = open_for_call(edit tx, user, id)
+  found = find_call(edit tx, opened.ship, id)
   call = change(edit tx, opened.ship, found, wanted)
   Changed { call, new_lines: opened.finish(edit tx) }
 }
@@ -178,8 +183,8 @@ fn change_call(user: User, edit tx: Tx, id: Int, wanted: CallChange) -> Changed 
 fn skip_call(user: User, edit tx: Tx, id: Int) -> Changed {
   claim if succeeds { planning.ended_with_replan() }
 
-  found = error.found(tx.find<PortCall>(user.calls(), id))
-  opened = open(edit tx, user, found.ship_id)
+  opened = open_for_call(edit tx, user, id)
+  found = find_call(edit tx, opened.ship, id)
   call = skip(edit tx, opened.ship, found)
   Changed { call, new_lines: opened.finish(edit tx) }
 }

@@ -24,8 +24,9 @@ pub fn open(edit tx: Tx, user: User, id: Int, duty: Duty) -> Opened {
 }
 
 pub fn open_any(edit tx: Tx, user: User, id: Int, duty: Duty) -> Opened {
-  saved = error.found(tx.find<SavedLine>(user.lines(), id))
-  ship = user.working_on(edit tx, saved.details.ship_id, duty)
+  ship_id = error.found(tx.one<Int>("select ship_id from {user.lines()} where id = {id}"))
+  ship = user.working_on(edit tx, ship_id, duty)
+  saved = row.required(tx.find<SavedLine>(ship.lines(), id))
   runs_out_on = row.required(
     tx.one<Date>("select runs_out_on from {ship.orders()} where id = {saved.details.order_id}")
   )

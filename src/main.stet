@@ -76,9 +76,9 @@ fn main() {
   // Check the settings first, since a migration can't be undone.
   http_config.validate(host)
 
-  // Transactions behave as if they ran one at a time, across all copies of the server. So what a
-  // handler has checked is still true when it commits.
-  var opened = db.open_from_settings(db.all_serializable())
+  // A ship's changes take turns by its lock (`access.ShipScope`), across all copies of the server.
+  // Serializable transactions would conflict with those of other ships, and long ones would starve.
+  var opened = db.open_from_settings(db.all_read_committed())
   opened.idle_transaction_timeout = longest_replan
   opened.migrate<database.Migrations>()
 

@@ -45,6 +45,17 @@ test "an order that races a change to the catalog ends up on the new terms" {
   })
 }
 
+test "of two changes to a call that contradict each other, the second is refused" {
+  with_voyage(ship => {
+    changes = [`{"arrives_at":"2027-03-03T15:00:00Z"}`, `{"departs_at":"2027-03-03T12:00:00Z"}`]
+    statuses = simulate(only: [], () => {
+      tasks.map(changes, change => ship.keeper.patch("/calls/1", change).status())
+    })
+
+    expect statuses.sorted() == [200, 400]
+  })
+}
+
 test "two receipts for one line make one replacement" {
   with_voyage(ship => {
     _ = (ship.order(30), ship.buy(1))

@@ -144,6 +144,12 @@ fn next_review(planned: [Line], calls: Map<Int, Call>, catalog: Catalog, now: Mo
 // Brings the ship's plan up to date, and returns the lines that this opened. `needed` is for goods
 // that have no line yet.
 pub fn replan(edit tx: Tx, ship: ShipScope, needed: Line? = none) -> List<LineView> {
+  // This comes before the catalog is read, so any change that the plan misses makes a review due.
+  tx.execute("""
+    update {ship.ship()}
+    set catalog_version = (select version from {access.catalog_version()}), replans = replans + 1
+    """)
+
   now = Clock.now()
   var open = open_lines(edit tx, ship)
   if needed is some(line) { open.push(line) }

@@ -1,15 +1,41 @@
 // Replans a ship with nobody asking, when a proposal lapses or may move, or the catalog changes.
+import sql { Row }
 import server/db { Tx }
+import server/jobs
 import server/jobs_sql
-import ./access
+import ./access { Ships, Table }
 import ./planning
 
-// One copy of the server takes each ship, within about a second of its `review_at`.
-pub fn run() {
-  jobs_sql.times(access.ships_for_job(), "review_at", key: "id").when_due(review)
+data Ship is Row { id: Int }
+
+fn due_ships() -> Table<Ships> {
+  access.ships_for_job().where("""
+    review_at <= {Clock.now()} or catalog_version < (select version from {access.catalog_version()})
+    """)
 }
 
-fn review(_: Text, edit tx: Tx, id: Str) {
-  ship_id = id.to_int() else panic("a ship's id is an integer")
-  _ = planning.replan(edit tx, access.ship_for_job(ship_id))
+// One copy of the server takes each ship, within about a second of when it's due.
+pub fn run() {
+  // A review holds a connection, so this leaves half of them for requests.
+  options = jobs.Options { waits: jobs.doubling(1s, 1m), max_concurrent: 8 }
+  jobs_sql.run_due(
+    "reviews",
+    due_ships,
+    none,
+    once_per: "replans",
+    begin,
+    job => review(job.value),
+    (_, _, _) => {},
+    options,
+  )
+}
+
+// The work is all in the call. After a crash it's simply done again.
+fn begin(edit _tx: Tx, ship: Ship, _was_cut_short: Bool) -> Int? { ship.id }
+
+fn review(ship_id: Int) {
+  db.transaction(tx => {
+    ship = access.ship_for_job(edit tx, ship_id)
+    _ = planning.replan(edit tx, ship)
+  })
 }
