@@ -71,15 +71,17 @@ def lines_locked(ship):
         yield
 
 
-def expect_no_interference(ship, replan):
+def expect_no_interference(ship, replan, queued=()):
     other = Ship()
-    with ThreadPoolExecutor(2) as pool:
+    with ThreadPoolExecutor(2 + len(queued)) as pool:
         with lines_locked(ship):
             held_up = pool.submit(replan)
             wait_until(lambda: sql(f"select count(*) {WAITING}") != "0")
             transaction = sql(f"select backend_xid {WAITING}")
+            behind = [pool.submit(change) for change in queued]
             pool.submit(other.do_everything).result(timeout=15)
-        held_up.result()
+        for change in [held_up, *behind]:
+            change.result()
 
     wait_until(lambda: sql(f"select count(*) from pg_stat_activity where backend_xid::text = '{transaction}'") == "0")
     assert sql(f"select pg_xact_status('{transaction}')") == "committed"
@@ -100,6 +102,17 @@ def run():
     ship = Ship()
     shortage = ship.order(ship.own_item)
     expect_no_interference(ship, lambda: ship.be_reviewed(shortage))
+
+    # Each of these queues is longer than the server has connections to the database.
+    ship = Ship()
+    order, line = f"/orders/{ship.line['order_id']}", f"/lines/{ship.line['id']}"
+    queued = 20 * [
+        ship.order,
+        lambda: ok("PATCH", order, {"runs_out_on": RUNS_OUT}),
+        lambda: ok("PATCH", f"/calls/{ship.calls[1]}", {"pallet_limit": 200}),
+        lambda: ok("POST", f"{line}/hold"),
+    ]
+    expect_no_interference(ship, lambda: ok("POST", f"{line}/hold"), queued)
 
 
 with_server(run)
