@@ -40,6 +40,7 @@
 - A buyer's own `ready_at` and `expires_on` are believed, even if they beat the catalog or there's no lane. A buyer places a whole line, and can't change it afterward, except to report a delay or write it off.
 - A proposal is replanned about a second after its `act_by`, or after its offer or lane is removed, becomes too slow for it, or no longer gives the shelf life that it shows.
 - A proposal's goods at another call are those that it would be offered there now. On a stay of several days those get fresher as time passes, and room is made about a second after that lets it move.
+- A ship's changes take turns, with each other and with its reviews. One that hasn't had its turn in 30 s gets a 503.
 - A change to a ship plans with the catalog as it was when the planning began. If that has changed by the time it answers, a review follows.
 - A proposal's `ready_at` is for a buyer who acts when it's made. One who acts later, up to `act_by`, may get a later delivery that's still in time.
 - A placed line stays where it is while it holds, even if a better way appears. So does a proposal, unless it gives way to its own stranded goods or moves to make room. It doesn't move back when the room is free again.

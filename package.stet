@@ -8,4 +8,5 @@ limits src/main.stet
   // One file says which rows a statement can reach. Plain SQL can reach any (stet doc POSTGRES).
   only src/access may use server/tables
   only src/reviews may use src/access.ships_for_job, src/access.ship_for_job
+  only src/queues may use src/access.ship_of
   nobody may use db.unchecked

@@ -223,6 +223,17 @@ pub fn User.working_on(self, edit tx: Tx, ship_id: Int, duty: Duty) -> ShipScope
   lock_ship(edit tx, @own_ships(), ship_id)
 }
 
+// The ship that a path such as /lines/7 is about. It only picks a queue, and grants nothing.
+pub fn ship_of(collection: Str, id: Int) -> Int? {
+  match collection {
+    "ships" => id
+    "calls" => db.one<Int>("select ship_id from {Calls.rows()} where id = {id}")
+    "orders" => db.one<Int>("select ship_id from {Orders.rows()} where id = {id}")
+    "lines" => db.one<Int>("select ship_id from {Lines.rows()} where id = {id}")
+    else => none
+  }
+}
+
 // These two have no caller. package.stet lets only reviews.stet use them.
 pub fn ships_for_job() -> Table<Ships> { Ships.rows() }
 

@@ -16,6 +16,7 @@ import ./database
 import ./itinerary
 import ./orders
 import ./purchasing
+import ./queues
 import ./receipts
 import ./reports
 import ./reviews
@@ -91,6 +92,7 @@ fn main() {
         request => access.sign_in(request, admin_token),
         http.json_errors,
         add_routes,
+        order: queues.ByShip { max_body: http_config.max_body },
       )
     }
   })
