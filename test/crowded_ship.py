@@ -2,7 +2,7 @@
 """Makes room on a ship at its limits, with 500 coming calls and 5,000 open lines."""
 import time
 from datetime import datetime, timedelta, timezone
-from served import ok, sql, with_server
+from served import ok, sql, wait_until, with_server
 
 PORTS, MILLS_PER_PORT, CALLS, LINES, SHORTAGES, MOST_PALLETS = 10, 5, 500, 5000, 500, 100_000
 START = (datetime.now(timezone.utc) + timedelta(days=3)).replace(hour=8, minute=0, second=0, microsecond=0)
@@ -104,17 +104,32 @@ def longest_chain():
     assert ship.units_short() == 0
 
 
-def uneven_chains(per_call):
+def uneven_chains(name, per_call, open_last_call):
     """No two lines are the same size, so it takes thousands of those chains to empty the first call."""
-    ship = Ship("Eclipse", lambda day: 0 if day == CALLS - 1 else MOST_PALLETS)
+    ship = Ship(name, lambda day: 0 if day == CALLS - 1 else MOST_PALLETS)
     sizes = "5000 + n * 7919 % 5003"
     ship.add(per_call * (CALLS - 1), MILK, f"n % {CALLS - 1} + 1", day=f"n % {CALLS - 1}", quantity=sizes)
     planned = "select coalesce(sum(pallets), 0) from line where call_id = port_call.id"
     sql(f"update port_call set pallet_limit = ({planned}) where ship_id = {ship.id}")
     narrowest = int(sql(f"select min(pallet_limit) from port_call where ship_id = {ship.id} and pallet_limit > 0"))
     ship.add(1, MILK, "0", quantity=MOST_PALLETS)
-    ship.set_limit(CALLS - 1, MOST_PALLETS, "move nearly every line along such chains")
+    open_last_call(ship)
     assert ship.units_short() == MOST_PALLETS - narrowest
+
+
+def by_request(ship):
+    ship.set_limit(CALLS - 1, MOST_PALLETS, "move nearly every line along such chains")
+
+
+def by_review(ship):
+    """The last call has room, in a port whose first offer then sets off the review."""
+    port = ok("POST", "/ports", {"name": "New port"})["id"]
+    dairy = ok("POST", "/suppliers", {"name": "Dairy", "port_id": port})["id"]
+    sql(f"update port_call set port_id = {port}, pallet_limit = {MOST_PALLETS} where id = {ship.calls[-1]}")
+    began = time.monotonic()
+    ok("PUT", f"/suppliers/{dairy}/offers/{MILK}", {"lead_hours": 24, "shelf_life_days": 1})
+    wait_until(lambda: ship.units_short() < MOST_PALLETS)
+    print(f"{time.monotonic() - began:6.2f} s  have the review move nearly every line along such chains", flush=True)
 
 
 def most_moves():
@@ -131,8 +146,9 @@ def run():
     every_call_is_full()
     free_room_is_no_use()
     longest_chain()
-    uneven_chains(per_call=3)  # The most is 10, which takes half of a request's CPU time.
+    uneven_chains("Eclipse", 3, by_request)  # The most is 10, which takes half of a request's CPU time.
     most_moves()
+    uneven_chains("Fortuna", 10, by_review)
 
 
 with_server(run)

@@ -1,5 +1,5 @@
 #!/usr/bin/env python3
-"""Replans a ship that has 4,900 lines, while another ship orders once a second."""
+"""Replans ships that have 4,900 lines, one while another ship orders, and one near its limits."""
 import contextlib, threading, time
 from concurrent.futures import ThreadPoolExecutor
 from datetime import datetime, timedelta, timezone
@@ -107,8 +107,16 @@ def beside_another_ship():
     assert sql("select max(id) = count(*) from line") == "t"
 
 
+def near_its_limits():
+    """Each line has 27,000 offers to choose from. With 50 to a port, a fast machine needs under 5 s."""
+    ship = Ship("Corona", range(3, 503), ports=7, suppliers_per_port=75, lead_hours=24, shelf_life_days=365)
+    ship.fill(10, 360)
+    ship.withdraw_offer("on a ship near its limits")
+
+
 def run():
     beside_another_ship()
+    near_its_limits()
 
 
 with_server(run)
