@@ -23,6 +23,7 @@
 15. Sending the same correction twice does no more than sending it once.
 16. A correction never replaces a line that's placed.
 17. One ship's ordering never makes another ship's replanning fail or stall.
+18. Whatever a request can replan, the service replans by itself when it's due, in about the same time.
 
 ## Other rules
 - Run-out and expiry dates last to the end of that day in UTC. So in Sydney, goods that expire on the 3rd can be loaded on the morning of the 4th.
@@ -38,7 +39,7 @@
 - A pallet that's partly full counts as a whole one, and two lines never share a pallet.
 - Freight goes only along a listed lane, in its direction, and lanes aren't chained.
 - A buyer's own `ready_at` and `expires_on` are believed, even if they beat the catalog or there's no lane. A buyer places a whole line, and can't change it afterward, except to report a delay or write it off.
-- A proposal is replanned about a second after its `act_by`, or after its offer or lane is removed, becomes too slow for it, or no longer gives the shelf life that it shows.
+- The review of a proposal begins about a second after its `act_by`, or after its offer or lane is removed, becomes too slow for it, or no longer gives the shelf life that it shows.
 - A proposal's goods at another call are those that it would be offered there now. On a stay of several days those get fresher as time passes, and room is made about a second after that lets it move.
 - A ship's changes take turns, with each other and with its reviews. One that hasn't had its turn in 30 s gets a 503.
 - A change to a ship plans with the catalog as it was when the planning began. If that has changed by the time it answers, a review follows.

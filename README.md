@@ -33,6 +33,10 @@ The skip replaces line 1 with line 2, which is `to_forward` to Genoa.
 
 **The cost of making room.** While a shortage stands, each replan tries the movable proposals on full calls against every call's offers. At a ship's limits, with five offers in each port, that takes up to 0.2 s. Moving all 5,000 lines takes about 5 s, or 11 s if each is part of a chain through all 500 calls. A request is stopped at 20 s.
 
+**How long a review takes.** After a change to the catalog, or when a proposal lapses, the service replans the ship by itself. That review begins within about a second, and takes as long as a request would, which is usually milliseconds. Replacing 4,900 proposals takes 2 to 5 s, or 7 to 18 s with 500 calls and 50 offers in each port, depending on the machine. Making room takes as long as above. Meanwhile the old plan is shown, and changes to that ship wait. Each copy of the server reviews eight ships at once. A review is stopped after 60 s of planning, and is then logged and tried again.
+
+**What ships share.** One ship's changes never make another's fail or start again. But a commit of thousands of lines holds up other commits for a second or so, while the database checks its rules. And a request that plans for seconds keeps one of the server's cores, so what else is on that core waits.
+
 ## How it plans
 An order is carried out by *lines*. Each is some of its units, on one call or flagged as short.
 
@@ -139,7 +143,7 @@ The rest of a correction is only tested. That includes comparing the new count w
 
 **Where the proofs stop:**
 - They take the planner's input as given. The SQL that loads a ship's lines, calls and catalog, works out a call's room, and saves the answer isn't proved. Nor is the step that keeps a proposal that was moved away and back.
-- A change to the catalog, a proposal's lapse, or a later delivery that lets one move, is left to a background review. That it comes, in about a second, is only tested.
+- A change to the catalog, a proposal's lapse, or a later delivery that lets one move, is left to a background review. That it comes, and how soon, is only tested.
 - A buyer's own `ready_at` and `expires_on` are believed. The refusals of a buyer's terms are only tested.
 - They're about a replan that finishes. That it does, without looping forever or failing one of its own checks, is only tested. One that fails changes nothing.
 - Some of the planner's choices are only tested. Those are point 3 of the choice among ways, who gets free room first, which proposals move and where to, that no more moves than is needed, and that `act_by` is as late as it can be.
@@ -161,3 +165,4 @@ The database doesn't check rules 6 to 9 or 13 to 15, that goods come by the run-
 - Races, retries and crashes.
 - Rule 17. test/neighbors.py holds up one ship's replans while another makes every kind of change. test/large_ships.py replans 4,900 lines while another ship orders.
 - The limits. test/full_ship.py runs the built server with the most calls and lines that a ship may have, and has all of them give way at once. test/crowded_ship.py makes room on such a ship, and checks that an ordinary change takes under a second while 500 shortages stand. test/recounted_ship.py corrects a receipt that 5,000 lines replace. test/big_catalog.py runs it with 1.5 million offers. test/price_list.py checks that a change to the catalog doesn't wait for a review.
+- Rule 18. test/large_ships.py and test/crowded_ship.py have the review replan ships near their limits. slow/review_keeps_up.py, which is run by hand, compares it with a request at each size up to the largest that works.

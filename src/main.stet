@@ -15,16 +15,13 @@ import ./catalog
 import ./database
 import ./itinerary
 import ./orders
+import ./planning
 import ./purchasing
 import ./queues
 import ./receipts
 import ./reports
 import ./reviews
 import ./ships
-
-// Replanning a ship usually takes milliseconds. With every line to move and every call to choose
-// from, it takes a few seconds (test/full_ship.py), and its transaction is idle meanwhile.
-const longest_replan = 20s
 
 // The database can't tell that a shortage is out of date, so rule 6 rests on every change to a
 // ship's supplies replanning it. Each of these claims `planning.ended_with_replan`, unless it
@@ -50,7 +47,7 @@ fn add_routes(edit router: http.Router<Text>) {
   accounts.add_routes(edit router)
   ships.add_routes(edit router)
   catalog.add_routes(edit router)
-  router.with(http.Options { cpu: longest_replan }, group => {
+  router.with(http.Options { cpu: planning.longest_request }, group => {
     itinerary.add_routes(edit group)
     orders.add_routes(edit group)
     purchasing.add_routes(edit group)
@@ -80,7 +77,7 @@ fn main() {
   // A ship's changes take turns by its lock (`access.ShipScope`), across all copies of the server.
   // Serializable transactions would conflict with those of other ships, and long ones would starve.
   var opened = db.open_from_settings(db.all_read_committed())
-  opened.idle_transaction_timeout = longest_replan
+  opened.idle_transaction_timeout = planning.longest_review
   opened.migrate<database.Migrations>()
 
   cores.each(config.core_count(port), _ => {

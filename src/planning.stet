@@ -1,5 +1,6 @@
 // Loads a ship's plan, has the planner revise it, and saves what changed. Every change to a ship's
 // supplies ends with this, in the same transaction.
+import cores
 import error
 import sql { Row }
 import time { Date }
@@ -9,6 +10,13 @@ import ./lines { Details, LineView, SavedLine }
 import ./loading { Call }
 import ./planner { Line }
 import ./sourcing { Catalog, Days, Hours, Offer }
+
+// Replanning a ship usually takes milliseconds. With every line to move and every call to choose
+// from, it takes seconds (test/full_ship.py), and its transaction is idle meanwhile.
+pub const longest_request = 20s
+
+// A review has to finish whatever a request can, even while it shares the machine with others.
+pub const longest_review = 3 * longest_request
 
 data OpenLine is Row { saved: SavedLine, runs_out_on: Date }
 data CallRow is Row { id: Int, call: Call }
@@ -141,9 +149,12 @@ fn next_review(planned: [Line], calls: Map<Int, Call>, catalog: Catalog, now: Mo
   min(first_lapse, catalog.fresher_at(calls, now) else first_lapse)
 }
 
-// Brings the ship's plan up to date, and returns the lines that this opened. `needed` is for goods
-// that have no line yet.
-pub fn replan(edit tx: Tx, ship: ShipScope, needed: Line? = none) -> List<LineView> {
+fn replan_by(
+  edit tx: Tx,
+  ship: ShipScope,
+  needed: Line?,
+  plan: fn([Line], Map<Int, Call>, Catalog, Moment) -> List<Line> fails error.Error,
+) -> List<LineView> {
   // This comes before the catalog is read, so any change that the plan misses makes a review due.
   tx.execute("""
     update {ship.ship()}
@@ -156,9 +167,24 @@ pub fn replan(edit tx: Tx, ship: ShipScope, needed: Line? = none) -> List<LineVi
 
   calls = calls_for(edit tx, ship, open, now)
   catalog = catalog_for(edit tx, open, calls)
-  planned = planner.replan(open, calls, catalog, now)
+  planned = plan(open, calls, catalog, now)
   tx.execute("update {ship.ship()} set review_at = {next_review(planned, calls, catalog, now)}")
   save(edit tx, ship, open, without_round_trips(open, planned))
+}
+
+// Brings the ship's plan up to date, and returns the lines that this opened. `needed` is for goods
+// that have no line yet.
+pub fn replan(edit tx: Tx, ship: ShipScope, needed: Line? = none) -> List<LineView> {
+  replan_by(edit tx, ship, needed, planner.replan)
+}
+
+// The same, on a helper thread, so that this core can go on with other ships. The server library
+// doesn't allow that in a request's transaction.
+pub fn replan_in_background(edit tx: Tx, ship: ShipScope) {
+  _ = replan_by(edit tx, ship, none, (open, calls, catalog, now) => {
+    cores.compute(() => planner.replan(open, calls, catalog, now))
+      else fail error.unavailable(code: "busy")
+  })
 }
 
 // The ship that a handler worked on has been replanned, and nothing was written after that.

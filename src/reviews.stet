@@ -1,5 +1,6 @@
 // Replans a ship with nobody asking, when a proposal lapses or may move, or the catalog changes.
 import sql { Row }
+import tasks
 import server/db { Tx }
 import server/jobs
 import server/jobs_sql
@@ -16,8 +17,13 @@ fn due_ships() -> Table<Ships> {
 
 // One copy of the server takes each ship, within about a second of when it's due.
 pub fn run() {
-  // A review holds a connection, so this leaves half of them for requests.
-  options = jobs.Options { waits: jobs.doubling(1s, 1m), max_concurrent: 8 }
+  options = jobs.Options {
+    waits: jobs.doubling(1s, 1m),
+    max_concurrent: 8,  // Each holds a connection, so this leaves half of them for requests.
+    limits: tasks.Limits { cpu: :total(planning.longest_review) },
+    try_timeout: 2 * planning.longest_review,  // It may have to wait for its ship's lock.
+  }
+
   jobs_sql.run_due(
     "reviews",
     due_ships,
@@ -34,8 +40,8 @@ pub fn run() {
 fn begin(edit _tx: Tx, ship: Ship, _was_cut_short: Bool) -> Int? { ship.id }
 
 fn review(ship_id: Int) {
-  db.transaction(tx => {
+  db.transaction_no_retry(tx => {
     ship = access.ship_for_job(edit tx, ship_id)
-    _ = planning.replan(edit tx, ship)
+    planning.replan_in_background(edit tx, ship)
   })
 }
