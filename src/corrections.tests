@@ -1,18 +1,13 @@
-// Correcting the count on a receipt. Days count from today, which is day 0, and it's just after
-// 09:00.
+// Correcting the count on a receipt. The scene is that of palma.tests.
 import json
 import keys { KeyChecks }
-import time { Date }
 import server/scenarios { Reply, wait }
-import ./march
-import ./scenes { Voyage, new_lines, new_ship, new_user, refusal, skip_to, with_server }
+import ./palma { at, on }
+import ./scenes { Voyage, new_lines, new_ship, new_user, refusal, skip_to }
 
 with scenarios, Keys, KeyChecks = scenes.test_keys()
 
 // ## The scene
-
-fn at(day: Int, hour: Int) -> Moment { march.at(1, hour) + 24h * day }
-fn on(day: Int) -> Date { time.date(at(day, 0)) }
 
 data Setting {
   palma_limit: Int = 10,
@@ -22,36 +17,11 @@ data Setting {
   remainder: Text = "lost",
 }
 
-// The ship is in Palma (1) from 08:00 to 18:00, and calls at Genoa (2) on day 6. A pallet takes 10
-// units. Order 1 is for 50, and its line 1 was placed in Palma and has a receipt.
+// Line 1 has a receipt.
 fn with_receipt(setting: Setting, scene: fn(Voyage)) {
-  with_server(() => {
-    ship_id = new_ship("Aurora")
-    buyer = new_user("bea", "buyer")
-    expect buyer.post("/items", `{"name":"Rice","units_per_pallet":10}`).status() == 201
-    for name in ["Palma", "Genoa"] {
-      named = json.object().put("name", name)
-      id = buyer.post("/ports", named.finish()).int_at("id")
-      expect buyer.post("/suppliers", named.put("port_id", id).finish()).int_at("id") == id
-      terms = `{"lead_hours":0,"shelf_life_days":30}`
-      expect buyer.put("/suppliers/{id}/offers/1", terms).status() == 204
-    }
-
-    if setting.has_lane {
-      expect buyer.put("/lanes/1/2", `{"transit_hours":24}`).status() == 204
-    }
-
-    wait(2s)  // A write that conflicted with the review would run again, and skip an id.
-    for (port_id, day, limit) in [(1, 0, setting.palma_limit), (2, 6, setting.genoa_limit)] {
-      call = scenes.call_json(port_id, on(day).day, limit)
-      expect buyer.post("/ships/1/calls", call).status() == 201
-    }
-
-    keeper = new_user("sam", "storekeeper", ship_id)
-    ship = Voyage { buyer, keeper, crew: new_user("cal", "crew", ship_id) }
-    expect new_lines(ship.enter(50, 20)) == "to_buy 50 at 1"
-    ship.place(1, call_id: 1)
-    expect ship.receive(1, setting.received, setting.remainder).status() == 200
+  Setting { palma_limit, genoa_limit, has_lane, received, remainder } = setting
+  palma.with_placed_line(palma.Ports { palma_limit, genoa_limit, has_lane }, ship => {
+    expect ship.receive(1, received, remainder).status() == 200
     scene(ship)
   })
 }
@@ -60,12 +30,7 @@ fn Voyage.enter(self, quantity: Int, run_out_day: Int) -> Reply {
   @order(quantity, on(run_out_day).day)
 }
 
-// A call's supplier has the same number.
-fn Voyage.place(self, line_id: Int, call_id: Int) {
-  terms = json.object().put("call_id", call_id).put("supplier_id", call_id)
-  body = terms.put("ready_at", at(0, 7)).put("expires_on", on(30)).finish()
-  expect @buyer.post("/lines/{line_id}/purchase", body).status() == 200
-}
+fn Voyage.place(self, line_id: Int, call_id: Int) { palma.place(self, line_id, call_id) }
 
 // Where order 1's units are, as in "40 received, 10 planned".
 fn Voyage.totals(self) -> Text {
