@@ -275,6 +275,15 @@ fn Seen.expect_no_needless_change(self, before: Seen, event: Event) {
   }
 }
 
+// Rule 8. Whatever the event, the crew can still enter a receipt for goods that may be aboard.
+fn Seen.expect_no_receipt_is_shut_out(self, before: Seen, action: Action) {
+  if action is :delay(_, true) | :divert(_, _, _, true) { return }
+  for line in before.lines.filter(line => before.may_be_aboard(line)) {
+    still_placed = @lines.filter(each => each.status == "placed")
+    expect (still_placed + @receipts(line.ship_id)).any(each => each.id == line.id)
+  }
+}
+
 // Rule 10. A new line has bought goods just when the line that it replaces had some, unless those
 // were written off. A short delivery's may have been lost.
 fn Seen.expect_no_goods_appear_or_vanish(self, before: Seen) {
@@ -323,7 +332,7 @@ type Action =
   | follow_proposal(Few)
   | hold(Few)
   | release(Few)
-  | delay(Few)
+  | delay(Few, not_aboard: Bool)
   | write_off(Few)
   | receive(Few, Few, Bool)
   | correct(Few, Few, Bool)
@@ -365,6 +374,17 @@ fn follow_proposal(buyer: TestClient, seen: Seen, line: Line) -> Reply {
   }
 
   expect reply.status() == 200 and reply.text_at("line.status") == "placed"
+  reply
+}
+
+// Delays a line by a day, which the service has to accept unless it strands what may be aboard.
+fn delay(buyer: TestClient, seen: Seen, line: Line, not_aboard: Bool) -> Reply {
+  ready_at = (line.goods else panic("a placed line has goods")).ready_at + 24h
+  var body = json.object().put("ready_at", ready_at)
+  if not_aboard { body = body.put("not_aboard", true) }
+  reply = buyer.post("/lines/{line.id}/delay", body.finish())
+  misses = seen.calls.any(call => call.id == line.call_id and call.departs_at <= ready_at)
+  expect reply.status() == 200 or (misses and seen.may_be_aboard(line) and not not_aboard)
   reply
 }
 
@@ -470,11 +490,7 @@ fn act(ship: Voyage, ship_id: Int, seen: Seen, action: Action) -> Reply? {
     }
     :hold(which) => ship.hold((try pick(to_buy, which)).id)
     :release(which) => ship.release((try pick(to_buy.filter(line => line.held), which)).id)
-    :delay(which) => {
-      line = try pick(placed, which)
-      body = json.object().put("ready_at", (try line.goods).ready_at + 24h)
-      ship.buyer.post("/lines/{line.id}/delay", body.finish())
-    }
+    :delay(which, not_aboard) => delay(ship.buyer, seen, try pick(placed, which), not_aboard)
     :write_off(which) => {
       open = seen.lines.filter(line => line.ship_id == ship_id and line.is_open())
       write_off(ship.buyer, seen, try pick(open, which))
@@ -549,7 +565,7 @@ fn Action.is_fleetwide(self) -> Bool {
 }
 
 fn Action.says_where_goods_are(self) -> Bool {
-  self is :receive(_, _, _) | :delay(_) | :divert(_, _, _, true)
+  self is :receive(_, _, _) | :delay(_, _) | :divert(_, _, _, true)
 }
 
 // ## Voyages
@@ -609,6 +625,7 @@ fn expect_rules_hold_throughout(events: [Event], is_docked: Bool) {
       seen.expect_rules_hold()
       seen.expect_plan_is_current()
       seen.expect_no_needless_change(before, event)
+      seen.expect_no_receipt_is_shut_out(before, action)
       seen.expect_no_goods_appear_or_vanish(before)
       seen.expect_room_is_made_fairly(before, action)
     }
@@ -649,11 +666,16 @@ test "a new offer eases a shortage of an item that no other line is for" {
 }
 
 test "a later run-out date lets a proposal give way to goods that were delayed" {
-  actions: List<Action> = [:delay(1), :next_day, :move_run_out(1, 2)]
+  actions: List<Action> = [:delay(1, false), :next_day, :move_run_out(1, 2)]
   expect_rules_hold_throughout(
     actions.map(action => Event { ship_id: 1, action }),
     is_docked: false,
   )
+}
+
+test "delays meet goods that may be aboard" {
+  actions: List<Action> = [:delay(0, false), :next_day, :delay(1, false), :delay(1, true)]
+  expect_rules_hold_throughout(actions.map(action => Event { ship_id: 1, action }), is_docked: true)
 }
 
 test "an urgent order makes room once the line in its way is released" {
