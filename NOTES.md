@@ -13,7 +13,7 @@
 5. Nothing that was ordered is forgotten or planned twice. Each unit is aboard, planned, flagged as a shortage or canceled.
 6. A shortage is flagged only when no coming call has room and can load the goods in time, apart from the one that just delivered them short.
 7. A ship's people see and change only their own ship's supplies, and everyone does only their own job.
-8. No change to the itinerary replaces goods that may be aboard, unless it says that they aren't. Goods may be aboard if they're placed on a call whose arrival, as it stood before the change, has passed.
+8. No delay or change to the itinerary replaces goods that may be aboard, unless it says that they aren't. Goods may be aboard if they're placed on a call whose arrival, as it stood before the change, has passed.
 9. If a change is refused, nothing has changed.
 10. Goods that were written off are never planned again.
 11. Making room never leaves another order shorter, or with goods that expire sooner before its run-out date.
@@ -55,7 +55,7 @@
 - Of either set, shortages go first, then proposals, then held ones, and then canceled lines. Of each kind, the newest goes first. What's left of a proposal keeps its call and terms, but not its hold. Stranded goods for the units that are taken back are no longer planned.
 - A higher count needs room on its call beside what's loaded or placed there. Proposals come off the call for it, as they do for a lower limit.
 - A correction's `remainder` is believed, even if other units of the same delivery were written off. It has to be `ashore` or `lost` if it's sent, even where it isn't used.
-- Once the ship is in, a placed line ignores its run-out date. It's still replanned if a buyer reports a delay that would miss the ship.
+- Once the ship is in, a placed line ignores its run-out date. A delay replans it only if the goods would miss the ship.
 - The service doesn't propose the rest of a short delivery for the same call, even if the ship stays for days, the call is put off or the goods are written off. A buyer may place it there.
 - A ship's calls can't overlap. A skipped call stays skipped, and a call's port never changes, so add a new call instead.
 - Moving an arrival that has passed into the future says that the ship isn't in yet. It's accepted if it replaces no line that may be aboard, and a skip after that needs no `not_aboard`.

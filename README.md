@@ -58,7 +58,7 @@ If free room would leave a line short, the service makes room by moving `to_buy`
 
 A buyer can hold a `to_buy` line, so that it isn't moved to make room. Every line shows `held`. Holding or releasing any other open line gets 409 `not_to_buy`.
 
-A placed line may be aboard once its call's arrival has passed. A change to the itinerary that would replace it gets 409 `receipt_due`. Enter the receipt first, or if the ship never loaded it, send the change as a revision with `"not_aboard": true`.
+A placed line may be aboard once its call's arrival has passed. A delay or a change to the itinerary that would replace it gets 409 `receipt_due`. Enter the receipt first, or if the ship never loaded it, send the delay, or the change as a revision, with `"not_aboard": true`.
 
 If a line's placed or stranded goods are canceled, or its terms were mistyped, a buyer writes it off. Its units are planned afresh, with the cause `written_off` and nothing `ashore`. That gets 409 `nothing_bought` if it has no such goods, and `receipt_due` if they may be aboard.
 
@@ -95,7 +95,7 @@ Send `Authorization: Bearer TOKEN`. Storekeepers and crew see only their own shi
 | | `PUT`, `DELETE /lanes/:from_port_id/:to_port_id` | `transit_hours` |
 | | `POST /lines/:id/purchase` | `supplier_id`, `ready_at`, `expires_on`, and `call_id` to choose the call |
 | | `POST /lines/:id/freight` | `ready_at`, and `call_id` to choose the call |
-| | `POST /lines/:id/delay` | `ready_at` |
+| | `POST /lines/:id/delay` | `ready_at`, and `not_aboard` |
 | | `POST /lines/:id/write-off` | |
 | | `POST`, `DELETE /lines/:id/hold` | |
 | Buyer or storekeeper | `POST /ships/:id/calls` | `port_id`, `arrives_at`, `departs_at`, `pallet_limit` |

@@ -145,7 +145,7 @@ fn set_up_ship(name: Str) -> Customer {
 
   // A higher count closes the rest of that delivery, so the access test can't rely on it for these.
   for (path, body) in [
-    ("/lines/{lines[1]}/delay", `{"ready_at":"2027-03-01T08:30:00Z"}`),
+    ("/lines/{lines[1]}/delay", `{"ready_at":"2027-03-01T08:30:00Z","not_aboard":false}`),
     ("/lines/{lines[2]}/hold", ""),
     ("/lines/{receipt.int_at("new_lines.0.id")}/write-off", ""),
   ] {

@@ -134,13 +134,14 @@ test "goods that may be aboard need their receipt even after the ship has left" 
   })
 }
 
-test "while the ship is in, proposals may still move, and a delay is still news" {
+test "while the ship is in, proposals may still move, and so may goods that aren't aboard" {
   with_goods_in_palma(Setting { is_in: true }, ship => {
     _ = ship.buyer.put("/suppliers/1/offers/1", `{"lead_hours":1,"shelf_life_days":30}`)
     expect new_lines(ship.order(20)) == "to_buy 20 at 1"
     expect new_lines(ship.set_limit(1, 5)) == "to_buy 20 at 2"
 
-    missed = ship.buyer.post("/lines/1/delay", json.object().put("ready_at", at(1, 0)).finish())
+    news = json.object().put("ready_at", at(1, 0)).put("not_aboard", true)
+    missed = ship.buyer.post("/lines/1/delay", news.finish())
     expect new_lines(missed) == "to_buy 50 at 1"
   })
 }

@@ -103,21 +103,33 @@ fn forward(user: User, edit tx: Tx, id: Int, freight: Freight) -> Changed {
   })
 }
 
-data Delay is Json { ready_at: Time }
+data Delay is Json { ready_at: Time, not_aboard: Bool = false }
 
-// A delay is news and not a choice, so it's accepted even if the line then has to be replanned.
+// A delay is news and not a choice, so it's accepted even if the line then has to be replanned. But
+// the news may be stale, so that's refused if the goods may be aboard (rule 8 of NOTES.md).
 fn delay(user: User, edit tx: Tx, id: Int, news: Delay) -> Changed {
   claim if succeeds { planning.ended_with_replan() }
 
   opened = line_changes.open(edit tx, user, id, :buy)
   booking = opened.placed_booking()
   error.check(news.ready_at >= booking.goods.ready_at, "A delay can't make goods ready sooner.")
+  is_protected = not news.not_aboard
+    and planning.may_be_aboard(edit tx, opened.ship).any(each => each.line_id == id)
+
   opened.rebook(edit tx, Booking {
     ..booking,
     goods: Goods { ..booking.goods, ready_at: news.ready_at },
   })
 
-  opened.finish(edit tx)
+  changed = opened.finish(edit tx)
+  if is_protected and changed.line.status is :replaced {
+    fail error.conflict(
+      "Line {id} may be aboard. Have its receipt entered first, or if it isn't aboard, send this delay with not_aboard set to true.",
+      code: "receipt_due",
+    )
+  }
+
+  changed
 }
 
 // Forgets the goods that were bought for a line, and plans its units afresh.
