@@ -357,3 +357,115 @@ test "nothing comes aboard at a call that has since been put off or skipped" {
     expect outcome(ship.correct(1, 0)) == "replaced with 0"
   })
 }
+
+// ## Goods that were left on the quay
+
+fn Voyage.add_call(self, port_id: Int, day: Int, pallet_limit: Int = 10) -> Reply {
+  @keeper.post("/ships/1/calls", scenes.call_json(port_id, on(day).day, pallet_limit))
+}
+
+// The ship comes back to Palma on day 7, as call 3. Line 1 left 40 ashore, which line 2 has there.
+fn with_return_to_palma(scene: fn(Voyage)) {
+  palma.with_placed_line(palma.Ports {}, ship => {
+    _ = ship.add_call(1, 7)
+    expect new_lines(ship.receive(1, 10, "ashore")) == "placed 40 at 3"
+    scene(ship)
+  })
+}
+
+test "a higher count takes back the goods that the service placed on a later call" {
+  with_return_to_palma(ship => {
+    goods = ship.crew.get("/lines/2").json_at("goods")
+    reply = ship.correct(1, 11)
+    expect outcome(reply) == "replaced with 11" and new_lines(reply) == "placed 39 at 3"
+    expect reply.json_at("new_lines.0.goods") == goods
+    expect of_new_lines(reply, "goods.expires_on") == ["{on(30)}"]
+    expect of_new_lines(reply, "cause") == ["count_corrected"]
+    expect ship.totals() == "11 received, 39 planned"
+
+    all = ship.correct(1, 50)
+    expect outcome(all) == "loaded with 50" and new_lines(all) == "" and ship.open_lines() == ""
+  })
+}
+
+test "those goods need their receipt once the ship is back" {
+  with_return_to_palma(ship => {
+    for (id, arrives_at, departs_at) in [(1, at(-1, 3), at(-1, 13)), (3, at(0, 8), at(0, 18))] {
+      times = json.object().put("arrives_at", arrives_at).put("departs_at", departs_at)
+      expect new_lines(ship.keeper.patch("/calls/{id}", times.finish())) == ""
+    }
+
+    expect ship.refusal_of(1, 11) == "409 receipt_due"
+  })
+}
+
+test "goods that a buyer bought again aren't taken back, even once the service has moved them" {
+  with_receipt(Setting { received: 10 }, ship => {
+    _ = ship.add_call(2, 8)
+    ship.place(2, call_id: 2)
+    expect ship.refusal_of(1, 11) == "409 replacement_placed"
+    expect new_lines(ship.keeper.post("/calls/2/skip", "")) == "placed 40 at 3"
+    expect ship.refusal_of(1, 11) == "409 replacement_placed"
+  })
+}
+
+test "nor are those that a buyer booked freight for, or bought on the very same terms" {
+  is_freight = each(false, true)
+  with_receipt(Setting { received: 10, remainder: "ashore" }, ship => {
+    if is_freight {
+      freight = json.object().put("call_id", 1).put("ready_at", at(0, 10))
+      expect ship.buyer.post("/lines/2/freight", freight.finish()).status() == 200
+    } else {
+      ship.place(2, call_id: 1)
+    }
+
+    _ = ship.add_call(1, 7)
+    change = `{"change":[{"id":1,"to":{"pallet_limit":2}}],"not_aboard":true}`
+    moved = ship.keeper.post("/ships/1/itinerary", change)
+    expect new_lines(moved) == "placed 10 at 1, placed 30 at 3"
+    expect ship.refusal_of(1, 11) == "409 replacement_placed"
+  })
+}
+
+test "the quay's goods are still taken back after a delay, a skip and another short delivery" {
+  with_return_to_palma(ship => {
+    _ = (ship.add_call(1, 9), ship.add_call(1, 11))
+    delay = json.object().put("ready_at", at(1, 0)).finish()
+    expect ship.buyer.post("/lines/2/delay", delay).status() == 200
+    expect new_lines(ship.keeper.post("/calls/3/skip", "")) == "placed 40 at 4"
+    expect new_lines(ship.correct(1, 15)) == "placed 35 at 4"
+
+    skip_to(at(9, 9))
+    expect new_lines(ship.receive(4, 5, "ashore")) == "placed 30 at 5"
+    expect new_lines(ship.correct(1, 20)) == "placed 25 at 5"
+    expect new_lines(ship.correct(4, 10)) == "placed 20 at 5"
+  })
+}
+
+test "the quay's goods give after every other kind, newest first, and before a buyer's refuse" {
+  palma.with_placed_line(palma.Ports {}, ship => {
+    _ = (ship.add_call(1, 7), ship.receive(1, 45, "lost"), ship.keeper.post("/orders/1/cancel", ""))
+    expect new_lines(ship.correct(1, 40, "lost")) == "to_buy 5 at 2"
+    expect new_lines(ship.correct(1, 30, "ashore")) == "placed 10 at 3"
+    expect new_lines(ship.correct(1, 22, "ashore")) == "placed 8 at 3"
+    expect new_lines(ship.correct(1, 15, "lost")) == "to_buy 7 at 2"
+    ship.place(6, call_id: 2)
+
+    expect new_lines(ship.correct(1, 25)) == "" and ship.totals() == "25 received, 25 planned"
+    expect new_lines(ship.correct(1, 26)) == "placed 7 at 3"
+    expect of_new_lines(ship.correct(1, 34), "replaces") == ["4"]
+    expect ship.refusal_of(1, 44) == "409 replacement_placed"
+    expect new_lines(ship.correct(1, 43)) == "" and ship.open_lines() == "placed 7 at 2"
+  })
+}
+
+test "one delivery's count doesn't take back what another left on the quay" {
+  palma.with_placed_line(palma.Ports {}, ship => {
+    _ = ship.receive(1, 10, "lost")
+    ship.place(2, call_id: 1)
+    _ = ship.add_call(1, 7)
+    expect new_lines(ship.receive(2, 10, "ashore")) == "placed 30 at 3"
+    expect ship.refusal_of(1, 11) == "409 replacement_placed"
+    expect new_lines(ship.correct(2, 11)) == "placed 29 at 3"
+  })
+}
