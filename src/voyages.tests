@@ -248,7 +248,7 @@ fn Seen.has_made_room(self, line: Line) -> Bool {
 }
 
 // What an event has to leave as it was, which includes rules 8 and 16.
-fn Seen.expect_no_needless_change(self, before: Seen, event: Event) {
+fn Seen.expect_no_needless_change(self, before: Seen, event: Event, by_buyer: Set<Int>) {
   corrected: Line? = if event.action is :correct(which, _, _) {
     pick(before.receipts(event.ship_id), which)
   } else {
@@ -258,8 +258,8 @@ fn Seen.expect_no_needless_change(self, before: Seen, event: Event) {
   for line in before.lines {
     is_spared = if not line.is_open() {
       line != corrected and (line.status != "canceled" or line.order_id != corrected?.order_id)
-    } else if corrected is not none and line.status == "placed" {
-      true
+    } else if corrected is some(delivery) and line.status == "placed" {
+      before.may_be_aboard(line) or not before.was_left_by(line, delivery.id, by_buyer)
     } else if before.may_be_aboard(line) and not event.action.says_where_goods_are() {
       true
     } else if event.action.is_fleetwide() {
@@ -419,8 +419,15 @@ fn Seen.comes_from(self, line: Line, id: Int) -> Bool {
   earlier.id == id or @comes_from(earlier, id)
 }
 
+// The line comes from that delivery, and no buyer has placed it or any line in between.
+fn Seen.was_left_by(self, line: Line, delivery_id: Int, by_buyer: Set<Int>) -> Bool {
+  earlier = @lines.first_where(each => each.id == line.replaces) else return false
+  not by_buyer.has(line.id)
+    and (earlier.id == delivery_id or @was_left_by(earlier, delivery_id, by_buyer))
+}
+
 // The line's call could have loaded this higher count, and its order has the units to spare.
-fn Seen.allows_raise(self, line: Line, count: Int) -> Bool {
+fn Seen.allows_raise(self, line: Line, count: Int, by_buyer: Set<Int>) -> Bool {
   call = @calls.first_where(each => each.id == line.call_id) else panic("a receipt has a call")
   raised = @lines.map(each => if each == line { Line { ..line, received: count } } else { each })
   aboard = raised.filter(each => each.call_id == call.id and not each.status.starts_with("to_"))
@@ -429,16 +436,30 @@ fn Seen.allows_raise(self, line: Line, count: Int) -> Bool {
 
   in_order = @lines.filter(each => each.order_id == line.order_id)
   own = in_order.filter(each => @comes_from(each, line.id))
-  spare = (if own.any(each => each.status == "placed") { own } else { in_order }).filter(
+  own_placed = own.filter(each => each.status == "placed")
+  var on_quay = List<Line>()
+  for each in reverse own_placed.filter(each => @was_left_by(each, line.id, by_buyer)) {
+    if @may_be_aboard(each) { break }
+    on_quay.push(each)
+  }
+
+  spare = (if on_quay.size < own_placed.size { own } else { in_order }).filter(
     each => each.status[..] is not ("placed" | "loaded" | "replaced")
   )
-  spare.sum(each => each.quantity) >= count - line.received
+  (spare + on_quay).sum(each => each.quantity) >= count - line.received
 }
 
 // Corrects a count, and checks rules 14 and 15.
-fn correct(ship: Voyage, seen: Seen, line: Line, count: Int, remainder: Str) -> Reply {
+fn correct(
+  ship: Voyage,
+  seen: Seen,
+  by_buyer: Set<Int>,
+  line: Line,
+  count: Int,
+  remainder: Str,
+) -> Reply {
   reply = ship.correct(line.id, count, remainder)
-  is_allowed = count <= line.received or seen.allows_raise(line, count)
+  is_allowed = count <= line.received or seen.allows_raise(line, count, by_buyer)
   expect reply.status() == if is_allowed { 200 } else { 409 }
   if not is_allowed { return reply }
 
@@ -463,8 +484,8 @@ fn correct(ship: Voyage, seen: Seen, line: Line, count: Int, remainder: Str) -> 
   reply
 }
 
-// Returns the reply, if the action sent a request.
-fn act(ship: Voyage, ship_id: Int, seen: Seen, action: Action) -> Reply? {
+// Returns the reply, if the action sent a request. `by_buyer` has the lines that a buyer placed.
+fn act(ship: Voyage, ship_id: Int, seen: Seen, by_buyer: Set<Int>, action: Action) -> Reply? {
   today = time.date(Clock.now()).day
   calls = seen.calls.filter(call => call.ship_id == ship_id)
   orders = seen.orders.filter(order => order.ship_id == ship_id)
@@ -502,7 +523,7 @@ fn act(ship: Voyage, ship_id: Int, seen: Seen, action: Action) -> Reply? {
     :correct(which, thirds, is_ashore) => {
       line = try pick(seen.receipts(ship_id), which)
       remainder = if is_ashore { "ashore" } else { "lost" }
-      correct(ship, seen, line, line.quantity * thirds / 3, remainder)
+      correct(ship, seen, by_buyer, line, line.quantity * thirds / 3, remainder)
     }
     :skip(which) => ship.keeper.post("/calls/{(try pick(calls, which)).id}/skip", "")
     :set_limit(which, limit) => {
@@ -611,20 +632,22 @@ fn expect_rules_hold_throughout(events: [Event], is_docked: Bool) {
     skip_to(at(if is_docked { 3 } else { 2 }, 9))
     wait(2s)  // for the background review
     var seen = look(ships[0].buyer)
+    var by_buyer = Set.of(seen.lines.filter(line => line.status == "placed").map(line => line.id))
     for event in events {
       Event { ship_id, action } = event
-      answer = act(ships[ship_id - 1], ship_id, seen, action)
+      answer = act(ships[ship_id - 1], ship_id, seen, by_buyer, action)
       if action.is_fleetwide() { wait(2s) }
       before = seen
       seen = look(ships[0].buyer)
       if answer is some(reply) {
         expect reply.status() < 500
+        if action is :follow_proposal(_) { by_buyer.add(reply.int_at("line.id")) }
         if reply.status() >= 400 { seen.expect_clean_refusal(before, reply) }
       }
 
       seen.expect_rules_hold()
       seen.expect_plan_is_current()
-      seen.expect_no_needless_change(before, event)
+      seen.expect_no_needless_change(before, event, by_buyer)
       seen.expect_no_receipt_is_shut_out(before, action)
       seen.expect_no_goods_appear_or_vanish(before)
       seen.expect_room_is_made_fairly(before, action)
@@ -644,7 +667,26 @@ type Rounds = List<Round> where it.size <= 5
 
 test "no run of corrections breaks a rule, or gets a 500" (rounds: Rounds, thirds: Few) {
   set_time_limit(120s)
-  var actions: List<Action> = [:receive(0, thirds, true), :receive(0, 1, false)]
+  expect_corrections_hold([:receive(0, thirds, true), :receive(0, 1, false)], rounds)
+}
+
+// The ship comes back to port 1 twice, so the service places what's left there.
+test "nor does one that takes goods back from the quay" (rounds: Rounds, is_ashore: Bool) {
+  set_time_limit(120s)
+  expect_corrections_hold(
+    [
+      :add_call(1, 1),
+      :add_call(1, 3),
+      :receive(0, 0, true),
+      :receive(0, 1, is_ashore),
+      :correct(0, 1, true),
+    ],
+    rounds,
+  )
+}
+
+fn expect_corrections_hold(first: [Action], rounds: [Round]) {
+  var actions: List<Action> = copy first
   for round in rounds {
     actions.push(round.action)
     if round.follows is some(which) { actions.push(:follow_proposal(which)) }
