@@ -1,9 +1,7 @@
 # Notes
 
 ## Open questions
-- **Should a higher count call off a replacement that's already placed?** For now it's refused until a buyer has written that line off, since the service tells no supplier or carrier, and the goods would still come. That's so even if the service placed the line itself, because the goods were ashore in a port that the ship comes back to.
-- **What should happen when more came aboard than was ordered,** because the missing units were delivered again before they turned up? For now the higher count is refused, by rule 5, so the extra units are on no order.
-- **May a receipt of 0 be raised after its call was skipped?** For now it's refused, since a call that has loaded goods can't be skipped.
+- **May a higher count take back a line that the service placed before it recorded who places each?** Such a line looks just like one that a buyer bought again on the same terms. So for now it counts as a buyer's, and the count gets `replacement_placed`.
 
 ## Rules that must always hold
 1. Goods are never planned for a port that they can't reach before the ship leaves, or for a call that's skipped.
@@ -21,7 +19,7 @@
 13. No shortage stands that such moves could ease.
 14. After a correction, the line, its order's `received` and its call's `loaded_pallets` all go by the new count.
 15. Sending the same correction twice does no more than sending it once.
-16. A correction never replaces a line that's placed.
+16. A correction never replaces a line that may be aboard. Nor does it replace any other placed line, unless that holds the same delivery's missing goods, and no buyer has placed a purchase or freight for those units since.
 17. One ship's ordering never makes another ship's replanning fail or stall.
 18. Whatever a request can replan, the service replans by itself when it's due, in about the same time.
 
@@ -52,7 +50,8 @@
 - If a call's limit is lowered, goods that aren't bought yet come off first, then those that wait for freight, and then those that are placed. Of each kind, those that run out last come off first.
 - A receipt may be entered at any time after the call's arrival. Until it is, a placed line stays open, and its order can't be canceled.
 - A higher count takes its extra units back from the lines that replaced the corrected one, however many steps away. Only if those have none left to deliver does it take from the order's other lines.
-- Of either set, shortages go first, then proposals, then held ones, and then canceled lines. Of each kind, the newest goes first. What's left of a proposal keeps its call and terms, but not its hold. Stranded goods for the units that are taken back are no longer planned.
+- Of either set, shortages go first, then proposals, then held ones, then canceled lines, and last the placed lines that rule 16 allows. Of each kind, the newest goes first, and the count is refused if it reaches one that may be aboard. What's left of a line keeps its call and terms, but not its hold. Stranded goods for the units that are taken back are no longer planned.
+- Goods that a later call leaves ashore again are still the first delivery's missing goods. A reported delay isn't a purchase or freight.
 - A higher count needs room on its call beside what's loaded or placed there. Proposals come off the call for it, as they do for a lower limit.
 - A correction's `remainder` is believed, even if other units of the same delivery were written off. It has to be `ashore` or `lost` if it's sent, even where it isn't used.
 - Once the ship is in, a placed line ignores its run-out date. A delay replans it only if the goods would miss the ship.

@@ -67,14 +67,14 @@ If a line's placed or stranded goods are canceled, or its terms were mistyped, a
 
 A lower count needs a `remainder`. The units that are newly missing are planned like the rest of a short delivery, even if the order was canceled.
 
-A higher count takes its extra units back from the shortages, proposals and canceled lines that stood for them, in the order that NOTES.md gives. Those lines are `replaced`. If only part of one is taken, the rest is a new line with the cause `count_corrected`.
+A higher count takes its extra units back from the shortages, proposals and canceled lines that stood for them, in the order that NOTES.md gives. After those come placed lines that hold the same delivery's missing goods, as when the ship comes back to that port, unless a buyer has placed a purchase or freight for those units since. The lines that give are `replaced`. If only part of one is taken, the rest is a new line on the same terms, with the cause `count_corrected`.
 
 A line with no receipt gets 409 `no_receipt`. Only a higher count can get these other 409s:
 
 | `code` | Why | What to do |
 |-|-|-|
-| `replacement_placed` | The units would come from a line that's placed | Have a buyer call off its purchase or freight, if it has any, and write it off |
-| `receipt_due` | That line may be aboard already | Enter its receipt |
+| `replacement_placed` | The units would come from any other placed line | Have a buyer call off its purchase or freight, if it has any, and write it off |
+| `receipt_due` | They would come from a line that may be aboard already | Enter its receipt |
 | `over_order` | The order would have received more than its quantity | Lower whichever of its receipts is too high. If none is, report the extra units to a storekeeper |
 | `over_limit` | The call's loaded and placed pallets would exceed its limit | Have the limit raised, which works after the ship has left, or put the call's other receipts right |
 | `not_docked` | The call was put off after a receipt of 0 | Have its arrival corrected |
@@ -151,7 +151,7 @@ The rest of a correction is only tested. That includes comparing the new count w
 **Checked by the database at every commit,** which is at run time:
 - An open line's goods reach its call and outlast it, and a call is within its limit.
 - A replacement names a line of its own order, which is closed for good. A replaced line's successors add up to what it didn't deliver, allowing for the units that corrections found or took back. An order's lines add up to the order.
-- A closed line keeps its terms. Only the count and status of one with a receipt can change, or a canceled one be replaced as its units are taken back. No units are taken back from a placed line (part of rule 16).
+- A closed line keeps its terms. Only the count and status of one with a receipt can change, or a canceled one be replaced as its units are taken back. No units are taken back from a line that a buyer placed (part of rule 16).
 - A new line has its item's pallet size. A new proposal has an offer or a lane, its `act_by` leaves that lead or transit time before departure, and its expiry date is no later than the offer or the stranded goods allow. If the catalog changed during its replan, the proposal is left to the review that follows.
 - A new line's placed or stranded goods have the port and the expiry date of those that were bought for the line that it replaces, and are ready no sooner. A line with the cause `written_off` starts with none (rule 10).
 - A `made_room` line isn't short, and replaces a proposal that wasn't held. If it's `to_buy`, its goods last as long, up to the run-out date.

@@ -190,7 +190,10 @@ pub type Lines {}
 
 Lines is tables.Shared {
   name = "line"
-  fixed = ["ship_id", "order_id", "item_id", "units_per_pallet", "quantity", "cause", "replaces"]
+  fixed = [
+    "ship_id", "order_id", "item_id", "units_per_pallet", "quantity", "cause", "replaces",
+    "placed_by_service",
+  ]
 }
 
 pub fn User.calls(self) -> sql.Rows<Calls> {

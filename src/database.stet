@@ -400,5 +400,20 @@ pub Migrations is db.Schema {
           where ship.id = new.ship_id and ship.catalog_version < catalog.version))
         """,
     ),
+    // Nothing shows who placed the lines that are saved already, so they count as a buyer's.
+    db.step(
+      "add_line_placed_by_service",
+      "alter table line add column placed_by_service boolean not null default false",
+    ),
+    // Part of rule 16.
+    db_rules.drop("placed_goods_are_not_taken_back"),
+    db_rules.on_update(
+      "buyers_goods_are_not_taken_back",
+      "line",
+      """
+        new.taken_back = old.taken_back or old.status in ('shortage', 'to_buy', 'to_forward', 'canceled')
+          or (old.status = 'placed' and old.placed_by_service)
+        """,
+    ),
   ]
 }

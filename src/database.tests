@@ -97,7 +97,7 @@ test "the database lets nothing about a replaced line change but a receipt's cou
   })
 }
 
-test "the database takes back only units that were found, and none that are placed" {
+test "the database takes back only units that were found, and none that a buyer placed" {
   with_voyage(ship => {
     _ = (ship.order(30), ship.buy(1))
     scenes.skip_to(march.at(3, 9))
@@ -111,7 +111,7 @@ test "the database takes back only units that were found, and none that are plac
       .contains("replacements_add_up")
 
     place: Sql = "update line set status = 'placed', act_by = null where id = 2"
-    expect complaint([place, raise, take_back]).contains("placed_goods_are_not_taken_back")
+    expect complaint([place, raise, take_back]).contains("buyers_goods_are_not_taken_back")
     expect complaint([raise, take_back]) == "saved"
   })
 }

@@ -78,6 +78,7 @@ pub data Details {
   terms: Terms,
   ashore: json.AsText<Goods>?,
   missed_call_id: Int?,
+  placed_by_service: Bool,  // It was placed from the start. A buyer only places one that's saved.
 }
 
 pub Details is Row
@@ -94,6 +95,7 @@ pub fn Details.of(line: Line, ship_id: Int) -> Details {
     terms: Terms.of(line.booking),
     ashore: line.ashore.map(goods => json.AsText(goods)),
     missed_call_id: line.missed_call_id,
+    placed_by_service: line.booking?.step == :placed,
   }
 }
 

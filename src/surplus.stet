@@ -10,45 +10,54 @@ import ./planner { Line }
 import ./planning
 
 // A line that's open or canceled. It `is_own` if it comes from the corrected line, through any
-// number of replacements.
-data Outstanding { saved: SavedLine, is_own: Bool }
+// number of replacements. It `is_untouched` if, besides, no buyer has placed any of those. If it's
+// placed all the same, it can only have the goods that the corrected line left ashore.
+data Outstanding { saved: SavedLine, is_own: Bool, is_untouched: Bool }
 
 fn Outstanding.units(self) -> Quantity { @saved.details.quantity }
 
-// The lowest is taken back first. A placed line never is, but it comes before the order's other
-// lines, since its goods may be the very ones that were found aboard.
+// The lowest is taken back first. A line that a buyer had a hand in placing never is, but it comes
+// before the order's other lines, since its goods may be the very ones that were found aboard.
 fn Outstanding.rank(self) -> (Bool, Int, Int) {
   kind = match @saved.details.terms.status {
     :shortage => 0
     :to_buy | :to_forward => if @saved.is_held() { 2 } else { 1 }
     :canceled => 3
-    :placed => 4
+    :placed => if @is_untouched { 4 } else { 5 }
     :loaded | :replaced => panic("that line isn't outstanding")
   }
 
   (not @is_own, kind, -@saved.id)
 }
 
-data Link is Row { id: Int, replaces: Int }
+data Link is Row { id: Int, replaces: Int, placed_by_buyer: Bool }
 
 fn outstanding(edit tx: Tx, corrected: Opened) -> List<Outstanding> {
   Opened { ship, saved, line } = corrected
+
+  // Open or closed, a line has been placed if it has a call and no `act_by`.
   links = tx.all<Link>("""
-    select id, replaces from {ship.lines()}
+    select id, replaces, call_id is not null and act_by is null and not placed_by_service as placed_by_buyer
+    from {ship.lines()}
     where order_id = {line.order.id} and id > {saved.id} and replaces is not null order by id
     """)
 
   // A line is newer than the one that it replaces, so one pass finds them all.
-  var own = Set.of([saved.id])
+  var own = Set.of([saved.id]), untouched = Set.of([saved.id])
   for link in links {
     if own.has(link.replaces) { own.add(link.id) }
+    if untouched.has(link.replaces) and not link.placed_by_buyer { untouched.add(link.id) }
   }
 
   rows = tx.all<SavedLine>("""
     select * from {ship.lines()} where order_id = {line.order.id} and (is_open or status = 'canceled')
     """)
 
-  rows.map(row => Outstanding { saved: row, is_own: own.has(row.id) })
+  rows.map(row => Outstanding {
+    saved: row,
+    is_own: own.has(row.id),
+    is_untouched: untouched.has(row.id),
+  })
 }
 
 // The first `count` lines are replaced, and `kept` units of the last of those are still needed.
@@ -72,17 +81,20 @@ fn cut(lines: [Outstanding], units: Quantity) -> Cut? {
   none
 }
 
-// Rule 16 of NOTES.md. Nobody would tell the supplier or the carrier, so the goods would still
+// Rule 16 of NOTES.md. Nobody would tell a buyer's supplier or carrier, so those goods would still
 // come.
-fn placed_refusal(edit tx: Tx, corrected: Opened, placed_id: Int) -> error.Error {
-  for unreported in planning.may_be_aboard(edit tx, corrected.ship) {
-    if unreported.line_id == placed_id { return unreported.refusal() }
+fn require_free_to_take(edit tx: Tx, corrected: Opened, lines: [Outstanding]) {
+  unreported = Map.of(planning.may_be_aboard(edit tx, corrected.ship), each => (each.line_id, each))
+  for line in lines {
+    id = line.saved.id
+    if unreported.get(id) is some(aboard) { fail aboard.refusal() }
+    if line.saved.details.terms.status is :placed and not line.is_untouched {
+      fail error.conflict(
+        "Line {id} is placed for those units. Ask a buyer to call it off and write it off, and then correct the count again.",
+        code: "replacement_placed",
+      )
+    }
   }
-
-  error.conflict(
-    "Line {placed_id} is placed for those units. Ask a buyer to call it off and write it off, and then correct the count again.",
-    code: "replacement_placed",
-  )
 }
 
 // Closes lines for the units that were `found`, and returns what's still needed of the last one.
@@ -93,11 +105,8 @@ pub fn take_back(edit tx: Tx, corrected: Opened, found: Quantity) -> Line? {
     code: "over_order",
   )
 
+  require_free_to_take(edit tx, corrected, ranked[..count])
   taken = ranked[..count].map(line => line.saved)
-  if taken.first_where(line => line.details.terms.status is :placed) is some(placed) {
-    fail placed_refusal(edit tx, corrected, placed.id)
-  }
-
   last = taken[count - 1]
   tx.execute("""
     update {corrected.ship.lines()}
