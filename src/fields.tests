@@ -1,0 +1,28 @@
+// Writes that take no fields. The scene is that of palma.tests.
+import keys { KeyChecks }
+import server/scenarios
+import ./palma { Ports, on, with_placed_line }
+import ./scenes { new_lines, refusal }
+
+with scenarios, Keys, KeyChecks = scenes.test_keys()
+
+test "a field isn't ignored by a cancel, a hold, a skip or a write-off" {
+  with_placed_line(Ports {}, ship => {
+    expect new_lines(ship.order(50, on(20).day)) == "to_buy 50 at 1"
+    before = (ship.buyer.get("/lines").body, ship.buyer.get("/ships/1/calls").body)
+    for reply in [
+      ship.keeper.post("/orders/2/cancel", `{"quantity":10}`),
+      ship.buyer.post("/lines/2/hold", `{"held":false}`),
+      ship.keeper.post("/calls/2/skip", `{"pallets":1}`),
+    ] {
+      expect refusal(reply) == "400 unknown_name"
+    }
+
+    expect (ship.buyer.get("/lines").body, ship.buyer.get("/ships/1/calls").body) == before
+
+    palma.place(ship, 2, call_id: 2)
+    expect refusal(ship.buyer.post("/lines/2/write-off", `{"quantity":10}`)) == "400 unknown_name"
+    expect ship.open_lines() == "placed 50 at 1, placed 50 at 2"
+    expect ship.keeper.post("/orders/2/cancel", "\{\}").int_at("order.canceled") == 50
+  })
+}
