@@ -26,3 +26,26 @@ test "a field isn't ignored by a cancel, a hold, a skip or a write-off" {
     expect ship.keeper.post("/orders/2/cancel", "\{\}").int_at("order.canceled") == 50
   })
 }
+
+// This finds each route by itself, including any that are added later.
+test "no write ignores its body" {
+  with_placed_line(Ports {}, _ => {
+    writes = scenarios.served_routes().filter(((method, _)) => method != "GET")
+    expect writes.size > 20
+
+    var ignoring = List<Text>()
+    for (method, pattern) in writes {
+      [path] = scenarios.fill_in_path(pattern, ["1"]) else panic("one value makes one path")
+      unknown = scenes.admin().call(method, path, `{"no_such_field":1}`)
+      others = ["[]", "null", "10", " ", "quantity=10", "\{\} \{\}"].map(
+        body => scenes.admin().call(method, path, body)
+      )
+      if not unknown.contains("unknown_name")
+          or (others + [unknown]).any(reply => reply.status() != 400) {
+        ignoring.push("{method} {pattern}")
+      }
+    }
+
+    expect ignoring == []
+  })
+}
