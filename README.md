@@ -81,7 +81,7 @@ A line with no receipt gets 409 `no_receipt`. Only a higher count can get these 
 | `call_skipped` | The call was skipped after a receipt of 0 | Count the goods at the call that loaded them, or have the order canceled |
 
 ## Routes
-Send `Authorization: Bearer TOKEN`. Storekeepers and crew see only their own ship, buyers see the fleet, and the admin may do anything. A change to a ship's supplies replies with the `new_lines` that it opened. A write can be retried safely under an `Idempotency-Key` header. A list has `items` and `next`, and takes `?after=` and `?limit=`. A refusal has an `error`, and often a `code`.
+Send `Authorization: Bearer TOKEN`. Storekeepers and crew see only their own ship, buyers see the fleet, and the admin may do anything. A change to a ship's supplies replies with the `new_lines` that it opened. A write can be retried safely under an `Idempotency-Key` header. A write gets 400 `unknown_name` for a field that it doesn't take, and one that takes none needs a body that's empty or `{}`. A list has `items` and `next`, and takes `?after=` and `?limit=`. A refusal has an `error`, and often a `code`.
 
 | Who | Route | Body |
 |-|-|-|
@@ -162,6 +162,7 @@ The database doesn't check rules 6 to 9 or 13 to 15, that goods come by the run-
 - Rules 1 to 6 and 8 to 16 for the whole service. src/voyages.tests generates runs of events on two ships with two pallet sizes, and checks the rules after each event, on what a buyer sees. It also expects each proposed purchase or freight that it follows to be accepted, and works out whether each correction should be.
 - Rule 7. src/access.tests tries every route as another ship's people and in the wrong role. src/secrecy.tests checks that another ship's storekeeper gets the same replies whatever became of a ship's orders and calls. Ids count up across the fleet, so their gaps do show how many calls, orders and lines other ships have added.
 - Who gets room first, and who moves to make it. src/turns.tests compares the planner with a slow model, on small generated plans.
+- That no write ignores its body. src/fields.tests tries every route.
 - Races, retries and crashes.
 - Rule 17. test/neighbors.py holds up one ship's replans while another makes every kind of change. test/large_ships.py replans 4,900 lines while another ship orders.
 - The limits. test/full_ship.py runs the built server with the most calls and lines that a ship may have, and has all of them give way at once. test/crowded_ship.py makes room on such a ship, and checks that an ordinary change takes under a second while 500 shortages stand. test/recounted_ship.py corrects a receipt that 5,000 lines replace. test/big_catalog.py runs it with 1.5 million offers. test/price_list.py checks that a change to the catalog doesn't wait for a review.

@@ -8,7 +8,7 @@ import server/http { Created }
 import server/row
 import server/verbs { Verbs }
 import ./access { Role, User }
-import ./fields { Name, Paging }
+import ./fields { Name, NoFields, Paging }
 
 pub fn add_routes(edit router: http.Router<Text>) {
   router.query("GET /accounts", list_accounts)
@@ -43,12 +43,12 @@ fn add_account(user: User, edit tx: Tx, new: NewAccount) -> Created<Added> {
 }
 
 // The account's last token stops working.
-fn replace_token(user: User, edit tx: Tx, id: Int) -> http.Response {
+fn replace_token(user: User, edit tx: Tx, id: Int, _: NoFields) -> http.Response {
   token = auth.new_token()
   tx.must_change("update {user.accounts_to_manage()} set token_hash = {token.hash} where id = {id}")
   http.json_with_token(201, "token", token)
 }
 
-fn revoke_token(user: User, edit tx: Tx, id: Int) {
+fn revoke_token(user: User, edit tx: Tx, id: Int, _: NoFields) {
   tx.must_change("update {user.accounts_to_manage()} set token_hash = null where id = {id}")
 }

@@ -7,7 +7,7 @@ import server/http { Created }
 import server/row_ids { Id }
 import server/verbs { Verbs }
 import ./access { Items, Ports, Suppliers, User }
-import ./fields { Name, Paging, name_taken }
+import ./fields { Name, NoFields, Paging, name_taken }
 import ./loading { Quantity }
 import ./sourcing { Days, Hours }
 
@@ -120,7 +120,7 @@ fn set_offer(user: User, edit tx: Tx, supplier_id: Int, item_id: Int, terms: Ter
   keeper.have_fleet_reviewed(edit tx)
 }
 
-fn withdraw_offer(user: User, edit tx: Tx, supplier_id: Int, item_id: Int) {
+fn withdraw_offer(user: User, edit tx: Tx, supplier_id: Int, item_id: Int, _: NoFields) {
   keeper = user.keeping_catalog()
   tx.must_change(
     "delete from {keeper.offers()} where supplier_id = {supplier_id} and item_id = {item_id}"
@@ -152,7 +152,7 @@ fn set_lane(user: User, edit tx: Tx, from_port_id: Int, to_port_id: Int, transit
   keeper.have_fleet_reviewed(edit tx)
 }
 
-fn close_lane(user: User, edit tx: Tx, from_port_id: Int, to_port_id: Int) {
+fn close_lane(user: User, edit tx: Tx, from_port_id: Int, to_port_id: Int, _: NoFields) {
   keeper = user.keeping_catalog()
   tx.must_change(
     "delete from {keeper.lanes()} where from_port_id = {from_port_id} and to_port_id = {to_port_id}"

@@ -8,7 +8,7 @@ import server/row
 import server/verbs { Verbs }
 import ./access { ShipScope, User }
 import ./catalog
-import ./fields { Paging }
+import ./fields { NoFields, Paging }
 import ./lines { LineView }
 import ./loading { Call, Pallets, Time }
 import ./planning
@@ -180,7 +180,7 @@ fn change_call(user: User, edit tx: Tx, id: Int, wanted: CallChange) -> Changed 
   Changed { call, new_lines: opened.finish(edit tx) }
 }
 
-fn skip_call(user: User, edit tx: Tx, id: Int) -> Changed {
+fn skip_call(user: User, edit tx: Tx, id: Int, _: NoFields) -> Changed {
   claim if succeeds { planning.ended_with_replan() }
 
   opened = open_for_call(edit tx, user, id)

@@ -9,7 +9,7 @@ import server/row
 import server/verbs { Verbs }
 import ./access { User }
 import ./catalog
-import ./fields { Paging }
+import ./fields { NoFields, Paging }
 import ./lines { LineView }
 import ./loading { Quantity }
 import ./planner { Line }
@@ -113,7 +113,7 @@ fn move_run_out(user: User, edit tx: Tx, id: Int, new: RunOut) -> Changed {
 }
 
 // Cancels whatever hasn't come aboard.
-fn cancel_order(user: User, edit tx: Tx, id: Int) -> Changed {
+fn cancel_order(user: User, edit tx: Tx, id: Int, _: NoFields) -> Changed {
   claim if succeeds { planning.ended_with_replan() }
 
   ship_id = show_order(user, edit tx, id).ship_id

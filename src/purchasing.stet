@@ -10,6 +10,7 @@ import server/row
 import server/verbs { Verbs }
 import ./access { ShipScope, User }
 import ./catalog
+import ./fields { NoFields }
 import ./itinerary { PortCall }
 import ./line_changes { Changed, Opened }
 import ./loading { Goods, Time }
@@ -133,7 +134,7 @@ fn delay(user: User, edit tx: Tx, id: Int, news: Delay) -> Changed {
 }
 
 // Forgets the goods that were bought for a line, and plans its units afresh.
-fn write_off(user: User, edit tx: Tx, id: Int) -> Changed {
+fn write_off(user: User, edit tx: Tx, id: Int, _: NoFields) -> Changed {
   claim if succeeds { planning.ended_with_replan() }
 
   opened = line_changes.open(edit tx, user, id, :buy)
@@ -162,5 +163,10 @@ fn set_hold(user: User, edit tx: Tx, id: Int, has_hold: Bool) -> Changed {
   opened.finish(edit tx)
 }
 
-fn hold(user: User, edit tx: Tx, id: Int) -> Changed { set_hold(user, edit tx, id, true) }
-fn release(user: User, edit tx: Tx, id: Int) -> Changed { set_hold(user, edit tx, id, false) }
+fn hold(user: User, edit tx: Tx, id: Int, _: NoFields) -> Changed {
+  set_hold(user, edit tx, id, true)
+}
+
+fn release(user: User, edit tx: Tx, id: Int, _: NoFields) -> Changed {
+  set_hold(user, edit tx, id, false)
+}
