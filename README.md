@@ -33,9 +33,9 @@ The skip replaces line 1 with line 2, which is `to_forward` to Genoa.
 
 **The cost of making room.** While a shortage stands, each replan tries the movable proposals on full calls against every call's offers. At a ship's limits, with five offers in each port, that takes up to 0.2 s. Moving all 5,000 lines takes about 5 s, or 11 s if each is part of a chain through all 500 calls. A request is stopped at 20 s.
 
-**How long a review takes.** After a change to the catalog, or when a proposal lapses, the service replans the ship by itself. That review begins within about a second, and takes as long as a request would, which is usually milliseconds. Replacing 4,900 proposals takes 2 to 5 s, or 7 to 18 s with 500 calls and 50 offers in each port, depending on the machine. Making room takes as long as above. Meanwhile the old plan is shown, and changes to that ship wait. Each copy of the server reviews eight ships at once. A review is stopped after 60 s of planning, and is then logged and tried again.
+**How long a review takes.** After a change to the catalog, or when a proposal lapses, the service replans the ship by itself. That review begins within about a second, and takes as long as a request would, which is usually milliseconds. Replacing 4,900 proposals takes 2 to 5 s, or 7 to 18 s with 500 calls and 50 offers in each port, depending on the machine. Making room takes as long as above. Meanwhile the old plan is shown, and changes to that ship wait. Each copy of the server reviews eight ships at once. A review is stopped after 60 s of planning, and is then logged and tried again. One that a crash cuts short begins again about 20 s later.
 
-**What ships share.** One ship's changes never make another's fail or start again. But a commit of thousands of lines holds up other commits for a second or so, while the database checks its rules. And a request that plans for seconds keeps one of the server's cores, so what else is on that core waits.
+**What ships share.** Each ship has its own lock and its own queue, so its changes never conflict with another's. But a commit of thousands of lines holds up other commits for a second or so, while the database checks its rules. And a request that plans for seconds keeps one of the server's cores, so what else is on that core waits.
 
 ## How it plans
 An order is carried out by *lines*. Each is some of its units, on one call or flagged as short.
@@ -142,7 +142,7 @@ The rules' numbers are those of NOTES.md.
 The rest of a correction is only tested. That includes comparing the new count with the old one, finding and ordering the lines to take from, the refusals, and saving the result.
 
 **Where the proofs stop:**
-- They take the planner's input as given. The SQL that loads a ship's lines, calls and catalog, works out a call's room, and saves the answer isn't proved. Nor is the step that keeps a proposal that was moved away and back.
+- They take the planner's input as given. The SQL that loads a ship's lines, calls and catalog, works out a call's room, and saves the answer isn't proved. Nor is the step that keeps a proposal that was moved away and back, or that a ship's changes take turns.
 - A change to the catalog, a proposal's lapse, or a later delivery that lets one move, is left to a background review. That it comes, and how soon, is only tested.
 - A buyer's own `ready_at` and `expires_on` are believed. The refusals of a buyer's terms are only tested.
 - They're about a replan that finishes. That it does, without looping forever or failing one of its own checks, is only tested. One that fails changes nothing.
@@ -156,7 +156,7 @@ The rest of a correction is only tested. That includes comparing the new count w
 - A new line's placed or stranded goods have the port and the expiry date of those that were bought for the line that it replaces, and are ready no sooner. A line with the cause `written_off` starts with none (rule 10).
 - A `made_room` line isn't short, and replaces a proposal that wasn't held. If it's `to_buy`, its goods last as long, up to the run-out date.
 
-The database doesn't check rules 6 to 9 or 13 to 15, that goods come by the run-out date, or anything that depends on the present time.
+The database doesn't check rules 6 to 9, 13 to 15, 17 or 18, that goods come by the run-out date, or anything that depends on the present time.
 
 **Only tested:**
 - Rules 1 to 6 and 8 to 16 for the whole service. src/voyages.tests generates runs of events on two ships with two pallet sizes, and checks the rules after each event, on what a buyer sees. It also expects each proposed purchase or freight that it follows to be accepted, and works out whether each correction should be.

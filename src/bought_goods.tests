@@ -65,7 +65,6 @@ fn with_goods_in_palma(setting: Setting, scene: fn(Voyage)) {
     }
 
     if setting.has_lane { ship.add_lane() }
-    wait(2s)  // A write that conflicted with the review would run again, and skip an id.
 
     arrives_at = if setting.is_in { Clock.now() - 1h } else { at(3, 8) }
     _ = (ship.add_call(1, arrives_at), ship.add_call(2, at(6, 8)))

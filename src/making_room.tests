@@ -32,7 +32,6 @@ fn with_cruise(setting: Setting, scene: fn(Voyage)) {
       expect buyer.put("/suppliers/{id}/offers/1", terms.finish()).status() == 204
     }
 
-    wait(2s)  // A write that conflicted with the review would run again, and skip an id.
     for index, limit in setting.limits {
       call = scenes.call_json(index + 1, on(3 + 3 * index).day, limit)
       expect buyer.post("/ships/1/calls", call).status() == 201

@@ -2,7 +2,6 @@
 // after 09:00.
 import json
 import time { Date }
-import server/scenarios { wait }
 import ./march
 import ./scenes { Voyage, new_lines, new_ship, new_user, with_server }
 
@@ -30,7 +29,6 @@ pub fn with_placed_line(ports: Ports, scene: fn(Voyage)) {
       expect buyer.put("/lanes/1/2", `{"transit_hours":24}`).status() == 204
     }
 
-    wait(2s)  // A write that conflicted with the review would run again, and skip an id.
     for (port_id, day, limit) in [(1, 0, ports.palma_limit), (2, 6, ports.genoa_limit)] {
       call = scenes.call_json(port_id, on(day).day, limit)
       expect buyer.post("/ships/1/calls", call).status() == 201

@@ -599,7 +599,6 @@ fn with_fleet(scene: fn([Voyage])) {
     _ = (first.order(45), first.order(30, by_day: 6), first.buy(1), first.buy(2))
     expect buyer.post("/items", `{"name":"Fish","units_per_pallet":25}`).int_at("id") == 2
     for port in [2, 3] { expect set_offer(buyer, port, :fish, 1, 0).status() == 204 }
-    wait(2s)  // A write that conflicted with the review would run again, and skip an id.
 
     id = new_ship("Borealis")
     second = Voyage {
