@@ -4,7 +4,7 @@
 Ships get harder to plan until a request is stopped, so this finds the limit on any machine. Run it
 on an idle one, from the project's top, after `stet build`:
 
-    PROGRAM=tmp/main PORT=8099 URL=http://127.0.0.1:8099 PYTHONPATH=test DATA=tmp/slow \\
+    PROGRAM=tmp/main PORT=8099 URL=http://127.0.0.1:8099 PYTHONPATH=test DATA=$(mktemp -d) \\
         kit/bin/with-database slow/review_keeps_up.py
 """
 import itertools
