@@ -163,7 +163,7 @@ The database doesn't check rules 6 to 9, 13 to 15, 17 or 18, that goods come by 
 - Rule 7. src/access.tests tries every route as another ship's people and in the wrong role. src/secrecy.tests checks that another ship's storekeeper gets the same replies whatever became of a ship's orders and calls. Ids count up across the fleet, so their gaps do show how many calls, orders and lines other ships have added.
 - Who gets room first, and who moves to make it. src/turns.tests compares the planner with a slow model, on small generated plans.
 - That no write ignores its body. src/fields.tests tries every route.
-- Races, retries and crashes.
+- Races, retries and crashes. test/two_copies.py races one ship's changes through two copies of the server.
 - Rule 17. test/neighbors.py holds up one ship's replans while another makes every kind of change. test/large_ships.py replans 4,900 lines while another ship orders.
 - The limits. test/full_ship.py runs the built server with the most calls and lines that a ship may have, and has all of them give way at once. test/crowded_ship.py makes room on such a ship, and checks that an ordinary change takes under a second while 500 shortages stand. test/recounted_ship.py corrects a receipt that 5,000 lines replace. test/big_catalog.py runs it with 1.5 million offers. test/price_list.py checks that a change to the catalog doesn't wait for a review.
 - Rule 18. test/large_ships.py and test/crowded_ship.py have the review replan ships near their limits. slow/review_keeps_up.py, which is run by hand, compares it with a request at each size up to the largest that works.

@@ -5,9 +5,13 @@ TOKEN = "a token for the script's admin"
 PSQL = ["psql", "-qAt", "-v", "ON_ERROR_STOP=1", os.environ["DATABASE_URL"]]
 
 
-def send(method, path, body=None):
+def url(port):
+    return os.environ["URL"] if port is None else f"http://127.0.0.1:{port}"
+
+
+def send(method, path, body=None, port=None):
     request = urllib.request.Request(
-        os.environ["URL"] + path,
+        url(port) + path,
         data=None if body is None else json.dumps(body).encode(),
         method=method,
         headers={"authorization": f"Bearer {TOKEN}", "content-type": "application/json"},
@@ -35,9 +39,9 @@ def wait_until(is_done):
         time.sleep(0.1)
 
 
-def is_up():
+def is_up(port):
     try:
-        return urllib.request.urlopen(os.environ["URL"] + "/healthz").status == 200
+        return urllib.request.urlopen(url(port) + "/healthz").status == 200
     except OSError:
         return False
 
@@ -46,10 +50,11 @@ def sql(statements):
     return subprocess.check_output([*PSQL, "-c", statements], text=True).strip()
 
 
-def with_server(scene):
-    server = subprocess.Popen([os.environ["PROGRAM"]], env={**os.environ, "ADMIN_TOKEN": TOKEN})
+def with_server(scene, port=None):
+    settings = {"ADMIN_TOKEN": TOKEN, "PORT": str(port or os.environ["PORT"])}
+    server = subprocess.Popen([os.environ["PROGRAM"]], env={**os.environ, **settings})
     try:
-        wait_until(is_up)
+        wait_until(lambda: is_up(port))
         scene()
     finally:
         server.terminate()
