@@ -29,13 +29,15 @@ In another shell, with the same `ADMIN_TOKEN`, buy milk in Palma and then skip P
 
 The skip replaces line 1 with line 2, which is `to_forward` to Genoa.
 
+**A ship's limits.** A ship may have 500 coming calls, and takes no new order while it has 5,000 open lines. An order is for up to 1,000,000 units.
+
 **The catalog's ceiling.** Nothing limits the catalog's size, but a replan has memory for about a million offers. That counts the offers for one ship's open items, in the ports that it reaches by their run-out dates. Past that, every change to that ship gets a 500.
 
 **The cost of making room.** While a shortage stands, each replan tries the movable proposals on full calls against every call's offers. At a ship's limits, with five offers in each port, that takes up to 0.2 s. Moving all 5,000 lines takes about 5 s, or 11 s if each is part of a chain through all 500 calls. A request is stopped at 20 s.
 
 **How long a review takes.** After a change to the catalog, or when a proposal lapses, the service replans the ship by itself. That review begins within about a second, and takes as long as a request would, which is usually milliseconds. Replacing 4,900 proposals takes 2 to 5 s, or 7 to 18 s with 500 calls and 50 offers in each port, depending on the machine. Making room takes as long as above. Meanwhile the old plan is shown, and changes to that ship wait. Each copy of the server reviews eight ships at once. A review is stopped after 60 s of planning, and is then logged and tried again. One that a crash cuts short begins again about 20 s later.
 
-**What ships share.** Each ship has its own lock and its own queue, so its changes never conflict with another's. But a commit of thousands of lines holds up other commits for a second or so, while the database checks its rules. And a request that plans for seconds keeps one of the server's cores, so what else is on that core waits.
+**What ships share.** Each ship has its own lock and its own queue, so its changes never conflict with another's. They take turns with each other and with its reviews, and one that hasn't had its turn in 30 s gets a 503. But a commit of thousands of lines holds up other commits for a second or so, while the database checks its rules. And a request that plans for seconds keeps one of the server's cores, so what else is on that core waits.
 
 ## How it plans
 An order is carried out by *lines*. Each is some of its units, on one call or flagged as short.
@@ -60,7 +62,7 @@ A buyer can hold a `to_buy` line, so that it isn't moved to make room. Every lin
 
 A placed line may be aboard once its call's arrival has passed. A delay or a change to the itinerary that would replace it gets 409 `receipt_due`. Enter the receipt first, or if the ship never loaded it, send the delay, or the change as a revision, with `"not_aboard": true`.
 
-If a line's placed or stranded goods are canceled, or its terms were mistyped, a buyer writes it off. Its units are planned afresh, with the cause `written_off` and nothing `ashore`. That gets 409 `nothing_bought` if it has no such goods, and `receipt_due` if they may be aboard.
+The service tells no supplier or carrier anything. If a line's placed or stranded goods are canceled or disposed of, or its terms were mistyped, a buyer has to write it off, or those goods may be planned again. Its units are planned afresh, with the cause `written_off` and nothing `ashore`. That gets 409 `nothing_bought` if it has no such goods, and `receipt_due` if they may be aboard.
 
 ## Correcting a receipt
 `PATCH /lines/:id/receipt` sets the count of any line that has a receipt, from 0 up to its quantity. The line is then `loaded` if all of it came aboard, and `replaced` if not. The count that it has already changes nothing.
@@ -125,8 +127,8 @@ The rules' numbers are those of NOTES.md.
 - The pallets that it plans never exceed a call's room (rule 4). For a proposal that it moves to make room, that's checked on every move instead, and the replan fails if it wouldn't fit.
 - Each order has as many units in its lines afterward as before, and a line's replacements have as many as it had (rule 5).
 - It leaves a shortage only if every call that could be supplied in time is full, apart from the last one that delivered those goods short (rule 6). Time passing never opens a new way to supply a call.
-- It leaves no shortage that moving proposals could ease, however long the chain of moves (rule 13).
-- Making room leaves each order with at least as many units booked, and as many that last until any day up to its run-out date (rule 11). It takes nothing from a line that's placed, waits for freight or is held (rule 12). That's proved of the moves alone (`make_room` in src/moves.stet). A proposal may still give way afterward, to stranded goods that expire sooner.
+- It leaves no shortage that moving proposals could ease, however long the chain of moves (rule 6).
+- Making room leaves each order with at least as many units booked, and as many that last until any day up to its run-out date. It takes nothing from a line that's placed, waits for freight or is held (rule 11). That's proved of the moves alone (`make_room` in src/moves.stet). A proposal may still give way afterward, to stranded goods that expire sooner.
 - A line that has no call gets the best way that has room at that moment, by points 1 and 2 of "How it plans". The call that delivered it short doesn't count. An offer's shelf life is judged from its first possible delivery during the call.
 - It leaves no proposal whose own stranded goods have a better way, by those points, on a call with room for the whole line. Again, the call that delivered them short doesn't count.
 - A line whose terms still hold and whose call has room never becomes short. It's left alone, except that:
@@ -151,19 +153,19 @@ The rest of a correction is only tested. That includes comparing the new count w
 **Checked by the database at every commit,** which is at run time:
 - An open line's goods reach its call and outlast it, and a call is within its limit.
 - A replacement names a line of its own order, which is closed for good. A replaced line's successors add up to what it didn't deliver, allowing for the units that corrections found or took back. An order's lines add up to the order.
-- A closed line keeps its terms. Only the count and status of one with a receipt can change, or a canceled one be replaced as its units are taken back. No units are taken back from a line that a buyer placed (part of rule 16).
+- A closed line keeps its terms. Only the count and status of one with a receipt can change, or a canceled one be replaced as its units are taken back. No units are taken back from a line that a buyer placed (part of rule 13).
 - A new line has its item's pallet size. A new proposal has an offer or a lane, its `act_by` leaves that lead or transit time before departure, and its expiry date is no later than the offer or the stranded goods allow. If the catalog changed during its replan, the proposal is left to the review that follows.
 - A new line's placed or stranded goods have the port and the expiry date of those that were bought for the line that it replaces, and are ready no sooner. A line with the cause `written_off` starts with none (rule 10).
 - A `made_room` line isn't short, and replaces a proposal that wasn't held. If it's `to_buy`, its goods last as long, up to the run-out date.
 
-The database doesn't check rules 6 to 9, 13 to 15, 17 or 18, that goods come by the run-out date, or anything that depends on the present time.
+The database doesn't check rules 6 to 9, 12, 14 or 15, that goods come by the run-out date, or anything that depends on the present time.
 
 **Only tested:**
-- Rules 1 to 6 and 8 to 16 for the whole service. src/voyages.tests generates runs of events on two ships with two pallet sizes, and checks the rules after each event, on what a buyer sees. It also expects each proposed purchase or freight that it follows to be accepted, and works out whether each correction should be.
+- Rules 1 to 6 and 8 to 13 for the whole service. src/voyages.tests generates runs of events on two ships with two pallet sizes, and checks the rules after each event, on what a buyer sees. It also expects each proposed purchase or freight that it follows to be accepted, and works out whether each correction should be.
 - Rule 7. src/access.tests tries every route as another ship's people and in the wrong role. src/secrecy.tests checks that another ship's storekeeper gets the same replies whatever became of a ship's orders and calls. Ids count up across the fleet, so their gaps do show how many calls, orders and lines other ships have added.
 - Who gets room first, and who moves to make it. src/turns.tests compares the planner with a slow model, on small generated plans.
 - That no write ignores its body. src/fields.tests tries every route.
 - Races, retries and crashes. test/two_copies.py races one ship's changes through two copies of the server.
-- Rule 17. test/neighbors.py holds up one ship's replans while another makes every kind of change. test/large_ships.py replans 4,900 lines while another ship orders.
+- Rule 14. test/neighbors.py holds up one ship's replans while another makes every kind of change. test/large_ships.py replans 4,900 lines while another ship orders.
 - The limits. test/full_ship.py runs the built server with the most calls and lines that a ship may have, and has all of them give way at once. test/crowded_ship.py makes room on such a ship, and checks that an ordinary change takes under a second while 500 shortages stand. test/recounted_ship.py corrects a receipt that 5,000 lines replace. test/big_catalog.py runs it with 1.5 million offers. test/price_list.py checks that a change to the catalog doesn't wait for a review.
-- Rule 18. test/large_ships.py and test/crowded_ship.py have the review replan ships near their limits. slow/review_keeps_up.py, which is run by hand, compares it with a request at each size up to the largest that works.
+- Rule 15. test/large_ships.py and test/crowded_ship.py have the review replan ships near their limits. slow/review_keeps_up.py, which is run by hand, compares it with a request at each size up to the largest that works.

@@ -284,7 +284,7 @@ pub Migrations is db.Schema {
       "new.cause <> 'written_off' or (new.status <> 'placed' and new.ashore is null)",
     ),
     db.step("add_line_hold", "alter table line add column has_hold boolean not null default false"),
-    // Most of rules 11 and 12. A replaced line doesn't show whether it waited for freight.
+    // Most of rule 11. A replaced line doesn't show whether it waited for freight.
     db_rules.on_insert(
       "room_is_made_by_moving_proposals",
       "line",
@@ -326,7 +326,7 @@ pub Migrations is db.Schema {
             from line successor where successor.replaces = new.id))
         """,
     ),
-    // Rule 16.
+    // Rule 13.
     db_rules.on_update(
       "placed_goods_are_not_taken_back",
       "line",
@@ -405,7 +405,7 @@ pub Migrations is db.Schema {
       "add_line_placed_by_service",
       "alter table line add column placed_by_service boolean not null default false",
     ),
-    // Part of rule 16.
+    // Part of rule 13.
     db_rules.drop("placed_goods_are_not_taken_back"),
     db_rules.on_update(
       "buyers_goods_are_not_taken_back",

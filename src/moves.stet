@@ -130,7 +130,7 @@ fn Plan.make_room(
     }
   }
 
-  // Rule 12.
+  // Nor has any line moved that the rule protects.
   claim every each in old @lines { may_be_moved(each) or has_all_of(each, @lines) }
 
   wanted = @calls_for(line, edit search, catalog, now)

@@ -152,7 +152,7 @@ spec fn is_placed(line: Line) -> Bool { line.booking?.step == :placed }
 
 spec fn is_bought(line: Line) -> Bool { line.booking?.step is some(:placed | :to_forward(_)) }
 
-// Rule 12 of NOTES.md.
+// Part of rule 11 of NOTES.md.
 spec fn may_be_moved(line: Line) -> Bool {
   line.booking is not none and not is_bought(line) and not line.is_held
 }
@@ -277,7 +277,7 @@ spec fn could_have_room(
   }
 }
 
-// Rule 13 of NOTES.md.
+// Rule 6 of NOTES.md.
 spec fn has_no_shortage_to_ease(
   lines: [Line],
   calls: Map<Int, Call>,

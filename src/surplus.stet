@@ -81,8 +81,8 @@ fn cut(lines: [Outstanding], units: Quantity) -> Cut? {
   none
 }
 
-// Rule 16 of NOTES.md. Nobody would tell a buyer's supplier or carrier, so those goods would still
-// come.
+// Rules 8 and 13 of NOTES.md. Nobody would tell a buyer's supplier or carrier, so those goods would
+// still come.
 fn require_free_to_take(edit tx: Tx, corrected: Opened, lines: [Outstanding]) {
   unreported = Map.of(planning.may_be_aboard(edit tx, corrected.ship), each => (each.line_id, each))
   for line in lines {

@@ -219,7 +219,7 @@ fn Seen.could_make_room(self, call: Call, moves: Int) -> Bool {
   })
 }
 
-// Rules 6 and 13, that each proposal can still be met in time, and that none should have given way.
+// Rule 6, that each proposal can still be met in time, and that none should have given way.
 fn Seen.expect_plan_is_current(self) {
   for line in @lines {
     for call in @calls.filter(call => call.ship_id == line.ship_id and not call.is_skipped) {
@@ -247,7 +247,7 @@ fn Seen.has_made_room(self, line: Line) -> Bool {
     and @lines.any(new => new.replaces == line.id and new.cause == "made_room")
 }
 
-// What an event has to leave as it was, which includes rules 8 and 16.
+// What an event has to leave as it was, which includes rules 8 and 13.
 fn Seen.expect_no_needless_change(self, before: Seen, event: Event, by_buyer: Set<Int>) {
   corrected: Line? = if event.action is :correct(which, _, _) {
     pick(before.receipts(event.ship_id), which)
@@ -294,7 +294,7 @@ fn Seen.expect_no_goods_appear_or_vanish(self, before: Seen) {
   }
 }
 
-// Rules 11 and 12, and that a hold is only on a proposal to buy.
+// Rule 11, and that a hold is only on a proposal to buy.
 fn Seen.expect_room_is_made_fairly(self, before: Seen, action: Action) {
   for line in @lines[before.lines.size..] {
     expect not line.held
@@ -449,7 +449,7 @@ fn Seen.allows_raise(self, line: Line, count: Int, by_buyer: Set<Int>) -> Bool {
   (spare + on_quay).sum(each => each.quantity) >= count - line.received
 }
 
-// Corrects a count, and checks rules 14 and 15.
+// Corrects a count, and checks rule 12.
 fn correct(
   ship: Voyage,
   seen: Seen,
