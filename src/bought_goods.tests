@@ -1,18 +1,13 @@
-// What becomes of goods that a buyer has placed, when the plan changes under them. Days count from
-// today, which is day 0.
+// What becomes of goods that a buyer has placed, when the plan changes under them.
 import json
 import keys { KeyChecks }
-import time { Date }
 import server/scenarios { Reply, wait }
-import ./march
+import ./march { at, on }
 import ./scenes { Voyage, new_lines, new_ship, new_user, refusal, skip_to, with_server }
 
 with scenarios, Keys, KeyChecks = scenes.test_keys()
 
 // ## The scene
-
-fn at(day: Int, hour: Int) -> Moment { march.at(1, hour) + 24h * day }
-fn on(day: Int) -> Date { time.date(at(day, 0)) }
 
 fn stay(arrives_at: Moment) -> json.Writer {
   json.object().put("arrives_at", arrives_at).put("departs_at", arrives_at + 10h)
@@ -41,13 +36,13 @@ fn Voyage.calls_and_lines(self) -> (Text, Text) {
 data Setting {
   is_in: Bool = false,
   has_lane: Bool = false,
-  expiry_day: Int = 30,
-  run_out_day: Int = 20,
+  expiry_day: Int = 31,
+  run_out_day: Int = 21,
   genoa_shelf_life: Int = 30,
 }
 
-// The ship calls at Palma (1) on day 3 and at Genoa (2) on day 6. Line 1 is 50 units, which take
-// five pallets, and it's placed in Palma.
+// The ship calls at Palma (1) on the 4th and at Genoa (2) on the 7th. Line 1 is 50 units, which
+// take five pallets, and it's placed in Palma.
 fn with_goods_in_palma(setting: Setting, scene: fn(Voyage)) {
   with_server(() => {
     ship_id = new_ship("Aurora")
@@ -66,9 +61,9 @@ fn with_goods_in_palma(setting: Setting, scene: fn(Voyage)) {
 
     if setting.has_lane { ship.add_lane() }
 
-    arrives_at = if setting.is_in { Clock.now() - 1h } else { at(3, 8) }
-    _ = (ship.add_call(1, arrives_at), ship.add_call(2, at(6, 8)))
-    _ = ship.order(50, by_day: on(setting.run_out_day).day)
+    arrives_at = if setting.is_in { Clock.now() - 1h } else { at(4, 8) }
+    _ = (ship.add_call(1, arrives_at), ship.add_call(2, at(7, 8)))
+    _ = ship.order(50, by_day: setting.run_out_day)
     purchase = json.object()
       .put("call_id", 1)
       .put("supplier_id", 1)
@@ -83,9 +78,9 @@ fn with_goods_in_palma(setting: Setting, scene: fn(Voyage)) {
 // ## Goods that may be aboard
 
 test "a stay isn't extended past the expiry of goods that may be aboard, until their receipt" {
-  with_goods_in_palma(Setting { is_in: true, expiry_day: 1 }, ship => {
+  with_goods_in_palma(Setting { is_in: true, expiry_day: 2 }, ship => {
     before = ship.calls_and_lines()
-    longer = json.object().put("departs_at", at(2, 6)).finish()
+    longer = json.object().put("departs_at", at(3, 6)).finish()
     refused = ship.keeper.patch("/calls/1", longer)
     expect refused.status() == 409 and refused.text_at("code") == "receipt_due"
     expect refused.contains("Line 1 ") and refused.contains("not_aboard")
@@ -116,19 +111,19 @@ test "goods that may be aboard only leave their call if a revision says that the
 
 test "it's the arrival before the change that says whether goods may be aboard" {
   with_goods_in_palma(Setting { is_in: true }, ship => {
-    expect refusal(ship.keeper.patch("/calls/1", stay(at(25, 8)).finish())) == "409 receipt_due"
+    expect refusal(ship.keeper.patch("/calls/1", stay(at(26, 8)).finish())) == "409 receipt_due"
   })
 }
 
 test "a call that wasn't due yet may turn out to have been earlier" {
   with_goods_in_palma(Setting {}, ship => {
-    expect new_lines(ship.keeper.patch("/calls/1", stay(at(0, 8)).finish())) == "to_buy 50 at 2"
+    expect new_lines(ship.keeper.patch("/calls/1", stay(at(1, 8)).finish())) == "to_buy 50 at 2"
   })
 }
 
 test "goods that may be aboard need their receipt even after the ship has left" {
   with_goods_in_palma(Setting {}, ship => {
-    skip_to(at(4, 9))
+    skip_to(at(5, 9))
     expect refusal(ship.skip_palma()) == "409 receipt_due"
   })
 }
@@ -139,7 +134,7 @@ test "while the ship is in, proposals may still move, and so may goods that aren
     expect new_lines(ship.order(20)) == "to_buy 20 at 1"
     expect new_lines(ship.set_limit(1, 5)) == "to_buy 20 at 2"
 
-    news = json.object().put("ready_at", at(1, 0)).put("not_aboard", true)
+    news = json.object().put("ready_at", at(2, 0)).put("not_aboard", true)
     missed = ship.buyer.post("/lines/1/delay", news.finish())
     expect new_lines(missed) == "to_buy 50 at 1"
   })
@@ -148,17 +143,17 @@ test "while the ship is in, proposals may still move, and so may goods that aren
 // ## Which way is chosen
 
 test "stranded goods that expire before they're needed aren't forwarded, if others would last" {
-  with_goods_in_palma(Setting { has_lane: true, expiry_day: 6 }, ship => {
+  with_goods_in_palma(Setting { has_lane: true, expiry_day: 7 }, ship => {
     skipped = ship.skip_palma()
     expect new_lines(skipped) == "to_buy 50 at 2"
-    expect skipped.text_at("new_lines.0.goods.expires_on") == "{on(36)}"
-    expect skipped.text_at("new_lines.0.ashore.expires_on") == "{on(6)}"
+    expect skipped.text_at("new_lines.0.goods.expires_on") == "{on(37)}"
+    expect skipped.text_at("new_lines.0.ashore.expires_on") == "{on(7)}"
     expect new_lines(ship.set_limit(2, 20)) == ""
   })
 }
 
 test "stranded goods are forwarded if they last, or if nothing else does" {
-  setting = each(Setting { expiry_day: 20 }, Setting { expiry_day: 6, genoa_shelf_life: 10 })
+  setting = each(Setting { expiry_day: 21 }, Setting { expiry_day: 7, genoa_shelf_life: 10 })
   with_goods_in_palma(Setting { ..setting, has_lane: true }, ship => {
     expect new_lines(ship.skip_palma()) == "to_forward 50 at 2"
   })
@@ -166,7 +161,7 @@ test "stranded goods are forwarded if they last, or if nothing else does" {
 
 test "stranded goods wait for a later call in their own port, rather than being forwarded" {
   with_goods_in_palma(Setting { has_lane: true }, ship => {
-    _ = ship.add_call(1, at(9, 8))
+    _ = ship.add_call(1, at(10, 8))
     expect new_lines(ship.skip_palma()) == "placed 50 at 3"
   })
 }
@@ -177,10 +172,10 @@ test "goods are loaded after all if their call is moved too early, and then back
   has_lane = each(true, false)
   with_goods_in_palma(Setting { has_lane }, ship => {
     first_lot = ship.buyer.get("/lines/1").json_at("goods")
-    early = ship.keeper.patch("/calls/1", stay(at(2, 8)).finish())
+    early = ship.keeper.patch("/calls/1", stay(at(3, 8)).finish())
     expect new_lines(early) == if has_lane { "to_forward 50 at 2" } else { "to_buy 50 at 1" }
 
-    back = ship.keeper.patch("/calls/1", stay(at(3, 8)).finish())
+    back = ship.keeper.patch("/calls/1", stay(at(4, 8)).finish())
     expect new_lines(back) == "placed 50 at 1" and ship.open_lines() == "placed 50 at 1"
     expect back.text_at("new_lines.0.cause") == "goods_recovered"
     expect back.json_at("new_lines.0.goods") == first_lot
@@ -201,7 +196,7 @@ test "a proposal gives way to its stranded goods once there's room for all of th
 test "a shortage gets free room ahead of a proposal that would give way" {
   with_goods_in_palma(Setting {}, ship => {
     _ = ship.set_limit(1, 0)
-    expect new_lines(ship.order(50, by_day: on(4).day)) == "shortage 50"
+    expect new_lines(ship.order(50, by_day: 5)) == "shortage 50"
     raised = ship.set_limit(1, 5)
     expect new_lines(raised) == "to_buy 50 at 1" and raised.int_at("new_lines.0.order_id") == 2
     expect ship.open_lines() == "to_buy 50 at 2, to_buy 50 at 1"
@@ -214,7 +209,7 @@ test "a new lane turns a purchase into freight, unless a buyer has placed it" {
     expect new_lines(ship.skip_palma()) == "to_buy 50 at 2"
     if is_placed {
       terms =
-        json.object().put("supplier_id", 2).put("ready_at", at(6, 8)).put("expires_on", on(36))
+        json.object().put("supplier_id", 2).put("ready_at", at(7, 8)).put("expires_on", on(37))
       expect ship.buyer.post("/lines/2/purchase", terms.finish()).status() == 200
     }
 
@@ -240,11 +235,11 @@ fn expect_written_off(reply: Reply, planned: Str) {
 }
 
 test "stranded goods that are written off don't come back when the ship calls at their port" {
-  with_goods_in_palma(Setting { run_out_day: 5 }, ship => {
+  with_goods_in_palma(Setting { run_out_day: 6 }, ship => {
     skipped = ship.skip_palma()
     expect new_lines(skipped) == "shortage 50" and skipped.int_at("new_lines.0.ashore.port_id") == 1
     expect_written_off(ship.write_off(2), "shortage 50")
-    expect new_lines(ship.add_call(1, at(4, 8))) == "to_buy 50 at 3"
+    expect new_lines(ship.add_call(1, at(5, 8))) == "to_buy 50 at 3"
   })
 }
 

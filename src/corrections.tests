@@ -2,7 +2,8 @@
 import json
 import keys { KeyChecks }
 import server/scenarios { Reply, wait }
-import ./palma { at, on }
+import ./march { at, on }
+import ./palma
 import ./scenes { Voyage, new_lines, new_ship, new_user, refusal, skip_to }
 
 with scenarios, Keys, KeyChecks = scenes.test_keys()
@@ -24,10 +25,6 @@ fn with_receipt(setting: Setting, scene: fn(Voyage)) {
     expect ship.receive(1, received, remainder).status() == 200
     scene(ship)
   })
-}
-
-fn Voyage.enter(self, quantity: Int, run_out_day: Int) -> Reply {
-  @order(quantity, on(run_out_day).day)
 }
 
 fn Voyage.place(self, line_id: Int, call_id: Int) { palma.place(self, line_id, call_id) }
@@ -74,7 +71,7 @@ test "units that turn out to be ashore are forwarded" {
   with_receipt(Setting { has_lane: true }, ship => {
     reply = ship.keeper.patch("/lines/1/receipt", `{"quantity":35,"remainder":"ashore"}`)
     expect new_lines(reply) == "to_forward 15 at 2"
-    expect of_new_lines(reply, "goods.expires_on") == ["{on(30)}"]
+    expect of_new_lines(reply, "goods.expires_on") == ["{on(31)}"]
     expect ship.loaded_in_palma() == 4
   })
 }
@@ -117,7 +114,7 @@ test "only the ship's own people correct a receipt, and only where there is one"
     expect Voyage { ..ship, crew: ship.buyer }.correct(1, 40, "lost").status() == 403
     expect Voyage { ..ship, crew: stranger }.correct(1, 40, "lost").status() == 404
 
-    expect new_lines(ship.enter(20, 20)) == "to_buy 20 at 1"
+    expect new_lines(ship.order(20, by_day: 21)) == "to_buy 20 at 1"
     expect refusal(ship.correct(2, 10, "lost")) == "409 no_receipt"
     ship.place(2, call_id: 1)
     expect refusal(ship.correct(2, 10, "lost")) == "409 no_receipt"
@@ -142,7 +139,7 @@ test "a line that was closed without a receipt isn't taken for one with a receip
 
 test "the room that a lower count frees is used at once" {
   with_receipt(Setting { palma_limit: 5 }, ship => {
-    expect new_lines(ship.enter(20, 2)) == "shortage 20"
+    expect new_lines(ship.order(20, by_day: 3)) == "shortage 20"
     reply = ship.correct(1, 30, "lost")
     expect new_lines(reply) == "to_buy 20 at 1, to_buy 20 at 2"
     expect of_new_lines(reply, "order_id") == ["2", "1"]
@@ -152,7 +149,7 @@ test "the room that a lower count frees is used at once" {
 
 test "a count is corrected to 0 after the ship has left" {
   with_receipt(Setting { genoa_limit: 3 }, ship => {
-    skip_to(at(0, 18) + 30m)
+    skip_to(at(1, 18) + 30m)
     reply = ship.correct(1, 0, "lost")
     expect new_lines(reply) == "to_buy 30 at 2, shortage 20"
     expect of_new_lines(reply, "cause") == ["short_delivery", "short_delivery"]
@@ -198,7 +195,7 @@ test "units that turn out to be aboard are no longer planned, and may go missing
 test "what's still missing keeps its call and its terms" {
   remainder = each("lost", "ashore")
   with_receipt(Setting { has_lane: true, received: 20, remainder }, ship => {
-    skip_to(at(1, 9))
+    skip_to(at(2, 9))
     proposal = ship.crew.get("/lines/2")
     reply = ship.correct(1, 35)
     expect outcome(reply) == "replaced with 35"
@@ -239,8 +236,8 @@ test "the newest proposal is taken back first, unless it's held" {
 
 test "the room that a higher count frees on a later call is used at once" {
   with_receipt(Setting { genoa_limit: 2, received: 30 }, ship => {
-    skip_to(at(1, 9))
-    expect new_lines(ship.enter(20, 20)) == "shortage 20"
+    skip_to(at(2, 9))
+    expect new_lines(ship.order(20, by_day: 21)) == "shortage 20"
     reply = ship.correct(1, 50)
     expect new_lines(reply) == "to_buy 20 at 2"
     expect of_new_lines(reply, "cause") == ["shortage_eased"]
@@ -264,7 +261,7 @@ test "a placed replacement has to be written off first, if the count reaches it"
 test "a replacement that may be aboard needs its receipt, and what it brought isn't taken back" {
   with_receipt(Setting { received: 40 }, ship => {
     ship.place(2, call_id: 2)
-    skip_to(at(6, 9))
+    skip_to(at(7, 9))
     expect ship.refusal_of(1, 45) == "409 receipt_due"
     expect new_lines(ship.receive(2, 7, "lost")) == "shortage 3"
     expect ship.refusal_of(1, 44) == "409 over_order"
@@ -279,7 +276,7 @@ test "a replacement that may be aboard needs its receipt, and what it brought is
 
 test "an order's other lines are left alone until the line's own replacements are aboard" {
   with_receipt(Setting { palma_limit: 7 }, ship => {
-    expect new_lines(ship.enter(60, 20)) == "to_buy 20 at 1, to_buy 40 at 2"
+    expect new_lines(ship.order(60, by_day: 21)) == "to_buy 20 at 1, to_buy 40 at 2"
     ship.place(2, call_id: 1)
     _ = (ship.receive(2, 10, "lost"), ship.hold(4))
     expect new_lines(ship.correct(2, 12)) == "to_buy 8 at 2"
@@ -287,7 +284,7 @@ test "an order's other lines are left alone until the line's own replacements ar
 
     ship.place(5, call_id: 2)
     expect ship.refusal_of(2, 20) == "409 replacement_placed"
-    skip_to(at(6, 9))
+    skip_to(at(7, 9))
     _ = ship.receive(5, 8)
     expect new_lines(ship.correct(2, 20)) == "to_buy 32 at 2"
     expect ship.crew.get("/orders/2").int_at("received") == 28
@@ -316,8 +313,8 @@ test "canceled units that turn out to be aboard are received, and the rest stay 
 
 test "a higher count takes its room from a proposal, but not from goods that may be aboard" {
   with_receipt(Setting { palma_limit: 5, received: 20 }, ship => {
-    expect new_lines(ship.enter(20, 20)) == "to_buy 20 at 1"
-    expect new_lines(ship.enter(10, 20)) == "to_buy 10 at 1"
+    expect new_lines(ship.order(20, by_day: 21)) == "to_buy 20 at 1"
+    expect new_lines(ship.order(10, by_day: 21)) == "to_buy 10 at 1"
     ship.place(3, call_id: 1)
     expect ship.refusal_of(1, 31) == "409 over_limit"
     expect ship.correct(1, 31).contains("6 pallets")
@@ -332,7 +329,7 @@ test "a higher count takes its room from a proposal, but not from goods that may
 test "a higher count can't load more than the limit, which may be raised after the ship has left" {
   with_receipt(Setting { received: 35 }, ship => {
     expect ship.keeper.patch("/calls/1", `{"pallet_limit":4}`).status() == 200
-    skip_to(at(25, 9))
+    skip_to(at(26, 9))
     wait(2s)  // for the review of the proposal that has lapsed
     expect ship.refusal_of(1, 41) == "409 over_limit"
     expect outcome(ship.correct(1, 40)) == "replaced with 40"
@@ -343,12 +340,12 @@ test "a higher count can't load more than the limit, which may be raised after t
 
 test "nothing comes aboard at a call that has since been put off or skipped" {
   with_receipt(Setting { received: 0 }, ship => {
-    put_off = json.object().put("arrives_at", at(0, 12)).finish()
+    put_off = json.object().put("arrives_at", at(1, 12)).finish()
     expect ship.keeper.patch("/calls/1", put_off).status() == 200
     expect ship.refusal_of(1, 10) == "409 not_docked"
     expect outcome(ship.correct(1, 0)) == "replaced with 0"
 
-    skip_to(at(0, 13))
+    skip_to(at(1, 13))
     expect outcome(ship.correct(1, 10)) == "replaced with 10"
     expect refusal(ship.keeper.post("/calls/1/skip", "")) == "409 already_loaded"
     _ = ship.correct(1, 0, "lost")
@@ -361,13 +358,14 @@ test "nothing comes aboard at a call that has since been put off or skipped" {
 // ## Goods that were left on the quay
 
 fn Voyage.add_call(self, port_id: Int, day: Int, pallet_limit: Int = 10) -> Reply {
-  @keeper.post("/ships/1/calls", scenes.call_json(port_id, on(day).day, pallet_limit))
+  @keeper.post("/ships/1/calls", scenes.call_json(port_id, day, pallet_limit))
 }
 
-// The ship comes back to Palma on day 7, as call 3. Line 1 left 40 ashore, which line 2 has there.
+// The ship comes back to Palma on the 8th, as call 3. Line 1 left 40 ashore, which line 2 has
+// there.
 fn with_return_to_palma(scene: fn(Voyage)) {
   palma.with_placed_line(palma.Ports {}, ship => {
-    _ = ship.add_call(1, 7)
+    _ = ship.add_call(1, 8)
     expect new_lines(ship.receive(1, 10, "ashore")) == "placed 40 at 3"
     scene(ship)
   })
@@ -379,7 +377,7 @@ test "a higher count takes back the goods that the service placed on a later cal
     reply = ship.correct(1, 11)
     expect outcome(reply) == "replaced with 11" and new_lines(reply) == "placed 39 at 3"
     expect reply.json_at("new_lines.0.goods") == goods
-    expect of_new_lines(reply, "goods.expires_on") == ["{on(30)}"]
+    expect of_new_lines(reply, "goods.expires_on") == ["{on(31)}"]
     expect of_new_lines(reply, "cause") == ["count_corrected"]
     expect ship.totals() == "11 received, 39 planned"
 
@@ -390,7 +388,7 @@ test "a higher count takes back the goods that the service placed on a later cal
 
 test "those goods need their receipt once the ship is back" {
   with_return_to_palma(ship => {
-    for (id, arrives_at, departs_at) in [(1, at(-1, 3), at(-1, 13)), (3, at(0, 8), at(0, 18))] {
+    for (id, arrives_at, departs_at) in [(1, at(0, 3), at(0, 13)), (3, at(1, 8), at(1, 18))] {
       times = json.object().put("arrives_at", arrives_at).put("departs_at", departs_at)
       expect new_lines(ship.keeper.patch("/calls/{id}", times.finish())) == ""
     }
@@ -401,7 +399,7 @@ test "those goods need their receipt once the ship is back" {
 
 test "goods that a buyer bought again aren't taken back, even once the service has moved them" {
   with_receipt(Setting { received: 10 }, ship => {
-    _ = ship.add_call(2, 8)
+    _ = ship.add_call(2, 9)
     ship.place(2, call_id: 2)
     expect ship.refusal_of(1, 11) == "409 replacement_placed"
     expect new_lines(ship.keeper.post("/calls/2/skip", "")) == "placed 40 at 3"
@@ -413,13 +411,13 @@ test "nor are those that a buyer booked freight for, or bought on the very same 
   is_freight = each(false, true)
   with_receipt(Setting { received: 10, remainder: "ashore" }, ship => {
     if is_freight {
-      freight = json.object().put("call_id", 1).put("ready_at", at(0, 10))
+      freight = json.object().put("call_id", 1).put("ready_at", at(1, 10))
       expect ship.buyer.post("/lines/2/freight", freight.finish()).status() == 200
     } else {
       ship.place(2, call_id: 1)
     }
 
-    _ = ship.add_call(1, 7)
+    _ = ship.add_call(1, 8)
     change = `{"change":[{"id":1,"to":{"pallet_limit":2}}],"not_aboard":true}`
     moved = ship.keeper.post("/ships/1/itinerary", change)
     expect new_lines(moved) == "placed 10 at 1, placed 30 at 3"
@@ -429,13 +427,13 @@ test "nor are those that a buyer booked freight for, or bought on the very same 
 
 test "the quay's goods are still taken back after a delay, a skip and another short delivery" {
   with_return_to_palma(ship => {
-    _ = (ship.add_call(1, 9), ship.add_call(1, 11))
-    delay = json.object().put("ready_at", at(1, 0)).finish()
+    _ = (ship.add_call(1, 10), ship.add_call(1, 12))
+    delay = json.object().put("ready_at", at(2, 0)).finish()
     expect ship.buyer.post("/lines/2/delay", delay).status() == 200
     expect new_lines(ship.keeper.post("/calls/3/skip", "")) == "placed 40 at 4"
     expect new_lines(ship.correct(1, 15)) == "placed 35 at 4"
 
-    skip_to(at(9, 9))
+    skip_to(at(10, 9))
     expect new_lines(ship.receive(4, 5, "ashore")) == "placed 30 at 5"
     expect new_lines(ship.correct(1, 20)) == "placed 25 at 5"
     expect new_lines(ship.correct(4, 10)) == "placed 20 at 5"
@@ -444,7 +442,7 @@ test "the quay's goods are still taken back after a delay, a skip and another sh
 
 test "the quay's goods give after every other kind, newest first, and before a buyer's refuse" {
   palma.with_placed_line(palma.Ports {}, ship => {
-    _ = (ship.add_call(1, 7), ship.receive(1, 45, "lost"), ship.keeper.post("/orders/1/cancel", ""))
+    _ = (ship.add_call(1, 8), ship.receive(1, 45, "lost"), ship.keeper.post("/orders/1/cancel", ""))
     expect new_lines(ship.correct(1, 40, "lost")) == "to_buy 5 at 2"
     expect new_lines(ship.correct(1, 30, "ashore")) == "placed 10 at 3"
     expect new_lines(ship.correct(1, 22, "ashore")) == "placed 8 at 3"
@@ -463,7 +461,7 @@ test "one delivery's count doesn't take back what another left on the quay" {
   palma.with_placed_line(palma.Ports {}, ship => {
     _ = ship.receive(1, 10, "lost")
     ship.place(2, call_id: 1)
-    _ = ship.add_call(1, 7)
+    _ = ship.add_call(1, 8)
     expect new_lines(ship.receive(2, 10, "ashore")) == "placed 30 at 3"
     expect ship.refusal_of(1, 11) == "409 replacement_placed"
     expect new_lines(ship.correct(2, 11)) == "placed 29 at 3"

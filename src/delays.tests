@@ -2,7 +2,8 @@
 import json
 import keys { KeyChecks }
 import server/scenarios { Reply }
-import ./palma { Ports, at, with_placed_line }
+import ./march { at }
+import ./palma { Ports, with_placed_line }
 import ./scenes { Voyage, new_lines, refusal }
 
 with scenarios, Keys, KeyChecks = scenes.test_keys()
@@ -15,7 +16,7 @@ fn delay(ship: Voyage, ready_at: Moment, not_aboard: Bool? = none) -> Reply {
 
 fn with_ship_gone(scene: fn(Voyage)) {
   with_placed_line(Ports {}, ship => {
-    times = json.object().put("arrives_at", at(-1, 23)).put("departs_at", at(0, 8))
+    times = json.object().put("arrives_at", at(0, 23)).put("departs_at", at(1, 8))
     expect new_lines(ship.keeper.patch("/calls/1", times.finish())) == ""
     scene(ship)
   })
@@ -25,7 +26,7 @@ test "a delay that's reported after the ship has left waits for the receipt" {
   with_ship_gone(ship => {
     before = ship.crew.get("/lines").body
     for not_aboard in [none, some(false)] {
-      expect refusal(delay(ship, at(0, 14), not_aboard)) == "409 receipt_due"
+      expect refusal(delay(ship, at(1, 14), not_aboard)) == "409 receipt_due"
     }
 
     expect ship.crew.get("/lines").body == before
@@ -35,7 +36,7 @@ test "a delay that's reported after the ship has left waits for the receipt" {
 
 test "a delay replaces goods that it says aren't aboard" {
   with_ship_gone(ship => {
-    reply = delay(ship, at(0, 14), not_aboard: true)
+    reply = delay(ship, at(1, 14), not_aboard: true)
     expect reply.text_at("line.status") == "replaced" and new_lines(reply) == "to_buy 50 at 2"
     expect reply.text_at("new_lines.0.cause") == "cannot_reach"
     expect reply.int_at("new_lines.0.ashore.port_id") == 1
@@ -44,9 +45,9 @@ test "a delay replaces goods that it says aren't aboard" {
 
 test "while the ship is in, a delay is refused only if it would miss the ship" {
   with_placed_line(Ports {}, ship => {
-    expect refusal(delay(ship, at(1, 5))) == "409 receipt_due"
+    expect refusal(delay(ship, at(2, 5))) == "409 receipt_due"
     for not_aboard in [none, some(true)] {
-      reply = delay(ship, at(0, 11), not_aboard)
+      reply = delay(ship, at(1, 11), not_aboard)
       expect reply.text_at("line.status") == "placed" and new_lines(reply) == ""
     }
   })

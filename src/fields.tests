@@ -1,14 +1,14 @@
 // Writes that take no fields. The scene is that of palma.tests.
 import keys { KeyChecks }
 import server/scenarios
-import ./palma { Ports, on, with_placed_line }
+import ./palma { Ports, with_placed_line }
 import ./scenes { new_lines, refusal }
 
 with scenarios, Keys, KeyChecks = scenes.test_keys()
 
 test "a field isn't ignored by a cancel, a hold, a skip or a write-off" {
   with_placed_line(Ports {}, ship => {
-    expect new_lines(ship.order(50, on(20).day)) == "to_buy 50 at 1"
+    expect new_lines(ship.order(50, by_day: 21)) == "to_buy 50 at 1"
     before = (ship.buyer.get("/lines").body, ship.buyer.get("/ships/1/calls").body)
     for reply in [
       ship.keeper.post("/orders/2/cancel", `{"quantity":10}`),

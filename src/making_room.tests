@@ -1,24 +1,19 @@
-// Making room for an order that would run short, and holding a line so that it isn't moved. Days
-// count from today, which is day 0.
+// Making room for an order that would run short, and holding a line so that it isn't moved.
 import json
 import keys { KeyChecks }
-import time { Date }
 import server/scenarios { Reply, wait }
-import ./march
+import ./march { at, on }
 import ./scenes { Voyage, new_lines, new_ship, new_user, refusal, with_server }
 
 with scenarios, Keys, KeyChecks = scenes.test_keys()
 
 // ## The scene
 
-fn at(day: Int, hour: Int) -> Moment { march.at(1, hour) + 24h * day }
-fn on(day: Int) -> Date { time.date(at(day, 0)) }
-
 // These are for Palma, Genoa and Naples.
 data Setting { limits: [Int; 3] = [10, 10, 10], shelf_lives: [Int; 3] = [30, 30, 30] }
 
-// The ship calls at Palma (1) on day 3, at Genoa (2) on day 6 and at Naples (3) on day 9. A pallet
-// takes 10 units.
+// The ship calls at Palma (1) on the 4th, at Genoa (2) on the 7th and at Naples (3) on the 10th. A
+// pallet takes 10 units.
 fn with_cruise(setting: Setting, scene: fn(Voyage)) {
   with_server(() => {
     ship_id = new_ship("Aurora")
@@ -33,7 +28,7 @@ fn with_cruise(setting: Setting, scene: fn(Voyage)) {
     }
 
     for index, limit in setting.limits {
-      call = scenes.call_json(index + 1, on(3 + 3 * index).day, limit)
+      call = scenes.call_json(index + 1, 4 + 3 * index, limit)
       expect buyer.post("/ships/1/calls", call).status() == 201
     }
 
@@ -42,13 +37,9 @@ fn with_cruise(setting: Setting, scene: fn(Voyage)) {
   })
 }
 
-fn Voyage.enter(self, quantity: Int, run_out_day: Int) -> Reply {
-  @order(quantity, on(run_out_day).day)
-}
-
 // The ticket's orders A and U.
-fn Voyage.enter_distant(self) -> Reply { @enter(100, 25) }
-fn Voyage.enter_urgent(self) -> Reply { @enter(50, 4) }
+fn Voyage.enter_distant(self) -> Reply { @order(100, by_day: 26) }
+fn Voyage.enter_urgent(self) -> Reply { @order(50, by_day: 5) }
 
 fn Voyage.place(self, line_id: Int, supplier_id: Int, ready_at: Moment, expiry_day: Int) -> Reply {
   terms = json.object().put("supplier_id", supplier_id).put("ready_at", ready_at)
@@ -101,15 +92,15 @@ test "an urgent order moves as much of a proposal as it needs, and that doesn't 
     }
 
     for call_id in [1, 2] { expect opened_field(urgent, 1, call_id, "replaces") == "1" }
-    expect opened_field(urgent, 1, 2, "goods.expires_on") == "\"{on(36)}\""
+    expect opened_field(urgent, 1, 2, "goods.expires_on") == "\"{on(37)}\""
     expect new_lines(ship.keeper.post("/orders/2/cancel", "")) == ""
   })
 }
 
 test "the part that stays is whole pallets" {
   with_cruise(Setting {}, ship => {
-    _ = ship.enter(95, 25)
-    expect opened(ship.enter(21, 4)) == [
+    _ = ship.order(95, by_day: 26)
+    expect opened(ship.order(21, by_day: 5)) == [
       "1: to_buy 25 at 2, made_room",
       "1: to_buy 70 at 1, made_room",
       "2: to_buy 21 at 1, ordered",
@@ -120,7 +111,7 @@ test "the part that stays is whole pallets" {
 test "a chain of moves eases as much of a shortage as its last call has room for" {
   room = each(10, 2, 0)
   with_cruise(Setting { limits: [10, 10, room] }, ship => {
-    _ = (ship.enter(100, 7), ship.enter_distant())
+    _ = (ship.order(100, by_day: 8), ship.enter_distant())
     expect ship.open_lines() == "to_buy 100 at 1, to_buy 100 at 2"
     expected: List<Text> = match room {
       10 => [
@@ -146,9 +137,9 @@ test "a chain of moves eases as much of a shortage as its last call has room for
 }
 
 test "free room and made room are one line, and the last to run out or else the newest moves" {
-  (run_out_day, moved) = each((12, 1), (25, 2))
+  (run_out_day, moved) = each((13, 1), (26, 2))
   with_cruise(Setting {}, ship => {
-    _ = (ship.enter(40, 25), ship.enter(40, run_out_day))
+    _ = (ship.order(40, by_day: 26), ship.order(40, run_out_day))
     expect opened(ship.enter_urgent()) == [
       "{moved}: to_buy 10 at 1, made_room",
       "{moved}: to_buy 30 at 2, made_room",
@@ -160,7 +151,7 @@ test "free room and made room are one line, and the last to run out or else the 
 test "free room takes a line's full pallets, even if room is then made on a better call" {
   with_cruise(Setting { limits: [10, 2, 10] }, ship => {
     _ = ship.enter_distant()
-    expect opened(ship.enter(45, 7)) == [
+    expect opened(ship.order(45, by_day: 8)) == [
       "1: to_buy 30 at 3, made_room",
       "1: to_buy 70 at 1, made_room",
       "2: to_buy 20 at 2, ordered",
@@ -172,7 +163,7 @@ test "free room takes a line's full pallets, even if room is then made on a bett
 test "no room is made just to give a line a better way" {
   with_cruise(Setting { shelf_lives: [30, 0, 30] }, ship => {
     _ = ship.enter_distant()
-    expect opened(ship.enter(50, 7)) == ["2: to_buy 50 at 2, ordered"]
+    expect opened(ship.order(50, by_day: 8)) == ["2: to_buy 50 at 2, ordered"]
   })
 }
 
@@ -185,7 +176,7 @@ test "a proposal passes over a call whose goods would expire sooner" {
       "1: to_buy 50 at 3, made_room",
       "2: to_buy 50 at 1, ordered",
     ]
-    expect opened_field(urgent, 1, 3, "goods.expires_on") == "\"{on(39)}\""
+    expect opened_field(urgent, 1, 3, "goods.expires_on") == "\"{on(40)}\""
   })
 }
 
@@ -193,7 +184,7 @@ test "nothing moves if its goods would expire sooner at every other call, or if 
   is_placed = each(false, true)
   with_cruise(if is_placed { Setting {} } else { Setting { shelf_lives: [30, 10, 10] } }, ship => {
     _ = ship.enter_distant()
-    if is_placed { expect ship.place(1, 1, at(3, 8), 33).status() == 200 }
+    if is_placed { expect ship.place(1, 1, at(4, 8), 34).status() == 200 }
     before = ship.buyer.get("/lines/1").body
     expect opened(ship.enter_urgent()) == ["2: shortage 50, ordered"]
     expect ship.buyer.get("/lines/1").body == before
@@ -205,7 +196,7 @@ test "a skip makes room for the goods that it strands, whether they're bought ag
   with_cruise(Setting { limits: [5, 10, 10] }, ship => {
     if has_lane { _ = ship.buyer.put("/lanes/1/2", `{"transit_hours":24}`) }
     wait(2s)
-    _ = (ship.enter(50, 7), ship.place(1, 1, at(3, 7), 30), ship.enter_distant())
+    _ = (ship.order(50, by_day: 8), ship.place(1, 1, at(4, 7), 31), ship.enter_distant())
     expect ship.open_lines() == "placed 50 at 1, to_buy 100 at 2"
 
     skipped = ship.keeper.post("/calls/1/skip", "")
@@ -221,7 +212,7 @@ test "a skip makes room for the goods that it strands, whether they're bought ag
 
 test "the most urgent shortage makes room first, even with room that another could have taken" {
   with_cruise(Setting { limits: [10, 0, 10] }, ship => {
-    _ = (ship.enter(100, 7), ship.enter(50, 7), ship.enter_urgent())
+    _ = (ship.order(100, by_day: 8), ship.order(50, by_day: 8), ship.enter_urgent())
     expect ship.open_lines() == "to_buy 100 at 1, shortage 50, shortage 50"
     expect opened(ship.set_limit(2, 5)) == [
       "1: to_buy 50 at 1, made_room",
@@ -236,8 +227,8 @@ test "a proposal that one change moves away and back again isn't replaced" {
     _ = ship.buyer.post("/items", `{"name":"Fish","units_per_pallet":10}`)
     _ = ship.buyer.put("/suppliers/2/offers/2", `{"lead_hours":24,"shelf_life_days":30}`)
     wait(2s)
-    _ = (ship.enter(50, 25), ship.enter(50, 12), ship.enter_urgent())
-    fish = json.object().put("item_id", 2).put("quantity", 50).put("runs_out_on", on(7))
+    _ = (ship.order(50, by_day: 26), ship.order(50, by_day: 13), ship.enter_urgent())
+    fish = json.object().put("item_id", 2).put("quantity", 50).put("runs_out_on", on(8))
     expect new_lines(ship.keeper.post("/ships/1/orders", fish.finish())) == "shortage 50"
 
     // The first order goes to Genoa for the urgent one, and comes back so that the fish can be
@@ -264,11 +255,11 @@ test "a review makes room once the catalog lets a proposal move" {
 test "a review makes room once time has put off a delivery, so that its goods would last" {
   with_cruise(Setting { limits: [10, 10, 0] }, ship => {
     _ = ship.buyer.put("/suppliers/2/offers/1", `{"lead_hours":150,"shelf_life_days":18}`)
-    _ = ship.keeper.patch("/calls/2", json.object().put("departs_at", at(8, 18)).finish())
+    _ = ship.keeper.patch("/calls/2", json.object().put("departs_at", at(9, 18)).finish())
     _ = (ship.enter_distant(), ship.enter_urgent())
 
-    // Goods that are ordered from then on come to Genoa on day 7, and last until day 25.
-    scenes.skip_to(at(0, 18) - 5s)
+    // Goods that are ordered from then on come to Genoa on the 8th, and last until the 26th.
+    scenes.skip_to(at(1, 18) - 5s)
     expect ship.open_lines() == "to_buy 100 at 1, shortage 50"
     wait(8s)
     expect ship.open_lines() == "to_buy 50 at 1, to_buy 50 at 2, to_buy 50 at 1"
@@ -300,7 +291,7 @@ test "only an open proposal to buy can be held or released" {
   with_cruise(Setting {}, ship => {
     _ = ship.buyer.put("/lanes/1/2", `{"transit_hours":24}`)
     wait(2s)
-    _ = (ship.enter_distant(), ship.place(1, 1, at(3, 8), 33), ship.enter_urgent())
+    _ = (ship.enter_distant(), ship.place(1, 1, at(4, 8), 34), ship.enter_urgent())
     _ = ship.keeper.patch("/calls/1", `{"pallet_limit":5}`)
     expect ship.open_lines() == "shortage 50, placed 50 at 1, to_forward 50 at 2"
     for id in 1..=4 {
@@ -320,7 +311,7 @@ test "a held line is still replaced, and a hold ends when its line is placed or 
     expect ship.buyer.get("/lines/1").json_at("held") == "false"
 
     expect_only_hold_is(ship.hold(2), true)
-    placed = ship.place(2, 2, at(6, 8), 36)
+    placed = ship.place(2, 2, at(7, 8), 37)
     expect placed.status() == 200 and placed.text_at("line.status") == "placed"
     expect placed.json_at("line.held") == "false"
 
