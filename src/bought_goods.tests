@@ -1,13 +1,13 @@
-// What becomes of goods that a buyer has placed, when the plan changes under them.
+// What becomes of goods that a buyer has placed, when the plan changes under them. The scene is
+// that of palma.tests.
 import json
 import keys { KeyChecks }
 import server/scenarios { Reply, wait }
 import ./march { at, on }
-import ./scenes { Voyage, new_lines, new_ship, new_user, refusal, skip_to, with_server }
+import ./palma { Setting, at_sea, lane_to_genoa, with_placed_line }
+import ./scenes { Voyage, add_lane, new_lines, refusal, skip_to }
 
 with scenarios, Keys, KeyChecks = scenes.test_keys()
-
-// ## The scene
 
 fn stay(arrives_at: Moment) -> json.Writer {
   json.object().put("arrives_at", arrives_at).put("departs_at", arrives_at + 10h)
@@ -24,61 +24,14 @@ fn Voyage.set_limit(self, call_id: Int, limit: Int) -> Reply {
 
 fn Voyage.skip_palma(self) -> Reply { @keeper.post("/calls/1/skip", "") }
 
-fn Voyage.add_lane(self) {
-  expect @buyer.put("/lanes/1/2", `{"transit_hours":24}`).status() == 204
-}
-
 fn Voyage.calls_and_lines(self) -> (Text, Text) {
   (@buyer.get("/ships/1/calls").json_at("items"), @buyer.get("/lines").json_at("items"))
-}
-
-// If the ship `is_in`, it reached Palma an hour ago.
-data Setting {
-  is_in: Bool = false,
-  has_lane: Bool = false,
-  expiry_day: Int = 31,
-  run_out_day: Int = 21,
-  genoa_shelf_life: Int = 30,
-}
-
-// The ship calls at Palma (1) on the 4th and at Genoa (2) on the 7th. Line 1 is 50 units, which
-// take five pallets, and it's placed in Palma.
-fn with_goods_in_palma(setting: Setting, scene: fn(Voyage)) {
-  with_server(() => {
-    ship_id = new_ship("Aurora")
-    buyer = new_user("bea", "buyer")
-    keeper = new_user("sam", "storekeeper", ship_id)
-    ship = Voyage { buyer, keeper, crew: new_user("cal", "crew", ship_id) }
-
-    expect buyer.post("/items", `{"name":"Milk","units_per_pallet":10}`).status() == 201
-    for (name, shelf_life_days) in [("Palma", 30), ("Genoa", setting.genoa_shelf_life)] {
-      named = json.object().put("name", name)
-      id = buyer.post("/ports", named.finish()).int_at("id")
-      expect buyer.post("/suppliers", named.put("port_id", id).finish()).int_at("id") == id
-      terms = json.object().put("lead_hours", 24).put("shelf_life_days", shelf_life_days)
-      expect buyer.put("/suppliers/{id}/offers/1", terms.finish()).status() == 204
-    }
-
-    if setting.has_lane { ship.add_lane() }
-
-    arrives_at = if setting.is_in { Clock.now() - 1h } else { at(4, 8) }
-    _ = (ship.add_call(1, arrives_at), ship.add_call(2, at(7, 8)))
-    _ = ship.order(50, by_day: setting.run_out_day)
-    purchase = json.object()
-      .put("call_id", 1)
-      .put("supplier_id", 1)
-      .put("ready_at", arrives_at - 1h)
-      .put("expires_on", on(setting.expiry_day))
-
-    expect buyer.post("/lines/1/purchase", purchase.finish()).status() == 200
-    scene(ship)
-  })
 }
 
 // ## Goods that may be aboard
 
 test "a stay isn't extended past the expiry of goods that may be aboard, until their receipt" {
-  with_goods_in_palma(Setting { is_in: true, expiry_day: 2 }, ship => {
+  with_placed_line(Setting { expiry_day: 2 }, ship => {
     before = ship.calls_and_lines()
     longer = json.object().put("departs_at", at(3, 6)).finish()
     refused = ship.keeper.patch("/calls/1", longer)
@@ -93,7 +46,7 @@ test "a stay isn't extended past the expiry of goods that may be aboard, until t
 }
 
 test "goods that may be aboard only leave their call if a revision says that they aren't" {
-  with_goods_in_palma(Setting { is_in: true, has_lane: true }, ship => {
+  with_placed_line(Setting { has_lane: true }, ship => {
     expect refusal(ship.skip_palma()) == "409 receipt_due"
     expect refusal(ship.set_limit(1, 3)) == "409 receipt_due"
     expect new_lines(ship.set_limit(1, 5)) == ""
@@ -110,27 +63,26 @@ test "goods that may be aboard only leave their call if a revision says that the
 }
 
 test "it's the arrival before the change that says whether goods may be aboard" {
-  with_goods_in_palma(Setting { is_in: true }, ship => {
+  with_placed_line(Setting {}, ship => {
     expect refusal(ship.keeper.patch("/calls/1", stay(at(26, 8)).finish())) == "409 receipt_due"
   })
 }
 
 test "a call that wasn't due yet may turn out to have been earlier" {
-  with_goods_in_palma(Setting {}, ship => {
+  with_placed_line(at_sea, ship => {
     expect new_lines(ship.keeper.patch("/calls/1", stay(at(1, 8)).finish())) == "to_buy 50 at 2"
   })
 }
 
 test "goods that may be aboard need their receipt even after the ship has left" {
-  with_goods_in_palma(Setting {}, ship => {
+  with_placed_line(at_sea, ship => {
     skip_to(at(5, 9))
     expect refusal(ship.skip_palma()) == "409 receipt_due"
   })
 }
 
 test "while the ship is in, proposals may still move, and so may goods that aren't aboard" {
-  with_goods_in_palma(Setting { is_in: true }, ship => {
-    _ = ship.buyer.put("/suppliers/1/offers/1", `{"lead_hours":1,"shelf_life_days":30}`)
+  with_placed_line(Setting {}, ship => {
     expect new_lines(ship.order(20)) == "to_buy 20 at 1"
     expect new_lines(ship.set_limit(1, 5)) == "to_buy 20 at 2"
 
@@ -143,7 +95,7 @@ test "while the ship is in, proposals may still move, and so may goods that aren
 // ## Which way is chosen
 
 test "stranded goods that expire before they're needed aren't forwarded, if others would last" {
-  with_goods_in_palma(Setting { has_lane: true, expiry_day: 7 }, ship => {
+  with_placed_line(Setting { ..at_sea, has_lane: true, expiry_day: 7 }, ship => {
     skipped = ship.skip_palma()
     expect new_lines(skipped) == "to_buy 50 at 2"
     expect skipped.text_at("new_lines.0.goods.expires_on") == "{on(37)}"
@@ -153,14 +105,14 @@ test "stranded goods that expire before they're needed aren't forwarded, if othe
 }
 
 test "stranded goods are forwarded if they last, or if nothing else does" {
-  setting = each(Setting { expiry_day: 21 }, Setting { expiry_day: 7, genoa_shelf_life: 10 })
-  with_goods_in_palma(Setting { ..setting, has_lane: true }, ship => {
+  (expiry_day, genoa_shelf_life) = each((21, 30), (7, 10))
+  with_placed_line(Setting { ..at_sea, has_lane: true, expiry_day, genoa_shelf_life }, ship => {
     expect new_lines(ship.skip_palma()) == "to_forward 50 at 2"
   })
 }
 
 test "stranded goods wait for a later call in their own port, rather than being forwarded" {
-  with_goods_in_palma(Setting { has_lane: true }, ship => {
+  with_placed_line(Setting { ..at_sea, has_lane: true }, ship => {
     _ = ship.add_call(1, at(10, 8))
     expect new_lines(ship.skip_palma()) == "placed 50 at 3"
   })
@@ -170,7 +122,7 @@ test "stranded goods wait for a later call in their own port, rather than being 
 
 test "goods are loaded after all if their call is moved too early, and then back" {
   has_lane = each(true, false)
-  with_goods_in_palma(Setting { has_lane }, ship => {
+  with_placed_line(Setting { ..at_sea, has_lane }, ship => {
     first_lot = ship.buyer.get("/lines/1").json_at("goods")
     early = ship.keeper.patch("/calls/1", stay(at(3, 8)).finish())
     expect new_lines(early) == if has_lane { "to_forward 50 at 2" } else { "to_buy 50 at 1" }
@@ -184,7 +136,7 @@ test "goods are loaded after all if their call is moved too early, and then back
 }
 
 test "a proposal gives way to its stranded goods once there's room for all of them" {
-  with_goods_in_palma(Setting {}, ship => {
+  with_placed_line(at_sea, ship => {
     expect new_lines(ship.set_limit(1, 0)) == "to_buy 50 at 2"
     expect new_lines(ship.set_limit(1, 4)) == ""
     raised = ship.set_limit(1, 5)
@@ -194,7 +146,7 @@ test "a proposal gives way to its stranded goods once there's room for all of th
 }
 
 test "a shortage gets free room ahead of a proposal that would give way" {
-  with_goods_in_palma(Setting {}, ship => {
+  with_placed_line(at_sea, ship => {
     _ = ship.set_limit(1, 0)
     expect new_lines(ship.order(50, by_day: 5)) == "shortage 50"
     raised = ship.set_limit(1, 5)
@@ -205,7 +157,7 @@ test "a shortage gets free room ahead of a proposal that would give way" {
 
 test "a new lane turns a purchase into freight, unless a buyer has placed it" {
   is_placed = each(false, true)
-  with_goods_in_palma(Setting {}, ship => {
+  with_placed_line(at_sea, ship => {
     expect new_lines(ship.skip_palma()) == "to_buy 50 at 2"
     if is_placed {
       terms =
@@ -213,7 +165,7 @@ test "a new lane turns a purchase into freight, unless a buyer has placed it" {
       expect ship.buyer.post("/lines/2/purchase", terms.finish()).status() == 200
     }
 
-    ship.add_lane()
+    add_lane(ship.buyer, lane_to_genoa)
     wait(3s)
     if is_placed {
       expect ship.open_lines() == "placed 50 at 2"
@@ -235,7 +187,7 @@ fn expect_written_off(reply: Reply, planned: Str) {
 }
 
 test "stranded goods that are written off don't come back when the ship calls at their port" {
-  with_goods_in_palma(Setting { run_out_day: 6 }, ship => {
+  with_placed_line(Setting { ..at_sea, run_out_day: 6 }, ship => {
     skipped = ship.skip_palma()
     expect new_lines(skipped) == "shortage 50" and skipped.int_at("new_lines.0.ashore.port_id") == 1
     expect_written_off(ship.write_off(2), "shortage 50")
@@ -244,7 +196,7 @@ test "stranded goods that are written off don't come back when the ship calls at
 }
 
 test "a buyer can write off a placed line, once" {
-  with_goods_in_palma(Setting {}, ship => {
+  with_placed_line(at_sea, ship => {
     expect ship.keeper.post("/lines/1/write-off", "").status() == 403
     expect_written_off(ship.write_off(1), "to_buy 50 at 1")
     expect refusal(ship.write_off(2)) == "409 nothing_bought"
@@ -253,13 +205,11 @@ test "a buyer can write off a placed line, once" {
 }
 
 test "goods that may be aboard can't be written off" {
-  with_goods_in_palma(Setting { is_in: true }, ship => {
-    expect refusal(ship.write_off(1)) == "409 receipt_due"
-  })
+  with_placed_line(Setting {}, ship => { expect refusal(ship.write_off(1)) == "409 receipt_due" })
 }
 
 test "writing off one of an order's lines leaves the others their goods" {
-  with_goods_in_palma(Setting { has_lane: true }, ship => {
+  with_placed_line(Setting { ..at_sea, has_lane: true }, ship => {
     expect new_lines(ship.set_limit(1, 3)) == "placed 30 at 1, to_forward 20 at 2"
     expect_written_off(ship.write_off(3), "to_buy 20 at 2")
     expect new_lines(ship.set_limit(1, 10)) == ""
@@ -268,8 +218,7 @@ test "writing off one of an order's lines leaves the others their goods" {
 }
 
 test "the rest of a short delivery still isn't proposed for the same call once it's written off" {
-  with_goods_in_palma(Setting { is_in: true, has_lane: true }, ship => {
-    _ = ship.buyer.put("/suppliers/1/offers/1", `{"lead_hours":1,"shelf_life_days":30}`)
+  with_placed_line(Setting { has_lane: true }, ship => {
     rest = ship.receive(1, 30, "ashore")
     expect new_lines(rest) == "to_forward 20 at 2"
     expect_written_off(ship.write_off(rest.int_at("new_lines.0.id")), "to_buy 20 at 2")

@@ -3,25 +3,21 @@ import json
 import keys { KeyChecks }
 import server/scenarios { Reply, wait }
 import ./march { at, on }
-import ./palma
+import ./palma { Setting, with_placed_line }
 import ./scenes { Voyage, new_lines, new_ship, new_user, refusal, skip_to }
 
 with scenarios, Keys, KeyChecks = scenes.test_keys()
 
 // ## The scene
 
-data Setting {
-  palma_limit: Int = 10,
-  genoa_limit: Int = 10,
-  has_lane: Bool = false,
-  received: Int = 50,
-  remainder: Text = "lost",
-}
-
-// Line 1 has a receipt.
-fn with_receipt(setting: Setting, scene: fn(Voyage)) {
-  Setting { palma_limit, genoa_limit, has_lane, received, remainder } = setting
-  palma.with_placed_line(palma.Ports { palma_limit, genoa_limit, has_lane }, ship => {
+// Line 1 has a receipt for this many of its 50 units.
+fn with_receipt(
+  received: Int,
+  remainder: Str = "lost",
+  setting: Setting = Setting {},
+  scene: fn(Voyage),
+) {
+  with_placed_line(setting, ship => {
     expect ship.receive(1, received, remainder).status() == 200
     scene(ship)
   })
@@ -58,7 +54,7 @@ fn of_new_lines(reply: Reply, field: Str) -> List<Text> {
 // ## A lower count
 
 test "units that turn out to be lost are bought again" {
-  with_receipt(Setting {}, ship => {
+  with_receipt(50, ship => {
     reply = ship.correct(1, 40, "lost")
     expect outcome(reply) == "replaced with 40" and new_lines(reply) == "to_buy 10 at 2"
     expect of_new_lines(reply, "replaces") == ["1"] and of_new_lines(reply, "ashore") == ["null"]
@@ -68,7 +64,7 @@ test "units that turn out to be lost are bought again" {
 }
 
 test "units that turn out to be ashore are forwarded" {
-  with_receipt(Setting { has_lane: true }, ship => {
+  with_receipt(50, setting: Setting { has_lane: true }, ship => {
     reply = ship.keeper.patch("/lines/1/receipt", `{"quantity":35,"remainder":"ashore"}`)
     expect new_lines(reply) == "to_forward 15 at 2"
     expect of_new_lines(reply, "goods.expires_on") == ["{on(31)}"]
@@ -78,7 +74,7 @@ test "units that turn out to be ashore are forwarded" {
 
 test "a count that's lowered again plans only what's newly missing, and only once" {
   received = each(50, 40)
-  with_receipt(Setting { received }, ship => {
+  with_receipt(received, ship => {
     if received == 50 { _ = ship.correct(1, 40, "lost") }
     earlier = ship.crew.get("/lines/2").body
     reply = ship.correct(1, 25, "lost")
@@ -94,7 +90,7 @@ test "a count that's lowered again plans only what's newly missing, and only onc
 }
 
 test "the same count changes nothing, and a bad one is refused" {
-  with_receipt(Setting {}, ship => {
+  with_receipt(50, ship => {
     before = ship.all_lines()
     for reply in [ship.correct(1, 50), ship.correct(1, 50, "ashore")] {
       expect outcome(reply) == "loaded with 50" and new_lines(reply) == ""
@@ -109,7 +105,7 @@ test "the same count changes nothing, and a bad one is refused" {
 }
 
 test "only the ship's own people correct a receipt, and only where there is one" {
-  with_receipt(Setting {}, ship => {
+  with_receipt(50, ship => {
     stranger = new_user("cy", "crew", new_ship("Borealis"))
     expect Voyage { ..ship, crew: ship.buyer }.correct(1, 40, "lost").status() == 403
     expect Voyage { ..ship, crew: stranger }.correct(1, 40, "lost").status() == 404
@@ -123,7 +119,7 @@ test "only the ship's own people correct a receipt, and only where there is one"
 }
 
 test "a line that was closed without a receipt isn't taken for one with a receipt of 0" {
-  with_receipt(Setting { received: 0 }, ship => {
+  with_receipt(0, ship => {
     ship.place(2, call_id: 2)
     expect new_lines(ship.keeper.post("/calls/2/skip", "")) == "shortage 50"
     _ = ship.keeper.post("/orders/1/cancel", "")
@@ -138,7 +134,7 @@ test "a line that was closed without a receipt isn't taken for one with a receip
 }
 
 test "the room that a lower count frees is used at once" {
-  with_receipt(Setting { palma_limit: 5 }, ship => {
+  with_receipt(50, setting: Setting { palma_limit: 5 }, ship => {
     expect new_lines(ship.order(20, by_day: 3)) == "shortage 20"
     reply = ship.correct(1, 30, "lost")
     expect new_lines(reply) == "to_buy 20 at 1, to_buy 20 at 2"
@@ -148,7 +144,7 @@ test "the room that a lower count frees is used at once" {
 }
 
 test "a count is corrected to 0 after the ship has left" {
-  with_receipt(Setting { genoa_limit: 3 }, ship => {
+  with_receipt(50, setting: Setting { genoa_limit: 3 }, ship => {
     skip_to(at(1, 18) + 30m)
     reply = ship.correct(1, 0, "lost")
     expect new_lines(reply) == "to_buy 30 at 2, shortage 20"
@@ -161,7 +157,7 @@ test "a count is corrected to 0 after the ship has left" {
 }
 
 test "missing units are planned even if the rest of the order was canceled" {
-  with_receipt(Setting { received: 40 }, ship => {
+  with_receipt(40, ship => {
     _ = ship.keeper.post("/orders/1/cancel", "")
     expect new_lines(ship.correct(1, 25, "lost")) == "to_buy 15 at 2"
     expect ship.totals() == "25 received, 15 planned, 10 canceled"
@@ -179,7 +175,7 @@ fn Voyage.refusal_of(self, line_id: Int, count: Int) -> Text {
 }
 
 test "units that turn out to be aboard are no longer planned, and may go missing again" {
-  with_receipt(Setting { received: each(0, 40) }, ship => {
+  with_receipt(each(0, 40), ship => {
     for remainder in ["lost", "ashore"] {
       reply = ship.correct(1, 50, remainder)
       expect outcome(reply) == "loaded with 50" and new_lines(reply) == ""
@@ -194,7 +190,7 @@ test "units that turn out to be aboard are no longer planned, and may go missing
 
 test "what's still missing keeps its call and its terms" {
   remainder = each("lost", "ashore")
-  with_receipt(Setting { has_lane: true, received: 20, remainder }, ship => {
+  with_receipt(20, remainder, Setting { has_lane: true }, ship => {
     skip_to(at(2, 9))
     proposal = ship.crew.get("/lines/2")
     reply = ship.correct(1, 35)
@@ -213,7 +209,7 @@ test "what's still missing keeps its call and its terms" {
 }
 
 test "a shortage is taken back first, and the rest isn't proposed for the call that was short" {
-  with_receipt(Setting { genoa_limit: 3, received: 0 }, ship => {
+  with_receipt(0, setting: Setting { genoa_limit: 3 }, ship => {
     expect new_lines(ship.correct(1, 5)) == "shortage 15"
     expect ship.open_lines() == "to_buy 30 at 2, shortage 15"
     expect new_lines(ship.correct(1, 30)) == "to_buy 20 at 2"
@@ -223,7 +219,7 @@ test "a shortage is taken back first, and the rest isn't proposed for the call t
 
 test "the newest proposal is taken back first, unless it's held" {
   is_held = each(false, true)
-  with_receipt(Setting { has_lane: true, received: 40 }, ship => {
+  with_receipt(40, setting: Setting { has_lane: true }, ship => {
     expect new_lines(ship.correct(1, 30, "ashore")) == "to_forward 10 at 2"
     expect new_lines(ship.correct(1, 20, "lost")) == "to_buy 10 at 2"
     if is_held { _ = ship.hold(4) }
@@ -235,7 +231,7 @@ test "the newest proposal is taken back first, unless it's held" {
 }
 
 test "the room that a higher count frees on a later call is used at once" {
-  with_receipt(Setting { genoa_limit: 2, received: 30 }, ship => {
+  with_receipt(30, setting: Setting { genoa_limit: 2 }, ship => {
     skip_to(at(2, 9))
     expect new_lines(ship.order(20, by_day: 21)) == "shortage 20"
     reply = ship.correct(1, 50)
@@ -245,7 +241,7 @@ test "the room that a higher count frees on a later call is used at once" {
 }
 
 test "a placed replacement has to be written off first, if the count reaches it" {
-  with_receipt(Setting { received: 40 }, ship => {
+  with_receipt(40, ship => {
     _ = ship.correct(1, 30, "lost")
     ship.place(3, call_id: 2)
     expect ship.refusal_of(1, 41) == "409 replacement_placed"
@@ -259,7 +255,7 @@ test "a placed replacement has to be written off first, if the count reaches it"
 }
 
 test "a replacement that may be aboard needs its receipt, and what it brought isn't taken back" {
-  with_receipt(Setting { received: 40 }, ship => {
+  with_receipt(40, ship => {
     ship.place(2, call_id: 2)
     skip_to(at(7, 9))
     expect ship.refusal_of(1, 45) == "409 receipt_due"
@@ -275,7 +271,7 @@ test "a replacement that may be aboard needs its receipt, and what it brought is
 }
 
 test "an order's other lines are left alone until the line's own replacements are aboard" {
-  with_receipt(Setting { palma_limit: 7 }, ship => {
+  with_receipt(50, setting: Setting { palma_limit: 7 }, ship => {
     expect new_lines(ship.order(60, by_day: 21)) == "to_buy 20 at 1, to_buy 40 at 2"
     ship.place(2, call_id: 1)
     _ = (ship.receive(2, 10, "lost"), ship.hold(4))
@@ -293,7 +289,7 @@ test "an order's other lines are left alone until the line's own replacements ar
 
 test "canceled units that turn out to be aboard are received, and the rest stay canceled" {
   is_placed = each(false, true)
-  with_receipt(Setting { has_lane: true, received: 30, remainder: "ashore" }, ship => {
+  with_receipt(30, "ashore", Setting { has_lane: true }, ship => {
     if is_placed { ship.place(2, call_id: 2) }
     _ = ship.keeper.post("/orders/1/cancel", "")
     expect new_lines(ship.correct(1, 35)) == "" and ship.totals() == "35 received, 15 canceled"
@@ -312,7 +308,7 @@ test "canceled units that turn out to be aboard are received, and the rest stay 
 // ## What its call allows
 
 test "a higher count takes its room from a proposal, but not from goods that may be aboard" {
-  with_receipt(Setting { palma_limit: 5, received: 20 }, ship => {
+  with_receipt(20, setting: Setting { palma_limit: 5 }, ship => {
     expect new_lines(ship.order(20, by_day: 21)) == "to_buy 20 at 1"
     expect new_lines(ship.order(10, by_day: 21)) == "to_buy 10 at 1"
     ship.place(3, call_id: 1)
@@ -327,7 +323,7 @@ test "a higher count takes its room from a proposal, but not from goods that may
 }
 
 test "a higher count can't load more than the limit, which may be raised after the ship has left" {
-  with_receipt(Setting { received: 35 }, ship => {
+  with_receipt(35, ship => {
     expect ship.keeper.patch("/calls/1", `{"pallet_limit":4}`).status() == 200
     skip_to(at(26, 9))
     wait(2s)  // for the review of the proposal that has lapsed
@@ -339,7 +335,7 @@ test "a higher count can't load more than the limit, which may be raised after t
 }
 
 test "nothing comes aboard at a call that has since been put off or skipped" {
-  with_receipt(Setting { received: 0 }, ship => {
+  with_receipt(0, ship => {
     put_off = json.object().put("arrives_at", at(1, 12)).finish()
     expect ship.keeper.patch("/calls/1", put_off).status() == 200
     expect ship.refusal_of(1, 10) == "409 not_docked"
@@ -364,7 +360,7 @@ fn Voyage.add_call(self, port_id: Int, day: Int, pallet_limit: Int = 10) -> Repl
 // The ship comes back to Palma on the 8th, as call 3. Line 1 left 40 ashore, which line 2 has
 // there.
 fn with_return_to_palma(scene: fn(Voyage)) {
-  palma.with_placed_line(palma.Ports {}, ship => {
+  with_placed_line(Setting {}, ship => {
     _ = ship.add_call(1, 8)
     expect new_lines(ship.receive(1, 10, "ashore")) == "placed 40 at 3"
     scene(ship)
@@ -398,7 +394,7 @@ test "those goods need their receipt once the ship is back" {
 }
 
 test "goods that a buyer bought again aren't taken back, even once the service has moved them" {
-  with_receipt(Setting { received: 10 }, ship => {
+  with_receipt(10, ship => {
     _ = ship.add_call(2, 9)
     ship.place(2, call_id: 2)
     expect ship.refusal_of(1, 11) == "409 replacement_placed"
@@ -409,7 +405,7 @@ test "goods that a buyer bought again aren't taken back, even once the service h
 
 test "nor are those that a buyer booked freight for, or bought on the very same terms" {
   is_freight = each(false, true)
-  with_receipt(Setting { received: 10, remainder: "ashore" }, ship => {
+  with_receipt(10, "ashore", ship => {
     if is_freight {
       freight = json.object().put("call_id", 1).put("ready_at", at(1, 10))
       expect ship.buyer.post("/lines/2/freight", freight.finish()).status() == 200
@@ -441,7 +437,7 @@ test "the quay's goods are still taken back after a delay, a skip and another sh
 }
 
 test "the quay's goods give after every other kind, newest first, and before a buyer's refuse" {
-  palma.with_placed_line(palma.Ports {}, ship => {
+  with_placed_line(Setting {}, ship => {
     _ = (ship.add_call(1, 8), ship.receive(1, 45, "lost"), ship.keeper.post("/orders/1/cancel", ""))
     expect new_lines(ship.correct(1, 40, "lost")) == "to_buy 5 at 2"
     expect new_lines(ship.correct(1, 30, "ashore")) == "placed 10 at 3"
@@ -458,7 +454,7 @@ test "the quay's goods give after every other kind, newest first, and before a b
 }
 
 test "one delivery's count doesn't take back what another left on the quay" {
-  palma.with_placed_line(palma.Ports {}, ship => {
+  with_placed_line(Setting {}, ship => {
     _ = ship.receive(1, 10, "lost")
     ship.place(2, call_id: 1)
     _ = ship.add_call(1, 8)

@@ -3,7 +3,7 @@ import json
 import keys { KeyChecks }
 import server/scenarios { Reply }
 import ./march { at }
-import ./palma { Ports, with_placed_line }
+import ./palma { Setting, with_placed_line }
 import ./scenes { Voyage, new_lines, refusal }
 
 with scenarios, Keys, KeyChecks = scenes.test_keys()
@@ -15,7 +15,7 @@ fn delay(ship: Voyage, ready_at: Moment, not_aboard: Bool? = none) -> Reply {
 }
 
 fn with_ship_gone(scene: fn(Voyage)) {
-  with_placed_line(Ports {}, ship => {
+  with_placed_line(Setting {}, ship => {
     times = json.object().put("arrives_at", at(0, 23)).put("departs_at", at(1, 8))
     expect new_lines(ship.keeper.patch("/calls/1", times.finish())) == ""
     scene(ship)
@@ -44,7 +44,7 @@ test "a delay replaces goods that it says aren't aboard" {
 }
 
 test "while the ship is in, a delay is refused only if it would miss the ship" {
-  with_placed_line(Ports {}, ship => {
+  with_placed_line(Setting {}, ship => {
     expect refusal(delay(ship, at(2, 5))) == "409 receipt_due"
     for not_aboard in [none, some(true)] {
       reply = delay(ship, at(1, 11), not_aboard)

@@ -1,13 +1,13 @@
 // Writes that take no fields. The scene is that of palma.tests.
 import keys { KeyChecks }
 import server/scenarios
-import ./palma { Ports, with_placed_line }
+import ./palma { Setting, with_placed_line }
 import ./scenes { new_lines, refusal }
 
 with scenarios, Keys, KeyChecks = scenes.test_keys()
 
 test "a field isn't ignored by a cancel, a hold, a skip or a write-off" {
-  with_placed_line(Ports {}, ship => {
+  with_placed_line(Setting {}, ship => {
     expect new_lines(ship.order(50, by_day: 21)) == "to_buy 50 at 1"
     before = (ship.buyer.get("/lines").body, ship.buyer.get("/ships/1/calls").body)
     for reply in [
@@ -29,7 +29,7 @@ test "a field isn't ignored by a cancel, a hold, a skip or a write-off" {
 
 // This finds each route by itself, including any that are added later.
 test "no write ignores its body" {
-  with_placed_line(Ports {}, _ => {
+  with_placed_line(Setting {}, _ => {
     writes = scenarios.served_routes().filter(((method, _)) => method != "GET")
     expect writes.size > 20
 

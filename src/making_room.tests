@@ -3,43 +3,26 @@ import json
 import keys { KeyChecks }
 import server/scenarios { Reply, wait }
 import ./march { at, on }
-import ./scenes { Voyage, new_lines, new_ship, new_user, refusal, with_server }
+import ./scenes { Cruise, Stop, Voyage, new_lines, refusal, with_cruise }
 
 with scenarios, Keys, KeyChecks = scenes.test_keys()
 
 // ## The scene
 
-// These are for Palma, Genoa and Naples.
-data Setting { limits: [Int; 3] = [10, 10, 10], shelf_lives: [Int; 3] = [30, 30, 30] }
+// The ship calls at Palma (1) on the 4th, at Genoa (2) on the 7th and at Naples (3) on the 10th.
+fn to_naples(limits: [Int; 3] = [10, 10, 10], shelf_lives: [Int; 3] = [30, 30, 30]) -> Cruise {
+  var stops = List<Stop>()
+  for index, (port, day) in [("Palma", 4), ("Genoa", 7), ("Naples", 10)] {
+    stops.push(Stop { port, day, pallet_limit: limits[index], shelf_life_days: shelf_lives[index] })
+  }
 
-// The ship calls at Palma (1) on the 4th, at Genoa (2) on the 7th and at Naples (3) on the 10th. A
-// pallet takes 10 units.
-fn with_cruise(setting: Setting, scene: fn(Voyage)) {
-  with_server(() => {
-    ship_id = new_ship("Aurora")
-    buyer = new_user("bea", "buyer")
-    expect buyer.post("/items", `{"name":"Rice","units_per_pallet":10}`).status() == 201
-    for index, name in ["Palma", "Genoa", "Naples"] {
-      named = json.object().put("name", name)
-      id = buyer.post("/ports", named.finish()).int_at("id")
-      expect buyer.post("/suppliers", named.put("port_id", id).finish()).int_at("id") == id
-      terms = json.object().put("lead_hours", 24).put("shelf_life_days", setting.shelf_lives[index])
-      expect buyer.put("/suppliers/{id}/offers/1", terms.finish()).status() == 204
-    }
-
-    for index, limit in setting.limits {
-      call = scenes.call_json(index + 1, 4 + 3 * index, limit)
-      expect buyer.post("/ships/1/calls", call).status() == 201
-    }
-
-    keeper = new_user("sam", "storekeeper", ship_id)
-    scene(Voyage { buyer, keeper, crew: new_user("cal", "crew", ship_id) })
-  })
+  Cruise { stops }
 }
 
-// The ticket's orders A and U.
-fn Voyage.enter_distant(self) -> Reply { @order(100, by_day: 26) }
-fn Voyage.enter_urgent(self) -> Reply { @order(50, by_day: 5) }
+// The distant order fills a call, and could go to any of the three. Only Palma is in time for the
+// urgent one.
+fn Voyage.order_distant(self) -> Reply { @order(100, by_day: 26) }
+fn Voyage.order_urgent(self) -> Reply { @order(50, by_day: 5) }
 
 fn Voyage.place(self, line_id: Int, supplier_id: Int, ready_at: Moment, expiry_day: Int) -> Reply {
   terms = json.object().put("supplier_id", supplier_id).put("ready_at", ready_at)
@@ -78,10 +61,10 @@ fn Voyage.set_limit(self, call_id: Int, limit: Int) -> Reply {
 // ## Making room
 
 test "an urgent order moves as much of a proposal as it needs, and that doesn't move back" {
-  with_cruise(Setting {}, ship => {
-    distant = ship.enter_distant()
+  with_cruise(to_naples(), ship => {
+    distant = ship.order_distant()
     expect new_lines(distant) == "to_buy 100 at 1"
-    urgent = ship.enter_urgent()
+    urgent = ship.order_urgent()
     expect opened(urgent) == [
       "1: to_buy 50 at 1, made_room",
       "1: to_buy 50 at 2, made_room",
@@ -98,7 +81,7 @@ test "an urgent order moves as much of a proposal as it needs, and that doesn't 
 }
 
 test "the part that stays is whole pallets" {
-  with_cruise(Setting {}, ship => {
+  with_cruise(to_naples(), ship => {
     _ = ship.order(95, by_day: 26)
     expect opened(ship.order(21, by_day: 5)) == [
       "1: to_buy 25 at 2, made_room",
@@ -110,8 +93,8 @@ test "the part that stays is whole pallets" {
 
 test "a chain of moves eases as much of a shortage as its last call has room for" {
   room = each(10, 2, 0)
-  with_cruise(Setting { limits: [10, 10, room] }, ship => {
-    _ = (ship.order(100, by_day: 8), ship.enter_distant())
+  with_cruise(to_naples(limits: [10, 10, room]), ship => {
+    _ = (ship.order(100, by_day: 8), ship.order_distant())
     expect ship.open_lines() == "to_buy 100 at 1, to_buy 100 at 2"
     expected: List<Text> = match room {
       10 => [
@@ -132,15 +115,15 @@ test "a chain of moves eases as much of a shortage as its last call has room for
       else => ["3: shortage 50, ordered"]
     }
 
-    expect opened(ship.enter_urgent()) == expected
+    expect opened(ship.order_urgent()) == expected
   })
 }
 
 test "free room and made room are one line, and the last to run out or else the newest moves" {
   (run_out_day, moved) = each((13, 1), (26, 2))
-  with_cruise(Setting {}, ship => {
+  with_cruise(to_naples(), ship => {
     _ = (ship.order(40, by_day: 26), ship.order(40, run_out_day))
-    expect opened(ship.enter_urgent()) == [
+    expect opened(ship.order_urgent()) == [
       "{moved}: to_buy 10 at 1, made_room",
       "{moved}: to_buy 30 at 2, made_room",
       "3: to_buy 50 at 1, ordered",
@@ -149,8 +132,8 @@ test "free room and made room are one line, and the last to run out or else the 
 }
 
 test "free room takes a line's full pallets, even if room is then made on a better call" {
-  with_cruise(Setting { limits: [10, 2, 10] }, ship => {
-    _ = ship.enter_distant()
+  with_cruise(to_naples(limits: [10, 2, 10]), ship => {
+    _ = ship.order_distant()
     expect opened(ship.order(45, by_day: 8)) == [
       "1: to_buy 30 at 3, made_room",
       "1: to_buy 70 at 1, made_room",
@@ -161,16 +144,16 @@ test "free room takes a line's full pallets, even if room is then made on a bett
 }
 
 test "no room is made just to give a line a better way" {
-  with_cruise(Setting { shelf_lives: [30, 0, 30] }, ship => {
-    _ = ship.enter_distant()
+  with_cruise(to_naples(shelf_lives: [30, 0, 30]), ship => {
+    _ = ship.order_distant()
     expect opened(ship.order(50, by_day: 8)) == ["2: to_buy 50 at 2, ordered"]
   })
 }
 
 test "a proposal passes over a call whose goods would expire sooner" {
-  with_cruise(Setting { shelf_lives: [30, 10, 30] }, ship => {
-    _ = ship.enter_distant()
-    urgent = ship.enter_urgent()
+  with_cruise(to_naples(shelf_lives: [30, 10, 30]), ship => {
+    _ = ship.order_distant()
+    urgent = ship.order_urgent()
     expect opened(urgent) == [
       "1: to_buy 50 at 1, made_room",
       "1: to_buy 50 at 3, made_room",
@@ -182,21 +165,21 @@ test "a proposal passes over a call whose goods would expire sooner" {
 
 test "nothing moves if its goods would expire sooner at every other call, or if it's placed" {
   is_placed = each(false, true)
-  with_cruise(if is_placed { Setting {} } else { Setting { shelf_lives: [30, 10, 10] } }, ship => {
-    _ = ship.enter_distant()
+  with_cruise(if is_placed { to_naples() } else { to_naples(shelf_lives: [30, 10, 10]) }, ship => {
+    _ = ship.order_distant()
     if is_placed { expect ship.place(1, 1, at(4, 8), 34).status() == 200 }
     before = ship.buyer.get("/lines/1").body
-    expect opened(ship.enter_urgent()) == ["2: shortage 50, ordered"]
+    expect opened(ship.order_urgent()) == ["2: shortage 50, ordered"]
     expect ship.buyer.get("/lines/1").body == before
   })
 }
 
 test "a skip makes room for the goods that it strands, whether they're bought again or forwarded" {
   has_lane = each(false, true)
-  with_cruise(Setting { limits: [5, 10, 10] }, ship => {
+  with_cruise(to_naples(limits: [5, 10, 10]), ship => {
     if has_lane { _ = ship.buyer.put("/lanes/1/2", `{"transit_hours":24}`) }
     wait(2s)
-    _ = (ship.order(50, by_day: 8), ship.place(1, 1, at(4, 7), 31), ship.enter_distant())
+    _ = (ship.order(50, by_day: 8), ship.place(1, 1, at(4, 7), 31), ship.order_distant())
     expect ship.open_lines() == "placed 50 at 1, to_buy 100 at 2"
 
     skipped = ship.keeper.post("/calls/1/skip", "")
@@ -211,8 +194,8 @@ test "a skip makes room for the goods that it strands, whether they're bought ag
 }
 
 test "the most urgent shortage makes room first, even with room that another could have taken" {
-  with_cruise(Setting { limits: [10, 0, 10] }, ship => {
-    _ = (ship.order(100, by_day: 8), ship.order(50, by_day: 8), ship.enter_urgent())
+  with_cruise(to_naples(limits: [10, 0, 10]), ship => {
+    _ = (ship.order(100, by_day: 8), ship.order(50, by_day: 8), ship.order_urgent())
     expect ship.open_lines() == "to_buy 100 at 1, shortage 50, shortage 50"
     expect opened(ship.set_limit(2, 5)) == [
       "1: to_buy 50 at 1, made_room",
@@ -223,11 +206,11 @@ test "the most urgent shortage makes room first, even with room that another cou
 }
 
 test "a proposal that one change moves away and back again isn't replaced" {
-  with_cruise(Setting { limits: [10, 0, 0], shelf_lives: [30, 30, 10] }, ship => {
+  with_cruise(to_naples(limits: [10, 0, 0], shelf_lives: [30, 30, 10]), ship => {
     _ = ship.buyer.post("/items", `{"name":"Fish","units_per_pallet":10}`)
     _ = ship.buyer.put("/suppliers/2/offers/2", `{"lead_hours":24,"shelf_life_days":30}`)
     wait(2s)
-    _ = (ship.order(50, by_day: 26), ship.order(50, by_day: 13), ship.enter_urgent())
+    _ = (ship.order(50, by_day: 26), ship.order(50, by_day: 13), ship.order_urgent())
     fish = json.object().put("item_id", 2).put("quantity", 50).put("runs_out_on", on(8))
     expect new_lines(ship.keeper.post("/ships/1/orders", fish.finish())) == "shortage 50"
 
@@ -244,8 +227,8 @@ test "a proposal that one change moves away and back again isn't replaced" {
 }
 
 test "a review makes room once the catalog lets a proposal move" {
-  with_cruise(Setting { shelf_lives: [30, 10, 10] }, ship => {
-    _ = (ship.enter_distant(), ship.enter_urgent())
+  with_cruise(to_naples(shelf_lives: [30, 10, 10]), ship => {
+    _ = (ship.order_distant(), ship.order_urgent())
     _ = ship.buyer.put("/suppliers/3/offers/1", `{"lead_hours":24,"shelf_life_days":16}`)
     wait(3s)
     expect ship.open_lines() == "to_buy 50 at 1, to_buy 50 at 3, to_buy 50 at 1"
@@ -253,10 +236,10 @@ test "a review makes room once the catalog lets a proposal move" {
 }
 
 test "a review makes room once time has put off a delivery, so that its goods would last" {
-  with_cruise(Setting { limits: [10, 10, 0] }, ship => {
+  with_cruise(to_naples(limits: [10, 10, 0]), ship => {
     _ = ship.buyer.put("/suppliers/2/offers/1", `{"lead_hours":150,"shelf_life_days":18}`)
     _ = ship.keeper.patch("/calls/2", json.object().put("departs_at", at(9, 18)).finish())
-    _ = (ship.enter_distant(), ship.enter_urgent())
+    _ = (ship.order_distant(), ship.order_urgent())
 
     // Goods that are ordered from then on come to Genoa on the 8th, and last until the 26th.
     scenes.skip_to(at(1, 18) - 5s)
@@ -274,8 +257,8 @@ fn expect_only_hold_is(reply: Reply, held: Bool) {
 }
 
 test "a buyer holds and releases a proposal, and doing either twice changes nothing" {
-  with_cruise(Setting {}, ship => {
-    expect ship.enter_distant().json_at("new_lines.0.held") == "false"
+  with_cruise(to_naples(), ship => {
+    expect ship.order_distant().json_at("new_lines.0.held") == "false"
     before = ship.buyer.get("/lines/1").body
     expect ship.keeper.post("/lines/1/hold", "").status() == 403
     for _ in 0..2 { expect_only_hold_is(ship.hold(1), true) }
@@ -288,10 +271,10 @@ test "a buyer holds and releases a proposal, and doing either twice changes noth
 }
 
 test "only an open proposal to buy can be held or released" {
-  with_cruise(Setting {}, ship => {
+  with_cruise(to_naples(), ship => {
     _ = ship.buyer.put("/lanes/1/2", `{"transit_hours":24}`)
     wait(2s)
-    _ = (ship.enter_distant(), ship.place(1, 1, at(4, 8), 34), ship.enter_urgent())
+    _ = (ship.order_distant(), ship.place(1, 1, at(4, 8), 34), ship.order_urgent())
     _ = ship.keeper.patch("/calls/1", `{"pallet_limit":5}`)
     expect ship.open_lines() == "shortage 50, placed 50 at 1, to_forward 50 at 2"
     for id in 1..=4 {
@@ -302,8 +285,8 @@ test "only an open proposal to buy can be held or released" {
 }
 
 test "a held line is still replaced, and a hold ends when its line is placed or closed" {
-  with_cruise(Setting {}, ship => {
-    _ = (ship.enter_distant(), ship.hold(1))
+  with_cruise(to_naples(), ship => {
+    _ = (ship.order_distant(), ship.hold(1))
     skipped = ship.keeper.post("/calls/1/skip", "")
     expect new_lines(skipped) == "to_buy 100 at 2"
     expect skipped.text_at("new_lines.0.cause") == "call_skipped"
@@ -315,16 +298,16 @@ test "a held line is still replaced, and a hold ends when its line is placed or 
     expect placed.status() == 200 and placed.text_at("line.status") == "placed"
     expect placed.json_at("line.held") == "false"
 
-    _ = (ship.enter_distant(), ship.hold(3), ship.keeper.post("/orders/2/cancel", ""))
+    _ = (ship.order_distant(), ship.hold(3), ship.keeper.post("/orders/2/cancel", ""))
     canceled = ship.buyer.get("/lines/3")
     expect canceled.text_at("status") == "canceled" and canceled.json_at("held") == "false"
   })
 }
 
 test "a held line isn't moved, and its release makes room at once" {
-  with_cruise(Setting {}, ship => {
-    _ = (ship.enter_distant(), ship.hold(1))
-    expect opened(ship.enter_urgent()) == ["2: shortage 50, ordered"]
+  with_cruise(to_naples(), ship => {
+    _ = (ship.order_distant(), ship.hold(1))
+    expect opened(ship.order_urgent()) == ["2: shortage 50, ordered"]
     expect refusal(ship.hold(2)) == "409 not_to_buy"
 
     released = ship.release(1)
@@ -339,8 +322,8 @@ test "a held line isn't moved, and its release makes room at once" {
 }
 
 test "what's left of a held line on a lower limit may move in the same change" {
-  with_cruise(Setting {}, ship => {
-    _ = (ship.enter_distant(), ship.hold(1), ship.enter_urgent())
+  with_cruise(to_naples(), ship => {
+    _ = (ship.order_distant(), ship.hold(1), ship.order_urgent())
     expect opened(ship.set_limit(1, 8)) == [
       "1: to_buy 20 at 2, over_limit",
       "1: to_buy 30 at 1, over_limit",

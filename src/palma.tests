@@ -1,39 +1,44 @@
-// A scene that begins with the ship in port. It's just after 09:00 on the 1st.
+// A cruise from Palma to Genoa, on which a buyer has already placed one line.
 import json
 import ./march { at, on }
-import ./scenes { Voyage, new_lines, new_ship, new_user, with_server }
+import ./scenes { Cruise, Lane, Stop, Voyage, new_lines, with_cruise }
 
-pub data Ports { palma_limit: Int = 10, genoa_limit: Int = 10, has_lane: Bool = false }
+// By default the ship is in Palma now. It arrived an hour ago, and stays for nine more.
+pub data Setting {
+  palma_day: Int = 1,
+  lead_hours: Int = 0,
+  palma_limit: Int = 10,
+  genoa_limit: Int = 10,
+  genoa_shelf_life: Int = 30,
+  has_lane: Bool = false,
+  run_out_day: Int = 21,
+  expiry_day: Int = 31,
+}
 
-// The ship is in Palma (1) from 08:00 to 18:00, and calls at Genoa (2) on the 7th. A pallet takes
-// 10 units. Order 1 is for 50, and its line 1 is placed in Palma, where it's been ready since
-// 07:00.
-pub fn with_placed_line(ports: Ports, scene: fn(Voyage)) {
-  with_server(() => {
-    ship_id = new_ship("Aurora")
-    buyer = new_user("bea", "buyer")
-    expect buyer.post("/items", `{"name":"Rice","units_per_pallet":10}`).status() == 201
-    for name in ["Palma", "Genoa"] {
-      named = json.object().put("name", name)
-      id = buyer.post("/ports", named.finish()).int_at("id")
-      expect buyer.post("/suppliers", named.put("port_id", id).finish()).int_at("id") == id
-      terms = `{"lead_hours":0,"shelf_life_days":30}`
-      expect buyer.put("/suppliers/{id}/offers/1", terms).status() == 204
-    }
+// The ship is still three days from Palma, and a purchase takes a day.
+pub const at_sea = Setting { palma_day: 4, lead_hours: 24 }
 
-    if ports.has_lane {
-      expect buyer.put("/lanes/1/2", `{"transit_hours":24}`).status() == 204
-    }
+pub const lane_to_genoa = Lane { from: 1, to: 2, hours: 24 }
 
-    for (port_id, day, limit) in [(1, 1, ports.palma_limit), (2, 7, ports.genoa_limit)] {
-      call = scenes.call_json(port_id, day, limit)
-      expect buyer.post("/ships/1/calls", call).status() == 201
-    }
+// The ship calls at Palma (1), and at Genoa (2) on the 7th. Order 1 is for 50 units, which take
+// five pallets. Its line 1 is placed in Palma, and is ready an hour before the ship arrives.
+pub fn with_placed_line(setting: Setting, scene: fn(Voyage)) {
+  Setting { palma_day, lead_hours, palma_limit, genoa_limit, genoa_shelf_life, .. } = setting
+  palma = Stop { port: "Palma", day: palma_day, pallet_limit: palma_limit, lead_hours }
+  genoa = Stop {
+    port: "Genoa",
+    day: 7,
+    pallet_limit: genoa_limit,
+    lead_hours,
+    shelf_life_days: genoa_shelf_life,
+  }
 
-    keeper = new_user("sam", "storekeeper", ship_id)
-    ship = Voyage { buyer, keeper, crew: new_user("cal", "crew", ship_id) }
-    expect new_lines(ship.order(50, by_day: 21)) == "to_buy 50 at 1"
-    place(ship, 1, call_id: 1)
+  lanes: List<Lane> = if setting.has_lane { [lane_to_genoa] } else { [] }
+  with_cruise(Cruise { stops: [palma, genoa], lanes }, ship => {
+    expect new_lines(ship.order(50, setting.run_out_day)) == "to_buy 50 at 1"
+    terms = json.object().put("call_id", 1).put("supplier_id", 1).put("ready_at", at(palma_day, 7))
+    body = terms.put("expires_on", on(setting.expiry_day)).finish()
+    expect ship.buyer.post("/lines/1/purchase", body).status() == 200
     scene(ship)
   })
 }

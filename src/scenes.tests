@@ -37,20 +37,53 @@ pub fn new_user(name: Str, role: Str, ship_id: Int? = none) -> TestClient {
 // A reply's status and error code, such as "409 name_taken".
 pub fn refusal(reply: Reply) -> Text { "{reply.status()} {reply.text_at("code")}" }
 
-// Adds item 1, which is milk at 10 units a pallet, and ports 1 to 3. Each has a supplier of the
-// same number, whose milk takes a day to order and keeps for 20. Freight takes two days from port 1
-// to 3.
-pub fn stock_catalog(buyer: TestClient) {
+// ## The cruise
+
+// A port, with one supplier of milk and one call. In a cruise, the three have the same number.
+pub data Stop {
+  port: Text,
+  day: Int,
+  pallet_limit: Int = 10,
+  lead_hours: Int = 24,
+  shelf_life_days: Int = 30,
+}
+
+pub data Lane { from: Int, to: Int, hours: Int }
+pub data Cruise { stops: List<Stop>, lanes: List<Lane> = [] }
+
+// Most tests use this one.
+pub fn usual_cruise() -> Cruise {
+  Cruise {
+    stops: [
+      Stop { port: "Palma", day: 3, shelf_life_days: 20 },
+      Stop { port: "Marseille", day: 5, shelf_life_days: 20 },
+      Stop { port: "Genoa", day: 7, shelf_life_days: 20 },
+    ],
+    lanes: [Lane { from: 1, to: 3, hours: 48 }],
+  }
+}
+
+pub fn set_offer(buyer: TestClient, supplier_id: Int, lead_hours: Int, shelf_life_days: Int) {
+  terms = json.object().put("lead_hours", lead_hours).put("shelf_life_days", shelf_life_days)
+  expect buyer.put("/suppliers/{supplier_id}/offers/1", terms.finish()).status() == 204
+}
+
+pub fn add_lane(buyer: TestClient, lane: Lane) {
+  transit = json.object().put("transit_hours", lane.hours)
+  expect buyer.put("/lanes/{lane.from}/{lane.to}", transit.finish()).status() == 204
+}
+
+// Adds item 1, which is milk at 10 units a pallet, and the cruise's ports, offers and lanes.
+pub fn stock_catalog(buyer: TestClient, cruise: Cruise = usual_cruise()) {
   expect buyer.post("/items", `{"name":"Milk","units_per_pallet":10}`).status() == 201
-  for name in ["Palma", "Marseille", "Genoa"] {
-    id = buyer.post("/ports", json.object().put("name", name).finish()).int_at("id")
-    supplier = json.object().put("name", "{name} Dairy").put("port_id", id).finish()
+  for stop in cruise.stops {
+    id = buyer.post("/ports", json.object().put("name", stop.port).finish()).int_at("id")
+    supplier = json.object().put("name", "{stop.port} Dairy").put("port_id", id).finish()
     expect buyer.post("/suppliers", supplier).int_at("id") == id
-    terms = `{"lead_hours":24,"shelf_life_days":20}`
-    expect buyer.put("/suppliers/{id}/offers/1", terms).status() == 204
+    set_offer(buyer, id, stop.lead_hours, stop.shelf_life_days)
   }
 
-  expect buyer.put("/lanes/1/3", `{"transit_hours":48}`).status() == 204
+  for lane in cruise.lanes { add_lane(buyer, lane) }
 }
 
 // A call from 08:00 to 18:00 on a day in March.
@@ -65,21 +98,23 @@ pub fn call_json(port_id: Int, day: Int, pallet_limit: Int = 10) -> Text {
 
 pub data Voyage { buyer: TestClient, keeper: TestClient, crew: TestClient }
 
-// Ship 1 calls at port 1 on the 3rd, at port 2 on the 5th and at port 3 on the 7th. Each call has
-// its port's number, and takes 10 pallets.
-pub fn with_voyage(scene: fn(Voyage)) {
+// Ship 1 has a call at each of the cruise's stops, and no orders yet.
+pub fn with_cruise(cruise: Cruise, scene: fn(Voyage)) {
   with_server(() => {
     ship_id = new_ship("Aurora")
     buyer = new_user("bea", "buyer")
-    stock_catalog(buyer)
-    for port_id in 1..=3 {
-      expect buyer.post("/ships/1/calls", call_json(port_id, 1 + 2 * port_id)).status() == 201
+    stock_catalog(buyer, cruise)
+    for index, stop in cruise.stops {
+      call = call_json(index + 1, stop.day, stop.pallet_limit)
+      expect buyer.post("/ships/1/calls", call).status() == 201
     }
 
     keeper = new_user("sam", "storekeeper", ship_id)
     scene(Voyage { buyer, keeper, crew: new_user("cal", "crew", ship_id) })
   })
 }
+
+pub fn with_voyage(scene: fn(Voyage)) { with_cruise(usual_cruise(), scene) }
 
 // Orders milk that runs out on a day in March.
 pub fn Voyage.order(self, quantity: Int, by_day: Int = 9) -> Reply {
