@@ -13,15 +13,6 @@ fn stay(arrives_at: Moment) -> json.Writer {
   json.object().put("arrives_at", arrives_at).put("departs_at", arrives_at + 10h)
 }
 
-fn Voyage.add_call(self, port_id: Int, arrives_at: Moment) -> Reply {
-  body = stay(arrives_at).put("port_id", port_id).put("pallet_limit", 10)
-  @buyer.post("/ships/1/calls", body.finish())
-}
-
-fn Voyage.set_limit(self, call_id: Int, limit: Int) -> Reply {
-  @keeper.patch("/calls/{call_id}", json.object().put("pallet_limit", limit).finish())
-}
-
 fn Voyage.skip_palma(self) -> Reply { @keeper.post("/calls/1/skip", "") }
 
 fn Voyage.calls_and_lines(self) -> (Text, Text) {
@@ -113,7 +104,7 @@ test "stranded goods are forwarded if they last, or if nothing else does" {
 
 test "stranded goods wait for a later call in their own port, rather than being forwarded" {
   with_placed_line(Setting { ..at_sea, has_lane: true }, ship => {
-    _ = ship.add_call(1, at(10, 8))
+    _ = ship.add_call(1, 10)
     expect new_lines(ship.skip_palma()) == "placed 50 at 3"
   })
 }
@@ -160,9 +151,7 @@ test "a new lane turns a purchase into freight, unless a buyer has placed it" {
   with_placed_line(at_sea, ship => {
     expect new_lines(ship.skip_palma()) == "to_buy 50 at 2"
     if is_placed {
-      terms =
-        json.object().put("supplier_id", 2).put("ready_at", at(7, 8)).put("expires_on", on(37))
-      expect ship.buyer.post("/lines/2/purchase", terms.finish()).status() == 200
+      expect ship.buy(2, call_id: 2, at(7, 8), expiry_day: 37).status() == 200
     }
 
     add_lane(ship.buyer, lane_to_genoa)
@@ -191,7 +180,7 @@ test "stranded goods that are written off don't come back when the ship calls at
     skipped = ship.skip_palma()
     expect new_lines(skipped) == "shortage 50" and skipped.int_at("new_lines.0.ashore.port_id") == 1
     expect_written_off(ship.write_off(2), "shortage 50")
-    expect new_lines(ship.add_call(1, at(5, 8))) == "to_buy 50 at 3"
+    expect new_lines(ship.add_call(1, 5)) == "to_buy 50 at 3"
   })
 }
 

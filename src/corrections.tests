@@ -3,7 +3,7 @@ import json
 import keys { KeyChecks }
 import server/scenarios { Reply, wait }
 import ./march { at, on }
-import ./palma { Setting, with_placed_line }
+import ./palma { Setting, place, with_placed_line }
 import ./scenes { Voyage, new_lines, new_ship, new_user, refusal, skip_to }
 
 with scenarios, Keys, KeyChecks = scenes.test_keys()
@@ -22,8 +22,6 @@ fn with_receipt(
     scene(ship)
   })
 }
-
-fn Voyage.place(self, line_id: Int, call_id: Int) { palma.place(self, line_id, call_id) }
 
 // Where order 1's units are, as in "40 received, 10 planned".
 fn Voyage.totals(self) -> Text {
@@ -112,7 +110,7 @@ test "only the ship's own people correct a receipt, and only where there is one"
 
     expect new_lines(ship.order(20, by_day: 21)) == "to_buy 20 at 1"
     expect refusal(ship.correct(2, 10, "lost")) == "409 no_receipt"
-    ship.place(2, call_id: 1)
+    place(ship, 2, call_id: 1)
     expect refusal(ship.correct(2, 10, "lost")) == "409 no_receipt"
     expect refusal(ship.receive(1, 50)) == "409 line_closed"
   })
@@ -120,7 +118,7 @@ test "only the ship's own people correct a receipt, and only where there is one"
 
 test "a line that was closed without a receipt isn't taken for one with a receipt of 0" {
   with_receipt(0, ship => {
-    ship.place(2, call_id: 2)
+    place(ship, 2, call_id: 2)
     expect new_lines(ship.keeper.post("/calls/2/skip", "")) == "shortage 50"
     _ = ship.keeper.post("/orders/1/cancel", "")
     for line_id in [2, 3] {
@@ -243,7 +241,7 @@ test "the room that a higher count frees on a later call is used at once" {
 test "a placed replacement has to be written off first, if the count reaches it" {
   with_receipt(40, ship => {
     _ = ship.correct(1, 30, "lost")
-    ship.place(3, call_id: 2)
+    place(ship, 3, call_id: 2)
     expect ship.refusal_of(1, 41) == "409 replacement_placed"
     expect ship.correct(1, 41).contains("Line 3 ")
     expect outcome(ship.correct(1, 40)) == "replaced with 40"
@@ -256,7 +254,7 @@ test "a placed replacement has to be written off first, if the count reaches it"
 
 test "a replacement that may be aboard needs its receipt, and what it brought isn't taken back" {
   with_receipt(40, ship => {
-    ship.place(2, call_id: 2)
+    place(ship, 2, call_id: 2)
     skip_to(at(7, 9))
     expect ship.refusal_of(1, 45) == "409 receipt_due"
     expect new_lines(ship.receive(2, 7, "lost")) == "shortage 3"
@@ -273,12 +271,12 @@ test "a replacement that may be aboard needs its receipt, and what it brought is
 test "an order's other lines are left alone until the line's own replacements are aboard" {
   with_receipt(50, setting: Setting { palma_limit: 7 }, ship => {
     expect new_lines(ship.order(60, by_day: 21)) == "to_buy 20 at 1, to_buy 40 at 2"
-    ship.place(2, call_id: 1)
+    place(ship, 2, call_id: 1)
     _ = (ship.receive(2, 10, "lost"), ship.hold(4))
     expect new_lines(ship.correct(2, 12)) == "to_buy 8 at 2"
     expect ship.open_lines() == "to_buy 40 at 2, to_buy 8 at 2"
 
-    ship.place(5, call_id: 2)
+    place(ship, 5, call_id: 2)
     expect ship.refusal_of(2, 20) == "409 replacement_placed"
     skip_to(at(7, 9))
     _ = ship.receive(5, 8)
@@ -290,7 +288,7 @@ test "an order's other lines are left alone until the line's own replacements ar
 test "canceled units that turn out to be aboard are received, and the rest stay canceled" {
   is_placed = each(false, true)
   with_receipt(30, "ashore", Setting { has_lane: true }, ship => {
-    if is_placed { ship.place(2, call_id: 2) }
+    if is_placed { place(ship, 2, call_id: 2) }
     _ = ship.keeper.post("/orders/1/cancel", "")
     expect new_lines(ship.correct(1, 35)) == "" and ship.totals() == "35 received, 15 canceled"
     for field in ["call_id", "goods", "ashore"] {
@@ -311,7 +309,7 @@ test "a higher count takes its room from a proposal, but not from goods that may
   with_receipt(20, setting: Setting { palma_limit: 5 }, ship => {
     expect new_lines(ship.order(20, by_day: 21)) == "to_buy 20 at 1"
     expect new_lines(ship.order(10, by_day: 21)) == "to_buy 10 at 1"
-    ship.place(3, call_id: 1)
+    place(ship, 3, call_id: 1)
     expect ship.refusal_of(1, 31) == "409 over_limit"
     expect ship.correct(1, 31).contains("6 pallets")
 
@@ -324,12 +322,12 @@ test "a higher count takes its room from a proposal, but not from goods that may
 
 test "a higher count can't load more than the limit, which may be raised after the ship has left" {
   with_receipt(35, ship => {
-    expect ship.keeper.patch("/calls/1", `{"pallet_limit":4}`).status() == 200
+    expect ship.set_limit(1, 4).status() == 200
     skip_to(at(26, 9))
     wait(2s)  // for the review of the proposal that has lapsed
     expect ship.refusal_of(1, 41) == "409 over_limit"
     expect outcome(ship.correct(1, 40)) == "replaced with 40"
-    expect ship.keeper.patch("/calls/1", `{"pallet_limit":5}`).status() == 200
+    expect ship.set_limit(1, 5).status() == 200
     expect outcome(ship.correct(1, 50)) == "loaded with 50" and ship.loaded_in_palma() == 5
   })
 }
@@ -352,10 +350,6 @@ test "nothing comes aboard at a call that has since been put off or skipped" {
 }
 
 // ## Goods that were left on the quay
-
-fn Voyage.add_call(self, port_id: Int, day: Int, pallet_limit: Int = 10) -> Reply {
-  @keeper.post("/ships/1/calls", scenes.call_json(port_id, day, pallet_limit))
-}
 
 // The ship comes back to Palma on the 8th, as call 3. Line 1 left 40 ashore, which line 2 has
 // there.
@@ -396,7 +390,7 @@ test "those goods need their receipt once the ship is back" {
 test "goods that a buyer bought again aren't taken back, even once the service has moved them" {
   with_receipt(10, ship => {
     _ = ship.add_call(2, 9)
-    ship.place(2, call_id: 2)
+    place(ship, 2, call_id: 2)
     expect ship.refusal_of(1, 11) == "409 replacement_placed"
     expect new_lines(ship.keeper.post("/calls/2/skip", "")) == "placed 40 at 3"
     expect ship.refusal_of(1, 11) == "409 replacement_placed"
@@ -410,7 +404,7 @@ test "nor are those that a buyer booked freight for, or bought on the very same 
       freight = json.object().put("call_id", 1).put("ready_at", at(1, 10))
       expect ship.buyer.post("/lines/2/freight", freight.finish()).status() == 200
     } else {
-      ship.place(2, call_id: 1)
+      place(ship, 2, call_id: 1)
     }
 
     _ = ship.add_call(1, 8)
@@ -443,7 +437,7 @@ test "the quay's goods give after every other kind, newest first, and before a b
     expect new_lines(ship.correct(1, 30, "ashore")) == "placed 10 at 3"
     expect new_lines(ship.correct(1, 22, "ashore")) == "placed 8 at 3"
     expect new_lines(ship.correct(1, 15, "lost")) == "to_buy 7 at 2"
-    ship.place(6, call_id: 2)
+    place(ship, 6, call_id: 2)
 
     expect new_lines(ship.correct(1, 25)) == "" and ship.totals() == "25 received, 25 planned"
     expect new_lines(ship.correct(1, 26)) == "placed 7 at 3"
@@ -456,7 +450,7 @@ test "the quay's goods give after every other kind, newest first, and before a b
 test "one delivery's count doesn't take back what another left on the quay" {
   with_placed_line(Setting {}, ship => {
     _ = ship.receive(1, 10, "lost")
-    ship.place(2, call_id: 1)
+    place(ship, 2, call_id: 1)
     _ = ship.add_call(1, 8)
     expect new_lines(ship.receive(2, 10, "ashore")) == "placed 30 at 3"
     expect ship.refusal_of(1, 11) == "409 replacement_placed"

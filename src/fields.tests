@@ -1,7 +1,7 @@
 // Writes that take no fields. The scene is that of palma.tests.
 import keys { KeyChecks }
 import server/scenarios
-import ./palma { Setting, with_placed_line }
+import ./palma { Setting, place, with_placed_line }
 import ./scenes { new_lines, refusal }
 
 with scenarios, Keys, KeyChecks = scenes.test_keys()
@@ -20,7 +20,7 @@ test "a field isn't ignored by a cancel, a hold, a skip or a write-off" {
 
     expect (ship.buyer.get("/lines").body, ship.buyer.get("/ships/1/calls").body) == before
 
-    palma.place(ship, 2, call_id: 2)
+    place(ship, 2, call_id: 2)
     expect refusal(ship.buyer.post("/lines/2/write-off", `{"quantity":10}`)) == "400 unknown_name"
     expect ship.open_lines() == "placed 50 at 1, placed 50 at 2"
     expect ship.keeper.post("/orders/2/cancel", "\{\}").int_at("order.canceled") == 50

@@ -9,13 +9,13 @@ with scenarios, Keys, KeyChecks = scenes.test_keys()
 test "either office sets the itinerary, and the crew reads it" {
   with_voyage(ship => {
     expect ship.buyer.post("/ships/1/calls", call_json(2, 2)).int_at("call.id") == 4
-    expect ship.keeper.patch("/calls/1", `{"pallet_limit":4}`).int_at("call.pallet_limit") == 4
+    expect ship.set_limit(1, 4).int_at("call.pallet_limit") == 4
     expect ship.crew.post("/calls/1/skip", "").status() == 403
     expect ship.keeper.post("/calls/1/skip", "").status() == 200
 
     calls = ship.crew.get("/ships/1/calls")
     expect calls.int_at("items.0.id") == 4 and calls.json_at("items.1.is_skipped") == "true"
-    expect refusal(ship.keeper.patch("/calls/1", `{"pallet_limit":5}`)) == "409 call_skipped"
+    expect refusal(ship.set_limit(1, 5)) == "409 call_skipped"
   })
 }
 
@@ -47,7 +47,7 @@ test "skipping a call moves its lines to a later port, or flags them" {
     expect reply.int_at("new_lines.1.replaces") == 1
     expect reply.text_at("new_lines.1.cause") == "call_skipped"
     expect new_lines(ship.keeper.post("/calls/1/skip", "")) == ""
-    expect new_lines(ship.keeper.post("/ships/1/calls", call_json(2, 4))) == "to_buy 20 at 4"
+    expect new_lines(ship.add_call(2, 4)) == "to_buy 20 at 4"
   })
 }
 
@@ -65,7 +65,7 @@ test "a lower limit keeps goods that are to be forwarded, ahead of those that ar
   with_voyage(ship => {
     _ = (ship.order(30, by_day: 12), ship.buy(1), ship.keeper.post("/calls/1/skip", ""))
     _ = (ship.keeper.post("/calls/2/skip", ""), ship.order(30))
-    _ = ship.keeper.post("/ships/1/calls", call_json(2, 8))
+    _ = ship.add_call(2, 8)
     expect ship.open_lines() == "to_forward 30 at 3, to_buy 30 at 3"
 
     _ = ship.buyer.patch("/calls/3", `{"pallet_limit":3}`)

@@ -100,12 +100,12 @@ test "a higher count that races a purchase of the missing units never drops what
 
 test "goods that are written off as their call comes back aren't placed again" {
   with_voyage(ship => {
-    _ = (ship.order(30), ship.buy(1), ship.keeper.patch("/calls/1", `{"pallet_limit":0}`))
+    _ = (ship.order(30), ship.buy(1), ship.set_limit(1, 0))
     statuses = simulate(only: [], () => tasks.map_index(2, caller => {
       (if caller == 0 {
         ship.buyer.post("/lines/2/write-off", "")
       } else {
-        ship.keeper.patch("/calls/1", `{"pallet_limit":10}`)
+        ship.set_limit(1, 10)
       }).status()
     }))
 

@@ -24,11 +24,6 @@ fn to_naples(limits: [Int; 3] = [10, 10, 10], shelf_lives: [Int; 3] = [30, 30, 3
 fn Voyage.order_distant(self) -> Reply { @order(100, by_day: 26) }
 fn Voyage.order_urgent(self) -> Reply { @order(50, by_day: 5) }
 
-fn Voyage.place(self, line_id: Int, supplier_id: Int, ready_at: Moment, expiry_day: Int) -> Reply {
-  terms = json.object().put("supplier_id", supplier_id).put("ready_at", ready_at)
-  @buyer.post("/lines/{line_id}/purchase", terms.put("expires_on", on(expiry_day)).finish())
-}
-
 // The lines that a change opened, as in "order 1: to_buy 50 at 2, made_room", in order of that
 // text.
 fn opened(reply: Reply) -> List<Text> {
@@ -52,10 +47,6 @@ fn opened_field(reply: Reply, order_id: Int, call_id: Int, field: Str) -> Text {
   }
 
   panic("the change opened no such line")
-}
-
-fn Voyage.set_limit(self, call_id: Int, limit: Int) -> Reply {
-  @keeper.patch("/calls/{call_id}", json.object().put("pallet_limit", limit).finish())
 }
 
 // ## Making room
@@ -167,7 +158,10 @@ test "nothing moves if its goods would expire sooner at every other call, or if 
   is_placed = each(false, true)
   with_cruise(if is_placed { to_naples() } else { to_naples(shelf_lives: [30, 10, 10]) }, ship => {
     _ = ship.order_distant()
-    if is_placed { expect ship.place(1, 1, at(4, 8), 34).status() == 200 }
+    if is_placed {
+      expect ship.buy(1, call_id: 1, at(4, 8), expiry_day: 34).status() == 200
+    }
+
     before = ship.buyer.get("/lines/1").body
     expect opened(ship.order_urgent()) == ["2: shortage 50, ordered"]
     expect ship.buyer.get("/lines/1").body == before
@@ -179,7 +173,11 @@ test "a skip makes room for the goods that it strands, whether they're bought ag
   with_cruise(to_naples(limits: [5, 10, 10]), ship => {
     if has_lane { _ = ship.buyer.put("/lanes/1/2", `{"transit_hours":24}`) }
     wait(2s)
-    _ = (ship.order(50, by_day: 8), ship.place(1, 1, at(4, 7), 31), ship.order_distant())
+    _ = (
+      ship.order(50, by_day: 8),
+      ship.buy(1, call_id: 1, at(4, 7), expiry_day: 31),
+      ship.order_distant(),
+    )
     expect ship.open_lines() == "placed 50 at 1, to_buy 100 at 2"
 
     skipped = ship.keeper.post("/calls/1/skip", "")
@@ -274,8 +272,12 @@ test "only an open proposal to buy can be held or released" {
   with_cruise(to_naples(), ship => {
     _ = ship.buyer.put("/lanes/1/2", `{"transit_hours":24}`)
     wait(2s)
-    _ = (ship.order_distant(), ship.place(1, 1, at(4, 8), 34), ship.order_urgent())
-    _ = ship.keeper.patch("/calls/1", `{"pallet_limit":5}`)
+    _ = (
+      ship.order_distant(),
+      ship.buy(1, call_id: 1, at(4, 8), expiry_day: 34),
+      ship.order_urgent(),
+    )
+    _ = ship.set_limit(1, 5)
     expect ship.open_lines() == "shortage 50, placed 50 at 1, to_forward 50 at 2"
     for id in 1..=4 {
       expected = if id == 1 { "409 line_closed" } else { "409 not_to_buy" }
@@ -294,7 +296,7 @@ test "a held line is still replaced, and a hold ends when its line is placed or 
     expect ship.buyer.get("/lines/1").json_at("held") == "false"
 
     expect_only_hold_is(ship.hold(2), true)
-    placed = ship.place(2, 2, at(7, 8), 37)
+    placed = ship.buy(2, call_id: 2, at(7, 8), expiry_day: 37)
     expect placed.status() == 200 and placed.text_at("line.status") == "placed"
     expect placed.json_at("line.held") == "false"
 

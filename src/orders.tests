@@ -93,7 +93,7 @@ test "each order can use any port that the ship first reaches by its own run-out
       `{"arrives_at":"2027-03-07T23:59:59Z","departs_at":"2027-03-08T09:00:00Z"}`,
     )
 
-    _ = ship.keeper.post("/ships/1/calls", scenes.call_json(3, 20))
+    _ = ship.add_call(3, 20)
     for by_day in [6, 7, 5] { _ = ship.order(by_day, by_day) }
     expect ship.open_lines() == "shortage 6, to_buy 7 at 3, shortage 5"
 

@@ -1,6 +1,5 @@
 // A cruise from Palma to Genoa, on which a buyer has already placed one line.
-import json
-import ./march { at, on }
+import ./march { at }
 import ./scenes { Cruise, Lane, Stop, Voyage, new_lines, with_cruise }
 
 // By default the ship is in Palma now. It arrived an hour ago, and stays for nine more.
@@ -36,16 +35,12 @@ pub fn with_placed_line(setting: Setting, scene: fn(Voyage)) {
   lanes: List<Lane> = if setting.has_lane { [lane_to_genoa] } else { [] }
   with_cruise(Cruise { stops: [palma, genoa], lanes }, ship => {
     expect new_lines(ship.order(50, setting.run_out_day)) == "to_buy 50 at 1"
-    terms = json.object().put("call_id", 1).put("supplier_id", 1).put("ready_at", at(palma_day, 7))
-    body = terms.put("expires_on", on(setting.expiry_day)).finish()
-    expect ship.buyer.post("/lines/1/purchase", body).status() == 200
+    expect ship.buy(1, call_id: 1, at(palma_day, 7), setting.expiry_day).status() == 200
     scene(ship)
   })
 }
 
-// A call's supplier has the same number.
+// Places another line on the terms that line 1 has by default, which the service has to accept.
 pub fn place(ship: Voyage, line_id: Int, call_id: Int) {
-  terms = json.object().put("call_id", call_id).put("supplier_id", call_id)
-  body = terms.put("ready_at", at(1, 7)).put("expires_on", on(31)).finish()
-  expect ship.buyer.post("/lines/{line_id}/purchase", body).status() == 200
+  expect ship.buy(line_id, call_id, at(1, 7), expiry_day: 31).status() == 200
 }

@@ -1,29 +1,12 @@
 import json
 import keys { KeyChecks }
-import server/scenarios { Reply }
-import ./march { at, on }
-import ./scenes { Voyage, new_lines, refusal, skip_to, with_voyage }
+import server/scenarios
+import ./march { at }
+import ./scenes { new_lines, refusal, skip_to, with_voyage }
 
 with scenarios, Keys, KeyChecks = scenes.test_keys()
 
 fn ready(moment: Moment) -> Text { json.object().put("ready_at", moment).finish() }
-
-// Buys from the supplier in a call's port, for that call.
-fn buy_for(
-  ship: Voyage,
-  line_id: Int,
-  call_id: Int,
-  ready_at: Moment,
-  expiry_day: Int = 20,
-) -> Reply {
-  body = json.object()
-    .put("call_id", call_id)
-    .put("supplier_id", call_id)
-    .put("ready_at", ready_at)
-    .put("expires_on", on(expiry_day))
-
-  ship.buyer.post("/lines/{line_id}/purchase", body.finish())
-}
 
 test "a buyer places a line once" {
   with_voyage(ship => {
@@ -40,11 +23,11 @@ test "a buyer places a line once" {
 test "terms that break a rule are refused" {
   with_voyage(ship => {
     _ = (ship.order(30, by_day: 6), ship.order(170))
-    expect refusal(buy_for(ship, 1, 1, at(3, 18))) == "409 cannot_reach"
+    expect refusal(ship.buy(1, call_id: 1, at(3, 18))) == "409 cannot_reach"
     expect refusal(ship.buy(1, supplier_id: 2)) == "409 cannot_reach"
-    expect refusal(buy_for(ship, 1, 1, at(3, 8), expiry_day: 2)) == "409 expires_first"
-    expect refusal(buy_for(ship, 1, 2, at(5, 8))) == "409 over_limit"
-    expect refusal(buy_for(ship, 1, 3, at(7, 8))) == "409 after_run_out"
+    expect refusal(ship.buy(1, call_id: 1, at(3, 8), expiry_day: 2)) == "409 expires_first"
+    expect refusal(ship.buy(1, call_id: 2, at(5, 8))) == "409 over_limit"
+    expect refusal(ship.buy(1, call_id: 3, at(7, 8))) == "409 after_run_out"
     expect refusal(ship.buyer.post("/lines/1/freight", ready(at(3, 8)))) == "409 nothing_ashore"
     expect ship.buy(1).status() == 200
   })
@@ -54,7 +37,7 @@ test "a buyer can't place a line on a call that the ship has left" {
   with_voyage(ship => {
     skip_to(at(3, 18))
     expect new_lines(ship.order(30)) == "to_buy 30 at 2"
-    expect refusal(buy_for(ship, 1, 1, at(3, 8))) == "409 call_over"
+    expect refusal(ship.buy(1, call_id: 1, at(3, 8))) == "409 call_over"
     expect ship.open_lines() == "to_buy 30 at 2"
   })
 }
@@ -63,11 +46,11 @@ test "a buyer can find goods for a shortage, or move a line and so free its room
   with_voyage(ship => {
     _ = (ship.order(100), ship.hold(1), ship.order(20, by_day: 4))
     expect ship.buy(2).status() == 400
-    expect new_lines(buy_for(ship, 1, 2, at(5, 8))) == "to_buy 20 at 1"
+    expect new_lines(ship.buy(1, call_id: 2, at(5, 8))) == "to_buy 20 at 1"
 
     expect ship.buyer.delete("/suppliers/1/offers/1").status() == 204
     line_id = ship.order(10, by_day: 4).int_at("new_lines.1.id")
-    expect buy_for(ship, line_id, 1, at(3, 8)).text_at("line.status") == "placed"
+    expect ship.buy(line_id, call_id: 1, at(3, 8)).text_at("line.status") == "placed"
   })
 }
 
@@ -78,7 +61,7 @@ test "bought goods chase the ship when it skips their port" {
     expect new_lines(skipped) == "to_forward 30 at 3"
     expect skipped.int_at("new_lines.0.ashore.port_id") == 1
     expect refusal(ship.buy(1)) == "409 line_closed"
-    expect refusal(buy_for(ship, 2, 1, at(3, 8))) == "409 call_skipped"
+    expect refusal(ship.buy(2, call_id: 1, at(3, 8))) == "409 call_skipped"
 
     expect ship.buyer.post("/lines/2/freight", ready(at(3, 7))).status() == 400
     expect refusal(ship.buyer.post("/lines/2/freight", ready(at(7, 18)))) == "409 cannot_reach"
@@ -93,7 +76,7 @@ test "bought goods chase the ship when it skips their port" {
 
 test "goods that would expire on the way are bought again" {
   with_voyage(ship => {
-    _ = (ship.order(30), buy_for(ship, 1, 1, at(3, 8), expiry_day: 6))
+    _ = (ship.order(30), ship.buy(1, call_id: 1, at(3, 8), expiry_day: 6))
     expect new_lines(ship.keeper.post("/calls/1/skip", "")) == "to_buy 30 at 2"
   })
 }

@@ -41,7 +41,7 @@ test "the rest of a short delivery is forwarded, bought again or flagged" {
     expect new_lines(ship.receive(3, 29, "ashore")) == "shortage 1"
 
     // The ship is still docked, but the call that came up short isn't tried again.
-    expect new_lines(ship.keeper.patch("/calls/1", `{"pallet_limit":20}`)) == ""
+    expect new_lines(ship.set_limit(1, 20)) == ""
     order = ship.buyer.get("/orders/3")
     expect order.int_at("received") == 29 and order.int_at("short") == 1
   })
@@ -60,6 +60,6 @@ test "what's aboard uses up a call's limit, and the call can't be undone" {
       expect refusal(ship.keeper.patch("/calls/1", change)) == "409 already_loaded"
     }
 
-    expect new_lines(ship.keeper.patch("/calls/1", `{"pallet_limit":7}`)) == "to_buy 30 at 2"
+    expect new_lines(ship.set_limit(1, 7)) == "to_buy 30 at 2"
   })
 }

@@ -9,6 +9,8 @@ import ./database
 import ./main
 import ./march { at, on }
 
+// ## The server and its users
+
 const admin_token: Str = "the admin's token for tests"
 
 // The test database accepts any client, so its password is empty.
@@ -17,6 +19,13 @@ pub fn test_keys() -> FakeKeys {
 }
 
 pub fn with_server(scene: fn()) { test_db.run(main.main, database.Migrations.steps, scene) }
+
+// Time passes quickest while the server is off.
+pub fn skip_to(moment: Moment) {
+  kill()
+  wait(moment - Clock.now())
+  start([])
+}
 
 fn with_token(name: Str, token: Str) -> TestClient {
   as_user(name).with_header("authorization", "Bearer {token}")
@@ -33,9 +42,6 @@ pub fn new_user(name: Str, role: Str, ship_id: Int? = none) -> TestClient {
   id = admin().post("/accounts", body).int_at("id")
   with_token(name, admin().post("/accounts/{id}/token", "").text_at("token"))
 }
-
-// A reply's status and error code, such as "409 name_taken".
-pub fn refusal(reply: Reply) -> Text { "{reply.status()} {reply.text_at("code")}" }
 
 // ## The cruise
 
@@ -116,11 +122,10 @@ pub fn with_cruise(cruise: Cruise, scene: fn(Voyage)) {
 
 pub fn with_voyage(scene: fn(Voyage)) { with_cruise(usual_cruise(), scene) }
 
-// Orders milk that runs out on a day in March.
-pub fn Voyage.order(self, quantity: Int, by_day: Int = 9) -> Reply {
-  body = json.object().put("item_id", 1).put("quantity", quantity).put("runs_out_on", on(by_day))
-  @keeper.post("/ships/1/orders", body.finish())
-}
+// ## Reading replies
+
+// A reply's status and error code, such as "409 name_taken".
+pub fn refusal(reply: Reply) -> Text { "{reply.status()} {reply.text_at("code")}" }
 
 // A list of lines in a reply, as in "to_buy 30 at 1, shortage 20".
 pub fn lines_at(reply: Reply, list: Str) -> Text {
@@ -136,10 +141,41 @@ pub fn lines_at(reply: Reply, list: Str) -> Text {
 
 pub fn new_lines(reply: Reply) -> Text { lines_at(reply, "new_lines") }
 
-// Places a line for delivery on the morning of the 3rd, with goods that last until the 20th.
-pub fn Voyage.buy(self, line_id: Int, supplier_id: Int = 1) -> Reply {
-  body = json.object().put("supplier_id", supplier_id).put("ready_at", at(3, 8))
-  @buyer.post("/lines/{line_id}/purchase", body.put("expires_on", on(20)).finish())
+pub fn Voyage.open_lines(self) -> Text {
+  open = "status=to_buy&status=to_forward&status=placed&status=shortage"
+  lines_at(@keeper.get("/lines?{open}"), "items")
+}
+
+// ## What the ship's people and its buyer do
+
+pub fn Voyage.add_call(self, port_id: Int, day: Int) -> Reply {
+  @keeper.post("/ships/1/calls", call_json(port_id, day))
+}
+
+pub fn Voyage.set_limit(self, call_id: Int, limit: Int) -> Reply {
+  @keeper.patch("/calls/{call_id}", json.object().put("pallet_limit", limit).finish())
+}
+
+// Orders milk that runs out on a day in March.
+pub fn Voyage.order(self, quantity: Int, by_day: Int = 9) -> Reply {
+  body = json.object().put("item_id", 1).put("quantity", quantity).put("runs_out_on", on(by_day))
+  @keeper.post("/ships/1/orders", body.finish())
+}
+
+// With no `call_id`, the line stays on the call that's proposed. The supplier is the one that has
+// the call's number, or else supplier 1, unless `supplier_id` names another.
+pub fn Voyage.buy(
+  self,
+  line_id: Int,
+  call_id: Int? = none,
+  ready_at: Moment = at(3, 8),
+  expiry_day: Int = 20,
+  supplier_id: Int? = none,
+) -> Reply {
+  var terms = json.object().put("supplier_id", supplier_id else call_id else 1)
+  if call_id is some(id) { terms = terms.put("call_id", id) }
+  body = terms.put("ready_at", ready_at).put("expires_on", on(expiry_day)).finish()
+  @buyer.post("/lines/{line_id}/purchase", body)
 }
 
 pub fn Voyage.hold(self, line_id: Int) -> Reply { @buyer.post("/lines/{line_id}/hold", "") }
@@ -153,16 +189,4 @@ pub fn Voyage.receive(self, line_id: Int, quantity: Int, remainder: Str? = none)
 pub fn Voyage.correct(self, line_id: Int, quantity: Int, remainder: Str? = none) -> Reply {
   body = json.object().put("quantity", quantity).put("remainder", remainder).finish()
   @crew.patch("/lines/{line_id}/receipt", body)
-}
-
-// Time passes quickest while the server is off.
-pub fn skip_to(moment: Moment) {
-  kill()
-  wait(moment - Clock.now())
-  start([])
-}
-
-pub fn Voyage.open_lines(self) -> Text {
-  open = "status=to_buy&status=to_forward&status=placed&status=shortage"
-  lines_at(@keeper.get("/lines?{open}"), "items")
 }
