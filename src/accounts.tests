@@ -1,6 +1,6 @@
 import keys
 import server/scenarios
-import ./scenes { new_ship, new_user, admin, with_server }
+import ./scenes { new_ship, new_user, admin, with_server, with_token }
 
 with scenarios, Keys, keys.KeyChecks = scenes.test_keys()
 
@@ -15,6 +15,15 @@ test "only the admin manages accounts, and a token ends when it's replaced or re
     expect admin().post("/accounts/2/token", "").status() == 201
     expect admin().delete("/accounts/3/token").status() == 204
     expect bea.get("/ships").status() == 401 and bob.get("/ships").status() == 401
+  })
+}
+
+test "the admin's account can have a stored token, and revoking that leaves ADMIN_TOKEN working" {
+  with_server(() => {
+    stored = with_token("stored", admin().post("/accounts/1/token", "").text_at("token"))
+    expect stored.get("/accounts").status() == 200
+    expect admin().delete("/accounts/1/token").status() == 204
+    expect stored.get("/accounts").status() == 401 and admin().get("/accounts").status() == 200
   })
 }
 

@@ -162,6 +162,16 @@ test "missing units are planned even if the rest of the order was canceled" {
   })
 }
 
+test "a remainder is believed after a write-off, and has to be valid even where it isn't used" {
+  with_receipt(40, "ashore", Setting { has_lane: true }, ship => {
+    expect new_lines(ship.buyer.post("/lines/2/write-off", "")) == "to_buy 10 at 2"
+    to_buy = ship.crew.get("/lines/3").body
+    expect new_lines(ship.correct(1, 30, "ashore")) == "to_forward 10 at 2"
+    expect ship.crew.get("/lines/3").body == to_buy
+    expect ship.correct(1, 50, "").status() == 400
+  })
+}
+
 // ## A higher count
 
 // The correction is refused, and nothing changes.

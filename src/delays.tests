@@ -2,7 +2,7 @@
 import json
 import keys { KeyChecks }
 import server/scenarios { Reply }
-import ./march { at }
+import ./march { at, on }
 import ./palma { Setting, with_placed_line }
 import ./scenes { Voyage, new_lines, refusal }
 
@@ -50,5 +50,19 @@ test "while the ship is in, a delay is refused only if it would miss the ship" {
       reply = delay(ship, at(1, 11), not_aboard)
       expect reply.text_at("line.status") == "placed" and new_lines(reply) == ""
     }
+  })
+}
+
+test "once the ship is in, a placed line ignores its run-out date, even if it's delayed past that" {
+  with_placed_line(Setting {}, ship => {
+    for reply in [
+      ship.keeper.patch("/calls/1", json.object().put("departs_at", at(4, 18)).finish()),
+      ship.keeper.patch("/orders/1", json.object().put("runs_out_on", on(1)).finish()),
+      delay(ship, at(3, 8)),
+    ] {
+      expect reply.status() == 200 and new_lines(reply) == ""
+    }
+
+    expect ship.open_lines() == "placed 50 at 1"
   })
 }

@@ -1,7 +1,8 @@
 import keys { KeyChecks }
 import server/scenarios
-import ./march { at }
-import ./scenes { new_lines, refusal, skip_to, with_voyage }
+import ./march { at, on }
+import ./palma { Setting, with_placed_line }
+import ./scenes { new_lines, refusal, set_offer, skip_to, with_voyage }
 
 with scenarios, Keys, KeyChecks = scenes.test_keys()
 
@@ -99,5 +100,28 @@ test "each order can use any port that the ship first reaches by its own run-out
 
     last_date = `{"runs_out_on":"9999-12-31"}`
     expect new_lines(ship.keeper.patch("/orders/1", last_date)) == "to_buy 6 at 4"
+  })
+}
+
+test "two lines never share a pallet" {
+  with_placed_line(Setting {}, ship => {
+    expect ship.set_limit(1, 6).status() == 200
+    expect new_lines(ship.order(5, by_day: 21)) == "to_buy 5 at 1"
+    expect new_lines(ship.order(5, by_day: 21)) == "to_buy 5 at 2"
+    expect ship.buyer.get("/calls/1").int_at("planned_pallets") == 6
+  })
+}
+
+test "a longer shelf life only counts up to the run-out date" {
+  with_placed_line(Setting {}, ship => {
+    expect ship.set_limit(1, 5).status() == 200
+    second = ship.buyer.post("/suppliers", `{"name":"Creamery","port_id":2}`).int_at("id")
+    set_offer(ship.buyer, second, lead_hours: 0, shelf_life_days: 60)
+    for (by_day, supplier_id, expiry_day) in [(21, 2, 37), (51, second, 67)] {
+      reply = ship.order(10, by_day)
+      expect new_lines(reply) == "to_buy 10 at 2"
+      expect reply.int_at("new_lines.0.goods.supplier_id") == supplier_id
+      expect reply.text_at("new_lines.0.goods.expires_on") == "{on(expiry_day)}"
+    }
   })
 }

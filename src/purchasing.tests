@@ -1,8 +1,9 @@
 import json
 import keys { KeyChecks }
 import server/scenarios
-import ./march { at }
-import ./scenes { new_lines, refusal, skip_to, with_voyage }
+import ./march { at, on }
+import ./palma { Setting, with_placed_line }
+import ./scenes { Lane, add_lane, new_lines, refusal, skip_to, with_voyage }
 
 with scenarios, Keys, KeyChecks = scenes.test_keys()
 
@@ -91,5 +92,20 @@ test "a delay replans a line only if it would miss the ship" {
 
     missed = ship.buyer.post("/lines/1/delay", ready(at(4, 0)))
     expect missed.text_at("line.status") == "replaced" and new_lines(missed) == "to_forward 30 at 3"
+  })
+}
+
+test "lanes aren't chained, but a buyer may book freight where there's no lane" {
+  with_placed_line(Setting {}, ship => {
+    expect ship.buyer.delete("/suppliers/2/offers/1").status() == 204
+    nice = ship.buyer.post("/ports", `{"name":"Nice"}`).int_at("id")
+    add_lane(ship.buyer, Lane { from: 1, to: nice, hours: 1 })
+    add_lane(ship.buyer, Lane { from: nice, to: 2, hours: 1 })
+    expect new_lines(ship.receive(1, 30, "ashore")) == "shortage 20"
+
+    freight = json.object().put("call_id", 2).put("ready_at", at(6, 8)).finish()
+    sent = ship.buyer.post("/lines/2/freight", freight)
+    expect sent.status() == 200 and ship.open_lines() == "placed 20 at 2"
+    expect sent.text_at("line.goods.expires_on") == "{on(31)}"
   })
 }

@@ -27,7 +27,7 @@ pub fn skip_to(moment: Moment) {
   start([])
 }
 
-fn with_token(name: Str, token: Str) -> TestClient {
+pub fn with_token(name: Str, token: Str) -> TestClient {
   as_user(name).with_header("authorization", "Bearer {token}")
 }
 
