@@ -6,6 +6,7 @@ import server/db { Page, Tx }
 import server/http { Created }
 import server/row
 import server/verbs { Verbs }
+import ./aboard
 import ./access { ShipScope, User }
 import ./catalog
 import ./fields { NoFields, Paging }
@@ -128,17 +129,12 @@ fn skip(edit tx: Tx, ship: ShipScope, call: PortCall) -> PortCall {
   save(edit tx, ship, call, PortCall { ..call, is_skipped: true })
 }
 
-// How every change to an itinerary begins and ends. `protected` has the lines that it may not
-// replace. They're found first, since the change may move their call's arrival.
-data Opened { ship: ShipScope, protected: Set<Int> }
+// How every change to an itinerary begins and ends.
+data Opened { ship: ShipScope, guard: aboard.Guard }
 
 fn open(edit tx: Tx, user: User, ship_id: Int, not_aboard: Bool = false) -> Opened {
   ship = user.working_on(edit tx, ship_id, :set_itinerary)
-  if not_aboard { return Opened { ship, protected: Set() } }
-  Opened {
-    protected: Set.of(planning.may_be_aboard(edit tx, ship).map(each => each.line_id)),
-    ship,
-  }
+  Opened { guard: aboard.guard(edit tx, ship, :itinerary(not_aboard)), ship }
 }
 
 fn open_for_call(edit tx: Tx, user: User, call_id: Int) -> Opened {
@@ -146,18 +142,10 @@ fn open_for_call(edit tx: Tx, user: User, call_id: Int) -> Opened {
   open(edit tx, user, ship_id)
 }
 
-// Replans the ship, and returns the lines that this opened. A refusal rolls the whole change back.
+// Replans the ship, and returns the lines that this opened.
 fn Opened.finish(self, edit tx: Tx) -> List<LineView> {
   new_lines = planning.replan(edit tx, @ship)
-  for line in new_lines {
-    if line.replaces is some(id) and @protected.has(id) {
-      fail error.conflict(
-        "Line {id} may be aboard. Enter its receipt first, or if it isn't aboard, send this change as a revision with not_aboard set to true.",
-        code: "receipt_due",
-      )
-    }
-  }
-
+  for line_id in new_lines.filter_map(line => line.replaces) { @guard.check_closing(line_id) }
   new_lines
 }
 

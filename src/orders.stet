@@ -7,6 +7,7 @@ import server/db { Page, Tx }
 import server/http { Created }
 import server/row
 import server/verbs { Verbs }
+import ./aboard
 import ./access { User }
 import ./catalog
 import ./fields { NoFields, Paging }
@@ -118,11 +119,12 @@ fn cancel_order(user: User, edit tx: Tx, id: Int, _: NoFields) -> Changed {
 
   ship_id = show_order(user, edit tx, id).ship_id
   ship = user.working_on(edit tx, ship_id, :order)
-  for unreported in planning.may_be_aboard(edit tx, ship) {
-    if unreported.order_id == id { fail unreported.refusal() }
-  }
+  guard = aboard.guard(edit tx, ship)
+  canceled = tx.execute_all<Int>(
+    "update {ship.lines()} set status = 'canceled' where order_id = {id} and is_open returning id"
+  )
 
-  tx.execute("update {ship.lines()} set status = 'canceled' where order_id = {id} and is_open")
+  for line_id in canceled.sorted() { guard.check_closing(line_id) }
   new_lines = planning.replan(edit tx, ship)
   Changed { order: show_order(user, edit tx, id), new_lines }
 }

@@ -40,23 +40,6 @@ fn open_lines(edit tx: Tx, ship: ShipScope) -> List<Line> {
   rows.map(row => row.saved.for_planner(row.runs_out_on))
 }
 
-pub data Unreported { line_id: Int, order_id: Int }
-Unreported is Row
-
-pub fn Unreported.refusal(self) -> error.Error {
-  error.conflict("Line {@line_id} may be aboard, so it needs a receipt.", code: "receipt_due")
-}
-
-// The placed lines on calls whose arrival has passed. Only a receipt can say where their goods are.
-pub fn may_be_aboard(edit tx: Tx, ship: ShipScope) -> List<Unreported> {
-  tx.all<Unreported>("""
-    select line.id as line_id, line.order_id
-    from {ship.lines()} join {ship.calls()} on port_call.id = line.call_id
-    where line.is_open and line.status = 'placed' and port_call.arrives_at <= {Clock.now()}
-    order by line.id
-    """)
-}
-
 // The calls that are still to come, and any others that one of these lines is booked on.
 fn calls_for(edit tx: Tx, ship: ShipScope, open: [Line], now: Moment) -> Map<Int, Call> {
   booked = Set.of(open.filter_map(line => line.booking?.call_id)).keys()

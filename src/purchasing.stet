@@ -8,6 +8,7 @@ import server/db { Tx }
 import server/http
 import server/row
 import server/verbs { Verbs }
+import ./aboard
 import ./access { ShipScope, User }
 import ./catalog
 import ./fields { NoFields }
@@ -114,22 +115,14 @@ fn delay(user: User, edit tx: Tx, id: Int, news: Delay) -> Changed {
   opened = line_changes.open(edit tx, user, id, :buy)
   booking = opened.placed_booking()
   error.check(news.ready_at >= booking.goods.ready_at, "A delay can't make goods ready sooner.")
-  is_protected = not news.not_aboard
-    and planning.may_be_aboard(edit tx, opened.ship).any(each => each.line_id == id)
-
+  guard = aboard.guard(edit tx, opened.ship, :delay(news.not_aboard))
   opened.rebook(edit tx, Booking {
     ..booking,
     goods: Goods { ..booking.goods, ready_at: news.ready_at },
   })
 
   changed = opened.finish(edit tx)
-  if is_protected and changed.line.status is :replaced {
-    fail error.conflict(
-      "Line {id} may be aboard. Have its receipt entered first, or if it isn't aboard, send this delay with not_aboard set to true.",
-      code: "receipt_due",
-    )
-  }
-
+  if changed.line.status is :replaced { guard.check_closing(id) }
   changed
 }
 
@@ -143,10 +136,7 @@ fn write_off(user: User, edit tx: Tx, id: Int, _: NoFields) -> Changed {
     fail error.conflict("That line has no goods to write off.", code: "nothing_bought")
   }
 
-  for unreported in planning.may_be_aboard(edit tx, ship) {
-    if unreported.line_id == id { fail unreported.refusal() }
-  }
-
+  aboard.guard(edit tx, ship).check_closing(id)
   tx.must_change("update {ship.lines()} set status = 'replaced' where id = {id}")
   opened.finish(edit tx, Line { ..line.successor(line.quantity, :written_off, none), ashore: none })
 }

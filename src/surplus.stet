@@ -3,11 +3,11 @@
 import error
 import sql { Row }
 import server/db { Tx }
+import ./aboard
 import ./line_changes { Opened }
 import ./lines { Details, SavedLine }
 import ./loading { Quantity }
 import ./planner { Line }
-import ./planning
 
 // A line that's open or canceled. It `is_own` if it comes from the corrected line, through any
 // number of replacements. It `is_untouched` if, besides, no buyer has placed any of those. If it's
@@ -84,10 +84,10 @@ fn cut(lines: [Outstanding], units: Quantity) -> Cut? {
 // Rules 8 and 13 of NOTES.md. Nobody would tell a buyer's supplier or carrier, so those goods would
 // still come.
 fn require_free_to_take(edit tx: Tx, corrected: Opened, lines: [Outstanding]) {
-  unreported = Map.of(planning.may_be_aboard(edit tx, corrected.ship), each => (each.line_id, each))
+  guard = aboard.guard(edit tx, corrected.ship)
   for line in lines {
     id = line.saved.id
-    if unreported.get(id) is some(aboard) { fail aboard.refusal() }
+    guard.check_closing(id)
     if line.saved.details.terms.status is :placed and not line.is_untouched {
       fail error.conflict(
         "Line {id} is placed for those units. Ask a buyer to call it off and write it off, and then correct the count again.",

@@ -247,7 +247,7 @@ fn Seen.has_made_room(self, line: Line) -> Bool {
     and @lines.any(new => new.replaces == line.id and new.cause == "made_room")
 }
 
-// What an event has to leave as it was, which includes rules 8 and 13.
+// What an event has to leave as it was, which includes rule 13.
 fn Seen.expect_no_needless_change(self, before: Seen, event: Event, by_buyer: Set<Int>) {
   corrected: Line? = if event.action is :correct(which, _, _) {
     pick(before.receipts(event.ship_id), which)
@@ -259,9 +259,7 @@ fn Seen.expect_no_needless_change(self, before: Seen, event: Event, by_buyer: Se
     is_spared = if not line.is_open() {
       line != corrected and (line.status != "canceled" or line.order_id != corrected?.order_id)
     } else if corrected is some(delivery) and line.status == "placed" {
-      before.may_be_aboard(line) or not before.was_left_by(line, delivery.id, by_buyer)
-    } else if before.may_be_aboard(line) and not event.action.says_where_goods_are() {
-      true
+      not before.was_left_by(line, delivery.id, by_buyer)
     } else if event.action.is_fleetwide() {
       line.status == "placed"
     } else {
@@ -275,12 +273,17 @@ fn Seen.expect_no_needless_change(self, before: Seen, event: Event, by_buyer: Se
   }
 }
 
-// Rule 8. Whatever the event, the crew can still enter a receipt for goods that may be aboard.
-fn Seen.expect_no_receipt_is_shut_out(self, before: Seen, action: Action) {
+// Rule 8. Unless the event says that they aren't aboard, a line whose goods may be stays as it is.
+// It can only get its receipt, or a delay that leaves it placed.
+fn Seen.expect_goods_aboard_are_kept(self, before: Seen, action: Action) {
   if action is :delay(_, true) | :divert(_, _, _, true) { return }
   for line in before.lines.filter(line => before.may_be_aboard(line)) {
-    still_placed = @lines.filter(each => each.status == "placed")
-    expect (still_placed + @receipts(line.ship_id)).any(each => each.id == line.id)
+    expect match action {
+      :receive(_, _, _) =>
+        @lines.has(line) or @receipts(line.ship_id).any(each => each.id == line.id)
+      :delay(_, _) => @lines.any(each => each.id == line.id and each.status == "placed")
+      else => @lines.has(line)
+    }
   }
 }
 
@@ -585,10 +588,6 @@ fn Action.is_fleetwide(self) -> Bool {
     | :next_day
 }
 
-fn Action.says_where_goods_are(self) -> Bool {
-  self is :receive(_, _, _) | :delay(_, _) | :divert(_, _, _, true)
-}
-
 // ## Voyages
 
 // Ship 1 has milk bought for its first call. Ship 2 has skipped port 1, so it has milk to forward,
@@ -647,7 +646,7 @@ fn expect_rules_hold_throughout(events: [Event], is_docked: Bool) {
       seen.expect_rules_hold()
       seen.expect_plan_is_current()
       seen.expect_no_needless_change(before, event, by_buyer)
-      seen.expect_no_receipt_is_shut_out(before, action)
+      seen.expect_goods_aboard_are_kept(before, action)
       seen.expect_no_goods_appear_or_vanish(before)
       seen.expect_room_is_made_fairly(before, action)
     }
