@@ -2,8 +2,9 @@
 // Only a receipt can say where they are, and a closed line takes none, so their line has to stay
 // open.
 //
-// A change gets a Guard before it writes anything, since it may move a call's arrival. It then
-// passes each line that it closes to `check_closing`. A refusal rolls the whole change back.
+// A change that may close a placed line without a receipt gets a Guard first, since it may move a
+// call's arrival. It then passes each line that it closes to `check_closing`. A refusal rolls the
+// whole change back.
 import error
 import server/db { Tx }
 import ./access { ShipScope }

@@ -1,7 +1,6 @@
 // A ship's port calls, which either office adds, moves and skips. Each change replans the ship.
 import error
 import json { Json }
-import sql { Row }
 import server/db { Page, Tx }
 import server/http { Created }
 import server/row
@@ -11,8 +10,9 @@ import ./access { ShipScope, User }
 import ./catalog
 import ./fields { NoFields, Paging }
 import ./lines { LineView }
-import ./loading { Call, Pallets, Time }
+import ./loading { Pallets, Time }
 import ./planning
+import ./port_calls { PortCall }
 
 pub fn add_routes(edit router: http.Router<Text>) {
   router.query("GET /ships/:ship_id/calls", list_calls)
@@ -23,35 +23,6 @@ pub fn add_routes(edit router: http.Router<Text>) {
 }
 
 const max_coming_calls = 500
-
-pub data PortCall {
-  id: Int,
-  ship_id: Int,
-  port_id: Int,
-  arrives_at: Time,
-  departs_at: Time,
-  pallet_limit: Pallets,
-  is_skipped: Bool,
-}
-
-pub PortCall is Json, Row
-
-// The call as the planner sees it, once `loaded` pallets have come aboard.
-pub fn PortCall.with_room(self, loaded: Int) -> Call {
-  PortCall { port_id, arrives_at, departs_at, is_skipped, .. } = self
-  Call { port_id, arrives_at, departs_at, is_skipped, room: @pallet_limit - loaded }
-}
-
-pub fn find_call(edit tx: Tx, ship: ShipScope, id: Int) -> PortCall {
-  tx.find<PortCall>(ship.calls(), id) else fail error.not_found("The ship has no such call.")
-}
-
-pub fn pallets_loaded(edit tx: Tx, ship: ShipScope, call_id: Int) -> Int {
-  row.required(tx.one<Int>("""
-    select coalesce(sum(pallets), 0)::bigint from {ship.lines()}
-    where call_id = {call_id} and not is_open
-    """))
-}
 
 fn list_calls(user: User, edit tx: Tx, ship_id: Int, paging: Paging) -> Page<PortCall> {
   _ = error.found(tx.one<Int>("select id from {user.ships()} where id = {ship_id}"))
@@ -90,7 +61,7 @@ fn add(edit tx: Tx, ship: ShipScope, new: NewCall) -> PortCall {
 
 // Saves a change to a call, unless it contradicts what has come aboard there.
 fn save(edit tx: Tx, ship: ShipScope, call: PortCall, changed: PortCall) -> PortCall {
-  loaded = pallets_loaded(edit tx, ship, call.id)
+  loaded = port_calls.tally(edit tx, ship, call.id).loaded_pallets
   is_undone = changed.is_skipped or changed.arrives_at > Clock.now()
   if loaded > changed.pallet_limit or (loaded > 0 and is_undone) {
     fail error.conflict("That call has already loaded {loaded} pallets.", code: "already_loaded")
@@ -163,7 +134,7 @@ fn change_call(user: User, edit tx: Tx, id: Int, wanted: CallChange) -> Changed 
   claim if succeeds { planning.ended_with_replan() }
 
   opened = open_for_call(edit tx, user, id)
-  found = find_call(edit tx, opened.ship, id)
+  found = port_calls.find(edit tx, opened.ship, id)
   call = change(edit tx, opened.ship, found, wanted)
   Changed { call, new_lines: opened.finish(edit tx) }
 }
@@ -172,7 +143,7 @@ fn skip_call(user: User, edit tx: Tx, id: Int, _: NoFields) -> Changed {
   claim if succeeds { planning.ended_with_replan() }
 
   opened = open_for_call(edit tx, user, id)
-  found = find_call(edit tx, opened.ship, id)
+  found = port_calls.find(edit tx, opened.ship, id)
   call = skip(edit tx, opened.ship, found)
   Changed { call, new_lines: opened.finish(edit tx) }
 }
@@ -200,12 +171,12 @@ fn revise(user: User, edit tx: Tx, ship_id: Int, revision: Revision) -> Revised 
 
   var calls = List<PortCall>()
   for id in revision.skip {
-    call = find_call(edit tx, ship, id)
+    call = port_calls.find(edit tx, ship, id)
     calls.push(skip(edit tx, ship, call))
   }
 
   for wanted in revision.change {
-    call = find_call(edit tx, ship, wanted.id)
+    call = port_calls.find(edit tx, ship, wanted.id)
     calls.push(change(edit tx, ship, call, wanted.to))
   }
 

@@ -6,17 +6,16 @@ import json { Json }
 import time { Date }
 import server/db { Tx }
 import server/http
-import server/row
 import server/verbs { Verbs }
 import ./aboard
 import ./access { ShipScope, User }
 import ./catalog
 import ./fields { NoFields }
-import ./itinerary { PortCall }
 import ./line_changes { Changed, Opened }
 import ./loading { Goods, Time }
 import ./planner { Line }
 import ./planning
+import ./port_calls { PortCall }
 import ./sourcing { Booking }
 
 pub fn add_routes(edit router: http.Router<Text>) {
@@ -38,13 +37,14 @@ fn chosen_call(edit tx: Tx, opened: Opened, call_id: Int?) -> PortCall {
     else opened.line.booking?.call_id
     else fail error.bad_request("A shortage has no call, so give a call_id.")
 
-  itinerary.find_call(edit tx, opened.ship, id)
+  port_calls.find(edit tx, opened.ship, id)
 }
 
 // Saves the buyer's terms, or refuses them if the call can't load the goods on those.
 fn place(edit tx: Tx, opened: Opened, port_call: PortCall, goods: Goods) -> Changed {
   Opened { ship, line, saved } = opened
-  call = port_call.with_room(itinerary.pallets_loaded(edit tx, ship, port_call.id))
+  others = port_calls.tally(edit tx, ship, port_call.id, without: saved.id)
+  call = port_call.with_room(others.loaded_pallets)
   if call.obstacle(goods) is some(cause) {
     fail error.conflict("That call can't load those goods.", code: "{cause}")
   }
@@ -57,12 +57,7 @@ fn place(edit tx: Tx, opened: Opened, port_call: PortCall, goods: Goods) -> Chan
     fail error.conflict("The ship would have run out by then.", code: "after_run_out")
   }
 
-  others = row.required(tx.one<Int>("""
-    select coalesce(sum(pallets), 0)::bigint from {ship.lines()}
-    where call_id = {port_call.id} and is_open and id <> {saved.id}
-    """))
-
-  if others + line.pallets() > call.room {
+  if others.planned_pallets + line.pallets() > call.room {
     fail error.conflict("That call has no room for the line.", code: "over_limit")
   }
 

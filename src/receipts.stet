@@ -6,12 +6,12 @@ import server/http
 import server/row
 import server/verbs { Verbs }
 import ./access { User }
-import ./itinerary { PortCall }
 import ./line_changes { Changed, Opened }
 import ./lines { Status }
 import ./loading { Quantity }
 import ./planner { Line }
 import ./planning
+import ./port_calls { PortCall }
 import ./sourcing { Booking }
 import ./surplus
 
@@ -75,7 +75,7 @@ fn receive(user: User, edit tx: Tx, id: Int, receipt: Receipt) -> Changed {
   claim if succeeds { planning.ended_with_replan() }
 
   opened = line_changes.open(edit tx, user, id, :receive)
-  call = itinerary.find_call(edit tx, opened.ship, opened.placed_booking().call_id)
+  call = port_calls.find(edit tx, opened.ship, opened.placed_booking().call_id)
   if Clock.now() < call.arrives_at {
     fail error.conflict("The ship hasn't docked there yet.", code: "not_docked")
   }
@@ -123,12 +123,9 @@ fn require_docked(call: PortCall) {
 
 // Proposals can come off the call, but placed goods may be aboard, so those keep their room.
 fn require_room(edit tx: Tx, opened: Opened, call: PortCall, received: Quantity) {
-  others = row.required(tx.one<Int>("""
-    select coalesce(sum(pallets), 0)::bigint from {opened.ship.lines()}
-    where call_id = {call.id} and (status = 'placed' or not is_open) and id <> {opened.saved.id}
-    """))
-
-  pallets = others + loading.pallets(received, opened.line.order.units_per_pallet)
+  others = port_calls.tally(edit tx, opened.ship, call.id, without: opened.saved.id)
+  own = loading.pallets(received, opened.line.order.units_per_pallet)
+  pallets = others.loaded_pallets + others.placed_pallets + own
   if pallets > call.pallet_limit {
     fail error.conflict(
       "Call {call.id} would have {pallets} pallets loaded or placed. Ask a storekeeper to raise its limit, or put its other receipts right first.",
@@ -139,7 +136,7 @@ fn require_room(edit tx: Tx, opened: Opened, call: PortCall, received: Quantity)
 
 // Clears the way for a higher count, and returns what's left of a line that it takes only part of.
 fn allow_for_more(edit tx: Tx, opened: Opened, received: Quantity) -> Line? {
-  call = itinerary.find_call(edit tx, opened.ship, delivery(opened).call_id)
+  call = port_calls.find(edit tx, opened.ship, delivery(opened).call_id)
   require_docked(call)
   rest = surplus.take_back(edit tx, opened, received - opened.saved.received)
   require_room(edit tx, opened, call, received)

@@ -8,8 +8,8 @@ import server/owned
 import server/verbs { Verbs }
 import ./access { User }
 import ./fields { Paging }
-import ./itinerary { PortCall }
 import ./lines { LineView, SavedLine, Status }
+import ./port_calls { PortCall }
 
 pub fn add_routes(edit router: http.Router<Text>) {
   router.query("GET /loading-lists", list_loading_lists)
@@ -42,16 +42,10 @@ data LoadingList is Json {
 
 fn headings(user: User) -> sql.Rows<Heading> {
   """
-    select port_call.*, ship.name as ship, port.name as port, totals.*
-    from {user.calls()}
-      join {user.ships()} on ship.id = port_call.ship_id
-      join {access.ports()} on port.id = port_call.port_id,
-      lateral (
-        select
-          coalesce(sum(line.pallets) filter (where line.is_open), 0)::bigint as planned_pallets,
-          coalesce(sum(line.pallets) filter (where not line.is_open), 0)::bigint as loaded_pallets
-        from {user.lines()} where line.call_id = port_call.id
-      ) totals
+    select tally.*, ship.name as ship, port.name as port
+    from {port_calls.tallies(user.calls(), user.lines())} tally
+      join {user.ships()} on ship.id = tally.ship_id
+      join {access.ports()} on port.id = tally.port_id
     """
 }
 

@@ -1,0 +1,62 @@
+// Port calls as they're stored, and the pallets that each has.
+import error
+import json { Json }
+import sql { Row }
+import server/db { Tx }
+import server/row
+import ./access { Calls, Lines, ShipScope }
+import ./loading { Call, Pallets, Time }
+
+pub data PortCall {
+  id: Int,
+  ship_id: Int,
+  port_id: Int,
+  arrives_at: Time,
+  departs_at: Time,
+  pallet_limit: Pallets,
+  is_skipped: Bool,
+}
+
+pub PortCall is Json, Row
+
+pub fn find(edit tx: Tx, ship: ShipScope, id: Int) -> PortCall {
+  tx.find<PortCall>(ship.calls(), id) else fail error.not_found("The ship has no such call.")
+}
+
+// The call as the planner sees it, once `loaded` pallets have come aboard.
+pub fn PortCall.with_room(self, loaded: Int) -> Call {
+  PortCall { port_id, arrives_at, departs_at, is_skipped, .. } = self
+  Call { port_id, arrives_at, departs_at, is_skipped, room: @pallet_limit - loaded }
+}
+
+// ## Counting a call's pallets
+
+// The first two share the call's limit (rule 4 of NOTES.md).
+pub data Tally {
+  call: PortCall,
+  loaded_pallets: Int,   // These came aboard, by the receipts.
+  planned_pallets: Int,  // These are for its open lines.
+  placed_pallets: Int,   // These are the planned ones that aren't just proposed.
+}
+
+pub Tally is Row
+
+// A closed line's `pallets` are those that it brought aboard, so without a receipt it has none.
+pub fn tallies(calls: sql.Rows<Calls>, lines: sql.Rows<Lines>) -> sql.Rows<Tally> {
+  """
+    select port_call.*, totals.* from {calls}, lateral (
+      select
+        coalesce(sum(line.pallets) filter (where not line.is_open), 0)::bigint as loaded_pallets,
+        coalesce(sum(line.pallets) filter (where line.is_open), 0)::bigint as planned_pallets,
+        coalesce(sum(line.pallets) filter (where line.status = 'placed'), 0)::bigint as placed_pallets
+      from {lines} where line.call_id = port_call.id
+    ) totals
+    """
+}
+
+// To see whether a line would fit on the call, count its pallets `without` that line's.
+pub fn tally(edit tx: Tx, ship: ShipScope, call_id: Int, without: Int? = none) -> Tally {
+  var lines = ship.lines().read_only()
+  if without is some(line_id) { lines = lines.where("id <> {line_id}") }
+  row.required(tx.find<Tally>(tallies(ship.calls().read_only(), lines), call_id))
+}
