@@ -9,56 +9,80 @@ import ./lines { Details, SavedLine }
 import ./loading { Quantity }
 import ./planner { Line }
 
-// A line that's open or canceled. It `is_own` if it comes from the corrected line, through any
-// number of replacements. It `is_untouched` if, besides, no buyer has placed any of those. If it's
-// placed all the same, it can only have the goods that the corrected line left ashore.
-data Outstanding { saved: SavedLine, is_own: Bool, is_untouched: Bool }
+// ## The lines that could give
 
-fn Outstanding.units(self) -> Quantity { @saved.details.quantity }
+// Who has placed a line, or any of those that lead to it from the corrected one. It's the `service`
+// until a buyer does, and the service can only place the goods that the corrected line left ashore.
+type Placer = service | buyer
 
-// The lowest is taken back first. A line that a buyer had a hand in placing never is, but it comes
-// before the order's other lines, since its goods may be the very ones that were found aboard.
-fn Outstanding.rank(self) -> (Bool, Int, Int) {
-  kind = match @saved.details.terms.status {
-    :shortage => 0
-    :to_buy | :to_forward => if @saved.is_held() { 2 } else { 1 }
-    :canceled => 3
-    :placed => if @is_untouched { 4 } else { 5 }
-    :loaded | :replaced => panic("that line isn't outstanding")
-  }
+// A line and the one that it replaces. `was_placed` stays true once it's closed.
+data Link is Row { id: Int, replaces: Int, was_placed: Bool, placed_by_service: Bool }
 
-  (not @is_own, kind, -@saved.id)
-}
-
-data Link is Row { id: Int, replaces: Int, placed_by_buyer: Bool }
-
-fn outstanding(edit tx: Tx, corrected: Opened) -> List<Outstanding> {
+// The corrected line, and all that come from it through any number of replacements, by their ids.
+fn descendants(edit tx: Tx, corrected: Opened) -> Map<Int, Placer> {
   Opened { ship, saved, line } = corrected
 
-  // Open or closed, a line has been placed if it has a call and no `act_by`.
+  // Of the lines that have a call, only a proposal has an `act_by`.
   links = tx.all<Link>("""
-    select id, replaces, call_id is not null and act_by is null and not placed_by_service as placed_by_buyer
+    select id, replaces, call_id is not null and act_by is null as was_placed, placed_by_service
     from {ship.lines()}
     where order_id = {line.order.id} and id > {saved.id} and replaces is not null order by id
     """)
 
   // A line is newer than the one that it replaces, so one pass finds them all.
-  var own = Set.of([saved.id]), untouched = Set.of([saved.id])
+  var placers = Map.of_pairs([(saved.id, Placer.service)])
   for link in links {
-    if own.has(link.replaces) { own.add(link.id) }
-    if untouched.has(link.replaces) and not link.placed_by_buyer { untouched.add(link.id) }
+    earlier = placers.get(link.replaces) else continue
+    placers[link.id] = if link.was_placed and not link.placed_by_service { :buyer } else { earlier }
   }
 
+  placers
+}
+
+// Units are taken back from the kinds of line in this order.
+type Kind =
+  | shortage
+  | proposal
+  | held_proposal
+  | canceled
+  | left_on_quay      // It's placed, with the goods that the corrected line left ashore.
+  | placed_otherwise  // The count is refused if it gets this far.
+
+// A line that doesn't come from the corrected one has no `placer`.
+fn Kind.of(line: SavedLine, placer: Placer?) -> Kind {
+  match line.details.terms.status {
+    :shortage => :shortage
+    :to_buy | :to_forward => if line.is_held() { :held_proposal } else { :proposal }
+    :canceled => :canceled
+    :placed => if placer == :service { :left_on_quay } else { :placed_otherwise }
+    :loaded | :replaced => panic("that line isn't outstanding")
+  }
+}
+
+// A line of the order that's open or canceled. It `is_own` if it comes from the corrected line.
+data Outstanding { saved: SavedLine, is_own: Bool, kind: Kind }
+
+fn Outstanding.units(self) -> Quantity { @saved.details.quantity }
+
+// The lowest is taken back first. All of the corrected line's own come before the order's others,
+// even one that a buyer placed, since its goods may be the very ones that were found aboard.
+fn Outstanding.rank(self) -> (Bool, Int, Int) { (not @is_own, Int(@kind), -@saved.id) }
+
+fn outstanding(edit tx: Tx, corrected: Opened) -> List<Outstanding> {
+  own = descendants(edit tx, corrected)
   rows = tx.all<SavedLine>("""
-    select * from {ship.lines()} where order_id = {line.order.id} and (is_open or status = 'canceled')
+    select * from {corrected.ship.lines()}
+    where order_id = {corrected.line.order.id} and (is_open or status = 'canceled')
     """)
 
   rows.map(row => Outstanding {
     saved: row,
     is_own: own.has(row.id),
-    is_untouched: untouched.has(row.id),
+    kind: Kind.of(row, own.get(row.id)),
   })
 }
+
+// ## Taking units back
 
 // The first `count` lines are replaced, and `kept` units of the last of those are still needed.
 data Cut { count: Size, kept: Size }
@@ -88,7 +112,7 @@ fn require_free_to_take(edit tx: Tx, corrected: Opened, lines: [Outstanding]) {
   for line in lines {
     id = line.saved.id
     guard.check_closing(id)
-    if line.saved.details.terms.status is :placed and not line.is_untouched {
+    if line.kind is :placed_otherwise {
       fail error.conflict(
         "Line {id} is placed for those units. Ask a buyer to call it off and write it off, and then correct the count again.",
         code: "replacement_placed",
