@@ -78,7 +78,7 @@ data CallChange is Json {
   pallet_limit: Pallets? = none,
 }
 
-fn change(edit tx: Tx, ship: ShipScope, call: PortCall, wanted: CallChange) -> PortCall {
+fn amend(edit tx: Tx, ship: ShipScope, call: PortCall, wanted: CallChange) -> PortCall {
   if call.is_skipped {
     fail error.conflict("That call is skipped.", code: "call_skipped")
   }
@@ -101,20 +101,20 @@ fn skip(edit tx: Tx, ship: ShipScope, call: PortCall) -> PortCall {
 }
 
 // How every change to an itinerary begins and ends.
-data Opened { ship: ShipScope, guard: aboard.Guard }
+data ItineraryChange { ship: ShipScope, guard: aboard.Guard }
 
-fn open(edit tx: Tx, user: User, ship_id: Int, not_aboard: Bool = false) -> Opened {
+fn begin(edit tx: Tx, user: User, ship_id: Int, not_aboard: Bool = false) -> ItineraryChange {
   ship = user.working_on(edit tx, ship_id, :set_itinerary)
-  Opened { guard: aboard.guard(edit tx, ship, :itinerary(not_aboard)), ship }
+  ItineraryChange { guard: aboard.guard(edit tx, ship, :itinerary(not_aboard)), ship }
 }
 
-fn open_for_call(edit tx: Tx, user: User, call_id: Int) -> Opened {
+fn begin_for_call(edit tx: Tx, user: User, call_id: Int) -> ItineraryChange {
   ship_id = error.found(tx.one<Int>("select ship_id from {user.calls()} where id = {call_id}"))
-  open(edit tx, user, ship_id)
+  begin(edit tx, user, ship_id)
 }
 
 // Replans the ship, and returns the lines that this opened.
-fn Opened.finish(self, edit tx: Tx) -> List<LineView> {
+fn ItineraryChange.finish(self, edit tx: Tx) -> List<LineView> {
   new_lines = planning.replan(edit tx, @ship)
   for line_id in new_lines.filter_map(line => line.replaces) { @guard.check_closing(line_id) }
   new_lines
@@ -125,27 +125,27 @@ data Changed is Json { call: PortCall, new_lines: List<LineView> }
 fn add_call(user: User, edit tx: Tx, ship_id: Int, new: NewCall) -> Created<Changed> {
   claim if succeeds { planning.ended_with_replan() }
 
-  opened = open(edit tx, user, ship_id)
-  call = add(edit tx, opened.ship, new)
-  Created(Changed { call, new_lines: opened.finish(edit tx) })
+  change = begin(edit tx, user, ship_id)
+  call = add(edit tx, change.ship, new)
+  Created(Changed { call, new_lines: change.finish(edit tx) })
 }
 
 fn change_call(user: User, edit tx: Tx, id: Int, wanted: CallChange) -> Changed {
   claim if succeeds { planning.ended_with_replan() }
 
-  opened = open_for_call(edit tx, user, id)
-  found = port_calls.find(edit tx, opened.ship, id)
-  call = change(edit tx, opened.ship, found, wanted)
-  Changed { call, new_lines: opened.finish(edit tx) }
+  change = begin_for_call(edit tx, user, id)
+  found = port_calls.find(edit tx, change.ship, id)
+  call = amend(edit tx, change.ship, found, wanted)
+  Changed { call, new_lines: change.finish(edit tx) }
 }
 
 fn skip_call(user: User, edit tx: Tx, id: Int, _: NoFields) -> Changed {
   claim if succeeds { planning.ended_with_replan() }
 
-  opened = open_for_call(edit tx, user, id)
-  found = port_calls.find(edit tx, opened.ship, id)
-  call = skip(edit tx, opened.ship, found)
-  Changed { call, new_lines: opened.finish(edit tx) }
+  change = begin_for_call(edit tx, user, id)
+  found = port_calls.find(edit tx, change.ship, id)
+  call = skip(edit tx, change.ship, found)
+  Changed { call, new_lines: change.finish(edit tx) }
 }
 
 data ChangeOfCall is Json { id: Int, to: CallChange }
@@ -164,8 +164,8 @@ data Revised is Json { calls: List<PortCall>, new_lines: List<LineView> }
 fn revise(user: User, edit tx: Tx, ship_id: Int, revision: Revision) -> Revised {
   claim if succeeds { planning.ended_with_replan() }
 
-  opened = open(edit tx, user, ship_id, revision.not_aboard)
-  ship = opened.ship
+  change = begin(edit tx, user, ship_id, revision.not_aboard)
+  ship = change.ship
   named = revision.skip + revision.change.map(each => each.id)
   error.check(Set.of(named).size == named.size, "A revision may name each call only once.")
 
@@ -177,10 +177,10 @@ fn revise(user: User, edit tx: Tx, ship_id: Int, revision: Revision) -> Revised 
 
   for wanted in revision.change {
     call = port_calls.find(edit tx, ship, wanted.id)
-    calls.push(change(edit tx, ship, call, wanted.to))
+    calls.push(amend(edit tx, ship, call, wanted.to))
   }
 
   for new in revision.add { calls.push(add(edit tx, ship, new)) }
 
-  Revised { calls, new_lines: opened.finish(edit tx) }
+  Revised { calls, new_lines: change.finish(edit tx) }
 }

@@ -6,7 +6,7 @@ import server/http
 import server/row
 import server/verbs { Verbs }
 import ./access { User }
-import ./line_changes { Changed, Opened }
+import ./line_changes { Changed, LineChange }
 import ./lines { Status }
 import ./loading { Quantity }
 import ./planner { Line }
@@ -60,8 +60,8 @@ fn Receipt.missing_from(self, expected: Line) -> Line? {
   still_needed(expected, @quantity, remainder)
 }
 
-fn save_count(edit tx: Tx, opened: Opened, received: Size) {
-  Opened { ship, saved, line } = opened
+fn save_count(edit tx: Tx, change: LineChange, received: Size) {
+  LineChange { ship, saved, line } = change
   status: Status = if received == line.quantity { :loaded } else { :replaced }
   found = if saved.is_open { 0 } else { max(received - saved.received, 0) }
   tx.must_change("""
@@ -74,30 +74,30 @@ fn save_count(edit tx: Tx, opened: Opened, received: Size) {
 fn receive(user: User, edit tx: Tx, id: Int, receipt: Receipt) -> Changed {
   claim if succeeds { planning.ended_with_replan() }
 
-  opened = line_changes.open(edit tx, user, id, :receive)
-  call = port_calls.find(edit tx, opened.ship, opened.placed_booking().call_id)
+  change = line_changes.begin(edit tx, user, id, :receive)
+  call = port_calls.find(edit tx, change.ship, change.placed_booking().call_id)
   if Clock.now() < call.arrives_at {
     fail error.conflict("The ship hasn't docked there yet.", code: "not_docked")
   }
 
-  receipt.check_count(opened.line)
-  needed = receipt.missing_from(opened.line)
-  save_count(edit tx, opened, receipt.quantity)
-  opened.finish(edit tx, needed)
+  receipt.check_count(change.line)
+  needed = receipt.missing_from(change.line)
+  save_count(edit tx, change, receipt.quantity)
+  change.finish(edit tx, needed)
 }
 
 // A receipt of 0 leaves its line like any other that's replaced, apart from its successors' cause.
-fn has_receipt(edit tx: Tx, opened: Opened) -> Bool {
-  opened.saved.received > 0 or row.required(tx.one<Bool>("""
+fn has_receipt(edit tx: Tx, change: LineChange) -> Bool {
+  change.saved.received > 0 or row.required(tx.one<Bool>("""
     select exists (
-      select 1 from {opened.ship.lines()}
-      where replaces = {opened.saved.id} and cause = 'short_delivery')
+      select 1 from {change.ship.lines()}
+      where replaces = {change.saved.id} and cause = 'short_delivery')
     """))
 }
 
 // The booking that a line had until its receipt was entered.
-fn delivery(opened: Opened) -> Booking {
-  terms = opened.saved.details.terms
+fn delivery(change: LineChange) -> Booking {
+  terms = change.saved.details.terms
   (some(call_id), some(goods)) =
     (terms.call_id, terms.goods()) else panic("a line that has a receipt was placed")
 
@@ -122,9 +122,9 @@ fn require_docked(call: PortCall) {
 }
 
 // Proposals can come off the call, but placed goods may be aboard, so those keep their room.
-fn require_room(edit tx: Tx, opened: Opened, call: PortCall, received: Quantity) {
-  others = port_calls.tally(edit tx, opened.ship, call.id, without: opened.saved.id)
-  own = loading.pallets(received, opened.line.order.units_per_pallet)
+fn require_room(edit tx: Tx, change: LineChange, call: PortCall, received: Quantity) {
+  others = port_calls.tally(edit tx, change.ship, call.id, without: change.saved.id)
+  own = loading.pallets(received, change.line.order.units_per_pallet)
   pallets = others.loaded_pallets + others.placed_pallets + own
   if pallets > call.pallet_limit {
     fail error.conflict(
@@ -135,33 +135,33 @@ fn require_room(edit tx: Tx, opened: Opened, call: PortCall, received: Quantity)
 }
 
 // Clears the way for a higher count, and returns what's left of a line that it takes only part of.
-fn allow_for_more(edit tx: Tx, opened: Opened, received: Quantity) -> Line? {
-  call = port_calls.find(edit tx, opened.ship, delivery(opened).call_id)
+fn allow_for_more(edit tx: Tx, change: LineChange, received: Quantity) -> Line? {
+  call = port_calls.find(edit tx, change.ship, delivery(change).call_id)
   require_docked(call)
-  rest = surplus.take_back(edit tx, opened, received - opened.saved.received)
-  require_room(edit tx, opened, call, received)
+  rest = surplus.take_back(edit tx, change, received - change.saved.received)
+  require_room(edit tx, change, call, received)
   rest
 }
 
 fn correct(user: User, edit tx: Tx, id: Int, receipt: Receipt) -> Changed {
   claim if succeeds { planning.ended_with_replan() or Db.write never called }
 
-  opened = line_changes.open_any(edit tx, user, id, :receive)
-  if not has_receipt(edit tx, opened) {
+  change = line_changes.begin_even_if_closed(edit tx, user, id, :receive)
+  if not has_receipt(edit tx, change) {
     fail error.conflict("That line has no receipt to correct.", code: "no_receipt")
   }
 
-  receipt.check_count(opened.line)
-  counted = opened.saved.received
-  if receipt.quantity == counted { return Changed { line: opened.saved.view(), new_lines: [] } }
+  receipt.check_count(change.line)
+  counted = change.saved.received
+  if receipt.quantity == counted { return Changed { line: change.saved.view(), new_lines: [] } }
 
   needed = if receipt.quantity < counted {
     // This is a short delivery of the units that were thought to be aboard.
-    receipt.missing_from(Line { ..opened.line, quantity: counted, booking: delivery(opened) })
+    receipt.missing_from(Line { ..change.line, quantity: counted, booking: delivery(change) })
   } else {
-    allow_for_more(edit tx, opened, receipt.quantity)
+    allow_for_more(edit tx, change, receipt.quantity)
   }
 
-  save_count(edit tx, opened, receipt.quantity)
-  opened.finish(edit tx, needed)
+  save_count(edit tx, change, receipt.quantity)
+  change.finish(edit tx, needed)
 }

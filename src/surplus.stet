@@ -4,7 +4,7 @@ import error
 import sql { Row }
 import server/db { Tx }
 import ./aboard
-import ./line_changes { Opened }
+import ./line_changes { LineChange }
 import ./lines { Details, SavedLine }
 import ./loading { Quantity }
 import ./planner { Line }
@@ -19,8 +19,8 @@ type Placer = service | buyer
 data Link is Row { id: Int, replaces: Int, was_placed: Bool, placed_by_service: Bool }
 
 // The corrected line, and all that come from it through any number of replacements, by their ids.
-fn descendants(edit tx: Tx, corrected: Opened) -> Map<Int, Placer> {
-  Opened { ship, saved, line } = corrected
+fn descendants(edit tx: Tx, corrected: LineChange) -> Map<Int, Placer> {
+  LineChange { ship, saved, line } = corrected
 
   // Of the lines that have a call, only a proposal has an `act_by`.
   links = tx.all<Link>("""
@@ -68,7 +68,7 @@ fn Outstanding.units(self) -> Quantity { @saved.details.quantity }
 // even one that a buyer placed, since its goods may be the very ones that were found aboard.
 fn Outstanding.rank(self) -> (Bool, Int, Int) { (not @is_own, Int(@kind), -@saved.id) }
 
-fn outstanding(edit tx: Tx, corrected: Opened) -> List<Outstanding> {
+fn outstanding(edit tx: Tx, corrected: LineChange) -> List<Outstanding> {
   own = descendants(edit tx, corrected)
   rows = tx.all<SavedLine>("""
     select * from {corrected.ship.lines()}
@@ -107,7 +107,7 @@ fn cut(lines: [Outstanding], units: Quantity) -> Cut? {
 
 // Rules 8 and 13 of NOTES.md. Nobody would tell a buyer's supplier or carrier, so those goods would
 // still come.
-fn require_free_to_take(edit tx: Tx, corrected: Opened, lines: [Outstanding]) {
+fn require_free_to_take(edit tx: Tx, corrected: LineChange, lines: [Outstanding]) {
   guard = aboard.guard(edit tx, corrected.ship)
   for line in lines {
     id = line.saved.id
@@ -122,7 +122,7 @@ fn require_free_to_take(edit tx: Tx, corrected: Opened, lines: [Outstanding]) {
 }
 
 // Closes lines for the units that were `found`, and returns what's still needed of the last one.
-pub fn take_back(edit tx: Tx, corrected: Opened, found: Quantity) -> Line? {
+pub fn take_back(edit tx: Tx, corrected: LineChange, found: Quantity) -> Line? {
   ranked = outstanding(edit tx, corrected).sorted_by(line => line.rank())
   Cut { count, kept } = cut(ranked, found) else fail error.conflict(
     "That would put more aboard than was ordered. If another of the order's receipts is too high, correct it first. Otherwise report the extra units to a storekeeper.",
