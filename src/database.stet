@@ -358,7 +358,8 @@ pub Migrations is db.Schema {
       "create_catalog_version",
       "create table catalog (version bigint not null); insert into catalog values (0)",
     ),
-    // `catalog_version` is the one that the ship's last replan began with.
+    // `catalog_version` is the one that the ship's last replan began with. `replans` counts them,
+    // so that reviews.stet can tell one review from the next.
     db.step(
       "add_ship_catalog_version",
       """

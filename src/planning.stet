@@ -137,6 +137,7 @@ fn replan_by(
   plan: fn([Line], Map<Int, Call>, Catalog, Moment) -> List<Line> fails error.Error,
 ) -> List<LineView> {
   // This comes before the catalog is read, so any change that the plan misses makes a review due.
+  // reviews.stet tells one review from the next by `replans`.
   tx.execute("""
     update {ship.ship()}
     set catalog_version = (select version from {access.catalog_version()}), replans = replans + 1

@@ -27,17 +27,22 @@ pub fn run() {
   jobs_sql.run_due(
     "reviews",
     due_ships,
-    none,
+    due: none,  // A change to the catalog has no time in a column, so `due_ships` alone decides.
+
+    // The library runs one review for each value of this count, which every replan raises. So a
+    // ship that's due again, even before its review has ended, gets another.
     once_per: "replans",
     begin,
     job => review(job.value),
-    (_, _, _) => {},
+    save_nothing,
     options,
   )
 }
 
-// The work is all in the call. After a crash it's simply done again.
+// The library has a step before the call and one after it, each in a transaction of its own. A
+// review needs neither, since it saves its own work, and after a crash it's simply done again.
 fn begin(edit _tx: Tx, ship: Ship, _was_cut_short: Bool) -> Int? { ship.id }
+fn save_nothing(edit _tx: Tx, _ship: Ship?, _answer: ()) {}
 
 fn review(ship_id: Int) {
   db.transaction_no_retry(tx => {
