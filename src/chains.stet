@@ -12,6 +12,8 @@ data Need { order: Order, ashore: Goods?, missed_call_id: Int?, last_day: Int? }
 fn Line.need(self) -> Need {
   last_day = @booking.map(booking => lasts_until(booking, @order))
   Need {
+    // An order's id has no bearing on where its lines may go. With the same id, orders that are
+    // otherwise alike share one answer in `Search.calls_by_need`.
     order: Order { ..@order, id: 0 },
     ashore: @ashore,
     missed_call_id: @missed_call_id,
@@ -63,7 +65,13 @@ fn Search.position(self, call_id: Int) -> Size {
 }
 
 // The calls that a line may go to, whether or not they have room.
-fn Plan.calls_for(self, line: Line, edit search: Search, catalog: Catalog, now: Moment) -> BitSet {
+fn Plan.possible_calls(
+  self,
+  line: Line,
+  edit search: Search,
+  catalog: Catalog,
+  now: Moment,
+) -> BitSet {
   proved require search.is_right(@calls, catalog, now)
   claim search.is_right(@calls, catalog, now)
   claim identical(search.positions, old search.positions)
@@ -124,7 +132,7 @@ fn Plan.best_way(
   claim search.is_right(@calls, catalog, now)
   claim if result is some(way) { is_way_for(line, way, @calls, catalog, now) }
 
-  var calls = @calls_for(line, edit search, catalog, now)
+  var calls = @possible_calls(line, edit search, catalog, now)
   calls.retain_all(among)
   last_day = line.need().last_day
   var ways = List<Booking>()
@@ -230,7 +238,7 @@ fn Plan.survey(
     position = search.position(line.booking?.call_id else continue)
     lines_on[position].push(at)
     if open.has(position) or not line.is_movable() { continue }
-    exits[position].add_all(@calls_for(line, edit search, catalog, now))
+    exits[position].add_all(@possible_calls(line, edit search, catalog, now))
   }
 
   var within = List<BitSet>()
@@ -288,7 +296,7 @@ fn Plan.first_to_move(
     line = @lines[at]
     if not line.is_movable() { continue }
     if first is some(best) and line.turn_to_move() <= @lines[best].turn_to_move() { continue }
-    if @calls_for(line, edit search, catalog, now).has_any(calls) { first = at }
+    if @possible_calls(line, edit search, catalog, now).has_any(calls) { first = at }
   }
 
   first

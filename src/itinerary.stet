@@ -115,7 +115,7 @@ fn begin_for_call(edit tx: Tx, user: User, call_id: Int) -> ItineraryChange {
 
 // Replans the ship, and returns the lines that this opened.
 fn ItineraryChange.finish(self, edit tx: Tx) -> List<LineView> {
-  new_lines = planning.replan(edit tx, @ship)
+  new_lines = planning.replan_and_save(edit tx, @ship)
   for line_id in new_lines.filter_map(line => line.replaces) { @guard.check_closing(line_id) }
   new_lines
 }

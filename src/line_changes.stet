@@ -51,6 +51,6 @@ pub Changed is Json
 
 // Replans the ship, along with any goods that the change left `needed`, and returns the reply.
 pub fn LineChange.finish(self, edit tx: Tx, needed: Line? = none) -> Changed {
-  new_lines = planning.replan(edit tx, @ship, needed)
+  new_lines = planning.replan_and_save(edit tx, @ship, needed)
   Changed { line: row.required(tx.find<SavedLine>(@ship.lines(), @saved.id)).view(), new_lines }
 }

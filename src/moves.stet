@@ -133,7 +133,7 @@ fn Plan.make_room(
   // Nor has any line moved that the rule protects.
   claim every each in old @lines { may_be_moved(each) or has_all_of(each, @lines) }
 
-  wanted = @calls_for(line, edit search, catalog, now)
+  wanted = @possible_calls(line, edit search, catalog, now)
   var lacking =
     line.pallets() - wanted.list().sum(position => @free_pallets(search.call_ids[position]))
   while lacking > 0 and not search.stuck.has_all(wanted) {
@@ -216,7 +216,9 @@ fn Plan.next_to_ease(self, edit search: Search, catalog: Catalog, now: Moment) -
       }
     }
 
-    if line.booking is none { wanted.add_all(@calls_for(line, edit search, catalog, now)) }
+    if line.booking is none {
+      wanted.add_all(@possible_calls(line, edit search, catalog, now))
+    }
   }
 
   if wanted.is_empty() { return none }
@@ -236,7 +238,7 @@ fn Plan.next_to_ease(self, edit search: Search, catalog: Catalog, now: Moment) -
   for at, line in @lines {
     if line.booking is not none { continue }
     if first is some(best) and @lines[best].urgency() <= line.urgency() { continue }
-    if @calls_for(line, edit search, catalog, now).has_any(open) { first = at }
+    if @possible_calls(line, edit search, catalog, now).has_any(open) { first = at }
   }
 
   first else panic("some shortage wants one of the open calls")

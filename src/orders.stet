@@ -96,7 +96,7 @@ fn add_order(user: User, edit tx: Tx, ship_id: Int, new: NewOrder) -> Created<Ch
     """))
 
   order = Order { id, item_id, units_per_pallet, runs_out_on }
-  new_lines = planning.replan(edit tx, ship, Line { order, quantity, cause: :ordered })
+  new_lines = planning.replan_and_save(edit tx, ship, Line { order, quantity, cause: :ordered })
   Created(Changed { order: show_order(user, edit tx, id), new_lines })
 }
 
@@ -109,7 +109,7 @@ fn move_run_out(user: User, edit tx: Tx, id: Int, new: RunOut) -> Changed {
   ship = user.working_on(edit tx, ship_id, :order)
   check_run_out(new.runs_out_on)
   tx.must_change("update {ship.orders()} set runs_out_on = {new.runs_out_on} where id = {id}")
-  new_lines = planning.replan(edit tx, ship)
+  new_lines = planning.replan_and_save(edit tx, ship)
   Changed { order: show_order(user, edit tx, id), new_lines }
 }
 
@@ -125,6 +125,6 @@ fn cancel_order(user: User, edit tx: Tx, id: Int, _: NoFields) -> Changed {
   )
 
   for line_id in canceled.sorted() { guard.check_closing(line_id) }
-  new_lines = planning.replan(edit tx, ship)
+  new_lines = planning.replan_and_save(edit tx, ship)
   Changed { order: show_order(user, edit tx, id), new_lines }
 }

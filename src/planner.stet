@@ -67,7 +67,8 @@ spec fn holds(line: Line, calls: Map<Int, Call>, catalog: Catalog, now: Moment) 
 // The saved line that this one is, or replaces.
 spec fn origin(line: Line) -> Int? { line.id else line.replaces }
 
-// The goods that have been bought for a line, wherever they are.
+// The goods that have been bought for a line, wherever they are, and whether or not it would load
+// them.
 spec fn bought_for(line: Line) -> Goods? {
   if line.booking is some(booking) and booking.step is :placed {
     booking.goods
@@ -150,16 +151,20 @@ spec fn pallets_on(lines: [Line], call_id: Int) -> Int {
 
 spec fn is_placed(line: Line) -> Bool { line.booking?.step == :placed }
 
-spec fn is_bought(line: Line) -> Bool { line.booking?.step is some(:placed | :to_forward(_)) }
+// The line's call is to load goods that are already bought. That isn't so of a proposal to buy,
+// even one that has stranded goods, since it would leave those ashore.
+spec fn loads_bought_goods(line: Line) -> Bool {
+  line.booking?.step is some(:placed | :to_forward(_))
+}
 
 // Part of rule 11 of NOTES.md.
 spec fn may_be_moved(line: Line) -> Bool {
-  line.booking is not none and not is_bought(line) and not line.is_held
+  line.booking is not none and not loads_bought_goods(line) and not line.is_held
 }
 
 // If a call has no room for both, `other` is the one to come off it.
 spec fn stays_before(line: Line, other: Line) -> Bool {
-  if is_bought(line) != is_bought(other) { return is_bought(line) }
+  if loads_bought_goods(line) != loads_bought_goods(other) { return loads_bought_goods(line) }
   if is_placed(line) != is_placed(other) { return is_placed(line) }
   line.order.runs_out_on.day_number() < other.order.runs_out_on.day_number()
 }

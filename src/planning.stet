@@ -31,7 +31,7 @@ data OfferRow is Row {
   shelf_life_days: Days,
 }
 
-fn open_lines(edit tx: Tx, ship: ShipScope) -> List<Line> {
+fn read_open_lines(edit tx: Tx, ship: ShipScope) -> List<Line> {
   rows = tx.all<OpenLine>("""
     select line.*, supply_order.runs_out_on
     from {ship.lines()} join {ship.orders()} on supply_order.id = line.order_id
@@ -42,7 +42,7 @@ fn open_lines(edit tx: Tx, ship: ShipScope) -> List<Line> {
 }
 
 // The calls that are still to come, and any others that one of these lines is booked on.
-fn calls_for(edit tx: Tx, ship: ShipScope, open: [Line], now: Moment) -> Map<Int, Call> {
+fn read_calls(edit tx: Tx, ship: ShipScope, open: [Line], now: Moment) -> Map<Int, Call> {
   booked = Set.of(open.filter_map(line => line.booking?.call_id)).keys()
   tallies = port_calls.tallies(ship.calls().read_only(), ship.lines().read_only())
   rows = tx.all<CallRow>("""
@@ -56,7 +56,7 @@ fn calls_for(edit tx: Tx, ship: ShipScope, open: [Line], now: Moment) -> Map<Int
 // The part of the catalog that bears on these lines and calls. All of an itinerary's offers may not
 // fit in memory, so it leaves out those in ports that the ship only reaches after the item runs
 // out.
-fn catalog_for(edit tx: Tx, open: [Line], calls: Map<Int, Call>) -> Catalog {
+fn read_catalog(edit tx: Tx, open: [Line], calls: Map<Int, Call>) -> Catalog {
   items = open.map(line => line.order.item_id)
   run_outs = open.map(line => line.order.runs_out_on)
   ports = calls.map((_, call) => call.port_id)
@@ -144,11 +144,11 @@ fn replan_by(
     """)
 
   now = Clock.now()
-  var open = open_lines(edit tx, ship)
+  var open = read_open_lines(edit tx, ship)
   if needed is some(line) { open.push(line) }
 
-  calls = calls_for(edit tx, ship, open, now)
-  catalog = catalog_for(edit tx, open, calls)
+  calls = read_calls(edit tx, ship, open, now)
+  catalog = read_catalog(edit tx, open, calls)
   planned = plan(open, calls, catalog, now)
   tx.execute("update {ship.ship()} set review_at = {next_review(planned, calls, catalog, now)}")
   save(edit tx, ship, open, without_round_trips(open, planned))
@@ -156,7 +156,7 @@ fn replan_by(
 
 // Brings the ship's plan up to date, and returns the lines that this opened. `needed` is for goods
 // that have no line yet.
-pub fn replan(edit tx: Tx, ship: ShipScope, needed: Line? = none) -> List<LineView> {
+pub fn replan_and_save(edit tx: Tx, ship: ShipScope, needed: Line? = none) -> List<LineView> {
   replan_by(edit tx, ship, needed, planner.replan)
 }
 
@@ -171,9 +171,9 @@ pub fn replan_in_background(edit tx: Tx, ship: ShipScope) {
 
 // The ship that a handler worked on has been replanned, and nothing was written after that.
 pub spec fn ended_with_replan() -> Bool {
-  replan returned _
+  replan_and_save returned _
     and after access.User.working_on returned ship {
-      any replan(_, replanned, _) returned _ { replanned.ship_id == ship.ship_id }
+      any replan_and_save(_, replanned, _) returned _ { replanned.ship_id == ship.ship_id }
     }
-    and after replan returned _ { Db.write never called }
+    and after replan_and_save returned _ { Db.write never called }
 }

@@ -7,7 +7,7 @@ spec fn recovers(line: Line, earlier: Line) -> Bool {
   line.booking is some(way)
     and earlier.booking is some(proposal)
     and not is_placed(earlier)
-    and is_bought(line)
+    and loads_bought_goods(line)
     and is_ahead(way, proposal, line.order)
     and takes_over(line, earlier)
     and line.quantity >= earlier.quantity
