@@ -1,17 +1,11 @@
-// The tables, and the rules that the database checks before each commit.
+// The migrations, which make the tables and add the rules that the database checks. rules.stet has
+// the rules that are in force.
 import server/db
 import server/db_rules
 import server/idempotency_sql
 import server/jobs_sql
-
-const is_only_call_then: Literal = """
-  new.is_skipped or not exists (
-    select 1 from port_call other
-    where other.ship_id = new.ship_id and other.id <> new.id and not other.is_skipped
-      and other.arrives_at < new.departs_at and other.departs_at > new.arrives_at)
-  """
-
-const calls_overlap: Literal = "The ship has another call at that time."
+import ./dropped_rules
+import ./rules
 
 pub type Migrations {}
 
@@ -79,8 +73,8 @@ pub Migrations is db.Schema {
         create index call_by_departure on port_call (ship_id, departs_at)
         """,
     ),
-    db_rules.on_insert("new_call_has_no_overlap", "port_call", is_only_call_then, calls_overlap),
-    db_rules.on_update("moved_call_has_no_overlap", "port_call", is_only_call_then, calls_overlap),
+    rules.new_call_has_no_overlap,
+    rules.moved_call_has_no_overlap,
     // `pallets` is the room that a line takes on its call. That's what's planned while the line is
     // open, and afterward what came aboard.
     db.step(
@@ -130,56 +124,12 @@ pub Migrations is db.Schema {
         create index line_by_replaced on line (replaces)
         """,
     ),
-    // Rules 1 to 5 of NOTES.md. No route should be able to break one, so each would give a 500.
-    db_rules.always(
-      "goods_reach_their_call",
-      "line",
-      """
-        not is_open or call_id is null or exists (
-          select 1 from port_call
-          where port_call.id = line.call_id and not port_call.is_skipped
-            and port_call.port_id = line.port_id and line.ready_at < port_call.departs_at)
-        """,
-    ),
-    db_rules.always(
-      "goods_outlast_their_call",
-      "line",
-      """
-        not is_open or call_id is null or exists (
-          select 1 from port_call
-          where port_call.id = line.call_id
-            and (port_call.departs_at at time zone 'UTC')::date <= line.expires_on)
-        """,
-    ),
-    db_rules.on_insert(
-      "replaced_line_is_closed",
-      "line",
-      """
-        new.replaces is null or exists (
-          select 1 from line earlier where earlier.id = new.replaces and earlier.status = 'replaced')
-        """,
-    ),
-    db_rules.on_update(
-      "closed_line_is_final",
-      "line",
-      "old.is_open and new.replaces is not distinct from old.replaces",
-    ),
-    db_rules.always(
-      "call_is_within_its_limit",
-      "port_call",
-      """
-        pallet_limit >= (select coalesce(sum(pallets), 0) from line where call_id = port_call.id)
-        """,
-    ),
-    db_rules.always(
-      "order_adds_up",
-      "supply_order",
-      """
-        quantity = (
-          select coalesce(sum(case when status = 'replaced' then received else quantity end), 0)
-          from line where order_id = supply_order.id)
-        """,
-    ),
+    rules.goods_reach_their_call,
+    rules.goods_outlast_their_call,
+    rules.replaced_line_is_closed,
+    dropped_rules.closed_line_is_final,
+    rules.call_is_within_its_limit,
+    rules.order_adds_up,
     jobs_sql.create_calls_table,
     db.step(
       "add_ship_review_at",
@@ -201,67 +151,9 @@ pub Migrations is db.Schema {
           add constraint replacement_names_a_line check ((cause = 'ordered') = (replaces is null))
         """,
     ),
-    db_rules.on_update(
-      "replacements_add_up",
-      "line",
-      """
-        new.status <> 'replaced' or new.quantity - new.received = (
-          select coalesce(sum(successor.quantity), 0)
-          from line successor where successor.replaces = new.id)
-        """,
-    ),
-    // Rules 1, 2 and 4 go by what a line says of its goods, so these check that where it's added.
-    // Only a buyer's own terms are believed, and those come in an update. Each rule adds to the
-    // time that a line takes to save, so they're few and long.
-    db_rules.on_insert(
-      "line_agrees_with_catalog",
-      "line",
-      """
-        exists (
-          select 1 from supply_order join item on item.id = supply_order.item_id
-          where supply_order.id = new.order_id
-            and (item.id, item.units_per_pallet) = (new.item_id, new.units_per_pallet))
-        and case new.status
-          when 'to_buy' then exists (
-            select 1 from offer, supplier, port_call
-            where offer.item_id = new.item_id and offer.supplier_id = new.supplier_id
-              and supplier.id = new.supplier_id and supplier.port_id = new.port_id
-              and port_call.id = new.call_id
-              and new.act_by + offer.lead_hours * interval '1 hour' <= port_call.departs_at
-              and new.expires_on - (new.ready_at at time zone 'UTC')::date <= offer.shelf_life_days)
-          when 'to_forward' then exists (
-            select 1 from lane, port_call
-            where lane.from_port_id = (new.ashore ->> 'port_id')::bigint
-              and lane.to_port_id = new.port_id and port_call.id = new.call_id
-              and new.act_by + lane.transit_hours * interval '1 hour' <= port_call.departs_at
-              and new.ready_at - lane.transit_hours * interval '1 hour'
-                >= (new.ashore ->> 'ready_at')::timestamptz
-              and new.expires_on = (new.ashore ->> 'expires_on')::date)
-          else true
-        end
-        """,
-    ),
-    // A line's bought goods are its own if it's placed, and otherwise those that are `ashore`. A
-    // replaced line was placed if it has a call and no `act_by`.
-    db_rules.on_insert(
-      "goods_were_bought",
-      "line",
-      """
-        (new.status <> 'placed' and new.ashore is null) or exists (
-          select 1 from line earlier
-          where earlier.id = new.replaces and case
-            when earlier.call_id is not null and earlier.act_by is null then
-              earlier.port_id = coalesce((new.ashore ->> 'port_id')::bigint, new.port_id)
-                and earlier.expires_on = coalesce((new.ashore ->> 'expires_on')::date, new.expires_on)
-                and earlier.ready_at <= coalesce((new.ashore ->> 'ready_at')::timestamptz, new.ready_at)
-            when new.status = 'placed' then
-              new.port_id = (earlier.ashore ->> 'port_id')::bigint
-                and new.expires_on = (earlier.ashore ->> 'expires_on')::date
-                and new.ready_at >= (earlier.ashore ->> 'ready_at')::timestamptz
-            else new.ashore = earlier.ashore
-          end)
-        """,
-    ),
+    dropped_rules.replacements_add_up,
+    dropped_rules.line_agrees_with_catalog,
+    rules.goods_were_bought,
     db.step(
       "strand_no_placed_goods",
       """
@@ -277,25 +169,9 @@ pub Migrations is db.Schema {
         where id in (select ship_id from line where is_open and call_id is not null and ashore is not null)
         """,
     ),
-    // Rule 10. By `goods_were_bought`, no later line can get those goods back from this one.
-    db_rules.on_insert(
-      "written_off_goods_are_gone",
-      "line",
-      "new.cause <> 'written_off' or (new.status <> 'placed' and new.ashore is null)",
-    ),
+    rules.written_off_goods_are_gone,
     db.step("add_line_hold", "alter table line add column has_hold boolean not null default false"),
-    // Most of rule 11. A replaced line doesn't show whether it waited for freight.
-    db_rules.on_insert(
-      "room_is_made_by_moving_proposals",
-      "line",
-      """
-        new.cause <> 'made_room' or (new.status <> 'shortage' and exists (
-          select 1 from line earlier join supply_order on supply_order.id = earlier.order_id
-          where earlier.id = new.replaces and earlier.act_by is not null and not earlier.has_hold
-            and (new.status <> 'to_buy'
-              or new.expires_on >= least(earlier.expires_on, supply_order.runs_out_on))))
-        """,
-    ),
+    rules.room_is_made_by_moving_proposals,
     // Shortages that were saved before room could be made needn't wait for a change to their ship.
     db.step(
       "review_shortages",
@@ -315,45 +191,10 @@ pub Migrations is db.Schema {
         """,
     ),
     db_rules.drop("replacements_add_up"),
-    db_rules.on_update(
-      "replacements_add_up_after_recounts",
-      "line",
-      """
-        new.found - old.found
-            = case when old.is_open then 0 else greatest(new.received - old.received, 0) end
-          and (new.status <> 'replaced' or new.quantity - new.received + new.found - new.taken_back = (
-            select coalesce(sum(successor.quantity), 0)
-            from line successor where successor.replaces = new.id))
-        """,
-    ),
-    // Rule 13.
-    db_rules.on_update(
-      "placed_goods_are_not_taken_back",
-      "line",
-      "new.taken_back = old.taken_back or old.status in ('shortage', 'to_buy', 'to_forward', 'canceled')",
-    ),
-    // A closed line stays closed, and keeps its terms. A receipt's count may change, and canceled
-    // units may be taken back.
+    rules.replacements_add_up_after_recounts,
+    dropped_rules.placed_goods_are_not_taken_back,
     db_rules.drop("closed_line_is_final"),
-    db_rules.on_update(
-      "closed_line_is_final_but_for_recounts",
-      "line",
-      """
-        new.replaces is not distinct from old.replaces and (old.is_open or (
-          (new.id, new.ship_id, new.order_id, new.item_id, new.units_per_pallet, new.quantity,
-              new.cause, new.call_id, new.supplier_id, new.port_id, new.ready_at, new.expires_on,
-              new.act_by, new.ashore, new.missed_call_id, new.has_hold)
-            is not distinct from
-            (old.id, old.ship_id, old.order_id, old.item_id, old.units_per_pallet, old.quantity,
-              old.cause, old.call_id, old.supplier_id, old.port_id, old.ready_at, old.expires_on,
-              old.act_by, old.ashore, old.missed_call_id, old.has_hold)
-            and case when old.status = 'canceled'
-              then new.status = 'replaced' and new.received = 0 and new.taken_back > 0
-              else new.status in ('loaded', 'replaced') and (old.received > 0 or exists (
-                select 1 from line rest where rest.replaces = old.id and rest.cause = 'short_delivery'))
-            end))
-        """,
-    ),
+    rules.closed_line_is_final_but_for_recounts,
     db.step(
       "create_catalog_version",
       "create table catalog (version bigint not null); insert into catalog values (0)",
@@ -368,53 +209,14 @@ pub Migrations is db.Schema {
           add column replans bigint not null default 0
         """,
     ),
-    // A rule sees the catalog as it is at the commit. If that changed during the replan, a proposal
-    // may have lost its offer or its lane, and it's left to the review that's then due.
     db_rules.drop("line_agrees_with_catalog"),
-    db_rules.on_insert(
-      "line_agrees_with_catalog_as_read",
-      "line",
-      """
-        exists (
-          select 1 from supply_order join item on item.id = supply_order.item_id
-          where supply_order.id = new.order_id
-            and (item.id, item.units_per_pallet) = (new.item_id, new.units_per_pallet))
-        and (case new.status
-          when 'to_buy' then exists (
-            select 1 from offer, supplier, port_call
-            where offer.item_id = new.item_id and offer.supplier_id = new.supplier_id
-              and supplier.id = new.supplier_id and supplier.port_id = new.port_id
-              and port_call.id = new.call_id
-              and new.act_by + offer.lead_hours * interval '1 hour' <= port_call.departs_at
-              and new.expires_on - (new.ready_at at time zone 'UTC')::date <= offer.shelf_life_days)
-          when 'to_forward' then exists (
-            select 1 from lane, port_call
-            where lane.from_port_id = (new.ashore ->> 'port_id')::bigint
-              and lane.to_port_id = new.port_id and port_call.id = new.call_id
-              and new.act_by + lane.transit_hours * interval '1 hour' <= port_call.departs_at
-              and new.ready_at - lane.transit_hours * interval '1 hour'
-                >= (new.ashore ->> 'ready_at')::timestamptz
-              and new.expires_on = (new.ashore ->> 'expires_on')::date)
-          else true
-        end or exists (
-          select 1 from ship, catalog
-          where ship.id = new.ship_id and ship.catalog_version < catalog.version))
-        """,
-    ),
+    rules.line_agrees_with_catalog_as_read,
     // Nothing shows who placed the lines that are saved already, so they count as a buyer's.
     db.step(
       "add_line_placed_by_service",
       "alter table line add column placed_by_service boolean not null default false",
     ),
-    // Part of rule 13.
     db_rules.drop("placed_goods_are_not_taken_back"),
-    db_rules.on_update(
-      "buyers_goods_are_not_taken_back",
-      "line",
-      """
-        new.taken_back = old.taken_back or old.status in ('shortage', 'to_buy', 'to_forward', 'canceled')
-          or (old.status = 'placed' and old.placed_by_service)
-        """,
-    ),
+    rules.buyers_goods_are_not_taken_back,
   ]
 }

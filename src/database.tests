@@ -8,20 +8,30 @@ import ./scenes { with_voyage }
 
 with scenarios, Keys, KeyChecks = scenes.test_keys()
 
-// Runs the statements in one transaction, and returns why it was refused.
+fn name_in(message: Str) -> Text {
+  (_, constraint) = message.cut_text("(violates ")
+  if constraint is some(name) {
+    name.trim_suffix(")")
+  } else {
+    message.trim_prefix("it broke the rule ")
+  }
+}
+
+// Runs the statements in one transaction, and returns the name of the rule or constraint that
+// refused it. Compare the whole name, since some begin with that of a rule that was dropped.
 fn complaint(statements: [Sql]) -> Text {
   with db.Pool = db.new_pool(), db.Db = test_db.of_scene() {
     db.transaction(
       tx => for statement in statements { tx.execute(db.unchecked(copy statement)) }
     ) catch e {
-      return e.operator_message()
+      return name_in(e.operator_message())
     }
   }
 
   "saved"
 }
 
-fn breaks(rule: Str, statement: Sql) -> Bool { complaint([statement]).contains(rule) }
+fn breaks(rule: Str, statement: Sql) -> Bool { complaint([statement]) == rule }
 
 test "the database refuses goods that can't reach their call, or that expire first" {
   with_voyage(ship => {
@@ -59,12 +69,12 @@ test "the database never has a line and its replacement both open" {
       """
 
     shrink: Sql = "update line set quantity = 30 where id = 1"
-    expect complaint([shrink, add_replacement]).contains("replaced_line_is_closed")
+    expect complaint([shrink, add_replacement]) == "replaced_line_is_closed"
 
     close: Sql = "update line set status = 'replaced', received = 30 where id = 1"
     expect complaint([close, add_replacement]) == "saved"
     expect breaks(
-      "closed_line_is_final",
+      "closed_line_is_final_but_for_recounts",
       """
         update line set status = 'to_buy', received = 0, quantity = 30 where id = 1
         """,
@@ -89,11 +99,11 @@ test "the database lets nothing about a replaced line change but a receipt's cou
     _ = ship.buyer.post("/lines/2/write-off", "")
     scenes.skip_to(march.at(3, 9))
     _ = ship.receive(1, 20, "lost")
-    rule = "closed_line_is_final"
+    rule = "closed_line_is_final_but_for_recounts"
     expect breaks(rule, "update line set expires_on = expires_on + 1 where id = 1")
-    expect complaint_at_undoing(1, "canceled", 20).contains(rule)
-    expect complaint_at_undoing(1, "placed", 0).contains(rule)
-    expect complaint_at_undoing(2, "loaded", 30).contains(rule)
+    expect complaint_at_undoing(1, "canceled", 20) == rule
+    expect complaint_at_undoing(1, "placed", 0) == rule
+    expect complaint_at_undoing(2, "loaded", 30) == rule
   })
 }
 
@@ -106,12 +116,12 @@ test "the database takes back only units that were found, and none that a buyer 
     take_back: Sql = "update line set status = 'replaced', taken_back = 10 where id = 2"
     expect breaks("order_adds_up", raise) and breaks("order_adds_up", take_back)
     expect complaint([raise, "update line set status = 'replaced' where id = 2"])
-      .contains("replacements_add_up")
+      == "replacements_add_up_after_recounts"
     expect complaint(["update line set status = 'loaded', received = 30 where id = 1", take_back])
-      .contains("replacements_add_up")
+      == "replacements_add_up_after_recounts"
 
     place: Sql = "update line set status = 'placed', act_by = null where id = 2"
-    expect complaint([place, raise, take_back]).contains("buyers_goods_are_not_taken_back")
+    expect complaint([place, raise, take_back]) == "buyers_goods_are_not_taken_back"
     expect complaint([raise, take_back]) == "saved"
   })
 }
@@ -119,8 +129,8 @@ test "the database takes back only units that were found, and none that a buyer 
 test "the database doesn't let a canceled line be received, or opened again" {
   with_voyage(ship => {
     _ = (ship.order(30), ship.keeper.post("/orders/1/cancel", ""))
-    expect complaint_at_undoing(1, "to_buy", 0).contains("closed_line_is_final")
-    expect complaint_at_undoing(1, "loaded", 30).contains("closed_line_is_final")
+    expect complaint_at_undoing(1, "to_buy", 0) == "closed_line_is_final_but_for_recounts"
+    expect complaint_at_undoing(1, "loaded", 30) == "closed_line_is_final_but_for_recounts"
   })
 }
 
@@ -139,10 +149,10 @@ test "the database refuses a replacement that names no line, or the wrong one" {
   with_voyage(ship => {
     // Order 1 has lines 1 and 2, and order 2 has line 3. Line 1 is then replaced.
     _ = (ship.order(150), ship.order(50), ship.keeper.post("/calls/1/skip", ""))
-    expect complaint_at_replacing("over_limit", none).contains("replacement_names_a_line")
-    expect complaint_at_replacing("ordered", none).contains("replacements_add_up")
-    expect complaint_at_replacing("over_limit", 1).contains("replacements_add_up")
-    expect complaint_at_replacing("over_limit", 3).contains("replacement_is_of_same_order")
+    expect complaint_at_replacing("over_limit", none) == "replacement_names_a_line"
+    expect complaint_at_replacing("ordered", none) == "replacements_add_up_after_recounts"
+    expect complaint_at_replacing("over_limit", 1) == "replacements_add_up_after_recounts"
+    expect complaint_at_replacing("over_limit", 3) == "replacement_is_of_same_order"
     expect complaint_at_replacing("over_limit", 2) == "saved"
   })
 }
@@ -165,13 +175,13 @@ fn complaint_at_copying(change: Sql, cause: Str = "over_limit") -> Text {
 }
 
 fn expect_copy_breaks(rule: Str, changes: [Sql]) {
-  for change in changes { expect complaint_at_copying(copy change).contains(rule) }
+  for change in changes { expect complaint_at_copying(copy change) == rule }
 }
 
 test "the database refuses a new line that the catalog doesn't bear out" {
   with_voyage(ship => {
     _ = (ship.order(30), ship.buyer.post("/items", `{"name":"Tea","units_per_pallet":10}`))
-    expect_copy_breaks("line_agrees_with_catalog", [
+    expect_copy_breaks("line_agrees_with_catalog_as_read", [
       "update twin set item_id = 2",
       "update twin set units_per_pallet = 30",
       "update twin set supplier_id = 2",
@@ -211,7 +221,7 @@ test "the database refuses bought goods that move without a lane, or get fresher
     expect_copy_breaks("placed_goods_are_not_stranded", ["update twin set ashore = to_jsonb(1)"])
 
     expect scenes.new_lines(ship.keeper.post("/calls/1/skip", "")) == "to_forward 30 at 3"
-    expect_copy_breaks("line_agrees_with_catalog", [
+    expect_copy_breaks("line_agrees_with_catalog_as_read", [
       "update twin set call_id = 2, port_id = 2",
       "update twin set act_by = act_by + interval '1 second'",
       "update twin set ready_at = ready_at - interval '1 second'",
@@ -252,16 +262,14 @@ fn complaint_at_writing_off(status: Str, is_ashore: Bool) -> Text {
 test "the database refuses a line that keeps goods that were written off" {
   with_voyage(ship => {
     _ = (ship.order(30), ship.buy(1))
-    expect complaint_at_writing_off("placed", is_ashore: false)
-      .contains("written_off_goods_are_gone")
-    expect complaint_at_writing_off("to_buy", is_ashore: true)
-      .contains("written_off_goods_are_gone")
+    expect complaint_at_writing_off("placed", is_ashore: false) == "written_off_goods_are_gone"
+    expect complaint_at_writing_off("to_buy", is_ashore: true) == "written_off_goods_are_gone"
     expect complaint_at_writing_off("to_buy", is_ashore: false) == "saved"
   })
 }
 
 fn refuses_as_making_room(change: Sql) -> Bool {
-  complaint_at_copying(copy change, "made_room").contains("room_is_made_by_moving_proposals")
+  complaint_at_copying(copy change, "made_room") == "room_is_made_by_moving_proposals"
 }
 
 test "the database refuses room that's made from a held or placed line, or at its order's cost" {
