@@ -4,17 +4,17 @@
 Ships get harder to plan until a request is stopped, so this finds the limit on any machine. Run it
 on an idle one, from the project's top, after `stet build`:
 
-    PROGRAM=tmp/main PORT=8099 URL=http://127.0.0.1:8099 PYTHONPATH=test DATA=$(mktemp -d) \\
+    PROGRAM=tmp/main PORT=8099 PYTHONPATH=test DATA=$(mktemp -d) \\
         kit/bin/with-database slow/review_keeps_up.py
 """
 import itertools
-from fleet import Ship
 from served import with_server
+from timed_replans import SeparateShip
 
 
 def run():
     for suppliers in itertools.count(30, 40):
-        ship = Ship(f"Ship {suppliers}", range(3, 503), 7, suppliers, lead_hours=24, shelf_life_days=365)
+        ship = SeparateShip(range(3, 503), 7, suppliers, lead_hours=24, shelf_life_days=365)
         ship.fill(10, 360)
         label = f"with {suppliers} suppliers to a port"
         try:

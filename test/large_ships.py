@@ -2,8 +2,8 @@
 """Replans ships that have 4,900 lines, one while another ship orders, and one near its limits."""
 import contextlib, threading, time
 from concurrent.futures import ThreadPoolExecutor
-from fleet import LINES, Ship
 from served import ok, sql, wait_until, with_server
+from timed_replans import PROPOSALS, SeparateShip
 
 
 @contextlib.contextmanager
@@ -13,7 +13,7 @@ def ordering(ship):
 
     def keep_ordering():
         while not is_over.wait(1):
-            ship.order(10, 5)
+            ship.order(ship.item, 10, 5)
 
     with ThreadPoolExecutor(1) as pool:
         orders = pool.submit(keep_ordering)
@@ -25,7 +25,7 @@ def ordering(ship):
 
 
 def beside_another_ship():
-    large, other = Ship("Aurora", range(1, 29), ports=4), Ship("Borealis", range(1, 4), ports=1)
+    large, other = SeparateShip(range(1, 29), port_count=4), SeparateShip(range(1, 4), port_count=1)
     large.fill(25, 29)
     for replan in (large.skip_call, large.withdraw_offer):
         with ordering(other):
@@ -38,10 +38,10 @@ def beside_another_ship():
 
 def near_its_limits():
     """Each line has 27,000 offers to choose from. With 50 to a port, a fast machine needs under 5 s."""
-    ship = Ship("Corona", range(3, 503), ports=7, suppliers_per_port=75, lead_hours=24, shelf_life_days=365)
+    ship = SeparateShip(range(3, 503), port_count=7, suppliers_per_port=75, lead_hours=24, shelf_life_days=365)
     ship.fill(10, 360)
-    other = Ship("Delphin", range(1, 4), ports=1)
-    [line] = other.order(10, 5)
+    other = SeparateShip(range(1, 4), port_count=1)
+    [line] = other.order(other.item, 10, 5)
     with ThreadPoolExecutor(1) as pool:
         long_review = pool.submit(ship.withdraw_offer, "on a ship near its limits")
 
@@ -49,7 +49,7 @@ def near_its_limits():
         time.sleep(1.5)
         ok("DELETE", f"/suppliers/{line['goods']['supplier_id']}/offers/{other.item}")
         wait_until(lambda: other.proposals() == 0)
-        assert sql(f"select count(*) from line where ship_id = {ship.id}") == str(LINES)
+        assert sql(f"select count(*) from line where ship_id = {ship.id}") == str(PROPOSALS)
         long_review.result()
 
 

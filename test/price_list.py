@@ -1,61 +1,37 @@
 #!/usr/bin/env python3
 """A buyer goes on changing the catalog while a ship is being reviewed, and no change is missed."""
-import contextlib, subprocess
 from concurrent.futures import ThreadPoolExecutor
-from datetime import datetime, timedelta, timezone
-from served import PSQL, ok, sql, wait_until, with_server
-
-ARRIVES = datetime.now(timezone.utc) + timedelta(days=3)
+from fleet import Ship, add_item, add_ports, offer
+from served import lines_locked, ok, wait_until, wait_until_held_up, with_server
 
 
-def terms(shelf_life_days):
-    return {"lead_hours": 24, "shelf_life_days": shelf_life_days}
-
-
-def set_up():
-    ok("POST", "/ships", {"name": "Aurora"})
-    ok("POST", "/ports", {"name": "Palma"})
-    ok("POST", "/items", {"name": "Milk", "units_per_pallet": 10})
-    ok("POST", "/suppliers", {"name": "Dairy", "port_id": 1})
-    times = {"arrives_at": ARRIVES.isoformat(), "departs_at": (ARRIVES + timedelta(hours=10)).isoformat()}
-    ok("POST", "/ships/1/calls", {"port_id": 1, "pallet_limit": 10, **times})
-    runs_out_on = str((ARRIVES + timedelta(days=5)).date())
-    ok("POST", "/ships/1/orders", {"item_id": 1, "quantity": 10, "runs_out_on": runs_out_on})
-
-
-@contextlib.contextmanager
-def review_under_way():
-    """Sets off a review, and holds it up where it replaces the ship's shortage."""
-    waiting = """select count(*) from pg_stat_activity
-        where datname = current_database() and wait_event_type = 'Lock'"""
-    with subprocess.Popen(PSQL, stdin=subprocess.PIPE, stdout=subprocess.PIPE, text=True) as holder:
-        print("begin; select id from line for update;", file=holder.stdin, flush=True)
-        assert holder.stdout.readline() == "1\n"
-        ok("PUT", "/suppliers/1/offers/1", terms(30))
-        wait_until(lambda: sql(waiting) != "0")
-        yield
-
-
-def expires_on():
+def expiry_dates():
     return [line["goods"]["expires_on"] for line in ok("GET", "/lines?status=to_buy")["items"]]
 
 
-def change_everything():
-    ok("POST", "/ports", {"name": "Genoa"})
-    ok("POST", "/items", {"name": "Fish", "units_per_pallet": 25})
-    ok("POST", "/suppliers", {"name": "Market", "port_id": 2})
-    for path, body in [("/suppliers/2/offers/2", terms(1)), ("/lanes/1/2", {"transit_hours": 48})]:
-        ok("PUT", path, body)
-        ok("DELETE", path)
-    ok("PUT", "/suppliers/1/offers/1", terms(9))
+def change_everything(milk, palma):
+    [genoa], fish = add_ports(1), add_item(25)
+    offer(fish, [genoa], lead_hours=24, shelf_life_days=1)
+    ok("DELETE", f"/suppliers/2/offers/{fish}")
+    ok("PUT", f"/lanes/{palma}/{genoa}", {"transit_hours": 48})
+    ok("DELETE", f"/lanes/{palma}/{genoa}")
+    offer(milk, [palma], lead_hours=24, shelf_life_days=9)
 
 
 def run():
-    set_up()
-    with ThreadPoolExecutor(1) as buyer, review_under_way():
-        buyer.submit(change_everything).result(timeout=15)
+    [palma], milk = add_ports(1), add_item()
+    ship = Ship([palma])
+    ship.add_calls([0], pallet_limit=10)
+    [shortage] = ship.order(milk, 10, run_out_day=5)
+    assert shortage["status"] == "shortage"
 
-    wait_until(lambda: expires_on() == [str((ARRIVES + timedelta(days=9)).date())])
+    with ThreadPoolExecutor(1) as buyer, lines_locked(ship):
+        # The first offer sets off a review, which is held up where it replaces the shortage.
+        offer(milk, [palma], lead_hours=24, shelf_life_days=30)
+        wait_until_held_up()
+        buyer.submit(change_everything, milk, palma).result(timeout=15)
+
+    wait_until(lambda: expiry_dates() == [ship.date(9)])
 
 
 with_server(run)
