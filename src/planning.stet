@@ -9,7 +9,7 @@ import ./access { ShipScope }
 import ./lines { Details, LineView, SavedLine }
 import ./loading { Call }
 import ./planner { Line }
-import ./port_calls
+import ./port_calls { tally_columns }
 import ./sourcing { Catalog, Days, Hours, Offer }
 
 // Replanning a ship usually takes milliseconds. With every line to move and every call to choose
@@ -44,9 +44,10 @@ fn read_open_lines(edit tx: Tx, ship: ShipScope) -> List<Line> {
 // The calls that are still to come, and any others that one of these lines is booked on.
 fn read_calls(edit tx: Tx, ship: ShipScope, open: [Line], now: Moment) -> Map<Int, Call> {
   booked = Set.of(open.filter_map(line => line.booking?.call_id)).keys()
-  tallies = port_calls.tallies(ship.calls().read_only(), ship.lines().read_only())
   rows = tx.all<CallRow>("""
-    select tally.*, pallet_limit - loaded_pallets as room from {tallies} tally
+    select port_call.*, pallet_limit - tally.loaded_pallets as room
+    from {ship.calls()},
+      lateral (select {tally_columns} from {ship.lines()} where line.call_id = port_call.id) tally
     where (departs_at > {now} and not is_skipped) or id = any({booked}) order by id
     """)
 

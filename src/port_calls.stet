@@ -4,7 +4,7 @@ import json { Json }
 import sql { Row }
 import server/db { Tx }
 import server/row
-import ./access { Calls, Lines, ShipScope }
+import ./access { ShipScope }
 import ./loading { Call, Pallets, Time }
 
 pub data PortCall {
@@ -33,7 +33,6 @@ pub fn PortCall.with_room(self, loaded: Int) -> Call {
 
 // The first two share the call's limit (rule 4 of NOTES.md).
 pub data Tally {
-  call: PortCall,
   loaded_pallets: Int,   // These came aboard, by the receipts.
   planned_pallets: Int,  // These are for its open lines.
   placed_pallets: Int,   // These are the planned ones that aren't just proposed.
@@ -41,22 +40,18 @@ pub data Tally {
 
 pub Tally is Row
 
-// A closed line's `pallets` are those that it brought aboard, so without a receipt it has none.
-pub fn tallies(calls: sql.Rows<Calls>, lines: sql.Rows<Lines>) -> sql.Rows<Tally> {
+// Selects a Tally from one call's lines. A closed line's `pallets` are those that it brought
+// aboard, so without a receipt it has none.
+pub const tally_columns: Sql = """
+  coalesce(sum(line.pallets) filter (where not line.is_open), 0)::bigint as loaded_pallets,
+  coalesce(sum(line.pallets) filter (where line.is_open), 0)::bigint as planned_pallets,
+  coalesce(sum(line.pallets) filter (where line.status = 'placed'), 0)::bigint as placed_pallets
   """
-    select port_call.*, totals.* from {calls}, lateral (
-      select
-        coalesce(sum(line.pallets) filter (where not line.is_open), 0)::bigint as loaded_pallets,
-        coalesce(sum(line.pallets) filter (where line.is_open), 0)::bigint as planned_pallets,
-        coalesce(sum(line.pallets) filter (where line.status = 'placed'), 0)::bigint as placed_pallets
-      from {lines} where line.call_id = port_call.id
-    ) totals
-    """
-}
 
 // To see whether a line would fit on the call, count its pallets `without` that line's.
 pub fn tally(edit tx: Tx, ship: ShipScope, call_id: Int, without: Int? = none) -> Tally {
-  var lines = ship.lines().read_only()
-  if without is some(line_id) { lines = lines.where("id <> {line_id}") }
-  row.required(tx.find<Tally>(tallies(ship.calls().read_only(), lines), call_id))
+  row.required(tx.one<Tally>("""
+    select {tally_columns} from {ship.lines()}
+    where call_id = {call_id} and id is distinct from {without}
+    """))
 }

@@ -9,7 +9,7 @@ import server/verbs { Verbs }
 import ./access { User }
 import ./fields { Paging }
 import ./lines { LineView, SavedLine, Status }
-import ./port_calls { PortCall }
+import ./port_calls { PortCall, tally_columns }
 
 pub fn add_routes(edit router: http.Router<Text>) {
   router.query("GET /loading-lists", list_loading_lists)
@@ -42,10 +42,11 @@ data LoadingList is Json {
 
 fn headings(user: User) -> sql.Rows<Heading> {
   """
-    select tally.*, ship.name as ship, port.name as port
-    from {port_calls.tallies(user.calls(), user.lines())} tally
-      join {user.ships()} on ship.id = tally.ship_id
-      join {access.ports()} on port.id = tally.port_id
+    select port_call.*, ship.name as ship, port.name as port, planned_pallets, loaded_pallets
+    from {user.calls()}
+      join {user.ships()} on ship.id = port_call.ship_id
+      join {access.ports()} on port.id = port_call.port_id,
+      lateral (select {tally_columns} from {user.lines()} where line.call_id = port_call.id) tally
     """
 }
 
